@@ -1,0 +1,13 @@
+// The names that people type. A form shows the message that follows a `where`.
+import unicode
+
+pub type Name = Text
+  where not it.is_blank() and it.char_count() <= 80, "Enter a name of up to 80 characters."
+
+// Two names that differ only in case or spacing would be taken for the same by a reader.
+pub fn are_alike(first: Str, second: Str) -> Bool { key_of(first) == key_of(second) }
+
+fn key_of(name: Str) -> Text { unicode.name_key(unicode.words(name).list().join(" ")) }
+
+expect are_alike("Hurricane Ada", " hurricane  ADA ")
+expect not are_alike("Hurricane Ada", "Hurricane Adam")
