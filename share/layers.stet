@@ -1,0 +1,77 @@
+// A layer is a band of loss, of which reinsurers take percentages.
+import ./money { Amount, Percent, part_of, whole }
+import ./names { Name }
+
+pub type SharePercent = Percent where 0 < it <= 100, "Enter a share above 0 and up to 100."
+
+pub data Share { reinsurer_id: Text, percent: SharePercent }
+
+// The layer covers the part of each storm's loss that's between `bottom` and `top`.
+pub data Layer {
+  key id: Text,
+  name: Name,
+  bottom: Amount,
+  top: Amount,
+  annual_limit: Amount,
+  shares: List<Share>,
+}
+  where bottom < top and annual_limit > 0 and fit_in_a_layer(shares)
+
+pub fn fit_in_a_layer(shares: [Share]) -> Bool { shares.sum(share => share.percent.units) <= whole }
+
+// A program's layers, from the lowest up. There may be gaps between them, but no overlaps.
+pub type Tower = List<Layer> where are_stacked(it)
+
+pub fn are_stacked(layers: [Layer]) -> Bool {
+  claim result == every i in 1..layers.size { layers[i - 1].top <= layers[i].bottom }
+
+  for i in 1..layers.size {
+    if layers[i - 1].top > layers[i].bottom { return false }
+  }
+
+  true
+}
+
+pub fn Layer.width(self) -> Amount { @top - @bottom }
+
+// How much of a loss falls in this layer. That's what it pays, until its annual limit runs out.
+pub fn Layer.loss_within(self, loss: Amount) -> Amount {
+  claim result == max(0, min(loss, @top) - @bottom)
+
+  (loss - @bottom).clamp(0, @width())
+}
+
+// What the layer pays for each of a year's losses, if they come in this order.
+pub fn Layer.payments(self, losses: [Amount]) -> List<Amount> {
+  claim result.size == losses.size
+  claim every i in 0..losses.size {
+    result[i] == min(@loss_within(losses[i]), @annual_limit - result[..i].sum())
+  }
+
+  // These are the two things that must never happen, whatever the rule above says.
+  claim every payment in result { payment <= @top - @bottom }
+  claim result.sum() <= @annual_limit
+
+  var payments = List<Amount>(), left: Amount = @annual_limit
+  for loss in losses {
+    payment = min(@loss_within(loss), left)
+    payments.push(payment)
+    left -= payment
+  }
+
+  payments
+}
+
+// How much of the layer reinsurers have taken. The insurer bears the rest.
+pub fn Layer.placed(self) -> Percent { Percent.units(@shares.sum(share => share.percent.units)) }
+
+pub fn Layer.share_of(self, reinsurer_id: Str) -> Percent {
+  @shares.first_where(share => share.reinsurer_id == reinsurer_id)?.percent else 0
+}
+
+// What all the reinsurers together owe of one of the layer's payments.
+pub fn Layer.ceded(self, payment: Amount) -> Int {
+  claim 0 <= result <= payment
+
+  @shares.sum(share => part_of(payment, share.percent))
+}

@@ -1,0 +1,22 @@
+// A storm, as it's now estimated.
+import time
+import ./money { Amount }
+import ./names { Name }
+
+// `revision` starts at 1 and goes up with each change. A storm that's withdrawn counts for nothing.
+pub data Storm {
+  key id: Text,
+  name: Name,
+  date: time.Date,
+  loss: Amount,
+  revision: Size = 1,
+  is_withdrawn: Bool = false,
+}
+
+// The storms that count, in date order. Those of one day stay in the order that they're given in.
+pub fn in_order(storms: [Storm]) -> List<Storm> {
+  claim is_permutation(result, storms.filter(storm => not storm.is_withdrawn))
+  claim every i in 1..result.size { result[i - 1].date <= result[i].date }
+
+  storms.filter(storm => not storm.is_withdrawn).sorted_by(storm => storm.date)
+}
