@@ -53,7 +53,12 @@ pub fn Layer.payments(self, losses: [Amount]) -> List<Amount> {
   claim result.sum() <= @annual_limit
 
   var payments = List<Amount>(), left: Amount = @annual_limit
-  for loss in losses {
+  for done, loss in losses {
+    invariant payments.size == done and left == @annual_limit - payments.sum()
+    invariant every i in 0..done {
+      payments[i] == min(@loss_within(losses[i]), @annual_limit - payments[..i].sum())
+    }
+
     payment = min(@loss_within(loss), left)
     payments.push(payment)
     left -= payment
@@ -73,5 +78,13 @@ pub fn Layer.share_of(self, reinsurer_id: Str) -> Percent {
 pub fn Layer.ceded(self, payment: Amount) -> Int {
   claim 0 <= result <= payment
 
+  proof parts_are_in_proportion(@shares, payment)
   @shares.sum(share => part_of(payment, share.percent))
+}
+
+proof fn parts_are_in_proportion(shares: [Share], payment: Amount) {
+  claim shares.sum(share => part_of(payment, share.percent)) * whole
+    <= payment * shares.sum(share => share.percent.units)
+
+  if shares.size > 0 { parts_are_in_proportion(shares[..shares.size - 1], payment) }
 }

@@ -24,6 +24,18 @@ pub data Year { storms: List<Storm>, covers: List<Cover> }
 
 // `entered` is the storms in the order that they were entered.
 pub fn run(tower: Tower, entered: [Storm]) -> Year {
+  claim is_permutation(result.storms, entered.filter(storm => not storm.is_withdrawn))
+  claim every i in 1..result.storms.size { result.storms[i - 1].date <= result.storms[i].date }
+  claim result.covers.map(cover => cover.layer) == tower
+  claim every cover in result.covers {
+    cover.payments == cover.layer.payments(result.storms.map(storm => storm.loss))
+  }
+
+  claim every cover in result.covers {
+    cover.payments.sum() <= cover.layer.annual_limit
+      and every payment in cover.payments { payment <= cover.layer.top - cover.layer.bottom }
+  }
+
   ordered = storms.in_order(entered)
   losses = ordered.map(storm => storm.loss)
   Year {
@@ -53,4 +65,26 @@ pub fn Year.total(self, figure: fn(Size) -> Int) -> Int {
   var total = 0
   for position in 0..@storms.size { total += figure(position) }
   total
+}
+
+// No loss is recovered twice: the reinsurers together never owe more than a storm cost.
+pub proof fn insurer_never_profits(tower: Tower, entered: [Storm], position: Size) {
+  require position < run(tower, entered).storms.size
+  claim run(tower, entered).retained(position) >= 0
+
+  year = run(tower, entered)
+  ceded_fits_in_the_loss(year.covers, position, year.storms[position].loss)
+}
+
+// Each layer takes a different band of the loss, so together they take no more than there is.
+proof fn ceded_fits_in_the_loss(covers: [Cover], position: Size, loss: Amount) {
+  require every i in 1..covers.size { covers[i - 1].layer.top <= covers[i].layer.bottom }
+  require every cover in covers {
+    position < cover.payments.size and cover.payments[position] <= cover.layer.loss_within(loss)
+  }
+
+  claim covers.sum(cover => cover.layer.ceded(cover.payments[position]))
+    <= min(loss, covers.last()?.layer.top else 0)
+
+  if covers.size > 0 { ceded_fits_in_the_loss(covers[..covers.size - 1], position, loss) }
 }
