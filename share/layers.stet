@@ -14,8 +14,7 @@ pub data Layer {
   top: Amount,
   annual_limit: Amount,
   shares: List<Share>,
-}
-  where bottom < top and annual_limit > 0 and fit_in_a_layer(shares)
+} where bottom < top and annual_limit > 0 and fit_in_a_layer(shares)
 
 pub fn fit_in_a_layer(shares: [Share]) -> Bool { shares.sum(share => share.percent.units) <= whole }
 

@@ -6,6 +6,17 @@ pub const max_amount = 1_000_000_000_000
 
 pub type Amount = Int where 0 <= it <= max_amount
 
+pub table Currency | code: Str | symbol: Str {
+  usd              | "USD"     | "$"
+  eur              | "EUR"     | "€"
+  gbp              | "GBP"     | "£"
+  chf              | "CHF"     | "CHF "
+  cad              | "CAD"     | "C$"
+  aud              | "AUD"     | "A$"
+  nzd              | "NZD"     | "NZ$"
+  jpy              | "JPY"     | "¥"
+}
+
 // Reinsurers sign for shares such as 12.3456%.
 pub type Percent = Decimal(4)
 

@@ -86,5 +86,7 @@ proof fn ceded_fits_in_the_loss(covers: [Cover], position: Size, loss: Amount) {
   claim covers.sum(cover => cover.layer.ceded(cover.payments[position]))
     <= min(loss, covers.last()?.layer.top else 0)
 
-  if covers.size > 0 { ceded_fits_in_the_loss(covers[..covers.size - 1], position, loss) }
+  if covers.size > 0 {
+    ceded_fits_in_the_loss(covers[..covers.size - 1], position, loss)
+  }
 }

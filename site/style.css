@@ -15,3 +15,10 @@ fieldset[name=code] { display: contents }
 .brand { white-space: nowrap }
 .me { display: flex; align-items: center; gap: .5rem; color: inherit; text-decoration: none }
 .short-form { max-width: 36rem }
+.field-row { display: grid; grid-template-columns: repeat(auto-fit, minmax(9rem, 1fr)); gap: 1rem; align-items: start }
+
+.cards { display: grid; grid-template-columns: repeat(auto-fill, minmax(min(24rem, 100%), 1fr)); gap: 1rem; padding: 0; list-style: none }
+.cards > li { position: relative; margin: 0; align-content: start }
+.cards > li:hover { border-color: var(--ring) }
+.cards h2 a { color: inherit; text-decoration: none }
+.cards h2 a::after { content: ""; position: absolute; inset: 0 }

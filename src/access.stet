@@ -1,8 +1,12 @@
 // Who may see and do what. Queries and mutations ask these functions, and don't test the user
 // themselves.
 import calls
+import server/backend { User }
+import server/private_rows { Private, Reader }
+import ../share/program { Program }
 import ./roles
 import ./roles { Role }
+import ./state { State }
 
 pub type Action = see_programs | change_storms | change_terms
 
@@ -22,4 +26,29 @@ pub fn permit(rank: Int, action: Action) {
     == (rank >= Role.lead.rank() or (rank >= Role.analyst.rank() and action != :change_terms))
 
   if refusal(roles.with_rank(rank), action) is some(reason) { fail calls.forbidden(reason) }
+}
+
+// ## Analysts
+
+// An analyst's way into the private rows. Only this file can make one.
+pub check Desk { reader: Reader }
+
+pub fn desk(user: User) -> Desk {
+  claim succeeds == (user.role >= Role.analyst.rank())
+
+  permit(user.role, :see_programs)
+  Desk { reader: private_rows.read_as(state.analysts) }
+}
+
+fn Desk.open<T: Copy + Owned>(self, row: Private<T>) -> T {
+  row.read(@reader) else panic("the analysts own every private row")
+}
+
+pub fn Desk.programs(self, db: State) -> List<Program> {
+  db.programs.all().keys().map(id => @program(db, id))
+}
+
+pub fn Desk.program(self, db: State, id: Str) -> Program {
+  terms = @open(db.programs.get(id) else fail calls.not_found("There's no such program."))
+  Program { id, details: terms.details, layers: terms.layers }
 }

@@ -1,6 +1,8 @@
 // These tests break each rule in `State.rules` on purpose. The mutations never do, so nothing else
 // would notice if a rule were weakened or removed.
 
+import ../share/program { gulf_wind }
+
 // Returns whether the rules let Ann, in this role, make the edit.
 fn is_allowed(role: Role, make_edit: fn(edit State)) -> Bool {
   before = State {}
@@ -16,7 +18,9 @@ test "only a lead can set someone else's name" {
   expect is_allowed(:lead, db => db.names.put("bo", "Bo"))
 }
 
-test "only a lead adds a reinsurer" {
+test "only a lead changes the terms" {
   role = each(Role.participant, Role.analyst, Role.lead)
   expect is_allowed(role, db => db.reinsurers.put("new", "New Re")) == (role == :lead)
+  renewal = Program { id: "next", details: gulf_wind("2027-06-01") }
+  expect is_allowed(role, db => db.put_terms(renewal)) == (role == :lead)
 }

@@ -4,6 +4,8 @@ import site
 import ./layout { Doorway }
 import ./account_screen
 import ./people_screen
+import ./program_screen
+import ./programs_screen
 import ./reinsurers_screen
 import ./reset_screens
 import ./sign_in { SignInForm }

@@ -39,6 +39,9 @@ pub view Shell(children: view()) in Layout {
       <a class="brand" href="/"><Icon name={icons.tornado}/>"Who Bears Each Storm"</a>
       <nav>
         if @me.may.has(:see_programs) {
+          <a href="/" aria-current={if @section is "" | "programs" { "page" }}>
+            <Icon name={icons.layers}/>"Programs"
+          </a>
           <a href="/reinsurers" aria-current={if @section == "reinsurers" { "page" }}>
             <Icon name={icons.landmark}/>"Reinsurers"
           </a>
@@ -63,3 +66,10 @@ pub view Shell(children: view()) in Layout {
 // An input and its label. If what's typed is refused, Stet puts the reason after the label, inside
 // the div.
 pub view Field(label: Str, ...input) {<div><label>{label} <input .../></label></div>}
+
+pub view FormButtons(label: Str, on.cancel) {
+  <footer>
+    <button class="primary">{label}</button>
+    <button type="button" on.click={on.cancel()}>"Cancel"</button>
+  </footer>
+}

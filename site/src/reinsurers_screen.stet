@@ -4,8 +4,6 @@ import ../../src/account
 import ../../src/reinsurers { Reinsurer }
 import ./layout { Shell }
 
-view Home() at "/" in Shell { <h1>"Who Bears Each Storm"</h1> }
-
 view ReinsurersScreen() at "/reinsurers" in Shell {
   live everyone = await Server.reinsurers.list()
   live me = await Server.account.me()

@@ -1,0 +1,47 @@
+// The first screen, which lists the programs.
+import icons { Icon }
+import ../../share/program { Program }
+import ../../src/account
+import ../../src/home
+import ./format
+import ./layout { Shell }
+import ./program_forms { NewProgramDialog }
+
+view HomeScreen() at "/" in Shell {
+  live programs = await Server.home.programs()
+  live me = await Server.account.me()
+  var is_adding = false
+
+  <title>"Programs"</title>
+  <header>
+    <hgroup>
+      <h1>"Programs"</h1>
+      <p>"Each is one insurer's layers for one year."</p>
+    </hgroup>
+    if @me.may.has(:change_terms) {
+      <button class="primary" on.click={@is_adding = true}>
+        <Icon name={icons.plus}/>"New program"
+      </button>
+    }
+  </header>
+  if @programs.is_empty() {
+    <p class="empty">
+      "There are no programs yet. A lead analyst sets one up, and then adds its layers."
+    </p>
+  }
+  <ul class="cards">
+    for program in @programs { <ProgramCard program={program}/> }
+  </ul>
+  if @is_adding {
+    <NewProgramDialog earlier={@programs} on.close={@is_adding = false}/>
+  }
+}
+
+view ProgramCard(program: Program) {
+  <li class="card stack">
+    <hgroup>
+      <h2><a href="/programs/{program.id}">{program.details.title()}</a></h2>
+      <p>{format.period(program.details)}</p>
+    </hgroup>
+  </li>
+}

@@ -1,0 +1,59 @@
+// Reading a program, and setting one up.
+import calls { Edit, Seen }
+import server/backend { Tx, User }
+import ../share/layers { Tower }
+import ../share/program { Details, Program }
+import ./access
+import ./access { Desk }
+import ./state { State }
+import ../share/names
+
+export query get(user: User, db: State, id: Text) -> Program { access.desk(user).program(db, id) }
+
+// A renewal starts with the layers and shares of the program that it `renews`.
+export mutation create(
+  user: User,
+  edit db: State,
+  edit tx: Tx,
+  details: Details,
+  renews: Text?,
+) -> Text {
+  access.permit(tx.role, :change_terms)
+  desk = access.desk(user)
+  layers: Tower = if renews is some(earlier) { desk.program(db, earlier).layers } else { [] }
+  id = tx.new_id()
+  check_title_is_free(desk, db, id, details)
+  db.put_terms(Program { id, details, layers })
+  id
+}
+
+export mutation update(
+  user: User,
+  edit db: State,
+  edit tx: Tx,
+  id: Text,
+  details: Edit<Details>,
+) -> Details {
+  access.permit(tx.role, :change_terms)
+  desk = access.desk(user)
+  saved = desk.program(db, id)
+  typed = details.over(saved.details)
+  check_title_is_free(desk, db, id, typed)
+  db.put_terms(Program { ..saved, details: typed })
+  typed
+}
+
+export mutation delete(user: User, edit db: State, edit tx: Tx, seen: Seen<Program>) {
+  access.permit(tx.role, :change_terms)
+  id = seen.value.id
+  seen.check_unchanged(access.desk(user).program(db, id))
+  db.programs.remove(id)
+}
+
+fn check_title_is_free(desk: Desk, db: State, id: Str, details: Details) {
+  title = details.title()
+  if desk.programs(db)
+      .any(other => other.id != id and names.are_alike(other.details.title(), title)) {
+    fail calls.invalid("That insurer already has a program with this name and year.")
+  }
+}
