@@ -4,7 +4,7 @@ import ./names { Name }
 
 pub type SharePercent = Percent where 0 < it <= 100, "Enter a share above 0 and up to 100."
 
-pub data Share { reinsurer_id: Text, percent: SharePercent }
+pub data Share { key reinsurer_id: Text, percent: SharePercent }
 
 // The layer covers the part of each storm's loss that's between `bottom` and `top`.
 pub data Layer {
@@ -14,7 +14,11 @@ pub data Layer {
   top: Amount,
   annual_limit: Amount,
   shares: List<Share>,
-} where bottom < top and annual_limit > 0 and fit_in_a_layer(shares)
+} where bottom < top and annual_limit > 0 and fit_in_a_layer(shares) and are_distinct(shares)
+
+pub fn are_distinct(shares: [Share]) -> Bool {
+  shares.all(share => shares.count(other => other.reinsurer_id == share.reinsurer_id) == 1)
+}
 
 pub fn fit_in_a_layer(shares: [Share]) -> Bool { shares.sum(share => share.percent.units) <= whole }
 

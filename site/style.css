@@ -22,3 +22,13 @@ fieldset[name=code] { display: contents }
 .cards > li:hover { border-color: var(--ring) }
 .cards h2 a { color: inherit; text-decoration: none }
 .cards h2 a::after { content: ""; position: absolute; inset: 0 }
+
+.figures { display: flex; flex-wrap: wrap; gap: .75rem 2rem; margin: 0 }
+.figures dt { color: var(--muted-foreground); font-size: .8125rem }
+.figures dd { margin: 0; font-weight: 600; font-variant-numeric: tabular-nums }
+
+.layer { display: grid; grid-template-columns: repeat(auto-fit, minmax(min(18rem, 100%), 1fr)); gap: 1rem 3rem; align-items: start }
+dialog.roomy { width: 38rem }
+.share-fields { display: grid; gap: .5rem }
+.share-fields > .row { display: grid; grid-template-columns: 1fr 9rem auto }
+.share-fields .input input { min-width: 0; text-align: end }

@@ -32,7 +32,7 @@ test "only a lead can tell what a member's email address is" with scenarios {
 
 // What an analyst may use comes after `except`, so that a route that's added later is refused too.
 const only_for_leads = """
-  /_calls/people/* /_calls/programs/* /_calls/reinsurers/*
+  /_calls/layer_terms/* /_calls/people/* /_calls/programs/* /_calls/reinsurers/*
   except /_calls/programs/get /_calls/reinsurers/list
   """
 
@@ -46,7 +46,9 @@ fn set_up_users(name: Str) -> Customer {
   Customer {
     people: [user],
     staff: [copy lead, copy analyst],  // They may see every user's data.
-    staff_only: ["/_calls/people/*", "/_calls/programs/*", "/_calls/reinsurers/*"],
+    staff_only: [
+      "/_calls/layer_terms/*", "/_calls/people/*", "/_calls/programs/*", "/_calls/reinsurers/*",
+    ],
     refused: [(signed_out, "/_calls/account/me"), (analyst, only_for_leads)],
     leavers: [(leaver, lead.new_call(Server.people.set_disabled(leaver_id, true)))],
   }

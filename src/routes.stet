@@ -4,6 +4,7 @@ import server/http
 import ./account
 import ./account_mail
 import ./home
+import ./layer_terms
 import ./people
 import ./programs
 import ./reinsurers
@@ -21,6 +22,7 @@ pub fn config() -> http.Config {
 pub fn add(edit router: backend.Router) {
   account.add_routes(edit router)
   home.add_routes(edit router)
+  layer_terms.add_routes(edit router)
   people.add_routes(edit router)
   programs.add_routes(edit router)
   reinsurers.add_routes(edit router)

@@ -1,7 +1,51 @@
 // How figures and dates are written.
 import locale
+import ../../share/layers { Layer }
+import ../../share/money { Currency, Percent }
 import ../../share/program { Details }
+import ../../src/reinsurers { Reinsurer }
+
+pub fn money(amount: Int, currency: Currency) -> Text { "{currency.symbol}{amount.with_commas()}" }
+
+// Shortens a round amount, as to $12.5m. It never rounds one, so it can be used for a layer's
+// terms.
+pub fn short_money(amount: Int, currency: Currency) -> Text {
+  for (unit, suffix) in [(1_000_000_000, "bn"), (1_000_000, "m")] {
+    if amount >= unit and amount % (unit / 100) == 0 {
+      number = Percent.units(amount / (unit / 10_000))
+      return "{currency.symbol}{without_trailing_zeros("{number}")}{suffix}"
+    }
+  }
+
+  money(amount, currency)
+}
+
+pub fn percent(share: Percent) -> Text { "{without_trailing_zeros("{share}")}%" }
+
+// `number` has a decimal point.
+fn without_trailing_zeros(number: Str) -> Text {
+  var end = number.size
+  while number[end - 1] == '0' { end -= 1 }
+  number[..if number[end - 1] == '.' { end - 1 } else { end }]
+}
+
+pub fn band(layer: Layer, currency: Currency) -> Text {
+  "{short_money(layer.bottom, currency)} to {short_money(layer.top, currency)}"
+}
 
 pub fn period(details: Details) -> Text {
   "{locale.date(details.first_day)} to {locale.date(details.last_day())}"
 }
+
+// The list may be a moment behind, if someone has only just added this reinsurer.
+pub fn reinsurer_name(reinsurers: [Reinsurer], id: Str) -> Text {
+  reinsurers.first_where(reinsurer => reinsurer.id == id)?.name else "…"
+}
+
+expect short_money(12_500_000, :usd) == "$12.5m" and short_money(100_000_000, :eur) == "€100m"
+
+expect short_money(1_250_000_000, :usd) == "$1.25bn"
+  and short_money(1_255_000_000, :usd) == "$1255m"
+
+expect short_money(12_500_001, :usd) == "$12,500,001" and short_money(0, :usd) == "$0"
+expect percent(100) == "100%" and percent(0) == "0%" and percent(12.3450) == "12.345%"

@@ -4,15 +4,23 @@ import icons { Icon }
 import router
 import widgets/dialog
 import widgets/menus
+import widgets/tabs
 import ../../share/program { Program }
 import ../../src/account
 import ../../src/programs
+import ../../src/reinsurers
 import ./format
+import ./layers_tab { LayersTab }
 import ./layout { Shell }
 import ./program_forms { EditProgramDialog }
 
-view ProgramScreen(id: Text) at "/programs/{id}" in Shell {
+table Tab | label: Str {
+  layers  | "Layers"
+}
+
+view ProgramScreen(id: Text, edit tab: Tab = :layers) at "/programs/{id}" in Shell {
   live program = await Server.programs.get(id)
+  live everyone = await Server.reinsurers.list()
   live me = await Server.account.me()
   live details = @program.details
 
@@ -24,6 +32,24 @@ view ProgramScreen(id: Text) at "/programs/{id}" in Shell {
     </hgroup>
     if @me.may.has(:change_terms) { <ProgramMenu program={@program}/> }
   </header>
+  <tabs.Tabs
+    id="program"
+    aria-label="Parts of the program"
+    items={Tab.all}
+    selected={@tab}
+    on.select={@tab = value}
+  >
+    view label(item) { {item.label} }
+  </tabs.Tabs>
+  <tabs.Panel id="program" class="stack">
+    match @tab {
+      :layers => <LayersTab
+        program={@program}
+        reinsurers={@everyone}
+        may_edit={@me.may.has(:change_terms)}
+      />
+    }
+  </tabs.Panel>
 }
 
 view ProgramMenu(program: Program) {

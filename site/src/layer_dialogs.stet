@@ -1,0 +1,132 @@
+// The dialogs in which a lead adds a layer, and changes one.
+import editing { Draft }
+import icons { Icon }
+import text_search
+import widgets/combobox
+import widgets/dialog
+import ../../share/layer_form { LayerForm }
+import ../../share/layers { Layer, Share }
+import ../../share/money { Percent }
+import ../../share/program { Program }
+import ../../share/typed_amount { TypedAmount }
+import ../../src/layer_terms
+import ../../src/reinsurers { Reinsurer }
+import ./format
+import ./layout { Field, FormButtons }
+
+pub view NewLayerDialog(program: Program, reinsurers: List<Reinsurer>, on.close) {
+  // Layers are usually entered from the lowest up, each starting where the last one ends.
+  var draft = Draft<LayerForm>.blank().preset((edit new) => {
+    new.name.set("Layer {program.layers.size + 1}")
+    if program.layers.last() is some(below) { new.bottom.set(TypedAmount { amount: below.top }) }
+  })
+
+  <dialog.Dialog aria-label="New layer" class="roomy" on.close={on.close()}>
+    <h2>"New layer"</h2>
+    <form
+      edits={edit @draft}
+      key={program.id}
+      on.submit={
+        await Server.layer_terms.add(program.id, form)
+        form.reset()
+        on.close()
+      }
+    >
+      <LayerFields layer={edit @draft} reinsurers={reinsurers}/>
+      <FormButtons label="Save layer" on.cancel={on.close()}/>
+    </form>
+  </dialog.Dialog>
+}
+
+pub view EditLayerDialog(program: Program, layer: Layer, reinsurers: List<Reinsurer>, on.close) {
+  var draft = Draft.of(LayerForm(layer))
+
+  <dialog.Dialog aria-label="Edit layer" class="roomy" on.close={on.close()}>
+    <h2>"Edit layer"</h2>
+    <form
+      edits={edit @draft}
+      key={layer.id}
+      on.submit={
+        await Server.layer_terms.update(program.id, layer.id, form)
+        on.close()
+      }
+    >
+      <LayerFields layer={edit @draft} reinsurers={reinsurers}/>
+      <FormButtons label="Save layer" on.cancel={on.close()}/>
+    </form>
+  </dialog.Dialog>
+}
+
+view LayerFields(edit layer: Draft<LayerForm>, reinsurers: List<Reinsurer>) {
+  <Field label="Name" value={edit @layer.name} required/>
+  <div class="field-row">
+    <Field label="Starts at" value={edit @layer.bottom} placeholder="25m" required autofocus/>
+    <Field label="Ends at" value={edit @layer.top} placeholder="75m" required/>
+    <Field label="Most in a year" value={edit @layer.annual_limit} placeholder="100m" required/>
+  </div>
+  <ShareFields shares={edit @layer.shares} reinsurers={reinsurers}/>
+}
+
+view ShareFields(edit shares: Draft<List<Share>>, reinsurers: List<Reinsurer>) {
+  var search = ""
+  live chosen = @shares.map(share => share.reinsurer_id.text())
+  live offered =
+    reinsurers.filter(it => not @chosen.has(it.id) and text_search.contains(it.name, @search))
+  live placed = Percent.units(@shares.sum(share => share.percent.value()?.units else 0))
+
+  <fieldset class="share-fields">
+    <legend>"Participants"</legend>
+    for i, share in @shares {
+      name = format.reinsurer_name(reinsurers, share.reinsurer_id.text())
+      <div class="row">
+        <span>{name}</span>
+        <div>
+          <div class="input">
+            <input
+              aria-label="{name}'s share"
+              inputmode="decimal"
+              value={edit @shares[i].percent}
+              required
+            />
+            "%"
+          </div>
+        </div>
+        <button
+          type="button"
+          class="ghost icon"
+          aria-label="Remove {name}"
+          on.click={_ = @shares.remove(i)}
+        >
+          <Icon name={icons.x}/>
+        </button>
+      </div>
+    }
+    <combobox.Combobox
+      aria-label="Add a participant"
+      placeholder="Add a participant"
+      text={@search}
+      options={@offered}
+      mode={:auto_highlight}
+      no_options="No other reinsurer matches. Add new ones under Reinsurers."
+      on.input={@search = value}
+      on.pick={
+        @shares.add().reinsurer_id.set(value.id)
+        @search = ""
+      }
+    >
+      view row(reinsurer) { {reinsurer.name} }
+    </combobox.Combobox>
+    <output class={if @placed > 100 { "danger" } else { "muted" }}>
+      {describe_placement(@placed)}
+    </output>
+  </fieldset>
+}
+
+fn describe_placement(placed: Percent) -> Text {
+  if placed > 100 {
+    return "{format.percent(placed)} is placed, which is too much."
+  }
+
+  if placed == 100 { return "The layer is fully placed." }
+  "{format.percent(placed)} is placed. The insurer keeps the other {format.percent(100 - placed)}."
+}

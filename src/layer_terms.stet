@@ -1,0 +1,92 @@
+// Adding, changing and removing a program's layers.
+import calls { Edit, Seen }
+import server/backend { Tx, User }
+import ../share/layer_form { LayerForm }
+import ../share/layers { Layer, Share }
+import ../share/names
+import ../share/program { Program }
+import ./access
+import ./state { State }
+
+export mutation add(user: User, edit db: State, edit tx: Tx, program_id: Text, typed: LayerForm) {
+  access.permit(tx.role, :change_terms)
+  program = access.desk(user).program(db, program_id)
+  db.put_terms(with_layer(program, checked(db, tx.new_id(), typed)))
+}
+
+export mutation update(
+  user: User,
+  edit db: State,
+  edit tx: Tx,
+  program_id: Text,
+  id: Text,
+  change: Edit<LayerForm>,
+) -> LayerForm {
+  access.permit(tx.role, :change_terms)
+  program = access.desk(user).program(db, program_id)
+  typed = change.over(LayerForm(layer_in(program, id)))
+  db.put_terms(with_layer(program, checked(db, id, typed)))
+  typed
+}
+
+export mutation remove(
+  user: User,
+  edit db: State,
+  edit tx: Tx,
+  program_id: Text,
+  seen: Seen<Layer>,
+) {
+  access.permit(tx.role, :change_terms)
+  program = access.desk(user).program(db, program_id)
+  layer = layer_in(program, seen.value.id)
+  seen.check_unchanged(layer)
+  db.put_terms(Program { ..program, layers: program.layers.filter(other => other.id != layer.id) })
+}
+
+fn layer_in(program: Program, id: Str) -> Layer {
+  program.layers.first_where(layer => layer.id == id)
+    else fail calls.not_found("That layer has been removed.")
+}
+
+// Makes a layer of what was typed, or says what's wrong with it.
+fn checked(db: State, id: Str, typed: LayerForm) -> Layer {
+  (bottom, top, annual_limit) = (typed.bottom.amount, typed.top.amount, typed.annual_limit.amount)
+  if top <= bottom {
+    fail calls.invalid("A layer has to end above where it starts.", field: "top")
+  }
+
+  if annual_limit == 0 {
+    fail calls.invalid("Enter a limit above 0.", field: "annual_limit")
+  }
+
+  check_shares(db, typed.shares)
+  Layer { id, name: typed.name, bottom, top, annual_limit, shares: typed.shares }
+}
+
+fn check_shares(db: State, shares: [Share]) {
+  if not shares.all(share => db.reinsurers.has(share.reinsurer_id)) {
+    fail calls.invalid("There's no such reinsurer.")
+  }
+
+  if not layers.are_distinct(shares) { fail calls.invalid("List each reinsurer only once.") }
+  if not layers.fit_in_a_layer(shares) {
+    fail calls.invalid("The shares add up to more than 100%.")
+  }
+}
+
+// The program with this layer added, or put in place of the one that has its id.
+fn with_layer(program: Program, layer: Layer) -> Program {
+  others = program.layers.filter(other => other.id != layer.id)
+  for other in others {
+    if names.are_alike(other.name, layer.name) {
+      fail calls.invalid("Another layer has that name.", field: "name")
+    }
+
+    if other.bottom < layer.top and layer.bottom < other.top {
+      band = "{other.bottom.with_commas()} to {other.top.with_commas()}"
+      fail calls.invalid("That overlaps {other.name}, which runs from {band}.")
+    }
+  }
+
+  Program { ..program, layers: (others + [layer]).sorted_by(it => it.bottom) }
+}

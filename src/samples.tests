@@ -1,0 +1,58 @@
+// The program that most scenes start from. Its figures are few enough to work out by hand.
+import calls { Edit }
+import server/scenarios { TestClient }
+import ../share/layer_form { LayerForm }
+import ../share/layers { Share }
+import ../share/program { Program, gulf_wind }
+import ../share/typed_amount { TypedAmount }
+import ./account { signed_in }
+import ./reinsurers
+import ./programs
+import ./layer_terms
+
+// `id` is the program's, and `alder` and `boreal` are the reinsurers'.
+pub data Sample { lead: TestClient, id: Text, alder: Text, boreal: Text }
+
+// Lower runs from 10m to 30m, and pays up to 30m a year. Alder has 60% of it, and Boreal 30%.
+// Upper runs from 40m to 90m, and pays up to 50m a year. Boreal has all of it.
+pub fn sample_program() -> Sample {
+  lead = signed_in("lead")
+  alder = lead.send(Server.reinsurers.add("Alder Re"))
+  boreal = lead.send(Server.reinsurers.add("Boreal Re"))
+  id = lead.send(Server.programs.create(gulf_wind(), none))
+  lower_shares = [
+    Share { reinsurer_id: alder, percent: 60 },
+    Share { reinsurer_id: boreal, percent: 30 },
+  ]
+  upper_shares = [Share { reinsurer_id: boreal, percent: 100 }]
+  lead.send(Server.layer_terms.add(id, typed_layer("Upper", 40, 90, 50, upper_shares)))
+  lead.send(Server.layer_terms.add(id, typed_layer("Lower", 10, 30, 30, lower_shares)))
+  Sample { lead, id, alder, boreal }
+}
+
+pub fn millions(count: Int) -> TypedAmount { TypedAmount { amount: count * 1_000_000 } }
+
+pub fn typed_layer(
+  name: Str,
+  bottom: Int,
+  top: Int,
+  limit: Int,
+  shares: [Share] = [],
+) -> LayerForm {
+  LayerForm {
+    name,
+    bottom: millions(bottom),
+    top: millions(top),
+    annual_limit: millions(limit),
+    shares,
+  }
+}
+
+pub fn Sample.program(self) -> Program { @lead.send(Server.programs.get(@id)) }
+
+pub fn Sample.change_layer(self, position: Size, change: fn(edit LayerForm)) {
+  layer = copy @program().layers[position]
+  var typed = LayerForm(layer)
+  change(edit typed)
+  _ = @lead.send(Server.layer_terms.update(@id, layer.id, Edit.of(LayerForm(layer), typed)))
+}
