@@ -3,22 +3,33 @@ import time
 import ./layers { Tower }
 import ./money { Currency }
 import ./names { Name }
+import ./storms { Storm }
+import ./year { Year }
 
 pub type FirstDay = time.Date where 1900 <= it.year <= 2999, "Enter a date between 1900 and 2999."
 
 pub data Details { insurer: Name, name: Name, first_day: FirstDay, currency: Currency = :usd }
 
-pub data Program { key id: Text, details: Details, layers: Tower = [] }
+// `storms` is in the order that they were entered.
+pub data Program { key id: Text, details: Details, layers: Tower = [], storms: List<Storm> = [] }
+
+pub fn Program.run(self) -> Year { year.run(@layers, @storms) }
 
 pub fn Details.title(self) -> Text { "{@insurer} · {@name} {@first_day.year}" }
 
 // Whether a date is in the program's year, which runs up to the anniversary of its first day.
 pub fn Details.covers(self, date: time.Date) -> Bool { @first_day <= date <= @last_day() }
 
+// Whether storms that were entered under these details would mean the same under `other`.
+pub fn Details.has_same_basis(self, other: Details) -> Bool {
+  @first_day == other.first_day and @currency == other.currency
+}
+
 pub fn Details.last_day(self) -> time.Date {
-  year = @first_day.year + 1
+  next_year = @first_day.year + 1
 
   // A year that starts on February 29 has its anniversary on March 1.
-  anniversary = time.Date.of(year, @first_day.month, @first_day.day) else time.Date.of(year, 3, 1)
+  anniversary =
+    time.Date.of(next_year, @first_day.month, @first_day.day) else time.Date.of(next_year, 3, 1)
   anniversary?.plus_days(-1) else panic("a first day is far from the calendar's ends")
 }

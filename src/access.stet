@@ -4,9 +4,10 @@ import calls
 import server/backend { User }
 import server/private_rows { Private, Reader }
 import ../share/program { Program }
+import ../share/storms { Storm }
 import ./roles
 import ./roles { Role }
-import ./state { State }
+import ./state { SavedStorm, State }
 
 pub type Action = see_programs | change_storms | change_terms
 
@@ -50,5 +51,12 @@ pub fn Desk.programs(self, db: State) -> List<Program> {
 
 pub fn Desk.program(self, db: State, id: Str) -> Program {
   terms = @open(db.programs.get(id) else fail calls.not_found("There's no such program."))
-  Program { id, details: terms.details, layers: terms.layers }
+  entered = db.storms.all().under(id).keys().map(key => @storm(db, id, key.1))
+  Program { id, details: terms.details, layers: terms.layers, storms: entered }
+}
+
+pub fn Desk.storm(self, db: State, program_id: Str, id: Str) -> Storm {
+  row = db.storms.get((program_id, id)) else fail calls.not_found("There's no such storm.")
+  SavedStorm { name, date, loss, revision, is_withdrawn } = @open(row)
+  Storm { id, name, date, loss, revision, is_withdrawn }
 }

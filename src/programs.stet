@@ -38,6 +38,10 @@ export mutation update(
   desk = access.desk(user)
   saved = desk.program(db, id)
   typed = details.over(saved.details)
+  if has_storms(db, id) and not typed.has_same_basis(saved.details) {
+    fail calls.invalid("A program's first day and currency can't change once it has storms.")
+  }
+
   check_title_is_free(desk, db, id, typed)
   db.put_terms(Program { ..saved, details: typed })
   typed
@@ -47,8 +51,14 @@ export mutation delete(user: User, edit db: State, edit tx: Tx, seen: Seen<Progr
   access.permit(tx.role, :change_terms)
   id = seen.value.id
   seen.check_unchanged(access.desk(user).program(db, id))
+  if has_storms(db, id) {
+    fail calls.invalid("A program that has storms can't be deleted.")
+  }
+
   db.programs.remove(id)
 }
+
+fn has_storms(db: State, id: Str) -> Bool { db.storms.count_under(id) > 0 }
 
 fn check_title_is_free(desk: Desk, db: State, id: Str, details: Details) {
   title = details.title()

@@ -1,14 +1,18 @@
 // The program that most scenes start from. Its figures are few enough to work out by hand.
-import calls { Edit }
+import calls { Edit, Seen }
 import server/scenarios { TestClient }
+import ../share/estimate { Estimate, Revision }
 import ../share/layer_form { LayerForm }
 import ../share/layers { Share }
 import ../share/program { Program, gulf_wind }
+import ../share/storms { Storm }
 import ../share/typed_amount { TypedAmount }
+import ../share/year { day }
 import ./account { signed_in }
 import ./reinsurers
 import ./programs
 import ./layer_terms
+import ./estimates
 
 // `id` is the program's, and `alder` and `boreal` are the reinsurers'.
 pub data Sample { lead: TestClient, id: Text, alder: Text, boreal: Text }
@@ -28,6 +32,20 @@ pub fn sample_program() -> Sample {
   lead.send(Server.layer_terms.add(id, typed_layer("Upper", 40, 90, 50, upper_shares)))
   lead.send(Server.layer_terms.add(id, typed_layer("Lower", 10, 30, 30, lower_shares)))
   Sample { lead, id, alder, boreal }
+}
+
+// The storms are entered out of date order. In millions, they come to this:
+//
+//     Storm  Loss  Lower  Upper  Alder  Boreal  Insurer
+//     Ada      25     15      0      9     4.5     11.5
+//     Bo       45     15      5      9     9.5     26.5
+//     Cy      100      0     45      0      45       55
+pub fn sample_year() -> Sample {
+  sample = sample_program()
+  sample.enter("Cy", "2026-10-01", 100)
+  sample.enter("Ada", "2026-08-01", 25)
+  sample.enter("Bo", "2026-09-01", 45)
+  sample
 }
 
 pub fn millions(count: Int) -> TypedAmount { TypedAmount { amount: count * 1_000_000 } }
@@ -55,4 +73,29 @@ pub fn Sample.change_layer(self, position: Size, change: fn(edit LayerForm)) {
   var typed = LayerForm(layer)
   change(edit typed)
   _ = @lead.send(Server.layer_terms.update(@id, layer.id, Edit.of(LayerForm(layer), typed)))
+}
+
+pub fn typed_storm(name: Str, date: Str, loss: Int) -> Estimate {
+  Estimate { name, date: day(date), loss: millions(loss) }
+}
+
+pub fn revision_to(seen: Storm, loss: Int) -> Edit<Revision> {
+  Edit.of(Revision(seen), Revision(Storm { ..seen, loss: millions(loss).amount }))
+}
+
+pub fn Sample.storm(self, name: Str) -> Storm {
+  @program().storms.first_where(storm => storm.name == name) else panic("there's no such storm")
+}
+
+pub fn Sample.enter(self, name: Str, date: Str, loss: Int) {
+  _ = @lead.send(Server.estimates.enter(@id, typed_storm(name, date, loss)))
+}
+
+pub fn Sample.revise(self, name: Str, loss: Int) {
+  seen = @storm(name)
+  _ = @lead.send(Server.estimates.revise(@id, seen.id, revision_to(seen, loss)))
+}
+
+pub fn Sample.set_withdrawn(self, name: Str, is_withdrawn: Bool) {
+  @lead.send(Server.estimates.set_withdrawn(@id, Seen.of(@storm(name)), is_withdrawn))
 }

@@ -1,12 +1,15 @@
 // What the server saves, and the rules that every change has to follow. Rows are held in memory,
 // and each change is synced to a log on disk before the reply is sent.
+import time
 import server/members
 import server/private_rows { Private }
 import server/saved_state
 import server/store
+import ../share/money { Amount }
 import ../share/names { Name }
 import ../share/layers { Tower }
 import ../share/program { Details, Program }
+import ../share/storms { Storm }
 import ./roles { Role }
 
 // The owner of every private row. access.stet says who may read them.
@@ -15,10 +18,21 @@ pub const analysts = "analysts"
 // The part of a program that a lead sets.
 pub data Terms { details: Details, layers: Tower }
 
+pub data SavedStorm {
+  name: Name,
+  date: time.Date,
+  loss: Amount,
+  revision: Size,
+  is_withdrawn: Bool,
+}
+
 pub type State {
   pub names: store.Table<Text, Name> = store.Table(),               // people's, by user id
   pub reinsurers: store.Table<Text, Name> = store.Table(),          // by id
   pub programs: store.Table<Text, Private<Terms>> = store.Table(),  // by id
+
+  // By program and id. Ids sort in the order that they were made.
+  pub storms: store.Table<(Text, Text), Private<SavedStorm>> = store.Table(),
 }
 
 pub State is store.Tables
@@ -27,6 +41,17 @@ pub fn State.put_terms(edit self, program: Program) {
   @programs.put(program.id, Private(analysts, Terms {
     details: program.details,
     layers: program.layers,
+  }))
+}
+
+pub fn State.put_storm(edit self, program_id: Str, storm: Storm) {
+  Storm { id, name, date, loss, revision, is_withdrawn } = storm
+  @storms.put((program_id, id), Private(analysts, SavedStorm {
+    name,
+    date,
+    loss,
+    revision,
+    is_withdrawn,
   }))
 }
 
@@ -49,7 +74,8 @@ pub State is saved_state.Stored {
   // This runs after every change, and nothing is saved if a rule is broken. Each `proved require`
   // has `stet prove` show that no mutation can break that rule.
   fn rules(before: State, after: State, edit tx: saved_state.Tx) {
-    State { names, reinsurers, programs } = after
+    State { names, reinsurers, programs, storms } = after
+    reader = private_rows.read_as(analysts)
     is_lead = tx.role >= Role.lead.rank()
 
     only_own_name = names.all_changes(before.names, (member_id, _, _) => member_id == tx.user_id)
@@ -59,5 +85,35 @@ pub State is saved_state.Stored {
       and programs.all_changes(before.programs, (_, _, _) => is_lead)
     kept_by_lead = tx.keeps_rule("only a lead changes the terms", by_lead)
     proved require kept_by_lead
+
+    by_analyst = storms.all_changes(before.storms, (_, _, _) => tx.role >= Role.analyst.rank())
+    kept_by_analyst = tx.keeps_rule("only an analyst changes a storm", by_analyst)
+    proved require kept_by_analyst
+
+    in_sequence = storms.all_changes(before.storms, (_, old_row, new_row) => {
+      new_row?.read(reader)?.revision == (old_row?.read(reader)?.revision else 0) + 1
+    })
+
+    kept_in_sequence =
+      tx.keeps_rule("each revision of a storm follows the one that it replaces", in_sequence)
+    proved require kept_in_sequence
+
+    in_the_year = storms.all_changes(before.storms, ((program_id, _), old_row, new_row) => {
+      date = new_row?.read(reader)?.date else return true
+      old_row?.read(reader)?.date == date
+        or programs.get(program_id)?.read(reader)?.details.covers(date) == true
+    })
+
+    kept_in_the_year = tx.keeps_rule("a storm is within its program's year", in_the_year)
+    proved require kept_in_the_year
+
+    same_basis = programs.all_changes(before.programs, (id, old_row, new_row) => {
+      was = old_row?.read(reader)?.details else return true
+      storms.count_under(id) == 0 or new_row?.read(reader)?.details.has_same_basis(was) == true
+    })
+
+    kept_same_basis =
+      tx.keeps_rule("a program that has storms keeps its year and its currency", same_basis)
+    proved require kept_same_basis
   }
 }

@@ -1,11 +1,19 @@
 // These tests break each rule in `State.rules` on purpose. The mutations never do, so nothing else
 // would notice if a rule were weakened or removed.
-
 import ../share/program { gulf_wind }
+import ../share/year { day, storm, two_layers }
 
-// Returns whether the rules let Ann, in this role, make the edit.
+fn gulf() -> Program {
+  Program { id: "gulf", details: gulf_wind(), layers: two_layers() }
+}
+
+fn ada(revision: Size) -> Storm { Storm { ..storm("Ada", "2026-08-01", 250), revision } }
+
+// Returns whether the rules let Ann, in this role, make the edit to a program that has one storm.
 fn is_allowed(role: Role, make_edit: fn(edit State)) -> Bool {
-  before = State {}
+  var before = State {}
+  before.put_terms(gulf())
+  before.put_storm("gulf", ada(2))
   var after = copy before, tx = saved_state.fake_tx("ann", Moment.epoch(), role.rank())
   make_edit(edit after)
   saved_state.run_rules(before, after, edit tx)
@@ -21,6 +29,30 @@ test "only a lead can set someone else's name" {
 test "only a lead changes the terms" {
   role = each(Role.participant, Role.analyst, Role.lead)
   expect is_allowed(role, db => db.reinsurers.put("new", "New Re")) == (role == :lead)
-  renewal = Program { id: "next", details: gulf_wind("2027-06-01") }
-  expect is_allowed(role, db => db.put_terms(renewal)) == (role == :lead)
+  expect is_allowed(role, db => db.put_terms(Program { ..gulf(), layers: [] })) == (role == :lead)
+}
+
+test "only an analyst changes a storm" {
+  role = each(Role.participant, Role.analyst, Role.lead)
+  expect is_allowed(role, db => db.put_storm("gulf", ada(3))) == (role != :participant)
+}
+
+test "each revision of a storm follows the one that it replaces" {
+  expect not is_allowed(:lead, db => db.put_storm("gulf", Storm { ..ada(each(1, 2, 4)), loss: 9 }))
+  expect not is_allowed(:lead, db => db.storms.remove(("gulf", "Ada")))
+}
+
+test "a storm is within its program's year" {
+  expect not is_allowed(:lead, db => db.put_storm("gulf", Storm {
+    ..ada(3),
+    date: day("2027-06-01"),
+  }))
+
+  expect not is_allowed(:lead, db => db.put_storm("no such program", ada(1)))
+}
+
+test "a program that has storms keeps its year and its currency" {
+  details = each(gulf_wind("2026-07-01"), Details { ..gulf_wind(), currency: :eur })
+  expect not is_allowed(:lead, db => db.put_terms(Program { ..gulf(), details }))
+  expect not is_allowed(:lead, db => db.programs.remove("gulf"))
 }

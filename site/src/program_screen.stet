@@ -69,7 +69,9 @@ view ProgramMenu(program: Program) {
   <menus.Menu class="icon" aria-label="Program settings">
     view label() { <Icon name={icons.ellipsis}/> }
     <menus.MenuItem on.click={@is_editing = true}>"Edit program"</menus.MenuItem>
-    <menus.MenuItem on.click={delete()}>"Delete program"</menus.MenuItem>
+    if program.storms.is_empty() {
+      <menus.MenuItem on.click={delete()}>"Delete program"</menus.MenuItem>
+    }
   </menus.Menu>
   if @is_editing {
     <EditProgramDialog program={program} on.close={@is_editing = false}/>

@@ -1,0 +1,140 @@
+import tasks
+import server/scenarios { kill, start }
+import ../share/program { gulf_wind }
+import ../share/year { day }
+import ./main { play }
+import ./people { invited }
+import ./programs
+import ./samples { revision_to, sample_program, sample_year, typed_storm }
+
+test "a revision that's based on an outdated estimate is refused" with scenarios {
+  play(() => {
+    (sample, (ann, _)) = (sample_year(), invited("ann", :analyst))
+    seen = sample.storm("Ada")
+    sample.revise("Ada", 28)
+    expect ann.send(Server.estimates.revise(sample.id, seen.id, revision_to(seen, 12))) fails e
+      and e.message
+        == "Nothing was saved, because Ada has changed since you saw it. It's now estimated at 28,000,000."
+    expect ann.send(Server.estimates.set_withdrawn(sample.id, Seen.of(seen), true)) fails e
+      and e.code == "changed_elsewhere"
+    expect sample.storm("Ada").loss == 28_000_000 and not sample.storm("Ada").is_withdrawn
+  })
+}
+
+test "an estimate is outdated even if the storm has been changed back" with scenarios {
+  play(() => {
+    sample = sample_year()
+    seen = sample.storm("Ada")
+    sample.revise("Ada", 28)
+    sample.revise("Ada", 25)
+    expect sample.lead.send(
+      Server.estimates.revise(sample.id, seen.id, revision_to(seen, 12))
+    ) fails e and e.code == "changed_elsewhere"
+
+    forged = Edit.of(Revision(sample.storm("Ada")), Revision(Storm { ..seen, loss: 1 }))
+    expect sample.lead.send(Server.estimates.revise(sample.id, seen.id, forged)) fails e
+      and e.message.contains("has changed since you saw it")
+  })
+}
+
+test "of three analysts who revise one estimate at once, just one succeeds" with scenarios {
+  play(() => {
+    sample = sample_year()
+    analysts = ["ann", "bo", "cy"].map(name => invited(name, :analyst).0)
+    seen = sample.storm("Ada")
+    replies = tasks.map_index(analysts.size, i => {
+      analysts[i].post_call(Server.estimates.revise(sample.id, seen.id, revision_to(seen, i)))
+    })
+
+    winner = replies.find_where(reply => reply.status() == 200) else panic("all were refused")
+    expect replies.count(reply => reply.status() == 200) == 1
+    expect sample.storm("Ada") == Storm { ..seen, loss: winner * 1_000_000, revision: 2 }
+  })
+}
+
+test "a storm that two analysts enter at once is only counted once" with scenarios {
+  play(() => {
+    (sample, names_typed) = (sample_program(), ["Hurricane Ada", "hurricane  ada "])
+    analysts = ["ann", "bo"].map(name => invited(name, :analyst).0)
+    replies = tasks.map_index(analysts.size, i => {
+      analysts[i].post_call(
+        Server.estimates.enter(sample.id, typed_storm(names_typed[i], "2026-08-01", 25))
+      )
+    })
+
+    expect replies.count(reply => reply.contains("already been entered")) == 1
+    expect sample.program().storms.size == 1
+  })
+}
+
+test "a revision is saved once, even if it's sent again after a restart" with scenarios {
+  play(() => {
+    sample = sample_year()
+    (seen, same_call) = (sample.storm("Ada"), sample.lead.with_header("idempotency-key", "k1"))
+    _ = same_call.send(Server.estimates.revise(sample.id, seen.id, revision_to(seen, 28)))
+    kill()
+    start([])
+    _ = same_call.send(Server.estimates.revise(sample.id, seen.id, revision_to(seen, 28)))
+    expect sample.storm("Ada") == Storm { ..seen, loss: 28_000_000, revision: 2 }
+  })
+}
+
+// A scene starts on 2027-03-01.
+test "a storm's date has to be in the program's year, and can't be in the future" with scenarios {
+  play(() => {
+    sample = sample_year()
+    seen = sample.storm("Ada")
+    for (date, reason) in [
+      ("2026-05-31", "outside"), ("2027-06-01", "outside"), ("2027-03-02", "hasn't come"),
+    ] {
+      expect sample.lead.send(Server.estimates.enter(sample.id, typed_storm("Di", date, 5))) fails e
+        and e.message.contains(reason)
+      moved = Edit.of(Revision(seen), Revision(Storm { ..seen, date: day(date) }))
+      expect sample.lead.send(Server.estimates.revise(sample.id, seen.id, moved)) fails e
+        and e.message.contains(reason)
+    }
+
+    sample.enter("First day", "2026-06-01", 5)
+    sample.enter("Today", "2027-03-01", 5)
+  })
+}
+
+test "a revision has to change something, in a storm that isn't withdrawn" with scenarios {
+  play(() => {
+    sample = sample_year()
+    expect sample.revise("Ada", 25) fails e
+      and e.message == "That's the same as the current estimate."
+    sample.set_withdrawn("Ada", true)
+    expect sample.revise("Ada", 28) fails e and e.message.contains("Restore it first.")
+    sample.set_withdrawn("Ada", false)
+    sample.revise("Ada", 28)
+  })
+}
+
+test "a participant can't enter, revise or withdraw a storm" with scenarios {
+  play(() => {
+    (sample, (pat, _)) = (sample_year(), invited("pat"))
+    seen = sample.storm("Ada")
+    expect pat.send(Server.estimates.enter(sample.id, typed_storm("Di", "2026-08-01", 5))) fails e
+      and e.message == "Only an analyst can enter or revise a storm."
+    expect pat.send(Server.estimates.revise(sample.id, seen.id, revision_to(seen, 0))) fails e
+      and e.kind is :forbidden
+    expect pat.send(Server.estimates.set_withdrawn(sample.id, Seen.of(seen), true)) fails e
+      and e.kind is :forbidden
+  })
+}
+
+test "a program that has storms keeps its year and its currency, and can't be deleted"
+    with scenarios {
+  play(() => {
+    sample = sample_year()
+    for details in [gulf_wind("2026-07-01"), program.Details { ..gulf_wind(), currency: :eur }] {
+      expect sample.lead.send(
+        Server.programs.update(sample.id, Edit.of(gulf_wind(), details))
+      ) fails e and e.message.contains("can't change once it has storms")
+    }
+
+    expect sample.lead.send(Server.programs.delete(Seen.of(sample.program()))) fails e
+      and e.message == "A program that has storms can't be deleted."
+  })
+}
