@@ -67,6 +67,10 @@ pub fn Year.total(self, figure: fn(Size) -> Int) -> Int {
   total
 }
 
+pub fn Year.total_loss(self) -> Int { @storms.sum(storm => Int(storm.loss)) }
+pub fn Year.total_ceded(self) -> Int { @total(position => @ceded(position)) }
+pub fn Year.total_retained(self) -> Int { @total(position => @retained(position)) }
+
 // No loss is recovered twice: the reinsurers together never owe more than a storm cost.
 pub proof fn insurer_never_profits(tower: Tower, entered: [Storm], position: Size) {
   require position < run(tower, entered).storms.size

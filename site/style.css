@@ -32,3 +32,15 @@ dialog.roomy { width: 38rem }
 .share-fields { display: grid; gap: .5rem }
 .share-fields > .row { display: grid; grid-template-columns: 1fr 9rem auto }
 .share-fields .input input { min-width: 0; text-align: end }
+
+.back { display: inline-flex; align-items: center; gap: .375rem; justify-self: start; font-size: .875rem; text-decoration: none }
+.hinted { display: grid; gap: .25rem }
+.workbench { display: grid; gap: 2rem; align-items: start }
+@media (min-width: 60rem) { .workbench { grid-template-columns: 24rem minmax(0, 1fr) } }
+
+.figure-table { font-variant-numeric: tabular-nums }
+.figure-table small { display: block; color: var(--muted-foreground) }
+.figure-table .total td { font-weight: 600; background: var(--muted) }
+.figure-table .total td:not(:first-child) { text-align: end }
+.rise { color: var(--destructive) }
+.fall { color: var(--success) }

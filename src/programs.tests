@@ -1,9 +1,11 @@
 import test_tabs { css }
-import server/scenarios
+import server/scenarios { wait }
 import ../share/program { gulf_wind }
 import ./account { signed_in }
 import ./main { play }
 import ./people { invited }
+import ./samples { millions, sample_program, sample_year }
+import ./screens { table_in }
 
 test "a lead sets up a program, corrects it and deletes it" with scenarios, test_tabs {
   play(() => {
@@ -60,5 +62,65 @@ test "an analyst reads a program but can't change it" with scenarios, test_tabs 
       and e.kind is :forbidden
     expect ann.send(Server.programs.delete(Seen.of(ann.send(Server.programs.get(id))))) fails e
       and e.kind is :forbidden
+  })
+}
+
+// ## The year at a glance
+
+test "storms are shown in date order, with who bears each" with scenarios, test_tabs {
+  play(() => {
+    sample = sample_year()
+    tab = sample.lead.open_tab("/programs/{sample.id}")
+    expect tab.texts(css(".stats dd")) == ["$170,000,000", "$77,000,000", "$93,000,000", "$0"]
+    expect table_in(tab, "Storms") == [
+      "Storm | Loss | Lower | Upper | Reinsurers owe | Insurer keeps",
+      "Ada Aug 1, 2026 | $25,000,000 | $13,500,000 | – | $13,500,000 | $11,500,000",
+      "Bo Sep 1, 2026 | $45,000,000 | $13,500,000 | $5,000,000 | $18,500,000 | $26,500,000",
+      "Cy Oct 1, 2026 | $100,000,000 | – | $45,000,000 | $45,000,000 | $55,000,000",
+      "Total | $170,000,000 | $27,000,000 | $50,000,000 | $77,000,000 | $93,000,000",
+    ]
+
+    tab.click("Programs")
+    expect tab.texts(css(".cards dd")) == ["$170,000,000", "$77,000,000", "$93,000,000"]
+  })
+}
+
+test "an analyst enters a storm, and a colleague's screen follows" with scenarios, test_tabs {
+  play(() => {
+    sample = sample_program()
+    watching = sample.lead.open_tab("/programs/{sample.id}")
+    expect watching.is_visible("No storms have been entered yet.")
+
+    tab = invited("ann", :analyst).0.open_tab("/programs/{sample.id}")
+    tab.click("Enter a storm")
+    tab.type("Name", "Ada")
+    tab.type("Date", "2026-05-01")
+    tab.type("Loss to the insurer", "25m")
+    expect tab.is_visible("$25,000,000")
+    tab.click("Save storm")
+    expect tab.is_visible("That date is outside the program's year, 2026-06-01 to 2027-05-31.")
+    tab.type("Date", "2026-08-01")
+    tab.set_network(:lost_reply(1))
+    tab.click("Save storm")
+    wait(45s)
+    expect tab.address() == "/programs/{sample.id}"
+    expect watching.texts(css(".stats dd"))
+      == ["$25,000,000", "$13,500,000", "$11,500,000", "$65,000,000"]
+  })
+}
+
+test "the page works out the largest amounts exactly" with scenarios, test_tabs {
+  play(() => {
+    sample = sample_program()
+    sample.change_layer(1, layer => {
+      (layer.top, layer.annual_limit) = (millions(1_000_000), millions(1_000_000))
+      layer.bottom.amount = 40_000_001
+      layer.shares[0].percent = 99.9999
+    })
+
+    // Lower's reinsurers owe 18,000,000, and 99.9999% of 999,959,999,999 is 999,959,000,039.000001.
+    sample.enter("Ada", "2026-08-01", 1_000_000)
+    expect sample.lead.open_tab("/programs/{sample.id}").texts(css(".stats dd"))[1]
+      == "$999,977,000,039"
   })
 }

@@ -3,6 +3,7 @@ import calls { CallError }
 import site
 import ./layout { Doorway }
 import ./account_screen
+import ./new_storm_screen
 import ./people_screen
 import ./program_screen
 import ./programs_screen

@@ -7,6 +7,10 @@ import ../../src/reinsurers { Reinsurer }
 
 pub fn money(amount: Int, currency: Currency) -> Text { "{currency.symbol}{amount.with_commas()}" }
 
+pub fn change(amount: Int, currency: Currency) -> Text {
+  "{if amount < 0 { "−" } else { "+" }}{money(amount.abs(), currency)}"
+}
+
 // Shortens a round amount, as to $12.5m. It never rounds one, so it can be used for a layer's
 // terms.
 pub fn short_money(amount: Int, currency: Currency) -> Text {

@@ -88,7 +88,7 @@ view ShareFields(edit shares: Draft<List<Share>>, reinsurers: List<Reinsurer>) {
               value={edit @shares[i].percent}
               required
             />
-            "%"
+            <span>"%"</span>
           </div>
         </div>
         <button

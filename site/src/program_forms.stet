@@ -18,7 +18,7 @@ pub view NewProgramDialog(earlier: List<Program>, on.close) {
       on.submit={
         id = await Server.programs.create(form)
         form.reset()
-        router.push("/programs/{id}")
+        router.push("/programs/{id}?tab=layers")
       }
     >
       <DetailsFields details={edit @draft}/>

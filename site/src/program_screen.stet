@@ -13,12 +13,14 @@ import ./format
 import ./layers_tab { LayersTab }
 import ./layout { Shell }
 import ./program_forms { EditProgramDialog }
+import ./storms_tab { StormsTab }
 
 table Tab | label: Str {
+  storms  | "Storms"
   layers  | "Layers"
 }
 
-view ProgramScreen(id: Text, edit tab: Tab = :layers) at "/programs/{id}" in Shell {
+view ProgramScreen(id: Text, edit tab: Tab = :storms) at "/programs/{id}" in Shell {
   live program = await Server.programs.get(id)
   live everyone = await Server.reinsurers.list()
   live me = await Server.account.me()
@@ -30,6 +32,9 @@ view ProgramScreen(id: Text, edit tab: Tab = :layers) at "/programs/{id}" in She
       <h1>{@details.title()}</h1>
       <p>"{format.period(@details)} · {@details.currency.code}"</p>
     </hgroup>
+    <a class="button primary" href="/programs/{id}/new-storm">
+      <Icon name={icons.plus}/>"Enter a storm"
+    </a>
     if @me.may.has(:change_terms) { <ProgramMenu program={@program}/> }
   </header>
   <tabs.Tabs
@@ -43,6 +48,7 @@ view ProgramScreen(id: Text, edit tab: Tab = :layers) at "/programs/{id}" in She
   </tabs.Tabs>
   <tabs.Panel id="program" class="stack">
     match @tab {
+      :storms => <StormsTab program={@program}/>
       :layers => <LayersTab
         program={@program}
         reinsurers={@everyone}

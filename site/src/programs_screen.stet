@@ -38,10 +38,21 @@ view HomeScreen() at "/" in Shell {
 }
 
 view ProgramCard(program: Program) {
+  live year = program.run()
+  live currency = program.details.currency
+
   <li class="card stack">
     <hgroup>
       <h2><a href="/programs/{program.id}">{program.details.title()}</a></h2>
       <p>{format.period(program.details)}</p>
     </hgroup>
+    <dl class="figures">
+      <div>
+        <dt>"Loss from {@year.storms.size.with_noun("storm", "storms")}"</dt>
+        <dd>{format.money(@year.total_loss(), @currency)}</dd>
+      </div>
+      <div><dt>"Reinsurers owe"</dt><dd>{format.money(@year.total_ceded(), @currency)}</dd></div>
+      <div><dt>"Insurer keeps"</dt><dd>{format.money(@year.total_retained(), @currency)}</dd></div>
+    </dl>
   </li>
 }

@@ -1,0 +1,69 @@
+// A program's year at a glance, with its storms in date order.
+import locale
+import ../../share/program { Program }
+import ../../share/year { Year }
+import ./figure_table { FigureRow, FigureTable }
+import ./format
+
+pub view StormsTab(program: Program) {
+  live year = program.run()
+  live currency = program.details.currency
+  live withdrawn = program.storms.filter(storm => storm.is_withdrawn)
+
+  <dl class="stats">
+    <div>
+      <dt>"Loss from {@year.storms.size.with_noun("storm", "storms")}"</dt>
+      <dd>{format.money(@year.total_loss(), @currency)}</dd>
+    </div>
+    <div><dt>"Reinsurers owe"</dt><dd>{format.money(@year.total_ceded(), @currency)}</dd></div>
+    <div><dt>"Insurer keeps"</dt><dd>{format.money(@year.total_retained(), @currency)}</dd></div>
+    <div>
+      <dt>"Annual limits left"</dt>
+      <dd>{format.money(@year.covers.sum(cover => cover.left()), @currency)}</dd>
+    </div>
+  </dl>
+  <section>
+    <hgroup>
+      <h2>"Storms in date order"</h2>
+      <p>"Under each layer is what its reinsurers owe."</p>
+    </hgroup>
+    <FigureTable
+      label="Storms"
+      rows_heading="Storm"
+      headings={headings_for(@year)}
+      rows={rows_for(@year)}
+      currency={@currency}
+      empty="No storms have been entered yet."
+    >
+      view title(row) {
+        <a class="row-link" href="/programs/{program.id}/storms/{row.id}">{row.title}</a>
+      }
+    </FigureTable>
+    if not @withdrawn.is_empty() {
+      <p class="row muted withdrawn">
+        "Withdrawn, and not counted:"
+        for storm in @withdrawn {
+          <a href="/programs/{program.id}/storms/{storm.id}">{storm.name}</a>
+        }
+      </p>
+    }
+  </section>
+}
+
+fn headings_for(year: Year) -> List<Text> {
+  var headings: List<Text> = ["Loss"]
+  for cover in year.covers { headings.push(cover.layer.name) }
+  headings + ["Reinsurers owe", "Insurer keeps"]
+}
+
+fn rows_for(year: Year) -> List<FigureRow> {
+  var rows = List<FigureRow>()
+  for position, storm in year.storms {
+    var figures: List<Int> = [storm.loss]
+    for cover in year.covers { figures.push(cover.layer.ceded(cover.payments[position])) }
+    figures += [year.ceded(position), year.retained(position)]
+    rows.push(FigureRow { id: storm.id, title: storm.name, note: locale.date(storm.date), figures })
+  }
+
+  rows
+}

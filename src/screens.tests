@@ -1,0 +1,10 @@
+// Helpers for reading back what a screen shows.
+import test_tabs { BrowserTab, css }
+
+// The table that has this label, with a line for each row and a bar between its cells.
+pub fn table_in(tab: BrowserTab, label: Str) -> List<Text> {
+  table = "table[aria-label='{label}']"
+  width = tab.count(css("{table} thead th"))
+  cells = tab.texts(css("{table} th, {table} td")).map(text => text.words().list().join(" "))
+  cells.filter(text => not text.is_empty()).chunks(width).map(row => row.join(" | "))
+}
