@@ -15,6 +15,30 @@ pub data Program { key id: Text, details: Details, layers: Tower = [], storms: L
 
 pub fn Program.run(self) -> Year { year.run(@layers, @storms) }
 
+// The program with this storm added, or put in place of the one that has its id.
+pub fn Program.with_storm(self, storm: Storm) -> Program {
+  var changed = copy self
+  if @storms.find_where(other => other.id == storm.id) is some(position) {
+    changed.storms[position] = storm
+  } else {
+    changed.storms.push(storm)
+  }
+
+  changed
+}
+
+// The reinsurers that have a share of any layer.
+pub fn Program.reinsurer_ids(self) -> List<Text> {
+  var ids = List<Text>()
+  for layer in @layers {
+    for share in layer.shares {
+      if not ids.has(share.reinsurer_id) { ids.push(share.reinsurer_id) }
+    }
+  }
+
+  ids
+}
+
 pub fn Details.title(self) -> Text { "{@insurer} · {@name} {@first_day.year}" }
 
 // Whether a date is in the program's year, which runs up to the anniversary of its first day.

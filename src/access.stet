@@ -7,7 +7,7 @@ import ../share/program { Program }
 import ../share/storms { Storm }
 import ./roles
 import ./roles { Role }
-import ./state { SavedStorm, State }
+import ./state { Change, SavedStorm, State }
 
 pub type Action = see_programs | change_storms | change_terms
 
@@ -59,4 +59,13 @@ pub fn Desk.storm(self, db: State, program_id: Str, id: Str) -> Storm {
   row = db.storms.get((program_id, id)) else fail calls.not_found("There's no such storm.")
   SavedStorm { name, date, loss, revision, is_withdrawn } = @open(row)
   Storm { id, name, date, loss, revision, is_withdrawn }
+}
+
+// The oldest comes first.
+pub fn Desk.change_keys(self, db: State, program_id: Str) -> List<(Text, Text)> {
+  db.history.all().under(program_id).keys()
+}
+
+pub fn Desk.change(self, db: State, program_id: Str, id: Str) -> Change {
+  @open(db.history.get((program_id, id)) else fail calls.not_found())
 }

@@ -47,8 +47,8 @@ fn set_up_users(name: Str) -> Customer {
     people: [user],
     staff: [copy lead, copy analyst],  // They may see every user's data.
     staff_only: [
-      "/_calls/estimates/*", "/_calls/layer_terms/*", "/_calls/people/*", "/_calls/programs/*",
-      "/_calls/reinsurers/*",
+      "/_calls/estimates/*", "/_calls/history/*", "/_calls/layer_terms/*", "/_calls/people/*",
+      "/_calls/programs/*", "/_calls/reinsurers/*",
     ],
     refused: [(signed_out, "/_calls/account/me"), (analyst, only_for_leads)],
     leavers: [(leaver, lead.new_call(Server.people.set_disabled(leaver_id, true)))],

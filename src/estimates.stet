@@ -2,11 +2,13 @@
 import calls { Edit, Seen }
 import time
 import server/backend { Tx, User }
+import ../share/causes { Note, StormChange }
 import ../share/estimate { Estimate, Revision }
 import ../share/names
 import ../share/program { Program }
 import ../share/storms { Storm }
 import ./access
+import ./history
 import ./state { State }
 
 export mutation enter(
@@ -15,12 +17,13 @@ export mutation enter(
   edit tx: Tx,
   program_id: Text,
   estimate: Estimate,
+  note: Note = "",
 ) -> Text {
   access.permit(tx.role, :change_storms)
   program = access.desk(user).program(db, program_id)
   storm = estimate.to_storm(tx.new_id())
   check_fits(program, storm, tx.now)
-  db.put_storm(program_id, storm)
+  save(edit db, edit tx, program, storm, note)
   storm.id
 }
 
@@ -31,6 +34,7 @@ export mutation revise(
   program_id: Text,
   id: Text,
   change: Edit<Revision>,
+  note: Note = "",
 ) -> Revision {
   access.permit(tx.role, :change_storms)
   desk = access.desk(user)
@@ -46,7 +50,7 @@ export mutation revise(
   }
 
   check_fits(program, storm, tx.now)
-  db.put_storm(program_id, storm)
+  save(edit db, edit tx, program, storm, note)
   Revision(storm)
 }
 
@@ -60,10 +64,17 @@ export mutation set_withdrawn(
   is_withdrawn: Bool,
 ) {
   access.permit(tx.role, :change_storms)
-  saved = access.desk(user).storm(db, program_id, seen.value.id)
+  desk = access.desk(user)
+  (program, saved) = (desk.program(db, program_id), desk.storm(db, program_id, seen.value.id))
   seen.check_unchanged(saved, message: outdated(saved))
   if is_withdrawn == saved.is_withdrawn { return }
-  db.put_storm(program_id, Storm { ..saved, is_withdrawn, revision: saved.revision + 1 })
+  save(edit db, edit tx, program, Storm { ..saved, is_withdrawn, revision: saved.revision + 1 }, "")
+}
+
+fn save(edit db: State, edit tx: Tx, program: Program, storm: Storm, note: Note) {
+  change = StormChange { before: program.storms.first_where(it => it.id == storm.id), after: storm }
+  db.put_storm(program.id, storm)
+  history.record(edit db, edit tx, program, program.with_storm(storm), :storm(change), note)
 }
 
 fn revised(saved: Storm, typed: Revision) -> Storm {

@@ -1,17 +1,20 @@
 // Adding, changing and removing a program's layers.
 import calls { Edit, Seen }
 import server/backend { Tx, User }
+import ../share/causes { LayerChange }
 import ../share/layer_form { LayerForm }
 import ../share/layers { Layer, Share }
 import ../share/names
 import ../share/program { Program }
 import ./access
+import ./history
 import ./state { State }
 
 export mutation add(user: User, edit db: State, edit tx: Tx, program_id: Text, typed: LayerForm) {
   access.permit(tx.role, :change_terms)
   program = access.desk(user).program(db, program_id)
-  db.put_terms(with_layer(program, checked(db, tx.new_id(), typed)))
+  layer = checked(db, tx.new_id(), typed)
+  save(edit db, edit tx, program, LayerChange { before: none, after: layer })
 }
 
 export mutation update(
@@ -24,8 +27,13 @@ export mutation update(
 ) -> LayerForm {
   access.permit(tx.role, :change_terms)
   program = access.desk(user).program(db, program_id)
-  typed = change.over(LayerForm(layer_in(program, id)))
-  db.put_terms(with_layer(program, checked(db, id, typed)))
+  saved = layer_in(program, id)
+  typed = change.over(LayerForm(saved))
+  layer = checked(db, id, typed)
+  if layer != saved {
+    save(edit db, edit tx, program, LayerChange { before: saved, after: layer })
+  }
+
   typed
 }
 
@@ -40,7 +48,19 @@ export mutation remove(
   program = access.desk(user).program(db, program_id)
   layer = layer_in(program, seen.value.id)
   seen.check_unchanged(layer)
-  db.put_terms(Program { ..program, layers: program.layers.filter(other => other.id != layer.id) })
+  save(edit db, edit tx, program, LayerChange { before: layer, after: none })
+}
+
+fn save(edit db: State, edit tx: Tx, program: Program, change: LayerChange) {
+  var stack = program.layers.filter(layer => layer.id != change.before?.id)
+  if change.after is some(layer) {
+    check_fits(program, layer)
+    stack.push(layer)
+  }
+
+  changed = Program { ..program, layers: stack.sorted_by(layer => layer.bottom) }
+  db.put_terms(changed)
+  history.record(edit db, edit tx, program, changed, :layer(change))
 }
 
 fn layer_in(program: Program, id: Str) -> Layer {
@@ -74,10 +94,9 @@ fn check_shares(db: State, shares: [Share]) {
   }
 }
 
-// The program with this layer added, or put in place of the one that has its id.
-fn with_layer(program: Program, layer: Layer) -> Program {
-  others = program.layers.filter(other => other.id != layer.id)
-  for other in others {
+fn check_fits(program: Program, layer: Layer) {
+  for other in program.layers {
+    if other.id == layer.id { continue }
     if names.are_alike(other.name, layer.name) {
       fail calls.invalid("Another layer has that name.", field: "name")
     }
@@ -87,6 +106,4 @@ fn with_layer(program: Program, layer: Layer) -> Program {
       fail calls.invalid("That overlaps {other.name}, which runs from {band}.")
     }
   }
-
-  Program { ..program, layers: (others + [layer]).sorted_by(it => it.bottom) }
 }

@@ -4,6 +4,7 @@ import server/http
 import ./account
 import ./account_mail
 import ./estimates
+import ./history
 import ./home
 import ./layer_terms
 import ./people
@@ -23,6 +24,7 @@ pub fn config() -> http.Config {
 pub fn add(edit router: backend.Router) {
   account.add_routes(edit router)
   estimates.add_routes(edit router)
+  history.add_routes(edit router)
   home.add_routes(edit router)
   layer_terms.add_routes(edit router)
   people.add_routes(edit router)

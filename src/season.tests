@@ -11,9 +11,20 @@ import ./samples { Sample, typed_layer }
 
 pub fn busy_season() -> Sample {
   lead = signed_in("lead")
-  companies = ["Alder Re", "Boreal Reinsurance AG", "Castellan Syndicate 2140", "Dunmore Re", "Estuary Capital ILS"]
+  companies = [
+    "Alder Re",
+    "Boreal Reinsurance AG",
+    "Castellan Syndicate 2140",
+    "Dunmore Re",
+    "Estuary Capital ILS",
+  ]
   ids = companies.map(name => lead.send(Server.reinsurers.add(name)))
-  details = Details { insurer: "Gulf Coast Mutual", name: "Property catastrophe", first_day: day("2026-06-01") }
+  details = Details {
+    insurer: "Gulf Coast Mutual",
+    name: "Property catastrophe",
+    first_day: day("2026-06-01"),
+  }
+
   id = lead.send(Server.programs.create(details, none))
   for layer in [
     typed_layer("Layer 1", 20, 50, 60, shares(ids, [35, 25, 22.5, 17.5, 0])),

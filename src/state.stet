@@ -6,7 +6,9 @@ import server/private_rows { Private }
 import server/saved_state
 import server/store
 import ../share/money { Amount }
+import ../share/movements { Movement }
 import ../share/names { Name }
+import ../share/causes { Cause, Note }
 import ../share/layers { Tower }
 import ../share/program { Details, Program }
 import ../share/storms { Storm }
@@ -26,13 +28,17 @@ pub data SavedStorm {
   is_withdrawn: Bool,
 }
 
+// An entry in a program's history.
+pub data Change { at: Moment, author_id: Text, cause: Cause, note: Note, movements: List<Movement> }
+
 pub type State {
   pub names: store.Table<Text, Name> = store.Table(),               // people's, by user id
   pub reinsurers: store.Table<Text, Name> = store.Table(),          // by id
   pub programs: store.Table<Text, Private<Terms>> = store.Table(),  // by id
 
-  // By program and id. Ids sort in the order that they were made.
+  // These two are by program and id. Ids sort in the order that they were made.
   pub storms: store.Table<(Text, Text), Private<SavedStorm>> = store.Table(),
+  pub history: store.Table<(Text, Text), Private<Change>> = store.Table(),
 }
 
 pub State is store.Tables
@@ -55,6 +61,10 @@ pub fn State.put_storm(edit self, program_id: Str, storm: Storm) {
   }))
 }
 
+pub fn State.add_change(edit self, program_id: Str, id: Str, change: Change) {
+  @history.insert((program_id, id), Private(analysts, change))
+}
+
 pub const database = saved_state.Database<State>.new()
 
 // Users sign in with an email address that they've shown is theirs. Their session is in a cookie.
@@ -74,7 +84,7 @@ pub State is saved_state.Stored {
   // This runs after every change, and nothing is saved if a rule is broken. Each `proved require`
   // has `stet prove` show that no mutation can break that rule.
   fn rules(before: State, after: State, edit tx: saved_state.Tx) {
-    State { names, reinsurers, programs, storms } = after
+    State { names, reinsurers, programs, storms, history } = after
     reader = private_rows.read_as(analysts)
     is_lead = tx.role >= Role.lead.rank()
 
@@ -115,5 +125,19 @@ pub State is saved_state.Stored {
     kept_same_basis =
       tx.keeps_rule("a program that has storms keeps its year and its currency", same_basis)
     proved require kept_same_basis
+
+    is_recorded = storms.all_changes(before.storms, ((program_id, _), _, _) => {
+      history.count_under(program_id) > before.history.count_under(program_id)
+    })
+
+    kept_recorded = tx.keeps_rule("each change to a storm is recorded", is_recorded)
+    proved require kept_recorded
+
+    only_grows = history.all_changes(before.history, (_, old_row, new_row) => {
+      old_row is none and new_row?.read(reader)?.author_id == tx.user_id
+    })
+
+    kept_history = tx.keeps_rule("history is only added to, and in its author's name", only_grows)
+    proved require kept_history
   }
 }

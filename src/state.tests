@@ -1,5 +1,6 @@
 // These tests break each rule in `State.rules` on purpose. The mutations never do, so nothing else
 // would notice if a rule were weakened or removed.
+import ../share/causes { StormChange }
 import ../share/program { gulf_wind }
 import ../share/year { day, storm, two_layers }
 
@@ -9,11 +10,23 @@ fn gulf() -> Program {
 
 fn ada(revision: Size) -> Storm { Storm { ..storm("Ada", "2026-08-01", 250), revision } }
 
+fn change_by(author_id: Str) -> Change {
+  cause: Cause = :storm(StormChange { before: none, after: ada(1) })
+  Change { at: Moment.epoch(), author_id, cause, note: "", movements: [] }
+}
+
+// Saves a storm, and records that Ann did.
+fn save(edit db: State, program_id: Str, saved: Storm) {
+  db.put_storm(program_id, saved)
+  db.add_change(program_id, "2", change_by("ann"))
+}
+
 // Returns whether the rules let Ann, in this role, make the edit to a program that has one storm.
 fn is_allowed(role: Role, make_edit: fn(edit State)) -> Bool {
   var before = State {}
   before.put_terms(gulf())
   before.put_storm("gulf", ada(2))
+  before.add_change("gulf", "1", change_by("ann"))
   var after = copy before, tx = saved_state.fake_tx("ann", Moment.epoch(), role.rank())
   make_edit(edit after)
   saved_state.run_rules(before, after, edit tx)
@@ -34,25 +47,39 @@ test "only a lead changes the terms" {
 
 test "only an analyst changes a storm" {
   role = each(Role.participant, Role.analyst, Role.lead)
-  expect is_allowed(role, db => db.put_storm("gulf", ada(3))) == (role != :participant)
+  expect is_allowed(role, db => save(edit db, "gulf", ada(3))) == (role != :participant)
 }
 
 test "each revision of a storm follows the one that it replaces" {
-  expect not is_allowed(:lead, db => db.put_storm("gulf", Storm { ..ada(each(1, 2, 4)), loss: 9 }))
-  expect not is_allowed(:lead, db => db.storms.remove(("gulf", "Ada")))
+  expect not is_allowed(:lead, db => save(edit db, "gulf", Storm { ..ada(each(1, 2, 4)), loss: 9 }))
+  expect not is_allowed(:lead, db => {
+    db.storms.remove(("gulf", "Ada"))
+    db.add_change("gulf", "2", change_by("ann"))
+  })
 }
 
 test "a storm is within its program's year" {
-  expect not is_allowed(:lead, db => db.put_storm("gulf", Storm {
+  expect not is_allowed(:lead, db => save(edit db, "gulf", Storm {
     ..ada(3),
     date: day("2027-06-01"),
   }))
 
-  expect not is_allowed(:lead, db => db.put_storm("no such program", ada(1)))
+  expect not is_allowed(:lead, db => save(edit db, "no such program", ada(1)))
 }
 
 test "a program that has storms keeps its year and its currency" {
   details = each(gulf_wind("2026-07-01"), Details { ..gulf_wind(), currency: :eur })
   expect not is_allowed(:lead, db => db.put_terms(Program { ..gulf(), details }))
   expect not is_allowed(:lead, db => db.programs.remove("gulf"))
+}
+
+test "each change to a storm is recorded" {
+  expect not is_allowed(:lead, db => db.put_storm("gulf", ada(3)))
+}
+
+test "history is only added to, and in its author's name" {
+  rewritten = Private(analysts, Change { ..change_by("ann"), note: "Never mind" })
+  expect not is_allowed(:lead, db => db.history.put(("gulf", "1"), rewritten))
+  expect not is_allowed(:lead, db => db.history.remove(("gulf", "1")))
+  expect not is_allowed(:lead, db => db.add_change("gulf", "2", change_by("bo")))
 }

@@ -29,3 +29,12 @@ pub view EstimateFields(edit estimate: Draft<Estimate>, details: Details) {
     </small>
   </div>
 }
+
+pub view NoteField() {
+  <div>
+    <label>
+      "Note for the other analysts"
+      <textarea name="note" rows="2" placeholder="Where this estimate came from"></textarea>
+    </label>
+  </div>
+}

@@ -23,7 +23,9 @@ pub view FigureTable(
   title: view(FigureRow) = view(row) { {row.title} },
 ) {
   live columns = columns_for(rows_heading, headings)
-  live table = data_table.table(rows, row => row.id, @columns, data_table.Query { page_size: max(1, rows.size) })
+  live table = data_table.table(rows, row => row.id, @columns, data_table.Query {
+    page_size: max(1, rows.size),
+  })
 
   <data_table.Table
     table={@table}

@@ -4,7 +4,7 @@ import router
 import ../../share/estimate { Estimate }
 import ../../src/estimates
 import ../../src/programs
-import ./estimate_fields { EstimateFields }
+import ./estimate_fields { EstimateFields, NoteField }
 import ./layout { BackLink, FormButtons, Shell }
 
 view NewStormScreen(id: Text) at "/programs/{id}/new-storm" in Shell {
@@ -30,6 +30,7 @@ view NewStormScreen(id: Text) at "/programs/{id}/new-storm" in Shell {
       }
     >
       <EstimateFields estimate={edit @draft} details={@program.details}/>
+      <NoteField/>
       <FormButtons label="Save storm" on.cancel={router.push("/programs/{id}")}/>
     </form>
   </div>

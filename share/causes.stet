@@ -1,0 +1,24 @@
+// What someone did to a program, as its history keeps it.
+import ./layers { Layer }
+import ./storms { Storm }
+
+pub type Note = Text where it.char_count() <= 500, "Keep the note to 500 characters."
+
+// `before` is none for something that was added, and a layer's `after` is none if it was removed.
+pub data StormChange { before: Storm?, after: Storm }
+pub data LayerChange { before: Layer?, after: Layer? }
+pub type Cause = storm(StormChange) | layer(LayerChange)
+
+pub fn Cause.storm_id(self) -> Text? {
+  if self is :storm(change) { change.after.id } else { none }
+}
+
+// This has no figures, so a participant can be shown it.
+pub fn StormChange.headline(self) -> Text {
+  before = @before else return "{@after.name} was entered"
+  match (before.is_withdrawn, @after.is_withdrawn) {
+    (false, true) => "{@after.name} was withdrawn"
+    (true, false) => "{@after.name} was restored"
+    else => "{@after.name} was revised"
+  }
+}
