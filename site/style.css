@@ -44,3 +44,13 @@ dialog.roomy { width: 38rem }
 .figure-table .total td:not(:first-child) { text-align: end }
 .rise { color: var(--destructive) }
 .fall { color: var(--success) }
+
+.timeline { display: grid; grid-template-columns: minmax(0, 1fr); margin: 0; padding: 0; list-style: none }
+.timeline > li { position: relative; display: grid; grid-template-columns: minmax(0, 1fr); gap: .5rem; margin: 0 0 0 .3rem; padding: 0 0 1.75rem 1.5rem; border-inline-start: 2px solid var(--border) }
+.timeline > li:last-child { border-color: transparent }
+.timeline > li::before { content: ""; position: absolute; top: .3rem; left: calc(-.35rem - 1px); width: .7rem; height: .7rem; border-radius: 50%; background: var(--chart-1); box-shadow: 0 0 0 .3rem var(--background) }
+.timeline hgroup { display: flex; flex-wrap: wrap; align-items: baseline; gap: 0 .75rem }
+.timeline :is(h3, hgroup p, blockquote) { margin: 0 }
+.timeline blockquote { white-space: pre-line; overflow-wrap: anywhere }
+.facts { display: flex; flex-wrap: wrap; gap: .25rem 1.5rem; margin: 0; padding: 0; list-style: none }
+.facts > li { margin: 0 }

@@ -1,6 +1,10 @@
+import calls { Seen }
+import test_tabs { css }
 import server/scenarios
 import ./main { play }
-import ./samples { millions, sample_program }
+import ./samples { millions, sample_program, sample_year }
+import ./screens { table_in }
+import ./layer_terms
 
 test "each change is recorded once there's a storm, and stays as it was" with scenarios {
   play(() => {
@@ -17,5 +21,63 @@ test "each change is recorded once there's a storm, and stays as it was" with sc
     expect all.newest.size == 3 and all.newest[2] == first[0] and not all.has_more
     expect all.newest[1].movements.map(it => it.after) == [3_000_000, 1_500_000, 20_500_000]
     expect sample.lead.send(Server.history.latest(sample.id, none, 2)).has_more
+  })
+}
+
+test "the history shows how revising an early storm changed a later one" with scenarios, test_tabs {
+  play(() => {
+    sample = sample_year()
+    sample.revise("Ada", 28)
+    tab = sample.lead.open_tab("/programs/{sample.id}?tab=history")
+    expect tab.texts(css("h3"))
+      == ["Ada was revised", "Bo was entered", "Ada was entered", "Cy was entered"]
+    expect tab.texts(css(".facts li"))[..3]
+      == ["Loss: $25,000,000 → $28,000,000", "Loss: $45,000,000", "Date: Sep 1, 2026"]
+    expect tab.texts(css("summary")) == [
+      "The reinsurers' total doesn't change. It also changes who bears Bo.",
+      "The reinsurers' total doesn't change. It also changes who bears Cy.",
+      "Reinsurers owe $9,000,000 more. It also changes who bears Cy.",
+      "Reinsurers owe $68,000,000 more.",
+    ]
+
+    expect table_in(tab, "Ada was revised") == [
+      "Borne by | Ada | Bo | For the year",
+      "Alder Re | +$1,800,000 | −$1,800,000 | –",
+      "Boreal Re | +$900,000 | −$900,000 | –",
+      "The insurer | +$300,000 | +$2,700,000 | +$3,000,000",
+      "Change in loss | +$3,000,000 | – | +$3,000,000",
+    ]
+  })
+}
+
+test "the history says how a layer's terms changed" with scenarios, test_tabs {
+  play(() => {
+    sample = sample_year()
+    sample.change_layer(0, layer => {
+      layer.annual_limit = millions(20)
+      _ = layer.shares.pop()
+    })
+
+    sample.lead.send(Server.layer_terms.remove(sample.id, Seen.of(sample.program().layers[1])))
+    tab = sample.lead.open_tab("/programs/{sample.id}?tab=history")
+    expect tab.texts(css("h3"))[..2] == ["Upper was removed", "Lower was changed"]
+    expect tab.texts(css(".facts li"))[..5] == [
+      "Band: $40m to $90m", "Most in a year: $50m", "Boreal Re: 100%",
+      "Most in a year: $30m → $20m", "Boreal Re: 30% → 0%",
+    ]
+
+    expect tab.texts(css("summary"))[..2]
+      == ["Reinsurers owe $50,000,000 less.", "Reinsurers owe $15,000,000 less."]
+  })
+}
+
+test "a long history is shown twenty changes at a time" with scenarios, test_tabs {
+  play(() => {
+    sample = sample_year()
+    for loss in 1..=18 { sample.revise("Ada", loss) }
+    tab = sample.lead.open_tab("/programs/{sample.id}?tab=history")
+    expect tab.count(css("h3")) == 20
+    tab.click("Show earlier changes")
+    expect tab.count(css("h3")) == 21 and not tab.is_visible("Show earlier changes")
   })
 }

@@ -10,6 +10,7 @@ import ../../src/account
 import ../../src/programs
 import ../../src/reinsurers
 import ./format
+import ./history_list { HistoryList }
 import ./layers_tab { LayersTab }
 import ./layout { Shell }
 import ./program_forms { EditProgramDialog }
@@ -18,6 +19,7 @@ import ./storms_tab { StormsTab }
 table Tab | label: Str {
   storms  | "Storms"
   layers  | "Layers"
+  history | "History"
 }
 
 view ProgramScreen(id: Text, edit tab: Tab = :storms) at "/programs/{id}" in Shell {
@@ -49,6 +51,7 @@ view ProgramScreen(id: Text, edit tab: Tab = :storms) at "/programs/{id}" in She
   <tabs.Panel id="program" class="stack">
     match @tab {
       :storms => <StormsTab program={@program}/>
+      :history => <HistoryList program={@program} reinsurers={@everyone}/>
       :layers => <LayersTab
         program={@program}
         reinsurers={@everyone}

@@ -1,0 +1,69 @@
+// Puts a change into words, for the analysts.
+import locale
+import ../../share/causes { Cause }
+import ../../share/layers { Layer }
+import ../../share/money { Currency }
+import ../../share/storms { Storm }
+import ../../src/reinsurers { Reinsurer }
+import ./format
+
+pub fn headline(cause: Cause) -> Text {
+  match cause {
+    :storm(change) => change.headline()
+    :layer(change) => match (change.before, change.after) {
+      (none, some(layer)) => "{layer.name} was added"
+      (some(layer), none) => "{layer.name} was removed"
+      else => "{change.after?.name else "A layer"} was changed"
+    }
+  }
+}
+
+// A line for each thing that changed, as in "Loss: $25,000,000 → $28,000,000".
+pub fn details(cause: Cause, reinsurers: [Reinsurer], currency: Currency) -> List<Text> {
+  match cause {
+    :storm(change) => differences(change.before, change.after, it => storm_facts(it, currency))
+    :layer(change) => differences(change.before, change.after, it => layer_facts(it, reinsurers, currency))
+  }
+}
+
+// The notable facts are those that are listed for something that was added or removed.
+data Fact { label: Text, value: Text, is_notable: Bool = true }
+
+// `facts_of` has to give the same labels each time, in the same order.
+fn differences<T>(before: T?, after: T?, facts_of: fn(T) -> List<Fact>) -> List<Text> {
+  old_facts = before.map(it => facts_of(it)) else []
+  new_facts = after.map(it => facts_of(it)) else []
+  if before is none or after is none {
+    facts = (old_facts + new_facts).filter(fact => fact.is_notable)
+    return facts.map(fact => "{fact.label}: {fact.value}")
+  }
+
+  var lines = List<Text>()
+  for i, was in old_facts {
+    now = new_facts[i]
+    if now != was { lines.push("{was.label}: {was.value} → {now.value}") }
+  }
+
+  lines
+}
+
+fn storm_facts(storm: Storm, currency: Currency) -> List<Fact> {
+  [
+    Fact { label: "Name", value: storm.name, is_notable: false },
+    Fact { label: "Loss", value: format.money(storm.loss, currency) },
+    Fact { label: "Date", value: locale.date(storm.date) },
+  ]
+}
+
+fn layer_facts(layer: Layer, reinsurers: [Reinsurer], currency: Currency) -> List<Fact> {
+  terms: List<Fact> = [
+    Fact { label: "Name", value: layer.name, is_notable: false },
+    Fact { label: "Band", value: format.band(layer, currency) },
+    Fact { label: "Most in a year", value: format.short_money(layer.annual_limit, currency) },
+  ]
+
+  terms + reinsurers.map(it => {
+    share = layer.share_of(it.id)
+    Fact { label: it.name, value: format.percent(share), is_notable: share > 0 }
+  })
+}

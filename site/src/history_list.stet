@@ -1,0 +1,52 @@
+// A program's changes, newest first, each with what it moved.
+import calls
+import locale
+import ../../share/money { Currency }
+import ../../share/program { Program }
+import ../../src/history { Entry }
+import ../../src/reinsurers { Reinsurer }
+import ./change_wording
+import ./movements_table { MovementsTable }
+
+const step = 20
+
+// With a `storm_id`, it lists only the changes that concern that storm.
+pub view HistoryList(program: Program, reinsurers: List<Reinsurer>, storm_id: Text? = none) {
+  var count: Size = step
+  live latest = Server.history.latest(program.id, storm_id, @count)
+  live shown = calls.keep_previous(@latest)
+
+  entries = @shown.value else return
+  if entries.newest.is_empty() {
+    <p class="empty">"The history begins when the first storm is entered."</p>
+  }
+  <ol class="timeline">
+    for i, entry in entries.newest {
+      <HistoryEntry entry={entry} reinsurers={reinsurers} currency={program.details.currency} is_newest={i == 0}/>
+    }
+  </ol>
+  if entries.has_more { <p><button on.click={@count += step}>"Show earlier changes"</button></p> }
+}
+
+view HistoryEntry(entry: Entry, reinsurers: List<Reinsurer>, currency: Currency, is_newest: Bool) {
+  live headline = change_wording.headline(entry.cause)
+
+  <li>
+    <hgroup>
+      <h3>{@headline}</h3>
+      <p>"{entry.author} · {locale.date_time(entry.at)}"</p>
+    </hgroup>
+    <ul class="facts">
+      for line in change_wording.details(entry.cause, reinsurers, currency) { <li>{line}</li> }
+    </ul>
+    if not entry.note.is_blank() { <blockquote>{entry.note}</blockquote> }
+    if entry.movements.is_empty() {
+      <p class="muted">"This moved no money."</p>
+    } else {
+      <details open={is_newest}>
+        <summary>{movements_table.summary(entry.movements, entry.cause.storm_id(), currency)}</summary>
+        <MovementsTable label={@headline} moved={entry.movements} reinsurers={reinsurers} currency={currency}/>
+      </details>
+    }
+  </li>
+}
