@@ -10,6 +10,7 @@ import ./programs_screen
 import ./reinsurers_screen
 import ./reset_screens
 import ./sign_in { SignInForm }
+import ./storm_screen
 
 const config = site.Config {}
 

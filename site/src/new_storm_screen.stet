@@ -4,11 +4,14 @@ import router
 import ../../share/estimate { Estimate }
 import ../../src/estimates
 import ../../src/programs
+import ../../src/reinsurers
 import ./estimate_fields { EstimateFields, NoteField }
 import ./layout { BackLink, FormButtons, Shell }
+import ./preview { Preview }
 
 view NewStormScreen(id: Text) at "/programs/{id}/new-storm" in Shell {
   live program = await Server.programs.get(id)
+  live everyone = await Server.reinsurers.list()
   var draft = Draft<Estimate>.blank()
 
   <title>"Enter a storm"</title>
@@ -33,5 +36,6 @@ view NewStormScreen(id: Text) at "/programs/{id}/new-storm" in Shell {
       <NoteField/>
       <FormButtons label="Save storm" on.cancel={router.push("/programs/{id}")}/>
     </form>
+    <Preview program={@program} storm={@draft.value()?.to_storm("new")} reinsurers={@everyone}/>
   </div>
 }

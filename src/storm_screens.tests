@@ -1,0 +1,121 @@
+// Scenes of the screens on which analysts enter and revise a storm.
+import test_tabs { BrowserTab, css }
+import server/scenarios { TestClient, wait }
+import ./main { play }
+import ./people { invited }
+import ./samples { Sample, sample_year }
+import ./screens { table_in }
+
+fn open_storm(sample: Sample, analyst: TestClient, name: Str) -> BrowserTab {
+  tab = analyst.open_tab("/programs/{sample.id}")
+  tab.click(name)
+  tab
+}
+
+test "a storm's loss is divided into rows that add up to it" with scenarios, test_tabs {
+  play(() => {
+    sample = sample_year()
+    tab = open_storm(sample, sample.lead, "Bo")
+    expect tab.is_visible("Sep 1, 2026 · Estimated at $45,000,000 · Revision 1")
+    expect table_in(tab, "Who bears it") == [
+      "Borne by | Lower | Upper | Total",
+      "Alder Re | $9,000,000 | – | $9,000,000",
+      "Boreal Re | $4,500,000 | $5,000,000 | $9,500,000",
+      "The insurer Not placed, and rounding | $1,500,000 | – | $1,500,000",
+      "The insurer Annual limit used up | $5,000,000 | – | $5,000,000",
+      "The insurer Outside the layers | – | – | $20,000,000",
+      "Loss | $20,000,000 | $5,000,000 | $45,000,000",
+    ]
+  })
+}
+
+test "an analyst sees what a revision would do, and saving it does just that"
+    with scenarios, test_tabs {
+  play(() => {
+    sample = sample_year()
+    tab = open_storm(sample, invited("ann", :analyst).0, "Ada")
+    tab.type("Loss to the insurer", "15m")
+    tab.type("Note for the other analysts", "The adjusters have reported.")
+    effect: List<Text> = [
+      "Borne by | Ada | Bo | Cy | For the year",
+      "Alder Re | −$6,000,000 | +$3,000,000 | +$3,000,000 | –",
+      "Boreal Re | −$3,000,000 | +$1,500,000 | +$1,500,000 | –",
+      "The insurer | −$1,000,000 | −$4,500,000 | −$4,500,000 | −$10,000,000",
+      "Change in loss | −$10,000,000 | – | – | −$10,000,000",
+    ]
+
+    expect table_in(tab, "If you save this") == effect and sample.storm("Ada").revision == 1
+    tab.click("Save revision")
+    expect table_in(tab, "Ada was revised") == effect and not tab.is_visible("If you save this")
+    expect tab.is_visible("The adjusters have reported.")
+      and tab.value("Note for the other analysts") == ""
+    expect tab.texts(css("h3")) == ["Ada was revised", "Ada was entered"]
+
+    tab.type("Loss to the insurer", "16m")
+    tab.click("Save revision")
+    expect tab.is_visible("Aug 1, 2026 · Estimated at $16,000,000 · Revision 3")
+
+    // Ada's second revision takes cover from Cy alone.
+    expect open_storm(sample, sample.lead, "Bo").texts(css("h3"))
+      == ["Ada was revised", "Bo was entered"]
+  })
+}
+
+test "a new storm's preview shows the cover that it would take from later ones"
+    with scenarios, test_tabs {
+  play(() => {
+    sample = sample_year()
+    tab = sample.lead.open_tab("/programs/{sample.id}/new-storm")
+    tab.type("Date", "2026-07-01")
+    tab.type("Loss to the insurer", "20m")
+    tab.type("Name", "Di")
+    expect table_in(tab, "If you save this")[..2]
+      == ["Borne by | Di | Bo | For the year", "Alder Re | +$6,000,000 | −$6,000,000 | –"]
+  })
+}
+
+test "an analyst who is typing is shown a colleague's revision before theirs is saved"
+    with scenarios, test_tabs {
+  play(() => {
+    sample = sample_year()
+    tab = open_storm(sample, invited("ann", :analyst).0, "Ada")
+    tab.type("Loss to the insurer", "15m")
+    sample.revise("Ada", 28)
+    wait(5s)
+    tab.click("Save revision")
+    expect tab.has_text(css("form"), "28,000,000") and sample.storm("Ada").loss == 28_000_000
+    tab.click("Keep mine")
+    tab.click("Save revision")
+    expect sample.storm("Ada").loss == 15_000_000 and sample.storm("Ada").revision == 3
+  })
+}
+
+test "a revision that's overtaken on its way to the server is refused" with scenarios, test_tabs {
+  play(() => {
+    sample = sample_year()
+    tab = open_storm(sample, invited("ann", :analyst).0, "Ada")
+    tab.type("Loss to the insurer", "15m")
+    tab.set_network(:late_request(2s))
+    tab.click("Save revision")
+    sample.revise("Ada", 28)
+    wait(10s)
+    expect tab.has_text(css("form"), "28,000,000") and tab.value("Loss to the insurer") == "15m"
+    expect sample.storm("Ada").loss == 28_000_000
+  })
+}
+
+test "a storm that's withdrawn frees its cover, until it's restored" with scenarios, test_tabs {
+  play(() => {
+    sample = sample_year()
+    tab = open_storm(sample, sample.lead, "Ada")
+    tab.click("Withdraw")
+    tab.click("Withdraw it")
+    expect not tab.is_visible("Save revision")
+    tab.click("Gulf Mutual · Wind 2026")
+    expect table_in(tab, "Storms")[1].starts_with("Bo Sep 1, 2026 | $45,000,000 | $18,000,000")
+    tab.click(css(".withdrawn a"))
+    tab.click("Restore")
+    tab.click("Restore it")
+    expect tab.texts(css("h3")) == ["Ada was restored", "Ada was withdrawn", "Ada was entered"]
+  })
+}
