@@ -39,7 +39,7 @@ dialog.roomy { width: 38rem }
 @media (min-width: 60rem) { .workbench { grid-template-columns: 24rem minmax(0, 1fr) } }
 
 .figure-table { font-variant-numeric: tabular-nums }
-.figure-table small { display: block; color: var(--muted-foreground) }
+.two-line small { display: block; color: var(--muted-foreground) }
 .figure-table .total td { font-weight: 600; background: var(--muted) }
 .figure-table .total td:not(:first-child) { text-align: end }
 .rise { color: var(--destructive) }

@@ -3,7 +3,7 @@ import server/scenarios { anonymous }
 import server/two_worlds
 import ./account { joined, signed_in }
 import ./main { play }
-import ./people { invited }
+import ./people { Access, invited }
 
 // This fails if a participant can see or change what's another reinsurer's, or if anyone can use
 // what's above their role. It finds each export by itself.
@@ -24,8 +24,8 @@ test "only a lead can tell what a member's email address is" with scenarios {
     _ = worlds.secretly_either(
       owner: lead,
       outsiders: [bo, anonymous()],
-      () => lead.post_call(Server.people.invite("Ann", "ann@example.com", :participant)),
-      () => lead.post_call(Server.people.invite("Ann", "amy@example.com", :participant)),
+      () => lead.post_call(Server.people.invite("Ann", "ann@example.com", Access {})),
+      () => lead.post_call(Server.people.invite("Ann", "amy@example.com", Access {})),
     )
   })
 }

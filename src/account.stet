@@ -22,6 +22,8 @@ export query me(user: User, db: State) -> Me {
   }
 }
 
+export mutation rename(user: User, edit db: State, name: Name) { db.names.put(user.id, name) }
+
 // The page calls this twice: the first call mails a code, and the second brings it. Without that, a
 // stranger could take someone's address, and be given their records by staff who go by it. The
 // function that's passed last runs in the transaction that adds the user. It can refuse them or

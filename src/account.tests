@@ -54,6 +54,15 @@ test "signing in takes the right password, which its owner can change" with scen
   })
 }
 
+test "someone changes their own name" with scenarios, test_tabs {
+  play(() => {
+    tab = signed_in("lead").open_tab("/account")
+    tab.type("Your name", "Ines Duarte")
+    tab.click("Change name")
+    expect tab.has_text("Your account", "Ines Duarte")
+  })
+}
+
 test "nobody joins without the code that was mailed to their address" with scenarios {
   play(() => {
     since = checkpoint()

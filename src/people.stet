@@ -3,6 +3,7 @@
 //
 // Nothing here sets a password or an address, since whoever can do that can sign in as anyone, and
 // read what's private to them. People choose their own passwords, by a link that's mailed to them.
+import calls { Edit }
 import server/backend { After, Staff, Tx }
 import server/members
 import server/password_reset
@@ -25,11 +26,14 @@ pub fn add_first_lead() {
   )
 }
 
+// Only a participant works for a reinsurer.
+pub data Access { role: Role = :participant, reinsurer_id: Text? = none }
+
 pub data Person {
   key id: Text,
   name: Text,
   email: Text,
-  role: Role,
+  access: Access,
   is_invited: Bool,
   is_disabled: Bool,
   may_change: Bool,
@@ -40,7 +44,7 @@ export query list(staff: Staff) -> List<Person> {
     id: member.id,
     name: account.name_of(database.state(), member.id),
     email: member.name,
-    role: roles.with_rank(member.role),
+    access: access_of(database.state(), member.id, member.role),
     is_invited: member.invited,
     is_disabled: member.disabled,
     may_change: member.id != staff.id,
@@ -50,17 +54,17 @@ export query list(staff: Staff) -> List<Person> {
 // Adds a member, and mails them a link. Until they've used it, inviting them again sends a new one.
 // Checking the mail settings needs a port, which a transaction can't use. So this returns `After`,
 // and Invitation's `save` is the transaction.
-export mutation invite(_: Staff, name: Name, email: Text, role: Role) -> After<Invitation, ()> {
+export mutation invite(_: Staff, name: Name, email: Text, access: Access) -> After<Invitation, ()> {
   account_mail.check_can_send()
-  After(Invitation { name, email, role })
+  After(Invitation { name, email, access })
 }
 
-data Invitation { name: Name, email: Text, role: Role }
+data Invitation { name: Name, email: Text, access: Access }
 
 Invitation is backend.Change {
   fn save(self, staff: Staff, edit db: State, edit tx: Tx) {
     member = password_reset.invite(edit tx, @email, members.as_staff(staff), database)
-    members.set_role(edit tx, member.id, @role.rank(), members.as_staff(staff), database)
+    grant(staff, edit db, edit tx, member.id, @access)
     db.names.put(member.id, @name)
   }
 }
@@ -69,10 +73,37 @@ Invitation is backend.Change {
 export mutation withdraw(staff: Staff, edit db: State, edit tx: Tx, id: Text) {
   members.withdraw_invitation(edit tx, id, members.as_staff(staff), database)
   db.names.remove(id)
+  db.employers.remove(id)
 }
 
-export mutation set_role(staff: Staff, edit _db: State, edit tx: Tx, id: Text, role: Role) {
-  members.set_role(edit tx, id, role.rank(), members.as_staff(staff), database)
+export mutation set_access(
+  staff: Staff,
+  edit db: State,
+  edit tx: Tx,
+  id: Text,
+  change: Edit<Access>,
+) -> Access {
+  rank = tx.members.get(id)?.role else fail calls.not_found("That account has been removed.")
+  typed = change.over(access_of(db, id, rank))
+  grant(staff, edit db, edit tx, id, typed)
+
+  // A request that's sent again would otherwise get its old reply, which they may no longer see.
+  tx.withhold_stored_responses(id)
+  access_of(db, id, typed.role.rank())
+}
+
+fn access_of(db: State, id: Str, rank: Int) -> Access {
+  Access { role: roles.with_rank(rank), reinsurer_id: db.employers.get(id) }
+}
+
+fn grant(staff: Staff, edit db: State, edit tx: Tx, id: Str, access: Access) {
+  members.set_role(edit tx, id, access.role.rank(), members.as_staff(staff), database)
+  if access.role is :participant and access.reinsurer_id is some(reinsurer_id) {
+    if not db.reinsurers.has(reinsurer_id) { fail calls.invalid("There's no such reinsurer.") }
+    db.employers.put(id, reinsurer_id)
+  } else {
+    db.employers.remove(id)
+  }
 }
 
 // For someone who has left. They're signed out and can't sign in, and their rows stay.

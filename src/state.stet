@@ -32,8 +32,9 @@ pub data SavedStorm {
 pub data Change { at: Moment, author_id: Text, cause: Cause, note: Note, movements: List<Movement> }
 
 pub type State {
-  pub names: store.Table<Text, Name> = store.Table(),               // people's, by user id
-  pub reinsurers: store.Table<Text, Name> = store.Table(),          // by id
+  pub names: store.Table<Text, Name> = store.Table(),  // people's, by user id
+  pub reinsurers: store.Table<Text, Name> = store.Table(),  // by id
+  pub employers: store.Table<Text, Text> = store.Table(),  // a participant's reinsurer, by user id
   pub programs: store.Table<Text, Private<Terms>> = store.Table(),  // by id
 
   // These two are by program and id. Ids sort in the order that they were made.
@@ -84,7 +85,7 @@ pub State is saved_state.Stored {
   // This runs after every change, and nothing is saved if a rule is broken. Each `proved require`
   // has `stet prove` show that no mutation can break that rule.
   fn rules(before: State, after: State, edit tx: saved_state.Tx) {
-    State { names, reinsurers, programs, storms, history } = after
+    State { names, reinsurers, employers, programs, storms, history } = after
     reader = private_rows.read_as(analysts)
     is_lead = tx.role >= Role.lead.rank()
 
@@ -92,6 +93,7 @@ pub State is saved_state.Stored {
     tx.guard_rule("only a lead can set someone else's name", only_own_name or is_lead)
 
     by_lead = reinsurers.all_changes(before.reinsurers, (_, _, _) => is_lead)
+      and employers.all_changes(before.employers, (_, _, _) => is_lead)
       and programs.all_changes(before.programs, (_, _, _) => is_lead)
     kept_by_lead = tx.keeps_rule("only a lead changes the terms", by_lead)
     proved require kept_by_lead

@@ -42,6 +42,7 @@ test "only a lead can set someone else's name" {
 test "only a lead changes the terms" {
   role = each(Role.participant, Role.analyst, Role.lead)
   expect is_allowed(role, db => db.reinsurers.put("new", "New Re")) == (role == :lead)
+  expect is_allowed(role, db => db.employers.put("ann", "boreal")) == (role == :lead)
   expect is_allowed(role, db => db.put_terms(Program { ..gulf(), layers: [] })) == (role == :lead)
 }
 

@@ -1,12 +1,18 @@
 // A user's own account.
 import ../../src/account
+import ./format
 import ./layout { Field, Shell }
 
 view AccountScreen() at "/account" in Shell {
+  live me = await Server.account.me()
   var is_changed = false
 
   <title>"Your account"</title>
-  <h1>"Your account"</h1>
+  <hgroup><h1>"Your account"</h1><p>{format.role(@me.role)}</p></hgroup>
+  <form class="card short-form" on.submit={await Server.account.rename(form)}>
+    <Field label="Your name" name="name" value={@me.name} required autocomplete="name"/>
+    <footer><button>"Change name"</button></footer>
+  </form>
   <form
     class="card short-form"
     on.submit={
@@ -30,7 +36,7 @@ view AccountScreen() at "/account" in Shell {
       required
       autocomplete="new-password"
     />
-    <button class="primary">"Change password"</button>
+    <footer><button>"Change password"</button></footer>
     <p role="status">
       if @is_changed { "Your password has been changed." }
     </p>

@@ -22,7 +22,8 @@ pub fn headline(cause: Cause) -> Text {
 pub fn details(cause: Cause, reinsurers: [Reinsurer], currency: Currency) -> List<Text> {
   match cause {
     :storm(change) => differences(change.before, change.after, it => storm_facts(it, currency))
-    :layer(change) => differences(change.before, change.after, it => layer_facts(it, reinsurers, currency))
+    :layer(change) =>
+      differences(change.before, change.after, it => layer_facts(it, reinsurers, currency))
   }
 }
 

@@ -4,7 +4,12 @@ import ../../share/year { Cover, Year }
 import ../../src/reinsurers { Reinsurer }
 import ./figure_table { FigureRow, FigureTable }
 
-pub view DivisionTable(year: Year, position: Size, reinsurers: List<Reinsurer>, currency: Currency) {
+pub view DivisionTable(
+  year: Year,
+  position: Size,
+  reinsurers: List<Reinsurer>,
+  currency: Currency,
+) {
   live loss = year.storms[position].loss
   live reached = year.covers.filter(cover => cover.layer.loss_within(@loss) > 0)
 
@@ -19,14 +24,20 @@ pub view DivisionTable(year: Year, position: Size, reinsurers: List<Reinsurer>, 
   />
 }
 
-fn rows_for(covers: [Cover], position: Size, loss: money.Amount, reinsurers: [Reinsurer]) -> List<FigureRow> {
+fn rows_for(
+  covers: [Cover],
+  position: Size,
+  loss: money.Amount,
+  reinsurers: [Reinsurer],
+) -> List<FigureRow> {
   var rows = reinsurers.map(it => FigureRow {
     id: it.id,
     title: it.name,
     figures: with_total(covers.map(cover => Int(cover.owed_by(it.id, position)))),
   })
 
-  unplaced = covers.map(cover => cover.payments[position] - cover.layer.ceded(cover.payments[position]))
+  unplaced =
+    covers.map(cover => cover.payments[position] - cover.layer.ceded(cover.payments[position]))
   over_limit = covers.map(cover => cover.layer.loss_within(loss) - cover.payments[position])
   outside = loss - covers.sum(cover => Int(cover.layer.loss_within(loss)))
   rows.push(kept("Not placed, and rounding", with_total(unplaced)))

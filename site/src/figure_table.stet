@@ -32,7 +32,7 @@ pub view FigureTable(
     label={label}
     empty={empty}
     cards={false}
-    class="figure-table pin-first"
+    class="figure-table two-line pin-first"
   >
     view body() {
       <data_table.Rows table={@table}>

@@ -4,6 +4,7 @@ import ../../share/layers { Layer }
 import ../../share/money { Currency, Percent }
 import ../../share/program { Details }
 import ../../src/reinsurers { Reinsurer }
+import ../../src/roles { Role }
 
 pub fn money(amount: Int, currency: Currency) -> Text { "{currency.symbol}{amount.with_commas()}" }
 
@@ -39,6 +40,12 @@ pub fn band(layer: Layer, currency: Currency) -> Text {
 
 pub fn period(details: Details) -> Text {
   "{locale.date(details.first_day)} to {locale.date(details.last_day())}"
+}
+
+pub table role(of: Role) -> Str {
+  :participant => "Participant"
+  :analyst     => "Analyst"
+  :lead        => "Lead analyst"
 }
 
 // The list may be a moment behind, if someone has only just added this reinsurer.

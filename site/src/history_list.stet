@@ -17,15 +17,23 @@ pub view HistoryList(program: Program, reinsurers: List<Reinsurer>, storm_id: Te
   live shown = calls.keep_previous(@latest)
 
   entries = @shown.value else return
+
   if entries.newest.is_empty() {
     <p class="empty">"The history begins when the first storm is entered."</p>
   }
   <ol class="timeline">
     for i, entry in entries.newest {
-      <HistoryEntry entry={entry} reinsurers={reinsurers} currency={program.details.currency} is_newest={i == 0}/>
+      <HistoryEntry
+        entry={entry}
+        reinsurers={reinsurers}
+        currency={program.details.currency}
+        is_newest={i == 0}
+      />
     }
   </ol>
-  if entries.has_more { <p><button on.click={@count += step}>"Show earlier changes"</button></p> }
+  if entries.has_more {
+    <p><button on.click={@count += step}>"Show earlier changes"</button></p>
+  }
 }
 
 view HistoryEntry(entry: Entry, reinsurers: List<Reinsurer>, currency: Currency, is_newest: Bool) {
@@ -44,8 +52,15 @@ view HistoryEntry(entry: Entry, reinsurers: List<Reinsurer>, currency: Currency,
       <p class="muted">"This moved no money."</p>
     } else {
       <details open={is_newest}>
-        <summary>{movements_table.summary(entry.movements, entry.cause.storm_id(), currency)}</summary>
-        <MovementsTable label={@headline} moved={entry.movements} reinsurers={reinsurers} currency={currency}/>
+        <summary>
+          {movements_table.summary(entry.movements, entry.cause.storm_id(), currency)}
+        </summary>
+        <MovementsTable
+          label={@headline}
+          moved={entry.movements}
+          reinsurers={reinsurers}
+          currency={currency}
+        />
       </details>
     }
   </li>

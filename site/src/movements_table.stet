@@ -6,7 +6,12 @@ import ../../src/reinsurers { Reinsurer }
 import ./figure_table { FigureRow, FigureTable }
 import ./format
 
-pub view MovementsTable(label: Str, moved: List<Movement>, reinsurers: List<Reinsurer>, currency: Currency) {
+pub view MovementsTable(
+  label: Str,
+  moved: List<Movement>,
+  reinsurers: List<Reinsurer>,
+  currency: Currency,
+) {
   live by_storm = moved.group_by(it => it.storm_id).values()
   live names = @by_storm.map(group => Text(group[0].storm_name))
 
@@ -22,8 +27,18 @@ pub view MovementsTable(label: Str, moved: List<Movement>, reinsurers: List<Rein
 }
 
 fn rows_for(by_storm: [List<Movement>], reinsurers: [Reinsurer]) -> List<FigureRow> {
-  var rows = reinsurers.map(it => FigureRow { id: it.id, title: it.name, figures: figures_for(:reinsurer(it.id), by_storm) })
-  rows.push(FigureRow { id: "insurer", title: "The insurer", figures: figures_for(:insurer, by_storm) })
+  var rows = reinsurers.map(it => FigureRow {
+    id: it.id,
+    title: it.name,
+    figures: figures_for(:reinsurer(it.id), by_storm),
+  })
+
+  rows.push(FigureRow {
+    id: "insurer",
+    title: "The insurer",
+    figures: figures_for(:insurer, by_storm),
+  })
+
   rows.filter(row => row.figures.any(figure => figure != 0))
 }
 

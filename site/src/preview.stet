@@ -20,7 +20,12 @@ pub view Preview(program: Program, storm: Storm?, reinsurers: List<Reinsurer>) {
         <h3>"If you save this"</h3>
         <p role="status">{movements_table.summary(@moved, storm?.id, @currency)}</p>
       </hgroup>
-      <MovementsTable label="If you save this" moved={@moved} reinsurers={reinsurers} currency={@currency}/>
+      <MovementsTable
+        label="If you save this"
+        moved={@moved}
+        reinsurers={reinsurers}
+        currency={@currency}
+      />
     }
   </div>
 }

@@ -37,7 +37,9 @@ view StormDetail(program: Program, storm: Storm, reinsurers: List<Reinsurer>) {
     <hgroup>
       <BackLink href="/programs/{program.id}">{program.details.title()}</BackLink>
       <h1>{storm.name}</h1>
-      <p>"{locale.date(storm.date)} · Estimated at {format.money(storm.loss, @currency)} · Revision {storm.revision}"</p>
+      <p>
+        "{locale.date(storm.date)} · Estimated at {format.money(storm.loss, @currency)} · Revision {storm.revision}"
+      </p>
     </hgroup>
     <WithdrawButton program_id={program.id} storm={storm}/>
   </header>
@@ -51,7 +53,9 @@ view StormDetail(program: Program, storm: Storm, reinsurers: List<Reinsurer>) {
       <RevisionForm program={program} storm={storm} reinsurers={reinsurers}/>
     </section>
   } else {
-    <p class="alert warning">"This storm was withdrawn. Nobody bears it, and it uses up no cover."</p>
+    <p class="alert warning">
+      "This storm was withdrawn. Nobody bears it, and it uses up no cover."
+    </p>
   }
   <section>
     <h2>"What has changed it"</h2>
@@ -77,7 +81,11 @@ view RevisionForm(program: Program, storm: Storm, reinsurers: List<Reinsurer>) {
       <NoteField/>
       <footer><button class="primary">"Save revision"</button></footer>
     </form>
-    <Preview program={program} storm={@draft.estimate.value()?.to_storm(storm.id)} reinsurers={reinsurers}/>
+    <Preview
+      program={program}
+      storm={@draft.estimate.value()?.to_storm(storm.id)}
+      reinsurers={reinsurers}
+    />
   </div>
 }
 
