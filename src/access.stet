@@ -4,10 +4,11 @@ import calls
 import server/backend { User }
 import server/private_rows { Private, Reader }
 import ../share/program { Program }
+import ../share/statement { Statement }
 import ../share/storms { Storm }
 import ./roles
 import ./roles { Role }
-import ./state { Change, SavedStorm, State }
+import ./state { Change, Notice, SavedStorm, State }
 
 pub type Action = see_programs | change_storms | change_terms
 
@@ -42,7 +43,7 @@ pub fn desk(user: User) -> Desk {
 }
 
 fn Desk.open<T: Copy + Owned>(self, row: Private<T>) -> T {
-  row.read(@reader) else panic("the analysts own every private row")
+  row.read(@reader) else panic("the analysts own that row")
 }
 
 pub fn Desk.programs(self, db: State) -> List<Program> {
@@ -68,4 +69,55 @@ pub fn Desk.change_keys(self, db: State, program_id: Str) -> List<(Text, Text)> 
 
 pub fn Desk.change(self, db: State, program_id: Str, id: Str) -> Change {
   @open(db.history.get((program_id, id)) else fail calls.not_found())
+}
+
+// ## Participants
+
+// A way to one reinsurer's statements and notices. Working out a statement takes a Desk, which
+// stays in this file.
+pub check Participant { pub readonly name: Text, reader: Reader, desk: Desk }
+
+// A reinsurer's own people may see what it does, and so may the analysts.
+pub fn participant(db: State, user: User, reinsurer_id: Str) -> Participant {
+  claim succeeds
+    == (db.reinsurers.has(reinsurer_id)
+      and (user.role >= Role.analyst.rank() or db.employers.get(user.id) == reinsurer_id))
+  claim if succeeds { result.reader.owner == reinsurer_id }
+
+  if not may(user.role, :see_programs) and db.employers.get(user.id) != reinsurer_id {
+    fail no_statement()
+  }
+
+  Participant {
+    name: db.reinsurers.get(reinsurer_id) else fail no_statement(),
+    reader: private_rows.read_as(reinsurer_id),
+    desk: Desk { reader: private_rows.read_as(state.analysts) },
+  }
+}
+
+// Whatever is refused gets this one answer, so that it doesn't show what exists.
+fn no_statement() -> calls.CallError { calls.not_found("There's no such statement.") }
+
+pub fn Participant.statements(self, db: State) -> List<Statement> {
+  @desk.programs(db).filter_map(program => @statement_of(db, program))
+}
+
+pub fn Participant.statement(self, db: State, program_id: Str) -> Statement {
+  if not db.programs.has(program_id) { fail no_statement() }
+  @statement_of(db, @desk.program(db, program_id)) else fail no_statement()
+}
+
+// A reinsurer that has been taken off a program still has a statement if it once owed something.
+fn Participant.statement_of(self, db: State, program: Program) -> Statement? {
+  takes_part = program.reinsurer_ids().has(@reader.owner) or @notice_count(db, program.id) > 0
+  if takes_part { Statement(program, @reader.owner) } else { none }
+}
+
+pub fn Participant.notice_count(self, db: State, program_id: Str) -> Int {
+  db.notices.count_under((@reader.owner, program_id))
+}
+
+pub fn Participant.latest_notices(self, db: State, program_id: Str, count: Size) -> List<Notice> {
+  rows = db.notices.all().under((@reader.owner, program_id)).reversed().limit(count).values()
+  rows.map(row => row.read(@reader) else panic("a notice is filed under its owner"))
 }

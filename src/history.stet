@@ -1,13 +1,16 @@
 // The record of each change to a program's storms and layers, and of what it moved.
 import server/backend { Tx, User }
+import server/private_rows { Private }
 import ../share/causes { Cause, Note }
 import ../share/movements { Movement }
 import ../share/program { Program }
+import ../share/statement { Event, Shift }
 import ./access
 import ./account
-import ./state { Change, State }
+import ./state { Change, Notice, State }
 
-// Until a program has a storm, its layers move no money, so setting them up isn't recorded.
+// Adds a change to the history, and tells each reinsurer whose amounts it moves. Until a program
+// has a storm, its layers move no money, so setting them up isn't recorded.
 pub fn record(
   edit db: State,
   edit tx: Tx,
@@ -17,14 +20,40 @@ pub fn record(
   note: Note = "",
 ) {
   if db.storms.count_under(before.id) == 0 { return }
-  moved = movements.between(before, after)
-  db.add_change(before.id, tx.new_id(), Change {
+  (id, moved) = (tx.new_id(), movements.between(before, after))
+  db.add_change(before.id, id, Change {
     at: tx.now,
     author_id: tx.user_id,
     cause,
     note,
     movements: moved,
   })
+
+  for party, own in moved.group_by(it => it.party) {
+    :reinsurer(reinsurer_id) = party else continue
+    db.notices.insert(
+      (reinsurer_id, before.id, id),
+      Private(reinsurer_id, notice_of(own, cause, tx.now)),
+    )
+  }
+}
+
+// `own` is one reinsurer's movements. The notice says nothing else about the change.
+fn notice_of(own: [Movement], cause: Cause, at: Moment) -> Notice {
+  shifts = own.map(it => Shift {
+    event: Event { name: it.storm_name, date: it.date },
+    before: it.before,
+    after: it.after,
+    is_knock_on: cause.storm_id() is some(changed) and changed != it.storm_id,
+  })
+
+  headline: Text = if cause is :storm(change) {
+    change.headline()
+  } else {
+    "A layer's terms were changed"
+  }
+
+  Notice { at, headline, shifts }
 }
 
 pub data Entry {

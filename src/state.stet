@@ -11,10 +11,11 @@ import ../share/names { Name }
 import ../share/causes { Cause, Note }
 import ../share/layers { Tower }
 import ../share/program { Details, Program }
+import ../share/statement { Shift }
 import ../share/storms { Storm }
 import ./roles { Role }
 
-// The owner of every private row. access.stet says who may read them.
+// The owner of every private row but a notice. access.stet says who may read them.
 pub const analysts = "analysts"
 
 // The part of a program that a lead sets.
@@ -31,6 +32,9 @@ pub data SavedStorm {
 // An entry in a program's history.
 pub data Change { at: Moment, author_id: Text, cause: Cause, note: Note, movements: List<Movement> }
 
+// What one reinsurer was told about a change. That reinsurer is the row's owner.
+pub data Notice { at: Moment, headline: Text, shifts: List<Shift> }
+
 pub type State {
   pub names: store.Table<Text, Name> = store.Table(),  // people's, by user id
   pub reinsurers: store.Table<Text, Name> = store.Table(),  // by id
@@ -40,6 +44,9 @@ pub type State {
   // These two are by program and id. Ids sort in the order that they were made.
   pub storms: store.Table<(Text, Text), Private<SavedStorm>> = store.Table(),
   pub history: store.Table<(Text, Text), Private<Change>> = store.Table(),
+
+  // By reinsurer, program and the change's id.
+  pub notices: store.Table<(Text, Text, Text), Private<Notice>> = store.Table(),
 }
 
 pub State is store.Tables
@@ -85,7 +92,7 @@ pub State is saved_state.Stored {
   // This runs after every change, and nothing is saved if a rule is broken. Each `proved require`
   // has `stet prove` show that no mutation can break that rule.
   fn rules(before: State, after: State, edit tx: saved_state.Tx) {
-    State { names, reinsurers, employers, programs, storms, history } = after
+    State { names, reinsurers, employers, programs, storms, history, notices } = after
     reader = private_rows.read_as(analysts)
     is_lead = tx.role >= Role.lead.rank()
 
@@ -141,5 +148,9 @@ pub State is saved_state.Stored {
 
     kept_history = tx.keeps_rule("history is only added to, and in its author's name", only_grows)
     proved require kept_history
+
+    are_final = notices.all_old_rows(before.notices, _ => false)
+    kept_notices = tx.keeps_rule("what a reinsurer was told is never altered", are_final)
+    proved require kept_notices
   }
 }

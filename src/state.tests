@@ -27,6 +27,8 @@ fn is_allowed(role: Role, make_edit: fn(edit State)) -> Bool {
   before.put_terms(gulf())
   before.put_storm("gulf", ada(2))
   before.add_change("gulf", "1", change_by("ann"))
+  notice = Notice { at: Moment.epoch(), headline: "Ada was entered", shifts: [] }
+  before.notices.insert(("alder", "gulf", "1"), Private("alder", notice))
   var after = copy before, tx = saved_state.fake_tx("ann", Moment.epoch(), role.rank())
   make_edit(edit after)
   saved_state.run_rules(before, after, edit tx)
@@ -83,4 +85,8 @@ test "history is only added to, and in its author's name" {
   expect not is_allowed(:lead, db => db.history.put(("gulf", "1"), rewritten))
   expect not is_allowed(:lead, db => db.history.remove(("gulf", "1")))
   expect not is_allowed(:lead, db => db.add_change("gulf", "2", change_by("bo")))
+}
+
+test "what a reinsurer was told is never altered" {
+  expect not is_allowed(:lead, db => db.notices.remove(("alder", "gulf", "1")))
 }

@@ -3,10 +3,10 @@ import calls { CallError }
 import site
 import ./layout { Doorway }
 import ./account_screen
+import ./home_screen
 import ./new_storm_screen
 import ./people_screen
 import ./program_screen
-import ./programs_screen
 import ./reinsurers_screen
 import ./reset_screens
 import ./sign_in { SignInForm }

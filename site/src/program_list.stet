@@ -1,15 +1,10 @@
-// The first screen, which lists the programs.
+// The analysts' list of programs.
 import icons { Icon }
 import ../../share/program { Program }
-import ../../src/account
-import ../../src/home
 import ./format
-import ./layout { Shell }
 import ./program_forms { NewProgramDialog }
 
-view HomeScreen() at "/" in Shell {
-  live programs = await Server.home.programs()
-  live me = await Server.account.me()
+pub view ProgramList(programs: List<Program>, may_add: Bool) {
   var is_adding = false
 
   <title>"Programs"</title>
@@ -18,22 +13,22 @@ view HomeScreen() at "/" in Shell {
       <h1>"Programs"</h1>
       <p>"Each is one insurer's layers for one year."</p>
     </hgroup>
-    if @me.may.has(:change_terms) {
+    if may_add {
       <button class="primary" on.click={@is_adding = true}>
         <Icon name={icons.plus}/>"New program"
       </button>
     }
   </header>
-  if @programs.is_empty() {
+  if programs.is_empty() {
     <p class="empty">
       "There are no programs yet. A lead analyst sets one up, and then adds its layers."
     </p>
   }
   <ul class="cards">
-    for program in @programs { <ProgramCard program={program}/> }
+    for program in programs { <ProgramCard program={program}/> }
   </ul>
   if @is_adding {
-    <NewProgramDialog earlier={@programs} on.close={@is_adding = false}/>
+    <NewProgramDialog earlier={programs} on.close={@is_adding = false}/>
   }
 }
 

@@ -1,0 +1,86 @@
+import calls { Edit }
+import server/scenarios { anonymous }
+import ../share/program { gulf_wind }
+import ./home
+import ./main { play }
+import ./people { Access, invited }
+import ./programs
+import ./samples { millions, sample_year }
+
+test "a participant can read their own statement, and nothing else about the program"
+    with scenarios {
+  play(() => {
+    sample = sample_year()
+    (pat, _) = invited("pat", works_for: sample.alder)
+    own = pat.send(Server.statements.get(sample.alder, sample.id)).statement
+    expect own.owed() == 18_000_000 and own.stakes.map(it => it.name) == ["Lower"]
+
+    expect pat.send(Server.statements.get(sample.boreal, sample.id)) fails e
+      and e.kind is :not_found
+    expect pat.send(Server.statements.updates(sample.boreal, sample.id, 9)) fails e
+      and e.kind is :not_found
+    expect pat.send(Server.programs.get(sample.id)) fails e and e.kind is :forbidden
+    expect anonymous().send(Server.statements.get(sample.alder, sample.id)) fails e
+      and e.kind is :signed_out
+  })
+}
+
+test "a program that a reinsurer has no share in looks like one that doesn't exist" with scenarios {
+  play(() => {
+    sample = sample_year()
+    (pat, _) = invited("pat", works_for: sample.alder)
+    other = sample.lead.send(Server.programs.create(gulf_wind("2027-06-01"), none))
+    for id in [other, "no such id"] {
+      expect pat.send(Server.statements.get(sample.alder, id)) fails e
+        and e.message == "There's no such statement."
+    }
+
+    expect pat.send(Server.home.get()) is :participant(own) and own.statements.size == 1
+  })
+}
+
+test "a participant who moves to another reinsurer loses the old one's statements" with scenarios {
+  play(() => {
+    sample = sample_year()
+    (pat, id) = invited("pat", works_for: sample.alder)
+    move = Edit.of(Access { reinsurer_id: sample.alder }, Access { reinsurer_id: sample.boreal })
+    _ = sample.lead.send(Server.people.set_access(id, move))
+    expect pat.send(Server.statements.get(sample.alder, sample.id)) fails e and e.kind is :not_found
+    expect pat.send(Server.statements.get(sample.boreal, sample.id)).statement.owed() == 59_000_000
+  })
+}
+
+test "a reinsurer that's taken off a program still sees that it now owes nothing, and why"
+    with scenarios {
+  play(() => {
+    sample = sample_year()
+    (pat, _) = invited("pat", works_for: sample.alder)
+    sample.change_layer(0, layer => { _ = layer.shares.remove(0) })
+    expect pat.send(Server.statements.get(sample.alder, sample.id)).statement.stakes.is_empty()
+    latest = pat.send(Server.statements.updates(sample.alder, sample.id, 1))
+    expect latest.map(it => it.headline) == ["A layer's terms were changed"]
+    expect latest[0].shifts.map(it => (it.before, it.after, it.is_knock_on))
+      == [(9_000_000, 0, false), (9_000_000, 0, false)]
+  })
+}
+
+test "after each kind of change, a reinsurer's updates add up to what it owes" with scenarios {
+  play(() => {
+    sample = sample_year()
+    for step in 0..5 {
+      match step {
+        0 => sample.revise("Ada", 12)
+        1 => sample.set_withdrawn("Bo", true)
+        2 => sample.change_layer(0, layer => { layer.annual_limit = millions(7) })
+        3 => sample.enter("Di", "2026-07-01", 61)
+        else => sample.set_withdrawn("Bo", false)
+      }
+
+      for id in [sample.alder, sample.boreal] {
+        told = sample.lead.send(Server.statements.updates(id, sample.id, 99))
+        expect told.sum(update => update.shifts.sum(it => it.amount()))
+          == sample.lead.send(Server.statements.get(id, sample.id)).statement.owed()
+      }
+    }
+  })
+}
