@@ -1,33 +1,27 @@
+import calls { Edit, Seen }
 import server/access_test { Customer }
-import server/scenarios { anonymous }
+import server/scenarios { TestClient, anonymous }
 import server/two_worlds
-import ./account { joined, signed_in }
+import ../share/layers { Share }
+import ../share/program { Details, gulf_wind }
+import ./account { signed_in }
 import ./main { play }
 import ./people { Access, invited }
+import ./samples { Sample, millions, revision_to, sample_year, typed_layer }
+import ./reinsurers
+import ./programs
+import ./layer_terms
+import ./statements
+import ./estimates
+import ./history
 
 // This fails if a participant can see or change what's another reinsurer's, or if anyone can use
 // what's above their role. It finds each export by itself.
 test "each route keeps users apart" with scenarios {
   set_time_limit(5m)
-  access_test.run(play, set_up_users, [
-    :shared("/_calls/account/join"),
-    :shared("/_calls/reset/*"),
+  access_test.run(play, set_up_reinsurer, [
+    :shared("/_calls/account/join"), :shared("/_calls/reset/*"),
   ])
-}
-
-// This plays a scene twice, changing only a secret, and fails if any route then sends an outsider
-// something different.
-test "only a lead can tell what a member's email address is" with scenarios {
-  set_time_limit(5m)
-  two_worlds.run(play, worlds => {
-    (lead, (bo, _)) = (signed_in("lead"), invited("bo"))
-    _ = worlds.secretly_either(
-      owner: lead,
-      outsiders: [bo, anonymous()],
-      () => lead.post_call(Server.people.invite("Ann", "ann@example.com", Access {})),
-      () => lead.post_call(Server.people.invite("Ann", "amy@example.com", Access {})),
-    )
-  })
 }
 
 // What an analyst may use comes after `except`, so that a route that's added later is refused too.
@@ -36,16 +30,33 @@ const only_for_leads = """
   except /_calls/programs/get /_calls/reinsurers/list
   """
 
-// This is called for each of two users, on one server. If the test can't make an export work, it
-// prints a line to add here, and a release waits for that.
-fn set_up_users(name: Str) -> Customer {
-  (user, signed_out, lead) = (joined(name), joined("old-{name}"), signed_in("lead"))
+// This is called for each of two reinsurers, on one server. Each gets a program with one storm.
+fn set_up_reinsurer(name: Str) -> Customer {
+  lead = signed_in("lead")
+  reinsurer_id = lead.send(Server.reinsurers.add("{name} Re"))
+  id = lead.send(Server.programs.create(Details { ..gulf_wind(), insurer: "{name} Mutual" }, none))
+  lead.send(Server.layer_terms.add(id, typed_layer("{name} layer", 10, 30, 30, [
+    Share { reinsurer_id, percent: 50 },
+  ])))
+  own = Sample { lead, id, alder: reinsurer_id, boreal: "" }
+  own.enter("{name} storm", "2026-08-01", 25)
+  own.revise("{name} storm", 28)
+
+  ((user, _), (signed_out, _)) = (invited(name, works_for: reinsurer_id), invited("old-{name}"))
+  _ = user.send(Server.statements.get(reinsurer_id, id))
+  _ = user.send(Server.statements.updates(reinsurer_id, id, 9))
   expect signed_out.post("/_calls/sign_out", "").status() == 204
   ((analyst, _), (leaver, leaver_id)) =
     (invited("analyst-{name}", :analyst), invited("left-{name}", :lead))
+  _ = lead.send(
+    Server.people.set_access(leaver_id, Edit.of(Access { role: :lead }, Access { role: :analyst }))
+  )
+  _ = lead.send(
+    Server.people.set_access(leaver_id, Edit.of(Access { role: :analyst }, Access { role: :lead }))
+  )
   Customer {
     people: [user],
-    staff: [copy lead, copy analyst],  // They may see every user's data.
+    staff: [copy lead, copy analyst],  // They may see every reinsurer's data.
     staff_only: [
       "/_calls/estimates/*", "/_calls/history/*", "/_calls/layer_terms/*", "/_calls/people/*",
       "/_calls/programs/*", "/_calls/reinsurers/*",
@@ -53,4 +64,61 @@ fn set_up_users(name: Str) -> Customer {
     refused: [(signed_out, "/_calls/account/me"), (analyst, only_for_leads)],
     leavers: [(leaver, lead.new_call(Server.people.set_disabled(leaver_id, true)))],
   }
+}
+
+// ## Secrets
+// Each of these plays a scene twice, changing only a secret, and fails if any route then sends an
+// outsider something different.
+
+test "only a lead can tell what someone's email address is" with scenarios {
+  set_time_limit(5m)
+  two_worlds.run(play, worlds => {
+    (sample, (bo, _)) = (sample_year(), invited("bo"))
+    _ = worlds.secretly_either(
+      owner: sample.lead,
+      outsiders: [bo, anonymous()],
+      () => sample.lead.post_call(Server.people.invite("Ann", "ann@example.com", Access {})),
+      () => sample.lead.post_call(Server.people.invite("Ann", "amy@example.com", Access {})),
+    )
+    pry(sample, bo)
+  })
+}
+
+test "a participant can't tell what another's share of the same layer is" with scenarios {
+  set_time_limit(5m)
+  two_worlds.run(play, worlds => {
+    sample = sample_year()
+    (pat, _) = invited("pat", works_for: sample.alder)
+    _ = worlds.secretly(owner: sample.lead, outsiders: [pat], () => {
+      sample.post_layer_change(0, layer => { layer.shares[1].percent = 33.3333 })
+    })
+
+    sample.revise("Ada", 28)
+    pry(sample, pat)
+  })
+}
+
+test "a participant can't tell what happens in a layer that it has no share in" with scenarios {
+  set_time_limit(5m)
+  two_worlds.run(play, worlds => {
+    sample = sample_year()
+    (pat, _) = invited("pat", works_for: sample.alder)
+    _ = worlds.secretly(owner: sample.lead, outsiders: [pat], () => {
+      sample.enter("Too small to reach it", "2026-07-01", 8)
+      sample.revise("Bo", 70)
+      sample.post_layer_change(1, layer => { layer.annual_limit = millions(20) })
+    })
+
+    pry(sample, pat)
+  })
+}
+
+// two_worlds can't make up these calls, whose arguments have to agree with each other.
+fn pry(sample: Sample, outsider: TestClient) {
+  _ = outsider.post_call(Server.statements.get(sample.alder, sample.id))
+  _ = outsider.post_call(Server.statements.updates(sample.alder, sample.id, 99))
+  _ = outsider.post_call(Server.history.latest(sample.id, none, 99))
+  _ = outsider.post_call(Server.programs.delete(Seen.of(sample.program())))
+  seen = sample.storm("Cy")
+  _ = outsider.post_call(Server.estimates.revise(sample.id, seen.id, revision_to(seen, 1)))
 }

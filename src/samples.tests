@@ -1,6 +1,6 @@
 // The program that most scenes start from. Its figures are few enough to work out by hand.
 import calls { Edit, Seen }
-import server/scenarios { TestClient }
+import server/scenarios { Reply, TestClient }
 import ../share/estimate { Estimate, Revision }
 import ../share/layer_form { LayerForm }
 import ../share/layers { Share }
@@ -69,10 +69,14 @@ pub fn typed_layer(
 pub fn Sample.program(self) -> Program { @lead.send(Server.programs.get(@id)) }
 
 pub fn Sample.change_layer(self, position: Size, change: fn(edit LayerForm)) {
+  expect @post_layer_change(position, change).status() == 200
+}
+
+pub fn Sample.post_layer_change(self, position: Size, change: fn(edit LayerForm)) -> Reply {
   layer = copy @program().layers[position]
   var typed = LayerForm(layer)
   change(edit typed)
-  _ = @lead.send(Server.layer_terms.update(@id, layer.id, Edit.of(LayerForm(layer), typed)))
+  @lead.post_call(Server.layer_terms.update(@id, layer.id, Edit.of(LayerForm(layer), typed)))
 }
 
 pub fn typed_storm(name: Str, date: Str, loss: Int) -> Estimate {
