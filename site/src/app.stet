@@ -10,6 +10,7 @@ import ./program_screen
 import ./reinsurers_screen
 import ./reset_screens
 import ./sign_in { SignInForm }
+import ./statement_screen
 import ./storm_screen
 
 const config = site.Config {}

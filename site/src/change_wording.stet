@@ -59,7 +59,7 @@ fn storm_facts(storm: Storm, currency: Currency) -> List<Fact> {
 fn layer_facts(layer: Layer, reinsurers: [Reinsurer], currency: Currency) -> List<Fact> {
   terms: List<Fact> = [
     Fact { label: "Name", value: layer.name, is_notable: false },
-    Fact { label: "Band", value: format.band(layer, currency) },
+    Fact { label: "Band", value: format.band(layer.bottom, layer.top, currency) },
     Fact { label: "Most in a year", value: format.short_money(layer.annual_limit, currency) },
   ]
 

@@ -9,8 +9,8 @@ pub data FigureRow { id: Text, title: Text, note: Text = "", figures: List<Int> 
 
 pub FigureRow is fields.Fields
 
-// With `shows_changes`, each figure has its sign. `title` draws a row's title, as to make it a
-// link.
+// The figures in column `changes_from` and later ones are changes, so they're shown with their
+// signs. `title` draws a row's title, as to make it a link.
 pub view FigureTable(
   label: Str,
   rows_heading: Str,
@@ -18,7 +18,7 @@ pub view FigureTable(
   rows: List<FigureRow>,
   currency: Currency,
   total_label: Str? = "Total",
-  shows_changes: Bool = false,
+  changes_from: Size? = none,
   empty: Str = "",
   title: view(FigureRow) = view(row) { {row.title} },
 ) {
@@ -26,6 +26,8 @@ pub view FigureTable(
   live table = data_table.table(rows, row => row.id, @columns, data_table.Query {
     page_size: max(1, rows.size),
   })
+
+  fn is_change(column: Int) -> Bool { changes_from is some(first) and column >= first }
 
   <data_table.Table
     table={@table}
@@ -43,7 +45,7 @@ pub view FigureTable(
                 <Figure
                   amount={record.figures.get(column) else 0}
                   currency={currency}
-                  is_change={shows_changes}
+                  is_change={is_change(column)}
                 />
               } else {
                 title(record)
@@ -58,7 +60,7 @@ pub view FigureTable(
           <td>{text}</td>
           for column in 0..headings.size {
             total = rows.sum(row => row.figures.get(column) else 0)
-            <td><Figure amount={total} currency={currency} is_change={shows_changes}/></td>
+            <td><Figure amount={total} currency={currency} is_change={is_change(column)}/></td>
           }
         </tr>
       }

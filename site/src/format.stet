@@ -1,6 +1,5 @@
 // How figures and dates are written.
 import locale
-import ../../share/layers { Layer }
 import ../../share/money { Currency, Percent }
 import ../../share/program { Details }
 import ../../src/reinsurers { Reinsurer }
@@ -10,6 +9,10 @@ pub fn money(amount: Int, currency: Currency) -> Text { "{currency.symbol}{amoun
 
 pub fn change(amount: Int, currency: Currency) -> Text {
   "{if amount < 0 { "−" } else { "+" }}{money(amount.abs(), currency)}"
+}
+
+pub fn more_or_less(amount: Int, currency: Currency) -> Text {
+  "{money(amount.abs(), currency)} {if amount < 0 { "less" } else { "more" }}"
 }
 
 // Shortens a round amount, as to $12.5m. It never rounds one, so it can be used for a layer's
@@ -34,8 +37,8 @@ fn without_trailing_zeros(number: Str) -> Text {
   number[..if number[end - 1] == '.' { end - 1 } else { end }]
 }
 
-pub fn band(layer: Layer, currency: Currency) -> Text {
-  "{short_money(layer.bottom, currency)} to {short_money(layer.top, currency)}"
+pub fn band(bottom: Int, top: Int, currency: Currency) -> Text {
+  "{short_money(bottom, currency)} to {short_money(top, currency)}"
 }
 
 pub fn period(details: Details) -> Text {

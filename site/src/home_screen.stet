@@ -3,6 +3,7 @@ import ../../src/account
 import ../../src/home
 import ./layout { Shell }
 import ./program_list { ProgramList }
+import ./statement_list { StatementList }
 
 view HomeScreen() at "/" in Shell {
   live start = await Server.home.get()
@@ -10,7 +11,7 @@ view HomeScreen() at "/" in Shell {
 
   match @start {
     :analyst(programs) => <ProgramList programs={programs} may_add={@me.may.has(:change_terms)}/>
-    :participant(holdings) => <h1>{holdings.reinsurer}</h1>
+    :participant(holdings) => <StatementList holdings={holdings}/>
     :unattached => {
       <h1>"Welcome, {@me.name}"</h1>
       <p class="empty">

@@ -40,7 +40,7 @@ view LayerCard(program: Program, layer: Layer, reinsurers: List<Reinsurer>, may_
     <div class="stack">
       <hgroup>
         <h2>{layer.name}</h2>
-        <p>{format.band(layer, @currency)}</p>
+        <p>{format.band(layer.bottom, layer.top, @currency)}</p>
       </hgroup>
       <dl class="figures">
         <div><dt>"Most for one storm"</dt><dd>{format.money(layer.width(), @currency)}</dd></div>

@@ -45,6 +45,10 @@ pub view Shell(children: view()) in Layout {
           <a href="/reinsurers" aria-current={if @section == "reinsurers" { "page" }}>
             <Icon name={icons.landmark}/>"Reinsurers"
           </a>
+        } else {
+          <a href="/" aria-current={if @section is "" | "programs" { "page" }}>
+            <Icon name={icons.receipt_text}/>"Statements"
+          </a>
         }
         if @me.may.has(:change_terms) {
           <a href="/people" aria-current={if @section == "people" { "page" }}>

@@ -22,7 +22,7 @@ pub view MovementsTable(
     rows={rows_for(@by_storm, reinsurers)}
     currency={currency}
     total_label="Change in loss"
-    shows_changes={true}
+    changes_from={0}
   />
 }
 
@@ -54,7 +54,7 @@ pub fn summary(moved: [Movement], storm_id: Str?, currency: Currency) -> Text {
   total = if ceded == 0 {
     "The reinsurers' total doesn't change."
   } else {
-    "Reinsurers owe {format.money(ceded.abs(), currency)} {if ceded > 0 { "more" } else { "less" }}."
+    "Reinsurers owe {format.more_or_less(ceded, currency)}."
   }
 
   others = moved.filter(it => it.storm_id != storm_id).group_by(it => it.storm_id).values()

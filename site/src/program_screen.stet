@@ -13,11 +13,13 @@ import ./format
 import ./history_list { HistoryList }
 import ./layers_tab { LayersTab }
 import ./layout { Shell }
+import ./participants_tab { ParticipantsTab }
 import ./program_forms { EditProgramDialog }
 import ./storms_tab { StormsTab }
 
 table Tab | label: Str {
   storms  | "Storms"
+  participants | "Participants"
   layers  | "Layers"
   history | "History"
 }
@@ -52,6 +54,7 @@ view ProgramScreen(id: Text, edit tab: Tab = :storms) at "/programs/{id}" in She
     match @tab {
       :storms => <StormsTab program={@program}/>
       :history => <HistoryList program={@program} reinsurers={@everyone}/>
+      :participants => <ParticipantsTab program={@program} reinsurers={@everyone}/>
       :layers => <LayersTab
         program={@program}
         reinsurers={@everyone}

@@ -1,0 +1,35 @@
+// A participant's first screen, with a card for each program that they take part in.
+import ../../share/statement { Statement }
+import ../../src/home { Holdings }
+import ./format
+
+pub view StatementList(holdings: Holdings) {
+  <title>"Statements"</title>
+  <header>
+    <hgroup>
+      <h1>{holdings.reinsurer}</h1>
+      <p>"What you owe under each program, on the latest estimates."</p>
+    </hgroup>
+  </header>
+  if holdings.statements.is_empty() {
+    <p class="empty">"{holdings.reinsurer} has no share in any program yet."</p>
+  }
+  <ul class="cards">
+    for own in holdings.statements { <StatementCard own={own} reinsurer_id={holdings.reinsurer_id}/> }
+  </ul>
+}
+
+view StatementCard(own: Statement, reinsurer_id: Text) {
+  live currency = own.details.currency
+
+  <li class="card stack">
+    <hgroup>
+      <h2><a href="/programs/{own.program_id}/statements/{reinsurer_id}">{own.details.title()}</a></h2>
+      <p>{format.period(own.details)}</p>
+    </hgroup>
+    <dl class="figures">
+      <div><dt>"Owed"</dt><dd>{format.money(own.owed(), @currency)}</dd></div>
+      <div><dt>"Could still be added"</dt><dd>{format.money(own.could_still_owe(), @currency)}</dd></div>
+    </dl>
+  </li>
+}

@@ -1,0 +1,83 @@
+// What one reinsurer owes under a program. The analysts see just what its own people do.
+import locale
+import ../../share/money { Currency }
+import ../../share/statement { Stake, Statement }
+import ../../src/account
+import ../../src/statements
+import ./figure_table { FigureRow, FigureTable }
+import ./format
+import ./layout { BackLink, Shell }
+import ./update_list { UpdateList }
+
+view StatementScreen(id: Text, reinsurer_id: Text) at "/programs/{id}/statements/{reinsurer_id}" in Shell {
+  live addressed = await Server.statements.get(reinsurer_id, id)
+  live me = await Server.account.me()
+  live own = @addressed.statement
+  live currency = @own.details.currency
+
+  <title>"{@addressed.reinsurer} · {@own.details.title()}"</title>
+  <header>
+    <hgroup>
+      if @me.may.has(:see_programs) {
+        <BackLink href="/programs/{id}?tab=participants">"All participants"</BackLink>
+      } else {
+        <BackLink href="/">"All statements"</BackLink>
+      }
+      <h1>{@own.details.title()}</h1>
+      <p>"Statement for {@addressed.reinsurer} · {format.period(@own.details)}"</p>
+    </hgroup>
+  </header>
+  <dl class="stats">
+    <div><dt>"Owed for the year so far"</dt><dd>{format.money(@own.owed(), @currency)}</dd></div>
+    <div><dt>"Most that could still be added"</dt><dd>{format.money(@own.could_still_owe(), @currency)}</dd></div>
+    <div><dt>"Storms that reached your layers"</dt><dd>"{@own.events.size}"</dd></div>
+  </dl>
+  if @own.stakes.is_empty() {
+    <p class="alert">"{@addressed.reinsurer} no longer has a share in this program."</p>
+  } else {
+    <ul class="cards stakes">
+      for stake in @own.stakes { <StakeCard stake={stake} currency={@currency}/> }
+    </ul>
+    <section>
+      <h2>"What you owe for each storm"</h2>
+      <FigureTable
+        label="Owed"
+        rows_heading="Storm"
+        headings={@own.stakes.map(stake => Text(stake.name)) + ["Owed"]}
+        rows={rows_for(@own)}
+        currency={@currency}
+        empty="No storm has reached your layers."
+      />
+    </section>
+  }
+  <section>
+    <h2>"How it has changed"</h2>
+    <UpdateList program_id={id} reinsurer_id={reinsurer_id} currency={@currency}/>
+  </section>
+}
+
+view StakeCard(stake: Stake, currency: Currency) {
+  <li class="card stack">
+    <hgroup>
+      <h2>"{format.percent(stake.percent)} of {stake.name}"</h2>
+      <p>"{format.band(stake.bottom, stake.top, currency)}, up to {format.short_money(stake.annual_limit, currency)} a year"</p>
+    </hgroup>
+    <dl class="figures">
+      <div><dt>"Owed"</dt><dd>{format.money(stake.owed(), currency)}</dd></div>
+      <div><dt>"Could still be added"</dt><dd>{format.money(stake.could_still_owe, currency)}</dd></div>
+    </dl>
+  </li>
+}
+
+fn rows_for(own: Statement) -> List<FigureRow> {
+  var rows = List<FigureRow>()
+  for i, event in own.events {
+    owed = own.stakes.map(stake => Int(stake.dues[i].owed))
+    capped = own.stakes.filter(stake => stake.dues[i].is_capped).map(stake => Text(stake.name))
+    var note = locale.date(event.date)
+    if not capped.is_empty() { note += " · Annual limit reached in {locale.list(capped)}" }
+    rows.push(FigureRow { id: event.name, title: event.name, note, figures: owed + [owed.sum()] })
+  }
+
+  rows
+}

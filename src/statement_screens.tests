@@ -1,0 +1,112 @@
+// Scenes of the screens that show what each reinsurer owes.
+import test_tabs { css }
+import server/scenarios { kill, start, wait }
+import ./main { play }
+import ./people { invited }
+import ./samples { sample_program, sample_year }
+import ./screens { table_in }
+import ./reinsurers
+
+test "a participant reads what it owes for each storm and layer" with scenarios, test_tabs {
+  play(() => {
+    sample = sample_year()
+    sample.revise("Cy", 60)
+    sample.enter("Small", "2026-07-01", 10)
+    tab = invited("pat", works_for: sample.boreal).0.open_tab("/")
+    expect tab.texts(css("h1")) == ["Boreal Re"]
+      and tab.texts(css("header nav a")) == ["Statements"]
+    expect tab.texts(css(".cards dd")) == ["$34,000,000", "$25,000,000"]
+
+    tab.click("Gulf Mutual · Wind 2026")
+    expect tab.texts(css(".stats dd")) == ["$34,000,000", "$25,000,000", "3"]
+    expect tab.texts(css(".stakes hgroup > *")) == [
+      "30% of Lower",
+      "$10m to $30m, up to $30m a year",
+      "100% of Upper",
+      "$40m to $90m, up to $50m a year",
+    ]
+    expect tab.texts(css(".stakes dd")) == ["$9,000,000", "$0", "$25,000,000", "$25,000,000"]
+    expect table_in(tab, "Owed") == [
+      "Storm | Lower | Upper | Owed",
+      "Ada Aug 1, 2026 | $4,500,000 | – | $4,500,000",
+      "Bo Sep 1, 2026 · Annual limit reached in Lower | $4,500,000 | $5,000,000 | $9,500,000",
+      "Cy Oct 1, 2026 · Annual limit reached in Lower | – | $20,000,000 | $20,000,000",
+      "Total | $9,000,000 | $25,000,000 | $34,000,000",
+    ]
+
+    expect not tab.received_text().contains("Alder") and not tab.received_text().contains("Small")
+  })
+}
+
+test "a participant watches a revision of an early storm change its share of later ones"
+    with scenarios, test_tabs {
+  play(() => {
+    sample = sample_year()
+    tab = invited("pat", works_for: sample.alder).0
+      .open_tab("/programs/{sample.id}/statements/{sample.alder}")
+    kill()
+    start([])
+    sample.revise("Ada", 15)
+    wait(1m)
+    expect tab.texts(css("summary")) == [
+      "Your total doesn't change. It changes your share of Bo and Cy.",
+      "Your total doesn't change. It changes your share of Cy.",
+      "You owe $6,000,000 more. It changes your share of Cy.",
+      "You owe $12,000,000 more.",
+    ]
+
+    expect table_in(tab, "Ada was revised") == [
+      "Storm | Before | After | Change",
+      "Ada Aug 1, 2026 | $9,000,000 | $3,000,000 | −$6,000,000",
+      "Bo Sep 1, 2026 · More cover was left for it | $9,000,000 | $12,000,000 | +$3,000,000",
+      "Cy Oct 1, 2026 · More cover was left for it | – | $3,000,000 | +$3,000,000",
+      "Total | $18,000,000 | $18,000,000 | –",
+    ]
+  })
+}
+
+test "a participant's earlier changes are shown twenty at a time" with scenarios, test_tabs {
+  play(() => {
+    sample = sample_year()
+    for loss in 11..=28 { sample.revise("Ada", loss) }
+    tab = sample.lead.open_tab("/programs/{sample.id}/statements/{sample.alder}")
+    expect tab.count(css("h3")) == 20
+    tab.click("Show earlier changes")
+    expect tab.count(css("h3")) == 21 and not tab.is_visible("Show earlier changes")
+  })
+}
+
+test "a participant with nothing to see is told why" with scenarios, test_tabs {
+  play(() => {
+    sample = sample_program()
+    expect invited("sam").0.open_tab("/").has_text(css("main"), "which reinsurer you work for")
+    tab = invited("pat", works_for: sample.alder).0
+      .open_tab("/programs/{sample.id}/statements/{sample.alder}")
+    expect tab.is_visible("No storm has reached your layers.")
+      and tab.is_visible("Nothing has been owed yet.")
+    expect tab.texts(css(".stats dd")) == ["$0", "$18,000,000", "0"]
+    tab.visit("/programs/{sample.id}/statements/{sample.boreal}")
+    expect tab.is_visible("There's no such statement.")
+    tab.visit("/programs/{sample.id}")
+    expect tab.is_visible("That's only for analysts. You can see your own statements.")
+  })
+}
+
+test "an analyst sees what every participant owes, and opens its statement"
+    with scenarios, test_tabs {
+  play(() => {
+    sample = sample_year()
+    _ = sample.lead.send(Server.reinsurers.add("Bystander Re"))
+    tab = invited("ann", :analyst).0.open_tab("/programs/{sample.id}")
+    tab.click("Participants")
+    expect table_in(tab, "Participants") == [
+      "Reinsurer | For the year | Ada | Bo | Cy",
+      "Alder Re In 1 layer | $18,000,000 | $9,000,000 | $9,000,000 | –",
+      "Boreal Re In 2 layers | $59,000,000 | $4,500,000 | $9,500,000 | $45,000,000",
+      "Total | $77,000,000 | $13,500,000 | $18,500,000 | $45,000,000",
+    ]
+
+    tab.click("Alder Re")
+    expect tab.texts(css(".stats dd")) == ["$18,000,000", "$0", "3"]
+  })
+}
