@@ -54,3 +54,10 @@ dialog.roomy { width: 38rem }
 .timeline blockquote { white-space: pre-line; overflow-wrap: anywhere }
 .facts { display: flex; flex-wrap: wrap; gap: .25rem 1.5rem; margin: 0; padding: 0; list-style: none }
 .facts > li { margin: 0 }
+
+.limit-meter { height: .5rem; overflow: hidden; border-radius: 1rem; background: var(--accent) }
+.limit-meter > div { height: 100%; background: var(--chart-1) }
+.limit-meter.spent > div { background: var(--warning-mark) }
+.meters { display: grid; grid-template-columns: repeat(auto-fit, minmax(4rem, 1fr)); gap: .5rem }
+.stakes { display: grid; grid-template-columns: repeat(auto-fill, minmax(min(19rem, 100%), 1fr)); gap: 1rem; padding: 0; list-style: none }
+.stakes > li { margin: 0 }

@@ -1,4 +1,4 @@
-import test_tabs { css }
+import test_tabs { BrowserTab, css }
 import server/scenarios { wait }
 import ../share/program { gulf_wind }
 import ./account { signed_in }
@@ -123,4 +123,40 @@ test "the page works out the largest amounts exactly" with scenarios, test_tabs 
     expect sample.lead.open_tab("/programs/{sample.id}").texts(css(".stats dd"))[1]
       == "$999,977,000,039"
   })
+}
+
+test "the chart draws each storm's part of each band, and what's left of each limit"
+    with scenarios, test_tabs {
+  play(() => {
+    sample = sample_year()
+    sample.change_layer(1, layer => { layer.annual_limit = millions(80) })
+    tab = sample.lead.open_tab("/programs/{sample.id}")
+    expect tab.texts(css(".tick")) == ["$100m", "$90m", "$40m", "$30m", "$10m", "$0"]
+    expect tab.texts(css(".limit small")) == ["$25m of $80m left", "All $30m used up"]
+    expect tab.count(css(`[aria-label="Upper's annual limit is 68% used"]`)) == 1
+
+    // Each row is a band, counted from the top, and a storm. Lower is the fourth band.
+    for (band, storm, slices) in [
+      (1, 3, "kept 100%"),
+      (2, 1, ""),
+      (2, 2, "ceded 10%"),
+      (3, 2, "kept 100%"),
+      (4, 1, "ceded 67.5%, kept 7.5%"),
+      (4, 2, "ceded 67.5%, kept 7.5%, capped 25%"),
+      (4, 3, "capped 100%"),
+    ] {
+      expect slices_in(tab, ".band:nth-child({band}) > :nth-child({storm + 1})") == slices
+    }
+  })
+}
+
+fn slices_in(tab: BrowserTab, column: Str) -> Text {
+  slices = List.filled_by(tab.count(css("{column} > *")), i => {
+    slice = css("{column} > :nth-child({i + 1})")
+    (classes, style) =
+      (tab.attribute(slice, "class") else "", tab.attribute(slice, "style") else "")
+    "{classes.words().list()[1]} {style.replace("height:", "").replace(";", "").trim()}"
+  })
+
+  slices.join(", ")
 }

@@ -25,6 +25,8 @@ test "a participant reads what it owes for each storm and layer" with scenarios,
       "100% of Upper",
       "$40m to $90m, up to $50m a year",
     ]
+    expect tab.attribute(css(".stakes > :last-child .limit-meter"), "aria-label")
+      == "Upper's annual limit is 50% used"
     expect tab.texts(css(".stakes dd")) == ["$9,000,000", "$0", "$25,000,000", "$25,000,000"]
     expect table_in(tab, "Owed") == [
       "Storm | Lower | Upper | Owed",

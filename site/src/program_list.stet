@@ -2,6 +2,7 @@
 import icons { Icon }
 import ../../share/program { Program }
 import ./format
+import ./limit_meter { LimitMeter }
 import ./program_forms { NewProgramDialog }
 
 pub view ProgramList(programs: List<Program>, may_add: Bool) {
@@ -49,5 +50,13 @@ view ProgramCard(program: Program) {
       <div><dt>"Reinsurers owe"</dt><dd>{format.money(@year.total_ceded(), @currency)}</dd></div>
       <div><dt>"Insurer keeps"</dt><dd>{format.money(@year.total_retained(), @currency)}</dd></div>
     </dl>
+    <div class="meters">
+      for cover in @year.covers key cover.layer.id {
+        <div>
+          <LimitMeter label="{cover.layer.name}'s annual limit" used={cover.used()} left={cover.left()}/>
+          <small class="muted">{cover.layer.name}</small>
+        </div>
+      }
+    </div>
   </li>
 }

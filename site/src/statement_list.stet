@@ -2,6 +2,7 @@
 import ../../share/statement { Statement }
 import ../../src/home { Holdings }
 import ./format
+import ./limit_meter { LimitMeter }
 
 pub view StatementList(holdings: Holdings) {
   <title>"Statements"</title>
@@ -27,6 +28,7 @@ view StatementCard(own: Statement, reinsurer_id: Text) {
       <h2><a href="/programs/{own.program_id}/statements/{reinsurer_id}">{own.details.title()}</a></h2>
       <p>{format.period(own.details)}</p>
     </hgroup>
+    <LimitMeter label="Your cover" used={own.owed()} left={own.could_still_owe()}/>
     <dl class="figures">
       <div><dt>"Owed"</dt><dd>{format.money(own.owed(), @currency)}</dd></div>
       <div><dt>"Could still be added"</dt><dd>{format.money(own.could_still_owe(), @currency)}</dd></div>

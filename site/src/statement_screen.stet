@@ -7,6 +7,7 @@ import ../../src/statements
 import ./figure_table { FigureRow, FigureTable }
 import ./format
 import ./layout { BackLink, Shell }
+import ./limit_meter { LimitMeter }
 import ./update_list { UpdateList }
 
 view StatementScreen(id: Text, reinsurer_id: Text) at "/programs/{id}/statements/{reinsurer_id}" in Shell {
@@ -35,7 +36,7 @@ view StatementScreen(id: Text, reinsurer_id: Text) at "/programs/{id}/statements
   if @own.stakes.is_empty() {
     <p class="alert">"{@addressed.reinsurer} no longer has a share in this program."</p>
   } else {
-    <ul class="cards stakes">
+    <ul class="stakes">
       for stake in @own.stakes { <StakeCard stake={stake} currency={@currency}/> }
     </ul>
     <section>
@@ -62,6 +63,7 @@ view StakeCard(stake: Stake, currency: Currency) {
       <h2>"{format.percent(stake.percent)} of {stake.name}"</h2>
       <p>"{format.band(stake.bottom, stake.top, currency)}, up to {format.short_money(stake.annual_limit, currency)} a year"</p>
     </hgroup>
+    <LimitMeter label="{stake.name}'s annual limit" used={stake.owed()} left={stake.could_still_owe}/>
     <dl class="figures">
       <div><dt>"Owed"</dt><dd>{format.money(stake.owed(), currency)}</dd></div>
       <div><dt>"Could still be added"</dt><dd>{format.money(stake.could_still_owe, currency)}</dd></div>

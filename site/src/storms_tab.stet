@@ -4,6 +4,7 @@ import ../../share/program { Program }
 import ../../share/year { Year }
 import ./figure_table { FigureRow, FigureTable }
 import ./format
+import ./tower_chart { TowerChart }
 
 pub view StormsTab(program: Program) {
   live year = program.run()
@@ -22,6 +23,9 @@ pub view StormsTab(program: Program) {
       <dd>{format.money(@year.covers.sum(cover => cover.left()), @currency)}</dd>
     </div>
   </dl>
+  if not @year.storms.is_empty() or not @year.covers.is_empty() {
+    <TowerChart year={@year} currency={@currency}/>
+  }
   <section>
     <hgroup>
       <h2>"Storms in date order"</h2>
