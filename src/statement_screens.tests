@@ -112,3 +112,32 @@ test "an analyst sees what every participant owes, and opens its statement"
     expect tab.texts(css(".stats dd")) == ["$18,000,000", "$0", "3"]
   })
 }
+
+test "a participant downloads its own amounts, and an analyst everyone's"
+    with scenarios, test_tabs {
+  play(() => {
+    sample = sample_year()
+    own_rows: List<Text> = [
+      "\u{feff}Reinsurer,Storm,Date,Layer,Share (%),Owed,Currency",
+      "Alder Re,Ada,2026-08-01,Lower,60.0000,9000000,USD",
+      "Alder Re,Bo,2026-09-01,Lower,60.0000,9000000,USD",
+    ]
+
+    tab = invited("pat", works_for: sample.alder).0
+      .open_tab("/programs/{sample.id}/statements/{sample.alder}")
+    tab.click("Download")
+    expect tab.downloads()[0].text().replace("\r", "").trim() == own_rows.join("\n")
+
+    office = sample.lead.open_tab("/programs/{sample.id}?tab=participants")
+    office.click("Download")
+    expect office.downloads()[0].text().replace("\r", "").trim()
+      == (
+        own_rows + [
+          "Boreal Re,Ada,2026-08-01,Lower,30.0000,4500000,USD",
+          "Boreal Re,Bo,2026-09-01,Lower,30.0000,4500000,USD",
+          "Boreal Re,Bo,2026-09-01,Upper,100.0000,5000000,USD",
+          "Boreal Re,Cy,2026-10-01,Upper,100.0000,45000000,USD",
+        ]
+      ).join("\n")
+  })
+}

@@ -53,7 +53,11 @@ view ProgramCard(program: Program) {
     <div class="meters">
       for cover in @year.covers key cover.layer.id {
         <div>
-          <LimitMeter label="{cover.layer.name}'s annual limit" used={cover.used()} left={cover.left()}/>
+          <LimitMeter
+            label="{cover.layer.name}'s annual limit"
+            used={cover.used()}
+            left={cover.left()}
+          />
           <small class="muted">{cover.layer.name}</small>
         </div>
       }

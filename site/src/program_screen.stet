@@ -17,11 +17,11 @@ import ./participants_tab { ParticipantsTab }
 import ./program_forms { EditProgramDialog }
 import ./storms_tab { StormsTab }
 
-table Tab | label: Str {
-  storms  | "Storms"
+table Tab      | label: Str {
+  storms       | "Storms"
   participants | "Participants"
-  layers  | "Layers"
-  history | "History"
+  layers       | "Layers"
+  history      | "History"
 }
 
 view ProgramScreen(id: Text, edit tab: Tab = :storms) at "/programs/{id}" in Shell {

@@ -16,7 +16,9 @@ pub view StatementList(holdings: Holdings) {
     <p class="empty">"{holdings.reinsurer} has no share in any program yet."</p>
   }
   <ul class="cards">
-    for own in holdings.statements { <StatementCard own={own} reinsurer_id={holdings.reinsurer_id}/> }
+    for own in holdings.statements {
+      <StatementCard own={own} reinsurer_id={holdings.reinsurer_id}/>
+    }
   </ul>
 }
 
@@ -25,13 +27,17 @@ view StatementCard(own: Statement, reinsurer_id: Text) {
 
   <li class="card stack">
     <hgroup>
-      <h2><a href="/programs/{own.program_id}/statements/{reinsurer_id}">{own.details.title()}</a></h2>
+      <h2>
+        <a href="/programs/{own.program_id}/statements/{reinsurer_id}">{own.details.title()}</a>
+      </h2>
       <p>{format.period(own.details)}</p>
     </hgroup>
     <LimitMeter label="Your cover" used={own.owed()} left={own.could_still_owe()}/>
     <dl class="figures">
       <div><dt>"Owed"</dt><dd>{format.money(own.owed(), @currency)}</dd></div>
-      <div><dt>"Could still be added"</dt><dd>{format.money(own.could_still_owe(), @currency)}</dd></div>
+      <div>
+        <dt>"Could still be added"</dt><dd>{format.money(own.could_still_owe(), @currency)}</dd>
+      </div>
     </dl>
   </li>
 }

@@ -4,13 +4,17 @@ import ../../share/money { Currency }
 import ../../share/statement { Stake, Statement }
 import ../../src/account
 import ../../src/statements
+import ./download { DownloadButton }
 import ./figure_table { FigureRow, FigureTable }
 import ./format
 import ./layout { BackLink, Shell }
 import ./limit_meter { LimitMeter }
 import ./update_list { UpdateList }
 
-view StatementScreen(id: Text, reinsurer_id: Text) at "/programs/{id}/statements/{reinsurer_id}" in Shell {
+view StatementScreen(
+  id: Text,
+  reinsurer_id: Text,
+) at "/programs/{id}/statements/{reinsurer_id}" in Shell {
   live addressed = await Server.statements.get(reinsurer_id, id)
   live me = await Server.account.me()
   live own = @addressed.statement
@@ -27,10 +31,14 @@ view StatementScreen(id: Text, reinsurer_id: Text) at "/programs/{id}/statements
       <h1>{@own.details.title()}</h1>
       <p>"Statement for {@addressed.reinsurer} · {format.period(@own.details)}"</p>
     </hgroup>
+    <DownloadButton name="{@addressed.reinsurer} · {@own.details.title()}" of={[@addressed]}/>
   </header>
   <dl class="stats">
     <div><dt>"Owed for the year so far"</dt><dd>{format.money(@own.owed(), @currency)}</dd></div>
-    <div><dt>"Most that could still be added"</dt><dd>{format.money(@own.could_still_owe(), @currency)}</dd></div>
+    <div>
+      <dt>"Most that could still be added"</dt>
+      <dd>{format.money(@own.could_still_owe(), @currency)}</dd>
+    </div>
     <div><dt>"Storms that reached your layers"</dt><dd>"{@own.events.size}"</dd></div>
   </dl>
   if @own.stakes.is_empty() {
@@ -61,12 +69,20 @@ view StakeCard(stake: Stake, currency: Currency) {
   <li class="card stack">
     <hgroup>
       <h2>"{format.percent(stake.percent)} of {stake.name}"</h2>
-      <p>"{format.band(stake.bottom, stake.top, currency)}, up to {format.short_money(stake.annual_limit, currency)} a year"</p>
+      <p>
+        "{format.band(stake.bottom, stake.top, currency)}, up to {format.short_money(stake.annual_limit, currency)} a year"
+      </p>
     </hgroup>
-    <LimitMeter label="{stake.name}'s annual limit" used={stake.owed()} left={stake.could_still_owe}/>
+    <LimitMeter
+      label="{stake.name}'s annual limit"
+      used={stake.owed()}
+      left={stake.could_still_owe}
+    />
     <dl class="figures">
       <div><dt>"Owed"</dt><dd>{format.money(stake.owed(), currency)}</dd></div>
-      <div><dt>"Could still be added"</dt><dd>{format.money(stake.could_still_owe, currency)}</dd></div>
+      <div>
+        <dt>"Could still be added"</dt><dd>{format.money(stake.could_still_owe, currency)}</dd>
+      </div>
     </dl>
   </li>
 }

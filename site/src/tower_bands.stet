@@ -9,20 +9,26 @@ pub fn bands_of(year: Year) -> List<Band> {
   var bands = List<Band>(), reached = 0
   for cover in year.covers {
     layer = cover.layer
-    if layer.bottom > reached { bands.push(Band { bottom: reached, top: layer.bottom, cover: none }) }
+    if layer.bottom > reached {
+      bands.push(Band { bottom: reached, top: layer.bottom, cover: none })
+    }
+
     bands.push(Band { bottom: layer.bottom, top: layer.top, cover })
     reached = layer.top
   }
 
   largest = year.storms.map(storm => Int(storm.loss)).max() else 0
-  if largest > reached { bands.push(Band { bottom: reached, top: largest, cover: none }) }
+  if largest > reached {
+    bands.push(Band { bottom: reached, top: largest, cover: none })
+  }
+
   bands
 }
 
 pub table Bearer | label: Str {
-  ceded  | "Reinsurers owe"
-  kept   | "Insurer keeps"
-  capped | "Insurer keeps, as the annual limit ran out"
+  ceded          | "Reinsurers owe"
+  kept           | "Insurer keeps"
+  capped         | "Insurer keeps, as the annual limit ran out"
 }
 
 pub data Slice { key bearer: Bearer, amount: Int }

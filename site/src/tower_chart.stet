@@ -17,7 +17,11 @@ pub view TowerChart(year: Year, currency: Currency) {
     <div class="scroller">
       <div class="tower">
         for band in @bands.reversed() {
-          <div class="band" class.covered={band.cover is not none} style.height="{(band.top - band.bottom) * tower_height / @highest}px">
+          <div
+            class="band"
+            class.covered={band.cover is not none}
+            style.height="{(band.top - band.bottom) * tower_height / @highest}px"
+          >
             <div class="label">
               <small class="tick">{format.short_money(band.top, currency)}</small>
               {band.cover?.layer.name else "No cover"}
@@ -33,7 +37,9 @@ pub view TowerChart(year: Year, currency: Currency) {
         <div class="axis">
           <div class="label"><small class="tick">{format.money(0, currency)}</small></div>
           for storm in year.storms {
-            <div class="name">{storm.name}<small>{locale.date(storm.date, :month_and_day)}</small></div>
+            <div class="name">
+              {storm.name}<small>{locale.date(storm.date, :month_and_day)}</small>
+            </div>
           }
           <div class="limit"></div>
         </div>
@@ -64,6 +70,10 @@ view CoverMeter(cover: Cover, currency: Currency) {
   <LimitMeter label="{cover.layer.name}'s annual limit" used={cover.used()} left={cover.left()}/>
   <small class.warning={cover.left() == 0}>
     limit = format.short_money(cover.layer.annual_limit, currency)
-    if cover.left() == 0 { "All {limit} used up" } else { "{format.short_money(cover.left(), currency)} of {limit} left" }
+    if cover.left() == 0 {
+      "All {limit} used up"
+    } else {
+      "{format.short_money(cover.left(), currency)} of {limit} left"
+    }
   </small>
 }

@@ -15,9 +15,12 @@ pub view UpdateList(program_id: Text, reinsurer_id: Text, currency: Currency) {
   live shown = calls.keep_previous(@latest)
 
   updates = @shown.value else return
+
   if updates.is_empty() { <p class="empty">"Nothing has been owed yet."</p> }
   <ol class="timeline">
-    for i, update in updates { <UpdateEntry update={update} currency={currency} is_newest={i == 0}/> }
+    for i, update in updates {
+      <UpdateEntry update={update} currency={currency} is_newest={i == 0}/>
+    }
   </ol>
   if (updates.last()?.number else 1) > 1 {
     <p><button on.click={@count += step}>"Show earlier changes"</button></p>
@@ -46,13 +49,30 @@ view UpdateEntry(update: Update, currency: Currency, is_newest: Bool) {
 
 fn summary(shifts: [Shift], currency: Currency) -> Text {
   change = shifts.sum(shift => shift.amount())
-  total: Text = if change == 0 { "Your total doesn't change." } else { "You owe {format.more_or_less(change, currency)}." }
+  total: Text = if change == 0 {
+    "Your total doesn't change."
+  } else {
+    "You owe {format.more_or_less(change, currency)}."
+  }
+
   others = shifts.filter(shift => shift.is_knock_on).map(shift => Text(shift.event.name))
   if others.is_empty() { total } else { "{total} It changes your share of {locale.list(others)}." }
 }
 
 fn row_for(shift: Shift) -> FigureRow {
   var note = locale.date(shift.event.date)
-  if shift.is_knock_on { note += if shift.amount() < 0 { " · Less cover was left for it" } else { " · More cover was left for it" } }
-  FigureRow { id: shift.event.name, title: shift.event.name, note, figures: [shift.before, shift.after, shift.amount()] }
+  if shift.is_knock_on {
+    note += if shift.amount() < 0 {
+      " · Less cover was left for it"
+    } else {
+      " · More cover was left for it"
+    }
+  }
+
+  FigureRow {
+    id: shift.event.name,
+    title: shift.event.name,
+    note,
+    figures: [shift.before, shift.after, shift.amount()],
+  }
 }

@@ -1,0 +1,37 @@
+// Statements as a spreadsheet, with a row for each amount that's owed.
+import browser
+import csv
+import icons { Icon }
+import ../../src/statements { Addressed }
+
+pub view DownloadButton(name: Str, of: List<Addressed>, ...button) {
+  <button on.click={Files.download(File([spreadsheet(of)], "{name}.csv"))} ...>
+    <Icon name={icons.download}/>"Download"
+  </button>
+}
+
+fn spreadsheet(all: [Addressed]) -> Text {
+  var sheet = csv.Writer.for_people(',', [:words, :words, :general, :words])
+  sheet.write_row(["Reinsurer", "Storm", "Date", "Layer", "Share (%)", "Owed", "Currency"])
+  for Addressed { reinsurer, statement } in all {
+    code = statement.details.currency.code
+    for i, event in statement.events {
+      for stake in statement.stakes {
+        owed = stake.dues[i].owed
+        if owed == 0 { continue }
+        sheet.write_row([
+          reinsurer,
+          event.name,
+          "{event.date}",
+          stake.name,
+          "{stake.percent}",
+          "{owed}",
+          code,
+        ])
+      }
+    }
+  }
+
+  // Without this mark, Excel garbles accented letters.
+  "\u{feff}{sheet.take_text()}"
+}
