@@ -6,7 +6,7 @@ import ../share/layers { Share }
 import ../share/program { Details, gulf_wind }
 import ./account { signed_in }
 import ./main { play }
-import ./people { Access, invited }
+import ./people { Access, invited, listed }
 import ./samples { Sample, millions, revision_to, sample_year, typed_layer }
 import ./reinsurers
 import ./programs
@@ -48,12 +48,7 @@ fn set_up_reinsurer(name: Str) -> Customer {
   expect signed_out.post("/_calls/sign_out", "").status() == 204
   ((analyst, _), (leaver, leaver_id)) =
     (invited("analyst-{name}", :analyst), invited("left-{name}", :lead))
-  _ = lead.send(
-    Server.people.set_access(leaver_id, Edit.of(Access { role: :lead }, Access { role: :analyst }))
-  )
-  _ = lead.send(
-    Server.people.set_access(leaver_id, Edit.of(Access { role: :analyst }, Access { role: :lead }))
-  )
+  give_and_take_access(lead, name, reinsurer_id)
   Customer {
     people: [user],
     staff: [copy lead, copy analyst],  // They may see every reinsurer's data.
@@ -64,6 +59,17 @@ fn set_up_reinsurer(name: Str) -> Customer {
     refused: [(signed_out, "/_calls/account/me"), (analyst, only_for_leads)],
     leavers: [(leaver, lead.new_call(Server.people.set_disabled(leaver_id, true)))],
   }
+}
+
+// The test can't make up these calls, which need someone who hasn't accepted their invitation.
+fn give_and_take_access(lead: TestClient, name: Str, reinsurer_id: Str) {
+  lead.send(Server.people.invite("new-{name}", "new-{name}@example.com", Access {}))
+  id = listed(lead, "new-{name}").id
+  for access in [Access { role: :lead }, Access { role: :analyst }, Access { reinsurer_id }] {
+    _ = lead.send(Server.people.set_access(id, Edit.of(listed(lead, "new-{name}").access, access)))
+  }
+
+  lead.send(Server.people.withdraw(id))
 }
 
 // ## Secrets

@@ -1,5 +1,5 @@
 // Joining, signing in, and a user's own account.
-import calls
+import calls { Edit }
 import server/backend { Password, Session, User }
 import ../share/joining { anyone_may_join }
 import ../share/names { Name }
@@ -9,10 +9,10 @@ import ./roles
 import ./roles { Role }
 import ./state { database, State }
 
-pub fn name_of(db: State, user_id: Str) -> Text { db.names.get(user_id) else "" }
+pub fn name_of(db: State, user_id: Str) -> Name { db.names.get(user_id) else "Someone" }
 
 // The page offers only what's in `may`, and doesn't test roles itself.
-pub data Me { name: Text, role: Role, may: List<Action> }
+pub data Me { name: Name, role: Role, may: List<Action> }
 
 export query me(user: User, db: State) -> Me {
   Me {
@@ -22,7 +22,11 @@ export query me(user: User, db: State) -> Me {
   }
 }
 
-export mutation rename(user: User, edit db: State, name: Name) { db.names.put(user.id, name) }
+export mutation rename(user: User, edit db: State, name: Edit<Name>) -> Name {
+  new_name = name.over(name_of(db, user.id))
+  db.names.put(user.id, new_name)
+  new_name
+}
 
 // The page calls this twice: the first call mails a code, and the second brings it. Without that, a
 // stranger could take someone's address, and be given their records by staff who go by it. The

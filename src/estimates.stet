@@ -22,6 +22,7 @@ export mutation enter(
   access.permit(tx.role, :change_storms)
   program = access.desk(user).program(db, program_id)
   storm = estimate.to_storm(tx.new_id())
+  if db.storms.has((program_id, storm.id)) { panic("a new id hasn't been used") }
   check_fits(program, storm, tx.now)
   save(edit db, edit tx, program, storm, note)
   storm.id
@@ -36,6 +37,9 @@ export mutation revise(
   change: Edit<Revision>,
   note: Note = "",
 ) -> Revision {
+  // Nothing is saved here but what `revised` has accepted.
+  claim before save(_, _, _, saving, _) { revised(_, _) returned saving }
+
   access.permit(tx.role, :change_storms)
   desk = access.desk(user)
   (program, saved) = (desk.program(db, program_id), desk.storm(db, program_id, id))

@@ -23,7 +23,7 @@ pub fn invited(
   (signed_in(name), listed(lead, name).id)
 }
 
-fn listed(lead: TestClient, name: Str) -> Person {
+pub fn listed(lead: TestClient, name: Str) -> Person {
   everyone = lead.send(Server.people.list())
   everyone.first_where(it => it.email == "{name}@example.com") else panic("not listed")
 }

@@ -22,6 +22,7 @@ export mutation create(
   desk = access.desk(user)
   layers: Tower = if renews is some(earlier) { desk.program(db, earlier).layers } else { [] }
   id = tx.new_id()
+  if db.programs.has(id) { panic("a new id hasn't been used") }
   check_title_is_free(desk, db, id, details)
   db.put_terms(Program { id, details, layers })
   id

@@ -1,4 +1,6 @@
 // A user's own account.
+import editing { Draft }
+import ../../share/names { Name }
 import ../../src/account
 import ./format
 import ./layout { Field, Shell }
@@ -9,10 +11,7 @@ view AccountScreen() at "/account" in Shell {
 
   <title>"Your account"</title>
   <hgroup><h1>"Your account"</h1><p>{format.role(@me.role)}</p></hgroup>
-  <form class="card short-form" on.submit={await Server.account.rename(form)}>
-    <Field label="Your name" name="name" value={@me.name} required autocomplete="name"/>
-    <footer><button>"Change name"</button></footer>
-  </form>
+  <NameForm name={@me.name}/>
   <form
     class="card short-form"
     on.submit={
@@ -40,5 +39,19 @@ view AccountScreen() at "/account" in Shell {
     <p role="status">
       if @is_changed { "Your password has been changed." }
     </p>
+  </form>
+}
+
+view NameForm(name: Name) {
+  var draft = Draft.of(name)
+
+  <form
+    class="card short-form"
+    edits={edit @draft}
+    key={1}
+    on.submit={await Server.account.rename(form)}
+  >
+    <Field label="Your name" value={edit @draft} required autocomplete="name"/>
+    <footer><button>"Change name"</button></footer>
   </form>
 }
