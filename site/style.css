@@ -3,61 +3,77 @@
 /* The build works out the page's colors from this one, for light and dark. */
 @palette { color: #1d5c96 }
 
-.sign-in { width: 100%; max-width: 24rem; margin-inline: auto }
+/* Signing in */
+.doorway { max-width: 30rem; margin-inline: auto; padding: 12vh 1rem 2rem }
+.sign-in { width: 100%; max-width: 26rem; margin-inline: auto }
+.sign-in h1 { flex-wrap: nowrap; font-size: 1.375rem; color: var(--primary-text) }
 .signed-out { visibility: hidden }
-.sign-in-again { width: 26rem; border: 0; background: none; box-shadow: none }
+.sign-in-again { width: 28rem; border: 0; background: none; box-shadow: none }
 .sign-in-again[open] { display: grid; gap: 1rem }
 .sign-in-again > .row { order: -1 }
 .sign-in-again::backdrop { background: var(--background) }
 fieldset[name=code] { display: contents }
 
-.doorway { padding-block-start: 12vh }
+/* The frame */
 .brand { white-space: nowrap }
 .me { display: flex; align-items: center; gap: .5rem; color: inherit; text-decoration: none }
+.back { display: inline-flex; align-items: center; gap: .375rem; justify-self: start; font-size: .875rem; text-decoration: none }
+main section { row-gap: 1rem }
+
+/* Forms */
 .short-form { max-width: 36rem }
+.hinted { display: grid; gap: .25rem }
 .field-row { display: grid; grid-template-columns: repeat(auto-fit, minmax(9rem, 1fr)); gap: 1rem; align-items: start }
+.workbench { display: grid; grid-template-columns: minmax(0, 1fr); gap: 2rem; align-items: start }
+@media (min-width: 60rem) { .workbench { grid-template-columns: 22rem minmax(0, 1fr) } }
+.preview .empty { border: 1px dashed var(--input); border-radius: var(--radius); max-width: none }
+dialog.roomy { width: 38rem }
+.share-fields { display: grid; gap: .5rem }
+.share-fields > .row { display: grid; grid-template-columns: 1fr 8rem auto }
+.share-fields .input input { min-width: 0; text-align: end }
 
-.cards { display: grid; grid-template-columns: repeat(auto-fill, minmax(min(24rem, 100%), 1fr)); gap: 1rem; padding: 0; list-style: none }
-.cards > li { position: relative; margin: 0; align-content: start }
+/* Cards */
+.cards, .stakes { display: grid; gap: 1rem; padding: 0; list-style: none }
+.cards { grid-template-columns: repeat(auto-fill, minmax(min(24rem, 100%), 1fr)) }
+.stakes { grid-template-columns: repeat(auto-fill, minmax(min(19rem, 100%), 1fr)) }
+:is(.cards, .stakes) > li { position: relative; margin: 0; align-content: start }
 .cards > li:hover { border-color: var(--ring) }
-.cards h2 a { color: inherit; text-decoration: none }
+.cards h2 a { color: var(--primary-text); text-decoration: none }
 .cards h2 a::after { content: ""; position: absolute; inset: 0 }
+.layer { display: grid; grid-template-columns: repeat(auto-fit, minmax(min(18rem, 100%), 1fr)); gap: 1rem 3rem; align-items: start }
+.layer > * { margin: 0 }
 
+/* Figures */
 .figures { display: flex; flex-wrap: wrap; gap: .75rem 2rem; margin: 0 }
 .figures dt { color: var(--muted-foreground); font-size: .8125rem }
 .figures dd { margin: 0; font-weight: 600; font-variant-numeric: tabular-nums }
-
-.layer { display: grid; grid-template-columns: repeat(auto-fit, minmax(min(18rem, 100%), 1fr)); gap: 1rem 3rem; align-items: start }
-dialog.roomy { width: 38rem }
-.share-fields { display: grid; gap: .5rem }
-.share-fields > .row { display: grid; grid-template-columns: 1fr 9rem auto }
-.share-fields .input input { min-width: 0; text-align: end }
-
-.back { display: inline-flex; align-items: center; gap: .375rem; justify-self: start; font-size: .875rem; text-decoration: none }
-.hinted { display: grid; gap: .25rem }
-.workbench { display: grid; gap: 2rem; align-items: start }
-@media (min-width: 60rem) { .workbench { grid-template-columns: 24rem minmax(0, 1fr) } }
-
-.figure-table { font-variant-numeric: tabular-nums }
-.two-line small { display: block; color: var(--muted-foreground) }
-.figure-table .total td { font-weight: 600; background: var(--muted) }
-.figure-table .total td:not(:first-child) { text-align: end }
 .rise { color: var(--destructive) }
 .fall { color: var(--success) }
+.limit-meter { height: .5rem; overflow: hidden; border-radius: 1rem; background: var(--accent) }
+.limit-meter > div { height: 100%; background: var(--chart-1) }
+.limit-meter.spent > div { background: var(--warning-mark) }
+.meters { display: grid; grid-template-columns: repeat(auto-fit, minmax(4rem, 1fr)); gap: .5rem }
 
-.timeline { display: grid; grid-template-columns: minmax(0, 1fr); margin: 0; padding: 0; list-style: none }
-.timeline > li { position: relative; display: grid; grid-template-columns: minmax(0, 1fr); gap: .5rem; margin: 0 0 0 .3rem; padding: 0 0 1.75rem 1.5rem; border-inline-start: 2px solid var(--border) }
+/* Tables */
+.two-line small { display: block; color: var(--muted-foreground) }
+.figure-table { font-variant-numeric: tabular-nums }
+.figure-table .row-link { color: var(--primary-text); font-weight: 500 }
+.figure-table tr:has(.total) td { font-weight: 650 }
+
+/* The history, and a reinsurer's updates */
+.timeline { max-width: 56rem; margin: 0; padding: 0; list-style: none }
+.timeline > li { position: relative; display: grid; grid-template-columns: minmax(0, 1fr); gap: .25rem; margin: 0 0 0 .3rem; padding: 0 0 1.5rem 1.25rem; border-inline-start: 2px solid var(--border) }
 .timeline > li:last-child { border-color: transparent }
 .timeline > li::before { content: ""; position: absolute; top: .3rem; left: calc(-.35rem - 1px); width: .7rem; height: .7rem; border-radius: 50%; background: var(--chart-1); box-shadow: 0 0 0 .3rem var(--background) }
 .timeline hgroup { display: flex; flex-wrap: wrap; align-items: baseline; gap: 0 .75rem }
 .timeline :is(h3, hgroup p, blockquote) { margin: 0 }
 .timeline blockquote { white-space: pre-line; overflow-wrap: anywhere }
+.timeline details { border: 0; padding: 0 }
+.timeline summary { justify-content: start; width: fit-content; min-height: 0; padding-block: .125rem; font-weight: 400 }
 .facts { display: flex; flex-wrap: wrap; gap: .25rem 1.5rem; margin: 0; padding: 0; list-style: none }
 .facts > li { margin: 0 }
 
-.limit-meter { height: .5rem; overflow: hidden; border-radius: 1rem; background: var(--accent) }
-.limit-meter > div { height: 100%; background: var(--chart-1) }
-.limit-meter.spent > div { background: var(--warning-mark) }
-.meters { display: grid; grid-template-columns: repeat(auto-fit, minmax(4rem, 1fr)); gap: .5rem }
-.stakes { display: grid; grid-template-columns: repeat(auto-fill, minmax(min(19rem, 100%), 1fr)); gap: 1rem; padding: 0; list-style: none }
-.stakes > li { margin: 0 }
+@media (max-width: 40rem) {
+  .stats dd { font-size: 1.25rem }
+  .figure-table td:first-child { white-space: normal }
+}

@@ -34,9 +34,9 @@ test "the history shows how revising an early storm changed a later one" with sc
     expect tab.texts(css(".facts li"))[..3]
       == ["Loss: $25,000,000 → $28,000,000", "Loss: $45,000,000", "Date: Sep 1, 2026"]
     expect tab.texts(css("summary")) == [
-      "The reinsurers' total doesn't change. It also changes who bears Bo.",
-      "The reinsurers' total doesn't change. It also changes who bears Cy.",
-      "Reinsurers owe $9,000,000 more. It also changes who bears Cy.",
+      "The reinsurers' total doesn't change. Who bears Bo changes as a result.",
+      "The reinsurers' total doesn't change. Who bears Cy changes as a result.",
+      "Reinsurers owe $9,000,000 more. Who bears Cy changes as a result.",
       "Reinsurers owe $68,000,000 more.",
     ]
 

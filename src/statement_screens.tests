@@ -51,9 +51,9 @@ test "a participant watches a revision of an early storm change its share of lat
     sample.revise("Ada", 15)
     wait(1m)
     expect tab.texts(css("summary")) == [
-      "Your total doesn't change. It changes your share of Bo and Cy.",
-      "Your total doesn't change. It changes your share of Cy.",
-      "You owe $6,000,000 more. It changes your share of Cy.",
+      "Your total doesn't change. Your share of Bo and Cy has changed as a result.",
+      "Your total doesn't change. Your share of Cy has changed as a result.",
+      "You owe $6,000,000 more. Your share of Cy has changed as a result.",
       "You owe $12,000,000 more.",
     ]
 
@@ -62,7 +62,7 @@ test "a participant watches a revision of an early storm change its share of lat
       "Ada Aug 1, 2026 | $9,000,000 | $3,000,000 | −$6,000,000",
       "Bo Sep 1, 2026 · More cover was left for it | $9,000,000 | $12,000,000 | +$3,000,000",
       "Cy Oct 1, 2026 · More cover was left for it | – | $3,000,000 | +$3,000,000",
-      "Total | $18,000,000 | $18,000,000 | –",
+      "These storms | $18,000,000 | $18,000,000 | –",
     ]
   })
 }
@@ -72,9 +72,9 @@ test "a participant's earlier changes are shown twenty at a time" with scenarios
     sample = sample_year()
     for loss in 11..=28 { sample.revise("Ada", loss) }
     tab = sample.lead.open_tab("/programs/{sample.id}/statements/{sample.alder}")
-    expect tab.count(css("h3")) == 20
+    expect tab.count(css(".timeline h3")) == 20
     tab.click("Show earlier changes")
-    expect tab.count(css("h3")) == 21 and not tab.is_visible("Show earlier changes")
+    expect tab.count(css(".timeline h3")) == 21 and not tab.is_visible("Show earlier changes")
   })
 }
 

@@ -10,7 +10,7 @@ view AccountScreen() at "/account" in Shell {
   var is_changed = false
 
   <title>"Your account"</title>
-  <hgroup><h1>"Your account"</h1><p>{format.role(@me.role)}</p></hgroup>
+  <header><hgroup><h1>"Your account"</h1><p>{format.role(@me.role)}</p></hgroup></header>
   <NameForm name={@me.name}/>
   <form
     class="card short-form"

@@ -6,10 +6,8 @@ import ./format
 import ./layout { Field }
 
 pub view EstimateFields(edit estimate: Draft<Estimate>, details: Details) {
-  <div class="field-row">
-    <Field label="Name" value={edit @estimate.name} required autocomplete="off"/>
-    <Field label="Date" type="date" value={edit @estimate.date} required/>
-  </div>
+  <Field label="Name" value={edit @estimate.name} required autocomplete="off"/>
+  <Field label="Date" type="date" value={edit @estimate.date} required/>
   <div class="hinted">
     <Field
       label="Loss to the insurer"

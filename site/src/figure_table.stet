@@ -17,55 +17,42 @@ pub view FigureTable(
   headings: List<Text>,
   rows: List<FigureRow>,
   currency: Currency,
-  total_label: Str? = "Total",
+  total_label: Str = "Total",
   changes_from: Size? = none,
   empty: Str = "",
   title: view(FigureRow) = view(row) { {row.title} },
 ) {
   live columns = columns_for(rows_heading, headings)
-  live table = data_table.table(rows, row => row.id, @columns, data_table.Query {
-    page_size: max(1, rows.size),
-  })
-
-  fn is_change(column: Int) -> Bool { changes_from is some(first) and column >= first }
+  live lines = if rows.size > 1 { rows + [total_of(rows, total_label)] } else { rows }
+  live one_page = data_table.Query { page_size: max(1, @lines.size) }
+  live table = data_table.table(@lines, row => row.id, @columns, @one_page)
 
   <data_table.Table
     table={@table}
     label={label}
     empty={empty}
-    cards={false}
     class="figure-table two-line pin-first"
   >
-    view body() {
-      <data_table.Rows table={@table}>
-        view row(index, line) {
-          <data_table.TableRow table={@table} index={index} row={line}>
-            view cell(record, field) {
-              if field.to_int() is some(column) {
-                <Figure
-                  amount={record.figures.get(column) else 0}
-                  currency={currency}
-                  is_change={is_change(column)}
-                />
-              } else {
-                title(record)
-                if not record.note.is_empty() { <small>{record.note}</small> }
-              }
-            }
-          </data_table.TableRow>
-        }
-      </data_table.Rows>
-      if total_label is some(text) and rows.size > 1 {
-        <tr class="total">
-          <td>{text}</td>
-          for column in 0..headings.size {
-            total = rows.sum(row => row.figures.get(column) else 0)
-            <td><Figure amount={total} currency={currency} is_change={is_change(column)}/></td>
-          }
-        </tr>
+    view cell(row, field) {
+      if field.to_int() is some(column) {
+        is_change = changes_from is some(first) and column >= first
+        <Figure amount={row.figures.get(column) else 0} currency={currency} is_change={is_change}/>
+      } else if row.id == total_id {
+        <span class="total">{row.title}</span>
+      } else {
+        title(row)
+        if not row.note.is_empty() { <small>{row.note}</small> }
       }
     }
   </data_table.Table>
+}
+
+// No other row has a blank id.
+const total_id = ""
+
+fn total_of(rows: [FigureRow], title: Str) -> FigureRow {
+  figures = List.filled_by(rows[0].figures.size, column => rows.sum(row => row.figures[column]))
+  FigureRow { id: total_id, title, figures }
 }
 
 // The rows' order means something, as when it's by date, so no column sorts. A figure's column is
@@ -79,7 +66,7 @@ fn columns_for(rows_heading: Str, headings: [Text]) -> List<data_table.Column> {
   columns
 }
 
-pub view Figure(amount: Int, currency: Currency, is_change: Bool = false) {
+view Figure(amount: Int, currency: Currency, is_change: Bool) {
   if amount == 0 {
     <span class="muted">"–"</span>
   } else if is_change {

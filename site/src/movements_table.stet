@@ -59,5 +59,5 @@ pub fn summary(moved: [Movement], storm_id: Str?, currency: Currency) -> Text {
 
   others = moved.filter(it => it.storm_id != storm_id).group_by(it => it.storm_id).values()
   if storm_id is none or others.is_empty() { return total }
-  "{total} It also changes who bears {locale.list(others.map(group => Text(group[0].storm_name)))}."
+  "{total} Who bears {locale.list(others.map(group => Text(group[0].storm_name)))} changes as a result."
 }

@@ -34,19 +34,22 @@ view StatementScreen(
     <DownloadButton name="{@addressed.reinsurer} · {@own.details.title()}" of={[@addressed]}/>
   </header>
   <dl class="stats">
-    <div><dt>"Owed for the year so far"</dt><dd>{format.money(@own.owed(), @currency)}</dd></div>
+    <div><dt>"Owed so far"</dt><dd>{format.money(@own.owed(), @currency)}</dd></div>
     <div>
-      <dt>"Most that could still be added"</dt>
+      <dt>"Could still be added"</dt>
       <dd>{format.money(@own.could_still_owe(), @currency)}</dd>
     </div>
-    <div><dt>"Storms that reached your layers"</dt><dd>"{@own.events.size}"</dd></div>
+    <div><dt>"Storms in your layers"</dt><dd>"{@own.events.size}"</dd></div>
   </dl>
   if @own.stakes.is_empty() {
     <p class="alert">"{@addressed.reinsurer} no longer has a share in this program."</p>
   } else {
-    <ul class="stakes">
-      for stake in @own.stakes { <StakeCard stake={stake} currency={@currency}/> }
-    </ul>
+    <section>
+      <h2>"Your layers"</h2>
+      <ul class="stakes">
+        for stake in @own.stakes { <StakeCard stake={stake} currency={@currency}/> }
+      </ul>
+    </section>
     <section>
       <h2>"What you owe for each storm"</h2>
       <FigureTable
@@ -68,7 +71,7 @@ view StatementScreen(
 view StakeCard(stake: Stake, currency: Currency) {
   <li class="card stack">
     <hgroup>
-      <h2>"{format.percent(stake.percent)} of {stake.name}"</h2>
+      <h3>"{format.percent(stake.percent)} of {stake.name}"</h3>
       <p>
         "{format.band(stake.bottom, stake.top, currency)}, up to {format.short_money(stake.annual_limit, currency)} a year"
       </p>

@@ -41,6 +41,7 @@ view UpdateEntry(update: Update, currency: Currency, is_newest: Bool) {
         headings={["Before", "After", "Change"]}
         rows={update.shifts.map(row_for)}
         currency={currency}
+        total_label="These storms"
         changes_from={2}
       />
     </details>
@@ -56,7 +57,11 @@ fn summary(shifts: [Shift], currency: Currency) -> Text {
   }
 
   others = shifts.filter(shift => shift.is_knock_on).map(shift => Text(shift.event.name))
-  if others.is_empty() { total } else { "{total} It changes your share of {locale.list(others)}." }
+  if others.is_empty() {
+    total
+  } else {
+    "{total} Your share of {locale.list(others)} has changed as a result."
+  }
 }
 
 fn row_for(shift: Shift) -> FigureRow {
