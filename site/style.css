@@ -54,6 +54,11 @@ dialog.roomy { width: 38rem }
 .limit-meter.spent > div { background: var(--warning-mark) }
 .meters { display: grid; grid-template-columns: repeat(auto-fit, minmax(4rem, 1fr)); gap: .5rem }
 
+/* The list of reinsurers */
+.reinsurers { max-width: 48rem }
+.reinsurers li { align-items: start }
+.reinsurers .holding { display: flex; flex-wrap: wrap; justify-content: space-between; gap: 0 1rem; margin-block-start: .25rem; font-size: inherit }
+
 /* Tables */
 .two-line small { display: block; color: var(--muted-foreground) }
 .figure-table { font-variant-numeric: tabular-nums }

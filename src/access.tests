@@ -27,7 +27,7 @@ test "each route keeps users apart" with scenarios {
 // What an analyst may use comes after `except`, so that a route that's added later is refused too.
 const only_for_leads = """
   /_calls/layer_terms/* /_calls/people/* /_calls/programs/* /_calls/reinsurers/*
-  except /_calls/programs/get /_calls/reinsurers/list
+  except /_calls/programs/get /_calls/reinsurers/list /_calls/reinsurers/holdings
   """
 
 // This is called for each of two reinsurers, on one server. Each gets a program with one storm.

@@ -3,6 +3,7 @@ import calls { Edit }
 import extra/text_order
 import server/backend { Tx, User }
 import ../share/names { Name }
+import ../share/program { Details }
 import ./access
 import ./state { State }
 
@@ -18,6 +19,19 @@ pub fn all(db: State) -> List<Reinsurer> {
 export query list(user: User, db: State) -> List<Reinsurer> {
   access.permit(user.role, :see_programs)
   all(db)
+}
+
+// One reinsurer's statement under one program, in brief.
+pub data Holding { key program_id: Text, details: Details, owed: Int }
+
+export query holdings(user: User, db: State, id: Text) -> List<Holding> {
+  access.permit(user.role, :see_programs)
+  newest_first = access.participant(db, user, id).statements(db).reversed()
+  newest_first.map(it => Holding {
+    program_id: it.program_id,
+    details: it.details,
+    owed: it.owed(),
+  })
 }
 
 export mutation add(edit db: State, edit tx: Tx, name: Name) -> Text {

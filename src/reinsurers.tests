@@ -3,6 +3,7 @@ import server/scenarios
 import ./account { signed_in }
 import ./main { play }
 import ./people { invited }
+import ./samples { sample_year }
 
 test "a lead adds and renames reinsurers, which are listed by name" with scenarios, test_tabs {
   play(() => {
@@ -34,5 +35,20 @@ test "an analyst can read the reinsurers but not change them" with scenarios, te
       and e.message == "Only a lead analyst can change that."
     expect ann.send(Server.reinsurers.rename(id, Edit.of("Alder Re", "Ash Re"))) fails e
       and e.kind is :forbidden
+  })
+}
+
+test "each reinsurer is listed with what it owes under each program" with scenarios, test_tabs {
+  play(() => {
+    sample = sample_year()
+    _ = sample.lead.send(Server.reinsurers.add("Bystander Re"))
+    tab = sample.lead.open_tab("/reinsurers")
+    expect tab.texts(css(".holding > *")) == [
+      "Gulf Mutual · Wind 2026",
+      "Owes $18,000,000",
+      "Gulf Mutual · Wind 2026",
+      "Owes $59,000,000",
+    ]
+    expect tab.has_text(css("main li:last-child"), "No share in any program")
   })
 }

@@ -1,7 +1,8 @@
-// The list of reinsurers, which a lead adds to.
+// The list of reinsurers and what each owes, which a lead adds to.
 import editing { Draft }
 import ../../src/account
 import ../../src/reinsurers { Reinsurer }
+import ./format
 import ./layout { Shell }
 
 view ReinsurersScreen() at "/reinsurers" in Shell {
@@ -13,10 +14,10 @@ view ReinsurersScreen() at "/reinsurers" in Shell {
   <header>
     <hgroup>
       <h1>"Reinsurers"</h1>
-      <p>"The companies that can take a share of a layer."</p>
+      <p>"The companies that can take a share of a layer, and what each owes."</p>
     </hgroup>
   </header>
-  <div class="stack short-form">
+  <div class="stack reinsurers">
     if @may_edit { <NewReinsurerForm/> }
     if @everyone.is_empty() {
       <p class="empty">"There are no reinsurers yet."</p>
@@ -49,7 +50,7 @@ view ReinsurerRow(reinsurer: Reinsurer, may_edit: Bool) {
     if @is_renaming {
       <RenameForm reinsurer={reinsurer} on.close={@is_renaming = false}/>
     } else {
-      <div><strong>{reinsurer.name}</strong></div>
+      <div><strong>{reinsurer.name}</strong><Holdings reinsurer_id={reinsurer.id}/></div>
       if may_edit {
         <button
           class="ghost small"
@@ -61,6 +62,22 @@ view ReinsurerRow(reinsurer: Reinsurer, may_edit: Bool) {
       }
     }
   </li>
+}
+
+view Holdings(reinsurer_id: Text) {
+  live found = Server.reinsurers.holdings(reinsurer_id)
+
+  holdings = @found else return
+
+  if holdings.is_empty() { <small>"No share in any program"</small> }
+  for holding in holdings {
+    <small class="holding">
+      <a href="/programs/{holding.program_id}/statements/{reinsurer_id}">
+        {holding.details.title()}
+      </a>
+      <span class="number">"Owes {format.money(holding.owed, holding.details.currency)}"</span>
+    </small>
+  }
 }
 
 view RenameForm(reinsurer: Reinsurer, on.close) {
