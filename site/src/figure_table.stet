@@ -10,7 +10,7 @@ pub data FigureRow { id: Text, title: Text, note: Text = "", figures: List<Int> 
 pub FigureRow is fields.Fields
 
 // The figures in column `changes_from` and later ones are changes, so they're shown with their
-// signs. `title` draws a row's title, as to make it a link.
+// signs. With `links_under`, each row is a link to that address followed by its id.
 pub view FigureTable(
   label: Str,
   rows_heading: Str,
@@ -20,7 +20,7 @@ pub view FigureTable(
   total_label: Str = "Total",
   changes_from: Size? = none,
   empty: Str = "",
-  title: view(FigureRow) = view(row) { {row.title} },
+  links_under: Href? = none,
 ) {
   live columns = columns_for(rows_heading, headings)
   live lines = if rows.size > 1 { rows + [total_of(rows, total_label)] } else { rows }
@@ -40,7 +40,11 @@ pub view FigureTable(
       } else if row.id == total_id {
         <span class="total">{row.title}</span>
       } else {
-        title(row)
+        if links_under is some(base) {
+          <a class="row-link" href="{base}/{row.id}">{row.title}</a>
+        } else {
+          {row.title}
+        }
         if not row.note.is_empty() { <small>{row.note}</small> }
       }
     }

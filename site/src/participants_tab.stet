@@ -24,11 +24,8 @@ pub view ParticipantsTab(program: Program, reinsurers: List<Reinsurer>) {
     rows={@taking_part.map(it => row_for(it, @year))}
     currency={program.details.currency}
     empty="No reinsurer has a share of a layer yet."
-  >
-    view title(row) {
-      <a class="row-link" href="/programs/{program.id}/statements/{row.id}">{row.title}</a>
-    }
-  </FigureTable>
+    links_under="/programs/{program.id}/statements"
+  />
 }
 
 fn row_for(reinsurer: Reinsurer, year: Year) -> FigureRow {

@@ -38,11 +38,8 @@ pub view StormsTab(program: Program) {
       rows={rows_for(@year)}
       currency={@currency}
       empty="No storms have been entered yet."
-    >
-      view title(row) {
-        <a class="row-link" href="/programs/{program.id}/storms/{row.id}">{row.title}</a>
-      }
-    </FigureTable>
+      links_under="/programs/{program.id}/storms"
+    />
     if not @withdrawn.is_empty() {
       <p class="row muted withdrawn">
         "Withdrawn, and not counted:"
