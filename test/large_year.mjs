@@ -1,0 +1,105 @@
+#!/usr/bin/env node
+// Runs a year that's far larger than a real one through the built server: 12 layers with 40
+// reinsurers each, and 200 storms. It checks the statements against sums that are worked out here.
+import assert from "node:assert/strict";
+import { spawn } from "node:child_process";
+import { randomUUID } from "node:crypto";
+import { mkdtempSync, rmSync } from "node:fs";
+import { tmpdir } from "node:os";
+import { join } from "node:path";
+import { setTimeout as sleep } from "node:timers/promises";
+
+const { PROGRAM, URL } = process.env;
+const MILLION = 1_000_000;
+const lead = { email: "lead@example.com", password: "a-long-test-password" };
+const layers = Array.from({ length: 12 }, (_, i) => ({
+  name: `Layer ${i + 1}`,
+  bottom: (i + 1) * 50 * MILLION,
+  top: (i + 2) * 50 * MILLION,
+  annual_limit: 2_000 * MILLION,
+}));
+
+// The dates are out of order, and the losses aren't round.
+const storms = Array.from({ length: 200 }, (_, i) => ({
+  name: `Storm ${i}`,
+  date: new Date(Date.UTC(2024, 0, 1 + ((i * 37) % 365))).toISOString().slice(0, 10),
+  loss: (i * 123_456_789) % (700 * MILLION),
+}));
+
+let cookie = "";
+let slowest = 0;
+
+async function call(name, args) {
+  const start = performance.now();
+  const reply = await fetch(`${URL}/_calls/${name}`, {
+    method: "POST",
+    headers: { "content-type": "application/json", "idempotency-key": randomUUID(), origin: URL, cookie },
+    body: JSON.stringify(args),
+  });
+  const body = await reply.text();
+  assert.equal(reply.status, 200, `${name}: ${body}`);
+  cookie = reply.headers.get("set-cookie")?.split(";")[0] ?? cookie;
+  slowest = Math.max(slowest, performance.now() - start);
+  return JSON.parse(body);
+}
+
+async function waitForServer() {
+  for (let tries = 0; tries < 300; tries++) {
+    if (await fetch(`${URL}/healthz`).then((reply) => reply.ok, () => false)) return;
+    await sleep(100);
+  }
+  throw new Error("the server didn't start");
+}
+
+// What a reinsurer that has 2.5% of every layer owes.
+function expectedOwed() {
+  let owed = 0;
+  for (const layer of layers) {
+    let left = layer.annual_limit;
+    for (const { loss } of storms.toSorted((a, b) => a.date.localeCompare(b.date))) {
+      const paid = Math.min(left, Math.max(0, Math.min(loss, layer.top) - layer.bottom));
+      left -= paid;
+      owed += Math.floor(paid / 40);
+    }
+  }
+  return owed;
+}
+
+async function runYear() {
+  await call("account/sign_in", lead);
+  const details = { insurer: "Large Mutual", name: "Wind", first_day: "2024-01-01", currency: "usd" };
+  const program_id = await call("programs/create", { details });
+  const shares = [];
+  for (let i = 0; i < 40; i++) {
+    shares.push({ reinsurer_id: await call("reinsurers/add", { name: `Re ${i}` }), percent: 2.5 });
+  }
+  for (const { name, bottom, top, annual_limit } of layers) {
+    const typed = { name, bottom: `${bottom}`, top: `${top}`, annual_limit: `${annual_limit}`, shares };
+    await call("layer_terms/add", { program_id, typed });
+  }
+  for (const storm of storms) {
+    await call("estimates/enter", { program_id, estimate: { ...storm, loss: `${storm.loss}` } });
+  }
+
+  const last = { program_id, reinsurer_id: shares.at(-1).reinsurer_id };
+  const { statement } = await call("statements/get", last);
+  const dues = statement.stakes.flatMap((stake) => stake.dues);
+  assert.equal(dues.reduce((sum, due) => sum + due.owed, 0), expectedOwed());
+  const shifts = (await call("statements/updates", { ...last, count: 1000 })).flatMap((it) => it.shifts);
+  assert.equal(shifts.reduce((sum, shift) => sum + shift.after - shift.before, 0), expectedOwed());
+  assert.equal((await call("history/latest", { program_id, count: 20 })).newest.length, 20);
+  console.log(`The slowest call took ${Math.round(slowest)} ms.`);
+}
+
+const data = mkdtempSync(join(tmpdir(), "large-year-"));
+const env = { ...process.env, DATA: data, ADMIN_EMAIL: lead.email, ADMIN_PASSWORD: lead.password };
+const server = spawn(PROGRAM, { env, stdio: "ignore", timeout: 300_000 });
+const hasStopped = new Promise((resolve) => server.on("exit", resolve));
+try {
+  await waitForServer();
+  await runYear();
+} finally {
+  server.kill();
+  await hasStopped;
+  rmSync(data, { recursive: true });
+}
