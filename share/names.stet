@@ -2,7 +2,8 @@
 import unicode
 
 pub type Name = Text
-  where not it.is_blank() and it.char_count() <= 80, "Enter a name of up to 80 characters."
+  where not unicode.trim(it).is_empty() and it.char_count() <= 80,
+    "Enter a name of up to 80 characters."
 
 // Two names that differ only in case or spacing would be taken for the same by a reader.
 pub fn are_alike(first: Str, second: Str) -> Bool { key_of(first) == key_of(second) }
@@ -11,3 +12,4 @@ fn key_of(name: Str) -> Text { unicode.name_key(unicode.words(name).list().join(
 
 expect are_alike("Hurricane Ada", " hurricane  ADA ")
 expect not are_alike("Hurricane Ada", "Hurricane Adam")
+expect Name.of("\u{a0}") is none

@@ -6,6 +6,7 @@ import ./main { play }
 import ./people { invited }
 import ./programs
 import ./samples { revision_to, sample_program, sample_year, typed_storm }
+import ./statements
 
 test "a revision that's based on an outdated estimate is refused" with scenarios {
   play(() => {
@@ -76,6 +77,20 @@ test "a revision is saved once, even if it's sent again after a restart" with sc
     start([])
     _ = same_call.send(Server.estimates.revise(sample.id, seen.id, revision_to(seen, 28)))
     expect sample.storm("Ada") == Storm { ..seen, loss: 28_000_000, revision: 2 }
+  })
+}
+
+test "a revision, its history and its notices are saved together, whatever fails" with scenarios {
+  set_time_limit(3m)
+  play(() => {
+    sample = sample_year()
+    (seen, same_call) = (sample.storm("Ada"), sample.lead.with_header("idempotency-key", "k1"))
+    revising = Server.estimates.revise(sample.id, seen.id, revision_to(seen, 28))
+    _ = simulate(() => same_call.post_call(revising))
+    _ = same_call.send(revising)
+    expect sample.storm("Ada") == Storm { ..seen, loss: 28_000_000, revision: 2 }
+    expect sample.lead.send(Server.history.latest(sample.id, none, 9)).newest.size == 4
+    expect sample.lead.send(Server.statements.updates(sample.alder, sample.id, 9)).size == 4
   })
 }
 

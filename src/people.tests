@@ -95,3 +95,12 @@ test "inviting someone who has already joined doesn't change their access" with 
     expect listed(lead, "ann").access == Access { role: :analyst }
   })
 }
+
+test "a participant can't move themselves to another reinsurer" with scenarios {
+  play(() => {
+    boreal = signed_in("lead").send(Server.reinsurers.add("Boreal Re"))
+    (pat, id) = invited("pat")
+    move = Edit.of(Access {}, Access { reinsurer_id: boreal })
+    expect pat.send(Server.people.set_access(id, move)) fails e and e.kind is :forbidden
+  })
+}

@@ -6,6 +6,7 @@ import ./main { play }
 import ./people { invited }
 import ./samples { millions, sample_program, sample_year }
 import ./screens { table_in }
+import ./season { busy_season }
 
 test "a lead sets up a program, corrects it and deletes it" with scenarios, test_tabs {
   play(() => {
@@ -159,4 +160,26 @@ fn slices_in(tab: BrowserTab, column: Str) -> Text {
   })
 
   slices.join(", ")
+}
+
+test "a busy season fits on a phone" with scenarios, test_tabs {
+  set_time_limit(2m)
+  play(() => {
+    season = busy_season()
+    tab = season.lead.open_tab("/")
+    tab.resize(390, 800)
+    storm_id = season.storm("Hurricane Marco").id
+    for screen in [
+      "",
+      "?tab=participants",
+      "?tab=layers",
+      "?tab=history",
+      "/storms/{storm_id}",
+      "/statements/{season.boreal}",
+    ] {
+      tab.visit("/programs/{season.id}{screen}")
+      expect tab.has_text(css("main"), "Gulf Coast Mutual")
+        and not tab.overflows_horizontally(css("main"))
+    }
+  })
 }

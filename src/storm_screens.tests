@@ -90,6 +90,37 @@ test "an analyst who is typing is shown a colleague's revision before theirs is 
   })
 }
 
+test "a colleague's change to another field stops a revision once too" with scenarios, test_tabs {
+  play(() => {
+    sample = sample_year()
+    tab = open_storm(sample, invited("ann", :analyst).0, "Ada")
+    tab.type("Date", "2026-08-02")
+    sample.revise("Ada", 28)
+    wait(5s)
+    tab.click("Save revision")
+    expect sample.storm("Ada").revision == 2 and tab.value("Loss to the insurer") == "28,000,000"
+    tab.click("Save revision")
+    expect sample.storm("Ada").loss == 28_000_000 and sample.storm("Ada").date.day == 2
+  })
+}
+
+test "a form that was left open isn't saved over a change that came and went"
+    with scenarios, test_tabs {
+  play(() => {
+    sample = sample_year()
+    tab = open_storm(sample, invited("ann", :analyst).0, "Ada")
+    tab.type("Loss to the insurer", "15m")
+    tab.hide()
+    sample.revise("Ada", 28)
+    sample.revise("Ada", 25)
+    tab.show()
+    tab.click("Save revision")
+    expect sample.storm("Ada").loss == 25_000_000 and tab.count(css(".form-error")) == 1
+    tab.click("Save revision")
+    expect sample.storm("Ada").loss == 15_000_000
+  })
+}
+
 test "a revision that's overtaken on its way to the server is refused" with scenarios, test_tabs {
   play(() => {
     sample = sample_year()
