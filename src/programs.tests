@@ -4,9 +4,10 @@ import ../share/program { gulf_wind }
 import ./account { signed_in }
 import ./main { play }
 import ./people { invited }
-import ./samples { millions, sample_program, sample_year }
+import ./samples { millions, sample_program, sample_year, typed_layer }
 import ./screens { table_in }
 import ./season { busy_season }
+import ./layer_terms
 
 test "a lead sets up a program, corrects it and deletes it" with scenarios, test_tabs {
   play(() => {
@@ -66,7 +67,35 @@ test "an analyst reads a program but can't change it" with scenarios, test_tabs 
   })
 }
 
+test "a program isn't deleted if it has gained a layer since it was seen" with scenarios {
+  play(() => {
+    sample = sample_program()
+    seen = sample.program()
+    sample.lead.send(Server.layer_terms.add(sample.id, typed_layer("Top", 90, 99, 9)))
+    expect sample.lead.send(Server.programs.delete(Seen.of(seen))) fails e
+      and e.code == "changed_elsewhere"
+  })
+}
+
 // ## The year at a glance
+
+test "a withdrawn storm is left out of the count, and of the limits that are used"
+    with scenarios, test_tabs {
+  play(() => {
+    sample = sample_year()
+    sample.set_withdrawn("Cy", true)
+    tab = sample.lead.open_tab("/")
+    expect tab.texts(css(".cards dt"))[0] == "Loss from 2 storms"
+    expect tab.attribute(css(".meters > :last-child .limit-meter"), "aria-label")
+      == "Upper's annual limit is 10% used"
+    expect tab.attribute(css(".meters > :last-child .limit-meter > div"), "style")?.contains("10%")
+      == true
+    tab.click("Gulf Mutual · Wind 2026")
+    expect tab.texts(css(".stats dt"))[0] == "Loss from 2 storms"
+    expect tab.texts(css(".stats dd"))
+      == ["$70,000,000", "$32,000,000", "$38,000,000", "$45,000,000"]
+  })
+}
 
 test "storms are shown in date order, with who bears each" with scenarios, test_tabs {
   play(() => {
@@ -132,6 +161,7 @@ test "the chart draws each storm's part of each band, and what's left of each li
     sample = sample_year()
     sample.change_layer(1, layer => { layer.annual_limit = millions(80) })
     tab = sample.lead.open_tab("/programs/{sample.id}")
+    expect tab.texts(css(".axis .name")) == ["Ada Aug 1", "Bo Sep 1", "Cy Oct 1"]
     expect tab.texts(css(".tick")) == ["$100m", "$90m", "$40m", "$30m", "$10m", "$0"]
     expect tab.texts(css(".limit small")) == ["$25m of $80m left", "All $30m used up"]
     expect tab.count(css(`[aria-label="Upper's annual limit is 68% used"]`)) == 1

@@ -16,6 +16,7 @@ test "a participant reads what it owes for each storm and layer" with scenarios,
     expect tab.texts(css("h1")) == ["Boreal Re"]
       and tab.texts(css("header nav a")) == ["Statements"]
     expect tab.texts(css(".cards dd")) == ["$34,000,000", "$25,000,000"]
+    expect tab.attribute(css(".limit-meter"), "aria-label") == "Your cover is 57% used"
 
     tab.click("Gulf Mutual · Wind 2026")
     expect tab.texts(css(".stats dd")) == ["$34,000,000", "$25,000,000", "3"]
