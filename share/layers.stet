@@ -74,6 +74,14 @@ pub fn Layer.payments(self, losses: [Amount]) -> List<Amount> {
 pub fn Layer.placed(self) -> Percent { Percent.units(@shares.sum(share => share.percent.units)) }
 
 pub fn Layer.share_of(self, reinsurer_id: Str) -> Percent {
+  claim if result == 0 {
+    every share in @shares { share.reinsurer_id != reinsurer_id }
+  } else {
+    any share in @shares {
+      share.reinsurer_id == reinsurer_id and share.percent == result
+    }
+  }
+
   @shares.first_where(share => share.reinsurer_id == reinsurer_id)?.percent else 0
 }
 

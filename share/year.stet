@@ -75,6 +75,7 @@ pub fn Year.total_retained(self) -> Int { @total(position => @retained(position)
 pub proof fn insurer_never_profits(tower: Tower, entered: [Storm], position: Size) {
   require position < run(tower, entered).storms.size
   claim run(tower, entered).retained(position) >= 0
+  claim run(tower, entered).ceded(position) <= run(tower, entered).storms[position].loss
 
   year = run(tower, entered)
   ceded_fits_in_the_loss(year.covers, position, year.storms[position].loss)

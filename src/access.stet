@@ -99,10 +99,14 @@ pub fn participant(db: State, user: User, reinsurer_id: Str) -> Participant {
 fn no_statement() -> calls.CallError { calls.not_found("There's no such statement.") }
 
 pub fn Participant.statements(self, db: State) -> List<Statement> {
+  claim before Statement.new(_, reinsurer_id) { reinsurer_id == @reader.owner }
+
   @desk.programs(db).filter_map(program => @statement_of(db, program))
 }
 
 pub fn Participant.statement(self, db: State, program_id: Str) -> Statement {
+  claim before Statement.new(_, reinsurer_id) { reinsurer_id == @reader.owner }
+
   if not db.programs.has(program_id) { fail no_statement() }
   @statement_of(db, @desk.program(db, program_id)) else fail no_statement()
 }
