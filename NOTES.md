@@ -7,13 +7,14 @@ The brief is silent on these. Each says what the app does today.
 - **Which of two storms on the same day comes first?** The one that was entered first. It can change which storm a payment belongs to, but not what anyone owes for the year.
 - **May a participant see a storm's whole loss?** No. It sees only its own part, though it can work out a loss that ends inside one of its layers.
 - **Does a change to a layer reach back over the year?** Yes. It's taken as a correction, so every storm is run again. A share can't start or end in the middle of a year.
+- **Does every analyst work on every program?** Yes. The app is for one team, who may all see every insurer's and reinsurer's figures.
 
 ## Who may do what
 A *program* is one insurer's layers for one year.
 
-- A **lead analyst** sets up reinsurers, programs and layers, invites people and gives them their roles. They can also do all that an analyst can.
+- A **lead analyst** sets up reinsurers, programs and layers, invites people and gives them their roles. They can also do all that an analyst can. Leads can demote or disable each other, but not themselves.
 - An **analyst** sees every program, and enters, revises and withdraws storms.
-- A **participant** works for one reinsurer, and reads that reinsurer's statements. They change nothing but their password.
+- A **participant** works for one reinsurer, and reads that reinsurer's statements. They change nothing but their own name and password.
 - Anyone else sees only the sign-in form. Nobody joins without an invitation.
 
 ## Rules that always hold
@@ -22,8 +23,23 @@ A *program* is one insurer's layers for one year.
 3. Storms use up a layer in date order, whatever order they were entered in.
 4. Whatever the reinsurers don't owe stays with the insurer. Nothing is lost, and no loss is recovered twice.
 5. A program's layers don't overlap, and a layer's shares never add up to more than 100%.
-6. A participant sees only its own shares: not who else takes part, their percentages or what they owe, nor any layer or program that it has no share in.
+6. A participant sees only its own shares: not who else takes part, their percentages or what they owe, nor any layer that it has no share in, nor the analysts' notes.
 7. A revision that's based on an outdated estimate is refused.
 8. Only a lead analyst changes reinsurers, programs, layers or who works for whom. Only analysts and leads change storms.
 9. A storm's date is within its program's year.
 10. Each change to a storm is recorded, with who made it and what it moved, and that record is never altered.
+
+## Other rules that a user would notice
+- Amounts are whole units of the program's currency, up to 1,000bn, and a share has up to four decimals. Each reinsurer's part of each payment is rounded down, and the insurer keeps the remainder.
+- An amount can be typed as 45m, 1.2bn, 750k or 45,000,000. A comma only ever marks thousands.
+- A layer's shares may add up to less than 100%, and there may be gaps between layers. The insurer bears both.
+- A program's year runs from its first day to the day before the anniversary. Once it has a storm, its first day and currency are fixed, and it can't be deleted.
+- A new program can start with a copy of another's layers and shares. The amounts aren't converted if its currency differs.
+- A storm can't be dated later than it's today anywhere in the world.
+- Names have to differ by more than case or spacing: reinsurers', a program's storms' and layers', and those of one insurer's programs that start in the same year.
+- A storm that was entered by mistake is withdrawn, and can be restored. While it's withdrawn, it counts for nothing and can't be revised.
+- An analyst whose revision is outdated is shown what has changed. They can then save their own figure on top of it.
+- Changes to layers are in the history from the program's first storm on.
+- A statement lists only the storms that reached that reinsurer's layers, and only the changes that moved its amounts.
+- A reinsurer sees a program only if it has a share in it, or once owed something under it.
+- A reinsurer can be renamed, but not removed.
