@@ -25,6 +25,10 @@ figure { display: grid; grid-template-columns: minmax(0, 1fr); gap: .75rem; marg
 figcaption { display: flex; flex-wrap: wrap; justify-content: center; gap: .25rem 1.5rem; font-size: .8125rem }
 figcaption i { display: inline-block; width: .75rem; height: .75rem; margin-inline-end: .375rem; border-radius: 2px; vertical-align: -.0625rem }
 
+.crowded :is(.column, .name) { width: 1.5rem; min-width: 1.5rem }
+.crowded .name { padding: .5rem 0 0; max-height: 11rem; writing-mode: vertical-rl; align-content: center; text-align: start; white-space: nowrap; overflow: hidden; text-overflow: ellipsis }
+.crowded .name small { display: none }
+
 @media (max-width: 40rem) {
   .label { width: 3.5rem; padding-inline-start: .25rem; font-size: .75rem }
   .limit { width: 5.5rem; padding-inline: .375rem; line-height: 1.1 }

@@ -9,13 +9,16 @@ import ./tower_bands { Band, Bearer }
 // In pixels. A band that would be too thin for its label is stretched, by tower_chart.css.
 const tower_height = 320
 
+// With more storms than this, the columns are narrow and their names run down the page.
+const most_wide_columns = 8
+
 pub view TowerChart(year: Year, currency: Currency) {
   live bands = tower_bands.bands_of(year)
   live highest = @bands.last()?.top else 1
 
   <figure aria-label="The storms against the layers">
     <div class="scroller">
-      <div class="tower">
+      <div class="tower" class.crowded={year.storms.size > most_wide_columns}>
         for band in @bands.reversed() {
           <div
             class="band"
