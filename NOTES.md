@@ -4,7 +4,7 @@
 The brief is silent on these. Each says what the app does today.
 
 - **Is a layer's annual limit for the whole layer, or for the part that reinsurers have taken?** For the whole layer. If reinsurers have taken 80% of it, they pay at most 80% of the limit.
-- **Which of two storms on the same day comes first?** The one that was entered first. It can change which storm a payment belongs to, but not what anyone owes for the year.
+- **Which of two storms on the same day comes first?** The one that was entered first. It can change which storm a payment belongs to, but not what a layer pays for the year. A reinsurer's part of each payment is rounded down, so the order can move its total for the year, and the insurer's with it: by less than one unit of the currency for each storm in each of its layers.
 - **May a participant see a storm's whole loss?** No. It sees only its own part, though it can work out a loss that ends inside one of its layers.
 - **Does a change to a layer reach back over the year?** Yes. It's taken as a correction, so every storm is run again. A share can't start or end in the middle of a year.
 - **Does every analyst work on every program?** Yes. The app is for one team, who may all see every insurer's and reinsurer's figures.

@@ -1,6 +1,8 @@
 // A layer is a band of loss, of which reinsurers take percentages.
+import ./contract
 import ./money { Amount, Percent, part_of, whole }
 import ./names { Name }
+import ./storms { Storm }
 
 pub type SharePercent = Percent where 0 < it <= 100, "Enter a share above 0 and up to 100."
 
@@ -44,25 +46,25 @@ pub fn Layer.loss_within(self, loss: Amount) -> Amount {
   (loss - @bottom).clamp(0, @width())
 }
 
-// What the layer pays for each of a year's losses, if they come in this order.
-pub fn Layer.payments(self, losses: [Amount]) -> List<Amount> {
-  claim result.size == losses.size
-  claim every i in 0..losses.size {
-    result[i] == min(@loss_within(losses[i]), @annual_limit - result[..i].sum())
-  }
+// What the layer pays for each of a year's storms, if they come in this order.
+pub fn Layer.payments(self, storms: [Storm]) -> List<Amount> {
+  claim result.size == storms.size
+  claim every i, storm in storms { result[i] == contract.paid_for(self, storm, storms[..i]) }
+  claim result.sum() == contract.paid_in_all(self, storms)
 
   // These are the two things that must never happen, whatever the rule above says.
   claim every payment in result { payment <= @top - @bottom }
   claim result.sum() <= @annual_limit
 
   var payments = List<Amount>(), left: Amount = @annual_limit
-  for done, loss in losses {
+  for done, storm in storms {
     invariant payments.size == done and left == @annual_limit - payments.sum()
+    invariant payments.sum() == contract.paid_in_all(self, storms[..done])
     invariant every i in 0..done {
-      payments[i] == min(@loss_within(losses[i]), @annual_limit - payments[..i].sum())
+      payments[i] == contract.paid_for(self, storms[i], storms[..i])
     }
 
-    payment = min(@loss_within(loss), left)
+    payment = min(@loss_within(storm.loss), left)
     payments.push(payment)
     left -= payment
   }

@@ -17,6 +17,11 @@ pub data Storm {
 pub fn in_order(storms: [Storm]) -> List<Storm> {
   claim is_permutation(result, storms.filter(storm => not storm.is_withdrawn))
   claim every i in 1..result.size { result[i - 1].date <= result[i].date }
+  claim keeps_ties(
+    result,
+    storms.filter(storm => not storm.is_withdrawn),
+    (a, b) => a.date < b.date,
+  )
 
   storms.filter(storm => not storm.is_withdrawn).sorted_by(storm => storm.date)
 }

@@ -1,5 +1,6 @@
 // Runs a year's storms through its layers, to find who bears each one. The server and the page both
 // use this, so a preview shows just what saving would do.
+import ./contract
 import ./layers { Layer, Tower }
 import ./money { Amount, part_of }
 import ./storms { Storm }
@@ -27,8 +28,13 @@ pub fn run(tower: Tower, entered: [Storm]) -> Year {
   claim is_permutation(result.storms, entered.filter(storm => not storm.is_withdrawn))
   claim every i in 1..result.storms.size { result.storms[i - 1].date <= result.storms[i].date }
   claim result.covers.map(cover => cover.layer) == tower
+  claim result.storms == storms.in_order(entered)
   claim every cover in result.covers {
-    cover.payments == cover.layer.payments(result.storms.map(storm => storm.loss))
+    cover.payments.size == result.storms.size
+      and cover.payments.sum() == contract.paid_in_all(cover.layer, result.storms)
+      and every i, storm in result.storms {
+        cover.payments[i] == contract.paid_for(cover.layer, storm, result.storms[..i])
+      }
   }
 
   claim every cover in result.covers {
@@ -37,10 +43,9 @@ pub fn run(tower: Tower, entered: [Storm]) -> Year {
   }
 
   ordered = storms.in_order(entered)
-  losses = ordered.map(storm => storm.loss)
   Year {
     storms: ordered,
-    covers: tower.map(layer => Cover { layer, payments: layer.payments(losses) }),
+    covers: tower.map(layer => Cover { layer, payments: layer.payments(ordered) }),
   }
 }
 

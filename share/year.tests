@@ -58,6 +58,23 @@ test "of two storms on one day, the one that was entered first is paid first" {
   expect year.storms[0].name == "Zed" and year.covers[0].payments == [200, 100]
 }
 
+test "the order of one day's storms can move a reinsurer's total by rounding, but not the layer's" {
+  half = Layer {
+    id: "1",
+    name: "Half placed",
+    bottom: 10_000_000,
+    top: 20_000_000,
+    annual_limit: 10_000_000,
+    shares: [Share { reinsurer_id: "alder", percent: 50 }],
+  }
+
+  (first, second, owed) =
+    each((17_000_001, 16_000_000, 4_999_999), (16_000_000, 17_000_001, 5_000_000))
+  year = run([half], [storm("Ada", "2026-08-01", first), storm("Bo", "2026-08-01", second)])
+  expect year.total(position => year.owed_by("alder", position)) == owed
+  expect year.covers[0].used() == 10_000_000
+}
+
 test "a withdrawn storm uses up nothing" {
   withdrawn = Storm { ..storm("Ada", "2026-08-01", 300), is_withdrawn: true }
   expect run(two_layers(), [withdrawn, storm("Bo", "2026-09-01", 300)]).covers[0].payments == [200]

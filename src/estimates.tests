@@ -68,6 +68,21 @@ test "a storm that two analysts enter at once is only counted once" with scenari
   })
 }
 
+test "storms of one day stay in the order that they were entered, through a restart and a revision"
+    with scenarios {
+  play(() => {
+    sample = sample_program()
+    sample.enter("Zed", "2026-08-01", 30)
+    kill()
+    start([])
+    sample.enter("Ada", "2026-08-01", 30)
+    sample.revise("Zed", 29)
+    own = sample.lead.send(Server.statements.get(sample.alder, sample.id)).statement
+    expect own.events.map(it => it.name) == ["Zed", "Ada"]
+    expect own.stakes[0].dues.map(it => it.owed) == [11_400_000, 6_600_000]
+  })
+}
+
 test "a revision is saved once, even if it's sent again after a restart" with scenarios {
   play(() => {
     sample = sample_year()
