@@ -1,6 +1,6 @@
 // What each party bears, written plainly for claims to compare the code with. None of this runs,
 // and it calls none of the code that it judges, so that one slip can't change both.
-import ./layers { Layer }
+import ./layers { Layer, Share }
 import ./storms { Storm }
 
 // The part of a loss that's between a layer's bottom and its top.
@@ -16,8 +16,144 @@ pub spec fn paid_for(layer: Layer, storm: Storm, earlier: [Storm]) -> Int {
   min(within(layer, storm.loss), layer.annual_limit - paid_in_all(layer, earlier))
 }
 
+pub spec fn has_share(layer: Layer, reinsurer_id: Str) -> Bool {
+  layer.shares.any(share => share.reinsurer_id == reinsurer_id)
+}
+
+// A reinsurer's share of a layer, in millionths.
+pub spec fn millionths(layer: Layer, reinsurer_id: Str) -> Int {
+  layer.shares.first_where(share => share.reinsurer_id == reinsurer_id)?.percent.units else 0
+}
+
+// A reinsurer's part of an amount that a layer pays, rounded down.
+pub spec fn part(layer: Layer, reinsurer_id: Str, amount: Int) -> Int {
+  amount * millionths(layer, reinsurer_id) / 1_000_000
+}
+
+// The parts of all of the layer's shares together.
+pub spec fn all_parts(layer: Layer, amount: Int) -> Int {
+  layer.shares.sum(share => amount * share.percent.units / 1_000_000)
+}
+
+// What a reinsurer owes for a storm, under all of the layers.
+pub spec fn owed(layers: [Layer], reinsurer_id: Str, storm: Storm, earlier: [Storm]) -> Int {
+  layers.sum(layer => part(layer, reinsurer_id, paid_for(layer, storm, earlier)))
+}
+
+// What a reinsurer owes under one layer for all of these storms, if they come in this order.
+pub spec fn owed_in_all(layer: Layer, reinsurer_id: Str, storms: [Storm]) -> Int {
+  last = storms.last() else return 0
+  earlier = storms[..storms.size - 1]
+  owed_in_all(layer, reinsurer_id, earlier)
+    + part(layer, reinsurer_id, paid_for(layer, last, earlier))
+}
+
+// What stays with the insurer, which is whatever no share pays.
+pub spec fn kept(layers: [Layer], storm: Storm, earlier: [Storm]) -> Int {
+  storm.loss - layers.sum(layer => all_parts(layer, paid_for(layer, storm, earlier)))
+}
+
 // The order of the storms, such as two on one day, can't change what a layer pays for the year.
 pub proof fn order_leaves_the_total_alone(layer: Layer, storms: [Storm], reordered: [Storm]) {
   require is_permutation(storms, reordered)
   claim paid_in_all(layer, storms) == paid_in_all(layer, reordered)
+}
+
+// A reinsurer never owes more than its percentage of what a layer pays for the year, and rounding
+// lets it off less than one unit for each storm.
+pub proof fn rounding_is_slight(layer: Layer, reinsurer_id: Str, storms: [Storm]) {
+  spec exact = paid_in_all(layer, storms) * millionths(layer, reinsurer_id)
+  claim 0 <= exact - owed_in_all(layer, reinsurer_id, storms) * 1_000_000 <= storms.size * 999_999
+
+  if storms.last() is some(last) {
+    spec earlier = storms[..storms.size - 1]
+    rounding_is_slight(layer, reinsurer_id, earlier)
+    prove paid_in_all(layer, storms) == paid_in_all(layer, earlier) + paid_for(layer, last, earlier)
+    prove paid_for(layer, last, earlier) >= 0 and millionths(layer, reinsurer_id) >= 0
+  }
+}
+
+// Whether a list names everyone who has a share of these layers, and each of them only once.
+pub spec fn lists_everyone(reinsurer_ids: [Text], layers: [Layer]) -> Bool {
+  every layer in layers {
+    every share in layer.shares { reinsurer_ids.count(id => id == share.reinsurer_id) == 1 }
+  }
+}
+
+// Nothing is lost: the reinsurers' own amounts and the insurer's part add up to a storm's loss.
+pub proof fn every_loss_is_borne(
+  layers: [Layer],
+  reinsurer_ids: [Text],
+  storm: Storm,
+  earlier: [Storm],
+) {
+  require lists_everyone(reinsurer_ids, layers)
+  claim reinsurer_ids.sum(id => owed(layers, id, storm, earlier)) + kept(layers, storm, earlier)
+    == storm.loss
+
+  prove every layer in layers {
+    all_parts(layer, paid_for(layer, storm, earlier))
+      == reinsurer_ids.sum(id => part(layer, id, paid_for(layer, storm, earlier)))
+  } by {
+    parts_add_up(layer, reinsurer_ids, paid_for(layer, storm, earlier))
+  }
+
+  sum_by_rows_or_columns(
+    reinsurer_ids,
+    layers,
+    (id, layer) => part(layer, id, paid_for(layer, storm, earlier)),
+    id => owed(layers, id, storm, earlier),
+    layer => all_parts(layer, paid_for(layer, storm, earlier)),
+  )
+}
+
+proof fn parts_add_up(layer: Layer, reinsurer_ids: [Text], amount: Int) {
+  require every share in layer.shares { reinsurer_ids.count(id => id == share.reinsurer_id) == 1 }
+  claim reinsurer_ids.sum(id => part(layer, id, amount)) == all_parts(layer, amount)
+
+  prove every id in reinsurer_ids {
+    part(layer, id, amount) == layer.shares.sum(share => part_by(share, id, amount))
+  } by {
+    only_one_share_counts(layer.shares, id, amount)
+  }
+
+  prove every share in layer.shares {
+    amount * share.percent.units / 1_000_000 == reinsurer_ids.sum(id => part_by(share, id, amount))
+  } by {
+    only_one_id_counts(share, reinsurer_ids, amount)
+  }
+
+  sum_by_rows_or_columns(
+    reinsurer_ids,
+    layer.shares,
+    (id, share) => part_by(share, id, amount),
+    id => part(layer, id, amount),
+    share => amount * share.percent.units / 1_000_000,
+  )
+}
+
+spec fn part_by(share: Share, reinsurer_id: Str, amount: Int) -> Int {
+  if share.reinsurer_id == reinsurer_id { amount * share.percent.units / 1_000_000 } else { 0 }
+}
+
+proof fn only_one_share_counts(shares: [Share], id: Str, amount: Int) {
+  require shares.count(share => share.reinsurer_id == id) <= 1
+  claim shares.sum(share => part_by(share, id, amount))
+    == if shares.first_where(share => share.reinsurer_id == id) is some(own) {
+      part_by(own, id, amount)
+    } else {
+      0
+    }
+
+  if shares.size > 0 { only_one_share_counts(shares[..shares.size - 1], id, amount) }
+}
+
+proof fn only_one_id_counts(share: Share, reinsurer_ids: [Text], amount: Int) {
+  claim reinsurer_ids.sum(id => part_by(share, id, amount))
+    == reinsurer_ids.count(id => id == share.reinsurer_id)
+      * (amount * share.percent.units / 1_000_000)
+
+  if reinsurer_ids.size > 0 {
+    only_one_id_counts(share, reinsurer_ids[..reinsurer_ids.size - 1], amount)
+  }
 }

@@ -76,6 +76,7 @@ pub fn Layer.payments(self, storms: [Storm]) -> List<Amount> {
 pub fn Layer.placed(self) -> Percent { Percent.units(@shares.sum(share => share.percent.units)) }
 
 pub fn Layer.share_of(self, reinsurer_id: Str) -> Percent {
+  claim result.units == contract.millionths(self, reinsurer_id)
   claim if result == 0 {
     every share in @shares { share.reinsurer_id != reinsurer_id }
   } else {
@@ -89,6 +90,7 @@ pub fn Layer.share_of(self, reinsurer_id: Str) -> Percent {
 
 // What all the reinsurers together owe of one of the layer's payments.
 pub fn Layer.ceded(self, payment: Amount) -> Int {
+  claim result == contract.all_parts(self, payment)
   claim 0 <= result <= payment
 
   proof parts_are_in_proportion(@shares, payment)

@@ -1,5 +1,6 @@
 // A program is one insurer's layers for one year.
 import time
+import ./contract
 import ./layers { Tower }
 import ./money { Currency }
 import ./names { Name }
@@ -29,9 +30,19 @@ pub fn Program.with_storm(self, storm: Storm) -> Program {
 
 // The reinsurers that have a share of any layer.
 pub fn Program.reinsurer_ids(self) -> List<Text> {
+  claim every id: Text {
+    result.has(id) == @layers.any(layer => contract.has_share(layer, id))
+  }
+
+  claim contract.lists_everyone(result, @layers)
+
   var ids = List<Text>()
   for layer in @layers {
+    invariant every id: Text { ids.count(other => other == id) <= 1 }
+
     for share in layer.shares {
+      invariant every id: Text { ids.count(other => other == id) <= 1 }
+
       if not ids.has(share.reinsurer_id) { ids.push(share.reinsurer_id) }
     }
   }

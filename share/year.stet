@@ -17,26 +17,29 @@ pub fn Cover.left_after(self, position: Size) -> Int {
 }
 
 pub fn Cover.owed_by(self, reinsurer_id: Str, position: Size) -> Amount {
+  claim result == contract.part(@layer, reinsurer_id, @payments[position])
+
   part_of(@payments[position], @layer.share_of(reinsurer_id))
 }
 
 // `storms` is in date order, and the methods below know a storm by its position there.
-pub data Year { storms: List<Storm>, covers: List<Cover> }
+pub type Year { pub readonly storms: List<Storm>, pub readonly covers: List<Cover> }
+  claim every cover in @covers {
+    cover.payments.size == @storms.size
+      and cover.payments.sum() == contract.paid_in_all(cover.layer, @storms)
+      and every i, storm in @storms {
+        cover.payments[i] == contract.paid_for(cover.layer, storm, @storms[..i])
+      }
+  }
+
+pub spec fn Year.layers(self) -> [Layer] { @covers.map(cover => cover.layer) }
 
 // `entered` is the storms in the order that they were entered.
 pub fn run(tower: Tower, entered: [Storm]) -> Year {
   claim is_permutation(result.storms, entered.filter(storm => not storm.is_withdrawn))
   claim every i in 1..result.storms.size { result.storms[i - 1].date <= result.storms[i].date }
-  claim result.covers.map(cover => cover.layer) == tower
+  claim result.layers() == tower
   claim result.storms == storms.in_order(entered)
-  claim every cover in result.covers {
-    cover.payments.size == result.storms.size
-      and cover.payments.sum() == contract.paid_in_all(cover.layer, result.storms)
-      and every i, storm in result.storms {
-        cover.payments[i] == contract.paid_for(cover.layer, storm, result.storms[..i])
-      }
-  }
-
   claim every cover in result.covers {
     cover.payments.sum() <= cover.layer.annual_limit
       and every payment in cover.payments { payment <= cover.layer.top - cover.layer.bottom }
@@ -54,6 +57,16 @@ pub fn Year.position_of(self, storm_id: Str) -> Size? {
 }
 
 pub fn Year.owed_by(self, reinsurer_id: Str, position: Size) -> Int {
+  require position < @storms.size
+  claim result == contract.owed(@layers(), reinsurer_id, @storms[position], @storms[..position])
+
+  proof covers_follow_the_contract(
+    @covers,
+    position,
+    reinsurer_id,
+    @storms[position],
+    @storms[..position],
+  )
   @covers.sum(cover => cover.owed_by(reinsurer_id, position))
 }
 
@@ -63,7 +76,13 @@ pub fn Year.ceded(self, position: Size) -> Int {
 }
 
 // What stays with the insurer.
-pub fn Year.retained(self, position: Size) -> Int { @storms[position].loss - @ceded(position) }
+pub fn Year.retained(self, position: Size) -> Int {
+  require position < @storms.size
+  claim result == contract.kept(@layers(), @storms[position], @storms[..position])
+
+  proof covers_follow_the_contract(@covers, position, "", @storms[position], @storms[..position])
+  @storms[position].loss - @ceded(position)
+}
 
 // Adds up a figure over every storm, as in `year.total(position => year.ceded(position))`.
 pub fn Year.total(self, figure: fn(Size) -> Int) -> Int {
@@ -98,5 +117,28 @@ proof fn ceded_fits_in_the_loss(covers: [Cover], position: Size, loss: Amount) {
 
   if covers.size > 0 {
     ceded_fits_in_the_loss(covers[..covers.size - 1], position, loss)
+  }
+}
+
+proof fn covers_follow_the_contract(
+  covers: [Cover],
+  position: Size,
+  id: Str,
+  storm: Storm,
+  earlier: [Storm],
+) {
+  require every cover in covers {
+    position < cover.payments.size
+      and cover.payments[position] == contract.paid_for(cover.layer, storm, earlier)
+  }
+
+  spec layers = covers.map(cover => cover.layer)
+  claim covers.sum(cover => cover.owed_by(id, position))
+    == contract.owed(layers, id, storm, earlier)
+  claim storm.loss - covers.sum(cover => cover.layer.ceded(cover.payments[position]))
+    == contract.kept(layers, storm, earlier)
+
+  if covers.size > 0 {
+    covers_follow_the_contract(covers[..covers.size - 1], position, id, storm, earlier)
   }
 }
