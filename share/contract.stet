@@ -3,6 +3,11 @@
 import ./layers { Layer, Share }
 import ./storms { Storm }
 
+// The storms that count, in date order. Those of one day stay in the order that they were entered.
+pub spec fn counted(entered: [Storm]) -> [Storm] {
+  entered.filter(storm => not storm.is_withdrawn).sorted_by(storm => storm.date)
+}
+
 // The part of a loss that's between a layer's bottom and its top.
 pub spec fn within(layer: Layer, loss: Int) -> Int { max(0, min(loss, layer.top) - layer.bottom) }
 
@@ -18,6 +23,14 @@ pub spec fn paid_for(layer: Layer, storm: Storm, earlier: [Storm]) -> Int {
 
 pub spec fn has_share(layer: Layer, reinsurer_id: Str) -> Bool {
   layer.shares.any(share => share.reinsurer_id == reinsurer_id)
+}
+
+pub spec fn own_layers(layers: [Layer], reinsurer_id: Str) -> [Layer] {
+  layers.filter(layer => has_share(layer, reinsurer_id))
+}
+
+pub spec fn reaches(storm: Storm, layers: [Layer]) -> Bool {
+  layers.any(layer => within(layer, storm.loss) > 0)
 }
 
 // A reinsurer's share of a layer, in millionths.

@@ -1,10 +1,14 @@
 // What one reinsurer owes under a program. This is all that a participant is sent, so nothing here
 // may depend on another's share, or on a layer that it has no share in.
+part proofs/statement
+
 import time
+import ./contract
+import ./layers { Layer }
 import ./money { Amount, Percent, part_of }
 import ./names { Name }
 import ./program { Details, Program }
-import ./year { Cover }
+import ./storms { Storm }
 
 // A storm that reached one of the reinsurer's layers. Its loss is left out on purpose.
 pub data Event { name: Name, date: time.Date }
@@ -36,6 +40,9 @@ pub fn Statement.owed(self) -> Int { @stakes.sum(stake => stake.owed()) }
 pub fn Statement.could_still_owe(self) -> Int { @stakes.sum(stake => Int(stake.could_still_owe)) }
 
 pub fn Statement.new(program: Program, reinsurer_id: Str) -> Statement {
+  claim result.program_id == program.id and result.details == program.details
+  claim result.is_true_of(program.layers, program.storms, reinsurer_id)
+
   // Each stake is the reinsurer's own percentage of a layer that it takes part in.
   claim every stake in result.stakes {
     stake.percent > 0 and any layer in program.layers {
@@ -43,35 +50,71 @@ pub fn Statement.new(program: Program, reinsurer_id: Str) -> Statement {
     }
   }
 
-  year = program.run()
-  own = year.covers.filter(cover => cover.layer.share_of(reinsurer_id) > 0)
-  var reaching = List<Size>(), events = List<Event>()
-  for position, storm in year.storms {
-    if not own.any(cover => storm.loss > cover.layer.bottom) { continue }
-    reaching.push(position)
-    events.push(Event { name: storm.name, date: storm.date })
+  // Whatever the rules above say, no reinsurer is asked for more than its share of a limit.
+  claim every stake in result.stakes {
+    (stake.dues.sum(due => due.owed) + stake.could_still_owe) * 1_000_000
+      <= stake.annual_limit * stake.percent.units
   }
 
-  stakes = own.map(cover => stake_in(cover, reinsurer_id, reaching.map(position => Due {
-    owed: cover.owed_by(reinsurer_id, position),
-    is_capped: cover.payments[position] < cover.layer.loss_within(year.storms[position].loss),
-  })))
-
-  Statement { program_id: program.id, details: program.details, events, stakes }
+  own = program.layers.filter(layer => layer.share_of(reinsurer_id) > 0)
+  reaching =
+    storms.in_order(program.storms).filter(storm => own.any(layer => storm.loss > layer.bottom))
+  Statement {
+    program_id: program.id,
+    details: program.details,
+    events: reaching.map(storm => Event { name: storm.name, date: storm.date }),
+    stakes: own.map(layer => stake_in(layer, reinsurer_id, reaching)),
+  }
 }
 
-fn stake_in(cover: Cover, reinsurer_id: Str, dues: [Due]) -> Stake {
-  layer = cover.layer
-  percent = layer.share_of(reinsurer_id)
+fn stake_in(layer: Layer, reinsurer_id: Str, reaching: [Storm]) -> Stake {
+  claim result.is_true_of(layer, reaching, reinsurer_id)
+  claim (result.dues.sum(due => due.owed) + result.could_still_owe) * 1_000_000
+      <= layer.annual_limit * result.percent.units by {
+    dues_make_the_total(result.dues, layer, reaching, reinsurer_id)
+    contract.rounding_is_slight(layer, reinsurer_id, reaching)
+  }
+
+  (percent, payments) = (layer.share_of(reinsurer_id), layer.payments(reaching))
   Stake {
     name: layer.name,
     bottom: layer.bottom,
     top: layer.top,
     annual_limit: layer.annual_limit,
     percent,
-    dues,
-    could_still_owe: part_of(cover.left(), percent),
+    dues: List.filled_by(reaching.size, i => Due {
+      owed: part_of(payments[i], percent),
+      is_capped: payments[i] < layer.loss_within(reaching[i].loss),
+    }),
+    could_still_owe: part_of(layer.annual_limit - payments.sum(), percent),
   }
+}
+
+// It has each of the reinsurer's layers and each storm that reached one, in order, and no others.
+pub spec fn Statement.is_true_of(
+  self,
+  layers: [Layer],
+  entered: [Storm],
+  reinsurer_id: Str,
+) -> Bool {
+  own = contract.own_layers(layers, reinsurer_id)
+  reaching = contract.counted(entered).filter(storm => contract.reaches(storm, own))
+  @events == reaching.map(storm => Event { name: storm.name, date: storm.date })
+    and @stakes.size == own.size
+    and every i, stake in @stakes { stake.is_true_of(own[i], reaching, reinsurer_id) }
+}
+
+pub spec fn Stake.is_true_of(self, layer: Layer, reaching: [Storm], reinsurer_id: Str) -> Bool {
+  left = layer.annual_limit - contract.paid_in_all(layer, reaching)
+  (@name, @bottom, @top, @annual_limit) == (layer.name, layer.bottom, layer.top, layer.annual_limit)
+    and @percent.units == contract.millionths(layer, reinsurer_id)
+    and @could_still_owe == contract.part(layer, reinsurer_id, left)
+    and @dues.size == reaching.size
+    and every i, due in @dues {
+      paid = contract.paid_for(layer, reaching[i], reaching[..i])
+      due.owed == contract.part(layer, reinsurer_id, paid)
+        and due.is_capped == (paid < contract.within(layer, reaching[i].loss))
+    }
 }
 
 // How a change moved what the reinsurer owes for one storm. It's a knock-on effect if the change

@@ -39,7 +39,7 @@ pub fn run(tower: Tower, entered: [Storm]) -> Year {
   claim is_permutation(result.storms, entered.filter(storm => not storm.is_withdrawn))
   claim every i in 1..result.storms.size { result.storms[i - 1].date <= result.storms[i].date }
   claim result.layers() == tower
-  claim result.storms == storms.in_order(entered)
+  claim result.storms == contract.counted(entered)
   claim every cover in result.covers {
     cover.payments.sum() <= cover.layer.annual_limit
       and every payment in cover.payments { payment <= cover.layer.top - cover.layer.bottom }

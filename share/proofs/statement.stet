@@ -1,0 +1,112 @@
+// What follows from a statement's being true of its program.
+part of statement
+
+// A statement leaves out other layers and the storms that didn't reach its own, yet for every storm
+// of the year it gives just what the reinsurer owes.
+pub proof fn agrees_with_the_year(
+  statement: Statement,
+  layers: [Layer],
+  entered: [Storm],
+  id: Str,
+  position: Size,
+) {
+  spec (own, ordered) = (contract.own_layers(layers, id), contract.counted(entered))
+
+  require statement.is_true_of(layers, entered, id) and position < ordered.size
+
+  spec (storm, earlier) = (ordered[position], ordered[..position])
+  spec row = earlier.count(it => contract.reaches(it, own))
+  claim contract.owed(layers, id, storm, earlier)
+    == if contract.reaches(storm, own) {
+      statement.stakes.sum(stake => stake.dues[row].owed)
+    } else {
+      0
+    }
+
+  spec reaching = ordered.filter(it => contract.reaches(it, own))
+  only_own_layers_count(layers, id, storm, earlier)
+  prove every layer in own {
+    contract.paid_in_all(layer, earlier.filter(it => contract.reaches(it, own)))
+      == contract.paid_in_all(layer, earlier)
+  } by {
+    only_reaching_storms_count(layer, own, earlier, id)
+  }
+
+  if contract.reaches(storm, own) {
+    keeps_its_place(ordered, own, position)
+    dues_add_up(statement.stakes, own, reaching, id, row)
+    sum_same(
+      own,
+      layer => contract.part(layer, id, contract.paid_for(layer, storm, earlier)),
+      layer => contract.part(layer, id, contract.paid_for(layer, reaching[row], reaching[..row])),
+    )
+  } else {
+    prove every layer in own { contract.paid_for(layer, storm, earlier) == 0 }
+    sum_bounds(
+      own,
+      layer => contract.part(layer, id, contract.paid_for(layer, storm, earlier)),
+      0,
+      0,
+    )
+  }
+}
+
+proof fn only_own_layers_count(layers: [Layer], id: Str, storm: Storm, earlier: [Storm]) {
+  claim contract.owed(contract.own_layers(layers, id), id, storm, earlier)
+    == contract.owed(layers, id, storm, earlier)
+
+  if layers.size > 0 {
+    only_own_layers_count(layers[..layers.size - 1], id, storm, earlier)
+  }
+}
+
+proof fn only_reaching_storms_count(layer: Layer, own: [Layer], ordered: [Storm], id: Str) {
+  require own.has(layer)
+
+  spec reaching = ordered.filter(storm => contract.reaches(storm, own))
+  claim reaching.sum(storm => contract.within(layer, storm.loss))
+    == ordered.sum(storm => contract.within(layer, storm.loss))
+
+  if ordered.size > 0 {
+    only_reaching_storms_count(layer, own, ordered[..ordered.size - 1], id)
+  }
+}
+
+proof fn keeps_its_place(ordered: [Storm], own: [Layer], position: Size) {
+  require position < ordered.size and contract.reaches(ordered[position], own)
+
+  spec reaching = ordered.filter(storm => contract.reaches(storm, own))
+  spec row = ordered[..position].count(storm => contract.reaches(storm, own))
+  claim row < reaching.size and reaching[row] == ordered[position]
+  claim reaching[..row] == ordered[..position].filter(storm => contract.reaches(storm, own))
+
+  filter_join(
+    ordered[..position + 1],
+    ordered[position + 1..],
+    storm => contract.reaches(storm, own),
+  )
+}
+
+proof fn dues_add_up(stakes: [Stake], own: [Layer], reaching: [Storm], id: Str, row: Int) {
+  require 0 <= row < reaching.size and stakes.size == own.size
+  require every i, stake in stakes { stake.is_true_of(own[i], reaching, id) }
+  claim stakes.sum(stake => stake.dues[row].owed)
+    == contract.owed(own, id, reaching[row], reaching[..row])
+
+  if own.size > 0 {
+    dues_add_up(stakes[..own.size - 1], own[..own.size - 1], reaching, id, row)
+  }
+}
+
+proof fn dues_make_the_total(dues: [Due], layer: Layer, reaching: [Storm], id: Str) {
+  require dues.size == reaching.size
+  require every i, due in dues {
+    due.owed == contract.part(layer, id, contract.paid_for(layer, reaching[i], reaching[..i]))
+  }
+
+  claim dues.sum(due => due.owed) == contract.owed_in_all(layer, id, reaching)
+
+  if dues.size > 0 {
+    dues_make_the_total(dues[..dues.size - 1], layer, reaching[..dues.size - 1], id)
+  }
+}
