@@ -9,6 +9,7 @@ import ../share/storms { Storm }
 import ./roles
 import ./roles { Role }
 import ./state { Change, Notice, SavedStorm, State }
+import ./stored
 
 pub type Action = see_programs | change_storms | change_terms
 
@@ -33,7 +34,7 @@ pub fn permit(rank: Int, action: Action) {
 // ## Analysts
 
 // An analyst's way into the private rows. Only this file can make one.
-pub check Desk { reader: Reader }
+pub check Desk { reader: Reader } where reader.owner == state.analysts
 
 pub fn desk(user: User) -> Desk {
   claim succeeds == (user.role >= Role.analyst.rank())
@@ -47,16 +48,28 @@ fn Desk.open<T: Copy + Owned>(self, row: Private<T>) -> T {
 }
 
 pub fn Desk.programs(self, db: State) -> List<Program> {
+  claim succeeds and every program in result { stored.is_saved(db, program) }
+  claim succeeds and result.map(program => program.id) == db.programs.entries().map(entry => entry.0)
+
   db.programs.all().keys().map(id => @program(db, id))
 }
 
 pub fn Desk.program(self, db: State, id: Str) -> Program {
+  claim succeeds == (db.programs.row(id) is not none)
+  claim if succeeds { result.id == id and stored.is_saved(db, result) }
+
   terms = @open(db.programs.get(id) else fail calls.not_found("There's no such program."))
-  entered = db.storms.all().under(id).keys().map(key => @storm(db, id, key.1))
+  keys = db.storms.all().under(id).keys()
+  prove every key in keys { key.0 == id and db.storms.row((id, key.1)) is not none }
+  prove every j in 0..keys.size { every i in 0..j { keys[i].1 < keys[j].1 } }
+  entered = keys.map(key => @storm(db, id, key.1))
   Program { id, details: terms.details, layers: terms.layers, storms: entered }
 }
 
 pub fn Desk.storm(self, db: State, program_id: Str, id: Str) -> Storm {
+  claim succeeds == (db.storms.row((program_id, id)) is not none)
+  claim if succeeds { stored.storm(db, program_id, id) == result }
+
   row = db.storms.get((program_id, id)) else fail calls.not_found("There's no such storm.")
   SavedStorm { name, date, loss, revision, is_withdrawn } = @open(row)
   Storm { id, name, date, loss, revision, is_withdrawn }
@@ -100,12 +113,15 @@ fn no_statement() -> calls.CallError { calls.not_found("There's no such statemen
 
 pub fn Participant.statements(self, db: State) -> List<Statement> {
   claim before Statement.new(_, reinsurer_id) { reinsurer_id == @reader.owner }
+  claim succeeds and stored.are_statements(db, result, @reader.owner)
 
   @desk.programs(db).filter_map(program => @statement_of(db, program))
 }
 
 pub fn Participant.statement(self, db: State, program_id: Str) -> Statement {
   claim before Statement.new(_, reinsurer_id) { reinsurer_id == @reader.owner }
+  claim succeeds == stored.takes_part(db, program_id, @reader.owner)
+  claim if succeeds { result.program_id == program_id and stored.is_statement(db, result, @reader.owner) }
 
   if not db.programs.has(program_id) { fail no_statement() }
   @statement_of(db, @desk.program(db, program_id)) else fail no_statement()
@@ -113,6 +129,10 @@ pub fn Participant.statement(self, db: State, program_id: Str) -> Statement {
 
 // A reinsurer that has been taken off a program still has a statement if it once owed something.
 fn Participant.statement_of(self, db: State, program: Program) -> Statement? {
+  proved require stored.is_saved(db, program)
+  claim (result is not none) == stored.takes_part(db, program.id, @reader.owner)
+  claim if result is some(it) { it.program_id == program.id and stored.is_statement(db, it, @reader.owner) }
+
   takes_part = program.reinsurer_ids().has(@reader.owner) or @notice_count(db, program.id) > 0
   if takes_part { Statement(program, @reader.owner) } else { none }
 }

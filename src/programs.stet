@@ -6,9 +6,14 @@ import ../share/program { Details, Program }
 import ./access
 import ./access { Desk }
 import ./state { State }
+import ./stored
 import ../share/names
 
-export query get(user: User, db: State, id: Text) -> Program { access.desk(user).program(db, id) }
+export query get(user: User, db: State, id: Text) -> Program {
+  claim if succeeds { result.id == id and stored.is_saved(db, result) }
+
+  access.desk(user).program(db, id)
+}
 
 // A renewal starts with the layers and shares of the program that it `renews`.
 export mutation create(

@@ -2,6 +2,7 @@ import test_tabs { BrowserTab, css }
 import server/scenarios { wait }
 import ../share/program { gulf_wind }
 import ./account { signed_in }
+import ./home
 import ./main { play }
 import ./people { invited }
 import ./samples { millions, sample_program, sample_year, typed_layer }
@@ -46,6 +47,18 @@ test "the latest year is listed first, and a program can't be set up twice"
       and e.message.contains("already has a program")
     expect lead.open_tab("/").texts(css(".cards h2"))
       == ["Gulf Mutual · Wind 2027", "Gulf Mutual · Wind 2026", "Gulf Mutual · Wind 2025"]
+  })
+}
+
+test "one year's programs are listed in order of title" with scenarios {
+  play(() => {
+    lead = signed_in("lead")
+    for insurer in ["Pool 10", "Zephyr", "pool 2"] {
+      _ = lead.send(Server.programs.create(Details { ..gulf_wind(), insurer }, none))
+    }
+
+    expect lead.send(Server.home.get()) is :analyst(listed)
+      and listed.map(it => it.details.insurer) == ["pool 2", "Pool 10", "Zephyr"]
   })
 }
 

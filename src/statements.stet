@@ -2,11 +2,22 @@
 import server/backend { User }
 import ../share/statement { Shift, Statement }
 import ./access
+import ./roles { Role }
 import ./state { State }
+import ./stored
 
 pub data Addressed { reinsurer: Text, statement: Statement }
 
 export query get(user: User, db: State, reinsurer_id: Text, program_id: Text) -> Addressed {
+  claim succeeds
+    == (stored.takes_part(db, program_id, reinsurer_id)
+      and db.reinsurers.has(reinsurer_id)
+      and (user.role >= Role.analyst.rank() or db.employers.get(user.id) == reinsurer_id))
+  claim if succeeds {
+    result.statement.program_id == program_id
+      and stored.is_statement(db, result.statement, reinsurer_id)
+  }
+
   participant = access.participant(db, user, reinsurer_id)
   Addressed { reinsurer: participant.name, statement: participant.statement(db, program_id) }
 }

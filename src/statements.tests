@@ -1,11 +1,11 @@
 import calls { Edit }
 import server/scenarios { anonymous }
-import ../share/program { gulf_wind }
+import ../share/program { Details, gulf_wind }
 import ./home
 import ./main { play }
 import ./people { Access, invited }
 import ./programs
-import ./samples { millions, sample_year }
+import ./samples { Sample, millions, sample_year }
 
 test "a participant can read their own statement, and nothing else about the program"
     with scenarios {
@@ -36,6 +36,19 @@ test "a program that a reinsurer has no share in looks like one that doesn't exi
     }
 
     expect pat.send(Server.home.get()) is :participant(own) and own.statements.size == 1
+  })
+}
+
+test "one program's storms use up none of another's cover" with scenarios {
+  play(() => {
+    first = sample_year()
+    details = Details { ..gulf_wind(), insurer: "Delta Mutual" }
+    second = Sample { ..first, id: first.lead.send(Server.programs.create(details, first.id)) }
+    second.enter("Ada", "2026-07-01", 20)
+    for (sample, owed) in [(first, 18_000_000), (second, 6_000_000)] {
+      expect sample.lead.send(Server.statements.get(sample.alder, sample.id)).statement.owed()
+        == owed
+    }
   })
 }
 
