@@ -10,6 +10,7 @@ import ../share/storms { Storm }
 import ./access
 import ./history
 import ./state { State }
+import ./stored
 
 export mutation enter(
   user: User,
@@ -19,6 +20,18 @@ export mutation enter(
   estimate: Estimate,
   note: Note = "",
 ) -> Text {
+  // What was sent is saved as a new storm, and no other is touched.
+  claim if succeeds {
+    stored.storm(db, program_id, result) == Storm {
+      id: result,
+      name: estimate.name,
+      date: estimate.date,
+      loss: estimate.loss.amount,
+    }
+      and (old db.storms).row((program_id, result)) is none
+      and db.storms.differs_only_at(old db.storms, (program_id, result))
+  }
+
   access.permit(tx.role, :change_storms)
   program = access.desk(user).program(db, program_id)
   storm = estimate.to_storm(tx.new_id())
@@ -37,8 +50,32 @@ export mutation revise(
   change: Edit<Revision>,
   note: Note = "",
 ) -> Revision {
-  // Nothing is saved here but what `revised` has accepted.
-  claim before save(_, _, _, saving, _) { revised(_, _) returned saving }
+  // The number that the analyst sent was the saved storm's, and what they sent is what's saved.
+  claim if succeeds {
+    stored.storm(old db, program_id, id) is some(was)
+      and not was.is_withdrawn
+      and change.over(Revision(was)) returns sent
+      and sent.based_on == was.revision
+      and stored.storm(db, program_id, id) == Storm {
+        id,
+        name: sent.estimate.name,
+        date: sent.estimate.date,
+        loss: sent.estimate.loss.amount,
+        revision: was.revision + 1,
+      }
+  }
+
+  // The same again, without relying on what `over` gives.
+  claim every seen: Revision {
+    every sent: Revision {
+      if succeeds and identical(change, Edit.of(seen, sent)) {
+        stored.storm(old db, program_id, id)?.revision == sent.based_on
+          and sent.based_on == seen.based_on
+      }
+    }
+  }
+
+  claim if succeeds { db.storms.differs_only_at(old db.storms, (program_id, id)) }
 
   access.permit(tx.role, :change_storms)
   desk = access.desk(user)
@@ -67,6 +104,16 @@ export mutation set_withdrawn(
   seen: Seen<Storm>,
   is_withdrawn: Bool,
 ) {
+  // The analyst saw the storm just as it was saved, down to its revision number.
+  claim if succeeds {
+    stored.storm(old db, program_id, seen.value.id) == seen.value
+  }
+
+  claim if succeeds {
+    stored.storm(db, program_id, seen.value.id) is some(now)
+      and now == Storm { ..seen.value, is_withdrawn, revision: now.revision }
+  }
+
   access.permit(tx.role, :change_storms)
   desk = access.desk(user)
   (program, saved) = (desk.program(db, program_id), desk.storm(db, program_id, seen.value.id))
@@ -76,6 +123,9 @@ export mutation set_withdrawn(
 }
 
 fn save(edit db: State, edit tx: Tx, program: Program, storm: Storm, note: Note) {
+  claim stored.storm(db, program.id, storm.id) == storm
+  claim db.storms.differs_only_at(old db.storms, (program.id, storm.id))
+
   change = StormChange { before: program.storms.first_where(it => it.id == storm.id), after: storm }
   db.put_storm(program.id, storm)
   history.record(edit db, edit tx, program, program.with_storm(storm), :storm(change), note)

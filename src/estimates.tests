@@ -38,6 +38,44 @@ test "an estimate is outdated even if the storm has been changed back" with scen
   })
 }
 
+test "a storm isn't withdrawn or restored from a screen that's out of date, even if it looks the same"
+    with scenarios {
+  play(() => {
+    sample = sample_year()
+    for is_withdrawn in [true, false] {
+      seen = sample.storm("Ada")
+      sample.set_withdrawn("Ada", is_withdrawn)
+      sample.set_withdrawn("Ada", not is_withdrawn)
+      expect sample.lead.send(
+        Server.estimates.set_withdrawn(sample.id, Seen.of(seen), is_withdrawn)
+      ) fails e and e.code == "changed_elsewhere"
+      expect sample.storm("Ada") == Storm { ..seen, revision: seen.revision + 2 }
+      sample.set_withdrawn("Ada", is_withdrawn)
+    }
+  })
+}
+
+test "of a revision and a withdrawal that are sent at once, just one is saved" with scenarios {
+  play(() => {
+    (sample, (ann, _)) = (sample_year(), invited("ann", :analyst))
+    seen = sample.storm("Ada")
+    reviser = each(0, 1)
+    replies = tasks.map_index(2, i => if i == reviser {
+      ann.post_call(Server.estimates.revise(sample.id, seen.id, revision_to(seen, 28)))
+    } else {
+      sample.lead.post_call(Server.estimates.set_withdrawn(sample.id, Seen.of(seen), true))
+    })
+
+    expect replies.count(reply => reply.status() == 200) == 1
+    expect sample.storm("Ada")
+      == if replies[reviser].status() == 200 {
+        Storm { ..seen, loss: 28_000_000, revision: 2 }
+      } else {
+        Storm { ..seen, is_withdrawn: true, revision: 2 }
+      }
+  })
+}
+
 test "of three analysts who revise one estimate at once, just one succeeds" with scenarios {
   play(() => {
     sample = sample_year()

@@ -19,6 +19,8 @@ pub fn record(
   cause: Cause,
   note: Note = "",
 ) {
+  claim identical(db, State { ..old db, history: db.history, notices: db.notices })
+
   if db.storms.count_under(before.id) == 0 { return }
   (id, moved) = (tx.new_id(), movements.between(before, after))
   db.add_change(before.id, id, Change {
