@@ -1,5 +1,7 @@
 // What a change does to the amounts that each party bears, storm by storm.
 import time
+import ./contract
+import ./layers { Layer }
 import ./names { Name }
 import ./program { Program }
 import ./storms { Storm }
@@ -19,14 +21,79 @@ pub data Movement {
 
 pub fn Movement.amount(self) -> Int { @after - @before }
 
+// What a party bears of a storm. That's nothing if the storm is withdrawn, or isn't there yet.
+pub spec fn borne(program: Program, party: Party, storm_id: Str) -> Int {
+  borne_in(program.layers, contract.counted(program.storms), party, storm_id)
+}
+
+spec fn borne_in(layers: [Layer], ordered: [Storm], party: Party, storm_id: Str) -> Int {
+  opaque
+  position = ordered.find_where(storm => storm.id == storm_id) else return 0
+  match party {
+    :insurer => contract.kept(layers, ordered[position], ordered[..position])
+    :reinsurer(id) => contract.owed(layers, id, ordered[position], ordered[..position])
+  }
+}
+
+// For each party, these list each storm of which it bears a different amount, once and in date
+// order, with what it bore before and what it bears after.
+pub spec fn are_between(found: [Movement], before: Program, after: Program) -> Bool {
+  every party: Party {
+    found.filter(it => it.party == party).map(it => it.figures())
+      == moves(party, before, after, after.by_date())
+  }
+}
+
+pub spec data Move { storm_id: Text, storm_name: Text, date: time.Date, before: Int, after: Int }
+
+pub spec fn Movement.figures(self) -> Move {
+  Move { storm_id: @storm_id, storm_name: @storm_name, date: @date, before: @before, after: @after }
+}
+
+pub spec fn moves(party: Party, before: Program, after: Program, storms: [Storm]) -> [Move] {
+  storms
+    .filter(storm => borne(before, party, storm.id) != borne(after, party, storm.id))
+    .map(storm => Move {
+      storm_id: storm.id,
+      storm_name: storm.name,
+      date: storm.date,
+      before: borne(before, party, storm.id),
+      after: borne(after, party, storm.id),
+    })
+}
+
 // Every amount that differs between two versions of a program, in the storms' date order. `after`
 // has all the storms of `before`, since none is ever deleted.
 pub fn between(before: Program, after: Program) -> List<Movement> {
+  claim are_between(result, before, after)
+
   (old_year, new_year) = (before.run(), after.run())
   parties = parties_to(before, after)
+  ordered = after.by_date()
   var found = List<Movement>()
-  for storm in after.storms.sorted_by(it => it.date) {
-    for party in parties {
+  for done, storm in ordered {
+    invariant every party: Party {
+      found.filter(it => it.party == party).map(it => it.figures())
+        == moves(party, before, after, ordered[..done])
+    }
+
+    prove every party: Party {
+      parties.has(party) or borne(before, party, storm.id) == borne(after, party, storm.id)
+    } by {
+      outsiders_bear_nothing(before, party, storm.id)
+      outsiders_bear_nothing(after, party, storm.id)
+    }
+
+    for at, party in parties {
+      invariant every other: Party {
+        found.filter(it => it.party == other).map(it => it.figures()) == moves(
+          other,
+          before,
+          after,
+          ordered[..if parties[..at].has(other) { done + 1 } else { done }],
+        )
+      }
+
       movement = Movement {
         storm_id: storm.id,
         storm_name: storm.name,
@@ -36,6 +103,8 @@ pub fn between(before: Program, after: Program) -> List<Movement> {
         after: borne_by(party, storm, new_year),
       }
 
+      prove movement.before == borne(before, party, storm.id)
+        and movement.after == borne(after, party, storm.id)
       if movement.amount() != 0 { found.push(movement) }
     }
   }
@@ -43,13 +112,35 @@ pub fn between(before: Program, after: Program) -> List<Movement> {
   found
 }
 
+spec fn takes_part(program: Program, party: Party) -> Bool {
+  if party is :reinsurer(id) {
+    program.layers.any(layer => contract.has_share(layer, id))
+  } else {
+    true
+  }
+}
+
+proof fn outsiders_bear_nothing(program: Program, party: Party, storm_id: Str) {
+  claim takes_part(program, party) or borne(program, party, storm_id) == 0
+}
+
 fn parties_to(before: Program, after: Program) -> List<Party> {
+  claim every party: Party {
+    result.has(party) == (takes_part(before, party) or takes_part(after, party))
+  }
+
+  claim every j in 0..result.size {
+    every i in 0..j { result[i] != result[j] }
+  }
+
   var parties = List<Party>()
   for id in Set.of(before.reinsurer_ids() + after.reinsurer_ids()) { parties.push(:reinsurer(id)) }
   parties + [Party.insurer]
 }
 
 fn borne_by(party: Party, storm: Storm, year: Year) -> Int {
+  claim result == borne_in(year.layers(), year.storms, party, storm.id)
+
   position = year.position_of(storm.id) else return 0
   match party {
     :insurer => year.retained(position)

@@ -16,6 +16,14 @@ pub data Program { key id: Text, details: Details, layers: Tower = [], storms: L
 
 pub fn Program.run(self) -> Year { year.run(@layers, @storms) }
 
+// All of its storms, even those that are withdrawn.
+pub fn Program.by_date(self) -> List<Storm> {
+  claim is_permutation(result, @storms)
+  claim every i in 1..result.size { result[i - 1].date <= result[i].date }
+
+  @storms.sorted_by(storm => storm.date)
+}
+
 // The program with this storm added, or put in place of the one that has its id.
 pub fn Program.with_storm(self, storm: Storm) -> Program {
   var changed = copy self
