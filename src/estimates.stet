@@ -7,7 +7,7 @@ import ../share/estimate { Estimate, Revision }
 import ../share/names
 import ../share/program { Program }
 import ../share/storms { Storm }
-import ./access
+import ./access { Desk }
 import ./history
 import ./state { State }
 import ./stored
@@ -33,11 +33,12 @@ export mutation enter(
   }
 
   access.permit(tx.role, :change_storms)
-  program = access.desk(user).program(db, program_id)
+  desk = access.desk(user)
+  program = desk.program(db, program_id)
   storm = estimate.to_storm(tx.new_id())
   if db.storms.has((program_id, storm.id)) { panic("a new id hasn't been used") }
   check_fits(program, storm, tx.now)
-  save(edit db, edit tx, program, storm, note)
+  save(edit db, edit tx, desk, program, storm, note)
   storm.id
 }
 
@@ -91,7 +92,7 @@ export mutation revise(
   }
 
   check_fits(program, storm, tx.now)
-  save(edit db, edit tx, program, storm, note)
+  save(edit db, edit tx, desk, program, storm, note)
   Revision(storm)
 }
 
@@ -119,16 +120,40 @@ export mutation set_withdrawn(
   (program, saved) = (desk.program(db, program_id), desk.storm(db, program_id, seen.value.id))
   seen.check_unchanged(saved, message: outdated(saved))
   if is_withdrawn == saved.is_withdrawn { return }
-  save(edit db, edit tx, program, Storm { ..saved, is_withdrawn, revision: saved.revision + 1 }, "")
+  save(
+    edit db,
+    edit tx,
+    desk,
+    program,
+    Storm { ..saved, is_withdrawn, revision: saved.revision + 1 },
+    "",
+  )
 }
 
-fn save(edit db: State, edit tx: Tx, program: Program, storm: Storm, note: Note) {
-  claim stored.storm(db, program.id, storm.id) == storm
+fn save(edit db: State, edit tx: Tx, desk: Desk, program: Program, storm: Storm, note: Note) {
+  proved require stored.is_saved(db, program)
+  claim succeeds and stored.storm(db, program.id, storm.id) == storm
   claim db.storms.differs_only_at(old db.storms, (program.id, storm.id))
+  claim identical(db, State {
+    ..old db,
+    storms: db.storms,
+    history: db.history,
+    notices: db.notices,
+  })
+
+  claim history.only_grows(old db, db, tx.user_id)
+  claim history.is_recorded(old db, db, program.id, :storm(StormChange {
+    before: stored.storm(old db, program.id, storm.id),
+    after: storm,
+  }))
 
   change = StormChange { before: program.storms.first_where(it => it.id == storm.id), after: storm }
+  prove change.before == stored.storm(db, program.id, storm.id)
   db.put_storm(program.id, storm)
-  history.record(edit db, edit tx, program, program.with_storm(storm), :storm(change), note)
+  changed = desk.program(db, program.id)
+  prove db.storms.count_in(:under(program.id)) > 0
+  history.record(edit db, edit tx, program, changed, :storm(change), note)
+  prove stored.is_saved(db, changed)
 }
 
 fn revised(saved: Storm, typed: Revision) -> Storm {

@@ -9,6 +9,7 @@ import ../share/program { Program }
 import ./access
 import ./history
 import ./state { State }
+import ./stored
 
 export mutation add(user: User, edit db: State, edit tx: Tx, program_id: Text, typed: LayerForm) {
   access.permit(tx.role, :change_terms)
@@ -52,6 +53,19 @@ export mutation remove(
 }
 
 fn save(edit db: State, edit tx: Tx, program: Program, change: LayerChange) {
+  proved require stored.is_saved(db, program)
+  claim identical(db, State {
+    ..old db,
+    programs: db.programs,
+    history: db.history,
+    notices: db.notices,
+  })
+
+  claim history.only_grows(old db, db, tx.user_id)
+  claim if succeeds and db.storms.count_in(:under(program.id)) > 0 {
+    history.is_recorded(old db, db, program.id, :layer(change))
+  }
+
   var stack = program.layers.filter(layer => layer.id != change.before?.id)
   if change.after is some(layer) {
     check_fits(program, layer)
@@ -61,6 +75,7 @@ fn save(edit db: State, edit tx: Tx, program: Program, change: LayerChange) {
   changed = Program { ..program, layers: stack.sorted_by(layer => layer.bottom) }
   db.put_terms(changed)
   history.record(edit db, edit tx, program, changed, :layer(change))
+  prove stored.is_saved(db, changed)
 }
 
 fn layer_in(program: Program, id: Str) -> Layer {

@@ -4,7 +4,7 @@ import ../share/contract
 import ../share/program { Program }
 import ../share/statement { Statement }
 import ../share/storms { Storm }
-import ./state { State, Terms, analysts }
+import ./state { Change, Notice, State, Terms, analysts }
 
 pub spec fn terms(db: State, program_id: Str) -> Terms? {
   db.programs.row(program_id)?.read(private_rows.read_as(analysts))
@@ -20,6 +20,14 @@ pub spec fn storm(db: State, program_id: Str, id: Str) -> Storm? {
     revision: saved.revision,
     is_withdrawn: saved.is_withdrawn,
   }
+}
+
+pub spec fn change(db: State, program_id: Str, id: Str) -> Change? {
+  db.history.row((program_id, id))?.read(private_rows.read_as(analysts))
+}
+
+pub spec fn notice(db: State, reinsurer_id: Str, program_id: Str, change_id: Str) -> Notice? {
+  db.notices.row((reinsurer_id, program_id, change_id))?.read(private_rows.read_as(reinsurer_id))
 }
 
 // The program has its saved terms, and each of its saved storms once, in the order of their ids.
