@@ -49,7 +49,8 @@ fn Desk.open<T: Copy + Owned>(self, row: Private<T>) -> T {
 
 pub fn Desk.programs(self, db: State) -> List<Program> {
   claim succeeds and every program in result { stored.is_saved(db, program) }
-  claim succeeds and result.map(program => program.id) == db.programs.entries().map(entry => entry.0)
+  claim succeeds
+    and result.map(program => program.id) == db.programs.entries().map(entry => entry.0)
 
   db.programs.all().keys().map(id => @program(db, id))
 }
@@ -61,7 +62,10 @@ pub fn Desk.program(self, db: State, id: Str) -> Program {
   terms = @open(db.programs.get(id) else fail calls.not_found("There's no such program."))
   keys = db.storms.all().under(id).keys()
   prove every key in keys { key.0 == id and db.storms.row((id, key.1)) is not none }
-  prove every j in 0..keys.size { every i in 0..j { keys[i].1 < keys[j].1 } }
+  prove every j in 0..keys.size {
+    every i in 0..j { keys[i].1 < keys[j].1 }
+  }
+
   entered = keys.map(key => @storm(db, id, key.1))
   Program { id, details: terms.details, layers: terms.layers, storms: entered }
 }
@@ -121,7 +125,9 @@ pub fn Participant.statements(self, db: State) -> List<Statement> {
 pub fn Participant.statement(self, db: State, program_id: Str) -> Statement {
   claim before Statement.new(_, reinsurer_id) { reinsurer_id == @reader.owner }
   claim succeeds == stored.takes_part(db, program_id, @reader.owner)
-  claim if succeeds { result.program_id == program_id and stored.is_statement(db, result, @reader.owner) }
+  claim if succeeds {
+    result.program_id == program_id and stored.is_statement(db, result, @reader.owner)
+  }
 
   if not db.programs.has(program_id) { fail no_statement() }
   @statement_of(db, @desk.program(db, program_id)) else fail no_statement()
@@ -131,7 +137,9 @@ pub fn Participant.statement(self, db: State, program_id: Str) -> Statement {
 fn Participant.statement_of(self, db: State, program: Program) -> Statement? {
   proved require stored.is_saved(db, program)
   claim (result is not none) == stored.takes_part(db, program.id, @reader.owner)
-  claim if result is some(it) { it.program_id == program.id and stored.is_statement(db, it, @reader.owner) }
+  claim if result is some(it) {
+    it.program_id == program.id and stored.is_statement(db, it, @reader.owner)
+  }
 
   takes_part = program.reinsurer_ids().has(@reader.owner) or @notice_count(db, program.id) > 0
   if takes_part { Statement(program, @reader.owner) } else { none }

@@ -117,6 +117,18 @@ pub spec fn only_grows(was: State, db: State, author_id: Str) -> Bool {
     }
 }
 
+// Whatever changes a program's storms, or its layers once it has a storm, is recorded truly.
+pub spec fn is_up_to_date(was: State, db: State, program_id: Str) -> Bool {
+  same_storms = every id: Text {
+    identical(db.storms.row((program_id, id)), was.storms.row((program_id, id)))
+  }
+
+  same_layers = stored.terms(was, program_id) is none
+    or stored.terms(was, program_id)?.layers == stored.terms(db, program_id)?.layers
+  (same_storms and (same_layers or db.storms.count_in(:under(program_id)) == 0))
+    or any cause: Cause { is_recorded(was, db, program_id, cause) }
+}
+
 // The entry and the notices compare the program as it was saved with the program as it's saved now.
 pub spec fn is_recorded(was: State, db: State, program_id: Str, cause: Cause) -> Bool {
   opaque

@@ -18,8 +18,10 @@ pub type Home =
 export query get(user: User, db: State) -> Home {
   claim if succeeds {
     match result {
-      :analyst(programs) => user.role >= Role.analyst.rank() and every it in programs { stored.is_saved(db, it) }
-      :participant(own) => db.employers.get(user.id) == own.reinsurer_id and stored.are_statements(db, own.statements, own.reinsurer_id)
+      :analyst(programs) => user.role >= Role.analyst.rank()
+        and every it in programs { stored.is_saved(db, it) }
+      :participant(own) => db.employers.get(user.id) == own.reinsurer_id
+        and stored.are_statements(db, own.statements, own.reinsurer_id)
       :unattached => not db.employers.has(user.id)
     }
   }
@@ -38,5 +40,7 @@ export query get(user: User, db: State) -> Home {
 fn latest_first<T: Copy + Owned>(take items: List<T>, details_of: fn(T) -> Details) -> List<T> {
   claim is_permutation(result, old items)
 
-  items.sorted_by(item => (-details_of(item).first_day.year, text_order.sort_key(details_of(item).title())))
+  items.sorted_by(
+    item => (-details_of(item).first_day.year, text_order.sort_key(details_of(item).title()))
+  )
 }

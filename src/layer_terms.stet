@@ -61,6 +61,7 @@ fn save(edit db: State, edit tx: Tx, program: Program, change: LayerChange) {
     notices: db.notices,
   })
 
+  claim db.programs.differs_only_at(old db.programs, program.id)
   claim history.only_grows(old db, db, tx.user_id)
   claim if succeeds and db.storms.count_in(:under(program.id)) > 0 {
     history.is_recorded(old db, db, program.id, :layer(change))

@@ -13,6 +13,7 @@ import ../share/layers { Tower }
 import ../share/program { Details, Program }
 import ../share/statement { Shift }
 import ../share/storms { Storm }
+import ./history as record
 import ./roles { Role }
 
 // The owner of every private row but a notice. access.stet says who may read them.
@@ -141,6 +142,11 @@ pub State is saved_state.Stored {
 
     kept_recorded = tx.keeps_rule("each change to a storm is recorded", is_recorded)
     proved require kept_recorded
+
+    // This is proved and never run, since it would mean working out each change twice.
+    if not tx.skips_proof {
+      proved require every program_id: Text { record.is_up_to_date(before, after, program_id) }
+    }
 
     only_grows = history.all_changes(before.history, (_, old_row, new_row) => {
       old_row is none and new_row?.read(reader)?.author_id == tx.user_id

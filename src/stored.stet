@@ -69,6 +69,10 @@ pub spec fn takes_part(db: State, program_id: Str, reinsurer_id: Str) -> Bool {
 
 // There's a statement for each program that the reinsurer takes part in, and for no other.
 pub spec fn are_statements(db: State, statements: [Statement], reinsurer_id: Str) -> Bool {
-  (every it in statements { is_statement(db, it, reinsurer_id) and takes_part(db, it.program_id, reinsurer_id) })
-    and every id: Text { if takes_part(db, id, reinsurer_id) { statements.any(it => it.program_id == id) } }
+  (every it in statements {
+    is_statement(db, it, reinsurer_id) and takes_part(db, it.program_id, reinsurer_id)
+  })
+    and every id: Text {
+      if takes_part(db, id, reinsurer_id) { statements.any(it => it.program_id == id) }
+    }
 }
