@@ -1,13 +1,13 @@
 import calls { Edit, Seen }
 import server/access_test { Customer }
-import server/scenarios { TestClient, anonymous }
+import server/scenarios { Reply, TestClient, anonymous }
 import server/two_worlds
 import ../share/layers { Share }
 import ../share/program { Details, gulf_wind }
 import ./account { signed_in }
 import ./main { play }
 import ./people { Access, invited, listed }
-import ./samples { Sample, millions, revision_to, sample_year, typed_layer }
+import ./samples { Sample, millions, revision_to, sample_year, typed_layer, typed_storm }
 import ./reinsurers
 import ./programs
 import ./layer_terms
@@ -117,6 +117,51 @@ test "a participant can't tell what happens in a layer that it has no share in" 
 
     pry(sample, pat)
   })
+}
+
+test "a participant can't tell who else takes part in its layer, or how many do" with scenarios {
+  set_time_limit(5m)
+  two_worlds.run(play, worlds => {
+    sample = sample_year()
+    (pat, _) = invited("pat", works_for: sample.alder)
+    _ = worlds.secretly(owner: sample.lead, outsiders: [pat], () => {
+      newcomers = ["Cedar Re", "Dune Re"].map(name => Share {
+        reinsurer_id: sample.lead.send(Server.reinsurers.add(name)),
+        percent: 20,
+      })
+
+      // Boreal leaves, and Alder's share is no longer listed first.
+      sample.post_layer_change(0, layer => { layer.shares = newcomers + [layer.shares[0]] })
+    })
+
+    sample.revise("Ada", 28)
+    pry(sample, pat)
+  })
+}
+
+test "a participant can't tell what an analyst noted, even about a change that it's told of"
+    with scenarios {
+  set_time_limit(5m)
+  two_worlds.run(play, worlds => {
+    sample = sample_year()
+    (pat, _) = invited("pat", works_for: sample.alder)
+    _ = worlds.secretly_either(
+      owner: sample.lead,
+      outsiders: [pat],
+      () => enter_and_revise(sample, note: "Boreal disputes this figure"),
+      () => enter_and_revise(sample, note: ""),
+    )
+
+    told = pat.send(Server.statements.updates(sample.alder, sample.id, 2))
+    expect told.map(it => it.headline) == ["Ada was revised", "Di was entered"]
+    pry(sample, pat)
+  })
+}
+
+fn enter_and_revise(sample: Sample, note: Str) -> Reply {
+  _ = sample.lead.send(Server.estimates.enter(sample.id, typed_storm("Di", "2026-07-01", 12), note))
+  seen = sample.storm("Ada")
+  sample.lead.post_call(Server.estimates.revise(sample.id, seen.id, revision_to(seen, 28), note))
 }
 
 // two_worlds can't make up these calls, whose arguments have to agree with each other.
