@@ -1,0 +1,118 @@
+// All that a reinsurer may know of a program's layers and storms, and the proof that its statement
+// shows no more. None of this runs.
+import time
+import ./contract
+import ./layers { Layer }
+import ./program { Program }
+import ./statement { Stake, Statement }
+import ./storms { Storm }
+
+// One of its own layers, without anyone else's share.
+pub spec data Line { name: Text, bottom: Int, top: Int, annual_limit: Int, millionths: Int }
+
+// A storm that reached one of them. `parts` has how much of the loss fell in each.
+pub spec data Hit { name: Text, date: time.Date, parts: [Int] }
+
+pub spec data Exposure { lines: [Line], hits: [Hit] }
+
+pub spec fn of(program: Program, reinsurer_id: Str) -> Exposure {
+  own = contract.own_layers(program.layers, reinsurer_id)
+  reaching = contract.counted(program.storms).filter(storm => contract.reaches(storm, own))
+  Exposure {
+    lines: own.map(layer => line(layer, reinsurer_id)),
+    hits: reaching.map(storm => Hit {
+      name: storm.name,
+      date: storm.date,
+      parts: own.map(layer => contract.within(layer, storm.loss)),
+    }),
+  }
+}
+
+spec fn line(layer: Layer, reinsurer_id: Str) -> Line {
+  Line {
+    name: layer.name,
+    bottom: layer.bottom,
+    top: layer.top,
+    annual_limit: layer.annual_limit,
+    millionths: contract.millionths(layer, reinsurer_id),
+  }
+}
+
+// Two programs may differ in any other way, and the reinsurer's statement is still the same.
+pub proof fn decides_the_statement(
+  first: Statement,
+  second: Statement,
+  program: Program,
+  other: Program,
+  id: Str,
+) {
+  require first.is_true_of(program.layers, program.storms, id)
+  require second.is_true_of(other.layers, other.storms, id)
+  require of(program, id) == of(other, id)
+  claim first.events == second.events and first.stakes == second.stakes
+
+  spec (own, other_own) =
+    (contract.own_layers(program.layers, id), contract.own_layers(other.layers, id))
+  spec reaching = contract.counted(program.storms).filter(storm => contract.reaches(storm, own))
+  spec other_reaching =
+    contract.counted(other.storms).filter(storm => contract.reaches(storm, other_own))
+  prove own.size == other_own.size and reaching.size == other_reaching.size
+  prove every i in 0..reaching.size { first.events[i] == second.events[i] } by {
+    prove of(program, id).hits[i] == of(other, id).hits[i]
+  }
+
+  prove every k in 0..own.size { first.stakes[k] == second.stakes[k] } by {
+    prove of(program, id).lines[k] == of(other, id).lines[k]
+    prove every i in 0..reaching.size {
+      contract.within(own[k], reaching[i].loss)
+        == contract.within(other_own[k], other_reaching[i].loss)
+    } by {
+      prove of(program, id).hits[i].parts[k] == of(other, id).hits[i].parts[k]
+    }
+
+    decides_the_stake(
+      first.stakes[k],
+      second.stakes[k],
+      own[k],
+      other_own[k],
+      reaching,
+      other_reaching,
+      id,
+    )
+  }
+}
+
+proof fn decides_the_stake(
+  first: Stake,
+  second: Stake,
+  layer: Layer,
+  other: Layer,
+  storms: [Storm],
+  others: [Storm],
+  id: Str,
+) {
+  require first.is_true_of(layer, storms, id) and second.is_true_of(other, others, id)
+  require line(layer, id) == line(other, id) and have_same_parts(layer, other, storms, others)
+  claim first == second
+
+  same_parts_add_up_alike(layer, other, storms, others)
+  prove every i in 0..storms.size { first.dues[i] == second.dues[i] } by {
+    same_parts_add_up_alike(layer, other, storms[..i], others[..i])
+  }
+}
+
+spec fn have_same_parts(layer: Layer, other: Layer, storms: [Storm], others: [Storm]) -> Bool {
+  storms.size == others.size and every i in 0..storms.size {
+    contract.within(layer, storms[i].loss) == contract.within(other, others[i].loss)
+  }
+}
+
+proof fn same_parts_add_up_alike(layer: Layer, other: Layer, storms: [Storm], others: [Storm]) {
+  require have_same_parts(layer, other, storms, others)
+  claim storms.sum(it => contract.within(layer, it.loss))
+    == others.sum(it => contract.within(other, it.loss))
+
+  if storms.size > 0 {
+    same_parts_add_up_alike(layer, other, storms[..storms.size - 1], others[..storms.size - 1])
+  }
+}
