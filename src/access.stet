@@ -49,8 +49,13 @@ fn Desk.open<T: Copy + Owned>(self, row: Private<T>) -> T {
 
 pub fn Desk.programs(self, db: State) -> List<Program> {
   claim succeeds and every program in result { stored.is_saved(db, program) }
-  claim succeeds
-    and result.map(program => program.id) == db.programs.entries().map(entry => entry.0)
+  claim succeeds and every id: Text {
+    db.programs.row(id) is none or result.any(program => program.id == id)
+  }
+
+  claim succeeds and every j in 0..result.size {
+    every i in 0..j { result[i].id < result[j].id }
+  }
 
   db.programs.all().keys().map(id => @program(db, id))
 }
@@ -117,9 +122,23 @@ fn no_statement() -> calls.CallError { calls.not_found("There's no such statemen
 
 pub fn Participant.statements(self, db: State) -> List<Statement> {
   claim before Statement.new(_, reinsurer_id) { reinsurer_id == @reader.owner }
-  claim succeeds and stored.are_statements(db, result, @reader.owner)
+  claim succeeds and stored.are_statements(db, result, @reader.owner) and stored.are_by_id(result)
 
-  @desk.programs(db).filter_map(program => @statement_of(db, program))
+  all = @desk.programs(db)
+  own = all.filter(program => @takes_part(db, program))
+  prove every id: Text {
+    if stored.takes_part(db, id, @reader.owner) { own.any(program => program.id == id) }
+  } by {
+    prove all.any(program => program.id == id)
+  }
+
+  prove every j in 0..own.size {
+    every i in 0..j { own[i].id < own[j].id }
+  }
+
+  statements = own.map(program => Statement(program, @reader.owner))
+  prove every i, program in own { statements[i].program_id == program.id }
+  statements
 }
 
 pub fn Participant.statement(self, db: State, program_id: Str) -> Statement {
@@ -130,26 +149,40 @@ pub fn Participant.statement(self, db: State, program_id: Str) -> Statement {
   }
 
   if not db.programs.has(program_id) { fail no_statement() }
-  @statement_of(db, @desk.program(db, program_id)) else fail no_statement()
+  program = @desk.program(db, program_id)
+  if not @takes_part(db, program) { fail no_statement() }
+  Statement(program, @reader.owner)
 }
 
 // A reinsurer that has been taken off a program still has a statement if it once owed something.
-fn Participant.statement_of(self, db: State, program: Program) -> Statement? {
-  proved require stored.is_saved(db, program)
-  claim (result is not none) == stored.takes_part(db, program.id, @reader.owner)
-  claim if result is some(it) {
-    it.program_id == program.id and stored.is_statement(db, it, @reader.owner)
+fn Participant.takes_part(self, db: State, program: Program) -> Bool {
+  claim if stored.is_saved(db, program) {
+    result == stored.takes_part(db, program.id, @reader.owner)
   }
 
-  takes_part = program.reinsurer_ids().has(@reader.owner) or @notice_count(db, program.id) > 0
-  if takes_part { Statement(program, @reader.owner) } else { none }
+  program.reinsurer_ids().has(@reader.owner)
+    or db.notices.count_under((@reader.owner, program.id)) > 0
 }
 
-pub fn Participant.notice_count(self, db: State, program_id: Str) -> Int {
-  db.notices.count_under((@reader.owner, program_id))
+// The oldest comes first.
+pub fn Participant.notice_ids(self, db: State, program_id: Str) -> List<Text> {
+  claim stored.are_notice_ids(db, result, @reader.owner, program_id)
+
+  keys = db.notices.all().under((@reader.owner, program_id)).keys()
+  prove every key in keys {
+    key.0 == @reader.owner and key.1 == program_id and db.notices.row(key) is not none
+  }
+
+  prove every j in 0..keys.size {
+    every i in 0..j { keys[i].2 < keys[j].2 }
+  }
+
+  keys.map(key => key.2)
 }
 
-pub fn Participant.latest_notices(self, db: State, program_id: Str, count: Size) -> List<Notice> {
-  rows = db.notices.all().under((@reader.owner, program_id)).reversed().limit(count).values()
-  rows.map(row => row.read(@reader) else panic("a notice is filed under its owner"))
+pub fn Participant.notice(self, db: State, program_id: Str, id: Str) -> Notice {
+  claim stored.notice(db, @reader.owner, program_id, id) == result
+
+  db.notices.get((@reader.owner, program_id, id))?.read(@reader)
+    else panic("a notice is filed under its owner")
 }

@@ -3,7 +3,10 @@ import server/backend { User }
 import ../share/exposure
 import ../share/program { Program }
 import ../share/statement { Statement }
+import ./history
 import ./home
+import ./programs
+import ./reinsurers
 import ./roles { Role }
 import ./state { State }
 import ./statements
@@ -20,8 +23,8 @@ pub spec fn look_alike(db: State, other: State, user: User) -> Bool {
 
 spec fn look_alike_to(db: State, other: State, id: Str) -> Bool {
   db.reinsurers.row(id) == other.reinsurers.row(id)
-    and (every key: (Text, Text) {
-      stored.notice(db, id, key.0, key.1) == stored.notice(other, id, key.0, key.1)
+    and (every key: (Text, Text, Text) {
+      key.0 != id or identical(db.notices.row(key), other.notices.row(key))
     })
     and (every program_id: Text {
       stored.takes_part(db, program_id, id) == stored.takes_part(other, program_id, id)
@@ -62,6 +65,140 @@ pub fn statement_keeps_secrets(
   }
 
   proof_only(identical(first, second))
+}
+
+pub fn updates_keep_secrets(
+  db: State,
+  other: State,
+  user: User,
+  reinsurer_id: Text,
+  program_id: Text,
+  count: Size,
+) -> ProofOnly<Bool> fails nothing {
+  proved require look_alike(db, other, user)
+  claim result
+
+  first = outcome(() => statements.updates(user, db, reinsurer_id, program_id, count))
+  second = outcome(() => statements.updates(user, other, reinsurer_id, program_id, count))
+  proof if first is :replied(one) and second is :replied(two) {
+    prove every ids: List<Text> {
+      every others: List<Text> {
+        if stored.are_notice_ids(db, ids, reinsurer_id, program_id)
+            and stored.are_notice_ids(other, others, reinsurer_id, program_id) {
+          ids == others
+        }
+      }
+    } by {
+      same_notice_ids(db, other, reinsurer_id, program_id, ids, others)
+    }
+  }
+
+  proof_only(identical(first, second))
+}
+
+pub fn home_keeps_secrets(db: State, other: State, user: User) -> ProofOnly<Bool> fails nothing {
+  proved require look_alike(db, other, user)
+  claim result
+
+  prove every id: Text {
+    every one: List<Statement> {
+      every two: List<Statement> {
+        if look_alike_to(db, other, id)
+            and stored.are_statements(db, one, id)
+            and stored.are_statements(other, two, id)
+            and stored.are_by_id(one)
+            and stored.are_by_id(two) {
+          one == two
+        }
+      }
+    }
+  } by {
+    same_statements(db, other, id, one, two)
+  }
+
+  first = outcome(() => home.get(user, db))
+  second = outcome(() => home.get(user, other))
+  proof_only(identical(first, second))
+}
+
+proof fn same_notice_ids(
+  db: State,
+  other: State,
+  id: Str,
+  program_id: Str,
+  ids: [Text],
+  others: [Text],
+) {
+  require look_alike_to(db, other, id)
+  require stored.are_notice_ids(db, ids, id, program_id)
+    and stored.are_notice_ids(other, others, id, program_id)
+  claim ids == others
+
+  prove every it in ids { others.has(it) } by {
+    prove ids.has(it) and db.notices.row((id, program_id, it)) is not none
+  }
+
+  prove every it in others { ids.has(it) } by {
+    prove others.has(it) and other.notices.row((id, program_id, it)) is not none
+  }
+
+  same_members_sorted(ids, others, (a, b) => a < b)
+}
+
+proof fn same_statements(
+  db: State,
+  other: State,
+  id: Str,
+  first: [Statement],
+  second: [Statement],
+) {
+  require look_alike_to(db, other, id)
+    and stored.are_statements(db, first, id)
+    and stored.are_statements(other, second, id)
+  require stored.are_by_id(first) and stored.are_by_id(second)
+  claim first == second
+
+  prove every one in first {
+    every two in second {
+      if one.program_id == two.program_id { one == two }
+    }
+  } by {
+    same_statement(db, other, id, one, two)
+  }
+
+  prove every one in first { second.has(one) } by {
+    prove second.any(it => it.program_id == one.program_id)
+  }
+
+  prove every two in second { first.has(two) } by {
+    prove first.any(it => it.program_id == two.program_id)
+  }
+
+  same_members_sorted(first, second, (a, b) => a.program_id < b.program_id)
+}
+
+// Each of the analysts' queries refuses a participant, and in the same words whatever is saved.
+pub fn analysts_queries_keep_secrets(
+  db: State,
+  other: State,
+  user: User,
+  id: Text,
+  storm_id: Text?,
+  count: Size,
+) -> ProofOnly<Bool> fails nothing {
+  proved require user.role < Role.analyst.rank()
+  claim result
+
+  program = refuses_alike(db, other, it => programs.get(user, it, id))
+  entries = refuses_alike(db, other, it => history.latest(user, it, id, storm_id, count))
+  everyone = refuses_alike(db, other, it => reinsurers.list(user, it))
+  holdings = refuses_alike(db, other, it => reinsurers.holdings(user, it, id))
+  proof_only(program and entries and everyone and holdings)
+}
+
+fn refuses_alike<T, E>(db: State, other: State, ask: fn(State) -> T fails E) -> ProofOnly<Bool> {
+  (first, second) = (outcome(() => ask(db)), outcome(() => ask(other)))
+  proof_only(first is :refused(_) and identical(first, second))
 }
 
 proof fn same_statement(db: State, other: State, id: Str, first: Statement, second: Statement) {

@@ -3,7 +3,7 @@ import server/backend { User }
 import ../share/statement { Shift, Statement }
 import ./access
 import ./roles { Role }
-import ./state { State }
+import ./state { Notice, State }
 import ./stored
 
 pub data Addressed { reinsurer: Text, statement: Statement }
@@ -33,17 +33,33 @@ export query updates(
   program_id: Text,
   count: Size,
 ) -> List<Update> {
-  participant = access.participant(db, user, reinsurer_id)
-  total = participant.notice_count(db, program_id)
-  var found = List<Update>()
-  for i, notice in participant.latest_notices(db, program_id, count) {
-    found.push(Update {
-      number: total - i,
-      at: notice.at,
-      headline: notice.headline,
-      shifts: notice.shifts,
-    })
+  claim if succeeds {
+    any ids: List<Text> {
+      stored.are_notice_ids(db, ids, reinsurer_id, program_id)
+        and are_latest(result, db, reinsurer_id, program_id, ids, count)
+    }
   }
 
-  found
+  participant = access.participant(db, user, reinsurer_id)
+  ids = participant.notice_ids(db, program_id)
+  List.filled_by(min(count, ids.size), i => {
+    Notice { at, headline, shifts } = participant.notice(db, program_id, ids[ids.size - 1 - i])
+    Update { number: ids.size - i, at, headline, shifts }
+  })
+}
+
+// The updates are the last `count` of these notices, just as they were saved.
+pub spec fn are_latest(
+  updates: [Update],
+  db: State,
+  reinsurer_id: Str,
+  program_id: Str,
+  ids: [Text],
+  count: Int,
+) -> Bool {
+  updates.size == min(count, ids.size) and every i, update in updates {
+    update.number == ids.size - i
+      and stored.notice(db, reinsurer_id, program_id, ids[ids.size - 1 - i])
+        == Notice { at: update.at, headline: update.headline, shifts: update.shifts }
+  }
 }

@@ -76,3 +76,19 @@ pub spec fn are_statements(db: State, statements: [Statement], reinsurer_id: Str
       if takes_part(db, id, reinsurer_id) { statements.any(it => it.program_id == id) }
     }
 }
+
+pub spec fn are_by_id(all: [Statement]) -> Bool {
+  every j in 0..all.size {
+    every i in 0..j { all[i].program_id < all[j].program_id }
+  }
+}
+
+// These are the ids of all of a reinsurer's notices about a program, from the oldest on.
+pub spec fn are_notice_ids(db: State, ids: [Text], reinsurer_id: Str, program_id: Str) -> Bool {
+  (every id: Text {
+    ids.has(id) == (db.notices.row((reinsurer_id, program_id, id)) is not none)
+  })
+    and every j in 0..ids.size {
+      every i in 0..j { ids[i] < ids[j] }
+    }
+}
