@@ -9,6 +9,7 @@ import ../share/program { Program }
 import ../share/storms { Storm }
 import ./access { Desk }
 import ./history
+import ./recorded
 import ./state { State }
 import ./stored
 
@@ -141,8 +142,8 @@ fn save(edit db: State, edit tx: Tx, desk: Desk, program: Program, storm: Storm,
     notices: db.notices,
   })
 
-  claim history.only_grows(old db, db, tx.user_id)
-  claim history.is_recorded(old db, db, program.id, :storm(StormChange {
+  claim recorded.only_grows(old db, db, tx.user_id)
+  claim recorded.is_true(old db, db, program.id, :storm(StormChange {
     before: stored.storm(old db, program.id, storm.id),
     after: storm,
   }))

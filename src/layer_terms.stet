@@ -8,6 +8,7 @@ import ../share/names
 import ../share/program { Program }
 import ./access
 import ./history
+import ./recorded
 import ./state { State }
 import ./stored
 
@@ -62,9 +63,9 @@ fn save(edit db: State, edit tx: Tx, program: Program, change: LayerChange) {
   })
 
   claim db.programs.differs_only_at(old db.programs, program.id)
-  claim history.only_grows(old db, db, tx.user_id)
+  claim recorded.only_grows(old db, db, tx.user_id)
   claim if succeeds and db.storms.count_in(:under(program.id)) > 0 {
-    history.is_recorded(old db, db, program.id, :layer(change))
+    recorded.is_true(old db, db, program.id, :layer(change))
   }
 
   var stack = program.layers.filter(layer => layer.id != change.before?.id)

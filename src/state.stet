@@ -13,7 +13,7 @@ import ../share/layers { Tower }
 import ../share/program { Details, Program }
 import ../share/statement { Shift }
 import ../share/storms { Storm }
-import ./history as record
+import ./recorded
 import ./roles { Role }
 
 // The owner of every private row but a notice. access.stet says who may read them.
@@ -145,7 +145,7 @@ pub State is saved_state.Stored {
 
     // This is proved and never run, since it would mean working out each change twice.
     if not tx.skips_proof {
-      proved require every program_id: Text { record.is_up_to_date(before, after, program_id) }
+      proved require every program_id: Text { recorded.is_up_to_date(before, after, program_id) }
     }
 
     only_grows = history.all_changes(before.history, (_, old_row, new_row) => {

@@ -1,0 +1,106 @@
+// What the history and the notices have to say about a change, for claims. None of this runs.
+// `was` is the store before the change, and `db` is the store after it.
+import ../share/causes { Cause }
+import ../share/movements { Movement }
+import ../share/program { Program }
+import ../share/statement { Event, Shift }
+import ./state { Notice, State }
+import ./stored
+
+// No entry or notice is altered, and any new entry is in this author's name.
+pub spec fn only_grows(was: State, db: State, author_id: Str) -> Bool {
+  (every key: (Text, Text) {
+    identical(db.history.row(key), was.history.row(key))
+      or (was.history.row(key) is none and stored.change(db, key.0, key.1)?.author_id == author_id)
+  })
+    and every key: (Text, Text, Text) {
+      was.notices.row(key) is none or identical(db.notices.row(key), was.notices.row(key))
+    }
+}
+
+// Whatever changes a program's storms, or its layers once it has a storm, is recorded truly.
+pub spec fn is_up_to_date(was: State, db: State, program_id: Str) -> Bool {
+  same_storms = every id: Text {
+    identical(db.storms.row((program_id, id)), was.storms.row((program_id, id)))
+  }
+
+  same_layers = stored.terms(was, program_id) is none
+    or stored.terms(was, program_id)?.layers == stored.terms(db, program_id)?.layers
+  (same_storms and (same_layers or db.storms.count_in(:under(program_id)) == 0))
+    or any cause: Cause { is_true(was, db, program_id, cause) }
+}
+
+// The entry and the notices compare the program as it was saved with the program as it's saved now.
+pub spec fn is_true(was: State, db: State, program_id: Str, cause: Cause) -> Bool {
+  opaque
+  any before: Program {
+    before.id == program_id and stored.is_saved(was, before) and any after: Program {
+      after.id == program_id
+        and stored.is_saved(db, after)
+        and any id: Text { is_entry(was, db, id, before, after, cause) }
+    }
+  }
+}
+
+// `id` is the one new entry in the history. It lists what moved, and the reinsurers are told.
+pub spec fn is_entry(
+  was: State,
+  db: State,
+  id: Str,
+  before: Program,
+  after: Program,
+  cause: Cause,
+) -> Bool {
+  entry = stored.change(db, before.id, id) else return false
+  was.history.row((before.id, id)) is none
+    and db.history.differs_only_at(was.history, (before.id, id))
+    and entry.cause == cause
+    and movements.are_between(entry.movements, before, after)
+    and are_told(was, db, before.id, id, entry.movements, cause, entry.at)
+}
+
+// Each reinsurer whose amounts moved has a new notice that only it can read, and nobody else has
+// one.
+pub spec fn are_told(
+  was: State,
+  db: State,
+  program_id: Str,
+  id: Str,
+  moved: [Movement],
+  cause: Cause,
+  at: Moment,
+) -> Bool {
+  every key: (Text, Text, Text) {
+    own = moved.filter(it => it.party == :reinsurer(key.0))
+    if key.1 == program_id and key.2 == id and own.size > 0 {
+      was.notices.row(key) is none
+        and stored.notice(db, key.0, program_id, id) is some(notice)
+        and says_only(notice, own, cause, at)
+    } else {
+      identical(db.notices.row(key), was.notices.row(key))
+    }
+  }
+}
+
+// A notice has these movements, and nothing else about the change but when it was made, to which
+// storm, and what kind of change it was.
+pub spec fn says_only(notice: Notice, own: [Movement], cause: Cause, at: Moment) -> Bool {
+  opaque
+
+  shifts = own.map(it => Shift {
+    event: Event { name: it.storm_name, date: it.date },
+    before: it.before,
+    after: it.after,
+    is_knock_on: cause is :storm(change) and change.after.id != it.storm_id,
+  })
+
+  notice.at == at and notice.shifts == shifts and notice.headline == headline(cause)
+}
+
+spec fn headline(cause: Cause) -> Str {
+  :storm(change) = cause else return "A layer's terms were changed"
+  (name, is_withdrawn) = (change.after.name, change.after.is_withdrawn)
+  before = change.before else return "{name} was entered"
+  if before.is_withdrawn == is_withdrawn { return "{name} was revised" }
+  if is_withdrawn { "{name} was withdrawn" } else { "{name} was restored" }
+}
