@@ -61,7 +61,14 @@ pub fn Program.reinsurer_ids(self) -> List<Text> {
 pub fn Details.title(self) -> Text { "{@insurer} · {@name} {@first_day.year}" }
 
 // Whether a date is in the program's year, which runs up to the anniversary of its first day.
-pub fn Details.covers(self, date: time.Date) -> Bool { @first_day <= date <= @last_day() }
+pub fn Details.covers(self, date: time.Date) -> Bool {
+  claim result
+    == ((@first_day.year, @first_day.month, @first_day.day) <= (date.year, date.month, date.day)
+      and (date.year, date.month, date.day)
+        < (@first_day.year + 1, @first_day.month, @first_day.day))
+
+  @first_day <= date <= @last_day()
+}
 
 // Whether storms that were entered under these details would mean the same under `other`.
 pub fn Details.has_same_basis(self, other: Details) -> Bool {

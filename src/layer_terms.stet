@@ -13,6 +13,12 @@ import ./state { State }
 import ./stored
 
 export mutation add(user: User, edit db: State, edit tx: Tx, program_id: Text, typed: LayerForm) {
+  claim if succeeds {
+    any layer: Layer {
+      is_as_typed(layer, typed) and is_replaced(old db, db, program_id, none, layer)
+    }
+  }
+
   access.permit(tx.role, :change_terms)
   program = access.desk(user).program(db, program_id)
   layer = checked(db, tx.new_id(), typed)
@@ -27,6 +33,21 @@ export mutation update(
   id: Text,
   change: Edit<LayerForm>,
 ) -> LayerForm {
+  claim if succeeds {
+    stored.terms(old db, program_id) is some(was)
+      and was.layers.first_where(it => it.id == id) is some(saved)
+      and change.over(LayerForm(saved)) returns sent
+      and if is_as_typed(saved, sent) {
+        identical(db, old db)
+      } else {
+        any layer: Layer {
+          layer.id == id
+            and is_as_typed(layer, sent)
+            and is_replaced(old db, db, program_id, id, layer)
+        }
+      }
+  }
+
   access.permit(tx.role, :change_terms)
   program = access.desk(user).program(db, program_id)
   saved = layer_in(program, id)
@@ -46,6 +67,8 @@ export mutation remove(
   program_id: Text,
   seen: Seen<Layer>,
 ) {
+  claim if succeeds { is_replaced(old db, db, program_id, seen.value.id, none) }
+
   access.permit(tx.role, :change_terms)
   program = access.desk(user).program(db, program_id)
   layer = layer_in(program, seen.value.id)
@@ -63,6 +86,10 @@ fn save(edit db: State, edit tx: Tx, program: Program, change: LayerChange) {
   })
 
   claim db.programs.differs_only_at(old db.programs, program.id)
+  claim if succeeds {
+    is_replaced(old db, db, program.id, change.before?.id, change.after)
+  }
+
   claim recorded.only_grows(old db, db, tx.user_id)
   claim if succeeds and db.storms.count_in(:under(program.id)) > 0 {
     recorded.is_true(old db, db, program.id, :layer(change))
@@ -78,6 +105,27 @@ fn save(edit db: State, edit tx: Tx, program: Program, change: LayerChange) {
   db.put_terms(changed)
   history.record(edit db, edit tx, program, changed, :layer(change))
   prove stored.is_saved(db, changed)
+}
+
+// The program's details and its other layers are just as they were.
+spec fn is_replaced(
+  was: State,
+  db: State,
+  program_id: Str,
+  removed_id: Text?,
+  added: Layer?,
+) -> Bool {
+  before = stored.terms(was, program_id) else return false
+  after = stored.terms(db, program_id) else return false
+  others = before.layers.filter(layer => layer.id != removed_id)
+  after.details == before.details
+    and is_permutation(after.layers, if added is some(layer) { others + [layer] } else { others })
+}
+
+spec fn is_as_typed(layer: Layer, typed: LayerForm) -> Bool {
+  (layer.name, layer.bottom, layer.top) == (typed.name, typed.bottom.amount, typed.top.amount)
+    and layer.annual_limit == typed.annual_limit.amount
+    and layer.shares == typed.shares
 }
 
 fn layer_in(program: Program, id: Str) -> Layer {
