@@ -7,27 +7,36 @@ import ../share/statement { Event, Shift }
 import ./state { Notice, State }
 import ./stored
 
-// No entry or notice is altered, and any new entry is in this author's name.
-pub spec fn only_grows(was: State, db: State, author_id: Str) -> Bool {
-  (every key: (Text, Text) {
-    identical(db.history.row(key), was.history.row(key))
-      or (was.history.row(key) is none and stored.change(db, key.0, key.1)?.author_id == author_id)
-  })
-    and every key: (Text, Text, Text) {
-      was.notices.row(key) is none or identical(db.notices.row(key), was.notices.row(key))
-    }
-}
-
-// Whatever changes a program's storms, or its layers once it has a storm, is recorded truly.
+// Whatever changes a program's storms, or its layers once it has a storm, is recorded truly, and
+// nothing else is recorded.
 pub spec fn is_up_to_date(was: State, db: State, program_id: Str) -> Bool {
-  same_storms = every id: Text {
+  same_rows = every id: Text {
     identical(db.storms.row((program_id, id)), was.storms.row((program_id, id)))
+      and identical(db.history.row((program_id, id)), was.history.row((program_id, id)))
   }
 
   same_layers = stored.terms(was, program_id) is none
     or stored.terms(was, program_id)?.layers == stored.terms(db, program_id)?.layers
-  (same_storms and (same_layers or db.storms.count_in(:under(program_id)) == 0))
+  (same_rows and (same_layers or db.storms.count_in(:under(program_id)) == 0))
     or any cause: Cause { is_true(was, db, program_id, cause) }
+}
+
+// No entry or notice is altered. A new entry is this program's and this author's, and a new notice
+// comes with one.
+pub spec fn only_grows(was: State, db: State, program_id: Str, author_id: Str) -> Bool {
+  entries_are_kept = every key: (Text, Text) {
+    identical(db.history.row(key), was.history.row(key))
+      or (was.history.row(key) is none
+        and key.0 == program_id
+        and stored.change(db, key.0, key.1)?.author_id == author_id)
+  }
+
+  entries_are_kept and every key: (Text, Text, Text) {
+    identical(db.notices.row(key), was.notices.row(key))
+      or (was.notices.row(key) is none
+        and was.history.row((key.1, key.2)) is none
+        and db.history.row((key.1, key.2)) is not none)
+  }
 }
 
 // The entry and the notices compare the program as it was saved with the program as it's saved now.

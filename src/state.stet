@@ -106,6 +106,11 @@ pub State is saved_state.Stored {
     kept_by_lead = tx.keeps_rule("only a lead changes the terms", by_lead)
     proved require kept_by_lead
 
+    // Layers, notices and people refer to a reinsurer by its id.
+    none_removed = reinsurers.all_changes(before.reinsurers, (_, _, name) => name is not none)
+    kept_reinsurers = tx.keeps_rule("a reinsurer is never removed", none_removed)
+    proved require kept_reinsurers
+
     by_analyst = storms.all_changes(before.storms, (_, _, _) => tx.role >= Role.analyst.rank())
     kept_by_analyst = tx.keeps_rule("only an analyst changes a storm", by_analyst)
     proved require kept_by_analyst
@@ -154,6 +159,14 @@ pub State is saved_state.Stored {
 
     kept_history = tx.keeps_rule("history is only added to, and in its author's name", only_grows)
     proved require kept_history
+
+    have_entries = notices.all_changes(before.notices, ((_, program_id, id), _, _) => {
+      history.has((program_id, id)) and not before.history.has((program_id, id))
+    })
+
+    kept_have_entries =
+      tx.keeps_rule("a notice comes with a new entry in the history", have_entries)
+    proved require kept_have_entries
 
     are_final = notices.all_old_rows(before.notices, _ => false)
     kept_notices = tx.keeps_rule("what a reinsurer was told is never altered", are_final)

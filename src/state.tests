@@ -15,6 +15,10 @@ fn change_by(author_id: Str) -> Change {
   Change { at: Moment.epoch(), author_id, cause, note: "", movements: [] }
 }
 
+fn notice_to(reinsurer_id: Str) -> Private<Notice> {
+  Private(reinsurer_id, Notice { at: Moment.epoch(), headline: "Ada was entered", shifts: [] })
+}
+
 // Saves a storm, and records that Ann did.
 fn save(edit db: State, program_id: Str, saved: Storm) {
   db.put_storm(program_id, saved)
@@ -24,11 +28,14 @@ fn save(edit db: State, program_id: Str, saved: Storm) {
 // Returns whether the rules let Ann, in this role, make the edit to a program that has one storm.
 fn is_allowed(role: Role, make_edit: fn(edit State)) -> Bool {
   var before = State {}
+  before.reinsurers.put("alder", "Alder Re")
   before.put_terms(gulf())
   before.put_storm("gulf", ada(2))
   before.add_change("gulf", "1", change_by("ann"))
-  notice = Notice { at: Moment.epoch(), headline: "Ada was entered", shifts: [] }
-  before.notices.insert(("alder", "gulf", "1"), Private("alder", notice))
+  for id in ["0", "1"] {
+    before.notices.insert(("alder", "gulf", id), notice_to("alder"))
+  }
+
   var after = copy before, tx = saved_state.fake_tx("ann", Moment.epoch(), role.rank())
   make_edit(edit after)
   saved_state.run_rules(before, after, edit tx)
@@ -46,6 +53,11 @@ test "only a lead changes the terms" {
   expect is_allowed(role, db => db.reinsurers.put("new", "New Re")) == (role == :lead)
   expect is_allowed(role, db => db.employers.put("ann", "boreal")) == (role == :lead)
   expect is_allowed(role, db => db.put_terms(Program { ..gulf(), layers: [] })) == (role == :lead)
+}
+
+test "a reinsurer can be renamed, but is never removed" {
+  expect is_allowed(:lead, db => db.reinsurers.put("alder", "Alder Group"))
+  expect not is_allowed(:lead, db => db.reinsurers.remove("alder"))
 }
 
 test "only an analyst changes a storm" {
@@ -87,6 +99,20 @@ test "history is only added to, and in its author's name" {
   expect not is_allowed(:lead, db => db.add_change("gulf", "2", change_by("bo")))
 }
 
+test "a notice comes with a new entry in the history" {
+  (change_id, is_new) = each(("1", false), ("2", true), ("3", false))
+  expect is_new == is_allowed(:lead, db => {
+    save(edit db, "gulf", ada(3))
+    db.notices.insert(("boreal", "gulf", change_id), notice_to("boreal"))
+  })
+}
+
 test "what a reinsurer was told is never altered" {
   expect not is_allowed(:lead, db => db.notices.remove(("alder", "gulf", "1")))
+
+  // This one has no entry yet, so adding the entry satisfies the rule above.
+  expect not is_allowed(:lead, db => {
+    db.add_change("gulf", "0", change_by("ann"))
+    db.notices.remove(("alder", "gulf", "0"))
+  })
 }
