@@ -1,0 +1,156 @@
+// Runs generated changes through the real server, and compares what each reinsurer is sent with a
+// model that's written from the brief. The proofs compare the code with share/contract.stet, so
+// this is what would notice a mistake that those two shared.
+import calls { Edit }
+import server/scenarios { kill, start }
+import ../share/estimate { Estimate, Revision }
+import ../share/storms { Storm }
+import ../share/typed_amount { TypedAmount }
+import ../share/year { day }
+import ./estimates
+import ./main { play }
+import ./samples { Sample, millions, sample_program }
+import ./statements
+
+// With so few days, storms often share one. The losses aren't round, so that rounding shows.
+type Day = Int where 1 <= it <= 3
+type Loss = small | in_lower | above_lower | in_upper | huge
+
+table Loss.amount(self) -> Int {
+  :small       => 9_999_999
+  :in_lower    => 17_000_001
+  :above_lower => 33_333_333
+  :in_upper    => 71_234_567
+  :huge        => 500_000_000
+}
+
+type Step =
+  | enter(Day, Loss)
+  | revise(u8, Day, Loss)
+  | withdraw_or_restore(u8)
+  | limit_lower(Day)
+  | swap_lower_shares
+  | restart
+
+type Steps = List<Step> where it.size <= 12
+
+data ModelStorm { name: Text, day: Int, loss: Int, counts: Bool = true }
+
+// The layers are sample_program's, and a reinsurer is 0 for Alder or 1 for Boreal.
+data Model {
+  entered: List<ModelStorm> = [],
+  lower_limit: Int = 30_000_000,
+  lower_percents: List<Int> = [60, 30],
+}
+
+// By the storm's name, leaving out those for which it owes nothing.
+fn Model.owed(self, reinsurer: Int) -> Map<Text, Int> {
+  var owed = Map<Text, Int>()
+  for (bottom, top, limit, percent) in [
+    (10_000_000, 30_000_000, @lower_limit, @lower_percents[reinsurer]),
+    (40_000_000, 90_000_000, 50_000_000, 100 * reinsurer),
+  ] {
+    var left = limit
+    for today in 1..=3 {
+      for storm in @entered {
+        if not storm.counts or storm.day != today or storm.loss <= bottom { continue }
+        paid = min(left, min(storm.loss, top) - bottom)
+        left -= paid
+        if paid * percent >= 100 { owed.get_or_insert(storm.name, 0) += paid * percent / 100 }
+      }
+    }
+  }
+
+  owed
+}
+
+fn estimate_of(storm: ModelStorm) -> Estimate {
+  Estimate {
+    name: storm.name,
+    date: day("2026-08-0{storm.day}"),
+    loss: TypedAmount { amount: storm.loss },
+  }
+}
+
+fn take_step(sample: Sample, edit model: Model, step: Step) {
+  match step {
+    :enter(today, loss) => {
+      storm = ModelStorm { name: "Storm {model.entered.size}", day: today, loss: loss.amount() }
+      _ = sample.lead.send(Server.estimates.enter(sample.id, estimate_of(storm)))
+      model.entered.push(storm)
+    }
+    :revise(which, today, loss) => {
+      edit storm = model.entered[which % model.entered.size]
+      revised = ModelStorm { ..storm, day: today, loss: loss.amount() }
+      seen = sample.storm(storm.name)
+      change = Edit.of(Revision(seen), Revision {
+        based_on: seen.revision,
+        estimate: estimate_of(revised),
+      })
+
+      reply = sample.lead.post_call(Server.estimates.revise(sample.id, seen.id, change))
+      expect (reply.status() == 200) == (storm.counts and revised != storm)
+      if storm.counts { storm = revised }
+    }
+    :withdraw_or_restore(which) => {
+      edit storm = model.entered[which % model.entered.size]
+      sample.set_withdrawn(storm.name, storm.counts)
+      storm.counts = not storm.counts
+    }
+    :limit_lower(size) => {
+      sample.change_layer(0, layer => { layer.annual_limit = millions(size * 15) })
+      model.lower_limit = size * 15_000_000
+    }
+    :swap_lower_shares => {
+      sample.change_layer(0, layer => {
+        (first, second) = (layer.shares[0].percent, layer.shares[1].percent)
+        layer.shares[0].percent = second
+        layer.shares[1].percent = first
+      })
+
+      model.lower_percents.reverse()
+    }
+    :restart => {
+      kill()
+      start([])
+    }
+  }
+}
+
+fn owed_on_statement(sample: Sample, reinsurer_id: Str) -> Map<Text, Int> {
+  own = sample.lead.send(Server.statements.get(reinsurer_id, sample.id)).statement
+  var owed = Map<Text, Int>()
+  for i, event in own.events {
+    amount = own.stakes.sum(stake => Int(stake.dues[i].owed))
+    if amount > 0 { owed[event.name] = amount }
+  }
+
+  owed
+}
+
+test "statements and notices agree with a plain model, after any run of changes" (steps: Steps)
+    with scenarios {
+  set_time_limit(3m)
+  play(() => {
+    sample = sample_program()
+    var model = Model {}, notice_counts = [0, 0]
+    for step in [Step.enter(2, :in_upper), :enter(2, :in_lower)] + steps {
+      before = copy model
+      take_step(sample, edit model, step)
+      for reinsurer, id in [sample.alder, sample.boreal] {
+        (was, now) = (before.owed(reinsurer), model.owed(reinsurer))
+        expect owed_on_statement(sample, id) == now
+
+        shifts = model.entered
+          .map(it => (it.name, was.get(it.name) else 0, now.get(it.name) else 0))
+          .filter(((_, owed_before, owed_after)) => owed_before != owed_after)
+        if not shifts.is_empty() { notice_counts[reinsurer] += 1 }
+        told = sample.lead.send(Server.statements.updates(id, sample.id, 99))
+        expect told.size == notice_counts[reinsurer]
+        if shifts.is_empty() { continue }
+        expect told[0].shifts.map(it => (Text(it.event.name), it.before, it.after)).sorted()
+          == shifts.sorted()
+      }
+    }
+  })
+}
