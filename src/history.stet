@@ -134,6 +134,14 @@ export query latest(
   storm_id: Text?,
   count: Size,
 ) -> Entries {
+  claim if succeeds {
+    every entry in result.newest {
+      stored.change(db, program_id, entry.id) is some(saved)
+        and entry.cause == saved.cause
+        and entry.movements == saved.movements
+    }
+  }
+
   desk = access.desk(user)
   var newest = List<Entry>()
   for (_, id) in desk.change_keys(db, program_id).reversed() {
