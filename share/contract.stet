@@ -82,7 +82,6 @@ pub proof fn rounding_is_slight(layer: Layer, reinsurer_id: Str, storms: [Storm]
     spec earlier = storms[..storms.size - 1]
     rounding_is_slight(layer, reinsurer_id, earlier)
     prove paid_in_all(layer, storms) == paid_in_all(layer, earlier) + paid_for(layer, last, earlier)
-    prove paid_for(layer, last, earlier) >= 0 and millionths(layer, reinsurer_id) >= 0
   }
 }
 

@@ -62,7 +62,6 @@ pub proof fn decides_the_statement(
   }
 
   prove every k in 0..own.size { first.stakes[k] == second.stakes[k] } by {
-    prove of(program, id).lines[k] == of(other, id).lines[k]
     prove every i in 0..reaching.size {
       contract.within(own[k], reaching[i].loss)
         == contract.within(other_own[k], other_reaching[i].loss)
@@ -95,7 +94,6 @@ proof fn decides_the_stake(
   require line(layer, id) == line(other, id) and have_same_parts(layer, other, storms, others)
   claim first == second
 
-  same_parts_add_up_alike(layer, other, storms, others)
   prove every i in 0..storms.size { first.dues[i] == second.dues[i] } by {
     same_parts_add_up_alike(layer, other, storms[..i], others[..i])
   }

@@ -60,9 +60,6 @@ pub fn Layer.payments(self, storms: [Storm]) -> List<Amount> {
   for done, storm in storms {
     invariant payments.size == done and left == @annual_limit - payments.sum()
     invariant payments.sum() == contract.paid_in_all(self, storms[..done])
-    invariant every i in 0..done {
-      payments[i] == contract.paid_for(self, storms[i], storms[..i])
-    }
 
     payment = min(@loss_within(storm.loss), left)
     payments.push(payment)
@@ -93,13 +90,5 @@ pub fn Layer.ceded(self, payment: Amount) -> Int {
   claim result == contract.all_parts(self, payment)
   claim 0 <= result <= payment
 
-  proof parts_are_in_proportion(@shares, payment)
   @shares.sum(share => part_of(payment, share.percent))
-}
-
-proof fn parts_are_in_proportion(shares: [Share], payment: Amount) {
-  claim shares.sum(share => part_of(payment, share.percent)) * whole
-    <= payment * shares.sum(share => share.percent.units)
-
-  if shares.size > 0 { parts_are_in_proportion(shares[..shares.size - 1], payment) }
 }

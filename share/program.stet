@@ -49,8 +49,6 @@ pub fn Program.reinsurer_ids(self) -> List<Text> {
     invariant every id: Text { ids.count(other => other == id) <= 1 }
 
     for share in layer.shares {
-      invariant every id: Text { ids.count(other => other == id) <= 1 }
-
       if not ids.has(share.reinsurer_id) { ids.push(share.reinsurer_id) }
     }
   }

@@ -60,13 +60,6 @@ pub fn Year.owed_by(self, reinsurer_id: Str, position: Size) -> Int {
   require position < @storms.size
   claim result == contract.owed(@layers(), reinsurer_id, @storms[position], @storms[..position])
 
-  proof covers_follow_the_contract(
-    @covers,
-    position,
-    reinsurer_id,
-    @storms[position],
-    @storms[..position],
-  )
   @covers.sum(cover => cover.owed_by(reinsurer_id, position))
 }
 
@@ -80,7 +73,6 @@ pub fn Year.retained(self, position: Size) -> Int {
   require position < @storms.size
   claim result == contract.kept(@layers(), @storms[position], @storms[..position])
 
-  proof covers_follow_the_contract(@covers, position, "", @storms[position], @storms[..position])
   @storms[position].loss - @ceded(position)
 }
 
@@ -117,28 +109,5 @@ proof fn ceded_fits_in_the_loss(covers: [Cover], position: Size, loss: Amount) {
 
   if covers.size > 0 {
     ceded_fits_in_the_loss(covers[..covers.size - 1], position, loss)
-  }
-}
-
-proof fn covers_follow_the_contract(
-  covers: [Cover],
-  position: Size,
-  id: Str,
-  storm: Storm,
-  earlier: [Storm],
-) {
-  require every cover in covers {
-    position < cover.payments.size
-      and cover.payments[position] == contract.paid_for(cover.layer, storm, earlier)
-  }
-
-  spec layers = covers.map(cover => cover.layer)
-  claim covers.sum(cover => cover.owed_by(id, position))
-    == contract.owed(layers, id, storm, earlier)
-  claim storm.loss - covers.sum(cover => cover.layer.ceded(cover.payments[position]))
-    == contract.kept(layers, storm, earlier)
-
-  if covers.size > 0 {
-    covers_follow_the_contract(covers[..covers.size - 1], position, id, storm, earlier)
   }
 }

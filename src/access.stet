@@ -124,21 +124,12 @@ pub fn Participant.statements(self, db: State) -> List<Statement> {
   claim before Statement.new(_, reinsurer_id) { reinsurer_id == @reader.owner }
   claim succeeds and stored.are_statements(db, result, @reader.owner) and stored.are_by_id(result)
 
-  all = @desk.programs(db)
-  own = all.filter(program => @takes_part(db, program))
-  prove every id: Text {
-    if stored.takes_part(db, id, @reader.owner) { own.any(program => program.id == id) }
-  } by {
-    prove all.any(program => program.id == id)
-  }
-
+  own = @desk.programs(db).filter(program => @takes_part(db, program))
   prove every j in 0..own.size {
     every i in 0..j { own[i].id < own[j].id }
   }
 
-  statements = own.map(program => Statement(program, @reader.owner))
-  prove every i, program in own { statements[i].program_id == program.id }
-  statements
+  own.map(program => Statement(program, @reader.owner))
 }
 
 pub fn Participant.statement(self, db: State, program_id: Str) -> Statement {

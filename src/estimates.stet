@@ -149,12 +149,10 @@ fn save(edit db: State, edit tx: Tx, desk: Desk, program: Program, storm: Storm,
   }))
 
   change = StormChange { before: program.storms.first_where(it => it.id == storm.id), after: storm }
-  prove change.before == stored.storm(db, program.id, storm.id)
   db.put_storm(program.id, storm)
   changed = desk.program(db, program.id)
   prove db.storms.count_in(:under(program.id)) > 0
   history.record(edit db, edit tx, program, changed, :storm(change), note)
-  prove stored.is_saved(db, changed)
 }
 
 fn revised(saved: Storm, typed: Revision) -> Storm {

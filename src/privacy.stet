@@ -133,16 +133,6 @@ proof fn same_notice_ids(
   require stored.are_notice_ids(db, ids, id, program_id)
     and stored.are_notice_ids(other, others, id, program_id)
   claim ids == others
-
-  prove every it in ids { others.has(it) } by {
-    prove ids.has(it) and db.notices.row((id, program_id, it)) is not none
-  }
-
-  prove every it in others { ids.has(it) } by {
-    prove others.has(it) and other.notices.row((id, program_id, it)) is not none
-  }
-
-  same_members_sorted(ids, others, (a, b) => a < b)
 }
 
 proof fn same_statements(
@@ -164,14 +154,6 @@ proof fn same_statements(
     }
   } by {
     same_statement(db, other, id, one, two)
-  }
-
-  prove every one in first { second.has(one) } by {
-    prove second.any(it => it.program_id == one.program_id)
-  }
-
-  prove every two in second { first.has(two) } by {
-    prove first.any(it => it.program_id == two.program_id)
   }
 
   same_members_sorted(first, second, (a, b) => a.program_id < b.program_id)

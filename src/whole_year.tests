@@ -4,7 +4,6 @@
 import calls { Edit }
 import server/scenarios { kill, start }
 import ../share/estimate { Estimate, Revision }
-import ../share/storms { Storm }
 import ../share/typed_amount { TypedAmount }
 import ../share/year { day }
 import ./estimates

@@ -41,7 +41,6 @@ pub proof fn agrees_with_the_year(
       layer => contract.part(layer, id, contract.paid_for(layer, reaching[row], reaching[..row])),
     )
   } else {
-    prove every layer in own { contract.paid_for(layer, storm, earlier) == 0 }
     sum_bounds(
       own,
       layer => contract.part(layer, id, contract.paid_for(layer, storm, earlier)),
@@ -79,12 +78,6 @@ proof fn keeps_its_place(ordered: [Storm], own: [Layer], position: Size) {
   spec row = ordered[..position].count(storm => contract.reaches(storm, own))
   claim row < reaching.size and reaching[row] == ordered[position]
   claim reaching[..row] == ordered[..position].filter(storm => contract.reaches(storm, own))
-
-  filter_join(
-    ordered[..position + 1],
-    ordered[position + 1..],
-    storm => contract.reaches(storm, own),
-  )
 }
 
 proof fn dues_add_up(stakes: [Stake], own: [Layer], reaching: [Storm], id: Str, row: Int) {
