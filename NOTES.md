@@ -4,7 +4,7 @@
 The brief is silent on these. Each says what the app does today.
 
 - **Is a layer's annual limit for the whole layer, or for the part that reinsurers have taken?** For the whole layer. If reinsurers have taken 80% of it, they pay at most 80% of the limit.
-- **Which of two storms on the same day comes first?** The one that was entered first. It can change which storm a payment belongs to, but not what a layer pays for the year. A reinsurer's part of each payment is rounded down, so the order can move its total for the year, and the insurer's with it: by less than one unit of the currency for each storm in each of its layers.
+- **Which of two storms on the same day comes first?** The one that was entered first. It can change which storm a payment belongs to, but not what a layer pays for the year. A reinsurer's part of each payment is rounded down, so the order can move its total for the year, by less than one unit of the currency for each storm in each of its layers. The insurer bears the difference.
 - **May a participant see a storm's whole loss?** No. It sees only its own part, though it can work out a loss that ends inside one of its layers.
 - **Does a change to a layer reach back over the year?** Yes. It's taken as a correction, so every storm is run again. A share can't start or end in the middle of a year.
 - **Does every analyst work on every program?** Yes. The app is for one team, who may all see every insurer's and reinsurer's figures.
@@ -27,7 +27,7 @@ A *program* is one insurer's layers for one year.
 7. A revision that's based on an outdated estimate is refused.
 8. Only a lead analyst changes reinsurers, programs, layers or who works for whom. Only analysts and leads change storms.
 9. A storm's date is within its program's year.
-10. Each change to a storm is recorded, with who made it and what it moved, and that record is never altered.
+10. Each change to a storm is recorded, with who made it and what it moved, and that record is never altered. Every reinsurer whose amounts it moved is told.
 
 ## Other rules that a user would notice
 - Amounts are whole units of the program's currency, up to 1,000bn, and a share has up to four decimals. Each reinsurer's part of each payment is rounded down, and the insurer keeps the remainder.

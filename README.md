@@ -20,31 +20,52 @@ Open http://127.0.0.1:8081 and sign in with those, as the first lead analyst. Ad
 
 ## What's proved, and what's only tested
 
+The claims compare the code with share/contract.stet, which says in plain arithmetic what each party bears.
+
 Proved for the calculation, whatever the layers and storms:
-- Storms are run in date order. For each, a layer pays the loss within its band, or what's left of its annual limit if that's less.
-- A layer never pays more than its width for one storm, or its limit for the year.
-- The reinsurers together never owe more than a storm cost, so what stays with the insurer is never negative.
+- Storms are run in date order, and those of one day in the order that they're given in. For each, a layer pays the loss within its band, or what's left of its annual limit if that's less.
+- A layer never pays more than its width for one storm, or its limit for the year. What it pays for the year doesn't depend on the storms' order.
+- A reinsurer owes its percentage of each payment, rounded down. Under each layer, that lets it off less than one unit per storm, and it's never asked for more than its percentage of the annual limit.
+- The reinsurers' own amounts and the insurer's part add up to each storm's loss, and the insurer's part is never negative.
 
-Proved for every change that the server can save:
-- Only a lead changes reinsurers, programs, layers or who works for whom, and only an analyst or a lead changes a storm.
-- A storm is never deleted, and each change to it takes the next revision number and adds an entry to the history. No entry, and no notice to a reinsurer, is ever altered. What they say is only tested.
-- A storm's date is never set outside its program's year. Working out which dates are in that year is only tested.
+Proved of statements:
+- A statement is worked out from all of that program's saved storms, and no others. Those of one day go in the order of their ids. That a later storm gets a later id is only tested.
+- It has each of the reinsurer's layers and each storm that reached one, and no others. Each amount that's due is right, and so are what could still be added and whether the annual limit was reached. Its amounts for a storm come to what the reinsurer owes when the whole year is run. Adding them up for the year is only tested.
+- A reinsurer's own people and the analysts are given its statement for each program that it takes part in, and anyone else is refused.
 
-Also proved:
-- A revision is only saved if it names the storm's current revision number. That the page sends the number that the analyst saw is only tested, as is refusing to withdraw a storm that has changed.
-- Only an analyst or a lead is given the way into whole programs, and only they or a reinsurer's own people the way to its statements. Each layer on a statement is one that the reinsurer has a share in, at its own percentage.
+Proved of what's saved:
+- A revision is only saved if the number that was sent is the saved storm's revision number. What's then saved is what was sent, and no other storm changes. A storm is only withdrawn or restored if the analyst saw it just as it's saved. That the page sends what the analyst saw, and that an up-to-date revision is accepted, are only tested.
+- A new storm or a layer is saved as it was sent, and the program's other storms or layers stay as they were.
+
+Proved for every change that the server can save, including by a route that's added later:
+- Only a lead changes reinsurers, programs, layers or who works for whom, and only an analyst or a lead changes a storm. No reinsurer is removed.
+- A storm is never deleted, and each change to it takes the next revision number.
+- A storm's date is never set outside its program's year, and a program that has storms keeps its year and its currency.
+- Each change to a storm, or to the layers of a program that has one, adds an entry to the history in its author's name. The entry lists just the amounts that moved, with what each party bore by the saved rows before the change and after it.
+- Every reinsurer whose amounts moved gets a notice of them, and no other does. It has only that reinsurer's own amounts and those storms' names and dates, the time, and a headline such as "Ada was revised". So it never has the analyst's note.
+- No entry or notice is ever altered.
+
+Proved of what a participant is sent, in src/privacy.stet:
+- Its statements, its notices and its first screen, and any refusal of those, are the same whoever else takes part and whatever their shares are. Nor do they depend on other layers, others' notices, the history and its notes, storms that didn't reach its layers, any part of a loss that's outside them, or programs that it has no part in. This takes its own saved notices as given, and what goes into those is proved above.
+- It's refused whole programs, the history and the list of reinsurers, in words that don't depend on what's saved.
+- The proof covers only the queries that are named in that file. The rest, and all mutations, are only tested, by running the server twice with a different secret and comparing what a participant is sent. Nothing checks what a participant could learn from timing.
+
+All of these proofs are about calls that don't panic. They take the store's and the sign-in's word for what they do, and don't cover rows that another release saved.
 
 Checked whenever a layer is saved: layers don't overlap, and a layer's shares don't exceed 100%.
 
+Checked on every change: only a lead sets someone else's name.
+
 Only tested:
-- That nothing else in a reply gives away another's share. The tests run the server twice, changing a secret, and compare what a participant is sent.
-- Each reinsurer's own amounts, that they add up to what's ceded, and the order of two storms on one day. Generated years are compared with a slow model.
-- Everything that the page shows, and what happens with people acting at once, lost replies and crashes.
+- That share/contract.stet means what the brief does. Generated years, and generated changes through the server, are compared with slow models.
+- Roles, invitations and signing in, and the rules about names and about dates that haven't come yet.
+- Everything that the page shows, including the preview and the download, and what happens with people acting at once, lost replies and crashes.
 
 ## The code
 
 - share/ has the calculation, which the server and the page both use. Start at layers.stet and year.stet.
 - src/ is the server. state.stet has the saved data and its rules, and access.stet says who may see and do what.
+- share/contract.stet, share/exposure.stet, src/stored.stet and src/recorded.stet have the definitions that the claims use. They never run.
 - site/ is the page, which starts in site/src/app.stet.
 
 The page uses Stet's look, data tables, dialogs, menus, tabs, toasts, tooltips and combobox. The chart is drawn by hand, since there's no part for one. It leaves out the data table's grid, because a revision needs its note and its preview and not just a cell, and the combobox's MultiSelect, because each participant needs a percentage beside its name.
