@@ -121,6 +121,20 @@ test "a form that was left open isn't saved over a change that came and went"
   })
 }
 
+test "reloading doesn't let an outdated revision through" with scenarios, test_tabs {
+  play(() => {
+    sample = sample_year()
+    tab = open_storm(sample, invited("ann", :analyst).0, "Ada")
+    tab.type("Date", "2026-09-15")
+    tab.type("Note for the other analysts", "At 25m this hardly matters.")
+    sample.revise("Ada", 95)
+    tab.reload()
+    tab.click("Save revision")
+    expect sample.storm("Ada").revision == 2
+    expect tab.has_text(css("#notices"), "At 25m this hardly matters.")
+  })
+}
+
 test "a revision that's overtaken on its way to the server is refused" with scenarios, test_tabs {
   play(() => {
     sample = sample_year()
