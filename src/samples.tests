@@ -100,6 +100,13 @@ pub fn Sample.revise(self, name: Str, loss: Int) {
   _ = @lead.send(Server.estimates.revise(@id, seen.id, revision_to(seen, loss)))
 }
 
+// Gives the storm that has this id this name, date and loss.
+pub fn Sample.revise_to(self, wanted: Storm) {
+  seen = @program().storms.first_where(it => it.id == wanted.id) else panic("there's no such storm")
+  change = Edit.of(Revision(seen), Revision(Storm { ..wanted, revision: seen.revision }))
+  _ = @lead.send(Server.estimates.revise(@id, seen.id, change))
+}
+
 pub fn Sample.set_withdrawn(self, name: Str, is_withdrawn: Bool) {
   @lead.send(Server.estimates.set_withdrawn(@id, Seen.of(@storm(name)), is_withdrawn))
 }

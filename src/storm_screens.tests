@@ -1,6 +1,8 @@
 // Scenes of the screens on which analysts enter and revise a storm.
 import test_tabs { BrowserTab, css }
 import server/scenarios { TestClient, wait }
+import ../share/storms { Storm }
+import ../share/year { day }
 import ./main { play }
 import ./people { invited }
 import ./samples { Sample, sample_year }
@@ -133,6 +135,73 @@ test "reloading doesn't let an outdated revision through" with scenarios, test_t
     expect sample.storm("Ada").revision == 2
     expect tab.has_text(css("#notices"), "At 25m this hardly matters.")
   })
+}
+
+type Detour = stay | reload | hide_and_show | leave_and_go_back | close_and_reopen
+type Meddling = nothing | loss | date | name | loss_and_back | withdraw_and_restore
+
+test "a revision is saved just if the storm hasn't changed since it was begun, after any detour"
+    with scenarios, test_tabs {
+  set_time_limit(3m)
+  (detour, meddling, types_date) = (each(Detour.all), each(Meddling.all), each(false, true))
+  play(() => {
+    (sample, (ann, _)) = (sample_year(), invited("ann", :analyst))
+    var tab = open_storm(sample, ann, "Ada")
+    seen = sample.storm("Ada")
+    if types_date { tab.type("Date", "2026-09-15") } else { tab.type("Loss to the insurer", "15m") }
+    tab.type("Note for the other analysts", "A first look")
+    take_detour(ann, edit tab, detour, () => meddle(sample, meddling))
+    wait(5s)
+
+    latest = copy sample.program().storms[1]
+    tab.click("Save revision")
+    expect sample.program().storms[1]
+      == if meddling != :nothing {
+        latest
+      } else if types_date {
+        Storm { ..seen, date: day("2026-09-15"), revision: 2 }
+      } else {
+        Storm { ..seen, loss: 15_000_000, revision: 2 }
+      }
+  })
+}
+
+fn take_detour(analyst: TestClient, edit tab: BrowserTab, detour: Detour, meanwhile: fn()) {
+  address = tab.address()
+  match detour {
+    :stay | :reload => {}
+    :hide_and_show => tab.hide()
+    :leave_and_go_back => tab.click("Programs")
+    :close_and_reopen => tab.close()
+  }
+
+  meanwhile()
+  match detour {
+    :stay => {}
+    :reload => tab.reload()
+    :hide_and_show => tab.show()
+    :leave_and_go_back => tab.back()
+    :close_and_reopen => tab = analyst.open_tab(address)
+  }
+}
+
+// Ada was entered second, and may have been renamed.
+fn meddle(sample: Sample, meddling: Meddling) {
+  ada = copy sample.program().storms[1]
+  match meddling {
+    :nothing => {}
+    :loss => sample.revise_to(Storm { ..ada, loss: ada.loss + 1 })
+    :date => sample.revise_to(Storm { ..ada, date: ada.date.plus_days(1) else panic("it's 2026") })
+    :name => sample.revise_to(Storm { ..ada, name: "{ada.name} II" })
+    :loss_and_back => {
+      sample.revise_to(Storm { ..ada, loss: 0 })
+      sample.revise_to(ada)
+    }
+    :withdraw_and_restore => {
+      sample.set_withdrawn(ada.name, true)
+      sample.set_withdrawn(ada.name, false)
+    }
+  }
 }
 
 test "a revision that's overtaken on its way to the server is refused" with scenarios, test_tabs {
