@@ -22,7 +22,7 @@ view StormScreen(id: Text, storm_id: Text) at "/programs/{id}/storms/{storm_id}"
   live everyone = await Server.reinsurers.list()
 
   if @program.storms.first_where(it => it.id == storm_id) is some(storm) {
-    <StormDetail program={@program} storm={storm} reinsurers={@everyone}/>
+    <StormDetail key={storm.id} program={@program} storm={storm} reinsurers={@everyone}/>
   } else {
     <h1>"There's no such storm."</h1>
   }
@@ -66,11 +66,16 @@ view StormDetail(program: Program, storm: Storm, reinsurers: List<Reinsurer>) {
 view RevisionForm(program: Program, storm: Storm, reinsurers: List<Reinsurer>) {
   var draft = Draft.of(Revision(storm))
 
+  // After a reload or Back, the page puts typing back into the form that has the same key, where
+  // it would pass for a revision of the latest estimate. With this in the key, it's only quoted if
+  // the storm has changed. It's a var so that an open form stays, and shows the change itself.
+  var opened_at_revision = storm.revision
+
   <div class="workbench">
     <form
       class="card"
       edits={edit @draft}
-      key={storm.id}
+      key="{storm.id} {@opened_at_revision}"
       on.submit={
         await Server.estimates.revise(program.id, storm.id, form)
         form.reset()
