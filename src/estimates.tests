@@ -106,6 +106,18 @@ test "a storm that two analysts enter at once is only counted once" with scenari
   })
 }
 
+test "a storm isn't counted again for a missing space, or a pasted mark that can't be seen"
+    with scenarios {
+  play(() => {
+    sample = sample_program()
+    sample.enter("TD 9", "2026-08-01", 25)
+    for name in ["TD9", "\u{200e}TD 9", "ＴＤ ９"] {
+      expect sample.enter(name, "2026-08-01", 25) fails e
+        and e.message.contains("already been entered")
+    }
+  })
+}
+
 test "storms of one day stay in the order that they were entered, through a restart and a revision"
     with scenarios {
   play(() => {
