@@ -36,7 +36,7 @@ A *program* is one insurer's layers for one year.
 - A program's year runs from its first day to the day before the anniversary. Once it has a storm, its first day and currency are fixed, and it can't be deleted.
 - A new program can start with a copy of another's layers and shares. The amounts aren't converted if its currency differs.
 - A storm can't be dated later than it's today anywhere in the world.
-- Names have to differ by more than case or spacing: reinsurers', a program's storms' and layers', and those of one insurer's programs that start in the same year.
+- Names have to differ by more than case, spacing, full-width letters or invisible marks: reinsurers', a program's storms' and layers', and those of one insurer's programs that start in the same year.
 - A storm that was entered by mistake is withdrawn, and can be restored. While it's withdrawn, it counts for nothing and can't be revised.
 - An analyst whose revision is outdated is shown what has changed. They can then save their own figure on top of it. If they reload or come back to the form, and the storm has changed since they opened it, what they typed is quoted and not put back.
 - Changes to layers are in the history from the program's first storm on.

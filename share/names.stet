@@ -5,10 +5,18 @@ pub type Name = Text
   where not unicode.trim(it).is_empty() and it.char_count() <= 80,
     "Enter a name of up to 80 characters."
 
-// Two names that differ only in case or spacing would be taken for the same by a reader.
+// Two names that differ only in case, spacing, their letters' width or invisible marks would be
+// taken for the same by a reader.
 pub fn are_alike(first: Str, second: Str) -> Bool { key_of(first) == key_of(second) }
 
-fn key_of(name: Str) -> Text { unicode.name_key(unicode.words(name).list().join(" ")) }
+fn key_of(name: Str) -> Text {
+  var visible = ""
+  for c in unicode.nfkc(name).chars {
+    if not c.is_space() and not unicode.is_default_ignorable(c) { visible.push_char(c) }
+  }
+
+  unicode.name_key(visible)
+}
 
 expect are_alike("Hurricane Ada", " hurricane  ADA ")
 expect not are_alike("Hurricane Ada", "Hurricane Adam")

@@ -184,6 +184,9 @@ fn check_fits(program: Program, storm: Storm, now: Moment) {
     fail calls.invalid("That date hasn't come yet.", field: "date")
   }
 
+  // An earlier release may have saved two names that are alike, and both can still be revised.
+  if program.storms.any(it => it.id == storm.id and it.name == storm.name) { return }
+
   // If two analysts both entered the same storm, the reinsurers would be charged for it twice.
   if program.storms.any(other => other.id != storm.id and names.are_alike(other.name, storm.name)) {
     fail calls.invalid("That storm has already been entered. Revise it instead.", field: "name")

@@ -118,6 +118,15 @@ test "a storm isn't counted again for a missing space, or a pasted mark that can
   })
 }
 
+test "a storm that's already saved beside its double can be revised, but no other can take its name" {
+  saved = ["TD 9", "TD9", "Ada"].map(name => year.storm(name, "2026-08-01", 25))
+  program = Program { id: "gulf", details: gulf_wind(), storms: saved }
+  now = time.parse("2027-03-01T00:00:00Z") else panic("that's a time")
+  check_fits(program, Storm { ..saved[0], loss: 28 }, now)
+  expect check_fits(program, Storm { ..saved[2], name: "TD 9" }, now) fails e
+    and e.message.contains("already been entered")
+}
+
 test "storms of one day stay in the order that they were entered, through a restart and a revision"
     with scenarios {
   play(() => {
