@@ -19,6 +19,10 @@ test "refuses what it would have to guess at" {
   expect TypedAmount.read(unclear) is none
 }
 
+test "doesn't take a decimal comma after a zero for a mark of thousands" {
+  expect TypedAmount.read("0,750bn") is none
+}
+
 test "refuses an amount that's too large" {
   expect TypedAmount.read(each("1000.000000001bn", "99999999999999999999999")) is none
 }
