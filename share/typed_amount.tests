@@ -23,6 +23,18 @@ test "doesn't take a decimal comma after a zero for a mark of thousands" {
   expect TypedAmount.read("0,750bn") is none
 }
 
+// This tries every text of up to nine zeros, sevens and commas.
+test "takes commas just where they'd be printed" {
+  var texts: List<Text> = [""]
+  for _ in 0..9 {
+    texts = texts.flat_map(text => ["{text}0", "{text}7", "{text},"])
+    for text in texts.filter(it => it.has(',')) {
+      printed = text.replace(",", "").to_int()?.with_commas()
+      expect (text, TypedAmount.read("{text}k") is not none) == (text, printed == text)
+    }
+  }
+}
+
 test "refuses an amount that's too large" {
   expect TypedAmount.read(each("1000.000000001bn", "99999999999999999999999")) is none
 }
