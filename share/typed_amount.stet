@@ -29,12 +29,12 @@ fn scaled(number: Str, zeros: Int) -> TypedAmount? {
   TypedAmount { amount: try Amount.of(try digits.parse_digits(10)) }
 }
 
-// A comma has to mark thousands. Otherwise "1,5m", which is how much of Europe writes 1.5m, would
-// be read as 15m.
+// A comma has to mark thousands. Otherwise "1,5m" and "0,750m", which is how much of Europe writes
+// 1.5m and 0.75m, would be read as 15m and 750m.
 fn without_commas(digits: Str) -> Text? {
   groups = digits.split(',').list()
-  if groups.size > 1
-      and not (1 <= groups[0].size <= 3 and groups[1..].all(group => group.size == 3)) {
+  starts_well = 1 <= groups[0].size <= 3 and not groups[0].starts_with("0")
+  if groups.size > 1 and not (starts_well and groups[1..].all(group => group.size == 3)) {
     return none
   }
 
