@@ -95,6 +95,18 @@ test "a participant with nothing to see is told why" with scenarios, test_tabs {
   })
 }
 
+test "a reinsurer that's been taken off a program isn't told that its cover is used up"
+    with scenarios, test_tabs {
+  play(() => {
+    sample = sample_year()
+    sample.change_layer(0, layer => { _ = layer.shares.remove(0) })
+    tab = invited("pat", works_for: sample.alder).0.open_tab("/")
+    expect tab.texts(css(".cards dd")) == ["$0", "$0"]
+    expect tab.attribute(css(".limit-meter"), "aria-label") == "Your cover is 0% used"
+    expect tab.count(css(".limit-meter.spent")) == 0
+  })
+}
+
 test "an analyst sees what every participant owes, and opens its statement"
     with scenarios, test_tabs {
   play(() => {
