@@ -1,14 +1,24 @@
 // A bar that fills as an annual limit is used up.
 
 pub view LimitMeter(label: Str, used: Int, left: Int) {
-  live percent = if left == 0 { 100 } else { used * 100 / (used + left) }
+  live percent = percent_used(used, left)
 
   <div
     class="limit-meter"
-    class.spent={left == 0}
+    class.spent={@percent == 100}
     role="img"
     aria-label="{label} is {@percent}% used"
   >
     <div style.width="{@percent}%"></div>
   </div>
+}
+
+fn percent_used(used: Int, left: Int) -> Int {
+  require used >= 0 and left >= 0
+
+  // The bar is only full if something was used and nothing is left, and empty if nothing was used.
+  claim 0 <= result <= 100 and (result == 100) == (used > 0 and left == 0)
+  claim if used == 0 { result == 0 }
+
+  if left == 0 { 100 } else { used * 100 / (used + left) }
 }
