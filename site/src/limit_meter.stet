@@ -20,5 +20,5 @@ fn percent_used(used: Int, left: Int) -> Int {
   claim 0 <= result <= 100 and (result == 100) == (used > 0 and left == 0)
   claim if used == 0 { result == 0 }
 
-  if left == 0 { 100 } else { used * 100 / (used + left) }
+  if used == 0 { 0 } else { used * 100 / (used + left) }
 }
