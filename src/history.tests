@@ -1,9 +1,12 @@
-import calls { Seen }
+import calls { Edit, Seen }
 import test_tabs { css }
 import server/scenarios
 import ./main { play }
-import ./samples { millions, sample_program, sample_year }
+import ./people { invited }
+import ./samples { millions, revision_to, sample_program, sample_year }
 import ./screens { table_in }
+import ./account
+import ./estimates
 import ./layer_terms
 
 test "each change is recorded once there's a storm, and stays as it was" with scenarios {
@@ -21,6 +24,18 @@ test "each change is recorded once there's a storm, and stays as it was" with sc
     expect all.newest.size == 3 and all.newest[2] == first[0] and not all.has_more
     expect all.newest[1].movements.map(it => it.after) == [3_000_000, 1_500_000, 20_500_000]
     expect sample.lead.send(Server.history.latest(sample.id, none, 2)).has_more
+  })
+}
+
+test "an analyst can't pass their revision off as a colleague's by taking that name"
+    with scenarios, test_tabs {
+  play(() => {
+    (sample, (ann, _), _) = (sample_year(), invited("ann", :analyst), invited("bo", :analyst))
+    seen = sample.storm("Ada")
+    _ = ann.send(Server.estimates.revise(sample.id, seen.id, revision_to(seen, 1)))
+    _ = ann.send(Server.account.rename(Edit.of("ann", "bo")))
+    tab = sample.lead.open_tab("/programs/{sample.id}?tab=history")
+    expect tab.texts(css(".timeline hgroup p"))[0].contains("ann@example.com")
   })
 }
 
