@@ -2,7 +2,7 @@ import calls { Edit, Seen }
 import test_tabs { css }
 import server/scenarios
 import ./main { play }
-import ./people { invited }
+import ./people { Access, invited }
 import ./samples { millions, revision_to, sample_program, sample_year }
 import ./screens { table_in }
 import ./account
@@ -36,6 +36,32 @@ test "an analyst can't pass their revision off as a colleague's by taking that n
     _ = ann.send(Server.account.rename(Edit.of("ann", "bo")))
     tab = sample.lead.open_tab("/programs/{sample.id}?tab=history")
     expect tab.texts(css(".timeline hgroup p"))[0].contains("ann@example.com")
+  })
+}
+
+type Parting = stays | is_demoted | is_disabled
+
+test "a lead can tell whose account made each change, whatever becomes of its name and role"
+    with scenarios, test_tabs {
+  set_time_limit(2m)
+  (new_name, parting) = (each("bo", "Lead analyst", "lead@example.com"), each(Parting.all))
+  play(() => {
+    sample = sample_year()
+    for (name, loss) in [("ann", 1), ("bo", 2)] {
+      ((analyst, id), seen) = (invited(name, :analyst), sample.storm("Ada"))
+      _ = analyst.send(Server.estimates.revise(sample.id, seen.id, revision_to(seen, loss)))
+      _ = analyst.send(Server.account.rename(Edit.of(name, new_name)))
+      demotion = Edit.of(Access { role: :analyst }, Access {})
+      match parting {
+        :stays => {}
+        :is_demoted => _ = sample.lead.send(Server.people.set_access(id, demotion))
+        :is_disabled => sample.lead.send(Server.people.set_disabled(id, true))
+      }
+    }
+
+    tab = sample.lead.open_tab("/programs/{sample.id}/storms/{sample.storm("Ada").id}")
+    expect tab.texts(css(".timeline .account"))
+      == ["bo@example.com", "ann@example.com", "lead@example.com"]
   })
 }
 
