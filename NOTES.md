@@ -39,6 +39,7 @@ A *program* is one insurer's layers for one year.
 - Names have to differ by more than case, spacing, full-width letters or invisible marks: reinsurers', a program's storms' and layers', and those of one insurer's programs that start in the same year.
 - A storm that was entered by mistake is withdrawn, and can be restored. While it's withdrawn, it counts for nothing and can't be revised.
 - An analyst whose revision is outdated is shown what has changed. They can then save their own figure on top of it. If they reload or come back to the form, and the storm has changed since they opened it, what they typed is quoted and not put back.
+- The history gives each author's name as it is now. People choose their own names, so a lead is also shown each author's email address.
 - Changes to layers are in the history from the program's first storm on.
 - A statement lists only the storms that reached that reinsurer's layers, and only the changes that moved its amounts.
 - A reinsurer sees a program only if it has a share in it, or once owed something under it.

@@ -114,9 +114,11 @@ fn notice_of(own: [Movement], cause: Cause, at: Moment) -> Notice {
   Notice { at, headline, shifts }
 }
 
+// `author` is the name that they go by now, which anyone else may take too.
 pub data Entry {
   key id: Text,
   at: Moment,
+  author_id: Text,
   author: Text,
   cause: Cause,
   note: Text,
@@ -137,6 +139,7 @@ export query latest(
   claim if succeeds {
     every entry in result.newest {
       stored.change(db, program_id, entry.id) is some(saved)
+        and (entry.at, entry.author_id, entry.note) == (saved.at, saved.author_id, saved.note)
         and entry.cause == saved.cause
         and entry.movements == saved.movements
     }
@@ -152,6 +155,7 @@ export query latest(
     newest.push(Entry {
       id,
       at: change.at,
+      author_id: change.author_id,
       author,
       cause: change.cause,
       note: change.note,

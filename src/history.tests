@@ -65,6 +65,15 @@ test "a lead can tell whose account made each change, whatever becomes of its na
   })
 }
 
+test "an analyst is shown the authors' names, but not their addresses" with scenarios, test_tabs {
+  play(() => {
+    sample = sample_year()
+    tab = invited("ann", :analyst).0.open_tab("/programs/{sample.id}?tab=history")
+    expect tab.texts(css(".timeline hgroup p"))[0].starts_with("Lead analyst · ")
+    expect not tab.received_text().contains("lead@example.com")
+  })
+}
+
 test "the history shows how revising an early storm changed a later one" with scenarios, test_tabs {
   play(() => {
     sample = sample_year()

@@ -3,7 +3,9 @@ import calls
 import locale
 import ../../share/money { Currency }
 import ../../share/program { Program }
+import ../../src/account
 import ../../src/history { Entry }
+import ../../src/people
 import ../../src/reinsurers { Reinsurer }
 import ./change_wording
 import ./movements_table { MovementsTable }
@@ -15,6 +17,7 @@ pub view HistoryList(program: Program, reinsurers: List<Reinsurer>, storm_id: Te
   var count: Size = step
   live latest = Server.history.latest(program.id, storm_id, @count)
   live shown = calls.keep_previous(@latest)
+  live me = Server.account.me()
 
   entries = @shown.value else return
 
@@ -25,6 +28,7 @@ pub view HistoryList(program: Program, reinsurers: List<Reinsurer>, storm_id: Te
     for i, entry in entries.newest {
       <HistoryEntry
         entry={entry}
+        shows_account={@me?.may.has(:change_terms) == true}
         reinsurers={reinsurers}
         currency={program.details.currency}
         is_newest={i == 0}
@@ -36,13 +40,22 @@ pub view HistoryList(program: Program, reinsurers: List<Reinsurer>, storm_id: Te
   }
 }
 
-view HistoryEntry(entry: Entry, reinsurers: List<Reinsurer>, currency: Currency, is_newest: Bool) {
+view HistoryEntry(
+  entry: Entry,
+  shows_account: Bool,
+  reinsurers: List<Reinsurer>,
+  currency: Currency,
+  is_newest: Bool,
+) {
   live headline = change_wording.headline(entry.cause)
 
   <li>
     <hgroup>
       <h3>{@headline}</h3>
-      <p>"{entry.author} · {locale.date_time(entry.at)}"</p>
+      <p>
+        "{entry.author} · {locale.date_time(entry.at)}"
+        if shows_account { <Account id={entry.author_id}/> }
+      </p>
     </hgroup>
     <ul class="facts">
       for line in change_wording.details(entry.cause, reinsurers, currency) { <li>{line}</li> }
@@ -64,4 +77,13 @@ view HistoryEntry(entry: Entry, reinsurers: List<Reinsurer>, currency: Currency,
       </details>
     }
   </li>
+}
+
+// People choose their own names, but can't change their addresses. Only a lead may ask for those.
+view Account(id: Text) {
+  live everyone = Server.people.list()
+
+  if @everyone?.first_where(it => it.id == id) is some(person) {
+    " · " <span class="account">{person.email}</span>
+  }
 }
