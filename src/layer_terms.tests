@@ -47,6 +47,21 @@ test "a lead adds a layer, changes its participants and removes it" with scenari
   })
 }
 
+test "a stray Escape doesn't throw away a layer that's being typed" with scenarios, test_tabs {
+  play(() => {
+    sample = sample_program()
+    tab = sample.lead.open_tab("/programs/{sample.id}?tab=layers")
+    tab.click("Add a layer")
+    tab.type("Add a participant", "ald")
+    tab.click(role(:option, "Alder Re"))
+    tab.type("Alder Re's share", "12.5")
+    tab.press("escape")
+    expect tab.count(css(".share-fields > .row")) == 1
+    tab.click("Keep editing")
+    expect tab.value("Alder Re's share") == "12.5"
+  })
+}
+
 test "a layer that makes no sense is refused, with the reason" with scenarios {
   play(() => {
     sample = sample_program()
