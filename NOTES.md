@@ -43,4 +43,5 @@ A *program* is one insurer's layers for one year.
 - Changes to layers are in the history from the program's first storm on.
 - A statement lists only the storms that reached that reinsurer's layers, and only the changes that moved its amounts.
 - A reinsurer sees a program only if it has a share in it, or once owed something under it.
+- Escape or a click outside a dialog asks before it discards what was typed there. Cancel doesn't ask.
 - A reinsurer can be renamed, but not removed.

@@ -62,6 +62,23 @@ test "a stray Escape doesn't throw away a layer that's being typed" with scenari
   })
 }
 
+test "a click beside a dialog closes it, but asks first if something was typed"
+    with scenarios, test_tabs {
+  play(() => {
+    sample = sample_program()
+    tab = sample.lead.open_tab("/programs/{sample.id}?tab=layers")
+    for is_typed in [false, true] {
+      tab.click("Edit Lower")
+      if is_typed { tab.type("Ends at", "35m") }
+      tab.point_at(css("dialog"), -20.0, -20.0)
+      tab.pointer_down()
+      tab.pointer_up()
+      if is_typed { tab.click("Discard") }
+      expect tab.count(css("dialog")) == 0 and tab.is_visible("$10m to $30m")
+    }
+  })
+}
+
 test "a layer that makes no sense is refused, with the reason" with scenarios {
   play(() => {
     sample = sample_program()

@@ -3,7 +3,6 @@ import editing { Draft }
 import icons { Icon }
 import text_search
 import widgets/combobox
-import widgets/dialog
 import ../../share/layer_form { LayerForm }
 import ../../share/layers { Layer, Share }
 import ../../share/money { Percent }
@@ -12,7 +11,7 @@ import ../../share/typed_amount { TypedAmount }
 import ../../src/layer_terms
 import ../../src/reinsurers { Reinsurer }
 import ./format
-import ./layout { Field, FormButtons }
+import ./layout { Field, FormButtons, FormDialog }
 
 pub view NewLayerDialog(program: Program, reinsurers: List<Reinsurer>, on.close) {
   // Layers are usually entered from the lowest up, each starting where the last one ends.
@@ -21,7 +20,7 @@ pub view NewLayerDialog(program: Program, reinsurers: List<Reinsurer>, on.close)
     if program.layers.last() is some(below) { new.bottom.set(TypedAmount { amount: below.top }) }
   })
 
-  <dialog.Dialog aria-label="New layer" class="roomy" on.close={on.close()}>
+  <FormDialog aria-label="New layer" class="roomy" on.close={on.close()}>
     <h2>"New layer"</h2>
     <form
       edits={edit @draft}
@@ -35,13 +34,13 @@ pub view NewLayerDialog(program: Program, reinsurers: List<Reinsurer>, on.close)
       <LayerFields layer={edit @draft} reinsurers={reinsurers}/>
       <FormButtons label="Save layer" on.cancel={on.close()}/>
     </form>
-  </dialog.Dialog>
+  </FormDialog>
 }
 
 pub view EditLayerDialog(program: Program, layer: Layer, reinsurers: List<Reinsurer>, on.close) {
   var draft = Draft.of(LayerForm(layer))
 
-  <dialog.Dialog aria-label="Edit layer" class="roomy" on.close={on.close()}>
+  <FormDialog aria-label="Edit layer" class="roomy" on.close={on.close()}>
     <h2>"Edit layer"</h2>
     <form
       edits={edit @draft}
@@ -54,7 +53,7 @@ pub view EditLayerDialog(program: Program, layer: Layer, reinsurers: List<Reinsu
       <LayerFields layer={edit @draft} reinsurers={reinsurers}/>
       <FormButtons label="Save layer" on.cancel={on.close()}/>
     </form>
-  </dialog.Dialog>
+  </FormDialog>
 }
 
 view LayerFields(edit layer: Draft<LayerForm>, reinsurers: List<Reinsurer>) {

@@ -71,6 +71,28 @@ pub view Shell(children: view()) in Layout {
 // the div.
 pub view Field(label: Str, ...input) {<div><label>{label} <input .../></label></div>}
 
+// Escape or a click outside may be a slip, so once something has been typed, this asks first.
+pub view FormDialog(children: view(), on.close, ...dialog) {
+  var is_begun = false
+
+  action close() {
+    skip if running
+
+    question = "Discard what you've typed?"
+    if not @is_begun
+        or await dialog.confirm(
+          question,
+          accept: "Discard",
+          decline: "Keep editing",
+          is_destructive: true,
+        ) {
+      await on.close()
+    }
+  }
+
+  <dialog.Dialog on.input={@is_begun = true} on.close={close()} ...>children()</dialog.Dialog>
+}
+
 pub view FormButtons(label: Str, on.cancel) {
   <footer>
     <button class="primary">{label}</button>

@@ -1,17 +1,16 @@
 // The dialogs in which a lead invites someone, and changes what they may see.
 import editing { Draft }
-import widgets/dialog
 import widgets/toasts
 import ../../src/people { Access, Person }
 import ../../src/reinsurers { Reinsurer }
 import ../../src/roles { Role }
 import ./format
-import ./layout { Field, FormButtons }
+import ./layout { Field, FormButtons, FormDialog }
 
 pub view InviteDialog(reinsurers: List<Reinsurer>, on.close) {
   var draft = Draft<Access>.blank()
 
-  <dialog.Dialog aria-label="Invite someone" on.close={on.close()}>
+  <FormDialog aria-label="Invite someone" on.close={on.close()}>
     <h2>"Invite someone"</h2>
     <form
       edits={edit @draft}
@@ -28,13 +27,13 @@ pub view InviteDialog(reinsurers: List<Reinsurer>, on.close) {
       <AccessFields access={edit @draft} reinsurers={reinsurers}/>
       <FormButtons label="Invite" on.cancel={on.close()}/>
     </form>
-  </dialog.Dialog>
+  </FormDialog>
 }
 
 pub view AccessDialog(person: Person, reinsurers: List<Reinsurer>, on.close) {
   var draft = Draft.of(person.access)
 
-  <dialog.Dialog aria-label="Change access" on.close={on.close()}>
+  <FormDialog aria-label="Change access" on.close={on.close()}>
     <h2>"Change {person.name}'s access"</h2>
     <form
       edits={edit @draft}
@@ -47,7 +46,7 @@ pub view AccessDialog(person: Person, reinsurers: List<Reinsurer>, on.close) {
       <AccessFields access={edit @draft} reinsurers={reinsurers}/>
       <FormButtons label="Save" on.cancel={on.close()}/>
     </form>
-  </dialog.Dialog>
+  </FormDialog>
 }
 
 view AccessFields(edit access: Draft<Access>, reinsurers: List<Reinsurer>) {

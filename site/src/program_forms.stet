@@ -1,16 +1,15 @@
 // The dialogs in which a lead sets up a program, and corrects its details.
 import editing { Draft }
 import router
-import widgets/dialog
 import ../../share/money { Currency }
 import ../../share/program { Details, Program }
 import ../../src/programs
-import ./layout { Field, FormButtons }
+import ./layout { Field, FormButtons, FormDialog }
 
 pub view NewProgramDialog(earlier: List<Program>, on.close) {
   var draft = Draft<Details>.blank()
 
-  <dialog.Dialog aria-label="New program" on.close={on.close()}>
+  <FormDialog aria-label="New program" on.close={on.close()}>
     <h2>"New program"</h2>
     <form
       edits={edit @draft}
@@ -35,13 +34,13 @@ pub view NewProgramDialog(earlier: List<Program>, on.close) {
       }
       <FormButtons label="Create program" on.cancel={on.close()}/>
     </form>
-  </dialog.Dialog>
+  </FormDialog>
 }
 
 pub view EditProgramDialog(program: Program, on.close) {
   var draft = Draft.of(program.details)
 
-  <dialog.Dialog aria-label="Edit program" on.close={on.close()}>
+  <FormDialog aria-label="Edit program" on.close={on.close()}>
     <h2>"Edit program"</h2>
     <form
       edits={edit @draft}
@@ -54,7 +53,7 @@ pub view EditProgramDialog(program: Program, on.close) {
       <DetailsFields details={edit @draft}/>
       <FormButtons label="Save" on.cancel={on.close()}/>
     </form>
-  </dialog.Dialog>
+  </FormDialog>
 }
 
 view DetailsFields(edit details: Draft<Details>) {
