@@ -8,7 +8,7 @@ import ../share/names
 import ../share/program { Program }
 import ./access
 import ./history
-import ./recorded
+import ./recorded { is_replaced }
 import ./state { State }
 import ./stored
 
@@ -78,6 +78,7 @@ export mutation remove(
 
 fn save(edit db: State, edit tx: Tx, program: Program, change: LayerChange) {
   proved require stored.is_saved(db, program)
+  proved require if change.before is some(layer) { program.layers.has(layer) }
   claim identical(db, State {
     ..old db,
     programs: db.programs,
@@ -107,21 +108,6 @@ fn save(edit db: State, edit tx: Tx, program: Program, change: LayerChange) {
   db.put_terms(changed)
   history.record(edit db, edit tx, program, changed, :layer(change))
   prove stored.is_saved(db, changed)
-}
-
-// The program's details and its other layers are just as they were.
-spec fn is_replaced(
-  was: State,
-  db: State,
-  program_id: Str,
-  removed_id: Text?,
-  added: Layer?,
-) -> Bool {
-  before = stored.terms(was, program_id) else return false
-  after = stored.terms(db, program_id) else return false
-  others = before.layers.filter(layer => layer.id != removed_id)
-  after.details == before.details
-    and is_permutation(after.layers, if added is some(layer) { others + [layer] } else { others })
 }
 
 spec fn is_as_typed(layer: Layer, typed: LayerForm) -> Bool {

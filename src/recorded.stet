@@ -1,6 +1,7 @@
 // What the history and the notices have to say about a change, for claims. None of this runs.
 // `was` is the store before the change, and `db` is the store after it.
 import ../share/causes { Cause }
+import ../share/layers { Layer }
 import ../share/movements { Movement }
 import ../share/program { Program }
 import ../share/statement { Event, Shift }
@@ -42,13 +43,44 @@ pub spec fn only_grows(was: State, db: State, program_id: Str, author_id: Str) -
 // The entry and the notices compare the program as it was saved with the program as it's saved now.
 pub spec fn is_true(was: State, db: State, program_id: Str, cause: Cause) -> Bool {
   opaque
-  any before: Program {
+  describes(was, db, program_id, cause) and any before: Program {
     before.id == program_id and stored.is_saved(was, before) and any after: Program {
       after.id == program_id
         and stored.is_saved(db, after)
         and any id: Text { is_entry(was, db, id, before, after, cause) }
     }
   }
+}
+
+// The cause has the one storm or layer that changed, as it was saved and as it's saved now. A
+// notice's headline comes from it, so a made-up one could tell a reinsurer anything.
+spec fn describes(was: State, db: State, program_id: Str, cause: Cause) -> Bool {
+  match cause {
+    :storm(change) => stored.storm(was, program_id, change.after.id) == change.before
+      and stored.storm(db, program_id, change.after.id) == change.after
+      and db.storms.differs_only_at(was.storms, (program_id, change.after.id))
+      and identical(db.programs, was.programs)
+    :layer(change) => is_replaced(was, db, program_id, change.before?.id, change.after)
+      and identical(db.storms, was.storms)
+      and if change.before is some(layer) {
+        stored.terms(was, program_id)?.layers.has(layer) == true
+      }
+  }
+}
+
+// The program's details and its other layers are just as they were.
+pub spec fn is_replaced(
+  was: State,
+  db: State,
+  program_id: Str,
+  removed_id: Text?,
+  added: Layer?,
+) -> Bool {
+  before = stored.terms(was, program_id) else return false
+  after = stored.terms(db, program_id) else return false
+  others = before.layers.filter(layer => layer.id != removed_id)
+  after.details == before.details
+    and is_permutation(after.layers, if added is some(layer) { others + [layer] } else { others })
 }
 
 // `id` is the one new entry in the history. It lists what moved, and the reinsurers are told.
