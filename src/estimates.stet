@@ -142,7 +142,7 @@ fn save(edit db: State, edit tx: Tx, desk: Desk, program: Program, storm: Storm,
     notices: db.notices,
   })
 
-  claim recorded.only_grows(old db, db, program.id, tx.user_id)
+  claim recorded.only_grows(old db, db, program.id, tx.user_id, tx.now)
   claim recorded.is_true(old db, db, program.id, :storm(StormChange {
     before: stored.storm(old db, program.id, storm.id),
     after: storm,

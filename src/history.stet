@@ -22,7 +22,7 @@ pub fn record(
   note: Note = "",
 ) {
   claim identical(db, State { ..old db, history: db.history, notices: db.notices })
-  claim recorded.only_grows(old db, db, before.id, tx.user_id)
+  claim recorded.only_grows(old db, db, before.id, tx.user_id, tx.now)
   claim if db.storms.count_in(:under(before.id)) > 0 {
     any id: Text {
       recorded.is_entry(old db, db, id, before, after, cause)

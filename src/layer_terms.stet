@@ -91,7 +91,7 @@ fn save(edit db: State, edit tx: Tx, program: Program, change: LayerChange) {
     is_replaced(old db, db, program.id, change.before?.id, change.after)
   }
 
-  claim recorded.only_grows(old db, db, program.id, tx.user_id)
+  claim recorded.only_grows(old db, db, program.id, tx.user_id, tx.now)
   claim if succeeds and db.storms.count_in(:under(program.id)) > 0 {
     recorded.is_true(old db, db, program.id, :layer(change))
   } else {

@@ -22,14 +22,21 @@ pub spec fn is_up_to_date(was: State, db: State, program_id: Str) -> Bool {
     or any cause: Cause { is_true(was, db, program_id, cause) }
 }
 
-// No entry or notice is altered. A new entry is this program's and this author's, and a new notice
+// No entry or notice is altered. A new entry has this program, author and time, and a new notice
 // comes with one.
-pub spec fn only_grows(was: State, db: State, program_id: Str, author_id: Str) -> Bool {
+pub spec fn only_grows(
+  was: State,
+  db: State,
+  program_id: Str,
+  author_id: Str,
+  now: Moment,
+) -> Bool {
   entries_are_kept = every key: (Text, Text) {
     identical(db.history.row(key), was.history.row(key))
       or (was.history.row(key) is none
         and key.0 == program_id
-        and stored.change(db, key.0, key.1)?.author_id == author_id)
+        and stored.change(db, key.0, key.1)?.author_id == author_id
+        and stored.change(db, key.0, key.1)?.at == now)
   }
 
   entries_are_kept and every key: (Text, Text, Text) {

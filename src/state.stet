@@ -160,6 +160,10 @@ pub State is saved_state.Stored {
     kept_history = tx.keeps_rule("history is only added to, and in its author's name", only_grows)
     proved require kept_history
 
+    on_time = history.all_changes(before.history, (_, _, row) => row?.read(reader)?.at == tx.now)
+    kept_on_time = tx.keeps_rule("an entry has the time of its change", on_time)
+    proved require kept_on_time
+
     have_entries = notices.all_changes(before.notices, ((_, program_id, id), _, _) => {
       history.has((program_id, id)) and not before.history.has((program_id, id))
     })

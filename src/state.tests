@@ -99,6 +99,12 @@ test "history is only added to, and in its author's name" {
   expect not is_allowed(:lead, db => db.add_change("gulf", "2", change_by("bo")))
 }
 
+test "an entry has the time of its change" {
+  offset = each(0s, 1ms)
+  entry = Change { ..change_by("ann"), at: Moment.epoch() + offset }
+  expect is_allowed(:lead, db => db.add_change("gulf", "2", entry)) == (offset == 0s)
+}
+
 test "a notice comes with a new entry in the history" {
   (change_id, is_new) = each(("1", false), ("2", true), ("3", false))
   expect is_new == is_allowed(:lead, db => {
