@@ -30,7 +30,7 @@ Proved for the calculation, whatever the layers and storms:
 
 Proved of statements:
 - A statement is worked out from all of that program's saved storms, and no others. Those of one day go in the order of their ids. That a later storm gets a later id is only tested.
-- It has each of the reinsurer's layers and each storm that reached one, and no others. Each amount that's due is right, and so are what could still be added and whether the annual limit was reached. Its amounts for a storm come to what the reinsurer owes when the whole year is run. Adding them up for the year is only tested.
+- It has each of the reinsurer's layers and each storm that reached one, and no others. Each amount that's due is right, and so are what could still be added and whether the annual limit cut a storm's payment short. Its amounts for a storm come to what the reinsurer owes when the whole year is run. Adding them up for the year is only tested.
 - A reinsurer's own people and the analysts are given its statement for each program that it takes part in, and anyone else is refused.
 
 Proved of what's saved:
@@ -41,14 +41,14 @@ Proved for every change that the server can save, including by a route that's ad
 - Only a lead changes reinsurers, programs, layers or who works for whom, and only an analyst or a lead changes a storm. No reinsurer is removed.
 - A storm is never deleted, and each change to it takes the next revision number.
 - A storm's date is never set outside its program's year, and a program that has storms keeps its year and its currency.
-- Each change to a storm, or to the layers of a program that has one, adds an entry to the history in its author's name. The entry lists just the amounts that moved, with what each party bore by the saved rows before the change and after it.
-- Every reinsurer whose amounts moved gets a notice of them, and no other does. It has only that reinsurer's own amounts and those storms' names and dates, the time, and a headline such as "Ada was revised". So it never has the analyst's note.
+- Each change to a storm, or to the layers of a program that has one, adds an entry to the history with its author's account and the time. The entry has the storm or the layer that changed, and just the amounts that moved, with what each party bore by the saved rows before the change and after it.
+- Every reinsurer whose amounts moved gets a notice of them, and no other does. It has only that reinsurer's own amounts and those storms' names and dates, the time, and a headline for what happened, such as "Ada was revised". So it never has the analyst's note.
 - No entry or notice is ever altered.
 
 Proved of what a participant is sent, in src/privacy.stet:
 - Its statements, its notices and its first screen, and any refusal of those, are the same whoever else takes part and whatever their shares are. Nor do they depend on other layers, others' notices, the history and its notes, storms that didn't reach its layers, any part of a loss that's outside them, or programs that it has no part in. This takes its own saved notices as given, and what goes into those is proved above.
 - It's refused whole programs, the history and the list of reinsurers, in words that don't depend on what's saved.
-- The proof covers only the queries that are named in that file. The rest, and all mutations, are only tested, by running the server twice with a different secret and comparing what a participant is sent. Nothing checks what a participant could learn from timing.
+- The proof covers only the queries that are named in that file. The rest, and all mutations, are only tested, by running the server twice with a different secret and comparing what a participant is sent. Nothing checks what a participant could learn from timing, and its first screen takes longer the more programs there are in all.
 
 All of these proofs are about calls that don't panic. They take the store's and the sign-in's word for what they do, and don't cover rows that another release saved.
 
@@ -59,6 +59,7 @@ Checked on every change: only a lead sets someone else's name.
 Only tested:
 - That share/contract.stet means what the brief does. Generated years, and generated changes through the server, are compared with slow models.
 - Roles, invitations and signing in, and the rules about names and about dates that haven't come yet.
+- That the history leaves out no entry when it's shown.
 - Everything that the page shows, including the preview and the download, and what happens with people acting at once, lost replies and crashes.
 
 ## The code
