@@ -30,7 +30,8 @@ const only_for_leads = """
   except /_calls/programs/get /_calls/reinsurers/list /_calls/reinsurers/holdings
   """
 
-// This is called for each of two reinsurers, on one server. Each gets a program with one storm.
+// This is called for each of two reinsurers, on one server. Each gets a program with one storm,
+// and its renewal.
 fn set_up_reinsurer(name: Str) -> Customer {
   lead = signed_in("lead")
   reinsurer_id = lead.send(Server.reinsurers.add("{name} Re"))
@@ -41,6 +42,8 @@ fn set_up_reinsurer(name: Str) -> Customer {
   own = Sample { lead, id, alder: reinsurer_id, boreal: "" }
   own.enter("{name} storm", "2026-08-01", 25)
   own.revise("{name} storm", 28)
+  next_year = Details { ..gulf_wind("2027-06-01"), insurer: "{name} Mutual" }
+  _ = lead.send(Server.programs.create(next_year, id))
 
   ((user, _), (signed_out, _)) = (invited(name, works_for: reinsurer_id), invited("old-{name}"))
   _ = user.send(Server.statements.get(reinsurer_id, id))
