@@ -3,22 +3,15 @@
 ## Open questions
 The brief is silent on these. Each says what the app does today.
 
-- **Is a layer's annual limit for the whole layer, or for the part that reinsurers have taken?** For the whole layer. If reinsurers have taken 80% of it, they pay at most 80% of the limit.
-- **Which of two storms on the same day comes first?** The one that was entered first, and nobody can swap them. The order can change which storm a payment belongs to, but not what a layer pays for the year. A reinsurer's part of each payment is rounded down, so it can also move its total for the year, by less than one unit of the currency for each storm in each of its layers. The insurer bears the difference.
-- **May a participant see a storm's whole loss?** No. It sees only its own part, though it can work out a loss that ends inside one of its layers.
-- **Does a change to a layer reach back over the year?** Yes. It's taken as a correction, so every storm is run again. A share can't start or end in the middle of a year.
-- **Does every analyst work on every program?** Yes. The app is for one team, who may all see every insurer's and reinsurer's figures.
 - **Should copied layers be checked before anyone sees them?** They aren't. The reinsurers of the copied program see the new one at once, even if it's another insurer's. Its currency starts as USD whatever the old one's was, and amounts aren't converted, so €10m becomes $10m. After the first storm, that can't be corrected.
-- **Should a reinsurer that was put on a program by mistake lose sight of it?** Not if it owed anything meanwhile. It keeps the program's title and its notices, which have storms' names and dates, and its old amounts.
 - **Should disabling a lead end the invitations that they sent?** It doesn't. A lead who is leaving could invite a second address of their own, so look through People for those that are still open.
-- **May analysts see each other's email addresses?** No. So if two people take the same name, only a lead can tell from the history which of them made a change.
 - **Should changing a program's insurer or name be recorded?** It isn't, and no reinsurer is told, even once it has storms.
 
 ## Who may do what
 A *program* is one insurer's layers for one year.
 
 - A **lead analyst** sets up reinsurers, programs and layers, invites people and gives them their roles. They can also do all that an analyst can. Leads can demote or disable each other, but not themselves.
-- An **analyst** sees every program, and enters, revises and withdraws storms.
+- An **analyst** sees every program, and enters, revises and withdraws storms. The app is for one team, who may all see every insurer's and reinsurer's figures.
 - A **participant** works for one reinsurer, and reads that reinsurer's statements. They change nothing but their own name and password.
 - Anyone else sees only the sign-in form. Nobody joins without an invitation.
 
@@ -37,16 +30,20 @@ A *program* is one insurer's layers for one year.
 ## Other rules that a user would notice
 - Amounts are whole units of the program's currency, up to 1,000bn, and a share has up to four decimals. Each reinsurer's part of each payment is rounded down, and the insurer keeps the remainder.
 - An amount can be typed as 45m, 1.2bn, 750k or 45,000,000. A comma only ever marks thousands, so 1,250m is 1.25bn, and 0,750m is refused.
+- A layer's annual limit is for the whole layer. If reinsurers have taken 80% of it, they pay at most 80% of the limit.
 - A layer's shares may add up to less than 100%, and there may be gaps between layers. The insurer bears both.
 - A program's year runs from its first day to the day before the anniversary. Once it has a storm, its first day and currency are fixed, and it can't be deleted.
 - A new program can start with a copy of another's layers and shares.
+- Of two storms on the same day, the one that was entered first comes first, and nobody can swap them. The order can change which storm a payment belongs to, but not what a layer pays for the year. Through rounding, it can also move a reinsurer's total for the year, by less than one unit of the currency for each storm in each of its layers. The insurer bears the difference.
 - A storm can't be dated later than it's today anywhere in the world.
 - Names have to differ by more than case, spacing, full-width letters or invisible marks: reinsurers', a program's storms' and layers', and those of one insurer's programs that start in the same year.
 - A storm that was entered by mistake is withdrawn, and can be restored. While it's withdrawn, it counts for nothing and can't be revised.
 - An analyst whose revision is outdated is shown what has changed. They can then save their own figure on top of it. If they reload or come back to the form, and the storm has changed since they opened it, what they typed is quoted and not put back.
-- The history gives each author's name as it is now. People choose their own names, so a lead is also shown each author's email address.
+- The history gives each author's name as it is now. People choose their own names, so a lead is also shown each author's email address. Analysts don't see each other's addresses, so if two people take the same name, only a lead can tell which of them made a change.
+- A change to a layer is taken as a correction, so every storm of the year is run again. A share can't start or end in the middle of a year.
 - Changes to layers are in the history from the program's first storm on.
+- A participant isn't shown a storm's whole loss. It sees only its own part, though it can work out a loss that ends inside one of its layers.
 - A statement lists only the storms that reached that reinsurer's layers, and only the changes that moved its amounts.
-- A reinsurer sees a program only if it has a share in it, or once owed something under it.
+- A reinsurer sees a program only if it has a share in it, or once owed something under it. So one that was put on a program by mistake, and owed something meanwhile, keeps the program's title and its notices, which have storms' names and dates, and its old amounts.
 - Escape or a click outside a dialog asks before it discards what was typed there. Cancel doesn't ask.
 - A reinsurer can be renamed, but not removed.
