@@ -1,5 +1,5 @@
 import test_tabs { css }
-import server/scenarios { TestClient, anonymous, checkpoint }
+import server/scenarios { TestClient, anonymous, checkpoint, wait }
 import ./account { mailed_code, signed_in }
 import ./main { play }
 import ./people
@@ -13,14 +13,20 @@ pub fn invited(
   role: Role = :participant,
   works_for: Text? = none,
 ) -> (TestClient, Text) {
-  (lead, since) = (signed_in("lead"), checkpoint())
-  lead.send(Server.people.invite(name, "{name}@example.com", Access {
-    role,
-    reinsurer_id: works_for,
-  }))
-
-  anonymous().send(Server.reset.set_password(mailed_code(name, since), "a-password"))
+  lead = signed_in("lead")
+  accept(send_invitation(lead, name, Access { role, reinsurer_id: works_for }))
   (signed_in(name), listed(lead, name).id)
+}
+
+// Returns the code in their link.
+pub fn send_invitation(sender: TestClient, name: Str, access: Access = Access {}) -> Text {
+  since = checkpoint()
+  sender.send(Server.people.invite(name, "{name}@example.com", access))
+  mailed_code(name, since)
+}
+
+pub fn accept(code: Str) {
+  anonymous().send(Server.reset.set_password(code, "a-password"))
 }
 
 pub fn listed(lead: TestClient, name: Str) -> Person {
@@ -102,5 +108,44 @@ test "a participant can't move themselves to another reinsurer" with scenarios {
     (pat, id) = invited("pat")
     move = Edit.of(Access {}, Access { reinsurer_id: boreal })
     expect pat.send(Server.people.set_access(id, move)) fails e and e.kind is :forbidden
+  })
+}
+
+// ## A leaver's invitations
+
+test "a disabled lead can't get back in by an invitation to a spare address" with scenarios {
+  play(() => {
+    ((lee, lee_id), (kim, _)) = (invited("lee", :lead), invited("kim", :lead))
+    spare = send_invitation(lee, "spare", Access { role: :lead })
+    accept(send_invitation(lee, "ann", Access { role: :analyst }))
+    kim.send(Server.people.set_disabled(lee_id, true))
+    expect accept(spare) fails e and e.code == "bad-link"
+
+    // By now, the last mail is too old to hold up another.
+    wait(15m)
+    since = checkpoint()
+    anonymous().send(Server.reset.send_link("spare@example.com"))
+    wait(1m)
+    expect since.outgoing_calls("MAIL spare@example.com").is_empty()
+    expect kim.send(Server.people.list()).map(it => it.name).sorted()
+      == ["Lead analyst", "ann", "kim", "lee"]
+    expect signed_in("ann").send(Server.account.me()).role == :analyst
+
+    kim.send(Server.people.set_disabled(lee_id, false))
+    expect accept(spare) fails e and e.code == "bad-link"
+    accept(send_invitation(kim, "spare"))
+    expect signed_in("spare").send(Server.account.me()).role == :participant
+  })
+}
+
+test "a demoted lead's invitations end, unless another lead has sent them again" with scenarios {
+  play(() => {
+    ((lee, lee_id), (kim, _)) = (invited("lee", :lead), invited("kim", :lead))
+    (pat, _) = (send_invitation(lee, "pat"), send_invitation(lee, "sam"))
+    sam = send_invitation(kim, "sam")
+    demotion = Edit.of(Access { role: :lead }, Access { role: :analyst })
+    _ = kim.send(Server.people.set_access(lee_id, demotion))
+    expect accept(pat) fails e and e.code == "bad-link"
+    expect accept(sam) succeeds
   })
 }
