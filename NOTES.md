@@ -4,7 +4,6 @@
 The brief is silent on these. Each says what the app does today.
 
 - **Should copied layers be checked before anyone sees them?** They aren't. The reinsurers of the copied program see the new one at once, even if it's another insurer's. Its currency starts as USD whatever the old one's was, and amounts aren't converted, so €10m becomes $10m. After the first storm, that can't be corrected.
-- **Should disabling a lead end the invitations that they sent?** It doesn't. A lead who is leaving could invite a second address of their own, so look through People for those that are still open.
 - **Should changing a program's insurer or name be recorded?** It isn't, and no reinsurer is told, even once it has storms.
 
 ## Who may do what
@@ -26,6 +25,7 @@ A *program* is one insurer's layers for one year.
 8. Only a lead analyst changes reinsurers, programs, layers or who works for whom. Only analysts and leads change storms.
 9. A storm's date is within its program's year.
 10. Each change to a storm is recorded, with who made it and what it moved, and that record is never altered. Every reinsurer whose amounts it moved is told.
+11. Nobody joins by an invitation whose sender has since been disabled or stopped being a lead. README.md gives the limits of this.
 
 ## Other rules that a user would notice
 - Amounts are whole units of the program's currency, up to 1,000bn, and a share has up to four decimals. Each reinsurer's part of each payment is rounded down, and the insurer keeps the remainder.
@@ -46,4 +46,5 @@ A *program* is one insurer's layers for one year.
 - A statement lists only the storms that reached that reinsurer's layers, and only the changes that moved its amounts.
 - A reinsurer sees a program only if it has a share in it, or once owed something under it. So one that was put on a program by mistake, and owed something meanwhile, keeps the program's title and its notices, which have storms' names and dates, and its old amounts.
 - Escape or a click outside a dialog asks before it discards what was typed there. Cancel doesn't ask.
+- An invitation's sender is the lead who last sent it. When they're disabled or given another role, it's withdrawn, even if it had expired. Enabling or promoting them doesn't bring it back, but any lead can invite that address afresh.
 - A reinsurer can be renamed, but not removed.

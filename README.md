@@ -18,6 +18,12 @@ Open http://127.0.0.1:8081 and sign in with those, as the first lead analyst. Ad
     stet prove            # proves the claims
     stet accept           # records the saved types, after they change
 
+## When a lead leaves
+
+Disabling a lead, or giving them another role, withdraws every open invitation that they were the last to send. That has two limits, so look through People as well:
+- People who have already accepted stay.
+- So do invitations from before the app recorded their senders, since it's unknown who sent them. Withdraw those, or send them again.
+
 ## What's proved, and what's only tested
 
 The claims compare the code with share/contract.stet, which says in plain arithmetic what each party bears.
@@ -54,7 +60,7 @@ All of these proofs are about calls that don't panic. They take the store's and 
 
 Checked whenever a layer is saved: layers don't overlap, and a layer's shares don't exceed 100%.
 
-Checked on every change: only a lead sets someone else's name.
+Checked on every change: only a lead sets someone else's name, and whoever is recorded as an invitation's sender is still a lead, and isn't disabled.
 
 Only tested:
 - That share/contract.stet means what the brief does. Generated years, and generated changes through the server, are compared with slow models.

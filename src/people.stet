@@ -66,14 +66,32 @@ Invitation is backend.Change {
     member = password_reset.invite(edit tx, @email, members.as_staff(staff), database)
     grant(staff, edit db, edit tx, member.id, @access)
     db.names.put(member.id, @name)
+    db.inviters.put(member.id, staff.id)
   }
 }
 
 // Removes someone who hasn't accepted, which ends their link and frees their address.
 export mutation withdraw(staff: Staff, edit db: State, edit tx: Tx, id: Text) {
+  remove_invitee(staff, edit db, edit tx, id)
+}
+
+fn remove_invitee(staff: Staff, edit db: State, edit tx: Tx, id: Str) {
   members.withdraw_invitation(edit tx, id, members.as_staff(staff), database)
   db.names.remove(id)
   db.employers.remove(id)
+  db.inviters.remove(id)
+}
+
+// Otherwise a lead who is leaving could invite a spare address of their own, and come back by it.
+fn end_invitations_from(staff: Staff, edit db: State, edit tx: Tx, sender_id: Str) {
+  for id in db.inviters.all().keys() {
+    if db.inviters.get(id) != sender_id { continue }
+    if tx.members.get(id)?.invited == true {
+      remove_invitee(staff, edit db, edit tx, id)
+    } else {
+      db.inviters.remove(id)  // They've accepted, so they stay.
+    }
+  }
 }
 
 export mutation set_access(
@@ -86,6 +104,7 @@ export mutation set_access(
   rank = tx.members.get(id)?.role else fail calls.not_found("That account has been removed.")
   typed = change.over(access_of(db, id, rank))
   grant(staff, edit db, edit tx, id, typed)
+  if typed.role is not :lead { end_invitations_from(staff, edit db, edit tx, id) }
 
   // A request that's sent again would otherwise get its old reply, which they may no longer see.
   tx.withhold_stored_responses(id)
@@ -109,13 +128,14 @@ fn grant(staff: Staff, edit db: State, edit tx: Tx, id: Str, access: Access) {
 // For someone who has left. They're signed out and can't sign in, and their rows stay.
 export mutation set_disabled(
   staff: Staff,
-  edit _db: State,
+  edit db: State,
   edit tx: Tx,
   id: Text,
   is_disabled: Bool,
 ) {
   if is_disabled {
     members.disable(edit tx, id, members.as_staff(staff), database)
+    end_invitations_from(staff, edit db, edit tx, id)
   } else {
     members.enable(edit tx, id, members.as_staff(staff), database)
   }

@@ -1,5 +1,5 @@
 import test_tabs { css }
-import server/scenarios { TestClient, anonymous, checkpoint, wait }
+import server/scenarios { TestClient, anonymous, checkpoint, move_clock, wait }
 import ./account { mailed_code, signed_in }
 import ./main { play }
 import ./people
@@ -147,5 +147,22 @@ test "a demoted lead's invitations end, unless another lead has sent them again"
     _ = kim.send(Server.people.set_access(lee_id, demotion))
     expect accept(pat) fails e and e.code == "bad-link"
     expect accept(sam) succeeds
+  })
+}
+
+test "a leaver's invitation ends even if it has expired, or its account is disabled"
+    with scenarios {
+  has_expired = each(true, false)
+  play(() => {
+    ((lee, lee_id), lead) = (invited("lee", :lead), signed_in("lead"))
+    _ = send_invitation(lee, "spare", Access { role: :lead })
+    if has_expired {
+      move_clock(scenarios.day * 8)
+    } else {
+      lee.send(Server.people.set_disabled(listed(lee, "spare").id, true))
+    }
+
+    lead.send(Server.people.set_disabled(lee_id, true))
+    expect lead.send(Server.people.list()).map(it => it.name).sorted() == ["Lead analyst", "lee"]
   })
 }

@@ -40,6 +40,7 @@ pub type State {
   pub names: store.Table<Text, Name> = store.Table(),  // people's, by user id
   pub reinsurers: store.Table<Text, Name> = store.Table(),  // by id
   pub employers: store.Table<Text, Text> = store.Table(),  // a participant's reinsurer, by user id
+  pub inviters: store.Table<Text, Text> = store.Table(),  // who last invited someone, by user id
   pub programs: store.Table<Text, Private<Terms>> = store.Table(),  // by id
 
   // These two are by program and id. Ids sort in the order that they were made.
@@ -93,7 +94,7 @@ pub State is saved_state.Stored {
   // This runs after every change, and nothing is saved if a rule is broken. Each `proved require`
   // has `stet prove` show that no mutation can break that rule.
   fn rules(before: State, after: State, edit tx: saved_state.Tx) {
-    State { names, reinsurers, employers, programs, storms, history, notices } = after
+    State { names, reinsurers, employers, inviters, programs, storms, history, notices } = after
     reader = private_rows.read_as(analysts)
     is_lead = tx.role >= Role.lead.rank()
 
@@ -105,6 +106,13 @@ pub State is saved_state.Stored {
       and programs.all_changes(before.programs, (_, _, _) => is_lead)
     kept_by_lead = tx.keeps_rule("only a lead changes the terms", by_lead)
     proved require kept_by_lead
+
+    // Accounts aren't in the State, so this can't look at just the rows that changed.
+    still_lead = inviters.all().values().all(id => {
+      tx.members.get(id) is some(sender) and sender.role >= Role.lead.rank() and not sender.disabled
+    })
+
+    tx.guard_rule("an invitation doesn't outlast its sender's time as a lead", still_lead)
 
     // Layers, notices and people refer to a reinsurer by its id.
     none_removed = reinsurers.all_changes(before.reinsurers, (_, _, name) => name is not none)

@@ -55,6 +55,11 @@ test "only a lead changes the terms" {
   expect is_allowed(role, db => db.put_terms(Program { ..gulf(), layers: [] })) == (role == :lead)
 }
 
+// No accounts are saved here, so Lee is no lead.
+test "an invitation doesn't outlast its sender's time as a lead" {
+  expect not is_allowed(:lead, db => db.inviters.put("pat", "lee"))
+}
+
 test "a reinsurer can be renamed, but is never removed" {
   expect is_allowed(:lead, db => db.reinsurers.put("alder", "Alder Group"))
   expect not is_allowed(:lead, db => db.reinsurers.remove("alder"))
