@@ -4,7 +4,7 @@ import server/scenarios { Reply, TestClient }
 import ../share/estimate { Estimate, Revision }
 import ../share/layer_form { LayerForm }
 import ../share/layers { Share }
-import ../share/program { Program, gulf_wind }
+import ../share/program { Details, Program, gulf_wind }
 import ../share/storms { Storm }
 import ../share/typed_amount { TypedAmount }
 import ../share/year { day }
@@ -46,6 +46,21 @@ pub fn sample_year() -> Sample {
   sample.enter("Ada", "2026-08-01", 25)
   sample.enter("Bo", "2026-09-01", 45)
   sample
+}
+
+pub fn harbor_wind(first_day: Str = "2025-01-01") -> Details {
+  Details { insurer: "Harbor Mutual", name: "Wind", first_day: day(first_day), currency: :jpy }
+}
+
+// First runs from ¥10bn to ¥30bn, and pays up to ¥40bn a year. Alder has 25% of it.
+pub fn harbor_program() -> Sample {
+  lead = signed_in("lead")
+  alder = lead.send(Server.reinsurers.add("Alder Re"))
+  id = lead.send(Server.programs.create(harbor_wind(), none))
+  lead.send(Server.layer_terms.add(id, typed_layer("First", 10_000, 30_000, 40_000, [
+    Share { reinsurer_id: alder, percent: 25 },
+  ])))
+  Sample { lead, id, alder, boreal: "" }
 }
 
 pub fn millions(count: Int) -> TypedAmount { TypedAmount { amount: count * 1_000_000 } }
