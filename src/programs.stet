@@ -5,6 +5,7 @@ import ../share/layers { Tower }
 import ../share/program { Details, Program }
 import ./access
 import ./access { Desk }
+import ./copied
 import ./state { State }
 import ./stored
 import ../share/names
@@ -23,6 +24,16 @@ export mutation create(
   details: Details,
   renews: Text?,
 ) -> Text {
+  claim if succeeds {
+    stored.terms(db, result) is some(added)
+      and added.details == details
+      and if renews is some(source_id) {
+        stored.terms(old db, source_id) is some(source) and copied.is_copy(added, source)
+      } else {
+        added.layers.is_empty()
+      }
+  }
+
   access.permit(tx.role, :change_terms)
   desk = access.desk(user)
   layers: Tower = if renews is some(earlier) { desk.program(db, earlier).layers } else { [] }

@@ -13,6 +13,7 @@ import ../share/layers { Tower }
 import ../share/program { Details, Program }
 import ../share/statement { Shift }
 import ../share/storms { Storm }
+import ./copied
 import ./recorded
 import ./roles { Role }
 
@@ -148,6 +149,10 @@ pub State is saved_state.Stored {
     kept_same_basis =
       tx.keeps_rule("a program that has storms keeps its year and its currency", same_basis)
     proved require kept_same_basis
+
+    if not tx.skips_proof {
+      proved require every program_id: Text { copied.starts_soundly(before, after, program_id) }
+    }
 
     is_recorded = storms.all_changes(before.storms, ((program_id, _), _, _) => {
       history.count_under(program_id) > before.history.count_under(program_id)
