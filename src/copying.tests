@@ -1,10 +1,12 @@
 // Starting a program with the layers of another.
+import calls { Edit }
 import test_tabs { BrowserTab, css }
 import server/scenarios
-import ../share/program { Program }
+import ../share/program { Details, Program }
 import ./home
 import ./main { play }
-import ./samples { Sample, harbor_program }
+import ./programs
+import ./samples { Sample, harbor_program, harbor_wind }
 
 // Fills in the form for a new program, to start with the sample's layers.
 fn begin_copy(sample: Sample, insurer: Str) -> BrowserTab {
@@ -38,5 +40,17 @@ test "a yen program is renewed in yen, and in no other currency" with scenarios,
     tab.visit("/programs/{all_programs(sample)[0].id}/statements/{sample.alder}")
     expect tab.texts(css("h1")) == ["Harbor Mutual · Wind 2026"]
     expect tab.texts(css(".stats dd")) == ["¥0", "¥10,000,000,000", "0"]
+  })
+}
+
+test "a copy's currency can still be corrected, until its first storm" with scenarios {
+  play(() => {
+    (sample, yen) = (harbor_program(), harbor_wind("2026-01-01"))
+    renewal = Sample { ..sample, id: sample.lead.send(Server.programs.create(yen, sample.id)) }
+    euros = Details { ..yen, currency: :eur }
+    expect sample.lead.send(Server.programs.update(renewal.id, Edit.of(yen, euros))) == euros
+    renewal.enter("Ada", "2026-08-01", 20_000)
+    expect sample.lead.send(Server.programs.update(renewal.id, Edit.of(euros, yen))) fails e
+      and e.message.contains("can't change once it has storms")
   })
 }

@@ -36,12 +36,20 @@ export mutation create(
 
   access.permit(tx.role, :change_terms)
   desk = access.desk(user)
-  layers: Tower = if renews is some(earlier) { desk.program(db, earlier).layers } else { [] }
+  layers: Tower = if renews is some(earlier) { copy_layers(desk.program(db, earlier), details) } else { [] }
   id = tx.new_id()
   if db.programs.has(id) { panic("a new id hasn't been used") }
   check_title_is_free(desk, db, id, details)
   db.put_terms(Program { id, details, layers })
   id
+}
+
+fn copy_layers(source: Program, details: Details) -> Tower {
+  if details.currency != source.details.currency {
+    fail calls.invalid("Layers can only be copied into the same currency.", field: "currency")
+  }
+
+  source.layers
 }
 
 export mutation update(

@@ -9,6 +9,11 @@ import ./layout { Field, FormButtons, FormDialog }
 pub view NewProgramDialog(earlier: List<Program>, on.close) {
   var draft = Draft<Details>.blank()
 
+  fn choose_source(id: Str) {
+    source = earlier.first_where(it => it.id == id) else return
+    @draft.currency.set(source.details.currency)
+  }
+
   <FormDialog aria-label="New program" on.close={on.close()}>
     <h2>"New program"</h2>
     <form
@@ -24,7 +29,7 @@ pub view NewProgramDialog(earlier: List<Program>, on.close) {
       if not earlier.is_empty() {
         <label>
           "Start with the layers of"
-          <select name="renews">
+          <select name="renews" on.change={choose_source(value)}>
             <option value="">"No other program"</option>
             for program in earlier {
               <option value={program.id}>{program.details.title()}</option>
