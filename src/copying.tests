@@ -2,11 +2,14 @@
 import calls { Edit }
 import test_tabs { BrowserTab, css }
 import server/scenarios
+import ../share/layers { Layer }
 import ../share/program { Details, Program }
 import ./home
 import ./main { play }
+import ./people { invited }
 import ./programs
 import ./samples { Sample, harbor_program, harbor_wind }
+import ./statements
 
 // Fills in the form for a new program, to start with the sample's layers.
 fn begin_copy(sample: Sample, insurer: Str) -> BrowserTab {
@@ -52,5 +55,35 @@ test "a copy's currency can still be corrected, until its first storm" with scen
     renewal.enter("Ada", "2026-08-01", 20_000)
     expect sample.lead.send(Server.programs.update(renewal.id, Edit.of(euros, yen))) fails e
       and e.message.contains("can't change once it has storms")
+  })
+}
+
+const no_shares = "Shares won't be copied, because that's another insurer's program."
+
+test "another insurer's copy has no shares, so the old reinsurers aren't shown it"
+    with scenarios, test_tabs {
+  play(() => {
+    sample = harbor_program()
+    (pat, _) = invited("pat", works_for: sample.alder)
+    tab = begin_copy(sample, "Summit")
+    was_warned = tab.is_visible(no_shares)
+    tab.click("Create program")
+    expect pat.open_tab("/").texts(css("main h2")) == ["Harbor Mutual · Wind 2025"]
+
+    summit = all_programs(sample)[0]
+    expect was_warned and summit.details.insurer == "Summit"
+    expect summit.layers == [Layer { ..sample.program().layers[0], shares: [] }]
+    expect pat.send(Server.statements.get(sample.alder, summit.id)) fails e and e.kind is :not_found
+  })
+}
+
+test "the same insurer's copy keeps its shares, however its name is typed"
+    with scenarios, test_tabs {
+  play(() => {
+    sample = harbor_program()
+    tab = begin_copy(sample, "harbor  MUTUAL")
+    expect not tab.is_visible(no_shares)
+    tab.click("Create program")
+    expect all_programs(sample).map(it => it.layers[0].share_of(sample.alder)) == [25, 25]
   })
 }
