@@ -1,4 +1,6 @@
 // What a new program may start with, for claims. None of this runs.
+import ../share/layers { Layer }
+import ../share/names
 import ./state { State, Terms }
 import ./stored
 
@@ -11,7 +13,17 @@ pub spec fn starts_soundly(was: State, db: State, program_id: Str) -> Bool {
   }
 }
 
-// An amount only means the same in the same currency.
+// An amount only means the same in the same currency, and a share was only agreed with one insurer.
 pub spec fn is_copy(added: Terms, source: Terms) -> Bool {
-  added.details.currency == source.details.currency and added.layers == source.layers
+  is_renewal = names.are_alike(added.details.insurer, source.details.insurer)
+  added.details.currency == source.details.currency
+    and added.layers.size == source.layers.size
+    and every i, layer in added.layers {
+      Layer { ..layer, shares: [] } == Layer { ..source.layers[i], shares: [] }
+        and if is_renewal {
+          layer.shares == source.layers[i].shares
+        } else {
+          layer.shares.is_empty()
+        }
+    }
 }

@@ -36,7 +36,12 @@ export mutation create(
 
   access.permit(tx.role, :change_terms)
   desk = access.desk(user)
-  layers: Tower = if renews is some(earlier) { copy_layers(desk.program(db, earlier), details) } else { [] }
+  layers: Tower = if renews is some(earlier) {
+    copy_layers(desk.program(db, earlier), details)
+  } else {
+    []
+  }
+
   id = tx.new_id()
   if db.programs.has(id) { panic("a new id hasn't been used") }
   check_title_is_free(desk, db, id, details)
