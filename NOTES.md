@@ -3,7 +3,6 @@
 ## Open questions
 The brief is silent on these. Each says what the app does today.
 
-- **Should copied layers be checked before anyone sees them?** They aren't. The reinsurers of the copied program see the new one at once, even if it's another insurer's.
 - **Should changing a program's insurer or name be recorded?** It isn't, and no reinsurer is told, even once it has storms.
 
 ## Who may do what
@@ -26,7 +25,7 @@ A *program* is one insurer's layers for one year.
 9. A storm's date is within its program's year.
 10. Each change to a storm is recorded, with who made it and what it moved, and that record is never altered. Every reinsurer whose amounts it moved is told.
 11. Nobody joins by an invitation whose sender has since been disabled or stopped being a lead. README.md gives the limits of this.
-12. Copying a program's layers never changes an amount's currency.
+12. Copying a program's layers never changes an amount's currency, nor gives a reinsurer a share in another insurer's program.
 
 ## Other rules that a user would notice
 - Amounts are whole units of the program's currency, up to 1,000bn, and a share has up to four decimals. Each reinsurer's part of each payment is rounded down, and the insurer keeps the remainder.
@@ -34,7 +33,7 @@ A *program* is one insurer's layers for one year.
 - A layer's annual limit is for the whole layer. If reinsurers have taken 80% of it, they pay at most 80% of the limit.
 - A layer's shares may add up to less than 100%, and there may be gaps between layers. The insurer bears both.
 - A program's year runs from its first day to the day before the anniversary. Once it has a storm, its first day and currency are fixed, and it can't be deleted.
-- A new program can start with a copy of another's layers and shares. Choosing that program sets the form's currency to its own, and a copy in any other is refused. A lead can still correct the currency afterwards, until the first storm, which converts nothing.
+- A new program can start with a copy of another's layers. Its shares come too only if the two insurers' names are alike, as names are compared below, and otherwise the form says that they won't. Choosing that program sets the form's currency to its own, and a copy in any other is refused. A lead can still correct the currency afterwards, until the first storm, which converts nothing.
 - Of two storms on the same day, the one that was entered first comes first, and nobody can swap them. The order can change which storm a payment belongs to, but not what a layer pays for the year. Through rounding, it can also move a reinsurer's total for the year, by less than one unit of the currency for each storm in each of its layers. The insurer bears the difference.
 - A storm can't be dated later than it's today anywhere in the world.
 - Names have to differ by more than case, spacing, full-width letters or invisible marks: reinsurers', a program's storms' and layers', and those of one insurer's programs that start in the same year.

@@ -47,6 +47,7 @@ Proved for every change that the server can save, including by a route that's ad
 - Only a lead changes reinsurers, programs, layers or who works for whom, and only an analyst or a lead changes a storm. No reinsurer is removed.
 - A storm is never deleted, and each change to it takes the next revision number.
 - A storm's date is never set outside its program's year, and a program that has storms keeps its year and its currency.
+- A new program starts with no layers, or with those of a program in the same currency. It has their shares if the two insurers' names are alike, and none if they aren't. Which names are alike is only tested.
 - Each change to a storm, or to the layers of a program that has one, adds an entry to the history with its author's account and the time. The entry has the storm or the layer that changed, and just the amounts that moved, with what each party bore by the saved rows before the change and after it.
 - Every reinsurer whose amounts moved gets a notice of them, and no other does. It has only that reinsurer's own amounts and those storms' names and dates, the time, and a headline for what happened, such as "Ada was revised". So it never has the analyst's note.
 - No entry or notice is ever altered.
@@ -72,7 +73,7 @@ Only tested:
 
 - share/ has the calculation, which the server and the page both use. Start at layers.stet and year.stet.
 - src/ is the server. state.stet has the saved data and its rules, and access.stet says who may see and do what.
-- share/contract.stet, share/exposure.stet, src/stored.stet and src/recorded.stet have the definitions that the claims use. They never run.
+- share/contract.stet, share/exposure.stet, src/stored.stet, src/copied.stet and src/recorded.stet have the definitions that the claims use. They never run.
 - site/ is the page, which starts in site/src/app.stet.
 
 The page uses Stet's look, data tables, dialogs, menus, tabs, toasts, tooltips and combobox. The chart is drawn by hand, since there's no part for one. It leaves out the data table's grid, because a revision needs its note and its preview and not just a cell, and the combobox's MultiSelect, because each participant needs a percentage beside its name.

@@ -15,15 +15,22 @@ pub spec fn starts_soundly(was: State, db: State, program_id: Str) -> Bool {
 
 // An amount only means the same in the same currency, and a share was only agreed with one insurer.
 pub spec fn is_copy(added: Terms, source: Terms) -> Bool {
-  is_renewal = names.are_alike(added.details.insurer, source.details.insurer)
+  opaque
   added.details.currency == source.details.currency
-    and added.layers.size == source.layers.size
-    and every i, layer in added.layers {
-      Layer { ..layer, shares: [] } == Layer { ..source.layers[i], shares: [] }
-        and if is_renewal {
-          layer.shares == source.layers[i].shares
-        } else {
-          layer.shares.is_empty()
-        }
+    and if names.are_alike(added.details.insurer, source.details.insurer) returns is_renewal {
+      if is_renewal {
+        added.layers == source.layers
+      } else {
+        are_unshared(added.layers, source.layers)
+      }
     }
+}
+
+// These are the same layers, with nobody taking part.
+spec fn are_unshared(copies: [Layer], layers: [Layer]) -> Bool {
+  copies.size == layers.size and every i, layer in layers {
+    (copies[i].name, copies[i].bottom, copies[i].top) == (layer.name, layer.bottom, layer.top)
+      and copies[i].annual_limit == layer.annual_limit
+      and copies[i].shares.is_empty()
+  }
 }

@@ -87,3 +87,16 @@ test "the same insurer's copy keeps its shares, however its name is typed"
     expect all_programs(sample).map(it => it.layers[0].share_of(sample.alder)) == [25, 25]
   })
 }
+
+test "the form's warning follows the insurer and the program that's chosen"
+    with scenarios, test_tabs {
+  play(() => {
+    tab = begin_copy(harbor_program(), "Harbor Mutual")
+    tab.type("Insurer", "Summit")
+    expect tab.is_visible(no_shares)
+    tab.type("Start with the layers of", "")
+    expect not tab.is_visible(no_shares)
+    tab.click("Create program")
+    expect tab.texts(css("h1")) == ["Summit · Wind 2026"] and not tab.is_visible("First")
+  })
+}

@@ -1,12 +1,12 @@
 // Reading a program, and setting one up.
 import calls { Edit, Seen }
 import server/backend { Tx, User }
-import ../share/layers { Tower }
+import ../share/layers { Layer, Tower }
 import ../share/program { Details, Program }
 import ./access
 import ./access { Desk }
 import ./copied
-import ./state { State }
+import ./state { State, Terms }
 import ./stored
 import ../share/names
 
@@ -16,7 +16,7 @@ export query get(user: User, db: State, id: Text) -> Program {
   access.desk(user).program(db, id)
 }
 
-// A renewal starts with the layers and shares of the program that it `renews`.
+// With `renews`, it starts with a copy of that program's layers.
 export mutation create(
   user: User,
   edit db: State,
@@ -50,11 +50,22 @@ export mutation create(
 }
 
 fn copy_layers(source: Program, details: Details) -> Tower {
+  claim succeeds == (details.currency == source.details.currency)
+  claim if succeeds {
+    copied.is_copy(
+      Terms { details, layers: result },
+      Terms { details: source.details, layers: source.layers },
+    )
+  }
+
   if details.currency != source.details.currency {
     fail calls.invalid("Layers can only be copied into the same currency.", field: "currency")
   }
 
-  source.layers
+  if names.are_alike(details.insurer, source.details.insurer) { return source.layers }
+
+  // A share would show this program to a reinsurer that only agreed to cover another insurer.
+  source.layers.map(layer => Layer { ..layer, shares: [] })
 }
 
 export mutation update(

@@ -2,17 +2,15 @@
 import editing { Draft }
 import router
 import ../../share/money { Currency }
+import ../../share/names
 import ../../share/program { Details, Program }
 import ../../src/programs
 import ./layout { Field, FormButtons, FormDialog }
 
 pub view NewProgramDialog(earlier: List<Program>, on.close) {
   var draft = Draft<Details>.blank()
-
-  fn choose_source(id: Str) {
-    source = earlier.first_where(it => it.id == id) else return
-    @draft.currency.set(source.details.currency)
-  }
+  var source_id = ""
+  live source = earlier.first_where(it => it.id == @source_id)?.details
 
   <FormDialog aria-label="New program" on.close={on.close()}>
     <h2>"New program"</h2>
@@ -27,15 +25,28 @@ pub view NewProgramDialog(earlier: List<Program>, on.close) {
     >
       <DetailsFields details={edit @draft}/>
       if not earlier.is_empty() {
-        <label>
-          "Start with the layers of"
-          <select name="renews" on.change={choose_source(value)}>
-            <option value="">"No other program"</option>
-            for program in earlier {
-              <option value={program.id}>{program.details.title()}</option>
+        <div class="hinted">
+          <label>
+            "Start with the layers of"
+            <select
+              name="renews"
+              value={edit @source_id}
+              on.change={if @source is some(source) { @draft.currency.set(source.currency) }}
+            >
+              <option value="">"No other program"</option>
+              for program in earlier {
+                <option value={program.id}>{program.details.title()}</option>
+              }
+            </select>
+          </label>
+          <small class="muted" role="status">
+            if @source is some(source)
+                and @draft.insurer.value() is some(insurer)
+                and not names.are_alike(insurer, source.insurer) {
+              "Shares won't be copied, because that's another insurer's program."
             }
-          </select>
-        </label>
+          </small>
+        </div>
       }
       <FormButtons label="Create program" on.cancel={on.close()}/>
     </form>
