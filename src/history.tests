@@ -1,13 +1,16 @@
 import calls { Edit, Seen }
 import test_tabs { css }
-import server/scenarios
+import server/scenarios { wait }
+import ../share/program { Details }
 import ./main { play }
 import ./people { Access, invited }
-import ./samples { millions, revision_to, sample_program, sample_year }
+import ./samples { harbor_program, harbor_wind, millions, revision_to, sample_program, sample_year }
 import ./screens { table_in }
 import ./account
 import ./estimates
 import ./layer_terms
+import ./programs
+import ./statements
 
 test "each change is recorded once there's a storm, and stays as it was" with scenarios {
   play(() => {
@@ -118,6 +121,46 @@ test "the history says how a layer's terms changed" with scenarios, test_tabs {
 
     expect tab.texts(css("summary"))[..2]
       == ["Reinsurers owe $50,000,000 less.", "Reinsurers owe $15,000,000 less."]
+  })
+}
+
+test "a new insurer and name are one entry in the program's history, and tell no reinsurer"
+    with scenarios, test_tabs {
+  play(() => {
+    (sample, (kim, _)) = (harbor_program(), invited("kim", :lead))
+    sample.enter("Ada", "2025-08-01", 20_000)
+    wait(2h)
+    tab = kim.open_tab("/programs/{sample.id}?tab=history")
+    for _ in 0..2 {  // The second save changes nothing.
+      tab.click("Program settings")
+      tab.click("Edit program")
+      tab.type("Insurer", "Other Co")
+      tab.type("Program name", "Typhoon")
+      tab.click("Save")
+      expect tab.texts(css("h3"))
+        == ["The insurer and the program's name were changed", "Ada was entered"]
+    }
+
+    expect tab.texts(css(".timeline hgroup p"))[0].words().list().join(" ")
+      == "kim · Mar 1, 2027, 11:00 AM · kim@example.com"
+    expect tab.texts(css(".timeline > :first-child .facts li"))
+      == ["Insurer: Harbor Mutual → Other Co", "Name: Wind → Typhoon"]
+    expect tab.has_text(css(".timeline > :first-child"), "This moved no money.")
+
+    tab.visit("/programs/{sample.id}/storms/{sample.storm("Ada").id}")
+    expect tab.texts(css(".timeline h3")) == ["Ada was entered"]
+    expect kim.send(Server.statements.get(sample.alder, sample.id)).statement.owed()
+      == 2_500_000_000
+    expect kim.send(Server.statements.updates(sample.alder, sample.id, 9)).size == 1
+  })
+}
+
+test "a program's details aren't in its history until it has a storm" with scenarios {
+  play(() => {
+    (sample, renamed) = (harbor_program(), Details { ..harbor_wind(), insurer: "Other Co" })
+    _ = sample.lead.send(Server.programs.update(sample.id, Edit.of(harbor_wind(), renamed)))
+    sample.enter("Ada", "2025-08-01", 20_000)
+    expect sample.lead.send(Server.history.latest(sample.id, none, 9)).newest.size == 1
   })
 }
 
