@@ -8,17 +8,17 @@ import ../share/statement { Event, Shift }
 import ./state { Notice, State }
 import ./stored
 
-// Whatever changes a program's storms, or its layers once it has a storm, is recorded truly, and
-// nothing else is recorded.
+// Whatever changes a program's storms, or any of its terms once it has a storm, is recorded truly,
+// and nothing else is recorded.
 pub spec fn is_up_to_date(was: State, db: State, program_id: Str) -> Bool {
   same_rows = every id: Text {
     identical(db.storms.row((program_id, id)), was.storms.row((program_id, id)))
       and identical(db.history.row((program_id, id)), was.history.row((program_id, id)))
   }
 
-  same_layers = stored.terms(was, program_id) is none
-    or stored.terms(was, program_id)?.layers == stored.terms(db, program_id)?.layers
-  (same_rows and (same_layers or db.storms.count_in(:under(program_id)) == 0))
+  same_terms = stored.terms(was, program_id) is none
+    or stored.terms(was, program_id) == stored.terms(db, program_id)
+  (same_rows and (same_terms or db.storms.count_in(:under(program_id)) == 0))
     or any cause: Cause { is_true(was, db, program_id, cause) }
 }
 
