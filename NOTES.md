@@ -1,9 +1,7 @@
 # Notes
 
 ## Open questions
-The brief is silent on these. Each says what the app does today.
-
-- **Should changing a program's insurer or name be recorded?** It isn't, and no reinsurer is told, even once it has storms.
+None.
 
 ## Who may do what
 A *program* is one insurer's layers for one year.
@@ -41,7 +39,7 @@ A *program* is one insurer's layers for one year.
 - An analyst whose revision is outdated is shown what has changed. They can then save their own figure on top of it. If they reload or come back to the form, and the storm has changed since they opened it, what they typed is quoted and not put back.
 - The history gives each author's name as it is now. People choose their own names, so a lead is also shown each author's email address. Analysts don't see each other's addresses, so if two people take the same name, only a lead can tell which of them made a change.
 - A change to a layer is taken as a correction, so every storm of the year is run again. A share can't start or end in the middle of a year.
-- Changes to layers are in the history from the program's first storm on.
+- Changes to layers are in the history from the program's first storm on. So is each save that changes its insurer or name, as one entry with the old and new words. That moves no money, so it sends no notice, and isn't in any storm's own history.
 - A participant isn't shown a storm's whole loss. It sees only its own part, though it can work out a loss that ends inside one of its layers.
 - A statement lists only the storms that reached that reinsurer's layers, and only the changes that moved its amounts.
 - A reinsurer sees a program only if it has a share in it, or once owed something under it. So one that was put on a program by mistake, and owed something meanwhile, keeps the program's title and its notices, which have storms' names and dates, and its old amounts.

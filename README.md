@@ -48,8 +48,8 @@ Proved for every change that the server can save, including by a route that's ad
 - A storm is never deleted, and each change to it takes the next revision number.
 - A storm's date is never set outside its program's year, and a program that has storms keeps its year and its currency.
 - A new program starts with no layers, or with those of a program in the same currency. It has their shares if the two insurers' names are alike, and none if they aren't. Which names are alike is only tested.
-- Each change to a storm, or to the layers of a program that has one, adds an entry to the history with its author's account and the time. The entry has the storm or the layer that changed, and just the amounts that moved, with what each party bore by the saved rows before the change and after it.
-- Every reinsurer whose amounts moved gets a notice of them, and no other does. It has only that reinsurer's own amounts and those storms' names and dates, the time, and a headline for what happened, such as "Ada was revised". So it never has the analyst's note.
+- Each change to a storm, or to the layers, insurer or name of a program that has one, adds an entry to the history with its author's account and the time. The entry has the storm, the layer or the details that changed, and just the amounts that moved, with what each party bore by the saved rows before the change and after it.
+- Every reinsurer whose amounts moved gets a notice of them, and no other does. It has only that reinsurer's own amounts and those storms' names and dates, the time, and a headline for what happened, such as "Ada was revised". So it never has the analyst's note. A change of insurer or name sends none.
 - No entry or notice is ever altered.
 
 Proved of what a participant is sent, in src/privacy.stet:

@@ -1,5 +1,6 @@
 // What someone did to a program, as its history keeps it.
 import ./layers { Layer }
+import ./program { Details }
 import ./storms { Storm }
 
 pub type Note = Text where it.char_count() <= 500, "Keep the note to 500 characters."
@@ -7,7 +8,8 @@ pub type Note = Text where it.char_count() <= 500, "Keep the note to 500 charact
 // `before` is none for something that was added, and a layer's `after` is none if it was removed.
 pub data StormChange { before: Storm?, after: Storm }
 pub data LayerChange { before: Layer?, after: Layer? }
-pub type Cause = storm(StormChange) | layer(LayerChange)
+pub data DetailsChange { before: Details, after: Details }
+pub type Cause = storm(StormChange) | layer(LayerChange) | details(DetailsChange)
 
 pub fn Cause.storm_id(self) -> Text? {
   if self is :storm(change) { change.after.id } else { none }

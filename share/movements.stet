@@ -66,6 +66,7 @@ pub spec fn moves(party: Party, before: Program, after: Program, storms: [Storm]
 // has all the storms of `before`, since none is ever deleted.
 pub fn between(before: Program, after: Program) -> List<Movement> {
   claim are_between(result, before, after)
+  claim if before.layers == after.layers and before.storms == after.storms { result.is_empty() }
 
   (old_year, new_year) = (before.run(), after.run())
   parties = parties_to(before, after)

@@ -1,4 +1,4 @@
-// The record of each change to a program's storms and layers, and of what it moved.
+// The record of each change to a program's storms, layers and details, and of what it moved.
 import server/backend { Tx, User }
 import server/private_rows { Private }
 import ../share/causes { Cause, Note }
@@ -12,7 +12,7 @@ import ./state { Change, Notice, State }
 import ./stored
 
 // Adds a change to the history, and tells each reinsurer whose amounts it moves. Until a program
-// has a storm, its layers move no money, so setting them up isn't recorded.
+// has a storm, nobody owes anything under it, so setting it up isn't recorded.
 pub fn record(
   edit db: State,
   edit tx: Tx,
@@ -32,6 +32,10 @@ pub fn record(
     }
   } else {
     identical(db, old db)
+  }
+
+  claim if before.layers == after.layers and before.storms == after.storms {
+    every key: (Text, Text, Text) { identical(db.notices.row(key), (old db).notices.row(key)) }
   }
 
   if db.storms.count_under(before.id) == 0 { return }

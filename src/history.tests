@@ -1,15 +1,13 @@
 import calls { Edit, Seen }
 import test_tabs { css }
 import server/scenarios { wait }
-import ../share/program { Details }
 import ./main { play }
 import ./people { Access, invited }
-import ./samples { harbor_program, harbor_wind, millions, revision_to, sample_program, sample_year }
+import ./samples { harbor_program, millions, revision_to, sample_program, sample_year }
 import ./screens { table_in }
 import ./account
 import ./estimates
 import ./layer_terms
-import ./programs
 import ./statements
 
 test "each change is recorded once there's a storm, and stays as it was" with scenarios {
@@ -155,10 +153,26 @@ test "a new insurer and name are one entry in the program's history, and tell no
   })
 }
 
+test "a change to just the insurer or the name says which, even if the only storm is withdrawn"
+    with scenarios, test_tabs {
+  play(() => {
+    sample = harbor_program()
+    sample.enter("Ada", "2025-08-01", 20_000)
+    sample.set_withdrawn("Ada", true)
+    sample.change_details(details => { details.insurer = "HARBOR MUTUAL" })
+    sample.change_details(details => { details.name = "Typhoon" })
+    tab = sample.lead.open_tab("/programs/{sample.id}?tab=history")
+    expect tab.texts(css("h3"))[..2]
+      == ["The program's name was changed", "The insurer was changed"]
+    expect tab.texts(css(".facts li"))[..2]
+      == ["Name: Wind → Typhoon", "Insurer: Harbor Mutual → HARBOR MUTUAL"]
+  })
+}
+
 test "a program's details aren't in its history until it has a storm" with scenarios {
   play(() => {
-    (sample, renamed) = (harbor_program(), Details { ..harbor_wind(), insurer: "Other Co" })
-    _ = sample.lead.send(Server.programs.update(sample.id, Edit.of(harbor_wind(), renamed)))
+    sample = harbor_program()
+    sample.change_details(details => { details.insurer = "Other Co" })
     sample.enter("Ada", "2025-08-01", 20_000)
     expect sample.lead.send(Server.history.latest(sample.id, none, 9)).newest.size == 1
   })

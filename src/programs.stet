@@ -1,11 +1,14 @@
 // Reading a program, and setting one up.
 import calls { Edit, Seen }
 import server/backend { Tx, User }
+import ../share/causes { DetailsChange }
 import ../share/layers { Layer, Tower }
 import ../share/program { Details, Program }
 import ./access
 import ./access { Desk }
 import ./copied
+import ./history
+import ./recorded
 import ./state { State, Terms }
 import ./stored
 import ../share/names
@@ -84,8 +87,36 @@ export mutation update(
   }
 
   check_title_is_free(desk, db, id, typed)
-  db.put_terms(Program { ..saved, details: typed })
+  if typed != saved.details { save_details(edit db, edit tx, saved, typed) }
   typed
+}
+
+fn save_details(edit db: State, edit tx: Tx, program: Program, details: Details) {
+  proved require stored.is_saved(db, program) and details != program.details
+  claim identical(db, State {
+    ..old db,
+    programs: db.programs,
+    history: db.history,
+    notices: db.notices,
+  })
+
+  claim db.programs.differs_only_at(old db.programs, program.id)
+  claim stored.terms(db, program.id) == Terms { details, layers: program.layers }
+  claim recorded.only_grows(old db, db, program.id, tx.user_id, tx.now)
+  claim if db.storms.count_in(:under(program.id)) > 0 {
+    recorded.is_true(old db, db, program.id, :details(DetailsChange {
+      before: program.details,
+      after: details,
+    }))
+  } else {
+    identical(db.history, old db.history)
+  }
+
+  (changed, change) =
+    (Program { ..program, details }, DetailsChange { before: program.details, after: details })
+  db.put_terms(changed)
+  history.record(edit db, edit tx, program, changed, :details(change))
+  prove stored.is_saved(db, changed)
 }
 
 export mutation delete(user: User, edit db: State, edit tx: Tx, seen: Seen<Program>) {

@@ -5,7 +5,7 @@ import ../share/layers { Layer }
 import ../share/movements { Movement }
 import ../share/program { Program }
 import ../share/statement { Event, Shift }
-import ./state { Notice, State }
+import ./state { Notice, State, Terms }
 import ./stored
 
 // Whatever changes a program's storms, or any of its terms once it has a storm, is recorded truly,
@@ -59,8 +59,8 @@ pub spec fn is_true(was: State, db: State, program_id: Str, cause: Cause) -> Boo
   }
 }
 
-// The cause has the one storm or layer that changed, as it was saved and as it's saved now. A
-// notice's headline comes from it, so a made-up one could tell a reinsurer anything.
+// The cause has the one storm, layer or set of details that changed, as it was saved and as it's
+// saved now. A notice's headline comes from it, so a made-up one could tell a reinsurer anything.
 spec fn describes(was: State, db: State, program_id: Str, cause: Cause) -> Bool {
   match cause {
     :storm(change) => stored.storm(was, program_id, change.after.id) == change.before
@@ -72,6 +72,12 @@ spec fn describes(was: State, db: State, program_id: Str, cause: Cause) -> Bool 
       and if change.before is some(layer) {
         stored.terms(was, program_id)?.layers.has(layer) == true
       }
+    :details(change) => stored.terms(was, program_id) is some(terms)
+      and terms.details == change.before
+      and change.after != change.before
+      and stored.terms(db, program_id) == Terms { ..terms, details: change.after }
+      and identical(db.storms, was.storms)
+      and every key: (Text, Text, Text) { identical(db.notices.row(key), was.notices.row(key)) }
   }
 }
 

@@ -83,6 +83,13 @@ pub fn typed_layer(
 
 pub fn Sample.program(self) -> Program { @lead.send(Server.programs.get(@id)) }
 
+pub fn Sample.change_details(self, change: fn(edit Details)) {
+  saved = copy @program().details
+  var typed = copy saved
+  change(edit typed)
+  _ = @lead.send(Server.programs.update(@id, Edit.of(saved, typed)))
+}
+
 pub fn Sample.change_layer(self, position: Size, change: fn(edit LayerForm)) {
   expect @post_layer_change(position, change).status() == 200
 }

@@ -3,6 +3,7 @@ import locale
 import ../../share/causes { Cause }
 import ../../share/layers { Layer }
 import ../../share/money { Currency }
+import ../../share/program { Details }
 import ../../share/storms { Storm }
 import ../../src/reinsurers { Reinsurer }
 import ./format
@@ -15,6 +16,13 @@ pub fn headline(cause: Cause) -> Text {
       (some(layer), none) => "{layer.name} was removed"
       else => "{change.after?.name else "A layer"} was changed"
     }
+    :details(change) => if change.before.name == change.after.name {
+      "The insurer was changed"
+    } else if change.before.insurer == change.after.insurer {
+      "The program's name was changed"
+    } else {
+      "The insurer and the program's name were changed"
+    }
   }
 }
 
@@ -24,6 +32,8 @@ pub fn details(cause: Cause, reinsurers: [Reinsurer], currency: Currency) -> Lis
     :storm(change) => differences(change.before, change.after, it => storm_facts(it, currency))
     :layer(change) =>
       differences(change.before, change.after, it => layer_facts(it, reinsurers, currency))
+    :details(change) =>
+      differences(some(change.before), some(change.after), it => program_facts(it))
   }
 }
 
@@ -46,6 +56,11 @@ fn differences<T>(before: T?, after: T?, facts_of: fn(T) -> List<Fact>) -> List<
   }
 
   lines
+}
+
+// Its first day and currency are fixed by the time that it has a history.
+fn program_facts(program: Details) -> List<Fact> {
+  [Fact { label: "Insurer", value: program.insurer }, Fact { label: "Name", value: program.name }]
 }
 
 fn storm_facts(storm: Storm, currency: Currency) -> List<Fact> {
