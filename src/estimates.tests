@@ -5,7 +5,7 @@ import ../share/year { day }
 import ./main { play }
 import ./people { invited }
 import ./programs
-import ./samples { revision_to, sample_program, sample_year, typed_storm }
+import ./samples { harbor_program, revision_to, sample_program, sample_year, typed_storm }
 import ./statements
 
 test "a revision that's based on an outdated estimate is refused" with scenarios {
@@ -115,6 +115,19 @@ test "a storm isn't counted again for a missing space, or a pasted mark that can
       expect sample.enter(name, "2026-08-01", 25) fails e
         and e.message.contains("already been entered")
     }
+  })
+}
+
+test "entering a withdrawn storm's name says to restore it" with scenarios {
+  play(() => {
+    sample = harbor_program()
+    sample.enter("Ada", "2025-08-01", 20_000)
+    sample.set_withdrawn("Ada", true)
+    expect sample.enter("ada", "2025-08-01", 20_000) fails e
+      and e.message == "That storm was withdrawn. Restore it instead."
+    sample.set_withdrawn("Ada", false)
+    expect sample.enter("ada", "2025-08-01", 20_000) fails e
+      and e.message == "That storm has already been entered. Revise it instead."
   })
 }
 
