@@ -131,6 +131,35 @@ test "entering a withdrawn storm's name says to restore it" with scenarios {
   })
 }
 
+// An earlier release may have saved doubles. Restoring one beside another would count it twice.
+test "a name that's taken is to be revised if a storm of that name counts, and else restored" (
+  drawn: List<(Bool, Bool)>,
+  is_new: Bool,
+) {
+  others = List.filled_by(drawn.size, i => {
+    (is_alike, is_withdrawn) = drawn[i]
+    name = if is_alike { "TD 9" } else { "Bo" }
+    Storm { ..year.storm(name, "2026-08-01", 25), id: "{i}", is_withdrawn }
+  })
+
+  own = year.storm("Ada", "2026-08-01", 25)
+  program = Program {
+    id: "gulf",
+    details: gulf_wind(),
+    storms: if is_new { others } else { others + [own] },
+  }
+
+  now = time.parse("2027-03-01T00:00:00Z") else panic("that's a time")
+  typed = Storm { ..own, name: "td9" }
+  if drawn.has((true, false)) {
+    expect check_fits(program, typed, now) fails e and e.message.ends_with("Revise it instead.")
+  } else if drawn.has((true, true)) {
+    expect check_fits(program, typed, now) fails e and e.message.ends_with("Restore it instead.")
+  } else {
+    expect check_fits(program, typed, now) succeeds
+  }
+}
+
 test "a storm that's already saved beside its double can be revised, but no other can take its name" {
   saved = ["TD 9", "TD9", "Ada"].map(name => year.storm(name, "2026-08-01", 25))
   program = Program { id: "gulf", details: gulf_wind(), storms: saved }
