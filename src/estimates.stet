@@ -188,7 +188,12 @@ fn check_fits(program: Program, storm: Storm, now: Moment) {
   if program.storms.any(it => it.id == storm.id and it.name == storm.name) { return }
 
   // If two analysts both entered the same storm, the reinsurers would be charged for it twice.
-  if program.storms.any(other => other.id != storm.id and names.are_alike(other.name, storm.name)) {
+  alike = program.storms.filter(it => it.id != storm.id and names.are_alike(it.name, storm.name))
+  if alike.any(it => not it.is_withdrawn) {
     fail calls.invalid("That storm has already been entered. Revise it instead.", field: "name")
+  }
+
+  if not alike.is_empty() {
+    fail calls.invalid("That storm was withdrawn. Restore it instead.", field: "name")
   }
 }
