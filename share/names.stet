@@ -9,10 +9,19 @@ pub type Name = Text
 // taken for the same by a reader.
 pub fn are_alike(first: Str, second: Str) -> Bool { key_of(first) == key_of(second) }
 
+// Whether a name would show as nothing. A Name may, since earlier releases saved some that do.
+pub fn is_blank(name: Str) -> Bool {
+  name.chars.all(c => is_unseen(c) or c == empty_braille_cell or unicode.category(c) is :control)
+}
+
+const empty_braille_cell: Char = '\u{2800}'
+
+fn is_unseen(c: Char) -> Bool { c.is_space() or unicode.is_default_ignorable(c) }
+
 fn key_of(name: Str) -> Text {
   var visible = ""
   for c in unicode.nfkc(name).chars {
-    if not c.is_space() and not unicode.is_default_ignorable(c) { visible.push_char(c) }
+    if not is_unseen(c) { visible.push_char(c) }
   }
 
   unicode.name_key(visible)

@@ -37,3 +37,11 @@ test "names are alike only if they read the same" (first: List<Typed>, second: L
   expect are_alike(spelled(first), spelled(second))
     == (first.map(it => it.sign) == second.map(it => it.sign))
 }
+
+test "a name is blank just if it has nothing to read" (name: List<Typed>, padding: List<u8>) {
+  expect is_blank(padding.map(gap => gaps[gap % gaps.size]).join("") + spelled(name))
+    == name.is_empty()
+}
+
+expect is_blank("\u{1}\u{7f}\u{2800}\u{3164}\u{fe0f}\u{e0041}")
+expect not is_blank(each("台風", "-", "\u{2801}", "🌀\u{fe0f}"))

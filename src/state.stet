@@ -7,7 +7,7 @@ import server/saved_state
 import server/store
 import ../share/money { Amount }
 import ../share/movements { Movement }
-import ../share/names { Name }
+import ../share/names { Name, is_blank }
 import ../share/causes { Cause, Note }
 import ../share/layers { Tower }
 import ../share/program { Details, Program }
@@ -22,6 +22,15 @@ pub const analysts = "analysts"
 
 // The part of a program that a lead sets.
 pub data Terms { details: Details, layers: Tower }
+
+// A new program's layers are copies, which keep their names as they are.
+fn Terms.adds_no_blank_name(self, before: Terms?) -> Bool {
+  (@details.insurer == before?.details.insurer or not is_blank(@details.insurer))
+    and (@details.name == before?.details.name or not is_blank(@details.name))
+    and @layers.all(layer => {
+      before?.layers.any(it => it.name == layer.name) != false or not is_blank(layer.name)
+    })
+}
 
 pub data SavedStorm {
   name: Name,
@@ -119,6 +128,20 @@ pub State is saved_state.Stored {
     none_removed = reinsurers.all_changes(before.reinsurers, (_, _, name) => name is not none)
     kept_reinsurers = tx.keeps_rule("a reinsurer is never removed", none_removed)
     proved require kept_reinsurers
+
+    are_seen = names.all_new_values(before.names, name => name, name => not is_blank(name))
+      and reinsurers.all_new_values(before.reinsurers, name => name, name => not is_blank(name))
+      and storms.all_changes(before.storms, (_, old_row, new_row) => {
+        name = new_row?.read(reader)?.name else return true
+        name == old_row?.read(reader)?.name or not is_blank(name)
+      })
+      and programs.all_changes(before.programs, (_, old_row, new_row) => {
+        terms = new_row?.read(reader) else return true
+        terms.adds_no_blank_name(old_row?.read(reader))
+      })
+
+    kept_seen = tx.keeps_rule("nothing is given a name that shows as a blank", are_seen)
+    proved require kept_seen
 
     by_analyst = storms.all_changes(before.storms, (_, _, _) => tx.role >= Role.analyst.rank())
     kept_by_analyst = tx.keeps_rule("only an analyst changes a storm", by_analyst)

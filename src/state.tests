@@ -1,6 +1,7 @@
 // These tests break each rule in `State.rules` on purpose. The mutations never do, so nothing else
 // would notice if a rule were weakened or removed.
 import ../share/causes { StormChange }
+import ../share/layers { Layer }
 import ../share/program { gulf_wind }
 import ../share/year { day, storm, two_layers }
 
@@ -63,6 +64,19 @@ test "an invitation doesn't outlast its sender's time as a lead" {
 test "a reinsurer can be renamed, but is never removed" {
   expect is_allowed(:lead, db => db.reinsurers.put("alder", "Alder Group"))
   expect not is_allowed(:lead, db => db.reinsurers.remove("alder"))
+}
+
+test "nothing is given a name that shows as a blank" {
+  (name, is_seen) = each(("\u{200b}", false), ("\u{200b}A", true))
+  expect is_allowed(:lead, db => db.names.put("ann", name)) == is_seen
+  expect is_allowed(:lead, db => db.reinsurers.put("alder", name)) == is_seen
+  expect is_allowed(:lead, db => save(edit db, "gulf", Storm { ..ada(3), name })) == is_seen
+  for details in [Details { ..gulf_wind(), insurer: name }, Details { ..gulf_wind(), name }] {
+    expect is_allowed(:lead, db => db.put_terms(Program { ..gulf(), details })) == is_seen
+  }
+
+  layers = [Layer { ..two_layers()[0], name }]
+  expect is_allowed(:lead, db => db.put_terms(Program { ..gulf(), layers })) == is_seen
 }
 
 test "only an analyst changes a storm" {
