@@ -35,6 +35,7 @@ A *program* is one insurer's layers for one year.
 - Of two storms on the same day, the one that was entered first comes first, and nobody can swap them. The order can change which storm a payment belongs to, but not what a layer pays for the year. Through rounding, it can also move a reinsurer's total for the year, by less than one unit of the currency for each storm in each of its layers. The insurer bears the difference.
 - A storm can't be dated later than it's today anywhere in the world.
 - Names have to differ by more than case, spacing, full-width letters or invisible marks: reinsurers', a program's storms' and layers', and those of one insurer's programs that start in the same year.
+- A name of nothing but spaces and invisible marks is refused as an empty one is, for people too. One that's already saved still opens and counts, and can be kept when something else is changed or its layer is copied. The list of storms calls such a storm "Unnamed storm".
 - A storm that was entered by mistake is withdrawn, and can be restored. While it's withdrawn, it counts for nothing and can't be revised. Its name stays taken, and whoever enters that is told to restore it.
 - An analyst whose revision is outdated is shown what has changed. They can then save their own figure on top of it. If they reload or come back to the form, and the storm has changed since they opened it, what they typed is quoted and not put back.
 - The history gives each author's name as it is now. People choose their own names, so a lead is also shown each author's email address. Analysts don't see each other's addresses, so if two people take the same name, only a lead can tell which of them made a change.

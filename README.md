@@ -51,6 +51,7 @@ Proved for every change that the server can save, including by a route that's ad
 - Each change to a storm, or to the layers, insurer or name of a program that has one, adds an entry to the history with its author's account and the time. The entry has the storm, the layer or the details that changed, and just the amounts that moved, with what each party bore by the saved rows before the change and after it.
 - Every reinsurer whose amounts moved gets a notice of them, and no other does. It has only that reinsurer's own amounts and those storms' names and dates, the time, and a headline for what happened, such as "Ada was revised". So it never has the analyst's note. A change of insurer or name sends none.
 - No entry or notice is ever altered.
+- No person, reinsurer, insurer, program, layer or storm is given a blank name, though one that's saved may be kept or copied with its layer. Which characters count as blank is only tested.
 
 Proved of what a participant is sent, in src/privacy.stet:
 - Its statements, its notices and its first screen, and any refusal of those, are the same whoever else takes part and whatever their shares are. Nor do they depend on other layers, others' notices, the history and its notes, storms that didn't reach its layers, any part of a loss that's outside them, or programs that it has no part in. This takes its own saved notices as given, and what goes into those is proved above.
@@ -65,7 +66,8 @@ Checked on every change: only a lead sets someone else's name, and whoever is re
 
 Only tested:
 - That share/contract.stet means what the brief does. Generated years, and generated changes through the server, are compared with slow models.
-- Roles, invitations and signing in, and the rules about names and about dates that haven't come yet.
+- Roles, invitations and signing in, and the other rules about names and about dates that haven't come yet.
+- That data from an earlier release still opens. src/earlier_data/ has a small store that one saved.
 - That the history leaves out no entry when it's shown.
 - Everything that the page shows, including the preview and the download, and what happens with people acting at once, lost replies and crashes.
 

@@ -1,4 +1,5 @@
 // The names that people type. A form shows the message that follows a `where`.
+import calls
 import unicode
 
 pub type Name = Text
@@ -12,6 +13,13 @@ pub fn are_alike(first: Str, second: Str) -> Bool { key_of(first) == key_of(seco
 // Whether a name would show as nothing. A Name may, since earlier releases saved some that do.
 pub fn is_blank(name: Str) -> Bool {
   name.chars.all(c => is_unseen(c) or c == empty_braille_cell or unicode.category(c) is :control)
+}
+
+// Refuses a blank name in the words that an empty one gets, unless it's the one that's `saved`.
+pub fn check_not_blank(name: Str, saved: Str? = none, field: Str = "name") {
+  if name != saved and is_blank(name) {
+    fail calls.invalid("Enter a name of up to 80 characters.", field: field)
+  }
 }
 
 const empty_braille_cell: Char = '\u{2800}'

@@ -24,6 +24,7 @@ export query me(user: User, db: State) -> Me {
 
 export mutation rename(user: User, edit db: State, name: Edit<Name>) -> Name {
   new_name = name.over(name_of(db, user.id))
+  names.check_not_blank(new_name)
   db.names.put(user.id, new_name)
   new_name
 }
@@ -42,8 +43,10 @@ export mutation join(
   safe to repeat
 
   if not anyone_may_join { fail calls.forbidden("You need an invitation to join.") }
+  names.check_not_blank(name)
   account_mail.check_can_send()
   backend.sign_up_with_code(edit session, email, password, code, database, (draft, user) => {
+    if names.is_blank(name) { panic("a blank name was refused above") }
     draft.state.names.insert(user.id, name)
   })
 }

@@ -38,6 +38,7 @@ export mutation enter(
   program = desk.program(db, program_id)
   storm = estimate.to_storm(tx.new_id())
   if db.storms.has((program_id, storm.id)) { panic("a new id hasn't been used") }
+  names.check_not_blank(storm.name)
   check_fits(program, storm, tx.now)
   save(edit db, edit tx, desk, program, storm, note)
   storm.id
@@ -92,6 +93,7 @@ export mutation revise(
     fail calls.invalid("That's the same as the current estimate.")
   }
 
+  names.check_not_blank(storm.name, saved: saved.name)
   check_fits(program, storm, tx.now)
   save(edit db, edit tx, desk, program, storm, note)
   Revision(storm)

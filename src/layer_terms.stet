@@ -21,6 +21,7 @@ export mutation add(user: User, edit db: State, edit tx: Tx, program_id: Text, t
 
   access.permit(tx.role, :change_terms)
   program = access.desk(user).program(db, program_id)
+  names.check_not_blank(typed.name)
   layer = checked(db, tx.new_id(), typed)
   save(edit db, edit tx, program, LayerChange { before: none, after: layer })
 }
@@ -52,6 +53,7 @@ export mutation update(
   program = access.desk(user).program(db, program_id)
   saved = layer_in(program, id)
   typed = change.over(LayerForm(saved))
+  names.check_not_blank(typed.name, saved: saved.name)
   layer = checked(db, id, typed)
   if layer != saved {
     save(edit db, edit tx, program, LayerChange { before: saved, after: layer })

@@ -63,6 +63,7 @@ data Invitation { name: Name, email: Text, access: Access }
 
 Invitation is backend.Change {
   fn save(self, staff: Staff, edit db: State, edit tx: Tx) {
+    names.check_not_blank(@name)
     member = password_reset.invite(edit tx, @email, members.as_staff(staff), database)
     grant(staff, edit db, edit tx, member.id, @access)
     db.names.put(member.id, @name)

@@ -39,6 +39,7 @@ export mutation create(
 
   access.permit(tx.role, :change_terms)
   desk = access.desk(user)
+  check_names(details, none)
   layers: Tower = if renews is some(earlier) {
     copy_layers(desk.program(db, earlier), details)
   } else {
@@ -48,7 +49,9 @@ export mutation create(
   id = tx.new_id()
   if db.programs.has(id) { panic("a new id hasn't been used") }
   check_title_is_free(desk, db, id, details)
+  spec added = Terms { details, layers }
   db.put_terms(Program { id, details, layers })
+  prove stored.terms(db, id) == added
   id
 }
 
@@ -86,6 +89,7 @@ export mutation update(
     fail calls.invalid("A program's first day and currency can't change once it has storms.")
   }
 
+  check_names(typed, saved.details)
   check_title_is_free(desk, db, id, typed)
   if typed != saved.details { save_details(edit db, edit tx, saved, typed) }
   typed
@@ -131,6 +135,11 @@ export mutation delete(user: User, edit db: State, edit tx: Tx, seen: Seen<Progr
 }
 
 fn has_storms(db: State, id: Str) -> Bool { db.storms.count_under(id) > 0 }
+
+fn check_names(typed: Details, saved: Details?) {
+  names.check_not_blank(typed.insurer, saved: saved?.insurer, field: "insurer")
+  names.check_not_blank(typed.name, saved: saved?.name)
+}
 
 fn check_title_is_free(desk: Desk, db: State, id: Str, details: Details) {
   title = details.title()

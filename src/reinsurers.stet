@@ -37,6 +37,7 @@ export query holdings(user: User, db: State, id: Text) -> List<Holding> {
 export mutation add(edit db: State, edit tx: Tx, name: Name) -> Text {
   access.permit(tx.role, :change_terms)
   id = tx.new_id()
+  names.check_not_blank(name)
   check_name_is_free(db, id, name)
   db.reinsurers.insert(id, name)
   id
@@ -46,6 +47,7 @@ export mutation rename(edit db: State, edit tx: Tx, id: Text, name: Edit<Name>) 
   access.permit(tx.role, :change_terms)
   saved = db.reinsurers.get(id) else fail calls.not_found("There's no such reinsurer.")
   new_name = name.over(saved)
+  names.check_not_blank(new_name)
   check_name_is_free(db, id, new_name)
   db.reinsurers.put(id, new_name)
   new_name

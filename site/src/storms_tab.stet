@@ -1,6 +1,8 @@
 // A program's year at a glance, with its storms in date order.
 import locale
+import ../../share/names
 import ../../share/program { Program }
+import ../../share/storms { Storm }
 import ../../share/year { Year }
 import ./figure_table { FigureRow, FigureTable }
 import ./format
@@ -44,12 +46,15 @@ pub view StormsTab(program: Program) {
       <p class="row muted withdrawn">
         "Withdrawn, and not counted:"
         for storm in @withdrawn {
-          <a href="/programs/{program.id}/storms/{storm.id}">{storm.name}</a>
+          <a href="/programs/{program.id}/storms/{storm.id}">{link_text(storm)}</a>
         }
       </p>
     }
   </section>
 }
+
+// An earlier release may have saved a blank name, which would leave nothing to click.
+fn link_text(storm: Storm) -> Text { if names.is_blank(storm.name) { "Unnamed storm" } else { storm.name } }
 
 fn headings_for(year: Year) -> List<Text> {
   var headings: List<Text> = ["Loss"]
@@ -63,7 +68,7 @@ fn rows_for(year: Year) -> List<FigureRow> {
     var figures: List<Int> = [storm.loss]
     for cover in year.covers { figures.push(cover.layer.ceded(cover.payments[position])) }
     figures += [year.ceded(position), year.retained(position)]
-    rows.push(FigureRow { id: storm.id, title: storm.name, note: locale.date(storm.date), figures })
+    rows.push(FigureRow { id: storm.id, title: link_text(storm), note: locale.date(storm.date), figures })
   }
 
   rows

@@ -1,0 +1,2 @@
+
+2425287298 10795 14 2 5271
