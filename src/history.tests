@@ -1,9 +1,11 @@
 import calls { Edit, Seen }
 import test_tabs { css }
-import server/scenarios { wait }
+import server/scenarios { kill, start, wait }
+import ../share/storms { Storm }
+import ../share/year { day }
 import ./main { play }
 import ./people { Access, invited }
-import ./samples { harbor_program, millions, revision_to, sample_program, sample_year }
+import ./samples { Sample, harbor_program, millions, revision_to, sample_program, sample_year }
 import ./screens { table_in }
 import ./account
 import ./estimates
@@ -175,6 +177,97 @@ test "a program's details aren't in its history until it has a storm" with scena
     sample.change_details(details => { details.insurer = "Other Co" })
     sample.enter("Ada", "2025-08-01", 20_000)
     expect sample.lead.send(Server.history.latest(sample.id, none, 9)).newest.size == 1
+  })
+}
+
+test "a change that moves no money is in the program's history and its storm's"
+    with scenarios, test_tabs {
+  play(() => {
+    (sample, (ann, _)) = (harbor_program(), invited("ann", :analyst))
+    sample.enter("Ada", "2025-08-01", 20_000)
+    tab = ann.open_tab("/programs/{sample.id}/storms/{sample.storm("Ada").id}")
+    tab.type("Date", "2025-08-02")
+    tab.type("Note for the other analysts", "Landfall corrected")
+    tab.click("Save revision")
+    for address in [tab.address(), "/programs/{sample.id}?tab=history"] {
+      tab.visit(address)
+      expect tab.texts(css(".timeline h3")) == ["Ada was revised", "Ada was entered"]
+      expect tab.texts(css(".timeline > :first-child :is(.facts li, blockquote, .muted)"))
+        == ["Date: Aug 1, 2025 → Aug 2, 2025", "Landfall corrected", "This moved no money."]
+    }
+
+    expect ann.send(Server.statements.updates(sample.alder, sample.id, 9)).size == 1
+  })
+}
+
+// Bo is too small to reach the layer. So neither storm changes who bears the other, and moving the
+// layer concerns only Ada.
+type Named = ada | bo
+
+type Deed =
+  | revise_loss(Named)
+  | revise_date(Named)
+  | withdraw_and_restore(Named)
+  | rename_layer
+  | move_layer
+  | rename_program
+  | restart
+
+type Deeds = List<Deed> where it.size <= 8
+
+// Returns the headlines that it should add, oldest first, each with the storm that it concerns.
+fn carry_out(sample: Sample, deed: Deed, number: Int) -> List<(Text, Named?)> {
+  match deed {
+    :revise_loss(named) => {
+      seen = sample.storm(named.name)
+      sample.revise_to(Storm { ..seen, loss: seen.loss + 1_000 })
+      [("{named.name} was revised", named)]
+    }
+    :revise_date(named) => {
+      sample.revise_to(Storm { ..sample.storm(named.name), date: day("2025-09-1{number}") })
+      [("{named.name} was revised", named)]
+    }
+    :withdraw_and_restore(named) => {
+      for is_withdrawn in [true, false] { sample.set_withdrawn(named.name, is_withdrawn) }
+      [("{named.name} was withdrawn", named), ("{named.name} was restored", named)]
+    }
+    :rename_layer => {
+      sample.change_layer(0, layer => { layer.name = "Layer {number}" })
+      [("Layer {number} was changed", none)]
+    }
+    :move_layer => {
+      sample.change_layer(0, layer => { layer.bottom.amount += 1_000 })
+      [("{sample.program().layers[0].name} was changed", :ada)]
+    }
+    :rename_program => {
+      sample.change_details(details => { details.name = "Wind {number}" })
+      [("The program's name was changed", none)]
+    }
+    :restart => {
+      kill()
+      start([])
+      []
+    }
+  }
+}
+
+test "each screen's history has every change that concerns it, newest first" (deeds: Deeds)
+    with scenarios, test_tabs {
+  set_time_limit(3m)
+  play(() => {
+    sample = harbor_program()
+    sample.enter("ada", "2025-08-01", 20_000)
+    sample.enter("bo", "2025-07-01", 5_000)
+    var made: List<(Text, Named?)> = [("ada was entered", :ada), ("bo was entered", :bo)]
+    for number, deed in deeds { made += carry_out(sample, deed, number) }
+    made.reverse()
+
+    tab = sample.lead.open_tab("/programs/{sample.id}?tab=history")
+    expect tab.texts(css(".timeline h3")) == made.map(it => it.0)
+    for named in Named.all {
+      tab.visit("/programs/{sample.id}/storms/{sample.storm(named.name).id}")
+      expect tab.texts(css(".timeline h3")) == made.filter(it => it.1 == named).map(it => it.0)
+    }
   })
 }
 
