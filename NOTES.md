@@ -24,6 +24,7 @@ A *program* is one insurer's layers for one year.
 10. Each change to a storm is recorded, with who made it and what it moved, and that record is never altered. Every reinsurer whose amounts it moved is told.
 11. Nobody joins by an invitation whose sender has since been disabled or stopped being a lead. README.md gives the limits of this.
 12. Copying a program's layers never changes an amount's currency, nor gives a reinsurer a share in another insurer's program.
+13. The history shows every recorded change, newest first, even one that moved no money.
 
 ## Other rules that a user would notice
 - Amounts are whole units of the program's currency, up to 1,000bn, and a share has up to four decimals. Each reinsurer's part of each payment is rounded down, and the insurer keeps the remainder.
@@ -40,6 +41,7 @@ A *program* is one insurer's layers for one year.
 - An analyst whose revision is outdated is shown what has changed. They can then save their own figure on top of it. If they reload or come back to the form, and the storm has changed since they opened it, what they typed is quoted and not put back.
 - The history gives each author's name as it is now. People choose their own names, so a lead is also shown each author's email address. Analysts don't see each other's addresses, so if two people take the same name, only a lead can tell which of them made a change.
 - A change to a layer is taken as a correction, so every storm of the year is run again. A share can't start or end in the middle of a year.
+- A storm's own history has the changes that were made to it, and those that moved who bears it.
 - Changes to layers are in the history from the program's first storm on. So is each save that changes its insurer or name, as one entry with the old and new words. That moves no money, so it sends no notice, and isn't in any storm's own history.
 - A participant isn't shown a storm's whole loss. It sees only its own part, though it can work out a loss that ends inside one of its layers.
 - A statement lists only the storms that reached that reinsurer's layers, and only the changes that moved its amounts.

@@ -53,6 +53,10 @@ Proved for every change that the server can save, including by a route that's ad
 - No entry or notice is ever altered.
 - No person, reinsurer, insurer, program, layer or storm is given a blank name, though one that's saved may be kept or copied with its layer. Which characters count as blank is only tested.
 
+Proved of the history that an analyst is sent:
+- A program's has every saved entry, just as it was saved. A storm's has those that were made to that storm or moved its amounts, and no others.
+- They're in order of id, the highest first. An entry is only left out if as many as were asked for come before it, and the reply says whether any was. That a later entry gets a higher id, and that the page draws them all, are only tested.
+
 Proved of what a participant is sent, in src/privacy.stet:
 - Its statements, its notices and its first screen, and any refusal of those, are the same whoever else takes part and whatever their shares are. Nor do they depend on other layers, others' notices, the history and its notes, storms that didn't reach its layers, any part of a loss that's outside them, or programs that it has no part in. This takes its own saved notices as given, and what goes into those is proved above.
 - It's refused whole programs, the history and the list of reinsurers, in words that don't depend on what's saved.
@@ -68,7 +72,6 @@ Only tested:
 - That share/contract.stet means what the brief does. Generated years, and generated changes through the server, are compared with slow models.
 - Roles, invitations and signing in, and the other rules about names and about dates that haven't come yet.
 - That data from an earlier release still opens. src/earlier_data/ has a small store that one saved.
-- That the history leaves out no entry when it's shown.
 - Everything that the page shows, including the preview and the download, and what happens with people acting at once, lost replies and crashes.
 
 ## The code

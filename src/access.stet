@@ -86,6 +86,15 @@ pub fn Desk.storm(self, db: State, program_id: Str, id: Str) -> Storm {
 
 // The oldest comes first.
 pub fn Desk.change_keys(self, db: State, program_id: Str) -> List<(Text, Text)> {
+  claim every key in result { key.0 == program_id and db.history.row(key) is not none }
+  claim every id: Text {
+    db.history.row((program_id, id)) is none or result.has((program_id, id))
+  }
+
+  claim every j in 0..result.size {
+    every i in 0..j { result[i].1 < result[j].1 }
+  }
+
   db.history.all().under(program_id).keys()
 }
 

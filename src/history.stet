@@ -8,6 +8,7 @@ import ../share/statement { Event, Shift }
 import ./access
 import ./account
 import ./recorded
+import ./roles { Role }
 import ./state { Change, Notice, State }
 import ./stored
 
@@ -149,9 +150,27 @@ export query latest(
     }
   }
 
+  claim succeeds == (user.role >= Role.analyst.rank())
+  claim if succeeds { are_latest(result, db, program_id, storm_id, count) }
+
   desk = access.desk(user)
   var newest = List<Entry>()
-  for (_, id) in desk.change_keys(db, program_id).reversed() {
+  keys = desk.change_keys(db, program_id).reversed()
+  for done, (_, id) in keys {
+    invariant newest.size <= count
+    invariant every entry in newest { belongs(db, program_id, entry.id, storm_id) }
+    invariant every entry in newest {
+      every i in done..keys.size { keys[i].1 < entry.id }
+    }
+
+    invariant every j in 0..newest.size {
+      every i in 0..j { newest[i].id > newest[j].id }
+    }
+
+    invariant every i in 0..done {
+      if belongs(db, program_id, keys[i].1, storm_id) { newest.any(it => it.id == keys[i].1) }
+    }
+
     change = desk.change(db, program_id, id)
     if storm_id is some(wanted) and not concerns(change, wanted) { continue }
     if newest.size == count { return Entries { newest, has_more: true } }
@@ -172,4 +191,40 @@ export query latest(
 
 fn concerns(change: Change, storm_id: Str) -> Bool {
   change.cause.storm_id() == storm_id or change.movements.any(it => it.storm_id == storm_id)
+}
+
+// The entries are newest first, and one that belongs is only left out if `count` newer ones are
+// shown. `has_more` says whether any was.
+spec fn are_latest(
+  shown: Entries,
+  db: State,
+  program_id: Str,
+  storm_id: Text?,
+  count: Int,
+) -> Bool {
+  newest = shown.newest
+  (every entry in newest { belongs(db, program_id, entry.id, storm_id) })
+    and (every j in 0..newest.size {
+      every i in 0..j { newest[i].id > newest[j].id }
+    })
+    and newest.size <= count
+    and (every id: Text {
+      if belongs(db, program_id, id, storm_id) and not newest.any(it => it.id == id) {
+        shown.has_more and newest.size == count and every entry in newest { entry.id > id }
+      }
+    })
+    and if shown.has_more {
+      any id: Text {
+        belongs(db, program_id, id, storm_id) and not newest.any(it => it.id == id)
+      }
+    }
+}
+
+// Every saved change belongs in the program's history. A storm's has those that were made to it or
+// moved its amounts.
+spec fn belongs(db: State, program_id: Str, id: Str, storm_id: Text?) -> Bool {
+  change = stored.change(db, program_id, id) else return false
+  wanted = storm_id else return true
+  (change.cause is :storm(made) and made.after.id == wanted)
+    or any movement in change.movements { movement.storm_id == wanted }
 }

@@ -54,7 +54,9 @@ pub view StormsTab(program: Program) {
 }
 
 // An earlier release may have saved a blank name, which would leave nothing to click.
-fn link_text(storm: Storm) -> Text { if names.is_blank(storm.name) { "Unnamed storm" } else { storm.name } }
+fn link_text(storm: Storm) -> Text {
+  if names.is_blank(storm.name) { "Unnamed storm" } else { storm.name }
+}
 
 fn headings_for(year: Year) -> List<Text> {
   var headings: List<Text> = ["Loss"]
@@ -68,7 +70,12 @@ fn rows_for(year: Year) -> List<FigureRow> {
     var figures: List<Int> = [storm.loss]
     for cover in year.covers { figures.push(cover.layer.ceded(cover.payments[position])) }
     figures += [year.ceded(position), year.retained(position)]
-    rows.push(FigureRow { id: storm.id, title: link_text(storm), note: locale.date(storm.date), figures })
+    rows.push(FigureRow {
+      id: storm.id,
+      title: link_text(storm),
+      note: locale.date(storm.date),
+      figures,
+    })
   }
 
   rows
