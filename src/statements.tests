@@ -42,7 +42,7 @@ test "a program that a reinsurer has no share in looks like one that doesn't exi
 test "one program's storms use up none of another's cover" with scenarios {
   play(() => {
     first = sample_year()
-    details = Details { ..gulf_wind(), insurer: "Delta Mutual" }
+    details = Details { ..gulf_wind(), name: "Flood" }
     second = Sample { ..first, id: first.lead.send(Server.programs.create(details, first.id)) }
     second.enter("Ada", "2026-07-01", 20)
     for (sample, owed) in [(first, 18_000_000), (second, 6_000_000)] {
