@@ -12,7 +12,7 @@ pub fn are_alike(first: Str, second: Str) -> Bool { key_of(first) == key_of(seco
 
 // Whether a name would show as nothing. A Name may, since earlier releases saved some that do.
 pub fn is_blank(name: Str) -> Bool {
-  name.chars.all(c => is_unseen(c) or c == empty_braille_cell or unicode.category(c) is :control)
+  name.chars.all(c => is_unseen(c) or c == empty_braille_cell or is_control(c))
 }
 
 // Refuses a blank name in the words that an empty one gets, unless it's the one that's `saved`.
@@ -23,6 +23,9 @@ pub fn check_not_blank(name: Str, saved: Str? = none, field: Str = "name") {
 }
 
 const empty_braille_cell: Char = '\u{2800}'
+
+// unicode.category would add its tables to what the page downloads.
+fn is_control(c: Char) -> Bool { c is '\u{0}'..='\u{1f}' | '\u{7f}'..='\u{9f}' }
 
 fn is_unseen(c: Char) -> Bool { c.is_space() or unicode.is_default_ignorable(c) }
 
