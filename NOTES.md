@@ -32,7 +32,8 @@ A *program* is one insurer's layers for one year.
 - A layer's annual limit is for the whole layer. If reinsurers have taken 80% of it, they pay at most 80% of the limit.
 - A layer's shares may add up to less than 100%, and there may be gaps between layers. The insurer bears both.
 - A program's year runs from its first day to the day before the anniversary. Once it has a storm, its first day and currency are fixed, and it can't be deleted.
-- A new program can start with a copy of another's layers. Its shares come too only if the two insurers' names are alike, as names are compared below, and otherwise the form says that they won't. Choosing that program sets the form's currency to its own, and a copy in any other is refused. A lead can still correct the currency afterwards, until the first storm, which converts nothing.
+- A new program can start with a copy of another's layers. Choosing that program sets the form's currency to its own, and a copy in any other is refused. A lead can still correct the currency until the first storm, and no amount is converted.
+- Shares are only copied if the two insurers' names are alike, as names are compared below. Otherwise the form says that they won't be. Changing a program's insurer later leaves its shares as they are.
 - Of two storms on the same day, the one that was entered first comes first, and nobody can swap them. The order can change which storm a payment belongs to, but not what a layer pays for the year. Through rounding, it can also move a reinsurer's total for the year, by less than one unit of the currency for each storm in each of its layers. The insurer bears the difference.
 - A storm can't be dated later than it's today anywhere in the world.
 - Names have to differ by more than case, spacing, full-width letters or invisible marks: reinsurers', a program's storms' and layers', and those of one insurer's programs that start in the same year.
