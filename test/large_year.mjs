@@ -88,6 +88,19 @@ async function runYear() {
   const shifts = (await call("statements/updates", { ...last, count: 1000 })).flatMap((it) => it.shifts);
   assert.equal(shifts.reduce((sum, shift) => sum + shift.after - shift.before, 0), expectedOwed());
   assert.equal((await call("history/latest", { program_id, count: 20 })).newest.length, 20);
+
+  const renamed = { ...details, insurer: "Larger Mutual" };
+  await call("programs/update", { id: program_id, details: { was: details, now: renamed } });
+  const { newest } = await call("history/latest", { program_id, count: 1000 });
+  assert.equal(newest.length, storms.length + 1);
+  assert.deepEqual(newest[0].movements, []);
+
+  for (const [insurer, count] of [[renamed.insurer, shares.length], ["Another Mutual", 0]]) {
+    const next_year = { ...details, insurer, first_day: "2025-01-01" };
+    const id = await call("programs/create", { details: next_year, renews: program_id });
+    const copy = await call("programs/get", { id });
+    assert.deepEqual(copy.layers.map((layer) => layer.shares.length), layers.map(() => count));
+  }
   console.log(`The slowest call took ${Math.round(slowest)} ms.`);
 }
 
