@@ -2,6 +2,7 @@
 import ./contract
 import ./money { Amount, Percent, part_of, whole }
 import ./names { Name }
+import ./reinstatement { Reinstatement }
 import ./storms { Storm }
 
 pub type SharePercent = Percent where 0 < it <= 100, "Enter a share above 0 and up to 100."
@@ -16,7 +17,13 @@ pub data Layer {
   top: Amount,
   annual_limit: Amount,
   shares: List<Share>,
-} where bottom < top and annual_limit > 0 and fit_in_a_layer(shares) and are_distinct(shares)
+  reinstatement: Reinstatement = Reinstatement {},
+}
+  where bottom < top
+    and annual_limit > 0
+    and fit_in_a_layer(shares)
+    and are_distinct(shares)
+    and reinstatement.fits(top - bottom)
 
 pub fn are_distinct(shares: [Share]) -> Bool {
   shares.all(share => shares.count(other => other.reinsurer_id == share.reinsurer_id) == 1)

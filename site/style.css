@@ -27,7 +27,9 @@ main section { row-gap: 1rem }
 .workbench { display: grid; grid-template-columns: minmax(0, 1fr); gap: 2rem; align-items: start }
 @media (min-width: 60rem) { .workbench { grid-template-columns: 22rem minmax(0, 1fr) } }
 .preview .empty { border: 1px dashed var(--input); border-radius: var(--radius); max-width: none }
-dialog.roomy { width: 38rem }
+dialog.roomy { width: 52rem }
+.fieldset-row { display: grid; grid-template-columns: repeat(auto-fit, minmax(min(20rem, 100%), 1fr)); gap: 1.5rem 2.5rem; align-items: start }
+.rate-fields { display: grid; grid-template-columns: repeat(auto-fill, minmax(6rem, 1fr)); gap: .5rem; align-items: start }
 .share-fields { display: grid; gap: .5rem }
 .share-fields > .row { display: grid; grid-template-columns: 1fr 8rem auto }
 .share-fields .input input { min-width: 0; text-align: end }

@@ -6,6 +6,7 @@ import ../share/layer_form { LayerForm }
 import ../share/layers { Layer, Share }
 import ../share/names
 import ../share/program { Program }
+import ../share/reinstatement { Reinstatement }
 import ./access
 import ./history
 import ./recorded { is_replaced }
@@ -116,6 +117,9 @@ spec fn is_as_typed(layer: Layer, typed: LayerForm) -> Bool {
   (layer.name, layer.bottom, layer.top) == (typed.name, typed.bottom.amount, typed.top.amount)
     and layer.annual_limit == typed.annual_limit.amount
     and layer.shares == typed.shares
+    and layer.reinstatement.premium == typed.premium?.amount
+    and layer.reinstatement.rates == typed.rates
+    and layer.reinstatement.is_pro_rata == typed.is_pro_rata
 }
 
 fn layer_in(program: Program, id: Str) -> Layer {
@@ -134,8 +138,18 @@ fn checked(db: State, id: Str, typed: LayerForm) -> Layer {
     fail calls.invalid("Enter a limit above 0.", field: "annual_limit")
   }
 
+  reinstatement = Reinstatement {
+    premium: typed.premium?.amount,
+    rates: typed.rates,
+    is_pro_rata: typed.is_pro_rata,
+  }
+
+  if not reinstatement.fits(top - bottom) {
+    fail calls.invalid("Buying cover back can't cost more than the cover.", field: "premium")
+  }
+
   check_shares(db, typed.shares)
-  Layer { id, name: typed.name, bottom, top, annual_limit, shares: typed.shares }
+  Layer { id, name: typed.name, bottom, top, annual_limit, shares: typed.shares, reinstatement }
 }
 
 fn check_shares(db: State, shares: [Share]) {

@@ -14,8 +14,8 @@ import ./programs
 import ./layer_terms
 import ./estimates
 
-// `id` is the program's, and `alder` and `boreal` are the reinsurers'.
-pub data Sample { lead: TestClient, id: Text, alder: Text, boreal: Text }
+// `id` is the program's, and the others are the reinsurers'.
+pub data Sample { lead: TestClient, id: Text, alder: Text, boreal: Text, castellan: Text = "" }
 
 // Lower runs from 10m to 30m, and pays up to 30m a year. Alder has 60% of it, and Boreal 30%.
 // Upper runs from 40m to 90m, and pays up to 50m a year. Boreal has all of it.
@@ -61,6 +61,37 @@ pub fn harbor_program() -> Sample {
     Share { reinsurer_id: alder, percent: 25 },
   ])))
   Sample { lead, id, alder, boreal: "" }
+}
+
+// First runs from 10m to 30m, pays up to 40m a year, and has a premium of 4m. Alder has 25% of it,
+// and Boreal 50%. Second runs from 30m to 80m, pays up to 50m, and has a premium of 2m. Castellan
+// has 40% of it.
+pub fn priced_program() -> Sample {
+  lead = signed_in("lead")
+  alder = lead.send(Server.reinsurers.add("Alder Re"))
+  boreal = lead.send(Server.reinsurers.add("Boreal"))
+  castellan = lead.send(Server.reinsurers.add("Castellan"))
+  id = lead.send(Server.programs.create(Details { ..harbor_wind(), currency: :usd }, none))
+  first = typed_layer("First", 10, 30, 40, [
+    Share { reinsurer_id: alder, percent: 25 },
+    Share { reinsurer_id: boreal, percent: 50 },
+  ])
+  second = typed_layer("Second", 30, 80, 50, [Share { reinsurer_id: castellan, percent: 40 }])
+  lead.send(Server.layer_terms.add(id, LayerForm { ..first, premium: millions(4) }))
+  lead.send(Server.layer_terms.add(id, LayerForm { ..second, premium: millions(2) }))
+  Sample { lead, id, alder, boreal, castellan }
+}
+
+// Second buys nothing back. In millions, with what each reinsurer is due in brackets:
+//
+//     Storm  Loss  First  Bought back  Charge  Alder        Boreal     Castellan  Insurer
+//     Ada      25     15           15       3  3.75 (0.75)  7.5 (1.5)          0    13.75
+//     Bea      40     20            5       1  5    (0.25)  10  (0.5)          4    21
+pub fn priced_year() -> Sample {
+  sample = priced_program()
+  sample.enter("Ada", "2025-08-01", 25)
+  sample.enter("Bea", "2025-09-01", 40)
+  sample
 }
 
 pub fn millions(count: Int) -> TypedAmount { TypedAmount { amount: count * 1_000_000 } }

@@ -7,6 +7,7 @@ import ../../share/layer_form { LayerForm }
 import ../../share/layers { Layer, Share }
 import ../../share/money { Percent }
 import ../../share/program { Program }
+import ../../share/reinstatement { max_rates }
 import ../../share/typed_amount { TypedAmount }
 import ../../src/layer_terms
 import ../../src/reinsurers { Reinsurer }
@@ -63,7 +64,56 @@ view LayerFields(edit layer: Draft<LayerForm>, reinsurers: List<Reinsurer>) {
     <Field label="Ends at" value={edit @layer.top} placeholder="75m" required/>
     <Field label="Most in a year" value={edit @layer.annual_limit} placeholder="100m" required/>
   </div>
-  <ShareFields shares={edit @layer.shares} reinsurers={reinsurers}/>
+  <div class="fieldset-row">
+    <ShareFields shares={edit @layer.shares} reinsurers={reinsurers}/>
+    <ReinstatementFields layer={edit @layer}/>
+  </div>
+}
+
+view ReinstatementFields(edit layer: Draft<LayerForm>) {
+  <fieldset class="stack">
+    <legend>"Buying cover back"</legend>
+    <div class="hinted">
+      <Field label="Premium" value={edit @layer.premium} aria-describedby="premium-hint"/>
+      <small id="premium-hint" class="muted">
+        "The whole layer's price for the year, such as 4m. Leave it empty for none."
+      </small>
+    </div>
+    <div class="hinted">
+      <div class="rate-fields">
+        for i in 0..@layer.rates.size {
+          <Field
+            label="Rate {i + 1} (%)"
+            inputmode="numeric"
+            value={edit @layer.rates[i]}
+            required
+          />
+        }
+      </div>
+      <small class="muted">
+        "For the first reinstatement, the second and so on. The last applies to any further ones."
+      </small>
+      <div class="row">
+        <button
+          type="button"
+          class="small"
+          disabled={@layer.rates.size >= max_rates}
+          on.click={_ = @layer.rates.add()}
+        >
+          "Add a rate"
+        </button>
+        <button
+          type="button"
+          class="small ghost"
+          disabled={@layer.rates.size <= 1}
+          on.click={_ = @layer.rates.pop()}
+        >
+          "Remove the last rate"
+        </button>
+      </div>
+    </div>
+    <label><input type="checkbox" checked={edit @layer.is_pro_rata}/>"Pro rata as to time"</label>
+  </fieldset>
 }
 
 view ShareFields(edit shares: Draft<List<Share>>, reinsurers: List<Reinsurer>) {

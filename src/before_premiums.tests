@@ -1,0 +1,45 @@
+// Starts the server on data from the last release that had no premiums.
+//
+// before_premiums/ is the store of a server that was built with saved/0001 to 0003. Its lead set up
+// samples.priced_year, but with no premiums, and with an annual limit of 30m for First. They raised
+// that to 40m after entering the storms.
+import server/scenarios { kill, start, write_file }
+import ../share/reinstatement { Reinstatement }
+import ./account { signed_in }
+import ./history
+import ./home
+import ./main { play }
+import ./reinsurers
+import ./samples { Sample }
+import ./statements
+
+const files = embed "before_premiums/"
+
+fn start_before_premiums() -> Sample {
+  kill()
+  for (name, bytes) in files { write_file("earlier/{name}", bytes) }
+  start(["DATA=earlier"])
+  lead = signed_in("lead")
+  :analyst([program]) = lead.send(Server.home.get()) else panic("it has one program")
+  ids = lead.send(Server.reinsurers.list()).map(it => it.id)
+  Sample { lead, id: program.id, alder: ids[0], boreal: ids[1], castellan: ids[2] }
+}
+
+test "old layers open with no premium, and keep their amounts, history and notices" with scenarios {
+  play(() => {
+    sample = start_before_premiums()
+    no_premium = Reinstatement { premium: none, rates: [100], is_pro_rata: false }
+    expect sample.program().layers.map(it => it.reinstatement) == [no_premium, no_premium]
+    expect sample.lead.send(Server.statements.get(sample.alder, sample.id)).statement.owed()
+      == 8_750_000
+
+    entries = sample.lead.send(Server.history.latest(sample.id, none, 9)).newest
+    expect entries.size == 3
+      and entries[0].cause is :layer(change)
+      and change.after == sample.program().layers[0]
+    expect entries[0].movements.map(it => it.amount()) == [1_250_000, 2_500_000, -3_750_000]
+    told = sample.lead.send(Server.statements.updates(sample.alder, sample.id, 9))
+    expect told.flat_map(it => it.shifts).map(it => (it.before, it.after))
+      == [(3_750_000, 5_000_000), (0, 3_750_000), (0, 3_750_000)]
+  })
+}

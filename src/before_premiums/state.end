@@ -1,0 +1,2 @@
+
+3729311661 14642 16 2 5398
