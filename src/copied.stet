@@ -18,19 +18,18 @@ pub spec fn is_copy(added: Terms, source: Terms) -> Bool {
   opaque
   added.details.currency == source.details.currency
     and if names.are_alike(added.details.insurer, source.details.insurer) returns is_renewal {
-      if is_renewal {
-        added.layers == source.layers
-      } else {
-        are_unshared(added.layers, source.layers)
-      }
+      are_copies(added.layers, source.layers, is_renewal)
     }
 }
 
-// These are the same layers, with nobody taking part.
-spec fn are_unshared(copies: [Layer], layers: [Layer]) -> Bool {
+// These are the same layers with no premiums, and with nobody taking part unless it's a renewal.
+spec fn are_copies(copies: [Layer], layers: [Layer], is_renewal: Bool) -> Bool {
   copies.size == layers.size and every i, layer in layers {
     (copies[i].name, copies[i].bottom, copies[i].top) == (layer.name, layer.bottom, layer.top)
-      and copies[i].annual_limit == layer.annual_limit
-      and copies[i].shares.is_empty()
+      and (copies[i].id, copies[i].annual_limit) == (layer.id, layer.annual_limit)
+      and copies[i].reinstatement.premium is none
+      and copies[i].reinstatement.rates == layer.reinstatement.rates
+      and copies[i].reinstatement.is_pro_rata == layer.reinstatement.is_pro_rata
+      and if is_renewal { copies[i].shares == layer.shares } else { copies[i].shares.is_empty() }
   }
 }

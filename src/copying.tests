@@ -4,11 +4,12 @@ import test_tabs { BrowserTab, css }
 import server/scenarios
 import ../share/layers { Layer }
 import ../share/program { Details, Program }
+import ../share/reinstatement { Reinstatement }
 import ./home
 import ./main { play }
 import ./people { invited }
 import ./programs
-import ./samples { Sample, harbor_program, harbor_wind }
+import ./samples { Sample, harbor_program, harbor_wind, priced_year }
 import ./statements
 
 // Fills in the form for a new program, to start with the sample's layers.
@@ -98,5 +99,25 @@ test "the form's warning follows the insurer and the program that's chosen"
     expect not tab.is_visible(no_shares)
     tab.click("Create program")
     expect tab.texts(css("h1")) == ["Summit · Wind 2026"] and not tab.is_visible("First")
+  })
+}
+
+test "a copy keeps the rates and the choice about time, but not the premium"
+    with scenarios, test_tabs {
+  insurer = each("Harbor Mutual", "Summit")
+  play(() => {
+    sample = priced_year()
+    sample.change_layer(0, layer => {
+      layer.rates = [100, 50]
+      layer.is_pro_rata = true
+    })
+
+    tab = begin_copy(sample, insurer)
+    expect tab.is_visible("Premiums won't be copied, because they're agreed afresh each year.")
+    tab.click("Create program")
+    renewal = Sample { ..sample, id: all_programs(sample)[0].id }
+    expect renewal.program().layers.map(it => it.reinstatement)
+      == [Reinstatement { premium: none, rates: [100, 50], is_pro_rata: true }, Reinstatement {}]
+    expect sample.program().layers[0].reinstatement.premium == 4_000_000
   })
 }

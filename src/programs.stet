@@ -4,6 +4,7 @@ import server/backend { Tx, User }
 import ../share/causes { DetailsChange }
 import ../share/layers { Layer, Tower }
 import ../share/program { Details, Program }
+import ../share/reinstatement { Reinstatement }
 import ./access
 import ./access { Desk }
 import ./copied
@@ -68,10 +69,16 @@ fn copy_layers(source: Program, details: Details) -> Tower {
     fail calls.invalid("Layers can only be copied into the same currency.", field: "currency")
   }
 
-  if names.are_alike(details.insurer, source.details.insurer) { return source.layers }
+  // A premium is agreed afresh each year.
+  unpriced = source.layers.map(layer => Layer {
+    ..layer,
+    reinstatement: Reinstatement { ..layer.reinstatement, premium: none },
+  })
+
+  if names.are_alike(details.insurer, source.details.insurer) { return unpriced }
 
   // A share would show this program to a reinsurer that only agreed to cover another insurer.
-  source.layers.map(layer => Layer { ..layer, shares: [] })
+  unpriced.map(layer => Layer { ..layer, shares: [] })
 }
 
 export mutation update(

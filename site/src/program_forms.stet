@@ -46,6 +46,9 @@ pub view NewProgramDialog(earlier: List<Program>, on.close) {
               "Shares won't be copied, because that's another insurer's program."
             }
           </small>
+          <small class="muted" role="status">
+            if @source is not none { "Premiums won't be copied, because they're agreed afresh each year." }
+          </small>
         </div>
       }
       <FormButtons label="Create program" on.cancel={on.close()}/>
