@@ -2,7 +2,8 @@
 import ./contract
 import ./money { Amount, Percent, part_of, whole }
 import ./names { Name }
-import ./reinstatement { Reinstatement }
+import ./program { Details }
+import ./reinstatement { BuyBack, Reinstatement }
 import ./storms { Storm }
 
 pub type SharePercent = Percent where 0 < it <= 100, "Enter a share above 0 and up to 100."
@@ -76,6 +77,20 @@ pub fn Layer.payments(self, storms: [Storm]) -> List<Amount> {
   payments
 }
 
+// What's bought back after each of a year's storms, if they come in this order.
+pub fn Layer.buy_backs(self, details: Details, storms: [Storm]) -> List<BuyBack> {
+  most = max(0, @annual_limit - @width())
+  var buy_backs = List<BuyBack>(), earlier: Amount = 0
+  for done, payment in @payments(storms) {
+    amount = min(payment, most - earlier)
+    charge = @reinstatement.charge(@width(), earlier, amount, details, storms[done].date)
+    buy_backs.push(BuyBack { amount, charge })
+    earlier += amount
+  }
+
+  buy_backs
+}
+
 // How much of the layer reinsurers have taken. The insurer bears the rest.
 pub fn Layer.placed(self) -> Percent { Percent.units(@shares.sum(share => share.percent.units)) }
 
@@ -92,7 +107,7 @@ pub fn Layer.share_of(self, reinsurer_id: Str) -> Percent {
   @shares.first_where(share => share.reinsurer_id == reinsurer_id)?.percent else 0
 }
 
-// What all the reinsurers together owe of one of the layer's payments.
+// What all the reinsurers together owe of one of the layer's payments, or are due of a charge.
 pub fn Layer.ceded(self, payment: Amount) -> Int {
   claim result == contract.all_parts(self, payment)
   claim 0 <= result <= payment

@@ -14,7 +14,7 @@ pub data Details { insurer: Name, name: Name, first_day: FirstDay, currency: Cur
 // `storms` is in the order that they were entered.
 pub data Program { key id: Text, details: Details, layers: Tower = [], storms: List<Storm> = [] }
 
-pub fn Program.run(self) -> Year { year.run(@layers, @storms) }
+pub fn Program.run(self) -> Year { year.run(@details, @layers, @storms) }
 
 // All of its storms, even those that are withdrawn.
 pub fn Program.by_date(self) -> List<Storm> {
@@ -80,4 +80,11 @@ pub fn Details.last_day(self) -> time.Date {
   anniversary =
     time.Date.of(next_year, @first_day.month, @first_day.day) else time.Date.of(next_year, 3, 1)
   anniversary?.plus_days(-1) else panic("a first day is far from the calendar's ends")
+}
+
+pub fn Details.day_count(self) -> Int { @last_day().day_number() - @first_day.day_number() + 1 }
+
+// How many of the year's days are on or after this date. A preview's date may be outside the year.
+pub fn Details.days_left(self, date: time.Date) -> Int {
+  (@last_day().day_number() - date.day_number() + 1).clamp(0, @day_count())
 }

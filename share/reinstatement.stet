@@ -1,5 +1,7 @@
 // When a storm uses up a layer, the insurer buys that cover back for later storms.
+import time
 import ./money { Amount }
+import ./program { Details }
 
 pub const max_rates = 5
 
@@ -16,4 +18,42 @@ pub data Reinstatement { premium: Amount? = none, rates: Rates = [100], is_pro_r
 pub fn Reinstatement.fits(self, width: Amount) -> Bool {
   premium = @premium else return true
   @rates.all(rate => premium * rate <= width * 100)
+}
+
+// How much of a layer is bought back after one storm, and what the whole layer charges for that.
+pub data BuyBack { amount: Amount, charge: Amount }
+
+// The charge for buying back `amount` on `date`, once `earlier` has been bought back in that year.
+pub fn Reinstatement.charge(
+  self,
+  width: Amount,
+  earlier: Amount,
+  amount: Amount,
+  details: Details,
+  date: time.Date,
+) -> Amount {
+  require width > 0 and @fits(width)
+
+  premium = @premium else return 0
+  (days_left, days) = if @is_pro_rata {
+    (details.days_left(date), details.day_count())
+  } else {
+    (1, 1)
+  }
+
+  // The product can have 29 digits, and there's only one division, so that it's rounded only once.
+  Int(i128(premium) * at_rates(@rates, width, earlier, amount) * days_left / (100 * width * days))
+}
+
+// Adds up each rate times the part of `amount` that goes at that rate.
+fn at_rates(rates: Rates, width: Amount, earlier: Amount, amount: Amount) -> Int {
+  var total = 0, reached: Int = earlier
+  end = earlier + amount
+  for i, rate in rates {
+    next = if i == rates.size - 1 { end } else { ((i + 1) * width).clamp(reached, end) }
+    total += rate * (next - reached)
+    reached = next
+  }
+
+  total
 }

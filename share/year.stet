@@ -3,10 +3,12 @@
 import ./contract
 import ./layers { Layer, Tower }
 import ./money { Amount, part_of }
+import ./program { Details }
+import ./reinstatement { BuyBack }
 import ./storms { Storm }
 
-// A layer, and what it pays for each of the year's storms.
-pub data Cover { layer: Layer, payments: List<Amount> }
+// A layer, and what it pays and buys back for each of the year's storms.
+pub data Cover { layer: Layer, payments: List<Amount>, buy_backs: List<BuyBack> }
 
 pub fn Cover.used(self) -> Int { @payments.sum() }
 pub fn Cover.left(self) -> Int { @layer.annual_limit - @used() }
@@ -22,6 +24,12 @@ pub fn Cover.owed_by(self, reinsurer_id: Str, position: Size) -> Amount {
   part_of(@payments[position], @layer.share_of(reinsurer_id))
 }
 
+pub fn Cover.premium_due(self, reinsurer_id: Str, position: Size) -> Amount {
+  charge = @buy_backs[position].charge
+  if charge == 0 { return 0 }  // Most are, and this saves looking for the share.
+  part_of(charge, @layer.share_of(reinsurer_id))
+}
+
 // `storms` is in date order, and the methods below know a storm by its position there.
 pub type Year { pub readonly storms: List<Storm>, pub readonly covers: List<Cover> }
   claim every cover in @covers {
@@ -35,7 +43,7 @@ pub type Year { pub readonly storms: List<Storm>, pub readonly covers: List<Cove
 pub spec fn Year.layers(self) -> [Layer] { @covers.map(cover => cover.layer) }
 
 // `entered` is the storms in the order that they were entered.
-pub fn run(tower: Tower, entered: [Storm]) -> Year {
+pub fn run(details: Details, tower: Tower, entered: [Storm]) -> Year {
   claim is_permutation(result.storms, entered.filter(storm => not storm.is_withdrawn))
   claim every i in 1..result.storms.size { result.storms[i - 1].date <= result.storms[i].date }
   claim result.layers() == tower
@@ -48,7 +56,11 @@ pub fn run(tower: Tower, entered: [Storm]) -> Year {
   ordered = storms.in_order(entered)
   Year {
     storms: ordered,
-    covers: tower.map(layer => Cover { layer, payments: layer.payments(ordered) }),
+    covers: tower.map(layer => Cover {
+      layer,
+      payments: layer.payments(ordered),
+      buy_backs: layer.buy_backs(details, ordered),
+    }),
   }
 }
 
@@ -76,6 +88,20 @@ pub fn Year.retained(self, position: Size) -> Int {
   @storms[position].loss - @ceded(position)
 }
 
+// The reinstatement premium that a reinsurer is due for a storm, under all of the layers.
+pub fn Year.premium_due(self, reinsurer_id: Str, position: Size) -> Int {
+  require position < @storms.size
+
+  @covers.sum(cover => cover.premium_due(reinsurer_id, position))
+}
+
+// The reinstatement premiums that the insurer pays for a storm.
+pub fn Year.premium_paid(self, position: Size) -> Int {
+  require position < @storms.size
+
+  @covers.sum(cover => cover.layer.ceded(cover.buy_backs[position].charge))
+}
+
 // Adds up a figure over every storm, as in `year.total(position => year.ceded(position))`.
 pub fn Year.total(self, figure: fn(Size) -> Int) -> Int {
   var total = 0
@@ -88,12 +114,18 @@ pub fn Year.total_ceded(self) -> Int { @total(position => @ceded(position)) }
 pub fn Year.total_retained(self) -> Int { @total(position => @retained(position)) }
 
 // No loss is recovered twice: the reinsurers together never owe more than a storm cost.
-pub proof fn insurer_never_profits(tower: Tower, entered: [Storm], position: Size) {
-  require position < run(tower, entered).storms.size
-  claim run(tower, entered).retained(position) >= 0
-  claim run(tower, entered).ceded(position) <= run(tower, entered).storms[position].loss
+pub proof fn insurer_never_profits(
+  details: Details,
+  tower: Tower,
+  entered: [Storm],
+  position: Size,
+) {
+  require position < run(details, tower, entered).storms.size
+  claim run(details, tower, entered).retained(position) >= 0
+  claim run(details, tower, entered).ceded(position)
+    <= run(details, tower, entered).storms[position].loss
 
-  year = run(tower, entered)
+  year = run(details, tower, entered)
   ceded_fits_in_the_loss(year.covers, position, year.storms[position].loss)
 }
 

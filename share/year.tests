@@ -1,6 +1,8 @@
 import time
 import ./layers { Share }
 import ./money { Percent }
+import ./program { gulf_wind }
+import ./reinstatement { Rates, Reinstatement }
 
 pub fn day(text: Str) -> time.Date { time.Date.parse(text) else panic("not a date") }
 
@@ -36,7 +38,7 @@ pub fn two_layers() -> Tower {
 }
 
 test "storms use up a layer in date order, and not in the order that they were entered" {
-  year = run(two_layers(), [
+  year = run(gulf_wind(), two_layers(), [
     storm("Cy", "2026-10-01", 1_000), storm("Ada", "2026-08-01", 250),
     storm("Bo", "2026-09-01", 450),
   ])
@@ -50,11 +52,14 @@ test "storms use up a layer in date order, and not in the order that they were e
 
 test "a loss at either edge of a layer" {
   (loss, paid) = each((0, 0), (100, 0), (101, 1), (300, 200), (301, 200), (money.max_amount, 200))
-  expect run(two_layers(), [storm("Ada", "2026-08-01", loss)]).covers[0].payments == [paid]
+  expect run(gulf_wind(), two_layers(), [storm("Ada", "2026-08-01", loss)]).covers[0].payments
+    == [paid]
 }
 
 test "of two storms on one day, the one that was entered first is paid first" {
-  year = run(two_layers(), [storm("Zed", "2026-08-01", 300), storm("Ada", "2026-08-01", 300)])
+  year = run(gulf_wind(), two_layers(), [
+    storm("Zed", "2026-08-01", 300), storm("Ada", "2026-08-01", 300),
+  ])
   expect year.storms[0].name == "Zed" and year.covers[0].payments == [200, 100]
 }
 
@@ -70,23 +75,27 @@ test "the order of one day's storms can move a reinsurer's total by rounding, bu
 
   (first, second, owed) =
     each((17_000_001, 16_000_000, 4_999_999), (16_000_000, 17_000_001, 5_000_000))
-  year = run([half], [storm("Ada", "2026-08-01", first), storm("Bo", "2026-08-01", second)])
+  year =
+    run(gulf_wind(), [half], [storm("Ada", "2026-08-01", first), storm("Bo", "2026-08-01", second)])
   expect year.total(position => year.owed_by("alder", position)) == owed
   expect year.covers[0].used() == 10_000_000
 }
 
 test "a withdrawn storm uses up nothing" {
   withdrawn = Storm { ..storm("Ada", "2026-08-01", 300), is_withdrawn: true }
-  expect run(two_layers(), [withdrawn, storm("Bo", "2026-09-01", 300)]).covers[0].payments == [200]
+  expect run(gulf_wind(), two_layers(), [
+    withdrawn,
+    storm("Bo", "2026-09-01", 300),
+  ]).covers[0].payments == [200]
 }
 
 test "with no layers the insurer keeps everything, and with no storms nothing is used" {
-  expect run([], [storm("Ada", "2026-08-01", 250)]).retained(0) == 250
-  expect run(two_layers(), []).covers.map(cover => cover.left()) == [300, 500]
+  expect run(gulf_wind(), [], [storm("Ada", "2026-08-01", 250)]).retained(0) == 250
+  expect run(gulf_wind(), two_layers(), []).covers.map(cover => cover.left()) == [300, 500]
 }
 
 test "what's lost to rounding stays with the insurer" {
-  year = run(two_layers(), [storm("Ada", "2026-08-01", 103)])
+  year = run(gulf_wind(), two_layers(), [storm("Ada", "2026-08-01", 103)])
   expect year.owed_by("alder", 0) == 1 and year.owed_by("boreal", 0) == 0
   expect year.retained(0) == 102
 }
@@ -94,7 +103,17 @@ test "what's lost to rounding stays with the insurer" {
 // ## Against a slow model
 
 pub type Small = Int where 0 <= it <= 40
-pub data LayerPlan { gap: Small, width: Small, limit: Small, alder: Small, boreal: Small }
+
+pub data LayerPlan {
+  gap: Small,
+  width: Small,
+  limit: Small,
+  alder: Small,
+  boreal: Small,
+  premium: Small?,
+  rates: Rates,
+  is_pro_rata: Bool,
+}
 
 pub fn tower_from(plans: [LayerPlan]) -> Tower {
   var tower = List<Layer>()
@@ -108,6 +127,13 @@ pub fn tower_from(plans: [LayerPlan]) -> Tower {
     }
 
     top = bottom + plan.width + 1
+    dearest = (top - bottom) * 100 / max(1, plan.rates.max() else 0)
+    reinstatement = Reinstatement {
+      premium: plan.premium.map(it => min(it, dearest)),
+      rates: plan.rates,
+      is_pro_rata: plan.is_pro_rata,
+    }
+
     tower.push(Layer {
       id: "{i}",
       name: "Layer {i}",
@@ -115,6 +141,7 @@ pub fn tower_from(plans: [LayerPlan]) -> Tower {
       top,
       annual_limit: plan.limit + 1,
       shares,
+      reinstatement,
     })
   }
 
@@ -153,7 +180,7 @@ test "matches a slow model, and every dollar is borne once" (
   losses: List<(Small, Small)>,
 ) {
   entered = storms_from(losses)
-  year = run(tower_from(layers), entered)
+  year = run(gulf_wind(), tower_from(layers), entered)
   for cover in year.covers {
     expect cover.payments == payments_by_hand(cover.layer, entered)
   }
