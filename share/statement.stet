@@ -8,13 +8,15 @@ import ./layers { Layer }
 import ./money { Amount, Percent, part_of }
 import ./names { Name }
 import ./program { Details, Program }
+import ./reinstatement { Reinstatement }
 import ./storms { Storm }
 
 // A storm that reached one of the reinsurer's layers. Its loss is left out on purpose.
 pub data Event { name: Name, date: time.Date }
 
 // `is_capped` says that the layer's annual limit kept it from paying all of its part of the storm.
-pub data Due { owed: Amount, is_capped: Bool }
+// `premium_due` is the reinstatement premium that the reinsurer is due for it.
+pub data Due { owed: Amount, is_capped: Bool, premium_due: Amount }
 
 // A reinsurer's share of one layer. `dues` has an item for each of the statement's events, and
 // `could_still_owe` is its share of what's left of the annual limit.
@@ -23,6 +25,7 @@ pub data Stake {
   bottom: Amount,
   top: Amount,
   annual_limit: Amount,
+  reinstatement: Reinstatement,
   percent: Percent,
   dues: List<Due>,
   could_still_owe: Amount,
@@ -38,6 +41,17 @@ pub data Statement {
 pub fn Stake.owed(self) -> Int { @dues.sum(due => Int(due.owed)) }
 pub fn Statement.owed(self) -> Int { @stakes.sum(stake => stake.owed()) }
 pub fn Statement.could_still_owe(self) -> Int { @stakes.sum(stake => Int(stake.could_still_owe)) }
+
+pub fn Stake.premium_due(self) -> Int { @dues.sum(due => Int(due.premium_due)) }
+pub fn Statement.premium_due(self) -> Int { @stakes.sum(stake => stake.premium_due()) }
+
+pub fn Due.net(self) -> Int { @owed - @premium_due }
+pub fn Stake.net(self) -> Int { @dues.sum(due => due.net()) }
+pub fn Statement.net(self) -> Int { @stakes.sum(stake => stake.net()) }
+
+pub fn Statement.has_premium(self) -> Bool {
+  @stakes.any(stake => stake.reinstatement.premium is not none)
+}
 
 pub fn Statement.new(program: Program, reinsurer_id: Str) -> Statement {
   claim result.program_id == program.id and result.details == program.details
@@ -63,11 +77,11 @@ pub fn Statement.new(program: Program, reinsurer_id: Str) -> Statement {
     program_id: program.id,
     details: program.details,
     events: reaching.map(storm => Event { name: storm.name, date: storm.date }),
-    stakes: own.map(layer => stake_in(layer, reinsurer_id, reaching)),
+    stakes: own.map(layer => stake_in(layer, program.details, reinsurer_id, reaching)),
   }
 }
 
-fn stake_in(layer: Layer, reinsurer_id: Str, reaching: [Storm]) -> Stake {
+fn stake_in(layer: Layer, details: Details, reinsurer_id: Str, reaching: [Storm]) -> Stake {
   claim result.is_true_of(layer, reaching, reinsurer_id)
   claim (result.dues.sum(due => due.owed) + result.could_still_owe) * 1_000_000
       <= layer.annual_limit * result.percent.units by {
@@ -76,15 +90,18 @@ fn stake_in(layer: Layer, reinsurer_id: Str, reaching: [Storm]) -> Stake {
   }
 
   (percent, payments) = (layer.share_of(reinsurer_id), layer.payments(reaching))
+  buy_backs = layer.buy_backs(details, reaching)
   Stake {
     name: layer.name,
     bottom: layer.bottom,
     top: layer.top,
     annual_limit: layer.annual_limit,
+    reinstatement: layer.reinstatement,
     percent,
     dues: List.filled_by(reaching.size, i => Due {
       owed: part_of(payments[i], percent),
       is_capped: payments[i] < layer.loss_within(reaching[i].loss),
+      premium_due: part_of(buy_backs[i].charge, percent),
     }),
     could_still_owe: part_of(layer.annual_limit - payments.sum(), percent),
   }

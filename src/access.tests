@@ -2,12 +2,15 @@ import calls { Edit, Seen }
 import server/access_test { Customer }
 import server/scenarios { Reply, TestClient, anonymous }
 import server/two_worlds
+import ../share/layer_form { LayerForm }
 import ../share/layers { Share }
 import ../share/program { Details, gulf_wind }
 import ./account { signed_in }
 import ./main { play }
 import ./people { Access, invited, listed }
-import ./samples { Sample, millions, revision_to, sample_year, typed_layer, typed_storm }
+import ./samples {
+  Sample, millions, priced_year, revision_to, sample_year, typed_layer, typed_storm,
+}
 import ./reinsurers
 import ./programs
 import ./layer_terms
@@ -161,6 +164,27 @@ test "a participant can't tell what an analyst noted, even about a change that i
   })
 }
 
+test "a participant can't tell the premium or the charges of a layer that it has no share in"
+    with scenarios {
+  set_time_limit(5m)
+  two_worlds.run(play, worlds => {
+    sample = priced_year()
+    (pat, _) = invited("pat", works_for: sample.castellan)
+    _ = worlds.secretly(owner: sample.lead, outsiders: [pat], () => {
+      sample.post_layer_change(0, layer => {
+        layer.premium = millions(7)
+        layer.rates = [150, 50]
+        layer.is_pro_rata = true
+      })
+    })
+
+    sample.enter("Cy", "2025-07-01", 45)
+    _ = pat.send(Server.statements.get(sample.castellan, sample.id))
+    _ = pat.send(Server.statements.updates(sample.castellan, sample.id, 99))
+    pry(sample, pat)
+  })
+}
+
 fn enter_and_revise(sample: Sample, note: Str) -> Reply {
   _ = sample.lead.send(Server.estimates.enter(sample.id, typed_storm("Di", "2026-07-01", 12), note))
   seen = sample.storm("Ada")
@@ -175,4 +199,8 @@ fn pry(sample: Sample, outsider: TestClient) {
   _ = outsider.post_call(Server.programs.delete(Seen.of(sample.program())))
   seen = sample.storm("Cy")
   _ = outsider.post_call(Server.estimates.revise(sample.id, seen.id, revision_to(seen, 1)))
+  _ = outsider.post_call(Server.estimates.set_withdrawn(sample.id, Seen.of(seen), true))
+  layer = copy sample.program().layers[0]
+  change = Edit.of(LayerForm(layer), typed_layer("Mine", 0, 5, 5))
+  _ = outsider.post_call(Server.layer_terms.update(sample.id, layer.id, change))
 }

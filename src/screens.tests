@@ -8,3 +8,9 @@ pub fn table_in(tab: BrowserTab, label: Str) -> List<Text> {
   cells = tab.texts(css("{table} th, {table} td")).map(text => text.words().list().join(" "))
   cells.filter(text => not text.is_empty()).chunks(width).map(row => row.join(" | "))
 }
+
+// Whether the screen has any of the figures that come with a premium.
+pub fn shows_premiums(tab: BrowserTab) -> Bool {
+  shown = tab.screen()
+  ["premium", "Premium", "Net", "cost"].any(word => shown.contains(word))
+}

@@ -131,9 +131,9 @@ test "a participant downloads its own amounts, and an analyst everyone's"
   play(() => {
     sample = sample_year()
     own_rows: List<Text> = [
-      "\u{feff}Reinsurer,Storm,Date,Layer,Share (%),Owed,Currency",
-      "Alder Re,Ada,2026-08-01,Lower,60.0000,9000000,USD",
-      "Alder Re,Bo,2026-09-01,Lower,60.0000,9000000,USD",
+      "\u{feff}Reinsurer,Storm,Date,Layer,Share (%),Owed,Currency,Reinstatement premium,Net",
+      "Alder Re,Ada,2026-08-01,Lower,60.0000,9000000,USD,0,9000000",
+      "Alder Re,Bo,2026-09-01,Lower,60.0000,9000000,USD,0,9000000",
     ]
 
     tab = invited("pat", works_for: sample.alder).0
@@ -146,10 +146,10 @@ test "a participant downloads its own amounts, and an analyst everyone's"
     expect office.downloads()[0].text().replace("\r", "").trim()
       == (
         own_rows + [
-          "Boreal Re,Ada,2026-08-01,Lower,30.0000,4500000,USD",
-          "Boreal Re,Bo,2026-09-01,Lower,30.0000,4500000,USD",
-          "Boreal Re,Bo,2026-09-01,Upper,100.0000,5000000,USD",
-          "Boreal Re,Cy,2026-10-01,Upper,100.0000,45000000,USD",
+          "Boreal Re,Ada,2026-08-01,Lower,30.0000,4500000,USD,0,4500000",
+          "Boreal Re,Bo,2026-09-01,Lower,30.0000,4500000,USD,0,4500000",
+          "Boreal Re,Bo,2026-09-01,Upper,100.0000,5000000,USD,0,5000000",
+          "Boreal Re,Cy,2026-10-01,Upper,100.0000,45000000,USD,0,45000000",
         ]
       ).join("\n")
   })

@@ -12,21 +12,33 @@ pub view DownloadButton(name: Str, of: List<Addressed>, ...button) {
 
 fn spreadsheet(all: [Addressed]) -> Text {
   var sheet = csv.Writer.for_people(',', [:words, :words, :general, :words])
-  sheet.write_row(["Reinsurer", "Storm", "Date", "Layer", "Share (%)", "Owed", "Currency"])
+  sheet.write_row([
+    "Reinsurer",
+    "Storm",
+    "Date",
+    "Layer",
+    "Share (%)",
+    "Owed",
+    "Currency",
+    "Reinstatement premium",
+    "Net",
+  ])
   for Addressed { reinsurer, statement } in all {
     code = statement.details.currency.code
     for i, event in statement.events {
       for stake in statement.stakes {
-        owed = stake.dues[i].owed
-        if owed == 0 { continue }
+        due = stake.dues[i]
+        if due.owed == 0 { continue }
         sheet.write_row([
           reinsurer,
           event.name,
           "{event.date}",
           stake.name,
           "{stake.percent}",
-          "{owed}",
+          "{due.owed}",
           code,
+          "{due.premium_due}",
+          "{due.net()}",
         ])
       }
     }

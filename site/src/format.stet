@@ -2,6 +2,7 @@
 import locale
 import ../../share/money { Currency, Percent }
 import ../../share/program { Details }
+import ../../share/reinstatement { Rates, Reinstatement }
 import ../../src/reinsurers { Reinsurer }
 import ../../src/roles { Role }
 
@@ -39,6 +40,14 @@ fn without_trailing_zeros(number: Str) -> Text {
 
 pub fn band(bottom: Int, top: Int, currency: Currency) -> Text {
   "{short_money(bottom, currency)} to {short_money(top, currency)}"
+}
+
+pub fn rates(all: Rates) -> Text { all.map(rate => "{rate}%").join(" then ") }
+
+pub fn reinstatement_terms(terms: Reinstatement, currency: Currency) -> Text {
+  premium = terms.premium else return "No premium"
+  timing = if terms.is_pro_rata { ", pro rata as to time" } else { "" }
+  "Premium of {short_money(premium, currency)}, reinstated at {rates(terms.rates)}{timing}"
 }
 
 pub fn period(details: Details) -> Text {

@@ -47,7 +47,9 @@ pub view NewProgramDialog(earlier: List<Program>, on.close) {
             }
           </small>
           <small class="muted" role="status">
-            if @source is not none { "Premiums won't be copied, because they're agreed afresh each year." }
+            if @source is not none {
+              "Premiums won't be copied, because they're agreed afresh each year."
+            }
           </small>
         </div>
       }

@@ -5,6 +5,8 @@ import ./format
 import ./limit_meter { LimitMeter }
 
 pub view StatementList(holdings: Holdings) {
+  live shows_net = holdings.statements.any(own => own.has_premium())
+
   <title>"Statements"</title>
   <header>
     <hgroup>
@@ -17,12 +19,12 @@ pub view StatementList(holdings: Holdings) {
   }
   <ul class="cards">
     for own in holdings.statements {
-      <StatementCard own={own} reinsurer_id={holdings.reinsurer_id}/>
+      <StatementCard own={own} reinsurer_id={holdings.reinsurer_id} shows_net={@shows_net}/>
     }
   </ul>
 }
 
-view StatementCard(own: Statement, reinsurer_id: Text) {
+view StatementCard(own: Statement, reinsurer_id: Text, shows_net: Bool) {
   live currency = own.details.currency
 
   <li class="card stack">
@@ -35,6 +37,9 @@ view StatementCard(own: Statement, reinsurer_id: Text) {
     <LimitMeter label="Your cover" used={own.owed()} left={own.could_still_owe()}/>
     <dl class="figures">
       <div><dt>"Owed"</dt><dd>{format.money(own.owed(), @currency)}</dd></div>
+      if shows_net {
+        <div><dt>"Net"</dt><dd>{format.money(own.net(), @currency)}</dd></div>
+      }
       <div>
         <dt>"Could still be added"</dt><dd>{format.money(own.could_still_owe(), @currency)}</dd>
       </div>

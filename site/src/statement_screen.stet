@@ -35,6 +35,9 @@ view StatementScreen(
   </header>
   <dl class="stats">
     <div><dt>"Owed so far"</dt><dd>{format.money(@own.owed(), @currency)}</dd></div>
+    if @own.has_premium() {
+      <NetFigures premium_due={@own.premium_due()} net={@own.net()} currency={@currency}/>
+    }
     <div>
       <dt>"Could still be added"</dt>
       <dd>{format.money(@own.could_still_owe(), @currency)}</dd>
@@ -47,7 +50,9 @@ view StatementScreen(
     <section>
       <h2>"Your layers"</h2>
       <ul class="stakes">
-        for stake in @own.stakes { <StakeCard stake={stake} currency={@currency}/> }
+        for stake in @own.stakes {
+          <StakeCard stake={stake} shows_premium={@own.has_premium()} currency={@currency}/>
+        }
       </ul>
     </section>
     <section>
@@ -55,7 +60,7 @@ view StatementScreen(
       <FigureTable
         label="Owed"
         rows_heading="Storm"
-        headings={@own.stakes.map(stake => Text(stake.name)) + ["Owed"]}
+        headings={headings_for(@own)}
         rows={rows_for(@own)}
         currency={@currency}
         empty="No storm has reached your layers."
@@ -68,13 +73,21 @@ view StatementScreen(
   </section>
 }
 
-view StakeCard(stake: Stake, currency: Currency) {
+view NetFigures(premium_due: Int, net: Int, currency: Currency) {
+  <div><dt>"Reinstatement premium"</dt><dd>{format.money(premium_due, currency)}</dd></div>
+  <div><dt>"Net"</dt><dd>{format.money(net, currency)}</dd></div>
+}
+
+view StakeCard(stake: Stake, shows_premium: Bool, currency: Currency) {
   <li class="card stack">
     <hgroup>
       <h3>"{format.percent(stake.percent)} of {stake.name}"</h3>
       <p>
         "{format.band(stake.bottom, stake.top, currency)}, up to {format.short_money(stake.annual_limit, currency)} a year"
       </p>
+      if shows_premium {
+        <p>{format.reinstatement_terms(stake.reinstatement, currency)}</p>
+      }
     </hgroup>
     <LimitMeter
       label="{stake.name}'s annual limit"
@@ -83,11 +96,20 @@ view StakeCard(stake: Stake, currency: Currency) {
     />
     <dl class="figures">
       <div><dt>"Owed"</dt><dd>{format.money(stake.owed(), currency)}</dd></div>
+      if shows_premium {
+        <NetFigures premium_due={stake.premium_due()} net={stake.net()} currency={currency}/>
+      }
       <div>
         <dt>"Could still be added"</dt><dd>{format.money(stake.could_still_owe, currency)}</dd>
       </div>
     </dl>
   </li>
+}
+
+fn headings_for(own: Statement) -> List<Text> {
+  var headings = own.stakes.map(stake => Text(stake.name)) + ["Owed"]
+  if own.has_premium() { headings += ["Reinstatement premium", "Net"] }
+  headings
 }
 
 fn rows_for(own: Statement) -> List<FigureRow> {
@@ -97,7 +119,13 @@ fn rows_for(own: Statement) -> List<FigureRow> {
     capped = own.stakes.filter(stake => stake.dues[i].is_capped).map(stake => Text(stake.name))
     var note = locale.date(event.date)
     if not capped.is_empty() { note += " · Annual limit reached in {locale.list(capped)}" }
-    rows.push(FigureRow { id: event.name, title: event.name, note, figures: owed + [owed.sum()] })
+    var figures = owed + [owed.sum()]
+    if own.has_premium() {
+      figures.push(own.stakes.sum(stake => Int(stake.dues[i].premium_due)))
+      figures.push(own.stakes.sum(stake => stake.dues[i].net()))
+    }
+
+    rows.push(FigureRow { id: event.name, title: event.name, note, figures })
   }
 
   rows

@@ -1,0 +1,98 @@
+// Scenes of the screens that show reinstatement premiums, and what's owed net of them.
+import test_tabs { BrowserTab, css }
+import server/scenarios
+import ../share/layers { Share }
+import ../share/program { Details }
+import ./main { play }
+import ./people { invited }
+import ./programs
+import ./samples { Sample, harbor_wind, millions, priced_year }
+import ./screens { shows_premiums, table_in }
+
+fn open_statement(sample: Sample, reinsurer_id: Text) -> BrowserTab {
+  tab = invited("pat", works_for: reinsurer_id).0.open_tab("/")
+  tab.click(sample.program().details.title())
+  tab
+}
+
+test "a participant reads its terms, its reinstatement premiums and its net"
+    with scenarios, test_tabs {
+  play(() => {
+    sample = priced_year()
+    tab = open_statement(sample, sample.alder)
+    expect tab.texts(css(".stats :is(dt, dd)"))[..6]
+      == ["Owed so far", "$8,750,000", "Reinstatement premium", "$1,000,000", "Net", "$7,750,000"]
+    expect tab.is_visible("Premium of $4m, reinstated at 100%")
+    expect table_in(tab, "Owed") == [
+      "Storm | First | Owed | Reinstatement premium | Net",
+      "Ada Aug 1, 2025 | $3,750,000 | $3,750,000 | $750,000 | $3,000,000",
+      "Bea Sep 1, 2025 | $5,000,000 | $5,000,000 | $250,000 | $4,750,000",
+      "Total | $8,750,000 | $8,750,000 | $1,000,000 | $7,750,000",
+    ]
+
+    tab.click("Download")
+    expect tab.downloads()[0].text().replace("\r", "").trim().lines()[1..] == [
+      "Alder Re,Ada,2025-08-01,First,25.0000,3750000,USD,750000,3000000",
+      "Alder Re,Bea,2025-09-01,First,25.0000,5000000,USD,250000,4750000",
+    ]
+  })
+}
+
+// Second now buys back Bea's 10m, for 2m × 10 ÷ 50.
+test "a statement gives each layer's figures, and adds them up for each storm"
+    with scenarios, test_tabs {
+  play(() => {
+    sample = priced_year()
+    sample.change_layer(1, layer => {
+      layer.annual_limit = millions(100)
+      layer.shares.push(Share { reinsurer_id: sample.alder, percent: 10 })
+    })
+
+    tab = open_statement(sample, sample.alder)
+    expect tab.texts(css(".stakes dd")) == [
+      "$8,750,000", "$1,000,000", "$7,750,000", "$1,250,000",
+      "$1,000,000", "$40,000", "$960,000", "$9,000,000",
+    ]
+    expect table_in(tab, "Owed")[2]
+      == "Bea Sep 1, 2025 | $5,000,000 | $1,000,000 | $6,000,000 | $290,000 | $5,710,000"
+    expect tab.texts(css(".stats dd"))[..3] == ["$9,750,000", "$1,040,000", "$8,710,000"]
+  })
+}
+
+test "a participant's first screen gives each program's net, and a copy charges nothing"
+    with scenarios, test_tabs {
+  play(() => {
+    sample = priced_year()
+    next_year = Details { ..harbor_wind("2026-01-01"), currency: :usd }
+    renewal = Sample {
+      ..sample,
+      id: sample.lead.send(Server.programs.create(next_year, sample.id)),
+    }
+
+    renewal.enter("Cy", "2026-08-01", 25)
+    tab = invited("pat", works_for: sample.alder).0.open_tab("/")
+    expect tab.texts(css(".cards dt"))[..3] == ["Owed", "Net", "Could still be added"]
+    expect tab.texts(css(".cards dd"))
+      == ["$3,750,000", "$3,750,000", "$6,250,000", "$8,750,000", "$7,750,000", "$1,250,000"]
+  })
+}
+
+test "a layer that buys nothing back leaves the net at what's owed" with scenarios, test_tabs {
+  play(() => {
+    sample = priced_year()
+    tab = open_statement(sample, sample.castellan)
+    expect tab.texts(css(".stats dd"))[..3] == ["$4,000,000", "$0", "$4,000,000"]
+    expect not tab.received_text().contains("\"First\"")
+  })
+}
+
+test "a participant whose own layers have no premium is shown no nets" with scenarios, test_tabs {
+  play(() => {
+    sample = priced_year()
+    sample.change_layer(1, layer => { layer.premium = none })
+    tab = open_statement(sample, sample.castellan)
+    expect not shows_premiums(tab)
+    tab.visit("/")
+    expect not shows_premiums(tab)
+  })
+}
