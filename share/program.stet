@@ -16,6 +16,10 @@ pub data Program { key id: Text, details: Details, layers: Tower = [], storms: L
 
 pub fn Program.run(self) -> Year { year.run(@details, @layers, @storms) }
 
+pub fn Program.has_premium(self) -> Bool {
+  @layers.any(layer => layer.reinstatement.premium is not none)
+}
+
 // All of its storms, even those that are withdrawn.
 pub fn Program.by_date(self) -> List<Storm> {
   claim is_permutation(result, @storms)

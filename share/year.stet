@@ -102,6 +102,13 @@ pub fn Year.premium_paid(self, position: Size) -> Int {
   @covers.sum(cover => cover.layer.ceded(cover.buy_backs[position].charge))
 }
 
+pub fn Year.net(self, reinsurer_id: Str, position: Size) -> Int {
+  @owed_by(reinsurer_id, position) - @premium_due(reinsurer_id, position)
+}
+
+// What a storm costs the insurer.
+pub fn Year.cost(self, position: Size) -> Int { @retained(position) + @premium_paid(position) }
+
 // Adds up a figure over every storm, as in `year.total(position => year.ceded(position))`.
 pub fn Year.total(self, figure: fn(Size) -> Int) -> Int {
   var total = 0

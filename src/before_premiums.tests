@@ -3,6 +3,7 @@
 // before_premiums/ is the store of a server that was built with saved/0001 to 0003. Its lead set up
 // samples.priced_year, but with no premiums, and with an annual limit of 30m for First. They raised
 // that to 40m after entering the storms.
+import test_tabs
 import server/scenarios { kill, start, write_file }
 import ../share/reinstatement { Reinstatement }
 import ./account { signed_in }
@@ -11,6 +12,7 @@ import ./home
 import ./main { play }
 import ./reinsurers
 import ./samples { Sample }
+import ./screens { shows_premiums }
 import ./statements
 
 const files = embed "before_premiums/"
@@ -41,5 +43,33 @@ test "old layers open with no premium, and keep their amounts, history and notic
     told = sample.lead.send(Server.statements.updates(sample.alder, sample.id, 9))
     expect told.flat_map(it => it.shifts).map(it => (it.before, it.after))
       == [(3_750_000, 5_000_000), (0, 3_750_000), (0, 3_750_000)]
+  })
+}
+
+test "old data's screens show no nets, and its download's net is what's owed"
+    with scenarios, test_tabs {
+  play(() => {
+    sample = start_before_premiums()
+    tab = sample.lead.open_tab("/")
+    for screen in [
+      "",
+      "?tab=layers",
+      "?tab=history",
+      "/storms/{sample.storm("Bea").id}",
+      "/statements/{sample.alder}",
+      "?tab=participants",
+    ] {
+      tab.visit("/programs/{sample.id}{screen}")
+      expect tab.is_visible("Harbor Mutual · Wind 2025") and not shows_premiums(tab)
+    }
+
+    tab.click("Download")
+    expect tab.downloads()[0].text().replace("\r", "").trim().lines()[1..] == [
+      "Alder Re,Ada,2025-08-01,First,25.0000,3750000,USD,0,3750000",
+      "Alder Re,Bea,2025-09-01,First,25.0000,5000000,USD,0,5000000",
+      "Boreal,Ada,2025-08-01,First,50.0000,7500000,USD,0,7500000",
+      "Boreal,Bea,2025-09-01,First,50.0000,10000000,USD,0,10000000",
+      "Castellan,Bea,2025-09-01,Second,40.0000,4000000,USD,0,4000000",
+    ]
   })
 }

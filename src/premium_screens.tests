@@ -96,3 +96,70 @@ test "a participant whose own layers have no premium is shown no nets" with scen
     expect not shows_premiums(tab)
   })
 }
+
+test "an analyst sees the insurer's cost, and each reinsurer's premium and net"
+    with scenarios, test_tabs {
+  play(() => {
+    sample = priced_year()
+    tab = invited("ann", :analyst).0.open_tab("/programs/{sample.id}")
+    expect tab.texts(css(".stats dd"))[2..5] == ["$34,750,000", "$3,000,000", "$37,750,000"]
+    expect table_in(tab, "Storms").map(row => row.split_text(" | ").list()[5..].join(" | ")) == [
+      "Insurer keeps | Reinstatement premiums | Insurer's cost",
+      "$13,750,000 | $2,250,000 | $16,000,000",
+      "$21,000,000 | $750,000 | $21,750,000",
+      "$34,750,000 | $3,000,000 | $37,750,000",
+    ]
+
+    tab.click("Participants")
+    expect table_in(tab, "Reinstatement premiums") == [
+      "Reinsurer | For the year | Ada | Bea",
+      "Alder Re In 1 layer | $1,000,000 | $750,000 | $250,000",
+      "Boreal In 1 layer | $2,000,000 | $1,500,000 | $500,000",
+      "Castellan In 1 layer | – | – | –",
+      "Total | $3,000,000 | $2,250,000 | $750,000",
+    ]
+    expect table_in(tab, "Net")[1..] == [
+      "Alder Re In 1 layer | $7,750,000 | $3,000,000 | $4,750,000",
+      "Boreal In 1 layer | $15,500,000 | $6,000,000 | $9,500,000",
+      "Castellan In 1 layer | $4,000,000 | – | $4,000,000",
+      "Total | $27,250,000 | $9,000,000 | $18,250,000",
+    ]
+  })
+}
+
+test "a storm's screen shows what's bought back, and who is due the charge"
+    with scenarios, test_tabs {
+  play(() => {
+    sample = priced_year()
+    tab = sample.lead.open_tab("/programs/{sample.id}/storms/{sample.storm("Bea").id}")
+    expect table_in(tab, "Charges") == [
+      "Layer | Bought back | Charge for the whole layer | Due to reinsurers",
+      "First | $5,000,000 | $1,000,000 | $750,000",
+      "Second | – | – | –",
+      "Total | $5,000,000 | $1,000,000 | $750,000",
+    ]
+    expect table_in(tab, "Net") == [
+      "Reinsurer | Owes | Reinstatement premium | Net",
+      "Alder Re | $5,000,000 | $250,000 | $4,750,000",
+      "Boreal | $10,000,000 | $500,000 | $9,500,000",
+      "Castellan | $4,000,000 | – | $4,000,000",
+      "Total | $19,000,000 | $750,000 | $18,250,000",
+    ]
+    expect tab.texts(css(".figures dd")) == ["$21,000,000", "$750,000", "$21,750,000"]
+  })
+}
+
+test "an analyst sees each layer's terms" with scenarios, test_tabs {
+  play(() => {
+    sample = priced_year()
+    sample.change_layer(1, layer => { layer.premium = none })
+    sample.change_layer(0, layer => {
+      layer.rates = [100, 50]
+      layer.is_pro_rata = true
+    })
+
+    tab = invited("ann", :analyst).0.open_tab("/programs/{sample.id}?tab=layers")
+    expect tab.texts(css(".layer hgroup > :last-child"))
+      == ["No premium", "Premium of $4m, reinstated at 100% then 50%, pro rata as to time"]
+  })
+}

@@ -41,6 +41,9 @@ view LayerCard(program: Program, layer: Layer, reinsurers: List<Reinsurer>, may_
       <hgroup>
         <h2>{layer.name}</h2>
         <p>{format.band(layer.bottom, layer.top, @currency)}</p>
+        if program.has_premium() {
+          <p>{format.reinstatement_terms(layer.reinstatement, @currency)}</p>
+        }
       </hgroup>
       <dl class="figures">
         <div><dt>"Most for one storm"</dt><dd>{format.money(layer.width(), @currency)}</dd></div>

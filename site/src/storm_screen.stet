@@ -15,6 +15,7 @@ import ./estimate_fields { EstimateFields, NoteField }
 import ./format
 import ./history_list { HistoryList }
 import ./layout { BackLink, Shell }
+import ./premium_sections { StormPremiums }
 import ./preview { Preview }
 
 view StormScreen(id: Text, storm_id: Text) at "/programs/{id}/storms/{storm_id}" in Shell {
@@ -48,6 +49,9 @@ view StormDetail(program: Program, storm: Storm, reinsurers: List<Reinsurer>) {
       <h2>"Who bears it"</h2>
       <DivisionTable year={@year} position={position} reinsurers={reinsurers} currency={@currency}/>
     </section>
+    if program.has_premium() {
+      <StormPremiums year={@year} position={position} reinsurers={reinsurers} currency={@currency}/>
+    }
     <section>
       <h2>"Revise the estimate"</h2>
       <RevisionForm program={program} storm={storm} reinsurers={reinsurers}/>

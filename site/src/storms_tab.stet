@@ -6,6 +6,7 @@ import ../../share/storms { Storm }
 import ../../share/year { Year }
 import ./figure_table { FigureRow, FigureTable }
 import ./format
+import ./premium_sections { CostFigures }
 import ./tower_chart { TowerChart }
 
 pub view StormsTab(program: Program) {
@@ -20,6 +21,13 @@ pub view StormsTab(program: Program) {
     </div>
     <div><dt>"Reinsurers owe"</dt><dd>{format.money(@year.total_ceded(), @currency)}</dd></div>
     <div><dt>"Insurer keeps"</dt><dd>{format.money(@year.total_retained(), @currency)}</dd></div>
+    if program.has_premium() {
+      <CostFigures
+        premiums={@year.total(position => @year.premium_paid(position))}
+        cost={@year.total(position => @year.cost(position))}
+        currency={@currency}
+      />
+    }
     <div>
       <dt>"Annual limits left"</dt>
       <dd>{format.money(@year.covers.sum(cover => cover.left()), @currency)}</dd>
@@ -36,8 +44,8 @@ pub view StormsTab(program: Program) {
     <FigureTable
       label="Storms"
       rows_heading="Storm"
-      headings={headings_for(@year)}
-      rows={rows_for(@year)}
+      headings={headings_for(@year, program.has_premium())}
+      rows={rows_for(@year, program.has_premium())}
       currency={@currency}
       empty="No storms have been entered yet."
       links_under="/programs/{program.id}/storms"
@@ -58,18 +66,24 @@ fn link_text(storm: Storm) -> Text {
   if names.is_blank(storm.name) { "Unnamed storm" } else { storm.name }
 }
 
-fn headings_for(year: Year) -> List<Text> {
+fn headings_for(year: Year, has_premium: Bool) -> List<Text> {
   var headings: List<Text> = ["Loss"]
   for cover in year.covers { headings.push(cover.layer.name) }
-  headings + ["Reinsurers owe", "Insurer keeps"]
+  headings += ["Reinsurers owe", "Insurer keeps"]
+  if has_premium { headings += ["Reinstatement premiums", "Insurer's cost"] }
+  headings
 }
 
-fn rows_for(year: Year) -> List<FigureRow> {
+fn rows_for(year: Year, has_premium: Bool) -> List<FigureRow> {
   var rows = List<FigureRow>()
   for position, storm in year.storms {
     var figures: List<Int> = [storm.loss]
     for cover in year.covers { figures.push(cover.layer.ceded(cover.payments[position])) }
     figures += [year.ceded(position), year.retained(position)]
+    if has_premium {
+      figures += [year.premium_paid(position), year.cost(position)]
+    }
+
     rows.push(FigureRow {
       id: storm.id,
       title: link_text(storm),
