@@ -1,4 +1,4 @@
-// What a change does to the amounts that each party bears, storm by storm.
+// What a change does to each party's loss and reinstatement premium, storm by storm.
 import time
 import ./contract
 import ./layers { Layer }
@@ -10,6 +10,8 @@ import ./year { Year }
 // Whoever bears part of a loss.
 pub type Party = insurer | reinsurer(Text)
 
+// `before` and `after` are the party's part of the loss. Its reinstatement premium is what it's
+// due, or for the insurer, what it pays. One of the two may not have moved.
 pub data Movement {
   storm_id: Text,
   storm_name: Name,
@@ -17,9 +19,12 @@ pub data Movement {
   party: Party,
   before: Int,
   after: Int,
+  premium_before: Int = 0,
+  premium_after: Int = 0,
 }
 
 pub fn Movement.amount(self) -> Int { @after - @before }
+pub fn Movement.premium_change(self) -> Int { @premium_after - @premium_before }
 
 // What a party bears of a storm. That's nothing if the storm is withdrawn, or isn't there yet.
 pub spec fn borne(program: Program, party: Party, storm_id: Str) -> Int {
@@ -66,7 +71,11 @@ pub spec fn moves(party: Party, before: Program, after: Program, storms: [Storm]
 // has all the storms of `before`, since none is ever deleted.
 pub fn between(before: Program, after: Program) -> List<Movement> {
   claim are_between(result, before, after)
-  claim if before.layers == after.layers and before.storms == after.storms { result.is_empty() }
+  claim if before.layers == after.layers
+      and before.storms == after.storms
+      and before.details.first_day == after.details.first_day {
+    result.is_empty()
+  }
 
   (old_year, new_year) = (before.run(), after.run())
   parties = parties_to(before, after)
@@ -102,11 +111,13 @@ pub fn between(before: Program, after: Program) -> List<Movement> {
         party,
         before: borne_by(party, storm, old_year),
         after: borne_by(party, storm, new_year),
+        premium_before: premium_of(party, storm, old_year),
+        premium_after: premium_of(party, storm, new_year),
       }
 
       prove movement.before == borne(before, party, storm.id)
         and movement.after == borne(after, party, storm.id)
-      if movement.amount() != 0 { found.push(movement) }
+      if movement.amount() != 0 or movement.premium_change() != 0 { found.push(movement) }
     }
   }
 
@@ -146,5 +157,13 @@ fn borne_by(party: Party, storm: Storm, year: Year) -> Int {
   match party {
     :insurer => year.retained(position)
     :reinsurer(id) => year.owed_by(id, position)
+  }
+}
+
+fn premium_of(party: Party, storm: Storm, year: Year) -> Int {
+  position = year.position_of(storm.id) else return 0
+  match party {
+    :insurer => year.premium_paid(position)
+    :reinsurer(id) => year.premium_due(id, position)
   }
 }

@@ -134,8 +134,16 @@ pub spec fn Stake.is_true_of(self, layer: Layer, reaching: [Storm], reinsurer_id
     }
 }
 
-// How a change moved what the reinsurer owes for one storm. It's a knock-on effect if the change
-// was made to another storm.
-pub data Shift { event: Event, before: Int, after: Int, is_knock_on: Bool }
+// How a change moved what the reinsurer owes for one storm, or the reinstatement premium that it's
+// due. It's a knock-on effect if the change was made to another storm.
+pub data Shift {
+  event: Event,
+  before: Int,
+  after: Int,
+  is_knock_on: Bool,
+  premium_before: Int = 0,
+  premium_after: Int = 0,
+}
 
 pub fn Shift.amount(self) -> Int { @after - @before }
+pub fn Shift.premium_change(self) -> Int { @premium_after - @premium_before }

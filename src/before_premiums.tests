@@ -73,3 +73,18 @@ test "old data's screens show no nets, and its download's net is what's owed"
     ]
   })
 }
+
+test "giving an old layer a premium leaves the saved entries and notices as they are"
+    with scenarios {
+  play(() => {
+    sample = start_before_premiums()
+    entries = sample.lead.send(Server.history.latest(sample.id, none, 9)).newest
+    told = sample.lead.send(Server.statements.updates(sample.alder, sample.id, 9))
+    sample.change_layer(0, layer => { layer.premium = samples.millions(4) })
+    expect sample.lead.send(Server.history.latest(sample.id, none, 9)).newest[1..] == entries
+    now_told = sample.lead.send(Server.statements.updates(sample.alder, sample.id, 9))
+    expect now_told[1..] == told
+    expect now_told.map(update => update.shifts.sum(it => it.premium_change()))
+      == [1_000_000, 0, 0, 0]
+  })
+}

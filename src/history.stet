@@ -35,7 +35,9 @@ pub fn record(
     identical(db, old db)
   }
 
-  claim if before.layers == after.layers and before.storms == after.storms {
+  claim if before.layers == after.layers
+      and before.storms == after.storms
+      and before.details.first_day == after.details.first_day {
     every key: (Text, Text, Text) { identical(db.notices.row(key), (old db).notices.row(key)) }
   }
 
@@ -108,6 +110,8 @@ fn notice_of(own: [Movement], cause: Cause, at: Moment) -> Notice {
     before: it.before,
     after: it.after,
     is_knock_on: cause.storm_id() is some(changed) and changed != it.storm_id,
+    premium_before: it.premium_before,
+    premium_after: it.premium_after,
   })
 
   headline: Text = if cause is :storm(change) {

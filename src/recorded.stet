@@ -146,6 +146,8 @@ pub spec fn says_only(notice: Notice, own: [Movement], cause: Cause, at: Moment)
     before: it.before,
     after: it.after,
     is_knock_on: cause is :storm(change) and change.after.id != it.storm_id,
+    premium_before: it.premium_before,
+    premium_after: it.premium_after,
   })
 
   notice.at == at and notice.shifts == shifts and notice.headline == headline(cause)

@@ -1,9 +1,11 @@
 // Runs generated changes through the real server, and compares what each reinsurer is sent with a
-// model that's written from the brief. The proofs compare the code with share/contract.stet, so
+// model that's written from the rules. The proofs compare the code with share/contract.stet, so
 // this is what would notice a mistake that those two shared.
 import calls { Edit }
 import server/scenarios { kill, start }
 import ../share/estimate { Estimate, Revision }
+import ../share/reinstatement { Rates }
+import ../share/statement { Due }
 import ../share/typed_amount { TypedAmount }
 import ../share/year { day }
 import ./estimates
@@ -23,12 +25,18 @@ table Loss.amount(self) -> Int {
   :huge        => 500_000_000
 }
 
+// Lower is 20m wide, so this premium suits any rate.
+const lower_premium = 9_876_543
+
+data Price { has_premium: Bool, rates: Rates, is_pro_rata: Bool }
+
 type Step =
   | enter(Day, Loss)
   | revise(u8, Day, Loss)
   | withdraw_or_restore(u8)
   | limit_lower(Day)
   | swap_lower_shares
+  | price_lower(Price)
   | restart
 
 type Steps = List<Step> where it.size <= 12
@@ -40,6 +48,7 @@ data Model {
   entered: List<ModelStorm> = [],
   lower_limit: Int = 30_000_000,
   lower_percents: List<Int> = [60, 30],
+  lower_price: Price = Price { has_premium: false, rates: [100], is_pro_rata: false },
 }
 
 // By the storm's name, leaving out those for which it owes nothing.
@@ -61,6 +70,34 @@ fn Model.owed(self, reinsurer: Int) -> Map<Text, Int> {
   }
 
   owed
+}
+
+// Its reinstatement premiums, in the same way. Only Lower can have a premium.
+fn Model.due(self, reinsurer: Int) -> Map<Text, Int> {
+  (price, width) = (@lower_price, 20_000_000)
+  var due = Map<Text, Int>(), bought = 0
+  if not price.has_premium { return due }
+  for today in 1..=3 {
+    // The program ends on May 31, which is the 304th day from August 1.
+    days = if price.is_pro_rata { 305 - today } else { 365 }
+    for storm in @entered {
+      if not storm.counts or storm.day != today { continue }
+      var wanted = min(min(storm.loss - 10_000_000, width), @lower_limit - width - bought)
+      var rated = 0
+      while wanted > 0 {
+        piece = min(wanted, width - bought % width)
+        rated += piece * price.rates[min(bought / width, price.rates.size - 1)]
+        bought += piece
+        wanted -= piece
+      }
+
+      charge = Int(i128(lower_premium) * rated * days / (100 * width * 365))
+      part = charge * @lower_percents[reinsurer] / 100
+      if part > 0 { due[storm.name] = part }
+    }
+  }
+
+  due
 }
 
 fn estimate_of(storm: ModelStorm) -> Estimate {
@@ -109,6 +146,15 @@ fn take_step(sample: Sample, edit model: Model, step: Step) {
 
       model.lower_percents.reverse()
     }
+    :price_lower(price) => {
+      sample.change_layer(0, layer => {
+        layer.premium = if price.has_premium { TypedAmount { amount: lower_premium } } else { none }
+        layer.rates = price.rates
+        layer.is_pro_rata = price.is_pro_rata
+      })
+
+      model.lower_price = price
+    }
     :restart => {
       kill()
       start([])
@@ -116,38 +162,56 @@ fn take_step(sample: Sample, edit model: Model, step: Step) {
   }
 }
 
-fn owed_on_statement(sample: Sample, reinsurer_id: Str) -> Map<Text, Int> {
+fn on_statement(sample: Sample, reinsurer_id: Str, figure: fn(Due) -> Int) -> Map<Text, Int> {
   own = sample.lead.send(Server.statements.get(reinsurer_id, sample.id)).statement
-  var owed = Map<Text, Int>()
+  var amounts = Map<Text, Int>()
   for i, event in own.events {
-    amount = own.stakes.sum(stake => Int(stake.dues[i].owed))
-    if amount > 0 { owed[event.name] = amount }
+    amount = own.stakes.sum(stake => figure(stake.dues[i]))
+    if amount > 0 { amounts[event.name] = amount }
   }
 
-  owed
+  amounts
 }
 
-test "statements and notices agree with a plain model, after any run of changes" (steps: Steps)
-    with scenarios {
+test "statements and notices agree with a plain model, after any run of changes" (
+  price: Price,
+  steps: Steps,
+) with scenarios {
   set_time_limit(3m)
   play(() => {
     sample = sample_program()
     var model = Model {}, notice_counts = [0, 0]
-    for step in [Step.enter(2, :in_upper), :enter(2, :in_lower)] + steps {
+    for step in [Step.enter(2, :in_upper), :enter(2, :in_lower), :price_lower(price)] + steps {
       before = copy model
       take_step(sample, edit model, step)
       for reinsurer, id in [sample.alder, sample.boreal] {
         (was, now) = (before.owed(reinsurer), model.owed(reinsurer))
-        expect owed_on_statement(sample, id) == now
+        (was_due, now_due) = (before.due(reinsurer), model.due(reinsurer))
+        expect on_statement(sample, id, it => it.owed) == now
+        expect on_statement(sample, id, it => it.premium_due) == now_due
 
         shifts = model.entered
-          .map(it => (it.name, was.get(it.name) else 0, now.get(it.name) else 0))
-          .filter(((_, owed_before, owed_after)) => owed_before != owed_after)
+          .map(
+            it => (
+              it.name,
+              (was.get(it.name) else 0, was_due.get(it.name) else 0),
+              (now.get(it.name) else 0, now_due.get(it.name) else 0),
+            )
+          )
+          .filter(((_, old_amounts, new_amounts)) => old_amounts != new_amounts)
         if not shifts.is_empty() { notice_counts[reinsurer] += 1 }
         told = sample.lead.send(Server.statements.updates(id, sample.id, 99))
         expect told.size == notice_counts[reinsurer]
         if shifts.is_empty() { continue }
-        expect told[0].shifts.map(it => (Text(it.event.name), it.before, it.after)).sorted()
+        expect told[0].shifts
+            .map(
+              it => (
+                Text(it.event.name),
+                (it.before, it.premium_before),
+                (it.after, it.premium_after),
+              )
+            )
+            .sorted()
           == shifts.sorted()
       }
     }
