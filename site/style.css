@@ -51,6 +51,9 @@ dialog.roomy { width: 52rem }
 .figures dd { margin: 0; font-weight: 600; font-variant-numeric: tabular-nums }
 .rise { color: var(--destructive) }
 .fall { color: var(--success) }
+/* A premium that rises is good for one side and bad for the other, so it has no color. */
+.premium-changes :is(.rise, .fall) { color: inherit }
+.timeline .premium-changes { margin-block-start: 1rem }
 .limit-meter { height: .5rem; overflow: hidden; border-radius: 1rem; background: var(--accent) }
 .limit-meter > div { height: 100%; background: var(--chart-1) }
 .limit-meter.spent > div { background: var(--warning-mark) }

@@ -1,5 +1,6 @@
 // How changes move reinstatement premiums, and who is told.
-import calls { Edit }
+import calls { Edit, Seen }
+import test_tabs { css }
 import server/scenarios
 import ../share/layer_form { LayerForm }
 import ../share/storms { Storm }
@@ -9,6 +10,7 @@ import ./layer_terms
 import ./main { play }
 import ./people { invited }
 import ./samples { Sample, millions, priced_year }
+import ./screens { table_in }
 import ./statements { Update }
 
 fn entries(sample: Sample, storm_id: Text? = none) -> List<Entry> {
@@ -100,5 +102,109 @@ test "a reinsurer is told even if its net didn't move" with scenarios {
 
     sample.revise("Ada", 20)
     expect last_told_alder(sample) == ["Ada: owes 3750000 to 2500000, due 3750000 to 2500000"]
+  })
+}
+
+// ## On the screen
+
+test "the preview and the history show the premiums that move, apart from the loss"
+    with scenarios, test_tabs {
+  play(() => {
+    sample = priced_year()
+    tab = invited("ann", :analyst).0
+      .open_tab("/programs/{sample.id}/storms/{sample.storm("Ada").id}")
+    tab.type("Loss to the insurer", "20m")
+    loss: List<Text> = [
+      "Borne by | Ada",
+      "Alder Re | −$1,250,000",
+      "Boreal | −$2,500,000",
+      "The insurer | −$1,250,000",
+      "Change in loss | −$5,000,000",
+    ]
+    premiums: List<Text> = [
+      "Reinstatement premium | Before | After | Change",
+      "Ada · Due to Alder Re Owes $3,750,000 → $2,500,000 | $750,000 | $500,000 | −$250,000",
+      "Ada · Due to Boreal Owes $7,500,000 → $5,000,000 | $1,500,000 | $1,000,000 | −$500,000",
+      "Ada · Paid by the insurer Keeps $13,750,000 → $12,500,000 | $2,250,000 | $1,500,000 | −$750,000",
+      "Bea · Due to Alder Re Knock-on effect · Owes $5,000,000, as before | $250,000 | $500,000 | +$250,000",
+      "Bea · Due to Boreal Knock-on effect · Owes $10,000,000, as before | $500,000 | $1,000,000 | +$500,000",
+      "Bea · Paid by the insurer Knock-on effect · Keeps $21,000,000, as before | $750,000 | $1,500,000 | +$750,000",
+    ]
+
+    expect table_in(tab, "If you save this") == loss
+    expect table_in(tab, "If you save this: reinstatement premiums") == premiums
+    tab.click("Save revision")
+    tab.visit("/programs/{sample.id}/storms/{sample.storm("Bea").id}")
+    expect table_in(tab, "Ada was revised") == loss
+    expect table_in(tab, "Ada was revised: reinstatement premiums") == premiums
+    expect tab.texts(css("summary"))[0]
+      == "Reinsurers owe $3,750,000 less. Reinstatement premiums come to the same in all. Those for Bea change as a result."
+  })
+}
+
+test "a notice shows the premiums that moved, apart from the loss" with scenarios, test_tabs {
+  play(() => {
+    sample = priced_year()
+    sample.revise("Ada", 20)
+    tab = invited("pat", works_for: sample.alder).0
+      .open_tab("/programs/{sample.id}/statements/{sample.alder}")
+    expect tab.texts(css("summary"))[..2] == [
+      "You owe $1,250,000 less. You're due the same in reinstatement premiums. What you're due for Bea has changed as a result.",
+      "You owe $5,000,000 more. You're due $250,000 more in reinstatement premiums.",
+    ]
+    expect table_in(tab, "Ada was revised")[1..]
+      == ["Ada Aug 1, 2025 | $3,750,000 | $2,500,000 | −$1,250,000"]
+    expect table_in(tab, "Ada was revised: reinstatement premiums")[1..] == [
+      "Ada Aug 1, 2025 | $750,000 | $500,000 | −$250,000",
+      "Bea Sep 1, 2025 · Knock-on effect | $250,000 | $500,000 | +$250,000",
+      "These storms | $1,000,000 | $1,000,000 | –",
+    ]
+  })
+}
+
+test "the history gives a layer's old and new terms, even once it has no premium"
+    with scenarios, test_tabs {
+  play(() => {
+    sample = priced_year()
+    sample.lead.send(Server.layer_terms.remove(sample.id, Seen.of(sample.program().layers[1])))
+    sample.change_layer(0, layer => { layer.premium = millions(5) })
+    sample.change_layer(0, layer => {
+      layer.premium = none
+      layer.rates = [100, 50]
+      layer.is_pro_rata = true
+    })
+
+    tab = sample.lead.open_tab("/programs/{sample.id}?tab=history")
+    expect tab.texts(css(".facts li"))[..9] == [
+      "Premium: $5m → None", "Rates: 100% → 100% then 50%", "Pro rata as to time: No → Yes",
+      "Premium: $4m → $5m",
+      "Band: $30m to $80m", "Most in a year: $50m", "Premium: $2m", "Rates: 100%",
+      "Pro rata as to time: No",
+    ]
+    expect tab.texts(css("summary"))[0]
+      == "Nobody's part of a loss changes. Reinsurers are due $3,750,000 less in reinstatement premiums."
+    expect tab.count(css(".timeline > :first-child table")) == 1
+
+    tab.visit("/programs/{sample.id}/statements/{sample.alder}")
+    expect tab.texts(css("summary"))[0]
+      == "You owe the same in all. You're due $1,250,000 less in reinstatement premiums."
+    expect tab.count(css(".timeline > :first-child table")) == 1
+  })
+}
+
+test "a date outside the year is previewed, and then refused" with scenarios, test_tabs {
+  (date, figures) = each(("1202-08-01", "$750,000 | +$435,617"), ("2026-08-01", "– | −$314,383"))
+  play(() => {
+    sample = priced_year()
+    sample.change_layer(0, layer => {
+      layer.is_pro_rata = true
+      layer.annual_limit = millions(70)
+    })
+
+    tab = sample.lead.open_tab("/programs/{sample.id}/storms/{sample.storm("Ada").id}")
+    tab.type("Date", date)
+    expect table_in(tab, "If you save this: reinstatement premiums")[1].ends_with(figures)
+    tab.click("Save revision")
+    expect tab.has_text(css("form"), "That date is outside the program's year")
   })
 }

@@ -72,10 +72,27 @@ fn storm_facts(storm: Storm, currency: Currency) -> List<Fact> {
 }
 
 fn layer_facts(layer: Layer, reinsurers: [Reinsurer], currency: Currency) -> List<Fact> {
+  (premium, is_pro_rata) = (layer.reinstatement.premium, layer.reinstatement.is_pro_rata)
+  has_premium = premium is not none
   terms: List<Fact> = [
     Fact { label: "Name", value: layer.name, is_notable: false },
     Fact { label: "Band", value: format.band(layer.bottom, layer.top, currency) },
     Fact { label: "Most in a year", value: format.short_money(layer.annual_limit, currency) },
+    Fact {
+      label: "Premium",
+      value: premium.map(it => format.short_money(it, currency)) else "None",
+      is_notable: has_premium,
+    },
+    Fact {
+      label: "Rates",
+      value: format.rates(layer.reinstatement.rates),
+      is_notable: has_premium,
+    },
+    Fact {
+      label: "Pro rata as to time",
+      value: if is_pro_rata { "Yes" } else { "No" },
+      is_notable: has_premium,
+    },
   ]
 
   terms + reinsurers.map(it => {

@@ -17,13 +17,18 @@ pub view FigureTable(
   headings: List<Text>,
   rows: List<FigureRow>,
   currency: Currency,
-  total_label: Str = "Total",
+  total_label: Str? = "Total",
   changes_from: Size? = none,
   empty: Str = "",
   links_under: Href? = none,
 ) {
   live columns = columns_for(rows_heading, headings)
-  live lines = if rows.size > 1 { rows + [total_of(rows, total_label)] } else { rows }
+  live lines = if rows.size > 1 and total_label is some(title) {
+    rows + [total_of(rows, title)]
+  } else {
+    rows
+  }
+
   live one_page = data_table.Query { page_size: max(1, @lines.size) }
   live table = data_table.table(@lines, row => row.id, @columns, @one_page)
 

@@ -71,6 +71,7 @@ view HistoryEntry(
         <MovementsTable
           label={@headline}
           moved={entry.movements}
+          storm_id={entry.cause.storm_id()}
           reinsurers={reinsurers}
           currency={currency}
         />

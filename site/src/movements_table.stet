@@ -1,29 +1,74 @@
-// What a change moves: a row for each party, and a column for each storm that it affects.
+// What a change moves. The loss has a row for each party, and a column for each storm that it
+// affects. Reinstatement premiums come after it, in a table of their own.
 import locale
 import ../../share/money { Currency }
 import ../../share/movements { Movement, Party }
 import ../../src/reinsurers { Reinsurer }
 import ./figure_table { FigureRow, FigureTable }
 import ./format
+import ./premium_changes { PremiumChanges }
 
+// `storm_id` is the storm that was changed, if one was.
 pub view MovementsTable(
   label: Str,
   moved: List<Movement>,
+  storm_id: Text?,
   reinsurers: List<Reinsurer>,
   currency: Currency,
 ) {
-  live by_storm = moved.group_by(it => it.storm_id).values()
+  live premiums = premiums_in(moved)
+  live by_storm = losses_in(moved).group_by(it => it.storm_id).values()
   live names = @by_storm.map(group => Text(group[0].storm_name))
 
-  <FigureTable
-    label={label}
-    rows_heading="Borne by"
-    headings={if @names.size > 1 { @names + ["For the year"] } else { @names }}
-    rows={rows_for(@by_storm, reinsurers)}
-    currency={currency}
-    total_label="Change in loss"
-    changes_from={0}
-  />
+  if not @by_storm.is_empty() {
+    <FigureTable
+      label={label}
+      rows_heading="Borne by"
+      headings={if @names.size > 1 { @names + ["For the year"] } else { @names }}
+      rows={rows_for(@by_storm, reinsurers)}
+      currency={currency}
+      total_label="Change in loss"
+      changes_from={0}
+    />
+  }
+  if not @premiums.is_empty() {
+    <PremiumChanges
+      label={label}
+      rows={@premiums.map(it => premium_row(it, storm_id, reinsurers, currency))}
+      currency={currency}
+    />
+  }
+}
+
+fn losses_in(moved: [Movement]) -> List<Movement> { moved.filter(it => it.amount() != 0) }
+fn premiums_in(moved: [Movement]) -> List<Movement> { moved.filter(it => it.premium_change() != 0) }
+
+fn premium_row(
+  movement: Movement,
+  storm_id: Str?,
+  reinsurers: [Reinsurer],
+  currency: Currency,
+) -> FigureRow {
+  (party_id, whose, verb) = match movement.party {
+    :insurer => (Text("insurer"), Text("Paid by the insurer"), "Keeps")
+    :reinsurer(id) => (Text(id), "Due to {format.reinsurer_name(reinsurers, id)}", "Owes")
+  }
+
+  (before, after) =
+    (format.money(movement.before, currency), format.money(movement.after, currency))
+  loss = if movement.amount() == 0 {
+    "{verb} {after}, as before"
+  } else {
+    "{verb} {before} → {after}"
+  }
+
+  is_knock_on = storm_id is some(changed) and changed != movement.storm_id
+  FigureRow {
+    id: "{movement.storm_id} {party_id}",
+    title: "{movement.storm_name} · {whose}",
+    note: if is_knock_on { "Knock-on effect · {loss}" } else { loss },
+    figures: [movement.premium_before, movement.premium_after, movement.premium_change()],
+  }
 }
 
 fn rows_for(by_storm: [List<Movement>], reinsurers: [Reinsurer]) -> List<FigureRow> {
@@ -48,8 +93,13 @@ fn figures_for(party: Party, by_storm: [List<Movement>]) -> List<Int> {
 }
 
 // Says what a change does to the reinsurers as a whole, and which other storms it reaches.
-// `storm_id` is the storm that was changed, if one was.
 pub fn summary(moved: [Movement], storm_id: Str?, currency: Currency) -> Text {
+  (loss, premiums) = (loss_summary(losses_in(moved), storm_id, currency), premiums_in(moved))
+  if premiums.is_empty() { loss } else { "{loss} {premium_summary(premiums, storm_id, currency)}" }
+}
+
+fn loss_summary(moved: [Movement], storm_id: Str?, currency: Currency) -> Text {
+  if moved.is_empty() { return "Nobody's part of a loss changes." }
   ceded = moved.filter(it => it.party != :insurer).sum(it => it.amount())
   total = if ceded == 0 {
     "The reinsurers' total doesn't change."
@@ -57,7 +107,25 @@ pub fn summary(moved: [Movement], storm_id: Str?, currency: Currency) -> Text {
     "Reinsurers owe {format.more_or_less(ceded, currency)}."
   }
 
+  others = other_storms(moved, storm_id) else return total
+  "{total} Who bears {others} changes as a result."
+}
+
+fn premium_summary(moved: [Movement], storm_id: Str?, currency: Currency) -> Text {
+  due = moved.filter(it => it.party != :insurer).sum(it => it.premium_change())
+  total = if due == 0 {
+    "Reinstatement premiums come to the same in all."
+  } else {
+    "Reinsurers are due {format.more_or_less(due, currency)} in reinstatement premiums."
+  }
+
+  others = other_storms(moved, storm_id) else return total
+  "{total} Those for {others} change as a result."
+}
+
+// The names of the storms that a change to another one reached, if there are any.
+fn other_storms(moved: [Movement], storm_id: Str?) -> Text? {
   others = moved.filter(it => it.storm_id != storm_id).group_by(it => it.storm_id).values()
-  if storm_id is none or others.is_empty() { return total }
-  "{total} Who bears {locale.list(others.map(group => Text(group[0].storm_name)))} changes as a result."
+  if storm_id is none or others.is_empty() { return none }
+  locale.list(others.map(group => Text(group[0].storm_name)))
 }

@@ -23,6 +23,7 @@ pub view Preview(program: Program, storm: Storm?, reinsurers: List<Reinsurer>) {
       <MovementsTable
         label="If you save this"
         moved={@moved}
+        storm_id={storm?.id}
         reinsurers={reinsurers}
         currency={@currency}
       />

@@ -1,4 +1,4 @@
-// Each change to what a reinsurer owes, newest first.
+// Each change to what a reinsurer owes or is due, newest first.
 import calls
 import locale
 import ../../share/money { Currency }
@@ -6,6 +6,7 @@ import ../../share/statement { Shift }
 import ../../src/statements { Update }
 import ./figure_table { FigureRow, FigureTable }
 import ./format
+import ./premium_changes { PremiumChanges }
 
 const step = 20
 
@@ -28,40 +29,66 @@ pub view UpdateList(program_id: Text, reinsurer_id: Text, currency: Currency) {
 }
 
 view UpdateEntry(update: Update, currency: Currency, is_newest: Bool) {
+  live losses = update.shifts.filter(shift => shift.amount() != 0)
+  live premiums = update.shifts.filter(shift => shift.premium_change() != 0)
+
   <li>
     <hgroup>
       <h3>{update.headline}</h3>
       <p>{locale.date_time(update.at)}</p>
     </hgroup>
     <details open={is_newest}>
-      <summary>{summary(update.shifts, currency)}</summary>
-      <FigureTable
-        label={update.headline}
-        rows_heading="Storm"
-        headings={["Before", "After", "Change"]}
-        rows={update.shifts.map(row_for)}
-        currency={currency}
-        total_label="These storms"
-        changes_from={2}
-      />
+      <summary>{summary(@losses, @premiums, currency)}</summary>
+      if not @losses.is_empty() {
+        <FigureTable
+          label={update.headline}
+          rows_heading="Storm"
+          headings={["Before", "After", "Change"]}
+          rows={@losses.map(row_for)}
+          currency={currency}
+          total_label="These storms"
+          changes_from={2}
+        />
+      }
+      if not @premiums.is_empty() {
+        <PremiumChanges
+          label={update.headline}
+          rows={@premiums.map(premium_row)}
+          currency={currency}
+          total_label="These storms"
+        />
+      }
     </details>
   </li>
 }
 
-fn summary(shifts: [Shift], currency: Currency) -> Text {
-  change = shifts.sum(shift => shift.amount())
-  total: Text = if change == 0 {
+fn summary(losses: [Shift], premiums: [Shift], currency: Currency) -> Text {
+  (owed, due) = (losses.sum(shift => shift.amount()), premiums.sum(shift => shift.premium_change()))
+  var text: Text = if owed != 0 {
+    "You owe {format.more_or_less(owed, currency)}."
+  } else if premiums.is_empty() {
     "Your total doesn't change."
   } else {
-    "You owe {format.more_or_less(change, currency)}."
+    "You owe the same in all."
   }
 
-  others = shifts.filter(shift => shift.is_knock_on).map(shift => Text(shift.event.name))
-  if others.is_empty() {
-    total
-  } else {
-    "{total} Your share of {locale.list(others)} has changed as a result."
+  if knocked_on(losses) is some(others) {
+    text += " Your share of {others} has changed as a result."
   }
+
+  if premiums.is_empty() { return text }
+  text += " You're due {if due == 0 { "the same" } else { format.more_or_less(due, currency) }} in reinstatement premiums."
+  if knocked_on(premiums) is some(others) {
+    text += " What you're due for {others} has changed as a result."
+  }
+
+  text
+}
+
+// The names of the storms that a change to another one reached, if there are any.
+fn knocked_on(shifts: [Shift]) -> Text? {
+  others = shifts.filter(shift => shift.is_knock_on).map(shift => Text(shift.event.name))
+  if others.is_empty() { none } else { locale.list(others) }
 }
 
 fn row_for(shift: Shift) -> FigureRow {
@@ -79,5 +106,16 @@ fn row_for(shift: Shift) -> FigureRow {
     title: shift.event.name,
     note,
     figures: [shift.before, shift.after, shift.amount()],
+  }
+}
+
+fn premium_row(shift: Shift) -> FigureRow {
+  var note = locale.date(shift.event.date)
+  if shift.is_knock_on { note += " · Knock-on effect" }
+  FigureRow {
+    id: shift.event.name,
+    title: shift.event.name,
+    note,
+    figures: [shift.premium_before, shift.premium_after, shift.premium_change()],
   }
 }
