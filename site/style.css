@@ -46,6 +46,7 @@ dialog.roomy { width: 52rem }
 .layer > * { margin: 0 }
 
 /* Figures */
+@media (min-width: 40rem) { .stats:has(> :nth-child(5)) { display: grid; grid-template-columns: repeat(auto-fit, minmax(18rem, 1fr)) } }
 .figures { display: flex; flex-wrap: wrap; gap: .75rem 2rem; margin: 0 }
 .figures dt { color: var(--muted-foreground); font-size: .8125rem }
 .figures dd { margin: 0; font-weight: 600; font-variant-numeric: tabular-nums }
@@ -53,7 +54,7 @@ dialog.roomy { width: 52rem }
 .fall { color: var(--success) }
 /* A premium that rises is good for one side and bad for the other, so it has no color. */
 .premium-changes :is(.rise, .fall) { color: inherit }
-.timeline .premium-changes { margin-block-start: 1rem }
+.premium-changes h4 { margin-block: 1rem 0 }
 .limit-meter { height: .5rem; overflow: hidden; border-radius: 1rem; background: var(--accent) }
 .limit-meter > div { height: 100%; background: var(--chart-1) }
 .limit-meter.spent > div { background: var(--warning-mark) }

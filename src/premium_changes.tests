@@ -122,7 +122,7 @@ test "the preview and the history show the premiums that move, apart from the lo
       "Change in loss | −$5,000,000",
     ]
     premiums: List<Text> = [
-      "Reinstatement premium | Before | After | Change",
+      "Storm | Before | After | Change",
       "Ada · Due to Alder Re Owes $3,750,000 → $2,500,000 | $750,000 | $500,000 | −$250,000",
       "Ada · Due to Boreal Owes $7,500,000 → $5,000,000 | $1,500,000 | $1,000,000 | −$500,000",
       "Ada · Paid by the insurer Keeps $13,750,000 → $12,500,000 | $2,250,000 | $1,500,000 | −$750,000",
@@ -156,7 +156,7 @@ test "a notice shows the premiums that moved, apart from the loss" with scenario
       == ["Ada Aug 1, 2025 | $3,750,000 | $2,500,000 | −$1,250,000"]
     expect table_in(tab, "Ada was revised: reinstatement premiums")[1..] == [
       "Ada Aug 1, 2025 | $750,000 | $500,000 | −$250,000",
-      "Bea Sep 1, 2025 · Knock-on effect | $250,000 | $500,000 | +$250,000",
+      "Bea Sep 1, 2025 · Knock-on effect · You owe $5,000,000, as before | $250,000 | $500,000 | +$250,000",
       "These storms | $1,000,000 | $1,000,000 | –",
     ]
   })

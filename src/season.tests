@@ -1,4 +1,5 @@
 // A realistic season, for taking screenshots with `stet eval` and for testing the layout.
+import ../share/layer_form { LayerForm }
 import ../share/layers { Share }
 import ../share/money { Percent }
 import ../share/program { Details }
@@ -7,7 +8,7 @@ import ./account { signed_in }
 import ./layer_terms
 import ./programs
 import ./reinsurers
-import ./samples { Sample, typed_layer }
+import ./samples { Sample, millions, typed_layer }
 
 pub fn busy_season() -> Sample {
   lead = signed_in("lead")
@@ -32,7 +33,12 @@ pub fn busy_season() -> Sample {
     typed_layer("Layer 3", 100, 175, 150, shares(ids, [0, 30, 33.3333, 0, 25])),
     typed_layer("Layer 4", 175, 250, 75, shares(ids, [10, 0, 20, 0, 70])),
   ] {
-    lead.send(Server.layer_terms.add(id, layer))
+    lead.send(Server.layer_terms.add(id, LayerForm {
+      ..layer,
+      premium: millions(6),
+      rates: [100, 50],
+      is_pro_rata: true,
+    }))
   }
 
   season = Sample { lead, id, alder: ids[0], boreal: ids[1] }

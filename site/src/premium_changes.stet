@@ -9,9 +9,10 @@ pub view PremiumChanges(
   total_label: Str? = none,
 ) {
   <div class="premium-changes">
+    <h4>"Reinstatement premiums"</h4>
     <FigureTable
       label="{label}: reinstatement premiums"
-      rows_heading="Reinstatement premium"
+      rows_heading="Storm"
       headings={["Before", "After", "Change"]}
       rows={rows}
       currency={currency}

@@ -53,7 +53,7 @@ view UpdateEntry(update: Update, currency: Currency, is_newest: Bool) {
       if not @premiums.is_empty() {
         <PremiumChanges
           label={update.headline}
-          rows={@premiums.map(premium_row)}
+          rows={@premiums.map(shift => premium_row(shift, currency))}
           currency={currency}
           total_label="These storms"
         />
@@ -109,9 +109,13 @@ fn row_for(shift: Shift) -> FigureRow {
   }
 }
 
-fn premium_row(shift: Shift) -> FigureRow {
+fn premium_row(shift: Shift, currency: Currency) -> FigureRow {
   var note = locale.date(shift.event.date)
   if shift.is_knock_on { note += " · Knock-on effect" }
+  if shift.amount() == 0 {
+    note += " · You owe {format.money(shift.after, currency)}, as before"
+  }
+
   FigureRow {
     id: shift.event.name,
     title: shift.event.name,
