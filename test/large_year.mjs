@@ -17,6 +17,9 @@ const layers = Array.from({ length: 12 }, (_, i) => ({
   bottom: (i + 1) * 50 * MILLION,
   top: (i + 2) * 50 * MILLION,
   annual_limit: 2_000 * MILLION,
+  premium: 24_999_999 - i,
+  rates: [200, 0, 150, 100, 33],
+  is_pro_rata: i % 2 === 0,
 }));
 
 // The dates are out of order, and the losses aren't round.
@@ -65,6 +68,43 @@ function expectedOwed() {
   return owed;
 }
 
+// The reinstatement premiums that it's due.
+function expectedDue() {
+  let due = 0n;
+  for (const { bottom, top, annual_limit, premium, rates, is_pro_rata } of layers) {
+    const width = top - bottom;
+    let bought = 0;
+    for (const { loss, date } of storms.toSorted((a, b) => a.date.localeCompare(b.date))) {
+      const end = Math.min(annual_limit - width, bought + Math.min(loss, top) - bottom);
+      let rated = 0;
+      while (bought < end) {
+        const piece = Math.min(end - bought, width - (bought % width));
+        rated += piece * (rates[Math.floor(bought / width)] ?? rates.at(-1));
+        bought += piece;
+      }
+      const days = is_pro_rata ? (Date.parse("2025-01-01") - Date.parse(date)) / 86_400_000 : 366;
+      due += (BigInt(premium) * BigInt(rated) * BigInt(days)) / BigInt(100 * width * 366) / 40n;
+    }
+  }
+  return Number(due);
+}
+
+function typedLayer(layer, shares) {
+  const { bottom, top, annual_limit, premium } = layer;
+  return { ...layer, bottom: `${bottom}`, top: `${top}`, annual_limit: `${annual_limit}`, premium: `${premium}`, shares };
+}
+
+// Its statement and the sum of its notices both have to come to the expected amounts.
+async function checkAmounts(whose) {
+  const { statement } = await call("statements/get", whose);
+  const dues = statement.stakes.flatMap((stake) => stake.dues);
+  assert.equal(dues.reduce((sum, due) => sum + due.owed, 0), expectedOwed());
+  assert.equal(dues.reduce((sum, due) => sum + due.premium_due, 0), expectedDue());
+  const shifts = (await call("statements/updates", { ...whose, count: 1000 })).flatMap((it) => it.shifts);
+  assert.equal(shifts.reduce((sum, shift) => sum + shift.after - shift.before, 0), expectedOwed());
+  assert.equal(shifts.reduce((sum, shift) => sum + shift.premium_after - shift.premium_before, 0), expectedDue());
+}
+
 async function runYear() {
   await call("account/sign_in", lead);
   const details = { insurer: "Large Mutual", name: "Wind", first_day: "2024-01-01", currency: "usd" };
@@ -73,20 +113,15 @@ async function runYear() {
   for (let i = 0; i < 40; i++) {
     shares.push({ reinsurer_id: await call("reinsurers/add", { name: `Re ${i}` }), percent: 2.5 });
   }
-  for (const { name, bottom, top, annual_limit } of layers) {
-    const typed = { name, bottom: `${bottom}`, top: `${top}`, annual_limit: `${annual_limit}`, shares };
-    await call("layer_terms/add", { program_id, typed });
+  for (const layer of layers) {
+    await call("layer_terms/add", { program_id, typed: typedLayer(layer, shares) });
   }
   for (const storm of storms) {
     await call("estimates/enter", { program_id, estimate: { ...storm, loss: `${storm.loss}` } });
   }
 
   const last = { program_id, reinsurer_id: shares.at(-1).reinsurer_id };
-  const { statement } = await call("statements/get", last);
-  const dues = statement.stakes.flatMap((stake) => stake.dues);
-  assert.equal(dues.reduce((sum, due) => sum + due.owed, 0), expectedOwed());
-  const shifts = (await call("statements/updates", { ...last, count: 1000 })).flatMap((it) => it.shifts);
-  assert.equal(shifts.reduce((sum, shift) => sum + shift.after - shift.before, 0), expectedOwed());
+  await checkAmounts(last);
   assert.equal((await call("history/latest", { program_id, count: 20 })).newest.length, 20);
 
   const renamed = { ...details, insurer: "Larger Mutual" };
@@ -101,6 +136,14 @@ async function runYear() {
     const copy = await call("programs/get", { id });
     assert.deepEqual(copy.layers.map((layer) => layer.shares.length), layers.map(() => count));
   }
+
+  // Each of these moves every reinsurer's premium for dozens of storms.
+  for (const [i, { id }] of (await call("programs/get", { id: program_id })).layers.entries()) {
+    const was = typedLayer(layers[i], shares);
+    layers[i].premium -= 7 * MILLION;
+    await call("layer_terms/update", { program_id, id, change: { was, now: typedLayer(layers[i], shares) } });
+  }
+  await checkAmounts(last);
   console.log(`The slowest call took ${Math.round(slowest)} ms.`);
 }
 
