@@ -1,6 +1,8 @@
 // What each party bears, written plainly for claims to compare the code with. None of this runs,
 // and it calls none of the code that it judges, so that one slip can't change both.
+import time
 import ./layers { Layer, Share }
+import ./reinstatement { Rates, Reinstatement }
 import ./storms { Storm }
 
 // The storms that count, in date order. Those of one day stay in the order that they were entered.
@@ -167,5 +169,174 @@ proof fn only_one_id_counts(share: Share, reinsurer_ids: [Text], amount: Int) {
 
   if reinsurer_ids.size > 0 {
     only_one_id_counts(share, reinsurer_ids[..reinsurer_ids.size - 1], amount)
+  }
+}
+
+// ## Buying cover back
+
+pub spec fn most_bought(layer: Layer) -> Int {
+  max(0, layer.annual_limit - (layer.top - layer.bottom))
+}
+
+// What's bought back after these storms together.
+pub spec fn bought_in_all(layer: Layer, storms: [Storm]) -> Int {
+  min(paid_in_all(layer, storms), most_bought(layer))
+}
+
+// What's bought back after one storm, which is what the layer pays, or else what's left to buy.
+pub spec fn bought_for(layer: Layer, storm: Storm, earlier: [Storm]) -> Int {
+  min(paid_for(layer, storm, earlier), most_bought(layer) - bought_in_all(layer, earlier))
+}
+
+// A program's year has 366 days if it takes in a February 29.
+pub spec fn days_in_year(first_day: time.Date) -> Int {
+  year = if first_day.month <= 2 { first_day.year } else { first_day.year + 1 }
+  if year % 4 == 0 and (year % 100 != 0 or year % 400 == 0) { 366 } else { 365 }
+}
+
+// The year's days, less those that come before this date.
+pub spec fn days_left(first_day: time.Date, date: time.Date) -> Int {
+  max(0, days_in_year(first_day) - max(0, date.day_number() - first_day.day_number()))
+}
+
+// How much of the year's first `bought` goes at the rate that has this position.
+pub spec fn at_rate(rates: Rates, position: Int, width: Int, bought: Int) -> Int {
+  beyond = max(0, bought - position * width)
+  if position == rates.size - 1 { beyond } else { min(beyond, width) }
+}
+
+// Rate × amount bought back, summed over the first `count` rates, as the year's total goes from
+// `start` to `end`.
+pub spec fn rated(rates: Rates, count: Int, width: Int, start: Int, end: Int) -> Int {
+  require count <= rates.size
+  claim if start == end { result == 0 }
+
+  if count <= 0 { return 0 }
+  last = count - 1
+  rated(rates, last, width, start, end)
+    + rates[last] * (at_rate(rates, last, width, end) - at_rate(rates, last, width, start))
+}
+
+// Premium × rate × amount ÷ width, perhaps for just the days that are left, rounded down once.
+pub spec fn price(
+  terms: Reinstatement,
+  width: Int,
+  start: Int,
+  end: Int,
+  first_day: time.Date,
+  date: time.Date,
+) -> Int {
+  opaque
+
+  require width > 0
+  claim if start == end { result == 0 }
+
+  full = (terms.premium else 0) * rated(terms.rates, terms.rates.size, width, start, end)
+  if terms.is_pro_rata {
+    full * days_left(first_day, date) / (100 * width * days_in_year(first_day))
+  } else {
+    full / (100 * width)
+  }
+}
+
+// What the whole layer charges for one storm, in a year that starts on `first_day`.
+pub spec fn charge(layer: Layer, first_day: time.Date, storm: Storm, earlier: [Storm]) -> Int {
+  start = bought_in_all(layer, earlier)
+  end = start + bought_for(layer, storm, earlier)
+  price(layer.reinstatement, layer.top - layer.bottom, start, end, first_day, storm.date)
+}
+
+// The reinstatement premium that a reinsurer is due for a storm, under all of the layers.
+pub spec fn premium_due(
+  layers: [Layer],
+  first_day: time.Date,
+  reinsurer_id: Str,
+  storm: Storm,
+  earlier: [Storm],
+) -> Int {
+  layers.sum(layer => part(layer, reinsurer_id, charge(layer, first_day, storm, earlier)))
+}
+
+// What the insurer pays, which leaves out the part of each charge that no reinsurer took.
+pub spec fn premium_paid(
+  layers: [Layer],
+  first_day: time.Date,
+  storm: Storm,
+  earlier: [Storm],
+) -> Int {
+  layers.sum(layer => all_parts(layer, charge(layer, first_day, storm, earlier)))
+}
+
+// If a layer's premium fits its width at every rate, no amount costs more than itself to buy back.
+pub proof fn price_fits(
+  terms: Reinstatement,
+  width: Int,
+  start: Int,
+  end: Int,
+  first_day: time.Date,
+  date: time.Date,
+) {
+  spec premium = terms.premium else 0
+
+  require width > 0 and 0 <= start <= end
+  require every rate in terms.rates { premium * rate <= width * 100 }
+
+  claim price(terms, width, start, end, first_day, date) <= end - start
+
+  rates_fit(premium, terms.rates, terms.rates.size, width, start, end)
+  spec full = premium * rated(terms.rates, terms.rates.size, width, start, end)
+  fraction_fits(full, 100 * width, end - start, 1, 1)
+  fraction_fits(full, 100 * width, end - start, days_left(first_day, date), days_in_year(first_day))
+}
+
+proof fn rates_fit(premium: Int, rates: Rates, count: Int, width: Int, start: Int, end: Int) {
+  require width > 0 and 0 <= start <= end and 0 <= count <= rates.size
+  require every rate in rates { premium * rate <= width * 100 }
+
+  spec reach = if count == rates.size { end } else { count * width }
+  claim premium * rated(rates, count, width, start, end)
+    <= 100 * width * (min(end, reach) - min(start, reach))
+
+  if count > 0 {
+    spec last = count - 1
+    rates_fit(premium, rates, last, width, start, end)
+    mul_monotonic(
+      premium * rates[last],
+      100 * width,
+      at_rate(rates, last, width, end) - at_rate(rates, last, width, start),
+    )
+  }
+}
+
+proof fn fraction_fits(full: Int, divisor: Int, most: Int, left: Int, days: Int) {
+  require full <= divisor * most and divisor > 0 and most >= 0 and 0 <= left <= days and days > 0
+  claim full * left / (divisor * days) <= most
+}
+
+// Layers that differ only in their premiums, rates or choices about time divide a loss alike.
+pub proof fn premiums_leave_the_loss_alone(
+  layers: [Layer],
+  repriced: [Layer],
+  reinsurer_id: Str,
+  storm: Storm,
+  earlier: [Storm],
+) {
+  require layers.size == repriced.size and every i, layer in layers {
+    (layer.bottom, layer.top, layer.annual_limit)
+        == (repriced[i].bottom, repriced[i].top, repriced[i].annual_limit)
+      and layer.shares == repriced[i].shares
+  }
+
+  claim owed(layers, reinsurer_id, storm, earlier) == owed(repriced, reinsurer_id, storm, earlier)
+  claim kept(layers, storm, earlier) == kept(repriced, storm, earlier)
+
+  if layers.size > 0 {
+    premiums_leave_the_loss_alone(
+      layers[..layers.size - 1],
+      repriced[..layers.size - 1],
+      reinsurer_id,
+      storm,
+      earlier,
+    )
   }
 }

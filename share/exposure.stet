@@ -4,11 +4,19 @@ import time
 import ./contract
 import ./layers { Layer }
 import ./program { Program }
+import ./reinstatement { Reinstatement }
 import ./statement { Stake, Statement }
 import ./storms { Storm }
 
 // One of its own layers, without anyone else's share.
-pub spec data Line { name: Text, bottom: Int, top: Int, annual_limit: Int, millionths: Int }
+pub spec data Line {
+  name: Text,
+  bottom: Int,
+  top: Int,
+  annual_limit: Int,
+  reinstatement: Reinstatement,
+  millionths: Int,
+}
 
 // A storm that reached one of them. `parts` has how much of the loss fell in each.
 pub spec data Hit { name: Text, date: time.Date, parts: [Int] }
@@ -34,11 +42,13 @@ spec fn line(layer: Layer, reinsurer_id: Str) -> Line {
     bottom: layer.bottom,
     top: layer.top,
     annual_limit: layer.annual_limit,
+    reinstatement: layer.reinstatement,
     millionths: contract.millionths(layer, reinsurer_id),
   }
 }
 
-// Two programs may differ in any other way, and the reinsurer's statement is still the same.
+// Two programs for the same year may differ in any other way, and the reinsurer's statement is
+// still the same.
 pub proof fn decides_the_statement(
   first: Statement,
   second: Statement,
@@ -48,7 +58,7 @@ pub proof fn decides_the_statement(
 ) {
   require first.is_true_of(program.layers, program.storms, id)
   require second.is_true_of(other.layers, other.storms, id)
-  require of(program, id) == of(other, id)
+  require of(program, id) == of(other, id) and first.details.first_day == second.details.first_day
   claim first.events == second.events and first.stakes == second.stakes
 
   spec (own, other_own) =
@@ -57,7 +67,9 @@ pub proof fn decides_the_statement(
   spec other_reaching =
     contract.counted(other.storms).filter(storm => contract.reaches(storm, other_own))
   prove own.size == other_own.size and reaching.size == other_reaching.size
-  prove every i in 0..reaching.size { first.events[i] == second.events[i] } by {
+  prove every i in 0..reaching.size {
+    first.events[i] == second.events[i] and reaching[i].date == other_reaching[i].date
+  } by {
     prove of(program, id).hits[i] == of(other, id).hits[i]
   }
 
@@ -76,6 +88,7 @@ pub proof fn decides_the_statement(
       other_own[k],
       reaching,
       other_reaching,
+      first.details.first_day,
       id,
     )
   }
@@ -88,10 +101,13 @@ proof fn decides_the_stake(
   other: Layer,
   storms: [Storm],
   others: [Storm],
+  first_day: time.Date,
   id: Str,
 ) {
-  require first.is_true_of(layer, storms, id) and second.is_true_of(other, others, id)
+  require first.is_true_of(layer, first_day, storms, id)
+    and second.is_true_of(other, first_day, others, id)
   require line(layer, id) == line(other, id) and have_same_parts(layer, other, storms, others)
+  require every i in 0..storms.size { storms[i].date == others[i].date }
   claim first == second
 
   prove every i in 0..storms.size { first.dues[i] == second.dues[i] } by {

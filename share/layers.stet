@@ -79,9 +79,24 @@ pub fn Layer.payments(self, storms: [Storm]) -> List<Amount> {
 
 // What's bought back after each of a year's storms, if they come in this order.
 pub fn Layer.buy_backs(self, details: Details, storms: [Storm]) -> List<BuyBack> {
+  claim result.size == storms.size
+  claim every i, storm in storms {
+    result[i].amount == contract.bought_for(self, storm, storms[..i])
+      and result[i].charge == contract.charge(self, details.first_day, storm, storms[..i])
+  }
+
+  // Whatever those rules say, it never buys back too much, nor charges more than it pays.
+  claim result.sum(it => it.amount) <= max(0, @annual_limit - (@top - @bottom))
+  claim every i, storm in storms {
+    result[i].charge <= contract.paid_for(self, storm, storms[..i])
+  }
+
   most = max(0, @annual_limit - @width())
   var buy_backs = List<BuyBack>(), earlier: Amount = 0
   for done, payment in @payments(storms) {
+    invariant buy_backs.size == done and earlier == buy_backs.sum(it => it.amount)
+    invariant earlier == contract.bought_in_all(self, storms[..done])
+
     amount = min(payment, most - earlier)
     charge = @reinstatement.charge(@width(), earlier, amount, details, storms[done].date)
     buy_backs.push(BuyBack { amount, charge })

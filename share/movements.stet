@@ -40,8 +40,35 @@ spec fn borne_in(layers: [Layer], ordered: [Storm], party: Party, storm_id: Str)
   }
 }
 
-// For each party, these list each storm of which it bears a different amount, once and in date
-// order, with what it bore before and what it bears after.
+// The reinstatement premium that a party is due for a storm, or for the insurer, that it pays.
+pub spec fn premium(program: Program, party: Party, storm_id: Str) -> Int {
+  premium_in(
+    program.layers,
+    program.details.first_day,
+    contract.counted(program.storms),
+    party,
+    storm_id,
+  )
+}
+
+spec fn premium_in(
+  layers: [Layer],
+  first_day: time.Date,
+  ordered: [Storm],
+  party: Party,
+  storm_id: Str,
+) -> Int {
+  opaque
+  position = ordered.find_where(storm => storm.id == storm_id) else return 0
+  (storm, earlier) = (ordered[position], ordered[..position])
+  match party {
+    :insurer => contract.premium_paid(layers, first_day, storm, earlier)
+    :reinsurer(id) => contract.premium_due(layers, first_day, id, storm, earlier)
+  }
+}
+
+// For each party, these list each storm for which its loss or its reinstatement premium differs,
+// once and in date order, with both as they were before and as they are after.
 pub spec fn are_between(found: [Movement], before: Program, after: Program) -> Bool {
   every party: Party {
     found.filter(it => it.party == party).map(it => it.figures())
@@ -49,21 +76,42 @@ pub spec fn are_between(found: [Movement], before: Program, after: Program) -> B
   }
 }
 
-pub spec data Move { storm_id: Text, storm_name: Text, date: time.Date, before: Int, after: Int }
+pub spec data Move {
+  storm_id: Text,
+  storm_name: Text,
+  date: time.Date,
+  before: Int,
+  after: Int,
+  premium_before: Int,
+  premium_after: Int,
+}
 
 pub spec fn Movement.figures(self) -> Move {
-  Move { storm_id: @storm_id, storm_name: @storm_name, date: @date, before: @before, after: @after }
+  Move {
+    storm_id: @storm_id,
+    storm_name: @storm_name,
+    date: @date,
+    before: @before,
+    after: @after,
+    premium_before: @premium_before,
+    premium_after: @premium_after,
+  }
 }
 
 pub spec fn moves(party: Party, before: Program, after: Program, storms: [Storm]) -> [Move] {
   storms
-    .filter(storm => borne(before, party, storm.id) != borne(after, party, storm.id))
+    .filter(
+      storm => borne(before, party, storm.id) != borne(after, party, storm.id)
+        or premium(before, party, storm.id) != premium(after, party, storm.id)
+    )
     .map(storm => Move {
       storm_id: storm.id,
       storm_name: storm.name,
       date: storm.date,
       before: borne(before, party, storm.id),
       after: borne(after, party, storm.id),
+      premium_before: premium(before, party, storm.id),
+      premium_after: premium(after, party, storm.id),
     })
 }
 
@@ -88,7 +136,9 @@ pub fn between(before: Program, after: Program) -> List<Movement> {
     }
 
     prove every party: Party {
-      parties.has(party) or borne(before, party, storm.id) == borne(after, party, storm.id)
+      parties.has(party)
+        or (borne(before, party, storm.id) == borne(after, party, storm.id)
+          and premium(before, party, storm.id) == premium(after, party, storm.id))
     } by {
       outsiders_bear_nothing(before, party, storm.id)
       outsiders_bear_nothing(after, party, storm.id)
@@ -117,6 +167,8 @@ pub fn between(before: Program, after: Program) -> List<Movement> {
 
       prove movement.before == borne(before, party, storm.id)
         and movement.after == borne(after, party, storm.id)
+      prove movement.premium_before == premium(before, party, storm.id)
+        and movement.premium_after == premium(after, party, storm.id)
       if movement.amount() != 0 or movement.premium_change() != 0 { found.push(movement) }
     }
   }
@@ -134,6 +186,7 @@ spec fn takes_part(program: Program, party: Party) -> Bool {
 
 proof fn outsiders_bear_nothing(program: Program, party: Party, storm_id: Str) {
   claim takes_part(program, party) or borne(program, party, storm_id) == 0
+  claim takes_part(program, party) or premium(program, party, storm_id) == 0
 }
 
 fn parties_to(before: Program, after: Program) -> List<Party> {
@@ -161,6 +214,8 @@ fn borne_by(party: Party, storm: Storm, year: Year) -> Int {
 }
 
 fn premium_of(party: Party, storm: Storm, year: Year) -> Int {
+  claim result == premium_in(year.layers(), year.first_day, year.storms, party, storm.id)
+
   position = year.position_of(storm.id) else return 0
   match party {
     :insurer => year.premium_paid(position)

@@ -86,9 +86,15 @@ pub fn Details.last_day(self) -> time.Date {
   anniversary?.plus_days(-1) else panic("a first day is far from the calendar's ends")
 }
 
-pub fn Details.day_count(self) -> Int { @last_day().day_number() - @first_day.day_number() + 1 }
+pub fn Details.day_count(self) -> Int {
+  claim result == contract.days_in_year(@first_day)
+
+  @last_day().day_number() - @first_day.day_number() + 1
+}
 
 // How many of the year's days are on or after this date. A preview's date may be outside the year.
 pub fn Details.days_left(self, date: time.Date) -> Int {
+  claim result == contract.days_left(@first_day, date)
+
   (@last_day().day_number() - date.day_number() + 1).clamp(0, @day_count())
 }

@@ -1,5 +1,6 @@
 // When a storm uses up a layer, the insurer buys that cover back for later storms.
 import time
+import ./contract
 import ./money { Amount }
 import ./program { Details }
 
@@ -33,6 +34,12 @@ pub fn Reinstatement.charge(
   date: time.Date,
 ) -> Amount {
   require width > 0 and @fits(width)
+  claim result == contract.price(self, width, earlier, earlier + amount, details.first_day, date)
+
+  // Whatever that rule says, buying cover back never costs more than the cover.
+  claim result <= amount by {
+    contract.price_fits(self, width, earlier, earlier + amount, details.first_day, date)
+  }
 
   premium = @premium else return 0
   (days_left, days) = if @is_pro_rata {
@@ -47,9 +54,14 @@ pub fn Reinstatement.charge(
 
 // Adds up each rate times the part of `amount` that goes at that rate.
 fn at_rates(rates: Rates, width: Amount, earlier: Amount, amount: Amount) -> Int {
+  claim result == contract.rated(rates, rates.size, width, earlier, earlier + amount)
+
   var total = 0, reached: Int = earlier
   end = earlier + amount
   for i, rate in rates {
+    invariant total == contract.rated(rates, i, width, earlier, end)
+    invariant i == rates.size or reached == max(earlier, min(i * width, end))
+
     next = if i == rates.size - 1 { end } else { ((i + 1) * width).clamp(reached, end) }
     total += rate * (next - reached)
     reached = next

@@ -70,6 +70,11 @@ pub fn Statement.new(program: Program, reinsurer_id: Str) -> Statement {
       <= stake.annual_limit * stake.percent.units
   }
 
+  // Nor is its net for a storm ever negative.
+  claim every stake in result.stakes {
+    every due in stake.dues { due.net() >= 0 }
+  }
+
   own = program.layers.filter(layer => layer.share_of(reinsurer_id) > 0)
   reaching =
     storms.in_order(program.storms).filter(storm => own.any(layer => storm.loss > layer.bottom))
@@ -82,7 +87,8 @@ pub fn Statement.new(program: Program, reinsurer_id: Str) -> Statement {
 }
 
 fn stake_in(layer: Layer, details: Details, reinsurer_id: Str, reaching: [Storm]) -> Stake {
-  claim result.is_true_of(layer, reaching, reinsurer_id)
+  claim result.is_true_of(layer, details.first_day, reaching, reinsurer_id)
+  claim every due in result.dues { due.net() >= 0 }
   claim (result.dues.sum(due => due.owed) + result.could_still_owe) * 1_000_000
       <= layer.annual_limit * result.percent.units by {
     dues_make_the_total(result.dues, layer, reaching, reinsurer_id)
@@ -118,19 +124,30 @@ pub spec fn Statement.is_true_of(
   reaching = contract.counted(entered).filter(storm => contract.reaches(storm, own))
   @events == reaching.map(storm => Event { name: storm.name, date: storm.date })
     and @stakes.size == own.size
-    and every i, stake in @stakes { stake.is_true_of(own[i], reaching, reinsurer_id) }
+    and every i, stake in @stakes {
+      stake.is_true_of(own[i], @details.first_day, reaching, reinsurer_id)
+    }
 }
 
-pub spec fn Stake.is_true_of(self, layer: Layer, reaching: [Storm], reinsurer_id: Str) -> Bool {
+pub spec fn Stake.is_true_of(
+  self,
+  layer: Layer,
+  first_day: time.Date,
+  reaching: [Storm],
+  reinsurer_id: Str,
+) -> Bool {
   left = layer.annual_limit - contract.paid_in_all(layer, reaching)
   (@name, @bottom, @top, @annual_limit) == (layer.name, layer.bottom, layer.top, layer.annual_limit)
+    and @reinstatement == layer.reinstatement
     and @percent.units == contract.millionths(layer, reinsurer_id)
     and @could_still_owe == contract.part(layer, reinsurer_id, left)
     and @dues.size == reaching.size
     and every i, due in @dues {
       paid = contract.paid_for(layer, reaching[i], reaching[..i])
+      charge = contract.charge(layer, first_day, reaching[i], reaching[..i])
       due.owed == contract.part(layer, reinsurer_id, paid)
         and due.is_capped == (paid < contract.within(layer, reaching[i].loss))
+        and due.premium_due == contract.part(layer, reinsurer_id, charge)
     }
 }
 

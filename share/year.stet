@@ -1,5 +1,6 @@
 // Runs a year's storms through its layers, to find who bears each one. The server and the page both
 // use this, so a preview shows just what saving would do.
+import time
 import ./contract
 import ./layers { Layer, Tower }
 import ./money { Amount, part_of }
@@ -25,19 +26,33 @@ pub fn Cover.owed_by(self, reinsurer_id: Str, position: Size) -> Amount {
 }
 
 pub fn Cover.premium_due(self, reinsurer_id: Str, position: Size) -> Amount {
+  claim result == contract.part(@layer, reinsurer_id, @buy_backs[position].charge)
+
   charge = @buy_backs[position].charge
   if charge == 0 { return 0 }  // Most are, and this saves looking for the share.
   part_of(charge, @layer.share_of(reinsurer_id))
 }
 
 // `storms` is in date order, and the methods below know a storm by its position there.
-pub type Year { pub readonly storms: List<Storm>, pub readonly covers: List<Cover> }
+pub type Year {
+  pub readonly first_day: time.Date,
+  pub readonly storms: List<Storm>,
+  pub readonly covers: List<Cover>,
+}
   claim every cover in @covers {
     cover.payments.size == @storms.size
       and cover.payments.sum() == contract.paid_in_all(cover.layer, @storms)
       and every i, storm in @storms {
         cover.payments[i] == contract.paid_for(cover.layer, storm, @storms[..i])
       }
+  }
+  claim every cover in @covers {
+    cover.buy_backs.size == @storms.size and every i, storm in @storms {
+      cover.buy_backs[i].amount == contract.bought_for(cover.layer, storm, @storms[..i])
+        and cover.buy_backs[i].charge
+          == contract.charge(cover.layer, @first_day, storm, @storms[..i])
+        and cover.buy_backs[i].charge <= cover.payments[i]
+    }
   }
 
 pub spec fn Year.layers(self) -> [Layer] { @covers.map(cover => cover.layer) }
@@ -46,7 +61,7 @@ pub spec fn Year.layers(self) -> [Layer] { @covers.map(cover => cover.layer) }
 pub fn run(details: Details, tower: Tower, entered: [Storm]) -> Year {
   claim is_permutation(result.storms, entered.filter(storm => not storm.is_withdrawn))
   claim every i in 1..result.storms.size { result.storms[i - 1].date <= result.storms[i].date }
-  claim result.layers() == tower
+  claim result.layers() == tower and result.first_day == details.first_day
   claim result.storms == contract.counted(entered)
   claim every cover in result.covers {
     cover.payments.sum() <= cover.layer.annual_limit
@@ -55,6 +70,7 @@ pub fn run(details: Details, tower: Tower, entered: [Storm]) -> Year {
 
   ordered = storms.in_order(entered)
   Year {
+    first_day: details.first_day,
     storms: ordered,
     covers: tower.map(layer => Cover {
       layer,
@@ -91,6 +107,13 @@ pub fn Year.retained(self, position: Size) -> Int {
 // The reinstatement premium that a reinsurer is due for a storm, under all of the layers.
 pub fn Year.premium_due(self, reinsurer_id: Str, position: Size) -> Int {
   require position < @storms.size
+  claim result == contract.premium_due(
+    @layers(),
+    @first_day,
+    reinsurer_id,
+    @storms[position],
+    @storms[..position],
+  )
 
   @covers.sum(cover => cover.premium_due(reinsurer_id, position))
 }
@@ -98,11 +121,16 @@ pub fn Year.premium_due(self, reinsurer_id: Str, position: Size) -> Int {
 // The reinstatement premiums that the insurer pays for a storm.
 pub fn Year.premium_paid(self, position: Size) -> Int {
   require position < @storms.size
+  claim result
+    == contract.premium_paid(@layers(), @first_day, @storms[position], @storms[..position])
 
   @covers.sum(cover => cover.layer.ceded(cover.buy_backs[position].charge))
 }
 
 pub fn Year.net(self, reinsurer_id: Str, position: Size) -> Int {
+  require position < @storms.size
+  claim result >= 0
+
   @owed_by(reinsurer_id, position) - @premium_due(reinsurer_id, position)
 }
 

@@ -104,6 +104,8 @@ export mutation update(
 
 fn save_details(edit db: State, edit tx: Tx, program: Program, details: Details) {
   proved require stored.is_saved(db, program) and details != program.details
+  proved require db.storms.count_in(:under(program.id)) == 0
+    or details.first_day == program.details.first_day
   claim identical(db, State {
     ..old db,
     programs: db.programs,

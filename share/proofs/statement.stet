@@ -23,8 +23,16 @@ pub proof fn agrees_with_the_year(
       0
     }
 
+  spec first_day = statement.details.first_day
+  claim contract.premium_due(layers, first_day, id, storm, earlier)
+    == if contract.reaches(storm, own) {
+      statement.stakes.sum(stake => stake.dues[row].premium_due)
+    } else {
+      0
+    }
+
   spec reaching = ordered.filter(it => contract.reaches(it, own))
-  only_own_layers_count(layers, id, storm, earlier)
+  only_own_layers_count(layers, first_day, id, storm, earlier)
   prove every layer in own {
     contract.paid_in_all(layer, earlier.filter(it => contract.reaches(it, own)))
       == contract.paid_in_all(layer, earlier)
@@ -34,11 +42,20 @@ pub proof fn agrees_with_the_year(
 
   if contract.reaches(storm, own) {
     keeps_its_place(ordered, own, position)
-    dues_add_up(statement.stakes, own, reaching, id, row)
+    dues_add_up(statement.stakes, own, first_day, reaching, id, row)
     sum_same(
       own,
       layer => contract.part(layer, id, contract.paid_for(layer, storm, earlier)),
       layer => contract.part(layer, id, contract.paid_for(layer, reaching[row], reaching[..row])),
+    )
+    sum_same(
+      own,
+      layer => contract.part(layer, id, contract.charge(layer, first_day, storm, earlier)),
+      layer => contract.part(
+        layer,
+        id,
+        contract.charge(layer, first_day, reaching[row], reaching[..row]),
+      ),
     )
   } else {
     sum_bounds(
@@ -47,15 +64,29 @@ pub proof fn agrees_with_the_year(
       0,
       0,
     )
+    sum_bounds(
+      own,
+      layer => contract.part(layer, id, contract.charge(layer, first_day, storm, earlier)),
+      0,
+      0,
+    )
   }
 }
 
-proof fn only_own_layers_count(layers: [Layer], id: Str, storm: Storm, earlier: [Storm]) {
+proof fn only_own_layers_count(
+  layers: [Layer],
+  first_day: time.Date,
+  id: Str,
+  storm: Storm,
+  earlier: [Storm],
+) {
   claim contract.owed(contract.own_layers(layers, id), id, storm, earlier)
     == contract.owed(layers, id, storm, earlier)
+  claim contract.premium_due(contract.own_layers(layers, id), first_day, id, storm, earlier)
+    == contract.premium_due(layers, first_day, id, storm, earlier)
 
   if layers.size > 0 {
-    only_own_layers_count(layers[..layers.size - 1], id, storm, earlier)
+    only_own_layers_count(layers[..layers.size - 1], first_day, id, storm, earlier)
   }
 }
 
@@ -80,14 +111,23 @@ proof fn keeps_its_place(ordered: [Storm], own: [Layer], position: Size) {
   claim reaching[..row] == ordered[..position].filter(storm => contract.reaches(storm, own))
 }
 
-proof fn dues_add_up(stakes: [Stake], own: [Layer], reaching: [Storm], id: Str, row: Int) {
+proof fn dues_add_up(
+  stakes: [Stake],
+  own: [Layer],
+  first_day: time.Date,
+  reaching: [Storm],
+  id: Str,
+  row: Int,
+) {
   require 0 <= row < reaching.size and stakes.size == own.size
-  require every i, stake in stakes { stake.is_true_of(own[i], reaching, id) }
+  require every i, stake in stakes { stake.is_true_of(own[i], first_day, reaching, id) }
   claim stakes.sum(stake => stake.dues[row].owed)
     == contract.owed(own, id, reaching[row], reaching[..row])
+  claim stakes.sum(stake => stake.dues[row].premium_due)
+    == contract.premium_due(own, first_day, id, reaching[row], reaching[..row])
 
   if own.size > 0 {
-    dues_add_up(stakes[..own.size - 1], own[..own.size - 1], reaching, id, row)
+    dues_add_up(stakes[..own.size - 1], own[..own.size - 1], first_day, reaching, id, row)
   }
 }
 
