@@ -284,9 +284,6 @@ pub proof fn price_fits(
   claim price(terms, width, start, end, first_day, date) <= end - start
 
   rates_fit(premium, terms.rates, terms.rates.size, width, start, end)
-  spec full = premium * rated(terms.rates, terms.rates.size, width, start, end)
-  fraction_fits(full, 100 * width, end - start, 1, 1)
-  fraction_fits(full, 100 * width, end - start, days_left(first_day, date), days_in_year(first_day))
 }
 
 proof fn rates_fit(premium: Int, rates: Rates, count: Int, width: Int, start: Int, end: Int) {
@@ -306,11 +303,6 @@ proof fn rates_fit(premium: Int, rates: Rates, count: Int, width: Int, start: In
       at_rate(rates, last, width, end) - at_rate(rates, last, width, start),
     )
   }
-}
-
-proof fn fraction_fits(full: Int, divisor: Int, most: Int, left: Int, days: Int) {
-  require full <= divisor * most and divisor > 0 and most >= 0 and 0 <= left <= days and days > 0
-  claim full * left / (divisor * days) <= most
 }
 
 // Layers that differ only in their premiums, rates or choices about time divide a loss alike.

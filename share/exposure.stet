@@ -110,6 +110,7 @@ proof fn decides_the_stake(
   require every i in 0..storms.size { storms[i].date == others[i].date }
   claim first == second
 
+  // A storm's amounts depend on the earlier ones only through the sum of their parts.
   prove every i in 0..storms.size { first.dues[i] == second.dues[i] } by {
     same_parts_add_up_alike(layer, other, storms[..i], others[..i])
   }

@@ -59,6 +59,7 @@ fn at_rates(rates: Rates, width: Amount, earlier: Amount, amount: Amount) -> Int
   var total = 0, reached: Int = earlier
   end = earlier + amount
   for i, rate in rates {
+    // The earlier rates have priced everything up to `reached`.
     invariant total == contract.rated(rates, i, width, earlier, end)
     invariant i == rates.size or reached == max(earlier, min(i * width, end))
 
