@@ -1,8 +1,11 @@
 // Scenes of the screens that show reinstatement premiums, and what's owed net of them.
 import test_tabs { BrowserTab, css }
 import server/scenarios
+import ../share/layer_form { LayerForm }
 import ../share/layers { Share }
 import ../share/program { Details }
+import ../share/typed_amount { TypedAmount }
+import ./layer_terms
 import ./main { play }
 import ./people { invited }
 import ./programs
@@ -161,5 +164,35 @@ test "an analyst sees each layer's terms" with scenarios, test_tabs {
     tab = invited("ann", :analyst).0.open_tab("/programs/{sample.id}?tab=layers")
     expect tab.texts(css(".layer hgroup > :last-child"))
       == ["No premium", "Premium of $4m, reinstated at 100% then 50%, pro rata as to time"]
+  })
+}
+
+test "the page and the server both get a very large charge exactly" with scenarios, test_tabs {
+  play(() => {
+    sample = priced_year()
+    details = Details { ..harbor_wind(), name: "Quake", currency: :usd }
+    id = sample.lead.send(Server.programs.create(details, none))
+    sample.lead.send(Server.layer_terms.add(id, LayerForm {
+      name: "Only",
+      bottom: millions(0),
+      top: TypedAmount { amount: 499_999_999_999 },
+      annual_limit: millions(1_000_000),
+      shares: [Share { reinsurer_id: sample.alder, percent: 33.3333 }],
+      premium: TypedAmount { amount: 333_333_333_332 },
+      rates: [150],
+      is_pro_rata: true,
+    }))
+
+    tab = sample.lead.open_tab("/programs/{id}/new-storm")
+    tab.type("Name", "Ada")
+    tab.type("Date", "2025-08-01")
+    tab.type("Loss to the insurer", "456,789,012,345")
+    tab.click("Save storm")
+    tab.click("Ada")
+    expect table_in(tab, "Charges")[1..]
+      == ["Only | $456,789,012,345 | $191,475,942,160 | $63,825,250,228"]
+    tab.visit("/programs/{id}/statements/{sample.alder}")
+    expect tab.texts(css(".stats dd"))[..3]
+      == ["$152,262,851,851", "$63,825,250,228", "$88,437,601,623"]
   })
 }
