@@ -43,7 +43,7 @@ A *program* is one insurer's layers for one year.
 - Whatever a layer pays is bought back, in the storms' order, until rule 14 stops it. Each width's worth goes at the next rate, and the last rate applies to any further ones.
 - A layer's charge for a storm is premium × rate × amount bought back ÷ width, summed over the rates. Pro rata as to time, that's multiplied by the days left, counting the storm's and the program's last, and divided by the days in the program's year. It's worked out exactly, and rounded down once.
 - Each reinsurer is due its percentage of a charge, rounded down. Nobody is due the rest, so the insurer doesn't pay it. The insurer's cost is the loss that it keeps, plus what the reinsurers are due.
-- A screen shows reinstatement terms, premiums and nets only if one of its layers has a premium, and then shows them for all of its layers or programs. For a participant, only its own layers count. A change that moved a reinstatement premium always shows that, even once the premium has been removed. Downloads always have both columns.
+- An analyst's screens of a program show reinstatement terms, premiums and nets only if one of its layers has a premium. On a statement, only that reinsurer's own layers count. A participant's first screen gives every program's net if any of its layers has a premium. A change that moved a reinstatement premium always shows that, even once the premium has been removed. Downloads always have both columns.
 - The preview, the history and notices list the reinstatement premiums that moved apart from the loss, with before and after. Like the loss, they're compared for each party and storm, over all the layers together. One that moved because another storm was changed is marked as a knock-on effect.
 - A date outside the program's year can't be saved. While one is typed, the preview counts the whole year as left if it's too early, and none of it if it's too late.
 - Of two storms on the same day, the one that was entered first comes first, and nobody can swap them. The order can change which storm a payment belongs to, but not what a layer pays for the year. Through rounding, it can also move a reinsurer's total for the year, by less than one unit of the currency for each storm in each of its layers. The insurer bears the difference.

@@ -1,10 +1,10 @@
 # Who Bears Each Storm
 
-A web app that divides each storm's loss among the reinsurers who share it, and follows how earlier storms use up the year's cover.
+A web app that divides each storm's loss among the reinsurers who share it, and follows how earlier storms use up the year's cover. It also works out the reinstatement premiums at which the insurer buys that cover back, and what each reinsurer owes net of them.
 
-- A **lead analyst** sets up an insurer's year: its layers, who takes what percentage of each, and the most that each pays in a year.
-- **Analysts** enter and revise each storm's loss. As they type, they see who would bear the difference, for that storm and the later ones.
-- A **participant** sees what its reinsurer owes for each storm, and how each revision changed that. It sees nobody else's share.
+- A **lead analyst** sets up an insurer's year: its layers, who takes what percentage of each, the most that each pays in a year, and its premium and reinstatement rates.
+- **Analysts** enter and revise each storm's loss. As they type, they see who would bear the difference and which reinstatement premiums would move, for that storm and the later ones.
+- A **participant** sees what its reinsurer owes and is due for each storm, and how each revision changed that. It sees nobody else's share.
 
 NOTES.md has the rules, and what was decided where the brief is silent.
 
@@ -26,17 +26,21 @@ Disabling a lead, or giving them another role, withdraws every open invitation t
 
 ## What's proved, and what's only tested
 
-The claims compare the code with share/contract.stet, which says in plain arithmetic what each party bears.
+The claims compare the code with share/contract.stet, which says in plain arithmetic what each party bears, and what it's due.
 
 Proved for the calculation, whatever the layers and storms:
 - Storms are run in date order, and those of one day in the order that they're given in. For each, a layer pays the loss within its band, or what's left of its annual limit if that's less.
 - A layer never pays more than its width for one storm, or its limit for the year. What it pays for the year doesn't depend on the storms' order.
 - A reinsurer owes its percentage of each payment, rounded down. Under each layer, that lets it off less than one unit per storm, and it's never asked for more than its percentage of the annual limit.
 - The reinsurers' own amounts and the insurer's part add up to each storm's loss, and the insurer's part is never negative.
+- Whatever a layer pays is bought back, until that comes to its annual limit less its width, and never any more.
+- A layer's charge for a storm is as NOTES.md gives it, with its rates and the days that are left, rounded down once. A reinsurer is due its percentage of that, rounded down, and the insurer pays just those parts.
+- A layer never charges more for a storm than it pays, and no reinsurer's net for a storm is negative. Working out a net or the insurer's cost from the proved amounts is only tested.
+- Premiums, rates and the choice about time never change who bears a loss.
 
 Proved of statements:
 - A statement is worked out from all of that program's saved storms, and no others. Those of one day go in the order of their ids. That a later storm gets a later id is only tested.
-- It has each of the reinsurer's layers and each storm that reached one, and no others. Each amount that's due is right, and so are what could still be added and whether the annual limit cut a storm's payment short. Its amounts for a storm come to what the reinsurer owes when the whole year is run. Adding them up for the year is only tested.
+- It has each of the reinsurer's layers and each storm that reached one, and no others. Each layer's terms are right, and so are each amount that's owed, each reinstatement premium, what could still be added and whether the annual limit cut a storm's payment short. Its amounts for a storm come to what the reinsurer owes and is due when the whole year is run. Adding them up for the year is only tested.
 - A reinsurer's own people and the analysts are given its statement for each program that it takes part in, and anyone else is refused.
 
 Proved of what's saved:
@@ -47,9 +51,9 @@ Proved for every change that the server can save, including by a route that's ad
 - Only a lead changes reinsurers, programs, layers or who works for whom, and only an analyst or a lead changes a storm. No reinsurer is removed.
 - A storm is never deleted, and each change to it takes the next revision number.
 - A storm's date is never set outside its program's year, and a program that has storms keeps its year and its currency.
-- A new program starts with no layers, or with those of a program in the same currency. It has their shares if the two insurers' names are alike, and none if they aren't. Which names are alike is only tested.
-- Each change to a storm, or to the layers, insurer or name of a program that has one, adds an entry to the history with its author's account and the time. The entry has the storm, the layer or the details that changed, and just the amounts that moved, with what each party bore by the saved rows before the change and after it.
-- Every reinsurer whose amounts moved gets a notice of them, and no other does. It has only that reinsurer's own amounts and those storms' names and dates, the time, and a headline for what happened, such as "Ada was revised". So it never has the analyst's note. A change of insurer or name sends none.
+- A new program starts with no layers, or with those of a program in the same currency. It has their rates and choices about time, but no premiums. It has their shares if the two insurers' names are alike, and none if they aren't. Which names are alike is only tested.
+- Each change to a storm, or to the layers, insurer or name of a program that has one, adds an entry to the history with its author's account and the time. The entry has the storm, the layer or the details that changed, and just the amounts that moved, with each party's loss and reinstatement premium by the saved rows before the change and after it. If either moved for a party and a storm, it has both.
+- Every reinsurer whose loss or reinstatement premium for a storm moved gets one notice of them, and no other does. It has only that reinsurer's own amounts and those storms' names and dates, the time, and a headline for what happened, such as "Ada was revised". So it never has the analyst's note. A change of insurer or name sends none.
 - No entry or notice is ever altered.
 - No person, reinsurer, insurer, program, layer or storm is given a blank name, though one that's saved may be kept or copied with its layer. Which characters count as blank is only tested.
 
@@ -58,25 +62,25 @@ Proved of the history that an analyst is sent:
 - They're in order of id, the highest first. An entry is only left out if as many as were asked for come before it, and the reply says whether any was. That a later entry gets a higher id, and that the page draws them all, are only tested.
 
 Proved of what a participant is sent, in src/privacy.stet:
-- Its statements, its notices and its first screen, and any refusal of those, are the same whoever else takes part and whatever their shares are. Nor do they depend on other layers, others' notices, the history and its notes, storms that didn't reach its layers, any part of a loss that's outside them, or programs that it has no part in. This takes its own saved notices as given, and what goes into those is proved above.
+- Its statements, its notices and its first screen, and any refusal of those, are the same whoever else takes part and whatever their shares are. Nor do they depend on other layers or their premiums, others' notices, the history and its notes, storms that didn't reach its layers, any part of a loss that's outside them, or programs that it has no part in. This takes its own saved notices as given, and what goes into those is proved above.
 - It's refused whole programs, the history and the list of reinsurers, in words that don't depend on what's saved.
 - The proof covers only the queries that are named in that file. The rest, and all mutations, are only tested, by running the server twice with a different secret and comparing what a participant is sent. Nothing checks what a participant could learn from timing, and its first screen takes longer the more programs there are in all.
 
 All of these proofs are about calls that don't panic. They take the store's and the sign-in's word for what they do, and don't cover rows that another release saved.
 
-Checked whenever a layer is saved: layers don't overlap, and a layer's shares don't exceed 100%.
+Checked whenever a layer is saved: layers don't overlap, a layer's shares don't exceed 100%, it has one to five rates from 0 to 200%, and its premium at the highest doesn't exceed its width.
 
 Checked on every change: only a lead sets someone else's name, and whoever is recorded as an invitation's sender is still a lead, and isn't disabled.
 
 Only tested:
-- That share/contract.stet means what the brief does. Generated years, and generated changes through the server, are compared with slow models.
+- That share/contract.stet means what the brief and NOTES.md do. Generated years, and generated changes through the server, are compared with slow models.
 - Roles, invitations and signing in, and the other rules about names and about dates that haven't come yet.
-- That data from an earlier release still opens. src/earlier_data/ has a small store that one saved.
+- That data from an earlier release still opens. src/earlier_data/ and src/before_premiums/ each have a small store that one saved.
 - Everything that the page shows, including the preview and the download, and what happens with people acting at once, lost replies and crashes.
 
 ## The code
 
-- share/ has the calculation, which the server and the page both use. Start at layers.stet and year.stet.
+- share/ has the calculation, which the server and the page both use. Start at layers.stet, reinstatement.stet and year.stet.
 - src/ is the server. state.stet has the saved data and its rules, and access.stet says who may see and do what.
 - share/contract.stet, share/exposure.stet, src/stored.stet, src/copied.stet and src/recorded.stet have the definitions that the claims use. They never run.
 - site/ is the page, which starts in site/src/app.stet.

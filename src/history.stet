@@ -137,7 +137,7 @@ pub data Entry {
 pub data Entries { newest: List<Entry>, has_more: Bool }
 
 // The latest `count` changes. With a `storm_id`, only those that were made to that storm, or that
-// changed who bears it.
+// changed who bears it or its reinstatement premiums.
 export query latest(
   user: User,
   db: State,
