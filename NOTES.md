@@ -1,7 +1,8 @@
 # Notes
 
 ## Open questions
-None.
+- Should a reinsurer be told what else changed in the save that puts it on a layer, or takes it off? The ticket asks for all that a save changed, but rule 6 hides a layer in which it has no share. So for now it's told only of its own share, and never the terms or the name from before it joined or after it left.
+- When a layer gains or loses its premium, the history also lists its rates and choice about time if they stayed the same, as in "Rates: 100% → 100%". Should it? The ticket says that the history doesn't change, so it still does. A notice leaves those lines out.
 
 ## Who may do what
 A *program* is one insurer's layers for one year.
@@ -29,6 +30,7 @@ A *program* is one insurer's layers for one year.
 15. A layer's premium, at its highest rate, never exceeds its width, and no reinsurer's net for a storm is negative. *Net* is what it owes, less the reinstatement premium that it's due.
 16. Premiums never change who bears a loss.
 17. Every reinsurer whose reinstatement premium for a storm moves is told, even if what it owes or its net didn't move. It learns nothing of another's, or of a layer that it has no share in.
+18. What a notice says of a layer is true of the save that sent it, whatever happens to the layer afterward.
 
 ## Other rules that a user would notice
 - Amounts are whole units of the program's currency, up to 1,000bn, and a share has up to four decimals. Each reinsurer's part of each payment is rounded down, and the insurer keeps the remainder.
@@ -58,6 +60,10 @@ A *program* is one insurer's layers for one year.
 - Changes to layers are in the history from the program's first storm on. So is each save that changes its insurer or name, as one entry with the old and new words. That moves no money, so it sends no notice, and isn't in any storm's own history.
 - A participant isn't shown a storm's whole loss. It sees only its own part, though it can work out a loss that ends inside one of its layers.
 - A statement lists only the storms that reached that reinsurer's layers, and only the changes that moved its amounts.
+- A notice about a layer is headed as the history heads that change, as in "First was changed". It has a line for each thing that the save changed, in the history's words and order, or for each term of a layer that was added or removed. The lines show while its amounts are closed.
+- The only share in a notice is the reinsurer's own. As in the history, that line has the reinsurer's name as it is now.
+- A reinsurer that's put on a layer or taken off it gets one line, as in "Alder Re: 25% → 0%". The heading says that the layer was changed, and has the name that it had while the reinsurer was on it.
+- A notice that an earlier release saved keeps the heading "A layer's terms were changed", and has no lines.
 - A reinsurer sees a program only if it has a share in it, or once owed something under it. So one that was put on a program by mistake, and owed something meanwhile, keeps the program's title and its notices, which have storms' names and dates, and its old amounts.
 - Escape or a click outside a dialog asks before it discards what was typed there. Cancel doesn't ask.
 - An invitation's sender is the lead who last sent it. When they're disabled or given another role, it's withdrawn, even if it had expired. Enabling or promoting them doesn't bring it back, but any lead can invite that address afresh.
