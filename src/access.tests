@@ -185,6 +185,54 @@ test "a participant can't tell the premium or the charges of a layer that it has
   })
 }
 
+test "a notice of a change to its layer tells a participant nothing of the others' shares"
+    with scenarios {
+  set_time_limit(5m)
+  two_worlds.run(play, worlds => {
+    sample = sample_year()
+    (pat, _) = invited("pat", works_for: sample.alder)
+    _ = worlds.secretly_either(
+      owner: sample.lead,
+      outsiders: [pat],
+      () => sample.post_layer_change(0, layer => { layer.annual_limit = millions(20) }),
+      () => sample.post_layer_change(0, layer => {
+        layer.annual_limit = millions(20)
+        _ = layer.shares.remove(1)
+      }),
+    )
+
+    expect latest_headline(sample, pat) == "Lower was changed"
+    pry(sample, pat)
+  })
+}
+
+test "a participant can't tell what a layer became as it left, or had been when it joined"
+    with scenarios {
+  set_time_limit(5m)
+  two_worlds.run(play, worlds => {
+    sample = sample_year()
+    (pat, _) = invited("pat", works_for: sample.alder)
+    lower = LayerForm(sample.program().layers[0])
+    _ = worlds.secretly_either(
+      owner: sample.lead,
+      outsiders: [pat],
+      () => sample.post_layer_change(0, layer => { _ = layer.shares.remove(0) }),
+      () => sample.post_layer_change(0, layer => {
+        layer = LayerForm { ..typed_layer("Boreal's own", 5, 35, 70), premium: millions(3) }
+      }),
+    )
+
+    expect latest_headline(sample, pat) == "Lower was changed"
+    sample.change_layer(0, layer => { layer = LayerForm { ..lower, name: "Working" } })
+    expect latest_headline(sample, pat) == "Working was changed"
+    pry(sample, pat)
+  })
+}
+
+fn latest_headline(sample: Sample, participant: TestClient) -> Text {
+  participant.send(Server.statements.updates(sample.alder, sample.id, 1))[0].headline
+}
+
 fn enter_and_revise(sample: Sample, note: Str) -> Reply {
   _ = sample.lead.send(Server.estimates.enter(sample.id, typed_storm("Di", "2026-07-01", 12), note))
   seen = sample.storm("Ada")

@@ -2,6 +2,7 @@
 import server/backend { Tx, User }
 import server/private_rows { Private }
 import ../share/causes { Cause, Note }
+import ../share/layer_news
 import ../share/movements { Movement, Party }
 import ../share/program { Program }
 import ../share/statement { Event, Shift }
@@ -84,6 +85,7 @@ fn tell_reinsurers(
           and stored.notice(db, key.0, program_id, id) is some(notice)
           and recorded.says_only(
             notice,
+            key.0,
             moved.filter(it => it.party == :reinsurer(key.0)),
             cause,
             at,
@@ -96,14 +98,14 @@ fn tell_reinsurers(
     :reinsurer(reinsurer_id) = party else continue
     db.notices.insert(
       (reinsurer_id, program_id, id),
-      Private(reinsurer_id, notice_of(own, cause, at)),
+      Private(reinsurer_id, notice_of(reinsurer_id, own, cause, at)),
     )
   }
 }
 
-// `own` is one reinsurer's movements. The notice says nothing else about the change.
-fn notice_of(own: [Movement], cause: Cause, at: Moment) -> Notice {
-  claim recorded.says_only(result, own, cause, at)
+// `own` is this reinsurer's movements.
+fn notice_of(reinsurer_id: Str, own: [Movement], cause: Cause, at: Moment) -> Notice {
+  claim recorded.says_only(result, reinsurer_id, own, cause, at)
 
   shifts = own.map(it => Shift {
     event: Event { name: it.storm_name, date: it.date },
@@ -114,13 +116,14 @@ fn notice_of(own: [Movement], cause: Cause, at: Moment) -> Notice {
     premium_after: it.premium_after,
   })
 
+  layer = if cause is :layer(change) { layer_news.told_to(reinsurer_id, change) } else { none }
   headline: Text = if cause is :storm(change) {
     change.headline()
   } else {
-    "A layer's terms were changed"
+    layer?.headline() else "A layer's terms were changed"
   }
 
-  Notice { at, headline, shifts }
+  Notice { at, headline, shifts, layer }
 }
 
 // `author` is the name that they go by now, which anyone else may take too.

@@ -1,6 +1,8 @@
 // What the history and the notices have to say about a change, for claims. None of this runs.
 // `was` is the store before the change, and `db` is the store after it.
-import ../share/causes { Cause }
+import ../share/causes { Cause, LayerChange, StormChange }
+import ../share/contract
+import ../share/layer_news { OwnLayer }
 import ../share/layers { Layer }
 import ../share/movements { Movement }
 import ../share/program { Program }
@@ -129,7 +131,7 @@ pub spec fn are_told(
     if key.1 == program_id and key.2 == id and own.size > 0 {
       was.notices.row(key) is none
         and stored.notice(db, key.0, program_id, id) is some(notice)
-        and says_only(notice, own, cause, at)
+        and says_only(notice, key.0, own, cause, at)
     } else {
       identical(db.notices.row(key), was.notices.row(key))
     }
@@ -137,8 +139,14 @@ pub spec fn are_told(
 }
 
 // A notice has these movements, and nothing else about the change but when it was made, to which
-// storm, and what kind of change it was.
-pub spec fn says_only(notice: Notice, own: [Movement], cause: Cause, at: Moment) -> Bool {
+// storm, what kind of change it was, and what the reinsurer may know of the layer.
+pub spec fn says_only(
+  notice: Notice,
+  reinsurer_id: Str,
+  own: [Movement],
+  cause: Cause,
+  at: Moment,
+) -> Bool {
   opaque
 
   shifts = own.map(it => Shift {
@@ -150,11 +158,58 @@ pub spec fn says_only(notice: Notice, own: [Movement], cause: Cause, at: Moment)
     premium_after: it.premium_after,
   })
 
-  notice.at == at and notice.shifts == shifts and notice.headline == headline(cause)
+  notice.at == at and notice.shifts == shifts and match cause {
+    :storm(change) => notice.headline == headline(change) and notice.layer is none
+    :layer(change) => tells_of_layer(notice, reinsurer_id, change)
+    :details(_) => names_no_layer(notice)
+  }
 }
 
-spec fn headline(cause: Cause) -> Str {
-  :storm(change) = cause else return "A layer's terms were changed"
+// It has the layer as it was and as it became, unless the reinsurer joined or left it. Then it has
+// only the share, and the layer's name while that was held.
+spec fn tells_of_layer(notice: Notice, id: Str, change: LayerChange) -> Bool {
+  match (change.before, change.after) {
+    (none, some(after)) if contract.has_share(after, id) => notice.headline
+        == "{after.name} was added"
+      and notice.layer is some(:added(told))
+      and is_copy(told, after, id)
+    (some(before), none) if contract.has_share(before, id) => notice.headline
+        == "{before.name} was removed"
+      and notice.layer is some(:removed(told))
+      and is_copy(told, before, id)
+    (some(before), some(after))
+      if contract.has_share(before, id) and contract.has_share(after, id) => notice.headline
+          == "{after.name} was changed"
+        and notice.layer is some(:changed(was, now))
+        and is_copy(was, before, id)
+        and is_copy(now, after, id)
+    (some(_), some(after)) if contract.has_share(after, id) => notice.headline
+        == "{after.name} was changed"
+      and notice.layer is some(:joined(name, percent))
+      and name == after.name
+      and percent.units == contract.millionths(after, id)
+    (some(before), some(_)) if contract.has_share(before, id) => notice.headline
+        == "{before.name} was changed"
+      and notice.layer is some(:left(name, percent))
+      and name == before.name
+      and percent.units == contract.millionths(before, id)
+    else => names_no_layer(notice)
+  }
+}
+
+spec fn is_copy(told: OwnLayer, layer: Layer, reinsurer_id: Str) -> Bool {
+  terms = told.terms
+  (terms.name, terms.bottom, terms.top) == (layer.name, layer.bottom, layer.top)
+    and terms.annual_limit == layer.annual_limit
+    and terms.reinstatement == layer.reinstatement
+    and told.percent.units == contract.millionths(layer, reinsurer_id)
+}
+
+spec fn names_no_layer(notice: Notice) -> Bool {
+  notice.headline == "A layer's terms were changed" and notice.layer is none
+}
+
+spec fn headline(change: StormChange) -> Str {
   (name, is_withdrawn) = (change.after.name, change.after.is_withdrawn)
   before = change.before else return "{name} was entered"
   if before.is_withdrawn == is_withdrawn { return "{name} was revised" }

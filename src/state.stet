@@ -9,6 +9,7 @@ import ../share/money { Amount }
 import ../share/movements { Movement }
 import ../share/names { Name, is_blank }
 import ../share/causes { Cause, Note }
+import ../share/layer_news { LayerNews }
 import ../share/layers { Tower }
 import ../share/program { Details, Program }
 import ../share/statement { Shift }
@@ -43,8 +44,9 @@ pub data SavedStorm {
 // An entry in a program's history.
 pub data Change { at: Moment, author_id: Text, cause: Cause, note: Note, movements: List<Movement> }
 
-// What one reinsurer was told about a change. That reinsurer is the row's owner.
-pub data Notice { at: Moment, headline: Text, shifts: List<Shift> }
+// What one reinsurer was told about a change. That reinsurer is the row's owner. `layer` is none
+// if the change was to a storm, or if an earlier release saved the notice.
+pub data Notice { at: Moment, headline: Text, shifts: List<Shift>, layer: LayerNews? = none }
 
 pub type State {
   pub names: store.Table<Text, Name> = store.Table(),  // people's, by user id

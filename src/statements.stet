@@ -1,5 +1,6 @@
 // What a reinsurer owes, and how that has changed. Its own people and the analysts may ask.
 import server/backend { User }
+import ../share/layer_news { LayerNews }
 import ../share/statement { Shift, Statement }
 import ./access
 import ./roles { Role }
@@ -23,7 +24,13 @@ export query get(user: User, db: State, reinsurer_id: Text, program_id: Text) ->
 }
 
 // `number` counts only this reinsurer's notices, since an id would show how many others there are.
-pub data Update { key number: Int, at: Moment, headline: Text, shifts: List<Shift> }
+pub data Update {
+  key number: Int,
+  at: Moment,
+  headline: Text,
+  shifts: List<Shift>,
+  layer: LayerNews?,
+}
 
 // The latest `count` changes to what it owes, newest first.
 export query updates(
@@ -43,8 +50,9 @@ export query updates(
   participant = access.participant(db, user, reinsurer_id)
   ids = participant.notice_ids(db, program_id)
   List.filled_by(min(count, ids.size), i => {
-    Notice { at, headline, shifts } = participant.notice(db, program_id, ids[ids.size - 1 - i])
-    Update { number: ids.size - i, at, headline, shifts }
+    Notice { at, headline, shifts, layer } =
+      participant.notice(db, program_id, ids[ids.size - 1 - i])
+    Update { number: ids.size - i, at, headline, shifts, layer }
   })
 }
 
@@ -59,7 +67,11 @@ pub spec fn are_latest(
 ) -> Bool {
   updates.size == min(count, ids.size) and every i, update in updates {
     update.number == ids.size - i
-      and stored.notice(db, reinsurer_id, program_id, ids[ids.size - 1 - i])
-        == Notice { at: update.at, headline: update.headline, shifts: update.shifts }
+      and stored.notice(db, reinsurer_id, program_id, ids[ids.size - 1 - i]) == Notice {
+        at: update.at,
+        headline: update.headline,
+        shifts: update.shifts,
+        layer: update.layer,
+      }
   }
 }

@@ -71,7 +71,8 @@ test "a reinsurer that's taken off a program still sees that it now owes nothing
     sample.change_layer(0, layer => { _ = layer.shares.remove(0) })
     expect pat.send(Server.statements.get(sample.alder, sample.id)).statement.stakes.is_empty()
     latest = pat.send(Server.statements.updates(sample.alder, sample.id, 1))
-    expect latest.map(it => it.headline) == ["A layer's terms were changed"]
+    expect latest.map(it => it.headline) == ["Lower was changed"]
+    expect latest[0].layer == some(:left("Lower", 60))
     expect latest[0].shifts.map(it => (it.before, it.after, it.is_knock_on))
       == [(9_000_000, 0, false), (9_000_000, 0, false)]
   })
