@@ -3,7 +3,7 @@
 // before_premiums/ is the store of a server that was built with saved/0001 to 0003. Its lead set up
 // samples.priced_year, but with no premiums, and with an annual limit of 30m for First. They raised
 // that to 40m after entering the storms.
-import test_tabs
+import test_tabs { css }
 import server/scenarios { kill, start, write_file }
 import ../share/reinstatement { Reinstatement }
 import ./account { signed_in }
@@ -12,7 +12,7 @@ import ./home
 import ./main { play }
 import ./reinsurers
 import ./samples { Sample }
-import ./screens { shows_premiums }
+import ./screens { shows_premiums, wording_at }
 import ./statements
 
 const files = embed "before_premiums/"
@@ -86,5 +86,21 @@ test "giving an old layer a premium leaves the saved entries and notices as they
     expect now_told[1..] == told
     expect now_told.map(update => update.shifts.sum(it => it.premium_change()))
       == [1_000_000, 0, 0, 0]
+  })
+}
+
+test "an old notice about a layer keeps its heading and gains no lines, and a later one has them"
+    with scenarios, test_tabs {
+  play(() => {
+    sample = start_before_premiums()
+    tab = sample.lead.open_tab("/programs/{sample.id}/statements/{sample.alder}")
+    expect wording_at(tab, 0) == ["A layer's terms were changed"]
+    expect tab.texts(css(".timeline > :first-child td"))[1..]
+      == ["$3,750,000", "$5,000,000", "+$1,250,000"]
+
+    sample.change_layer(0, layer => { layer.annual_limit = samples.millions(30) })
+    tab.reload()
+    expect wording_at(tab, 0) == ["First was changed", "Most in a year: $40m → $30m"]
+    expect wording_at(tab, 1) == ["A layer's terms were changed"]
   })
 }

@@ -9,6 +9,12 @@ pub fn table_in(tab: BrowserTab, label: Str) -> List<Text> {
   cells.filter(text => not text.is_empty()).chunks(width).map(row => row.join(" | "))
 }
 
+// The heading and lines of a notice or of an entry in the history. The newest is at 0.
+pub fn wording_at(tab: BrowserTab, position: Int) -> List<Text> {
+  entry = ".timeline > :nth-child({position + 1})"
+  tab.texts(css("{entry} h3, {entry} .facts li"))
+}
+
 // Whether the screen has any of the figures that come with a premium.
 pub fn shows_premiums(tab: BrowserTab) -> Bool {
   shown = tab.screen()

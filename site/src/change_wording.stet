@@ -1,8 +1,9 @@
-// Puts a change into words, for the analysts.
+// Puts a change into words, for the history and for notices.
 import locale
 import ../../share/causes { Cause }
+import ../../share/layer_news { LayerNews, LayerTerms, OwnLayer }
 import ../../share/layers { Layer }
-import ../../share/money { Currency }
+import ../../share/money { Currency, Percent }
 import ../../share/program { Details }
 import ../../share/storms { Storm }
 import ../../src/reinsurers { Reinsurer }
@@ -34,6 +35,20 @@ pub fn details(cause: Cause, reinsurers: [Reinsurer], currency: Currency) -> Lis
       differences(change.before, change.after, it => layer_facts(it, reinsurers, currency))
     :details(change) =>
       differences(some(change.before), some(change.after), it => program_facts(it))
+  }
+}
+
+// The lines of a notice about a layer. `reinsurer` is the name of the one that it was sent to.
+pub fn own_details(news: LayerNews, reinsurer: Str, currency: Currency) -> List<Text> {
+  match news {
+    :added(layer) | :removed(layer) =>
+      differences(none, some(layer), it => own_facts(it, reinsurer, currency))
+    // A term that only becomes notable, as the rates do with a first premium, hasn't changed.
+    :changed(before, after) => differences(some(before), some(after), it => {
+      own_facts(it, reinsurer, currency).map(fact => Fact { ..fact, is_notable: true })
+    })
+    :joined(_, percent) => ["{reinsurer}: 0% → {format.percent(percent)}"]
+    :left(_, percent) => ["{reinsurer}: {format.percent(percent)} → 0%"]
   }
 }
 
@@ -72,9 +87,18 @@ fn storm_facts(storm: Storm, currency: Currency) -> List<Fact> {
 }
 
 fn layer_facts(layer: Layer, reinsurers: [Reinsurer], currency: Currency) -> List<Fact> {
+  term_facts(LayerTerms(layer), currency)
+    + reinsurers.map(it => share_fact(it.name, layer.share_of(it.id)))
+}
+
+fn own_facts(layer: OwnLayer, reinsurer: Str, currency: Currency) -> List<Fact> {
+  term_facts(layer.terms, currency) + [share_fact(reinsurer, layer.percent)]
+}
+
+fn term_facts(layer: LayerTerms, currency: Currency) -> List<Fact> {
   (premium, is_pro_rata) = (layer.reinstatement.premium, layer.reinstatement.is_pro_rata)
   has_premium = premium is not none
-  terms: List<Fact> = [
+  [
     Fact { label: "Name", value: layer.name, is_notable: false },
     Fact { label: "Band", value: format.band(layer.bottom, layer.top, currency) },
     Fact { label: "Most in a year", value: format.short_money(layer.annual_limit, currency) },
@@ -94,9 +118,8 @@ fn layer_facts(layer: Layer, reinsurers: [Reinsurer], currency: Currency) -> Lis
       is_notable: has_premium,
     },
   ]
+}
 
-  terms + reinsurers.map(it => {
-    share = layer.share_of(it.id)
-    Fact { label: it.name, value: format.percent(share), is_notable: share > 0 }
-  })
+fn share_fact(reinsurer: Str, share: Percent) -> Fact {
+  Fact { label: reinsurer, value: format.percent(share), is_notable: share > 0 }
 }

@@ -69,7 +69,12 @@ view StatementScreen(
   }
   <section>
     <h2>"How it has changed"</h2>
-    <UpdateList program_id={id} reinsurer_id={reinsurer_id} currency={@currency}/>
+    <UpdateList
+      program_id={id}
+      reinsurer_id={reinsurer_id}
+      reinsurer={@addressed.reinsurer}
+      currency={@currency}
+    />
   </section>
 }
 

@@ -4,13 +4,14 @@ import locale
 import ../../share/money { Currency }
 import ../../share/statement { Shift }
 import ../../src/statements { Update }
+import ./change_wording
 import ./figure_table { FigureRow, FigureTable }
 import ./format
 import ./premium_changes { PremiumChanges }
 
 const step = 20
 
-pub view UpdateList(program_id: Text, reinsurer_id: Text, currency: Currency) {
+pub view UpdateList(program_id: Text, reinsurer_id: Text, reinsurer: Text, currency: Currency) {
   var count: Size = step
   live latest = Server.statements.updates(reinsurer_id, program_id, @count)
   live shown = calls.keep_previous(@latest)
@@ -20,7 +21,7 @@ pub view UpdateList(program_id: Text, reinsurer_id: Text, currency: Currency) {
   if updates.is_empty() { <p class="empty">"Nothing has been owed yet."</p> }
   <ol class="timeline">
     for i, update in updates {
-      <UpdateEntry update={update} currency={currency} is_newest={i == 0}/>
+      <UpdateEntry update={update} reinsurer={reinsurer} currency={currency} is_newest={i == 0}/>
     }
   </ol>
   if (updates.last()?.number else 1) > 1 {
@@ -28,7 +29,7 @@ pub view UpdateList(program_id: Text, reinsurer_id: Text, currency: Currency) {
   }
 }
 
-view UpdateEntry(update: Update, currency: Currency, is_newest: Bool) {
+view UpdateEntry(update: Update, reinsurer: Text, currency: Currency, is_newest: Bool) {
   live losses = update.shifts.filter(shift => shift.amount() != 0)
   live premiums = update.shifts.filter(shift => shift.premium_change() != 0)
 
@@ -37,6 +38,13 @@ view UpdateEntry(update: Update, currency: Currency, is_newest: Bool) {
       <h3>{update.headline}</h3>
       <p>{locale.date_time(update.at)}</p>
     </hgroup>
+    if update.layer is some(news) {
+      <ul class="facts">
+        for i, line in change_wording.own_details(news, reinsurer, currency) key i {
+          <li>{line}</li>
+        }
+      </ul>
+    }
     <details open={is_newest}>
       <summary>{summary(@losses, @premiums, currency)}</summary>
       if not @losses.is_empty() {
