@@ -83,6 +83,10 @@ dialog.roomy { width: 52rem }
 .timeline summary { justify-content: start; width: fit-content; min-height: 0; padding-block: .125rem; font-weight: 400 }
 .facts { display: flex; flex-wrap: wrap; gap: .25rem 1.5rem; margin: 0; padding: 0; list-style: none }
 .facts > li { margin: 0 }
+.notices :is(h3, .facts), .stakes h3 { overflow-wrap: anywhere }
+.notices .facts { display: grid }
+/* The indent shows where a line that has wrapped goes on. */
+.notices .facts > li { padding-inline-start: 1rem; text-indent: -1rem }
 
 @media (max-width: 40rem) {
   .stats dd { font-size: 1.25rem }

@@ -212,3 +212,27 @@ test "a share's line has the reinsurer's name as it is now, even if that repeats
       == ["Rates: 100%", "Pro rata as to time: No", "Rates: 100%"]
   })
 }
+
+test "a notice with the longest name and long amounts fits on a phone" with scenarios, test_tabs {
+  set_time_limit(2m)
+  play(() => {
+    sample = priced_year()
+    sample.change_layer(0, layer => {
+      layer.annual_limit = millions(30)
+      layer.rates = [50]
+    })
+
+    sample.change_layer(0, layer => {
+      layer.name = "W".repeat(80)
+      layer.top.amount = 29_999_999
+      layer.annual_limit.amount = 999_999_999_999
+      layer.rates = [200, 150, 100, 50, 25]
+      layer.shares[0].percent = 33.3333
+    })
+
+    tab = open_statement(sample, sample.alder)
+    tab.resize(390, 800)
+    expect wording_at(tab, 0).size == 6
+    expect not tab.overflows_horizontally(css("main, .timeline hgroup, .facts"))
+  })
+}

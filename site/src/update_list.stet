@@ -19,7 +19,7 @@ pub view UpdateList(program_id: Text, reinsurer_id: Text, reinsurer: Text, curre
   updates = @shown.value else return
 
   if updates.is_empty() { <p class="empty">"Nothing has been owed yet."</p> }
-  <ol class="timeline">
+  <ol class="timeline notices">
     for i, update in updates {
       <UpdateEntry update={update} reinsurer={reinsurer} currency={currency} is_newest={i == 0}/>
     }
