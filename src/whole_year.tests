@@ -4,7 +4,9 @@
 import calls { Edit }
 import server/scenarios { kill, start }
 import ../share/estimate { Estimate, Revision }
-import ../share/reinstatement { Rates }
+import ../share/layer_news { LayerTerms, OwnLayer }
+import ../share/money { Percent }
+import ../share/reinstatement { Rates, Reinstatement }
 import ../share/statement { Due }
 import ../share/typed_amount { TypedAmount }
 import ../share/year { day }
@@ -98,6 +100,26 @@ fn Model.due(self, reinsurer: Int) -> Map<Text, Int> {
   }
 
   due
+}
+
+// Lower as a reinsurer may know it.
+fn Model.lower(self, reinsurer: Int) -> OwnLayer {
+  reinstatement = Reinstatement {
+    premium: if @lower_price.has_premium { lower_premium } else { none },
+    rates: @lower_price.rates,
+    is_pro_rata: @lower_price.is_pro_rata,
+  }
+
+  OwnLayer {
+    terms: LayerTerms {
+      name: "Lower",
+      bottom: 10_000_000,
+      top: 30_000_000,
+      annual_limit: @lower_limit,
+      reinstatement,
+    },
+    percent: Percent.units(@lower_percents[reinsurer] * 10_000),
+  }
 }
 
 fn estimate_of(storm: ModelStorm) -> Estimate {
@@ -203,6 +225,14 @@ test "statements and notices agree with a plain model, after any run of changes"
         told = sample.lead.send(Server.statements.updates(id, sample.id, 99))
         expect told.size == notice_counts[reinsurer]
         if shifts.is_empty() { continue }
+        (old_lower, new_lower) = (before.lower(reinsurer), model.lower(reinsurer))
+        if old_lower == new_lower {
+          expect told[0].layer is none
+        } else {
+          expect told[0].headline == "Lower was changed"
+          expect told[0].layer == some(:changed(old_lower, new_lower))
+        }
+
         expect told[0].shifts
             .map(
               it => (

@@ -144,6 +144,11 @@ async function runYear() {
     await call("layer_terms/update", { program_id, id, change: { was, now: typedLayer(layers[i], shares) } });
   }
   await checkAmounts(last);
+  const told = (await call("statements/updates", { ...last, count: layers.length })).reverse();
+  assert.deepEqual(
+    told.map(({ headline, layer }) => [headline, layer.changed[1].terms.reinstatement.premium]),
+    layers.map(({ name, premium }) => [`${name} was changed`, premium]),
+  );
   console.log(`The slowest call took ${Math.round(slowest)} ms.`);
 }
 
