@@ -41,12 +41,11 @@ pub fn details(cause: Cause, reinsurers: [Reinsurer], currency: Currency) -> Lis
 // The lines of a notice about a layer. `reinsurer` is the name of the one that it was sent to.
 pub fn own_details(news: LayerNews, reinsurer: Str, currency: Currency) -> List<Text> {
   match news {
-    :added(layer) | :removed(layer) =>
-      differences(none, some(layer), it => own_facts(it, reinsurer, currency))
-    // A term that only becomes notable, as the rates do with a first premium, hasn't changed.
-    :changed(before, after) => differences(some(before), some(after), it => {
-      own_facts(it, reinsurer, currency).map(fact => Fact { ..fact, is_notable: true })
-    })
+    :added(layer) | :removed(layer) => notable_lines(own_facts(layer, reinsurer, currency))
+    :changed(before, after) => changed_lines(
+      values_only(own_facts(before, reinsurer, currency)),
+      values_only(own_facts(after, reinsurer, currency)),
+    )
     :joined(_, percent) => ["{reinsurer}: 0% → {format.percent(percent)}"]
     :left(_, percent) => ["{reinsurer}: {format.percent(percent)} → 0%"]
   }
@@ -59,11 +58,15 @@ data Fact { label: Text, value: Text, is_notable: Bool = true }
 fn differences<T>(before: T?, after: T?, facts_of: fn(T) -> List<Fact>) -> List<Text> {
   old_facts = before.map(it => facts_of(it)) else []
   new_facts = after.map(it => facts_of(it)) else []
-  if before is none or after is none {
-    facts = (old_facts + new_facts).filter(fact => fact.is_notable)
-    return facts.map(fact => "{fact.label}: {fact.value}")
-  }
+  if before is none or after is none { return notable_lines(old_facts + new_facts) }
+  changed_lines(old_facts, new_facts)
+}
 
+fn notable_lines(facts: [Fact]) -> List<Text> {
+  facts.filter(fact => fact.is_notable).map(fact => "{fact.label}: {fact.value}")
+}
+
+fn changed_lines(old_facts: [Fact], new_facts: [Fact]) -> List<Text> {
   var lines = List<Text>()
   for i, was in old_facts {
     now = new_facts[i]
@@ -71,6 +74,12 @@ fn differences<T>(before: T?, after: T?, facts_of: fn(T) -> List<Fact>) -> List<
   }
 
   lines
+}
+
+// The history also lists a fact that only became notable or stopped being so, as the rates do when
+// a premium comes or goes. A notice doesn't.
+fn values_only(facts: [Fact]) -> List<Fact> {
+  facts.map(fact => Fact { label: fact.label, value: fact.value })
 }
 
 // Its first day and currency are fixed by the time that it has a history.
