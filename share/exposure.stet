@@ -47,6 +47,18 @@ spec fn line(layer: Layer, reinsurer_id: Str) -> Line {
   }
 }
 
+// Two layers that it mustn't be able to tell apart. If it has a share in neither, they may differ
+// in every way.
+pub spec fn look_alike(first: Layer?, second: Layer?, id: Str) -> Bool {
+  layer = first else return second is none
+  other = second else return false
+  if contract.has_share(layer, id) or contract.has_share(other, id) {
+    line(layer, id) == line(other, id)
+  } else {
+    true
+  }
+}
+
 // Two programs for the same year may differ in any other way, and the reinsurer's statement is
 // still the same.
 pub proof fn decides_the_statement(

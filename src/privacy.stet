@@ -1,14 +1,17 @@
 // Proves that what a participant is sent depends only on what it may know. Nothing calls this.
 import server/backend { User }
+import ../share/causes { LayerChange }
 import ../share/exposure
+import ../share/movements { Movement }
 import ../share/program { Program }
 import ../share/statement { Statement }
 import ./history
 import ./home
 import ./programs
+import ./recorded
 import ./reinsurers
 import ./roles { Role }
-import ./state { State }
+import ./state { Notice, State }
 import ./statements
 import ./stored
 
@@ -94,6 +97,24 @@ pub fn updates_keep_secrets(
   }
 
   proof_only(identical(first, second))
+}
+
+// That takes the saved notices as given. This shows that one about a layer doesn't depend on anyone
+// else's share, or on what the layer was like before the reinsurer joined it or after it left.
+pub proof fn layer_notices_keep_secrets(
+  first: Notice,
+  second: Notice,
+  change: LayerChange,
+  other: LayerChange,
+  id: Str,
+  own: [Movement],
+  at: Moment,
+) {
+  require recorded.says_only(first, id, own, :layer(change), at)
+  require recorded.says_only(second, id, own, :layer(other), at)
+  require exposure.look_alike(change.before, other.before, id)
+  require exposure.look_alike(change.after, other.after, id)
+  claim first == second
 }
 
 pub fn home_keeps_secrets(db: State, other: State, user: User) -> ProofOnly<Bool> fails nothing {
