@@ -4,7 +4,7 @@ A web app that divides each storm's loss among the reinsurers who share it, and 
 
 - A **lead analyst** sets up an insurer's year: its layers, who takes what percentage of each, the most that each pays in a year, and its premium and reinstatement rates.
 - **Analysts** enter and revise each storm's loss. As they type, they see who would bear the difference and which reinstatement premiums would move, for that storm and the later ones.
-- A **participant** sees what its reinsurer owes and is due for each storm, and how each revision changed that. It sees nobody else's share.
+- A **participant** sees what its reinsurer owes and is due for each storm, and how each revision changed that. If the change was to one of its layers, the notice says which, and what changed. It sees nobody else's share.
 
 NOTES.md has the rules, and what was decided where the brief is silent.
 
@@ -53,7 +53,8 @@ Proved for every change that the server can save, including by a route that's ad
 - A storm's date is never set outside its program's year, and a program that has storms keeps its year and its currency.
 - A new program starts with no layers, or with those of a program in the same currency. It has their rates and choices about time, but no premiums. It has their shares if the two insurers' names are alike, and none if they aren't. Which names are alike is only tested.
 - Each change to a storm, or to the layers, insurer or name of a program that has one, adds an entry to the history with its author's account and the time. The entry has the storm, the layer or the details that changed, and just the amounts that moved, with each party's loss and reinstatement premium by the saved rows before the change and after it. If either moved for a party and a storm, it has both.
-- Every reinsurer whose loss or reinstatement premium for a storm moved gets one notice of them, and no other does. It has only that reinsurer's own amounts and those storms' names and dates, the time, and a headline for what happened, such as "Ada was revised". So it never has the analyst's note. A change of insurer or name sends none.
+- Every reinsurer whose loss or reinstatement premium for a storm moved gets one notice of them, and no other does. It has only that reinsurer's own amounts and those storms' names and dates, the time, a headline such as "Ada was revised" or "First was changed", and what the next point says of a layer. So it never has the analyst's note. A change of insurer or name sends none.
+- A notice about one of the reinsurer's layers has that layer's name and terms and the reinsurer's own share, as they were saved before the change and after it. If the change put the reinsurer on the layer or took it off, it has only that share, and the layer's name while it was held. Turning those into lines, and leaving out what stayed the same, are only tested.
 - No entry or notice is ever altered.
 - No person, reinsurer, insurer, program, layer or storm is given a blank name, though one that's saved may be kept or copied with its layer. Which characters count as blank is only tested.
 
@@ -63,6 +64,7 @@ Proved of the history that an analyst is sent:
 
 Proved of what a participant is sent, in src/privacy.stet:
 - Its statements, its notices and its first screen, and any refusal of those, are the same whoever else takes part and whatever their shares are. Nor do they depend on other layers or their premiums, others' notices, the history and its notes, storms that didn't reach its layers, any part of a loss that's outside them, or programs that it has no part in. This takes its own saved notices as given, and what goes into those is proved above.
+- What a notice says of a layer is the same whatever the others' shares are, and whatever the layer's name and terms were while the reinsurer had no share in it.
 - It's refused whole programs, the history and the list of reinsurers, in words that don't depend on what's saved.
 - The proof covers only the queries that are named in that file. The rest, and all mutations, are only tested, by running the server twice with a different secret and comparing what a participant is sent. Nothing checks what a participant could learn from timing, and its first screen takes longer the more programs there are in all.
 
