@@ -28,8 +28,13 @@ Disabling a lead, or giving them another role, withdraws every open invitation t
 
 The claims compare the code with share/contract.stet, which says in plain arithmetic what each party bears, and what it's due.
 
+Three things are only tested, wherever they come up below:
+- Reading what's typed, such as 45m, as an amount. The proofs start from the number that was read.
+- That a valid change is accepted. The proofs say what's true of the ones that are.
+- Everything that the page shows, including its totals, the lines of a notice or of the history, the preview and the download.
+
 Proved for the calculation, whatever the layers and storms:
-- Storms are run in date order, and those of one day in the order that they're given in. For each, a layer pays the loss within its band, or what's left of its annual limit if that's less.
+- Storms are run in date order, and those of one day in the order that they're given in. A withdrawn one counts for nothing. For each of the others, a layer pays the loss within its band, or what's left of its annual limit if that's less.
 - A layer never pays more than its width for one storm, or its limit for the year. What it pays for the year doesn't depend on the storms' order.
 - A reinsurer owes its percentage of each payment, rounded down. Under each layer, that lets it off less than one unit per storm, and it's never asked for more than its percentage of the annual limit.
 - The reinsurers' own amounts and the insurer's part add up to each storm's loss, and the insurer's part is never negative.
@@ -41,21 +46,22 @@ Proved for the calculation, whatever the layers and storms:
 Proved of statements:
 - A statement is worked out from all of that program's saved storms, and no others. Those of one day go in the order of their ids. That a later storm gets a later id is only tested.
 - It has each of the reinsurer's layers and each storm that reached one, and no others. Each layer's terms are right, and so are each amount that's owed, each reinstatement premium, what could still be added and whether the annual limit cut a storm's payment short. Its amounts for a storm come to what the reinsurer owes and is due when the whole year is run. Adding them up for the year is only tested.
-- A reinsurer's own people and the analysts are given its statement for each program that it takes part in, and anyone else is refused.
+- A reinsurer's own people and the analysts are given its statement for each program that it takes part in, and anyone else is refused. It *takes part* if it has a share, or has ever had a notice about that program.
 
 Proved of what's saved:
-- A revision is only saved if the number that was sent is the saved storm's revision number. What's then saved is what was sent, and no other storm changes. A storm is only withdrawn or restored if the analyst saw it just as it's saved. That the page sends what the analyst saw, and that an up-to-date revision is accepted, are only tested.
+- A revision that's based on an outdated estimate is refused: it has to come with the saved storm's revision number. What's then saved is what was sent, and no other storm changes. A storm is only withdrawn or restored if the analyst saw it just as it's saved. That the page sends what the analyst saw is only tested.
 - A new storm or a layer is saved as it was sent, and the program's other storms or layers stay as they were.
 
 Proved for every change that the server can save, including by a route that's added later:
 - Only a lead changes reinsurers, programs, layers or who works for whom, and only an analyst or a lead changes a storm. No reinsurer is removed.
 - A storm is never deleted, and each change to it takes the next revision number.
-- A storm's date is never set outside its program's year, and a program that has storms keeps its year and its currency.
+- A storm's date is never set outside its program's year.
+- A program that has storms keeps its year and its currency. What's proved is that no change gets past the check for that. That the check compares both is only tested.
 - A new program starts with no layers, or with those of a program in the same currency. It has their rates and choices about time, but no premiums. It has their shares if the two insurers' names are alike, and none if they aren't. Which names are alike is only tested.
-- Each change to a storm, or to the layers, insurer or name of a program that has one, adds an entry to the history with its author's account and the time. The entry has the storm, the layer or the details that changed, and just the amounts that moved, with each party's loss and reinstatement premium by the saved rows before the change and after it. If either moved for a party and a storm, it has both.
+- Each change to a storm, or to the layers, insurer or name of a program that has one, adds an entry to the history with its author's account and the time. The entry says what was changed. For each party and storm whose loss or reinstatement premium moved, it has both amounts, before and after, and it has no others.
 - Every reinsurer whose loss or reinstatement premium for a storm moved gets one notice of them, and no other does. It has only that reinsurer's own amounts and those storms' names and dates, the time, a headline such as "Ada was revised" or "First was changed", and what the next point says of a layer. So it never has the analyst's note. A change of insurer or name sends none.
-- A notice about one of the reinsurer's layers has that layer's name and terms and the reinsurer's own share, as they were saved before the change and after it. If the change put the reinsurer on the layer or took it off, it has only that share, and the layer's name while it was held. Turning those into lines, and leaving out what stayed the same, are only tested.
-- No entry or notice is ever altered.
+- A notice about one of the reinsurer's layers has that layer's name and terms and the reinsurer's own share, as they were saved before the change and after it. If the change put the reinsurer on the layer or took it off, it has only that share, and the layer's name while it was held.
+- No saved entry or notice is ever altered, though the page shows people and reinsurers by their present names.
 - No person, reinsurer, insurer, program, layer or storm is given a blank name, though one that's saved may be kept or copied with its layer. Which characters count as blank is only tested.
 
 Proved of the history that an analyst is sent:
@@ -63,7 +69,7 @@ Proved of the history that an analyst is sent:
 - They're in order of id, the highest first. An entry is only left out if as many as were asked for come before it, and the reply says whether any was. That a later entry gets a higher id, and that the page draws them all, are only tested.
 
 Proved of what a participant is sent, in src/privacy.stet:
-- Its statements, its notices and its first screen, and any refusal of those, are the same whoever else takes part and whatever their shares are. Nor do they depend on other layers or their premiums, others' notices, the history and its notes, storms that didn't reach its layers, any part of a loss that's outside them, or programs that it has no part in. This takes its own saved notices as given, and what goes into those is proved above.
+- Its statements, its notices and its first screen don't reveal who else takes part or their shares, even by a refusal. Nor do they reveal other layers or their premiums, others' notices, the history and its notes, storms that didn't reach its layers, any part of a loss that's outside them, or programs that it doesn't take part in. This takes its own saved notices as given, and what goes into those is proved above. A reinsurer that's been taken off a program keeps those notices, and still sees the program's present title.
 - What a notice says of a layer is the same whatever the others' shares are, and whatever the layer's name and terms were while the reinsurer had no share in it.
 - It's refused whole programs, the history and the list of reinsurers, in words that don't depend on what's saved.
 - The proof covers only the queries that are named in that file. The rest, and all mutations, are only tested, by running the server twice with a different secret and comparing what a participant is sent. Nothing checks what a participant could learn from timing, and its first screen takes longer the more programs there are in all.
@@ -74,11 +80,11 @@ Checked whenever a layer is saved: layers don't overlap, a layer's shares don't 
 
 Checked on every change: only a lead sets someone else's name, and whoever is recorded as an invitation's sender is still a lead, and isn't disabled.
 
-Only tested:
+Also only tested:
 - That share/contract.stet means what the brief and NOTES.md do. Generated years, and generated changes through the server, are compared with slow models.
 - Roles, invitations and signing in, and the other rules about names and about dates that haven't come yet.
 - That data from an earlier release still opens. src/earlier_data/ and src/before_premiums/ each have a small store that one saved.
-- Everything that the page shows, including the preview and the download, and what happens with people acting at once, lost replies and crashes.
+- What happens with people acting at once, lost replies and crashes.
 
 ## The code
 
