@@ -1,0 +1,94 @@
+// Whether a table's amounts can be read. They're always in the page's text, so these tests look at
+// where things are drawn.
+import calls { Edit }
+import test_tabs { BrowserTab, css }
+import server/scenarios
+import ../share/layers { Share }
+import ../share/program { Details }
+import ../share/storms { Storm }
+import ./account { signed_in }
+import ./layer_terms
+import ./main { play }
+import ./people { invited }
+import ./programs
+import ./reinsurers
+import ./samples { Sample, harbor_wind, priced_year, typed_layer }
+import ./screens { table_in }
+
+// The first column stays put while the others scroll under it, so each of those has to fit in the
+// room that it leaves. On a card, nothing scrolls.
+fn expect_readable(tab: BrowserTab) {
+  titles = tab.bounding_boxes(css(".figure-table td:first-child"))
+  amounts = tab.bounding_boxes(css(".figure-table td:not(:first-child)"))
+  for frame in tab.bounding_boxes(css(".figure-table")) {
+    for amount in amounts.filter(it => frame.y <= it.y < frame.y + frame.height) {
+      if titles.first_where(it => it.y == amount.y) is some(title) {
+        expect title.width + amount.width <= frame.width + 1.0
+      } else {
+        expect frame.x <= amount.x and amount.x + amount.width <= frame.x + frame.width + 1.0
+      }
+    }
+  }
+
+  expect not tab.overflows_horizontally(css(".figure-table :is(td, th, small)"))
+  expect not tab.overflows_horizontally(css("html"))
+}
+
+// Alder has 25% of five layers with long names, and Cy finds them all used up.
+fn spent_year() -> Sample {
+  lead = signed_in("lead")
+  alder = lead.send(Server.reinsurers.add("Alder Re"))
+  id = lead.send(Server.programs.create(Details { ..harbor_wind(), currency: :usd }, none))
+  for i, ordinal in ["First", "Second", "Third", "Fourth", "Fifth"] {
+    (name, bottom) = ("{ordinal} catastrophe excess of loss", 10 + 20 * i)
+    shares = [Share { reinsurer_id: alder, percent: 25 }]
+    lead.send(Server.layer_terms.add(id, typed_layer(name, bottom, bottom + 20, 40, shares)))
+  }
+
+  sample = Sample { lead, id, alder, boreal: "" }
+  for (name, date) in [("Ada", "2025-08-01"), ("Bea", "2025-09-01"), ("Cy", "2025-10-01")] {
+    sample.enter(name, date, 150)
+  }
+
+  sample
+}
+
+test "a statement's amounts can be read beside a note that names five layers"
+    with scenarios, test_tabs {
+  set_time_limit(2m)
+  play(() => {
+    sample = spent_year()
+    tab = invited("pat", works_for: sample.alder).0
+      .open_tab("/programs/{sample.id}/statements/{sample.alder}")
+    for width in [360, 820, 1024, 1280, 1920] {
+      tab.resize(width, 800)
+      expect_readable(tab)
+      expect tab.texts(css("[aria-label=Owed] td:last-child"))
+        == ["$25,000,000", "$25,000,000", "–", "$50,000,000"]
+      expect tab.texts(css("[aria-label=Owed] small"))[2]
+        == "Oct 1, 2025 · Annual limit reached in First catastrophe excess of loss, Second catastrophe excess of loss, Third catastrophe excess of loss, Fourth catastrophe excess of loss, and Fifth catastrophe excess of loss"
+      if width >= 1024 { expect not tab.overflows_horizontally(css(".figure-table")) }
+    }
+  })
+}
+
+test "the preview's premiums can be read beside a long reinsurer's name" with scenarios, test_tabs {
+  set_time_limit(2m)
+  play(() => {
+    sample = priced_year()
+    name = "Lloyd's Syndicate 2003 (AXA XL Underwriting Agencies Limited)"
+    _ = sample.lead.send(Server.reinsurers.rename(sample.boreal, Edit.of("Boreal", name)))
+    sample.revise_to(Storm { ..sample.storm("Bea"), name: "Hurricane Milton" })
+    tab = invited("ann", :analyst).0
+      .open_tab("/programs/{sample.id}/storms/{sample.storm("Ada").id}")
+    tab.resize(1024, 800)
+    tab.type("Loss to the insurer", "20m")
+    expect_readable(tab)
+    expect not tab.overflows_horizontally(css(".preview .figure-table"))
+    rows = table_in(tab, "If you save this: reinstatement premiums")
+    expect rows.filter(row => row.contains(name)) == [
+      "Ada · Due to {name} Owes $7,500,000 → $5,000,000 | $1,500,000 | $1,000,000 | −$500,000",
+      "Hurricane Milton · Due to {name} Knock-on effect · Owes $10,000,000, as before | $500,000 | $1,000,000 | +$500,000",
+    ]
+  })
+}
