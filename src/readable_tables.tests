@@ -3,6 +3,7 @@
 import calls { Edit }
 import test_tabs { BrowserTab, css }
 import server/scenarios
+import ../share/layer_form { LayerForm }
 import ../share/layers { Share }
 import ../share/program { Details }
 import ../share/storms { Storm }
@@ -12,15 +13,17 @@ import ./main { play }
 import ./people { invited }
 import ./programs
 import ./reinsurers
-import ./samples { Sample, harbor_wind, priced_year, typed_layer }
+import ./samples { Sample, harbor_wind, millions, priced_year, typed_layer }
 import ./screens { table_in }
 
 // The first column stays put while the others scroll under it, so each of those has to fit in the
 // room that it leaves. On a card, nothing scrolls.
 fn expect_readable(tab: BrowserTab) {
+  window = tab.bounding_box(css("html"))
   titles = tab.bounding_boxes(css(".figure-table td:first-child"))
   amounts = tab.bounding_boxes(css(".figure-table td:not(:first-child)"))
   for frame in tab.bounding_boxes(css(".figure-table")) {
+    expect frame.x >= 0.0 and frame.x + frame.width <= window.width
     for amount in amounts.filter(it => frame.y <= it.y < frame.y + frame.height) {
       if titles.first_where(it => it.y == amount.y) is some(title) {
         expect title.width + amount.width <= frame.width + 1.0
@@ -31,7 +34,6 @@ fn expect_readable(tab: BrowserTab) {
   }
 
   expect not tab.overflows_horizontally(css(".figure-table :is(td, th, small)"))
-  expect not tab.overflows_horizontally(css("html"))
 }
 
 // Alder has 25% of five layers with long names, and Cy finds them all used up.
@@ -90,5 +92,49 @@ test "the preview's premiums can be read beside a long reinsurer's name" with sc
       "Ada · Due to {name} Owes $7,500,000 → $5,000,000 | $1,500,000 | $1,000,000 | −$500,000",
       "Hurricane Milton · Due to {name} Knock-on effect · Owes $10,000,000, as before | $500,000 | $1,000,000 | +$500,000",
     ]
+  })
+}
+
+// Everything is named `stem` and a digit, and the amounts have as many digits as are allowed.
+fn crowded_year(stem: Str) -> Sample {
+  lead = signed_in("lead")
+  ids = List.filled_by(2, i => lead.send(Server.reinsurers.add("{stem}{i}")))
+  details = Details { ..harbor_wind(), insurer: "{stem}0", name: "{stem}1", currency: :chf }
+  id = lead.send(Server.programs.create(details, none))
+  shares = ids.map(it => Share { reinsurer_id: it, percent: 49.9999 })
+  for i in 0..4 {
+    layer = typed_layer("{stem}{i}", 250_000 * i, 250_000 * (i + 1), 600_000, shares)
+    lead.send(Server.layer_terms.add(id, LayerForm { ..layer, premium: millions(240_000) }))
+  }
+
+  sample = Sample { lead, id, alder: ids[0], boreal: ids[1] }
+  for i in 0..4 { sample.enter("{stem}{i}", "2025-08-0{i + 1}", 1_000_000) }
+  sample.revise("{stem}0", 1)
+  sample
+}
+
+test "every table can be read in any window, whatever the names and amounts"
+    with scenarios, test_tabs {
+  set_time_limit(5m)
+  stem = each("A", "W".repeat(79), "Wide wo".repeat(11), "風".repeat(79), "שכבה ".repeat(15))
+  play(() => {
+    sample = crowded_year(stem)
+    tab = sample.lead.open_tab("/")
+    for screen in [
+      "",
+      "?tab=participants",
+      "?tab=history",
+      "/statements/{sample.alder}",
+      "/storms/{sample.storm("{stem}0").id}",
+    ] {
+      tab.visit("/programs/{sample.id}{screen}")
+      if screen.starts_with("/storms") { tab.type("Loss to the insurer", "1000bn") }
+
+      // Rows are cards up to 768, and the preview is beside its form from 960.
+      for width in [360, 480, 641, 768, 769, 960, 1280, 1920] {
+        tab.resize(width, 800)
+        expect_readable(tab)
+      }
+    }
   })
 }
