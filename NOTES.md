@@ -31,6 +31,7 @@ A *program* is one insurer's layers for one year.
 16. Premiums never change who bears a loss.
 17. Every reinsurer whose reinstatement premium for a storm moves is told, even if what it owes or its net didn't move. It learns nothing of another's, or of a layer that it has no share in.
 18. What a notice says of a layer is true of the save that sent it, whatever happens to the layer afterward.
+19. Every amount in a table can be read, in any window from 360 pixels wide, whatever the names and notes are.
 
 ## Other rules that a user would notice
 - Amounts are whole units of the program's currency, up to 1,000bn, and a share has up to four decimals. Each reinsurer's part of each payment is rounded down, and the insurer keeps the remainder.
@@ -65,6 +66,7 @@ A *program* is one insurer's layers for one year.
 - A reinsurer that's put on a layer or taken off it gets one line, as in "Alder Re: 25% → 0%". The heading says that the layer was changed, and has the name that it had while the reinsurer was on it.
 - A notice that an earlier release saved keeps the heading "A layer's terms were changed", and has no lines.
 - A reinsurer sees a program only if it has a share in it, or once owed something under it. So one that was put on a program by mistake, and owed something meanwhile, keeps the program's title and its notices, which have storms' names and dates, and its old amounts.
+- A table's names, headings and notes wrap, and are never cut short. One with many columns scrolls sideways, under its first.
 - Escape or a click outside a dialog asks before it discards what was typed there. Cancel doesn't ask.
 - An invitation's sender is the lead who last sent it. When they're disabled or given another role, it's withdrawn, even if it had expired. Enabling or promoting them doesn't bring it back, but any lead can invite that address afresh.
 - A reinsurer can be renamed, but not removed.

@@ -70,6 +70,13 @@ dialog.roomy { width: 52rem }
 .figure-table { font-variant-numeric: tabular-nums }
 .figure-table .row-link { color: var(--primary-text); font-weight: 500 }
 .figure-table tr:has(.total) td { font-weight: 650 }
+/* Up to 48rem, rows are cards, and each amount has its heading before it. */
+.figure-table td::before { white-space: normal }
+/* The amounts scroll under the first column, so that shrinks to its least width before they have to. */
+@media (width > 48rem) {
+  .figure-table th { max-width: 14rem; padding-block: .375rem; vertical-align: bottom; white-space: normal; overflow-wrap: break-word }
+  .figure-table :is(th, td):first-child { min-width: 11rem; max-width: none; white-space: normal; overflow-wrap: anywhere }
+}
 
 /* The history, and a reinsurer's updates */
 .timeline { max-width: 56rem; margin: 0; padding: 0; list-style: none }
@@ -88,7 +95,4 @@ dialog.roomy { width: 52rem }
 /* The indent shows where a line that has wrapped goes on. */
 .notices .facts > li { padding-inline-start: 1rem; text-indent: -1rem }
 
-@media (max-width: 40rem) {
-  .stats dd { font-size: 1.25rem }
-  .figure-table td:first-child { white-space: normal }
-}
+@media (max-width: 40rem) { .stats dd { font-size: 1.25rem } }
