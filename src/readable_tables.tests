@@ -34,6 +34,9 @@ fn expect_readable(tab: BrowserTab) {
   }
 
   expect not tab.overflows_horizontally(css(".figure-table :is(td, th, small)"))
+
+  // An amount that's broken over two lines reads as two amounts.
+  expect tab.bounding_boxes(css(".figure-table .amount")).all(it => it.height < 24.0)
 }
 
 // Alder has 25% of five layers with long names, and Cy finds them all used up.

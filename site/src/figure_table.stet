@@ -79,10 +79,10 @@ view Figure(amount: Int, currency: Currency, is_change: Bool) {
   if amount == 0 {
     <span class="muted">"–"</span>
   } else if is_change {
-    <span class={if amount > 0 { "rise" } else { "fall" }}>
+    <span class="amount" class.rise={amount > 0} class.fall={amount < 0}>
       {format.change(amount, currency)}
     </span>
   } else {
-    {format.money(amount, currency)}
+    <span class="amount">{format.money(amount, currency)}</span>
   }
 }
