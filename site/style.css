@@ -19,6 +19,7 @@ fieldset[name=code] { display: contents }
 .me { display: flex; align-items: center; gap: .5rem; color: inherit; text-decoration: none }
 .back { display: inline-flex; align-items: center; gap: .375rem; justify-self: start; font-size: .875rem; text-decoration: none }
 main section { row-gap: 1rem }
+main :is(hgroup, summary) { overflow-wrap: anywhere }
 
 /* Forms */
 .short-form { max-width: 36rem }
@@ -70,6 +71,7 @@ dialog.roomy { width: 52rem }
 .figure-table { font-variant-numeric: tabular-nums }
 .figure-table .row-link { color: var(--primary-text); font-weight: 500 }
 .figure-table tr:has(.total) td { font-weight: 650 }
+.figure-table .amount { white-space: nowrap }
 /* Up to 48rem, rows are cards, and each amount has its heading before it. */
 .figure-table td::before { white-space: normal }
 /* The amounts scroll under the first column, so that shrinks to its least width before they have to. */
@@ -90,7 +92,7 @@ dialog.roomy { width: 52rem }
 .timeline summary { justify-content: start; width: fit-content; min-height: 0; padding-block: .125rem; font-weight: 400 }
 .facts { display: flex; flex-wrap: wrap; gap: .25rem 1.5rem; margin: 0; padding: 0; list-style: none }
 .facts > li { margin: 0 }
-.notices :is(h3, .facts), .stakes h3 { overflow-wrap: anywhere }
+.notices .facts { overflow-wrap: anywhere }
 .notices .facts { display: grid }
 /* The indent shows where a line that has wrapped goes on. */
 .notices .facts > li { padding-inline-start: 1rem; text-indent: -1rem }
