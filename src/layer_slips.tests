@@ -36,3 +36,43 @@ test "Enter on a mistyped participant saves nothing, and on a match it only adds
     expect tab.texts(css("[aria-label=Owed] td:nth-child(4)"))[..2] == ["$7,500,000", "$14,000,000"]
   })
 }
+
+type Step = clear | type_match | type_typo | down | up | come_back | enter | shift_enter
+type Steps = List<Step> where it.size <= 6
+
+test "whatever is done in that box, Enter picks the highlighted match or else does nothing" (
+  is_new: Bool,
+  steps: Steps,
+) with scenarios, test_tabs {
+  set_time_limit(2m)
+  play(() => {
+    sample = priced_year()
+    saved = sample.program()
+    tab = sample.lead.open_tab("/programs/{sample.id}?tab=layers")
+    tab.click(if is_new { "Add a layer" } else { "Edit Second" })
+    tab.type("Ends at", "99m")
+    tab.type("Most in a year", "19m")
+    (box, rows) = ("Add a participant", css(".share-fields > .row > span"))
+    for step in steps + [Step.enter] {
+      (typed, listed) = (tab.value(box), tab.texts(rows))
+      highlighted = tab.texts(css("[role=option][aria-selected=true]"))
+      match step {
+        :clear => tab.type(box, "")
+        :type_match => tab.type(box, "re")
+        :type_typo => tab.type(box, "Castelan")
+        :down | :up => tab.press_in(box, step.name)
+        :come_back => tab.focus("Name")
+        :enter | :shift_enter => {
+          tab.press_in(box, if step is :enter { "enter" } else { "shift+enter" })
+          expect sample.program() == saved and tab.texts(rows) == listed + highlighted
+          if highlighted is [name] {
+            // A blank share would stop the form from being sent.
+            tab.type("{name}'s share", "1")
+          } else {
+            expect tab.value(box) == typed
+          }
+        }
+      }
+    }
+  })
+}
