@@ -64,12 +64,14 @@ test "whatever is done in that box, Enter picks the highlighted match or else do
         :come_back => tab.focus("Name")
         :enter | :shift_enter => {
           tab.press_in(box, if step is :enter { "enter" } else { "shift+enter" })
-          expect sample.program() == saved and tab.texts(rows) == listed + highlighted
-          if highlighted is [name] {
+          expect sample.program() == saved
+          if step is :enter and highlighted is [name] {
+            expect tab.texts(rows) == listed + highlighted
+
             // A blank share would stop the form from being sent.
             tab.type("{name}'s share", "1")
           } else {
-            expect tab.value(box) == typed
+            expect tab.texts(rows) == listed and tab.value(box) == typed
           }
         }
       }

@@ -150,6 +150,8 @@ view ShareFields(edit shares: Draft<List<Share>>, reinsurers: List<Reinsurer>) {
         </button>
       </div>
     }
+
+    // An Enter that picks nobody would go on to save the layer, even with Shift held.
     <combobox.Combobox
       aria-label="Add a participant"
       placeholder="Add a participant"
@@ -158,6 +160,7 @@ view ShareFields(edit shares: Draft<List<Share>>, reinsurers: List<Reinsurer>) {
       mode={:auto_highlight}
       no_options="No other reinsurer matches. Add new ones under Reinsurers."
       on.input={@search = value}
+      on.keydown={if event.key == "Enter" { event.prevent_default() }}
       on.pick={
         @shares.add().reinsurer_id.set(value.id)
         @search = ""
