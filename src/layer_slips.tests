@@ -1,5 +1,5 @@
 // A saved layer goes straight to its reinsurers, so a slip in its form mustn't be saved unseen.
-import test_tabs { css }
+import test_tabs { BrowserTab, css }
 import server/scenarios
 import ./history
 import ./main { play }
@@ -76,5 +76,27 @@ test "whatever is done in that box, Enter picks the highlighted match or else do
         }
       }
     }
+  })
+}
+
+// What's written under a field to describe it.
+fn hint_for(tab: BrowserTab, label: Str) -> Text {
+  ids = tab.attribute(label, "aria-describedby") else return ""
+  tab.texts(css("#{ids.cut(' ').0}")).join(" ")
+}
+
+test "a layer's start is read back as it's typed, so that a missing m shows"
+    with scenarios, test_tabs {
+  play(() => {
+    sample = priced_year()
+    tab = sample.lead.open_tab("/programs/{sample.id}?tab=layers")
+    tab.click("Edit First")
+    expect hint_for(tab, "Starts at") == "$10,000,000"
+    tab.type("Starts at", "15m")
+    expect hint_for(tab, "Starts at") == "$15,000,000"
+    tab.type("Starts at", "15")
+    expect hint_for(tab, "Starts at") == "$15"
+    tab.click("Save layer")
+    expect sample.program().layers[0].bottom == 15
   })
 }
