@@ -3,7 +3,7 @@ import test_tabs { BrowserTab, css }
 import server/scenarios
 import ./history
 import ./main { play }
-import ./samples { Sample, priced_year }
+import ./samples { Sample, harbor_program, priced_year }
 import ./statements
 
 fn entry_count(sample: Sample) -> Size {
@@ -98,5 +98,39 @@ test "a layer's start is read back as it's typed, so that a missing m shows"
     expect hint_for(tab, "Starts at") == "$15"
     tab.click("Save layer")
     expect sample.program().layers[0].bottom == 15
+  })
+}
+
+test "every field that takes an amount reads it back in full, in the program's currency"
+    with scenarios, test_tabs {
+  (is_yen, button) = (each(false, true), each("Edit First", "Add a layer", "Enter a storm"))
+  play(() => {
+    (sample, symbol) = if is_yen { (harbor_program(), "¥") } else { (priced_year(), "$") }
+    tab = sample.lead.open_tab("/programs/{sample.id}?tab=layers")
+    tab.click(button)
+    labels: List<Text> = if button == "Enter a storm" {
+      ["Loss to the insurer"]
+    } else {
+      ["Starts at", "Ends at", "Most in a year", "Premium"]
+    }
+
+    for label in labels {
+      others = labels.filter(it => it != label)
+      their_hints = others.map(it => hint_for(tab, it))
+      for (typed, in_full) in [
+        ("15", "15"), ("15m", "15,000,000"), ("1.2bn", "1,200,000,000"), ("0", "0"),
+      ] {
+        tab.type(label, typed)
+        expect hint_for(tab, label) == "{symbol}{in_full}"
+      }
+
+      for typed in ["15x", ""] {
+        tab.type(label, "15")
+        tab.type(label, typed)
+        expect not hint_for(tab, label).contains(symbol)
+      }
+
+      expect others.map(it => hint_for(tab, it)) == their_hints
+    }
   })
 }
