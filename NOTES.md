@@ -36,6 +36,7 @@ A *program* is one insurer's layers for one year.
 ## Other rules that a user would notice
 - Amounts are whole units of the program's currency, up to 1,000bn, and a share has up to four decimals. Each reinsurer's part of each payment is rounded down, and the insurer keeps the remainder.
 - An amount can be typed as 45m, 1.2bn, 750k or 45,000,000. A comma only ever marks thousands, so 1,250m is 1.25bn, and 0,750m is refused.
+- A storm's loss and a layer's four amounts are read back in full as they're typed, in the program's currency. A field that's empty or isn't an amount reads back none. Small amounts are allowed, so 15 is saved as $15.
 - Enter in "Add a participant" never saves the layer. It picks the highlighted match if there is one, and otherwise does nothing.
 - A layer's annual limit is for the whole layer. If reinsurers have taken 80% of it, they pay at most 80% of the limit.
 - A layer's shares may add up to less than 100%, and there may be gaps between layers. The insurer bears both.

@@ -79,10 +79,10 @@ test "whatever is done in that box, Enter picks the highlighted match or else do
   })
 }
 
-// What's written under a field to describe it.
+// The first line that's written under a field to describe it.
 fn hint_for(tab: BrowserTab, label: Str) -> Text {
   ids = tab.attribute(label, "aria-describedby") else return ""
-  tab.texts(css("#{ids.cut(' ').0}")).join(" ")
+  tab.texts(css("#{ids.cut(' ').0} > :first-child")).join(" ")
 }
 
 test "a layer's start is read back as it's typed, so that a missing m shows"

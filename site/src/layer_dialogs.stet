@@ -5,12 +5,13 @@ import text_search
 import widgets/combobox
 import ../../share/layer_form { LayerForm }
 import ../../share/layers { Layer, Share }
-import ../../share/money { Percent }
+import ../../share/money { Currency, Percent }
 import ../../share/program { Program }
 import ../../share/reinstatement { max_rates }
 import ../../share/typed_amount { TypedAmount }
 import ../../src/layer_terms
 import ../../src/reinsurers { Reinsurer }
+import ./amount_field { AmountField }
 import ./format
 import ./layout { Field, FormButtons, FormDialog }
 
@@ -32,7 +33,7 @@ pub view NewLayerDialog(program: Program, reinsurers: List<Reinsurer>, on.close)
         on.close()
       }
     >
-      <LayerFields layer={edit @draft} reinsurers={reinsurers}/>
+      <LayerFields layer={edit @draft} reinsurers={reinsurers} currency={program.details.currency}/>
       <FormButtons label="Save layer" on.cancel={on.close()}/>
     </form>
   </FormDialog>
@@ -51,34 +52,57 @@ pub view EditLayerDialog(program: Program, layer: Layer, reinsurers: List<Reinsu
         on.close()
       }
     >
-      <LayerFields layer={edit @draft} reinsurers={reinsurers}/>
+      <LayerFields layer={edit @draft} reinsurers={reinsurers} currency={program.details.currency}/>
       <FormButtons label="Save layer" on.cancel={on.close()}/>
     </form>
   </FormDialog>
 }
 
-view LayerFields(edit layer: Draft<LayerForm>, reinsurers: List<Reinsurer>) {
+view LayerFields(edit layer: Draft<LayerForm>, reinsurers: List<Reinsurer>, currency: Currency) {
   <Field label="Name" value={edit @layer.name} required/>
   <div class="field-row">
-    <Field label="Starts at" value={edit @layer.bottom} placeholder="25m" required autofocus/>
-    <Field label="Ends at" value={edit @layer.top} placeholder="75m" required/>
-    <Field label="Most in a year" value={edit @layer.annual_limit} placeholder="100m" required/>
+    <AmountField
+      label="Starts at"
+      value={edit @layer.bottom}
+      typed={@layer.bottom.value()}
+      currency={currency}
+      placeholder="25m"
+      required
+      autofocus
+    />
+    <AmountField
+      label="Ends at"
+      value={edit @layer.top}
+      typed={@layer.top.value()}
+      currency={currency}
+      placeholder="75m"
+      required
+    />
+    <AmountField
+      label="Most in a year"
+      value={edit @layer.annual_limit}
+      typed={@layer.annual_limit.value()}
+      currency={currency}
+      placeholder="100m"
+      required
+    />
   </div>
   <div class="fieldset-row">
     <ShareFields shares={edit @layer.shares} reinsurers={reinsurers}/>
-    <ReinstatementFields layer={edit @layer}/>
+    <ReinstatementFields layer={edit @layer} currency={currency}/>
   </div>
 }
 
-view ReinstatementFields(edit layer: Draft<LayerForm>) {
+view ReinstatementFields(edit layer: Draft<LayerForm>, currency: Currency) {
   <fieldset class="stack">
     <legend>"Buying cover back"</legend>
-    <div class="hinted">
-      <Field label="Premium" value={edit @layer.premium} aria-describedby="premium-hint"/>
-      <small id="premium-hint" class="muted">
-        "The whole layer's price for the year, such as 4m. Leave it empty for none."
-      </small>
-    </div>
+    <AmountField
+      label="Premium"
+      value={edit @layer.premium}
+      typed={@layer.premium.value()}
+      currency={currency}
+      hint="The whole layer's price for the year, such as 4m. Leave it empty for none."
+    />
     <div class="hinted">
       <div class="rate-fields">
         for i in 0..@layer.rates.size {
