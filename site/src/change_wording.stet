@@ -27,8 +27,11 @@ pub fn headline(cause: Cause) -> Text {
   }
 }
 
-// A line for each thing that changed, as in "Loss: $25,000,000 → $28,000,000".
-pub fn details(cause: Cause, reinsurers: [Reinsurer], currency: Currency) -> List<Text> {
+// As in "Loss: $25,000,000 → $28,000,000". Something that was added or removed has no `before`.
+pub data Line { label: Text, before: Text? = none, value: Text }
+
+// A line for each thing that changed.
+pub fn details(cause: Cause, reinsurers: [Reinsurer], currency: Currency) -> List<Line> {
   match cause {
     :storm(change) => differences(change.before, change.after, it => storm_facts(it, currency))
     :layer(change) =>
@@ -39,15 +42,15 @@ pub fn details(cause: Cause, reinsurers: [Reinsurer], currency: Currency) -> Lis
 }
 
 // The lines of a notice about a layer. `reinsurer` is the name of the one that it was sent to.
-pub fn own_details(news: LayerNews, reinsurer: Str, currency: Currency) -> List<Text> {
+pub fn own_details(news: LayerNews, reinsurer: Str, currency: Currency) -> List<Line> {
   match news {
     :added(layer) | :removed(layer) => notable_lines(own_facts(layer, reinsurer, currency))
     :changed(before, after) => changed_lines(
       values_only(own_facts(before, reinsurer, currency)),
       values_only(own_facts(after, reinsurer, currency)),
     )
-    :joined(_, percent) => ["{reinsurer}: 0% → {format.percent(percent)}"]
-    :left(_, percent) => ["{reinsurer}: {format.percent(percent)} → 0%"]
+    :joined(_, percent) => [Line { label: reinsurer, before: "0%", value: format.percent(percent) }]
+    :left(_, percent) => [Line { label: reinsurer, before: format.percent(percent), value: "0%" }]
   }
 }
 
@@ -55,22 +58,24 @@ pub fn own_details(news: LayerNews, reinsurer: Str, currency: Currency) -> List<
 data Fact { label: Text, value: Text, is_notable: Bool = true }
 
 // `facts_of` has to give the same labels each time, in the same order.
-fn differences<T>(before: T?, after: T?, facts_of: fn(T) -> List<Fact>) -> List<Text> {
+fn differences<T>(before: T?, after: T?, facts_of: fn(T) -> List<Fact>) -> List<Line> {
   old_facts = before.map(it => facts_of(it)) else []
   new_facts = after.map(it => facts_of(it)) else []
   if before is none or after is none { return notable_lines(old_facts + new_facts) }
   changed_lines(old_facts, new_facts)
 }
 
-fn notable_lines(facts: [Fact]) -> List<Text> {
-  facts.filter(fact => fact.is_notable).map(fact => "{fact.label}: {fact.value}")
+fn notable_lines(facts: [Fact]) -> List<Line> {
+  facts.filter(fact => fact.is_notable).map(fact => Line { label: fact.label, value: fact.value })
 }
 
-fn changed_lines(old_facts: [Fact], new_facts: [Fact]) -> List<Text> {
-  var lines = List<Text>()
+fn changed_lines(old_facts: [Fact], new_facts: [Fact]) -> List<Line> {
+  var lines = List<Line>()
   for i, was in old_facts {
     now = new_facts[i]
-    if now != was { lines.push("{was.label}: {was.value} → {now.value}") }
+    if now != was {
+      lines.push(Line { label: was.label, before: was.value, value: now.value })
+    }
   }
 
   lines

@@ -7,6 +7,7 @@ import ../../src/account
 import ../../src/history { Entry }
 import ../../src/people
 import ../../src/reinsurers { Reinsurer }
+import ./change_lines { ChangeLines }
 import ./change_wording
 import ./movements_table { MovementsTable }
 
@@ -57,9 +58,7 @@ view HistoryEntry(
         if shows_account { <Account id={entry.author_id}/> }
       </p>
     </hgroup>
-    <ul class="facts">
-      for line in change_wording.details(entry.cause, reinsurers, currency) { <li>{line}</li> }
-    </ul>
+    <ChangeLines lines={change_wording.details(entry.cause, reinsurers, currency)}/>
     if not entry.note.is_blank() { <blockquote>{entry.note}</blockquote> }
     if entry.movements.is_empty() {
       <p class="muted">"This moved no money."</p>

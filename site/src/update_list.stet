@@ -4,6 +4,7 @@ import locale
 import ../../share/money { Currency }
 import ../../share/statement { Shift }
 import ../../src/statements { Update }
+import ./change_lines { ChangeLines }
 import ./change_wording
 import ./figure_table { FigureRow, FigureTable }
 import ./format
@@ -39,11 +40,7 @@ view UpdateEntry(update: Update, reinsurer: Text, currency: Currency, is_newest:
       <p>{locale.date_time(update.at)}</p>
     </hgroup>
     if update.layer is some(news) {
-      <ul class="facts">
-        for i, line in change_wording.own_details(news, reinsurer, currency) key i {
-          <li>{line}</li>
-        }
-      </ul>
+      <ChangeLines lines={change_wording.own_details(news, reinsurer, currency)}/>
     }
     <details open={is_newest}>
       <summary>{summary(@losses, @premiums, currency)}</summary>
