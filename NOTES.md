@@ -32,6 +32,7 @@ A *program* is one insurer's layers for one year.
 17. Every reinsurer whose reinstatement premium for a storm moves is told, even if what it owes or its net didn't move. It learns nothing of another's, or of a layer that it has no share in.
 18. What a notice says of a layer is true of the save that sent it, whatever happens to the layer afterward.
 19. Every amount in a table can be read, in any window from 360 pixels wide, whatever the names and notes are.
+20. Every change reads from old to new, whatever script a name is in. Its line is drawn from left to right as the label, the old value, the arrow and the new value, each of them whole.
 
 ## Other rules that a user would notice
 - Amounts are whole units of the program's currency, up to 1,000bn, and a share has up to four decimals. Each reinsurer's part of each payment is rounded down, and the insurer keeps the remainder.

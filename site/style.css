@@ -91,10 +91,10 @@ dialog.roomy { width: 52rem }
 .timeline details { border: 0; padding: 0 }
 .timeline summary { justify-content: start; width: fit-content; min-height: 0; padding-block: .125rem; font-weight: 400 }
 .facts { display: flex; flex-wrap: wrap; gap: .25rem 1.5rem; margin: 0; padding: 0; list-style: none }
-.facts > li { margin: 0 }
-.notices .facts { overflow-wrap: anywhere }
-.notices .facts { display: grid }
 /* The indent shows where a line that has wrapped goes on. */
-.notices .facts > li { padding-inline-start: 1rem; text-indent: -1rem }
+.facts > li { margin: 0; padding-inline-start: 1rem; text-indent: -1rem; overflow-wrap: anywhere }
+/* Invisible marks in a name can break out of a bdi, but not out of a block. */
+.facts bdi { display: inline-block; max-width: 100%; text-indent: 0 }
+.notices .facts { display: grid }
 
 @media (max-width: 40rem) { .stats dd { font-size: 1.25rem } }
