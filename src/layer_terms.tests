@@ -3,7 +3,7 @@ import server/scenarios
 import ../share/program { gulf_wind }
 import ./main { play }
 import ./people { invited }
-import ./samples { millions, sample_program, typed_layer }
+import ./samples { millions, priced_year, sample_program, typed_layer }
 import ./programs
 
 test "layers are listed from the top, with their terms and participants" with scenarios, test_tabs {
@@ -16,6 +16,20 @@ test "layers are listed from the top, with their terms and participants" with sc
     expect tab.texts(css("[aria-label=Lower] li > *"))
       == ["Alder Re", "60%", "Boreal Re", "30%", "Not placed, so kept by the insurer", "10%"]
     expect tab.texts(css("[aria-label=Upper] li > *")) == ["Boreal Re", "100%"]
+  })
+}
+
+test "the most for one storm is cut by the annual limit, but not by this year's storms"
+    with scenarios, test_tabs {
+  play(() => {
+    sample = priced_year()
+    tab = sample.lead.open_tab("/programs/{sample.id}?tab=layers")
+    most = css(".layer .figures > :first-child")
+    expect tab.texts(most) == ["Most for one storm $50,000,000", "Most for one storm $20,000,000"]
+    tab.click("Edit First")
+    tab.type("Most in a year", "5m")
+    tab.click("Save layer")
+    expect tab.texts(most) == ["Most for one storm $50,000,000", "Most for one storm $5,000,000"]
   })
 }
 
