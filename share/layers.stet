@@ -47,6 +47,19 @@ pub fn are_stacked(layers: [Layer]) -> Bool {
 
 pub fn Layer.width(self) -> Amount { @top - @bottom }
 
+// No storm gets more than this from the layer, and the largest gets all of it if it comes first.
+pub fn Layer.most_for_one_storm(self) -> Amount {
+  claim every storm: Storm, earlier: List<Storm> {
+    contract.paid_for(self, storm, earlier) <= result
+  }
+
+  claim every storm: Storm {
+    if storm.loss >= @top { contract.paid_for(self, storm, []) == result }
+  }
+
+  @width()
+}
+
 // How much of a loss falls in this layer. That's what it pays, until its annual limit runs out.
 pub fn Layer.loss_within(self, loss: Amount) -> Amount {
   claim result == max(0, min(loss, @top) - @bottom)

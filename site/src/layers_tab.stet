@@ -46,7 +46,10 @@ view LayerCard(program: Program, layer: Layer, reinsurers: List<Reinsurer>, may_
         }
       </hgroup>
       <dl class="figures">
-        <div><dt>"Most for one storm"</dt><dd>{format.money(layer.width(), @currency)}</dd></div>
+        <div>
+          <dt>"Most for one storm"</dt>
+          <dd>{format.money(layer.most_for_one_storm(), @currency)}</dd>
+        </div>
         <div><dt>"Most in a year"</dt><dd>{format.money(layer.annual_limit, @currency)}</dd></div>
       </dl>
       if may_edit {
