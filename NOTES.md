@@ -40,6 +40,7 @@ A *program* is one insurer's layers for one year.
 - A storm's loss and a layer's four amounts are read back in full as they're typed, in the program's currency. A field that's empty or isn't an amount reads back none. Small amounts are allowed, so 15 is saved as $15.
 - Enter in "Add a participant" never saves the layer. It picks the highlighted match if there is one, and otherwise does nothing.
 - A layer's annual limit is for the whole layer. If reinsurers have taken 80% of it, they pay at most 80% of the limit.
+- A layer's "Most for one storm" is the lesser of its width and its annual limit, whatever this year's storms have used.
 - A layer's shares may add up to less than 100%, and there may be gaps between layers. The insurer bears both.
 - A program's year runs from its first day to the day before the anniversary. Once it has a storm, its first day and currency are fixed, and it can't be deleted.
 - A new program can start with a copy of another's layers. Choosing that program sets the form's currency to its own, and a copy in any other is refused. A lead can still correct the currency until the first storm, and no amount is converted.

@@ -57,7 +57,7 @@ pub fn Layer.most_for_one_storm(self) -> Amount {
     if storm.loss >= @top { contract.paid_for(self, storm, []) == result }
   }
 
-  @width()
+  min(@width(), @annual_limit)
 }
 
 // How much of a loss falls in this layer. That's what it pays, until its annual limit runs out.
