@@ -10,7 +10,7 @@ import ./layer_terms
 import ./main { play }
 import ./people { invited }
 import ./samples { Sample, millions, priced_year }
-import ./screens { table_in }
+import ./screens { table_in, wording_at }
 import ./statements { Update }
 
 fn entries(sample: Sample, storm_id: Text? = none) -> List<Entry> {
@@ -189,6 +189,22 @@ test "the history gives a layer's old and new terms, even once it has no premium
     expect tab.texts(css("summary"))[0]
       == "You owe the same in all. You're due $1,250,000 less in reinstatement premiums."
     expect tab.count(css(".timeline > :first-child table")) == 1
+  })
+}
+
+test "when a premium goes or comes, the history leaves out the terms that stayed the same"
+    with scenarios, test_tabs {
+  play(() => {
+    sample = priced_year()
+    sample.change_layer(0, layer => { layer.premium = none })
+    sample.change_layer(0, layer => {
+      layer.premium = millions(4)
+      layer.rates = [50]
+    })
+
+    tab = sample.lead.open_tab("/programs/{sample.id}?tab=history")
+    expect wording_at(tab, 1) == ["First was changed", "Premium: $4m → None"]
+    expect wording_at(tab, 0) == ["First was changed", "Premium: None → $4m", "Rates: 100% → 50%"]
   })
 }
 
