@@ -2,7 +2,6 @@
 
 ## Open questions
 - Should a reinsurer be told what else changed in the save that puts it on a layer, or takes it off? The ticket asks for all that a save changed, but rule 6 hides a layer in which it has no share. So for now it's told only of its own share, and never the terms or the name from before it joined or after it left.
-- When a layer gains or loses its premium, the history also lists its rates and choice about time if they stayed the same, as in "Rates: 100% → 100%". Should it? The ticket says that the history doesn't change, so it still does. A notice leaves those lines out.
 
 ## Who may do what
 A *program* is one insurer's layers for one year.
@@ -61,6 +60,7 @@ A *program* is one insurer's layers for one year.
 - An analyst whose revision is outdated is shown what has changed. They can then save their own figure on top of it. If they reload or come back to the form, and the storm has changed since they opened it, what they typed is quoted and not put back.
 - The history gives each author's name as it is now. People choose their own names, so a lead is also shown each author's email address. Analysts don't see each other's addresses, so if two people take the same name, only a lead can tell which of them made a change.
 - A change to a layer, including its premium, rates or choice about time, is taken as a correction, so every storm of the year is run again. A share can't start or end in the middle of a year.
+- The history's entry for a changed layer lists only what changed, as a notice does, whenever it was saved. One for a layer that was added or removed lists its terms.
 - A storm's own history has the changes that were made to it, and those that moved who bears it or its reinstatement premiums.
 - Changes to layers are in the history from the program's first storm on. So is each save that changes its insurer or name, as one entry with the old and new words. That moves no money, so it sends no notice, and isn't in any storm's own history.
 - A participant isn't shown a storm's whole loss. It sees only its own part, though it can work out a loss that ends inside one of its layers.

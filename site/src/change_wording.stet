@@ -45,10 +45,8 @@ pub fn details(cause: Cause, reinsurers: [Reinsurer], currency: Currency) -> Lis
 pub fn own_details(news: LayerNews, reinsurer: Str, currency: Currency) -> List<Line> {
   match news {
     :added(layer) | :removed(layer) => notable_lines(own_facts(layer, reinsurer, currency))
-    :changed(before, after) => changed_lines(
-      values_only(own_facts(before, reinsurer, currency)),
-      values_only(own_facts(after, reinsurer, currency)),
-    )
+    :changed(before, after) =>
+      changed_lines(own_facts(before, reinsurer, currency), own_facts(after, reinsurer, currency))
     :joined(_, percent) => [Line { label: reinsurer, before: "0%", value: format.percent(percent) }]
     :left(_, percent) => [Line { label: reinsurer, before: format.percent(percent), value: "0%" }]
   }
@@ -73,18 +71,12 @@ fn changed_lines(old_facts: [Fact], new_facts: [Fact]) -> List<Line> {
   var lines = List<Line>()
   for i, was in old_facts {
     now = new_facts[i]
-    if now != was {
+    if now.value != was.value {
       lines.push(Line { label: was.label, before: was.value, value: now.value })
     }
   }
 
   lines
-}
-
-// The history also lists a fact that only became notable or stopped being so, as the rates do when
-// a premium comes or goes. A notice doesn't.
-fn values_only(facts: [Fact]) -> List<Fact> {
-  facts.map(fact => Fact { label: fact.label, value: fact.value })
 }
 
 // Its first day and currency are fixed by the time that it has a history.
