@@ -1,7 +1,7 @@
 # Notes
 
 ## Open questions
-- Should a reinsurer be told what else changed in the save that puts it on a layer, or takes it off? The ticket asks for all that a save changed, but rule 6 hides a layer in which it has no share. So for now it's told only of its own share, and never the terms or the name from before it joined or after it left.
+There are none.
 
 ## Who may do what
 A *program* is one insurer's layers for one year.
@@ -15,7 +15,7 @@ A *program* is one insurer's layers for one year.
 1. A layer never pays more than its width for one storm.
 2. A layer never pays more than its annual limit in a year.
 3. Storms use up a layer in date order, whatever order they were entered in.
-4. Whatever the reinsurers don't owe stays with the insurer. Nothing is lost, and no loss is recovered twice.
+4. Whatever the reinsurers don't owe stays with the insurer. Nothing is lost, and no loss is recovered twice within a program.
 5. A program's layers don't overlap, and a layer's shares never add up to more than 100%.
 6. A participant sees only its own shares: not who else takes part, their percentages or what they owe or are due, nor any layer that it has no share in, nor the analysts' notes.
 7. A revision that's based on an outdated estimate is refused.
@@ -67,7 +67,7 @@ A *program* is one insurer's layers for one year.
 - A statement lists only the storms that reached that reinsurer's layers, and only the changes that moved its amounts.
 - A notice about a layer is headed as the history heads that change, as in "First was changed". It has a line for each thing that the save changed, in the history's words and order, or for each term of a layer that was added or removed. The lines show while its amounts are closed.
 - The only share in a notice is the reinsurer's own. As in the history, that line has the reinsurer's name as it is now.
-- A reinsurer that's put on a layer or taken off it gets one line, as in "Alder Re: 25% → 0%". The heading says that the layer was changed, and has the name that it had while the reinsurer was on it.
+- A reinsurer that's put on a layer or taken off it gets one line, as in "Alder Re: 25% → 0%", and is told nothing else that the save changed. The heading says that the layer was changed, and has the name that it had while the reinsurer was on it.
 - A notice that an earlier release saved keeps the heading "A layer's terms were changed", and has no lines.
 - A reinsurer sees a program only if it has a share in it, or once owed something under it. So one that was put on a program by mistake, and owed something meanwhile, keeps the program's title and its notices, which have storms' names and dates, and its old amounts.
 - A table's names, headings and notes wrap, and are never cut short. One with many columns scrolls sideways, under its first.

@@ -18,11 +18,16 @@ Open http://127.0.0.1:8081 and sign in with those, as the first lead analyst. Ad
     stet prove            # proves the claims
     stet accept           # records the saved types, after they change
 
+## One loss in two programs
+
+Each program is worked out alone. So a loss that's entered in two is recovered in both, with no warning.
+
 ## When a lead leaves
 
-Disabling a lead, or giving them another role, withdraws every open invitation that they were the last to send. That has two limits, so look through People as well:
+Disabling a lead, or giving them another role, withdraws every open invitation that they were the last to send. That has three limits, so look through People as well:
 - People who have already accepted stay.
 - So do invitations from before the app recorded their senders, since it's unknown who sent them. Withdraw those, or send them again.
+- A role that the lead gave someone outlasts them, even if that person hasn't yet accepted their invitation from another lead.
 
 ## What's proved, and what's only tested
 
@@ -36,6 +41,7 @@ Three things are only tested, wherever they come up below:
 Proved for the calculation, whatever the layers and storms:
 - Storms are run in date order, and those of one day in the order that they're given in. A withdrawn one counts for nothing. For each of the others, a layer pays the loss within its band, or what's left of its annual limit if that's less.
 - A layer never pays more than its width for one storm, or its limit for the year. What it pays for the year doesn't depend on the storms' order.
+- The figure for "Most for one storm" is the most that any storm can get from that layer. The year's first storm gets just that, if it reaches the layer's top.
 - A reinsurer owes its percentage of each payment, rounded down. Under each layer, that lets it off less than one unit per storm, and it's never asked for more than its percentage of the annual limit.
 - The reinsurers' own amounts and the insurer's part add up to each storm's loss, and the insurer's part is never negative.
 - Whatever a layer pays is bought back, until that comes to its annual limit less its width, and never any more.
@@ -84,6 +90,8 @@ Also only tested:
 - That share/contract.stet means what the brief and NOTES.md do. Generated years, and generated changes through the server, are compared with slow models.
 - Roles, invitations and signing in, and the other rules about names and about dates that haven't come yet.
 - That data from an earlier release still opens. src/earlier_data/ and src/before_premiums/ each have a small store that one saved.
+- That a table's amounts can be read, and that a change reads from old to new. Both are measured in Chromium alone: the tables with the longest names and largest amounts, in windows from 360 to 1920 pixels wide, and the changes with Hebrew and Arabic names.
+- That Enter in "Add a participant" saves nothing, and that the forms read their amounts back.
 - What happens with people acting at once, lost replies and crashes.
 
 ## The code
