@@ -5,11 +5,10 @@ import server/two_worlds
 import ../share/layer_form { LayerForm }
 import ../share/layers { Share }
 import ../share/program { Details, gulf_wind }
-import ./account { signed_in }
 import ./main { play }
 import ./people { Access, invited, listed }
 import ./samples {
-  Sample, millions, priced_year, revision_to, sample_year, typed_layer, typed_storm,
+  Sample, millions, priced_year, revision_to, sample_year, set_up, typed_layer, typed_storm,
 }
 import ./reinsurers
 import ./programs
@@ -36,17 +35,12 @@ const only_for_leads = """
 // This is called for each of two reinsurers, on one server. Each gets a program with one storm,
 // and its renewal.
 fn set_up_reinsurer(name: Str) -> Customer {
-  lead = signed_in("lead")
-  reinsurer_id = lead.send(Server.reinsurers.add("{name} Re"))
-  id = lead.send(Server.programs.create(Details { ..gulf_wind(), insurer: "{name} Mutual" }, none))
-  lead.send(Server.layer_terms.add(id, typed_layer("{name} layer", 10, 30, 30, [
-    Share { reinsurer_id, percent: 50 },
-  ])))
-  own = Sample { lead, id, alder: reinsurer_id, boreal: "" }
+  own = set_up(Details { ..gulf_wind(), insurer: "{name} Mutual" }, ["{name} Re"])
+  (lead, id, reinsurer_id) = (own.lead, own.id, own.reinsurer_ids[0])
+  own.add_layer(typed_layer("{name} layer", 10, 30, 30, own.shares([50])))
   own.enter("{name} storm", "2026-08-01", 25)
   own.revise("{name} storm", 28)
-  next_year = Details { ..gulf_wind("2027-06-01"), insurer: "{name} Mutual" }
-  _ = lead.send(Server.programs.create(next_year, id))
+  _ = own.copy_to(Details { ..gulf_wind("2027-06-01"), insurer: "{name} Mutual" })
 
   ((user, _), (signed_out, _)) = (invited(name, works_for: reinsurer_id), invited("old-{name}"))
   _ = user.send(Server.statements.get(reinsurer_id, id))
@@ -100,7 +94,7 @@ test "a participant can't tell what another's share of the same layer is" with s
   set_time_limit(5m)
   two_worlds.run(play, worlds => {
     sample = sample_year()
-    (pat, _) = invited("pat", works_for: sample.alder)
+    (pat, _) = invited("pat", works_for: sample.alder())
     _ = worlds.secretly(owner: sample.lead, outsiders: [pat], () => {
       sample.post_layer_change(0, layer => { layer.shares[1].percent = 33.3333 })
     })
@@ -114,7 +108,7 @@ test "a participant can't tell what happens in a layer that it has no share in" 
   set_time_limit(5m)
   two_worlds.run(play, worlds => {
     sample = sample_year()
-    (pat, _) = invited("pat", works_for: sample.alder)
+    (pat, _) = invited("pat", works_for: sample.alder())
     _ = worlds.secretly(owner: sample.lead, outsiders: [pat], () => {
       sample.enter("Too small to reach it", "2026-07-01", 8)
       sample.revise("Bo", 70)
@@ -129,7 +123,7 @@ test "a participant can't tell who else takes part in its layer, or how many do"
   set_time_limit(5m)
   two_worlds.run(play, worlds => {
     sample = sample_year()
-    (pat, _) = invited("pat", works_for: sample.alder)
+    (pat, _) = invited("pat", works_for: sample.alder())
     _ = worlds.secretly(owner: sample.lead, outsiders: [pat], () => {
       newcomers = ["Cedar Re", "Dune Re"].map(name => Share {
         reinsurer_id: sample.lead.send(Server.reinsurers.add(name)),
@@ -150,7 +144,7 @@ test "a participant can't tell what an analyst noted, even about a change that i
   set_time_limit(5m)
   two_worlds.run(play, worlds => {
     sample = sample_year()
-    (pat, _) = invited("pat", works_for: sample.alder)
+    (pat, _) = invited("pat", works_for: sample.alder())
     _ = worlds.secretly_either(
       owner: sample.lead,
       outsiders: [pat],
@@ -158,7 +152,7 @@ test "a participant can't tell what an analyst noted, even about a change that i
       () => enter_and_revise(sample, note: ""),
     )
 
-    told = pat.send(Server.statements.updates(sample.alder, sample.id, 2))
+    told = pat.send(Server.statements.updates(sample.alder(), sample.id, 2))
     expect told.map(it => it.headline) == ["Ada was revised", "Di was entered"]
     pry(sample, pat)
   })
@@ -169,7 +163,7 @@ test "a participant can't tell the premium or the charges of a layer that it has
   set_time_limit(5m)
   two_worlds.run(play, worlds => {
     sample = priced_year()
-    (pat, _) = invited("pat", works_for: sample.castellan)
+    (pat, _) = invited("pat", works_for: sample.castellan())
     _ = worlds.secretly(owner: sample.lead, outsiders: [pat], () => {
       sample.post_layer_change(0, layer => {
         layer.premium = millions(7)
@@ -179,8 +173,8 @@ test "a participant can't tell the premium or the charges of a layer that it has
     })
 
     sample.enter("Cy", "2025-07-01", 45)
-    _ = pat.send(Server.statements.get(sample.castellan, sample.id))
-    _ = pat.send(Server.statements.updates(sample.castellan, sample.id, 99))
+    _ = pat.send(Server.statements.get(sample.castellan(), sample.id))
+    _ = pat.send(Server.statements.updates(sample.castellan(), sample.id, 99))
     pry(sample, pat)
   })
 }
@@ -190,7 +184,7 @@ test "a notice of a change to its layer tells a participant nothing of the other
   set_time_limit(5m)
   two_worlds.run(play, worlds => {
     sample = sample_year()
-    (pat, _) = invited("pat", works_for: sample.alder)
+    (pat, _) = invited("pat", works_for: sample.alder())
     _ = worlds.secretly_either(
       owner: sample.lead,
       outsiders: [pat],
@@ -211,7 +205,7 @@ test "a participant can't tell what a layer became as it left, or had been when 
   set_time_limit(5m)
   two_worlds.run(play, worlds => {
     sample = sample_year()
-    (pat, _) = invited("pat", works_for: sample.alder)
+    (pat, _) = invited("pat", works_for: sample.alder())
     lower = LayerForm(sample.program().layers[0])
     _ = worlds.secretly_either(
       owner: sample.lead,
@@ -230,7 +224,7 @@ test "a participant can't tell what a layer became as it left, or had been when 
 }
 
 fn latest_headline(sample: Sample, participant: TestClient) -> Text {
-  participant.send(Server.statements.updates(sample.alder, sample.id, 1))[0].headline
+  participant.send(Server.statements.updates(sample.alder(), sample.id, 1))[0].headline
 }
 
 fn enter_and_revise(sample: Sample, note: Str) -> Reply {
@@ -241,8 +235,8 @@ fn enter_and_revise(sample: Sample, note: Str) -> Reply {
 
 // two_worlds can't make up these calls, whose arguments have to agree with each other.
 fn pry(sample: Sample, outsider: TestClient) {
-  _ = outsider.post_call(Server.statements.get(sample.alder, sample.id))
-  _ = outsider.post_call(Server.statements.updates(sample.alder, sample.id, 99))
+  _ = outsider.post_call(Server.statements.get(sample.alder(), sample.id))
+  _ = outsider.post_call(Server.statements.updates(sample.alder(), sample.id, 99))
   _ = outsider.post_call(Server.history.latest(sample.id, none, 99))
   _ = outsider.post_call(Server.programs.delete(Seen.of(sample.program())))
   seen = sample.storm("Cy")

@@ -24,7 +24,7 @@ fn start_before_premiums() -> Sample {
   lead = signed_in("lead")
   :analyst([program]) = lead.send(Server.home.get()) else panic("it has one program")
   ids = lead.send(Server.reinsurers.list()).map(it => it.id)
-  Sample { lead, id: program.id, alder: ids[0], boreal: ids[1], castellan: ids[2] }
+  Sample { lead, id: program.id, reinsurer_ids: ids }
 }
 
 test "old layers open with no premium, and keep their amounts, history and notices" with scenarios {
@@ -32,7 +32,7 @@ test "old layers open with no premium, and keep their amounts, history and notic
     sample = start_before_premiums()
     no_premium = Reinstatement { premium: none, rates: [100], is_pro_rata: false }
     expect sample.program().layers.map(it => it.reinstatement) == [no_premium, no_premium]
-    expect sample.lead.send(Server.statements.get(sample.alder, sample.id)).statement.owed()
+    expect sample.lead.send(Server.statements.get(sample.alder(), sample.id)).statement.owed()
       == 8_750_000
 
     entries = sample.lead.send(Server.history.latest(sample.id, none, 9)).newest
@@ -40,7 +40,7 @@ test "old layers open with no premium, and keep their amounts, history and notic
       and entries[0].cause is :layer(change)
       and change.after == sample.program().layers[0]
     expect entries[0].movements.map(it => it.amount()) == [1_250_000, 2_500_000, -3_750_000]
-    told = sample.lead.send(Server.statements.updates(sample.alder, sample.id, 9))
+    told = sample.lead.send(Server.statements.updates(sample.alder(), sample.id, 9))
     expect told.flat_map(it => it.shifts).map(it => (it.before, it.after))
       == [(3_750_000, 5_000_000), (0, 3_750_000), (0, 3_750_000)]
   })
@@ -56,7 +56,7 @@ test "old data's screens show no nets, and its download's net is what's owed"
       "?tab=layers",
       "?tab=history",
       "/storms/{sample.storm("Bea").id}",
-      "/statements/{sample.alder}",
+      "/statements/{sample.alder()}",
       "?tab=participants",
     ] {
       tab.visit("/programs/{sample.id}{screen}")
@@ -79,10 +79,10 @@ test "giving an old layer a premium leaves the saved entries and notices as they
   play(() => {
     sample = start_before_premiums()
     entries = sample.lead.send(Server.history.latest(sample.id, none, 9)).newest
-    told = sample.lead.send(Server.statements.updates(sample.alder, sample.id, 9))
+    told = sample.lead.send(Server.statements.updates(sample.alder(), sample.id, 9))
     sample.change_layer(0, layer => { layer.premium = samples.millions(4) })
     expect sample.lead.send(Server.history.latest(sample.id, none, 9)).newest[1..] == entries
-    now_told = sample.lead.send(Server.statements.updates(sample.alder, sample.id, 9))
+    now_told = sample.lead.send(Server.statements.updates(sample.alder(), sample.id, 9))
     expect now_told[1..] == told
     expect now_told.map(update => update.shifts.sum(it => it.premium_change()))
       == [1_000_000, 0, 0, 0]
@@ -93,7 +93,7 @@ test "an old notice about a layer keeps its heading and gains no lines, and a la
     with scenarios, test_tabs {
   play(() => {
     sample = start_before_premiums()
-    tab = sample.lead.open_tab("/programs/{sample.id}/statements/{sample.alder}")
+    tab = sample.lead.open_tab("/programs/{sample.id}/statements/{sample.alder()}")
     expect wording_at(tab, 0) == ["A layer's terms were changed"]
     expect tab.texts(css(".timeline > :first-child td"))[1..]
       == ["$3,750,000", "$5,000,000", "+$1,250,000"]

@@ -1,7 +1,6 @@
 // A name that can't be seen is refused wherever one is entered.
 import test_tabs { css }
 import server/scenarios
-import ./layer_terms
 import ./main { play }
 import ./reinsurers
 import ./samples { harbor_program, typed_layer }
@@ -14,8 +13,7 @@ test "a storm, a layer or a reinsurer can't be named a zero-width space" with sc
     sample = harbor_program()
     before = sample.program()
     expect sample.enter(unseen, "2025-08-01", 20_000) fails e and e.message == refusal
-    expect sample.lead.send(Server.layer_terms.add(sample.id, typed_layer(unseen, 1, 2, 1))) fails e
-      and e.message == refusal
+    expect sample.add_layer(typed_layer(unseen, 1, 2, 1)) fails e and e.message == refusal
     expect sample.lead.send(Server.reinsurers.add(unseen)) fails e and e.message == refusal
     empty = sample.lead.post("/_calls/reinsurers/add", `{"name":""}`)
     expect sample.lead.post_call(Server.reinsurers.add(unseen)).body == empty.body

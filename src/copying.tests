@@ -41,7 +41,7 @@ test "a yen program is renewed in yen, and in no other currency" with scenarios,
 
     tab.type("Currency", "jpy")
     tab.click("Create program")
-    tab.visit("/programs/{all_programs(sample)[0].id}/statements/{sample.alder}")
+    tab.visit("/programs/{all_programs(sample)[0].id}/statements/{sample.alder()}")
     expect tab.texts(css("h1")) == ["Harbor Mutual · Wind 2026"]
     expect tab.texts(css(".stats dd")) == ["¥0", "¥10,000,000,000", "0"]
   })
@@ -50,7 +50,7 @@ test "a yen program is renewed in yen, and in no other currency" with scenarios,
 test "a copy's currency can still be corrected, until its first storm" with scenarios {
   play(() => {
     (sample, yen) = (harbor_program(), harbor_wind("2026-01-01"))
-    renewal = Sample { ..sample, id: sample.lead.send(Server.programs.create(yen, sample.id)) }
+    renewal = sample.copy_to(yen)
     euros = Details { ..yen, currency: :eur }
     expect sample.lead.send(Server.programs.update(renewal.id, Edit.of(yen, euros))) == euros
     renewal.enter("Ada", "2026-08-01", 20_000)
@@ -65,7 +65,7 @@ test "another insurer's copy has no shares, so the old reinsurers aren't shown i
     with scenarios, test_tabs {
   play(() => {
     sample = harbor_program()
-    (pat, _) = invited("pat", works_for: sample.alder)
+    (pat, _) = invited("pat", works_for: sample.alder())
     tab = begin_copy(sample, "Summit")
     was_warned = tab.is_visible(no_shares)
     tab.click("Create program")
@@ -74,7 +74,8 @@ test "another insurer's copy has no shares, so the old reinsurers aren't shown i
     summit = all_programs(sample)[0]
     expect was_warned and summit.details.insurer == "Summit"
     expect summit.layers == [Layer { ..sample.program().layers[0], shares: [] }]
-    expect pat.send(Server.statements.get(sample.alder, summit.id)) fails e and e.kind is :not_found
+    expect pat.send(Server.statements.get(sample.alder(), summit.id)) fails e
+      and e.kind is :not_found
   })
 }
 
@@ -85,7 +86,7 @@ test "the same insurer's copy keeps its shares, however its name is typed"
     tab = begin_copy(sample, "harbor  MUTUAL")
     expect not tab.is_visible(no_shares)
     tab.click("Create program")
-    expect all_programs(sample).map(it => it.layers[0].share_of(sample.alder)) == [25, 25]
+    expect all_programs(sample).map(it => it.layers[0].share_of(sample.alder())) == [25, 25]
   })
 }
 

@@ -10,7 +10,6 @@ import ./account { signed_in }
 import ./home
 import ./main { play }
 import ./people { listed }
-import ./programs
 import ./reinsurers
 import ./samples { Sample, millions }
 import ./statements
@@ -25,7 +24,7 @@ fn start_on_earlier_data() -> Sample {
   start(["DATA=earlier"])
   lead = signed_in("lead")
   :analyst([program]) = lead.send(Server.home.get()) else panic("it has one program")
-  Sample { lead, id: program.id, alder: lead.send(Server.reinsurers.list())[0].id, boreal: "" }
+  Sample { lead, id: program.id, reinsurer_ids: [lead.send(Server.reinsurers.list())[0].id] }
 }
 
 test "a storm that was saved with a blank name opens, counts, and can be given a proper one"
@@ -38,7 +37,7 @@ test "a storm that was saved with a blank name opens, counts, and can be given a
     tab.type("Name", "Ada")
     tab.click("Save revision")
     expect tab.texts(css("h1")) == ["Ada"] and tab.count(css(".timeline h3")) == 2
-    own = sample.lead.send(Server.statements.get(sample.alder, sample.id)).statement
+    own = sample.lead.send(Server.statements.get(sample.alder(), sample.id)).statement
     expect own.events.map(it => it.name) == ["Ada"] and own.owed() == 2_500_000_000
   })
 }
@@ -59,9 +58,9 @@ test "a blank name that's already saved holds up no other change" with scenarios
     sample.revise(unseen, 22_000)
     sample.change_layer(0, layer => { layer.annual_limit = millions(50_000) })
     sample.change_details(details => { details.insurer = "Harbor Mutual" })
-    _ = sample.lead.send(Server.programs.create(samples.harbor_wind("2026-01-01"), sample.id))
-    _ = sample.lead.send(Server.reinsurers.rename(sample.alder, Edit.of(unseen, "Alder Re")))
-    expect sample.lead.send(Server.reinsurers.holdings(sample.alder)).map(it => it.owed)
+    _ = sample.copy_to(samples.harbor_wind("2026-01-01"))
+    _ = sample.lead.send(Server.reinsurers.rename(sample.alder(), Edit.of(unseen, "Alder Re")))
+    expect sample.lead.send(Server.reinsurers.holdings(sample.alder())).map(it => it.owed)
       == [0, 3_000_000_000]
   })
 }

@@ -178,7 +178,7 @@ test "storms of one day stay in the order that they were entered, through a rest
     start([])
     sample.enter("Ada", "2026-08-01", 30)
     sample.revise("Zed", 29)
-    own = sample.lead.send(Server.statements.get(sample.alder, sample.id)).statement
+    own = sample.lead.send(Server.statements.get(sample.alder(), sample.id)).statement
     expect own.events.map(it => it.name) == ["Zed", "Ada"]
     expect own.stakes[0].dues.map(it => it.owed) == [11_400_000, 6_600_000]
   })
@@ -206,7 +206,7 @@ test "a revision, its history and its notices are saved together, whatever fails
     _ = same_call.send(revising)
     expect sample.storm("Ada") == Storm { ..seen, loss: 28_000_000, revision: 2 }
     expect sample.lead.send(Server.history.latest(sample.id, none, 9)).newest.size == 4
-    expect sample.lead.send(Server.statements.updates(sample.alder, sample.id, 9)).size == 4
+    expect sample.lead.send(Server.statements.updates(sample.alder(), sample.id, 9)).size == 4
   })
 }
 

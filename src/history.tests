@@ -9,7 +9,6 @@ import ./samples { Sample, harbor_program, millions, revision_to, sample_program
 import ./screens { table_in }
 import ./account
 import ./estimates
-import ./layer_terms
 import ./statements
 
 test "each change is recorded once there's a storm, and stays as it was" with scenarios {
@@ -111,7 +110,7 @@ test "the history says how a layer's terms changed" with scenarios, test_tabs {
       _ = layer.shares.pop()
     })
 
-    sample.lead.send(Server.layer_terms.remove(sample.id, Seen.of(sample.program().layers[1])))
+    sample.remove_layer(1)
     tab = sample.lead.open_tab("/programs/{sample.id}?tab=history")
     expect tab.texts(css("h3"))[..2] == ["Upper was removed", "Lower was changed"]
     expect tab.texts(css(".facts li"))[..5] == [
@@ -149,9 +148,9 @@ test "a new insurer and name are one entry in the program's history, and tell no
 
     tab.visit("/programs/{sample.id}/storms/{sample.storm("Ada").id}")
     expect tab.texts(css(".timeline h3")) == ["Ada was entered"]
-    expect kim.send(Server.statements.get(sample.alder, sample.id)).statement.owed()
+    expect kim.send(Server.statements.get(sample.alder(), sample.id)).statement.owed()
       == 2_500_000_000
-    expect kim.send(Server.statements.updates(sample.alder, sample.id, 9)).size == 1
+    expect kim.send(Server.statements.updates(sample.alder(), sample.id, 9)).size == 1
   })
 }
 
@@ -196,7 +195,7 @@ test "a change that moves no money is in the program's history and its storm's"
         == ["Date: Aug 1, 2025 → Aug 2, 2025", "Landfall corrected", "This moved no money."]
     }
 
-    expect ann.send(Server.statements.updates(sample.alder, sample.id, 9)).size == 1
+    expect ann.send(Server.statements.updates(sample.alder(), sample.id, 9)).size == 1
   })
 }
 

@@ -3,7 +3,6 @@ import calls { Edit, Seen }
 import test_tabs { BrowserTab, css }
 import server/scenarios { kill, start }
 import ../share/layers { Share }
-import ./layer_terms
 import ./main { play }
 import ./people { invited }
 import ./reinsurers
@@ -16,17 +15,13 @@ fn open_statement(sample: Sample, reinsurer_id: Str, person: Str = "pat") -> Bro
     .open_tab("/programs/{sample.id}/statements/{reinsurer_id}")
 }
 
-fn remove_lowest_layer(sample: Sample) {
-  sample.lead.send(Server.layer_terms.remove(sample.id, Seen.of(sample.program().layers[0])))
-}
-
 test "each reinsurer on a layer reads its new premium, and an analyst reads the same"
     with scenarios, test_tabs {
   play(() => {
     sample = priced_year()
     sample.change_layer(0, layer => { layer.premium = millions(5) })
-    alder = open_statement(sample, sample.alder)
-    for tab in [alder, open_statement(sample, sample.boreal, person: "bo")] {
+    alder = open_statement(sample, sample.alder())
+    for tab in [alder, open_statement(sample, sample.boreal(), person: "bo")] {
       expect tab.texts(css(".timeline h3"))
         == ["First was changed", "Bea was entered", "Ada was entered"]
       expect tab.texts(css(".facts li")) == ["Premium: $4m → $5m"]
@@ -52,7 +47,7 @@ test "one save that changes several terms is one notice, with a line for each"
       layer.rates = [50]
     })
 
-    tab = open_statement(sample, sample.alder)
+    tab = open_statement(sample, sample.alder())
     expect tab.count(css(".timeline h3")) == 3
     expect wording_at(tab, 0) == [
       "First was changed",
@@ -79,7 +74,7 @@ test "a renamed layer's notice is headed by its new name" with scenarios, test_t
       layer.shares[0].percent = 50
     })
 
-    tab = open_statement(sample, sample.castellan)
+    tab = open_statement(sample, sample.castellan())
     expect wording_at(tab, 0)
       == ["Upper was changed", "Name: Second → Upper", "Castellan: 40% → 50%"]
     expect table_in(tab, "Upper was changed")[1..]
@@ -90,9 +85,9 @@ test "a renamed layer's notice is headed by its new name" with scenarios, test_t
 test "a layer that's added or removed has its terms listed" with scenarios, test_tabs {
   play(() => {
     sample = priced_year()
-    low = typed_layer("Low", 5, 10, 10, [Share { reinsurer_id: sample.alder, percent: 20 }])
-    sample.lead.send(Server.layer_terms.add(sample.id, low))
-    tab = open_statement(sample, sample.alder)
+    low = typed_layer("Low", 5, 10, 10, sample.shares([20]))
+    sample.add_layer(low)
+    tab = open_statement(sample, sample.alder())
     added = wording_at(tab, 0)
     expect added == ["Low was added", "Band: $5m to $10m", "Most in a year: $10m", "Alder Re: 20%"]
     expect table_in(tab, "Low was added")[1..3] == [
@@ -100,7 +95,7 @@ test "a layer that's added or removed has its terms listed" with scenarios, test
       "Bea Sep 1, 2025 | $5,000,000 | $6,000,000 | +$1,000,000",
     ]
 
-    remove_lowest_layer(sample)
+    sample.remove_layer(0)
     tab.reload()
     expect wording_at(tab, 0)
       == ["Low was removed", "Band: $5m to $10m", "Most in a year: $10m", "Alder Re: 20%"]
@@ -113,7 +108,7 @@ test "a notice reads the same after its layer is renamed and changed, and after 
   play(() => {
     sample = priced_year()
     sample.change_layer(0, layer => { layer.is_pro_rata = true })
-    tab = open_statement(sample, sample.alder)
+    tab = open_statement(sample, sample.alder())
     expect table_in(tab, "First was changed: reinstatement premiums")[1..3] == [
       "Ada Aug 1, 2025 · You owe $3,750,000, as before | $750,000 | $314,383 | −$435,617",
       "Bea Sep 1, 2025 · You owe $5,000,000, as before | $250,000 | $83,561 | −$166,439",
@@ -139,7 +134,7 @@ test "a notice about a storm has no lines" with scenarios, test_tabs {
   play(() => {
     sample = priced_year()
     sample.revise("Ada", 20)
-    tab = open_statement(sample, sample.alder)
+    tab = open_statement(sample, sample.alder())
     expect wording_at(tab, 0) == ["Ada was revised"] and tab.count(css(".facts")) == 0
   })
 }
@@ -150,7 +145,7 @@ test "when a premium goes or comes, the terms that stayed the same are left out"
     sample = priced_year()
     sample.change_layer(0, layer => { layer.premium = none })
     sample.change_layer(0, layer => { layer.premium = millions(5) })
-    tab = open_statement(sample, sample.alder)
+    tab = open_statement(sample, sample.alder())
     expect tab.texts(css(".facts li")) == ["Premium: None → $5m", "Premium: $4m → None"]
   })
 }
@@ -164,14 +159,14 @@ test "a notice lists only the reinsurer's own share, and the history everyone's"
       layer.shares[1].percent = 43.21
     })
 
-    remove_lowest_layer(sample)
-    tab = open_statement(sample, sample.alder)
+    sample.remove_layer(0)
+    tab = open_statement(sample, sample.alder())
     expect wording_at(tab, 0) == [
       "First was removed", "Band: $10m to $30m", "Most in a year: $40m", "Premium: $4m",
       "Rates: 100%", "Pro rata as to time: No", "Alder Re: 30%",
     ]
     expect wording_at(tab, 1) == ["First was changed", "Alder Re: 25% → 30%"]
-    for secret in [sample.boreal, "Boreal", "43.21", "Second"] {
+    for secret in [sample.boreal(), "Boreal", "43.21", "Second"] {
       expect not tab.received_text().contains(secret)
     }
 
@@ -188,12 +183,12 @@ test "a reinsurer that joins or leaves a layer reads its share, and nothing else
     sample.change_layer(0, layer => {
       layer.name = "Working"
       layer.premium = millions(5)
-      layer.shares[0] = Share { reinsurer_id: sample.castellan, percent: 12.5 }
+      layer.shares[0] = Share { reinsurer_id: sample.castellan(), percent: 12.5 }
     })
 
-    expect wording_at(open_statement(sample, sample.alder), 0)
+    expect wording_at(open_statement(sample, sample.alder()), 0)
       == ["First was changed", "Alder Re: 25% → 0%"]
-    expect wording_at(open_statement(sample, sample.castellan, person: "cam"), 0)
+    expect wording_at(open_statement(sample, sample.castellan(), person: "cam"), 0)
       == ["Working was changed", "Castellan: 0% → 12.5%"]
   })
 }
@@ -202,13 +197,11 @@ test "a share's line has the reinsurer's name as it is now, even if that repeats
     with scenarios, test_tabs {
   play(() => {
     sample = priced_year()
-    sample.change_layer(0, layer => {
-      layer.shares = [Share { reinsurer_id: sample.alder, percent: 100 }]
-    })
+    sample.change_layer(0, layer => { layer.shares = sample.shares([100]) })
 
-    remove_lowest_layer(sample)
-    _ = sample.lead.send(Server.reinsurers.rename(sample.alder, Edit.of("Alder Re", "Rates")))
-    expect wording_at(open_statement(sample, sample.alder), 0)[4..]
+    sample.remove_layer(0)
+    _ = sample.lead.send(Server.reinsurers.rename(sample.alder(), Edit.of("Alder Re", "Rates")))
+    expect wording_at(open_statement(sample, sample.alder()), 0)[4..]
       == ["Rates: 100%", "Pro rata as to time: No", "Rates: 100%"]
   })
 }
@@ -230,7 +223,7 @@ test "a notice with the longest name and long amounts fits on a phone" with scen
       layer.shares[0].percent = 33.3333
     })
 
-    tab = open_statement(sample, sample.alder)
+    tab = open_statement(sample, sample.alder())
     tab.resize(390, 800)
     expect wording_at(tab, 0).size == 6
     expect not tab.overflows_horizontally(css("main, .timeline hgroup, .facts"))

@@ -20,7 +20,7 @@ test "Enter on a mistyped participant saves nothing, and on a match it only adds
     tab.type("Add a participant", "Castelan")
     tab.press("enter")
     expect entry_count(sample) == 2
-    expect sample.lead.send(Server.statements.updates(sample.boreal, sample.id, 9)).size == 2
+    expect sample.lead.send(Server.statements.updates(sample.boreal(), sample.id, 9)).size == 2
     expect tab.value("Add a participant") == "Castelan"
     expect tab.texts(css(".share-fields > .row > span")) == ["Alder Re"]
 
@@ -32,7 +32,7 @@ test "Enter on a mistyped participant saves nothing, and on a match it only adds
     tab.type("Castellan's share", "50")
     tab.click("Save layer")
     expect entry_count(sample) == 3
-    tab.visit("/programs/{sample.id}/statements/{sample.castellan}")
+    tab.visit("/programs/{sample.id}/statements/{sample.castellan()}")
     expect tab.texts(css("[aria-label=Owed] td:nth-child(4)"))[..2] == ["$7,500,000", "$14,000,000"]
   })
 }

@@ -4,7 +4,6 @@ import ../share/program { gulf_wind }
 import ./main { play }
 import ./people { invited }
 import ./samples { millions, priced_year, sample_program, typed_layer }
-import ./programs
 
 test "layers are listed from the top, with their terms and participants" with scenarios, test_tabs {
   play(() => {
@@ -97,8 +96,8 @@ test "a layer that makes no sense is refused, with the reason" with scenarios {
   play(() => {
     sample = sample_program()
     (alder, boreal) = (
-      Share { reinsurer_id: sample.alder, percent: 50 },
-      Share { reinsurer_id: sample.boreal, percent: 50.0001 },
+      Share { reinsurer_id: sample.alder(), percent: 50 },
+      Share { reinsurer_id: sample.boreal(), percent: 50.0001 },
     )
     for (typed, reason) in [
       (typed_layer("New", 90, 90, 5), "A layer has to end above where it starts."),
@@ -119,11 +118,10 @@ test "a layer that makes no sense is refused, with the reason" with scenarios {
         "There's no such reinsurer.",
       ),
     ] {
-      expect sample.lead.send(Server.layer_terms.add(sample.id, typed)) fails e
-        and e.message == reason
+      expect sample.add_layer(typed) fails e and e.message == reason
     }
 
-    sample.lead.send(Server.layer_terms.add(sample.id, typed_layer("Between", 30, 40, 5)))
+    sample.add_layer(typed_layer("Between", 30, 40, 5))
     expect sample.program().layers.map(layer => layer.name) == ["Lower", "Between", "Upper"]
   })
 }
@@ -159,11 +157,7 @@ test "an analyst can't change layers" with scenarios, test_tabs {
 test "a renewal starts with last year's layers, and changing it leaves those alone" with scenarios {
   play(() => {
     sample = sample_program()
-    renewal = samples.Sample {
-      ..sample,
-      id: sample.lead.send(Server.programs.create(gulf_wind("2027-06-01"), sample.id)),
-    }
-
+    renewal = sample.copy_to(gulf_wind("2027-06-01"))
     expect renewal.program().layers == sample.program().layers
     renewal.change_layer(0, layer => { layer.bottom = millions(15) })
     expect sample.program().layers[0].bottom == 10_000_000

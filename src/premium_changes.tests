@@ -23,11 +23,11 @@ fn notices(sample: Sample, reinsurer_id: Str) -> List<Update> {
 
 // Alder's, Boreal's and Castellan's. They start at 2, 2 and 1.
 fn notice_counts(sample: Sample) -> List<Int> {
-  [sample.alder, sample.boreal, sample.castellan].map(id => Int(notices(sample, id).size))
+  [sample.alder(), sample.boreal(), sample.castellan()].map(id => Int(notices(sample, id).size))
 }
 
 fn last_told_alder(sample: Sample) -> List<Text> {
-  notices(sample, sample.alder)[0].shifts.map(it => {
+  notices(sample, sample.alder())[0].shifts.map(it => {
     "{it.event.name}: owes {it.before} to {it.after}, due {it.premium_before} to {it.premium_after}"
   })
 }
@@ -146,8 +146,8 @@ test "a notice shows the premiums that moved, apart from the loss" with scenario
   play(() => {
     sample = priced_year()
     sample.revise("Ada", 20)
-    tab = invited("pat", works_for: sample.alder).0
-      .open_tab("/programs/{sample.id}/statements/{sample.alder}")
+    tab = invited("pat", works_for: sample.alder()).0
+      .open_tab("/programs/{sample.id}/statements/{sample.alder()}")
     expect tab.texts(css("summary"))[..2] == [
       "You owe $1,250,000 less. You're due the same in reinstatement premiums. What you're due for Bea has changed as a result.",
       "You owe $5,000,000 more. You're due $250,000 more in reinstatement premiums.",
@@ -166,7 +166,7 @@ test "the history gives a layer's old and new terms, even once it has no premium
     with scenarios, test_tabs {
   play(() => {
     sample = priced_year()
-    sample.lead.send(Server.layer_terms.remove(sample.id, Seen.of(sample.program().layers[1])))
+    sample.remove_layer(1)
     sample.change_layer(0, layer => { layer.premium = millions(5) })
     sample.change_layer(0, layer => {
       layer.premium = none
@@ -185,7 +185,7 @@ test "the history gives a layer's old and new terms, even once it has no premium
       == "Nobody's part of a loss changes. Reinsurers are due $3,750,000 less in reinstatement premiums."
     expect tab.count(css(".timeline > :first-child table")) == 1
 
-    tab.visit("/programs/{sample.id}/statements/{sample.alder}")
+    tab.visit("/programs/{sample.id}/statements/{sample.alder()}")
     expect tab.texts(css("summary"))[0]
       == "You owe the same in all. You're due $1,250,000 less in reinstatement premiums."
     expect tab.count(css(".timeline > :first-child table")) == 1

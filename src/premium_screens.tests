@@ -22,7 +22,7 @@ test "a participant reads its terms, its reinstatement premiums and its net"
     with scenarios, test_tabs {
   play(() => {
     sample = priced_year()
-    tab = open_statement(sample, sample.alder)
+    tab = open_statement(sample, sample.alder())
     expect tab.texts(css(".stats :is(dt, dd)"))[..6]
       == ["Owed so far", "$8,750,000", "Reinstatement premium", "$1,000,000", "Net", "$7,750,000"]
     expect tab.is_visible("Premium of $4m, reinstated at 100%")
@@ -48,10 +48,10 @@ test "a statement gives each layer's figures, and adds them up for each storm"
     sample = priced_year()
     sample.change_layer(1, layer => {
       layer.annual_limit = millions(100)
-      layer.shares.push(Share { reinsurer_id: sample.alder, percent: 10 })
+      layer.shares.push(Share { reinsurer_id: sample.alder(), percent: 10 })
     })
 
-    tab = open_statement(sample, sample.alder)
+    tab = open_statement(sample, sample.alder())
     expect tab.texts(css(".stakes dd")) == [
       "$8,750,000", "$1,000,000", "$7,750,000", "$1,250,000",
       "$1,000,000", "$40,000", "$960,000", "$9,000,000",
@@ -66,14 +66,9 @@ test "a participant's first screen gives each program's net, and a copy charges 
     with scenarios, test_tabs {
   play(() => {
     sample = priced_year()
-    next_year = Details { ..harbor_wind("2026-01-01"), currency: :usd }
-    renewal = Sample {
-      ..sample,
-      id: sample.lead.send(Server.programs.create(next_year, sample.id)),
-    }
-
+    renewal = sample.copy_to(harbor_wind("2026-01-01", currency: :usd))
     renewal.enter("Cy", "2026-08-01", 25)
-    tab = invited("pat", works_for: sample.alder).0.open_tab("/")
+    tab = invited("pat", works_for: sample.alder()).0.open_tab("/")
     expect tab.texts(css(".cards dt"))[..3] == ["Owed", "Net", "Could still be added"]
     expect tab.texts(css(".cards dd"))
       == ["$3,750,000", "$3,750,000", "$6,250,000", "$8,750,000", "$7,750,000", "$1,250,000"]
@@ -83,7 +78,7 @@ test "a participant's first screen gives each program's net, and a copy charges 
 test "a layer that buys nothing back leaves the net at what's owed" with scenarios, test_tabs {
   play(() => {
     sample = priced_year()
-    tab = open_statement(sample, sample.castellan)
+    tab = open_statement(sample, sample.castellan())
     expect tab.texts(css(".stats dd"))[..3] == ["$4,000,000", "$0", "$4,000,000"]
     expect not tab.received_text().contains("\"First\"")
   })
@@ -93,7 +88,7 @@ test "a participant whose own layers have no premium is shown no nets" with scen
   play(() => {
     sample = priced_year()
     sample.change_layer(1, layer => { layer.premium = none })
-    tab = open_statement(sample, sample.castellan)
+    tab = open_statement(sample, sample.castellan())
     expect not shows_premiums(tab)
     tab.visit("/")
     expect not shows_premiums(tab)
@@ -177,7 +172,7 @@ test "the page and the server both get a very large charge exactly" with scenari
       bottom: millions(0),
       top: TypedAmount { amount: 499_999_999_999 },
       annual_limit: millions(1_000_000),
-      shares: [Share { reinsurer_id: sample.alder, percent: 33.3333 }],
+      shares: [Share { reinsurer_id: sample.alder(), percent: 33.3333 }],
       premium: TypedAmount { amount: 333_333_333_332 },
       rates: [150],
       is_pro_rata: true,
@@ -191,7 +186,7 @@ test "the page and the server both get a very large charge exactly" with scenari
     tab.click("Ada")
     expect table_in(tab, "Charges")[1..]
       == ["Only | $456,789,012,345 | $191,475,942,160 | $63,825,250,228"]
-    tab.visit("/programs/{id}/statements/{sample.alder}")
+    tab.visit("/programs/{id}/statements/{sample.alder()}")
     expect tab.texts(css(".stats dd"))[..3]
       == ["$152,262,851,851", "$63,825,250,228", "$88,437,601,623"]
   })

@@ -4,7 +4,6 @@ import server/scenarios { kill, start }
 import ../share/layer_form { LayerForm }
 import ../share/reinstatement { Reinstatement }
 import ./history
-import ./layer_terms
 import ./main { play }
 import ./samples { Sample, millions, priced_year, typed_layer }
 
@@ -85,8 +84,7 @@ test "a layer can't be narrower than its premium, whether it's new or changed" w
       .post_layer_change(0, layer => { layer.top = millions(13) }).body
       .contains(too_dear)
     third = LayerForm { ..typed_layer("Third", 80, 83, 3), premium: millions(4) }
-    expect sample.lead.send(Server.layer_terms.add(sample.id, third)) fails e
-      and e.message == too_dear
+    expect sample.add_layer(third) fails e and e.message == too_dear
     expect sample.program() == saved
   })
 }

@@ -8,7 +8,6 @@ import ./people { invited }
 import ./samples { millions, sample_program, sample_year, typed_layer }
 import ./screens { table_in }
 import ./season { busy_season }
-import ./layer_terms
 
 test "a lead sets up a program, corrects it and deletes it" with scenarios, test_tabs {
   play(() => {
@@ -84,7 +83,7 @@ test "a program isn't deleted if it has gained a layer since it was seen" with s
   play(() => {
     sample = sample_program()
     seen = sample.program()
-    sample.lead.send(Server.layer_terms.add(sample.id, typed_layer("Top", 90, 99, 9)))
+    sample.add_layer(typed_layer("Top", 90, 99, 9))
     expect sample.lead.send(Server.programs.delete(Seen.of(seen))) fails e
       and e.code == "changed_elsewhere"
   })
@@ -218,7 +217,7 @@ test "a busy season fits on a phone" with scenarios, test_tabs {
       "?tab=layers",
       "?tab=history",
       "/storms/{storm_id}",
-      "/statements/{season.boreal}",
+      "/statements/{season.boreal()}",
     ] {
       tab.visit("/programs/{season.id}{screen}")
       expect tab.has_text(css("main"), "Gulf Coast Mutual")

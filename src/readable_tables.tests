@@ -4,16 +4,12 @@ import calls { Edit }
 import test_tabs { BrowserTab, css }
 import server/scenarios
 import ../share/layer_form { LayerForm }
-import ../share/layers { Share }
 import ../share/program { Details }
 import ../share/storms { Storm }
-import ./account { signed_in }
-import ./layer_terms
 import ./main { play }
 import ./people { invited }
-import ./programs
 import ./reinsurers
-import ./samples { Sample, harbor_wind, millions, priced_year, typed_layer }
+import ./samples { Sample, harbor_wind, millions, priced_year, set_up, typed_layer }
 import ./screens { table_in }
 
 // The first column stays put while the others scroll under it, so each of those has to fit in the
@@ -41,16 +37,12 @@ fn expect_readable(tab: BrowserTab) {
 
 // Alder has 25% of five layers with long names, and Cy finds them all used up.
 fn spent_year() -> Sample {
-  lead = signed_in("lead")
-  alder = lead.send(Server.reinsurers.add("Alder Re"))
-  id = lead.send(Server.programs.create(Details { ..harbor_wind(), currency: :usd }, none))
+  sample = set_up(harbor_wind(currency: :usd), ["Alder Re"])
   for i, ordinal in ["First", "Second", "Third", "Fourth", "Fifth"] {
     (name, bottom) = ("{ordinal} catastrophe excess of loss", 10 + 20 * i)
-    shares = [Share { reinsurer_id: alder, percent: 25 }]
-    lead.send(Server.layer_terms.add(id, typed_layer(name, bottom, bottom + 20, 40, shares)))
+    sample.add_layer(typed_layer(name, bottom, bottom + 20, 40, sample.shares([25])))
   }
 
-  sample = Sample { lead, id, alder, boreal: "" }
   for (name, date) in [("Ada", "2025-08-01"), ("Bea", "2025-09-01"), ("Cy", "2025-10-01")] {
     sample.enter(name, date, 150)
   }
@@ -63,8 +55,8 @@ test "a statement's amounts can be read beside a note that names five layers"
   set_time_limit(2m)
   play(() => {
     sample = spent_year()
-    tab = invited("pat", works_for: sample.alder).0
-      .open_tab("/programs/{sample.id}/statements/{sample.alder}")
+    tab = invited("pat", works_for: sample.alder()).0
+      .open_tab("/programs/{sample.id}/statements/{sample.alder()}")
     for width in [360, 820, 1024, 1280, 1920] {
       tab.resize(width, 800)
       expect_readable(tab)
@@ -82,7 +74,7 @@ test "the preview's premiums can be read beside a long reinsurer's name" with sc
   play(() => {
     sample = priced_year()
     name = "Lloyd's Syndicate 2003 (AXA XL Underwriting Agencies Limited)"
-    _ = sample.lead.send(Server.reinsurers.rename(sample.boreal, Edit.of("Boreal", name)))
+    _ = sample.lead.send(Server.reinsurers.rename(sample.boreal(), Edit.of("Boreal", name)))
     sample.revise_to(Storm { ..sample.storm("Bea"), name: "Hurricane Milton" })
     tab = invited("ann", :analyst).0
       .open_tab("/programs/{sample.id}/storms/{sample.storm("Ada").id}")
@@ -100,17 +92,14 @@ test "the preview's premiums can be read beside a long reinsurer's name" with sc
 
 // Everything is named `stem` and a digit, and the amounts have as many digits as are allowed.
 fn crowded_year(stem: Str) -> Sample {
-  lead = signed_in("lead")
-  ids = List.filled_by(2, i => lead.send(Server.reinsurers.add("{stem}{i}")))
-  details = Details { ..harbor_wind(), insurer: "{stem}0", name: "{stem}1", currency: :chf }
-  id = lead.send(Server.programs.create(details, none))
-  shares = ids.map(it => Share { reinsurer_id: it, percent: 49.9999 })
+  details = Details { ..harbor_wind(currency: :chf), insurer: "{stem}0", name: "{stem}1" }
+  sample = set_up(details, ["{stem}0", "{stem}1"])
+  shares = sample.shares([49.9999, 49.9999])
   for i in 0..4 {
     layer = typed_layer("{stem}{i}", 250_000 * i, 250_000 * (i + 1), 600_000, shares)
-    lead.send(Server.layer_terms.add(id, LayerForm { ..layer, premium: millions(240_000) }))
+    sample.add_layer(LayerForm { ..layer, premium: millions(240_000) })
   }
 
-  sample = Sample { lead, id, alder: ids[0], boreal: ids[1] }
   for i in 0..4 { sample.enter("{stem}{i}", "2025-08-0{i + 1}", 1_000_000) }
   sample.revise("{stem}0", 1)
   sample
@@ -127,7 +116,7 @@ test "every table can be read in any window, whatever the names and amounts"
       "",
       "?tab=participants",
       "?tab=history",
-      "/statements/{sample.alder}",
+      "/statements/{sample.alder()}",
       "/storms/{sample.storm("{stem}0").id}",
     ] {
       tab.visit("/programs/{sample.id}{screen}")

@@ -3,9 +3,7 @@
 import calls { Edit, Seen }
 import test_tabs { BrowserTab, css }
 import server/scenarios
-import ../share/layers { Share }
 import ../share/storms { Storm }
-import ./layer_terms
 import ./main { play }
 import ./people { invited }
 import ./reinsurers
@@ -36,15 +34,15 @@ test "a rename and a rise read from old to new beside a Hebrew or an Arabic name
   (was, now) = ("שכבה ראשונה", "שכבה עליונה")
   play(() => {
     sample = priced_year()
-    _ = sample.lead.send(Server.reinsurers.rename(sample.alder, Edit.of("Alder Re", name)))
+    _ = sample.lead.send(Server.reinsurers.rename(sample.alder(), Edit.of("Alder Re", name)))
     sample.change_layer(0, layer => { layer.name = was })
     sample.change_layer(0, layer => {
       layer.name = now
       layer.shares[0].percent = 30
     })
 
-    notices = invited("pat", works_for: sample.alder).0
-      .open_tab("/programs/{sample.id}/statements/{sample.alder}")
+    notices = invited("pat", works_for: sample.alder()).0
+      .open_tab("/programs/{sample.id}/statements/{sample.alder()}")
     for tab in [notices, sample.lead.open_tab("/programs/{sample.id}?tab=history")] {
       expect drawn_at(tab, 0) == [["Name", ":", was, "→", now], [name, ":", "25%", "→", "30%"]]
     }
@@ -66,7 +64,7 @@ test "every kind of line is drawn in the order of its text, whatever the names"
   )
   play(() => {
     sample = priced_year()
-    _ = sample.lead.send(Server.reinsurers.rename(sample.alder, Edit.of("Alder Re", "{stem}1")))
+    _ = sample.lead.send(Server.reinsurers.rename(sample.alder(), Edit.of("Alder Re", "{stem}1")))
     for name in ["{stem}1", "{stem}2"] {
       sample.revise_to(Storm { ..sample.program().storms[0], name })
       sample.change_details(details => {
@@ -81,14 +79,14 @@ test "every kind of line is drawn in the order of its text, whatever the names"
     }
 
     // Alder is given a layer, taken off it and put back, and then that's removed.
-    low = typed_layer("{stem}3", 5, 10, 10, [Share { reinsurer_id: sample.alder, percent: 20 }])
-    sample.lead.send(Server.layer_terms.add(sample.id, low))
+    low = typed_layer("{stem}3", 5, 10, 10, sample.shares([20]))
+    sample.add_layer(low)
     sample.change_layer(0, layer => { layer.shares = [] })
     sample.change_layer(0, layer => { layer.shares = low.shares })
-    sample.lead.send(Server.layer_terms.remove(sample.id, Seen.of(sample.program().layers[0])))
+    sample.remove_layer(0)
 
     tab = sample.lead.open_tab("/")
-    for (screen, entries) in [("?tab=history", 10), ("/statements/{sample.alder}", 6)] {
+    for (screen, entries) in [("?tab=history", 10), ("/statements/{sample.alder()}", 6)] {
       tab.visit("/programs/{sample.id}{screen}")
       for position in 0..entries {
         written = tab.texts(css(".timeline > :nth-child({position + 1}) .facts > li > *"))

@@ -1,9 +1,11 @@
-// The program that most scenes start from. Its figures are few enough to work out by hand.
+// The programs that scenes start from, and what a scene does to one. The three here are small
+// enough to work out by hand, and season.tests has a realistic one.
 import calls { Edit, Seen }
 import server/scenarios { Reply, TestClient }
 import ../share/estimate { Estimate, Revision }
 import ../share/layer_form { LayerForm }
 import ../share/layers { Share }
+import ../share/money { Currency, Percent }
 import ../share/program { Details, Program, gulf_wind }
 import ../share/storms { Storm }
 import ../share/typed_amount { TypedAmount }
@@ -14,24 +16,29 @@ import ./programs
 import ./layer_terms
 import ./estimates
 
-// `id` is the program's, and the others are the reinsurers'.
-pub data Sample { lead: TestClient, id: Text, alder: Text, boreal: Text, castellan: Text = "" }
+// A program, the lead who set it up, and the reinsurers that were added for it.
+pub data Sample { lead: TestClient, id: Text, reinsurer_ids: List<Text> }
+
+pub fn Sample.alder(self) -> Text { @reinsurer_ids[0] }
+pub fn Sample.boreal(self) -> Text { @reinsurer_ids[1] }
+pub fn Sample.castellan(self) -> Text { @reinsurer_ids[2] }
+
+// Adds these reinsurers, and a program that has no layers yet.
+pub fn set_up(details: Details, reinsurer_names: [Text]) -> Sample {
+  lead = signed_in("lead")
+  reinsurer_ids = reinsurer_names.map(name => lead.send(Server.reinsurers.add(name)))
+  Sample { lead, id: lead.send(Server.programs.create(details, none)), reinsurer_ids }
+}
+
+// ## Gulf Mutual, with no premiums
 
 // Lower runs from 10m to 30m, and pays up to 30m a year. Alder has 60% of it, and Boreal 30%.
 // Upper runs from 40m to 90m, and pays up to 50m a year. Boreal has all of it.
 pub fn sample_program() -> Sample {
-  lead = signed_in("lead")
-  alder = lead.send(Server.reinsurers.add("Alder Re"))
-  boreal = lead.send(Server.reinsurers.add("Boreal Re"))
-  id = lead.send(Server.programs.create(gulf_wind(), none))
-  lower_shares = [
-    Share { reinsurer_id: alder, percent: 60 },
-    Share { reinsurer_id: boreal, percent: 30 },
-  ]
-  upper_shares = [Share { reinsurer_id: boreal, percent: 100 }]
-  lead.send(Server.layer_terms.add(id, typed_layer("Upper", 40, 90, 50, upper_shares)))
-  lead.send(Server.layer_terms.add(id, typed_layer("Lower", 10, 30, 30, lower_shares)))
-  Sample { lead, id, alder, boreal }
+  sample = set_up(gulf_wind(), ["Alder Re", "Boreal Re"])
+  sample.add_layer(typed_layer("Upper", 40, 90, 50, sample.shares([0, 100])))
+  sample.add_layer(typed_layer("Lower", 10, 30, 30, sample.shares([60, 30])))
+  sample
 }
 
 // The storms are entered out of date order. In millions, they come to this:
@@ -48,38 +55,31 @@ pub fn sample_year() -> Sample {
   sample
 }
 
-pub fn harbor_wind(first_day: Str = "2025-01-01") -> Details {
-  Details { insurer: "Harbor Mutual", name: "Wind", first_day: day(first_day), currency: :jpy }
+// ## Harbor Mutual, in yen
+
+pub fn harbor_wind(first_day: Str = "2025-01-01", currency: Currency = :jpy) -> Details {
+  Details { insurer: "Harbor Mutual", name: "Wind", first_day: day(first_day), currency }
 }
 
 // First runs from ¥10bn to ¥30bn, and pays up to ¥40bn a year. Alder has 25% of it.
 pub fn harbor_program() -> Sample {
-  lead = signed_in("lead")
-  alder = lead.send(Server.reinsurers.add("Alder Re"))
-  id = lead.send(Server.programs.create(harbor_wind(), none))
-  lead.send(Server.layer_terms.add(id, typed_layer("First", 10_000, 30_000, 40_000, [
-    Share { reinsurer_id: alder, percent: 25 },
-  ])))
-  Sample { lead, id, alder, boreal: "" }
+  sample = set_up(harbor_wind(), ["Alder Re"])
+  sample.add_layer(typed_layer("First", 10_000, 30_000, 40_000, sample.shares([25])))
+  sample
 }
+
+// ## Harbor Mutual, in dollars and with premiums
 
 // First runs from 10m to 30m, pays up to 40m a year, and has a premium of 4m. Alder has 25% of it,
 // and Boreal 50%. Second runs from 30m to 80m, pays up to 50m, and has a premium of 2m. Castellan
 // has 40% of it.
-pub fn priced_program() -> Sample {
-  lead = signed_in("lead")
-  alder = lead.send(Server.reinsurers.add("Alder Re"))
-  boreal = lead.send(Server.reinsurers.add("Boreal"))
-  castellan = lead.send(Server.reinsurers.add("Castellan"))
-  id = lead.send(Server.programs.create(Details { ..harbor_wind(), currency: :usd }, none))
-  first = typed_layer("First", 10, 30, 40, [
-    Share { reinsurer_id: alder, percent: 25 },
-    Share { reinsurer_id: boreal, percent: 50 },
-  ])
-  second = typed_layer("Second", 30, 80, 50, [Share { reinsurer_id: castellan, percent: 40 }])
-  lead.send(Server.layer_terms.add(id, LayerForm { ..first, premium: millions(4) }))
-  lead.send(Server.layer_terms.add(id, LayerForm { ..second, premium: millions(2) }))
-  Sample { lead, id, alder, boreal, castellan }
+fn priced_program() -> Sample {
+  sample = set_up(harbor_wind(currency: :usd), ["Alder Re", "Boreal", "Castellan"])
+  first = typed_layer("First", 10, 30, 40, sample.shares([25, 50]))
+  second = typed_layer("Second", 30, 80, 50, sample.shares([0, 0, 40]))
+  sample.add_layer(LayerForm { ..first, premium: millions(4) })
+  sample.add_layer(LayerForm { ..second, premium: millions(2) })
+  sample
 }
 
 // Second buys nothing back. In millions, with what each reinsurer is due in brackets:
@@ -93,6 +93,8 @@ pub fn priced_year() -> Sample {
   sample.enter("Bea", "2025-09-01", 40)
   sample
 }
+
+// ## What a form would send, with amounts in millions
 
 pub fn millions(count: Int) -> TypedAmount { TypedAmount { amount: count * 1_000_000 } }
 
@@ -112,13 +114,53 @@ pub fn typed_layer(
   }
 }
 
+// The reinsurers' percentages, in the order that they were added. One that has 0 is left out.
+pub fn Sample.shares(self, percents: [Percent]) -> List<Share> {
+  var signed = List<Share>()
+  for i, percent in percents {
+    if percent > 0 {
+      signed.push(Share { reinsurer_id: @reinsurer_ids[i], percent })
+    }
+  }
+
+  signed
+}
+
+pub fn typed_storm(name: Str, date: Str, loss: Int) -> Estimate {
+  Estimate { name, date: day(date), loss: millions(loss) }
+}
+
+pub fn revision_to(seen: Storm, loss: Int) -> Edit<Revision> {
+  Edit.of(Revision(seen), Revision(Storm { ..seen, loss: millions(loss).amount }))
+}
+
+// ## Reading a program
+
 pub fn Sample.program(self) -> Program { @lead.send(Server.programs.get(@id)) }
+
+pub fn Sample.storm(self, name: Str) -> Storm {
+  @program().storms.first_where(storm => storm.name == name) else panic("there's no such storm")
+}
+
+// ## Changing it, as its lead
+
+// A new program that starts with a copy of this one's layers.
+pub fn Sample.copy_to(self, details: Details) -> Sample {
+  Sample { ..self, id: @lead.send(Server.programs.create(details, @id)) }
+}
 
 pub fn Sample.change_details(self, change: fn(edit Details)) {
   saved = copy @program().details
   var typed = copy saved
   change(edit typed)
   _ = @lead.send(Server.programs.update(@id, Edit.of(saved, typed)))
+}
+
+pub fn Sample.add_layer(self, typed: LayerForm) { @lead.send(Server.layer_terms.add(@id, typed)) }
+
+// The lowest layer is at position 0.
+pub fn Sample.remove_layer(self, position: Size) {
+  @lead.send(Server.layer_terms.remove(@id, Seen.of(@program().layers[position])))
 }
 
 pub fn Sample.change_layer(self, position: Size, change: fn(edit LayerForm)) {
@@ -130,18 +172,6 @@ pub fn Sample.post_layer_change(self, position: Size, change: fn(edit LayerForm)
   var typed = LayerForm(layer)
   change(edit typed)
   @lead.post_call(Server.layer_terms.update(@id, layer.id, Edit.of(LayerForm(layer), typed)))
-}
-
-pub fn typed_storm(name: Str, date: Str, loss: Int) -> Estimate {
-  Estimate { name, date: day(date), loss: millions(loss) }
-}
-
-pub fn revision_to(seen: Storm, loss: Int) -> Edit<Revision> {
-  Edit.of(Revision(seen), Revision(Storm { ..seen, loss: millions(loss).amount }))
-}
-
-pub fn Sample.storm(self, name: Str) -> Storm {
-  @program().storms.first_where(storm => storm.name == name) else panic("there's no such storm")
 }
 
 pub fn Sample.enter(self, name: Str, date: Str, loss: Int) {

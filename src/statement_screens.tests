@@ -12,7 +12,7 @@ test "a participant reads what it owes for each storm and layer" with scenarios,
     sample = sample_year()
     sample.revise("Cy", 60)
     sample.enter("Small", "2026-07-01", 10)
-    tab = invited("pat", works_for: sample.boreal).0.open_tab("/")
+    tab = invited("pat", works_for: sample.boreal()).0.open_tab("/")
     expect tab.texts(css("h1")) == ["Boreal Re"]
       and tab.texts(css("header nav a")) == ["Statements"]
     expect tab.texts(css(".cards dd")) == ["$34,000,000", "$25,000,000"]
@@ -45,8 +45,8 @@ test "a participant watches a revision of an early storm change its share of lat
     with scenarios, test_tabs {
   play(() => {
     sample = sample_year()
-    tab = invited("pat", works_for: sample.alder).0
-      .open_tab("/programs/{sample.id}/statements/{sample.alder}")
+    tab = invited("pat", works_for: sample.alder()).0
+      .open_tab("/programs/{sample.id}/statements/{sample.alder()}")
     kill()
     start([])
     sample.revise("Ada", 15)
@@ -72,7 +72,7 @@ test "a participant's earlier changes are shown twenty at a time" with scenarios
   play(() => {
     sample = sample_year()
     for loss in 11..=28 { sample.revise("Ada", loss) }
-    tab = sample.lead.open_tab("/programs/{sample.id}/statements/{sample.alder}")
+    tab = sample.lead.open_tab("/programs/{sample.id}/statements/{sample.alder()}")
     expect tab.count(css(".timeline h3")) == 20
     tab.click("Show earlier changes")
     expect tab.count(css(".timeline h3")) == 21 and not tab.is_visible("Show earlier changes")
@@ -83,12 +83,12 @@ test "a participant with nothing to see is told why" with scenarios, test_tabs {
   play(() => {
     sample = sample_program()
     expect invited("sam").0.open_tab("/").has_text(css("main"), "which reinsurer you work for")
-    tab = invited("pat", works_for: sample.alder).0
-      .open_tab("/programs/{sample.id}/statements/{sample.alder}")
+    tab = invited("pat", works_for: sample.alder()).0
+      .open_tab("/programs/{sample.id}/statements/{sample.alder()}")
     expect tab.is_visible("No storm has reached your layers.")
       and tab.is_visible("Nothing has been owed yet.")
     expect tab.texts(css(".stats dd")) == ["$0", "$18,000,000", "0"]
-    tab.visit("/programs/{sample.id}/statements/{sample.boreal}")
+    tab.visit("/programs/{sample.id}/statements/{sample.boreal()}")
     expect tab.is_visible("There's no such statement.")
     tab.visit("/programs/{sample.id}")
     expect tab.is_visible("That's only for analysts. You can see your own statements.")
@@ -100,7 +100,7 @@ test "a reinsurer that's been taken off a program isn't told that its cover is u
   play(() => {
     sample = sample_year()
     sample.change_layer(0, layer => { _ = layer.shares.remove(0) })
-    tab = invited("pat", works_for: sample.alder).0.open_tab("/")
+    tab = invited("pat", works_for: sample.alder()).0.open_tab("/")
     expect tab.texts(css(".cards dd")) == ["$0", "$0"]
     expect tab.attribute(css(".limit-meter"), "aria-label") == "Your cover is 0% used"
     expect tab.count(css(".limit-meter.spent")) == 0
@@ -136,8 +136,8 @@ test "a participant downloads its own amounts, and an analyst everyone's"
       "Alder Re,Bo,2026-09-01,Lower,60.0000,9000000,USD,0,9000000",
     ]
 
-    tab = invited("pat", works_for: sample.alder).0
-      .open_tab("/programs/{sample.id}/statements/{sample.alder}")
+    tab = invited("pat", works_for: sample.alder()).0
+      .open_tab("/programs/{sample.id}/statements/{sample.alder()}")
     tab.click("Download")
     expect tab.downloads()[0].text().replace("\r", "").trim() == own_rows.join("\n")
 

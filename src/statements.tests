@@ -11,16 +11,16 @@ test "a participant can read their own statement, and nothing else about the pro
     with scenarios {
   play(() => {
     sample = sample_year()
-    (pat, _) = invited("pat", works_for: sample.alder)
-    own = pat.send(Server.statements.get(sample.alder, sample.id)).statement
+    (pat, _) = invited("pat", works_for: sample.alder())
+    own = pat.send(Server.statements.get(sample.alder(), sample.id)).statement
     expect own.owed() == 18_000_000 and own.stakes.map(it => it.name) == ["Lower"]
 
-    expect pat.send(Server.statements.get(sample.boreal, sample.id)) fails e
+    expect pat.send(Server.statements.get(sample.boreal(), sample.id)) fails e
       and e.kind is :not_found
-    expect pat.send(Server.statements.updates(sample.boreal, sample.id, 9)) fails e
+    expect pat.send(Server.statements.updates(sample.boreal(), sample.id, 9)) fails e
       and e.kind is :not_found
     expect pat.send(Server.programs.get(sample.id)) fails e and e.kind is :forbidden
-    expect anonymous().send(Server.statements.get(sample.alder, sample.id)) fails e
+    expect anonymous().send(Server.statements.get(sample.alder(), sample.id)) fails e
       and e.kind is :signed_out
   })
 }
@@ -28,10 +28,10 @@ test "a participant can read their own statement, and nothing else about the pro
 test "a program that a reinsurer has no share in looks like one that doesn't exist" with scenarios {
   play(() => {
     sample = sample_year()
-    (pat, _) = invited("pat", works_for: sample.alder)
+    (pat, _) = invited("pat", works_for: sample.alder())
     other = sample.lead.send(Server.programs.create(gulf_wind("2027-06-01"), none))
     for id in [other, "no such id"] {
-      expect pat.send(Server.statements.get(sample.alder, id)) fails e
+      expect pat.send(Server.statements.get(sample.alder(), id)) fails e
         and e.message == "There's no such statement."
     }
 
@@ -43,10 +43,10 @@ test "one program's storms use up none of another's cover" with scenarios {
   play(() => {
     first = sample_year()
     details = Details { ..gulf_wind(), name: "Flood" }
-    second = Sample { ..first, id: first.lead.send(Server.programs.create(details, first.id)) }
+    second = first.copy_to(details)
     second.enter("Ada", "2026-07-01", 20)
     for (sample, owed) in [(first, 18_000_000), (second, 6_000_000)] {
-      expect sample.lead.send(Server.statements.get(sample.alder, sample.id)).statement.owed()
+      expect sample.lead.send(Server.statements.get(sample.alder(), sample.id)).statement.owed()
         == owed
     }
   })
@@ -55,11 +55,14 @@ test "one program's storms use up none of another's cover" with scenarios {
 test "a participant who moves to another reinsurer loses the old one's statements" with scenarios {
   play(() => {
     sample = sample_year()
-    (pat, id) = invited("pat", works_for: sample.alder)
-    move = Edit.of(Access { reinsurer_id: sample.alder }, Access { reinsurer_id: sample.boreal })
+    (pat, id) = invited("pat", works_for: sample.alder())
+    move =
+      Edit.of(Access { reinsurer_id: sample.alder() }, Access { reinsurer_id: sample.boreal() })
     _ = sample.lead.send(Server.people.set_access(id, move))
-    expect pat.send(Server.statements.get(sample.alder, sample.id)) fails e and e.kind is :not_found
-    expect pat.send(Server.statements.get(sample.boreal, sample.id)).statement.owed() == 59_000_000
+    expect pat.send(Server.statements.get(sample.alder(), sample.id)) fails e
+      and e.kind is :not_found
+    expect pat.send(Server.statements.get(sample.boreal(), sample.id)).statement.owed()
+      == 59_000_000
   })
 }
 
@@ -67,10 +70,10 @@ test "a reinsurer that's taken off a program still sees that it now owes nothing
     with scenarios {
   play(() => {
     sample = sample_year()
-    (pat, _) = invited("pat", works_for: sample.alder)
+    (pat, _) = invited("pat", works_for: sample.alder())
     sample.change_layer(0, layer => { _ = layer.shares.remove(0) })
-    expect pat.send(Server.statements.get(sample.alder, sample.id)).statement.stakes.is_empty()
-    latest = pat.send(Server.statements.updates(sample.alder, sample.id, 1))
+    expect pat.send(Server.statements.get(sample.alder(), sample.id)).statement.stakes.is_empty()
+    latest = pat.send(Server.statements.updates(sample.alder(), sample.id, 1))
     expect latest.map(it => it.headline) == ["Lower was changed"]
     expect latest[0].layer == some(:left("Lower", 60))
     expect latest[0].shifts.map(it => (it.before, it.after, it.is_knock_on))
@@ -90,7 +93,7 @@ test "after each kind of change, a reinsurer's updates add up to what it owes" w
         else => sample.set_withdrawn("Bo", false)
       }
 
-      for id in [sample.alder, sample.boreal] {
+      for id in [sample.alder(), sample.boreal()] {
         told = sample.lead.send(Server.statements.updates(id, sample.id, 99))
         expect told.sum(update => update.shifts.sum(it => it.amount()))
           == sample.lead.send(Server.statements.get(id, sample.id)).statement.owed()

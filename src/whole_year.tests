@@ -206,7 +206,7 @@ test "statements and notices agree with a plain model, after any run of changes"
     for step in [Step.enter(2, :in_upper), :enter(2, :in_lower), :price_lower(price)] + steps {
       before = copy model
       take_step(sample, edit model, step)
-      for reinsurer, id in [sample.alder, sample.boreal] {
+      for reinsurer, id in [sample.alder(), sample.boreal()] {
         (was, now) = (before.owed(reinsurer), model.owed(reinsurer))
         (was_due, now_due) = (before.due(reinsurer), model.due(reinsurer))
         expect on_statement(sample, id, it => it.owed) == now
