@@ -36,15 +36,15 @@ const only_for_leads = """
 // and its renewal.
 fn set_up_reinsurer(name: Str) -> Customer {
   own = set_up(Details { ..gulf_wind(), insurer: "{name} Mutual" }, ["{name} Re"])
-  (lead, id, reinsurer_id) = (own.lead, own.id, own.reinsurer_ids[0])
+  (lead, reinsurer_id) = (own.lead, own.reinsurer_ids[0])
   own.add_layer(typed_layer("{name} layer", 10, 30, 30, own.shares([50])))
   own.enter("{name} storm", "2026-08-01", 25)
   own.revise("{name} storm", 28)
   _ = own.copy_to(Details { ..gulf_wind("2027-06-01"), insurer: "{name} Mutual" })
 
   ((user, _), (signed_out, _)) = (invited(name, works_for: reinsurer_id), invited("old-{name}"))
-  _ = user.send(Server.statements.get(reinsurer_id, id))
-  _ = user.send(Server.statements.updates(reinsurer_id, id, 9))
+  _ = own.statement(reinsurer_id, reader: user)
+  _ = own.notices(reinsurer_id, reader: user, count: 9)
   expect signed_out.post("/_calls/sign_out", "").status() == 204
   ((analyst, _), (leaver, leaver_id)) =
     (invited("analyst-{name}", :analyst), invited("left-{name}", :lead))
@@ -152,7 +152,7 @@ test "a participant can't tell what an analyst noted, even about a change that i
       () => enter_and_revise(sample, note: ""),
     )
 
-    told = pat.send(Server.statements.updates(sample.alder(), sample.id, 2))
+    told = sample.notices(sample.alder(), reader: pat, count: 2)
     expect told.map(it => it.headline) == ["Ada was revised", "Di was entered"]
     pry(sample, pat)
   })
@@ -173,8 +173,8 @@ test "a participant can't tell the premium or the charges of a layer that it has
     })
 
     sample.enter("Cy", "2025-07-01", 45)
-    _ = pat.send(Server.statements.get(sample.castellan(), sample.id))
-    _ = pat.send(Server.statements.updates(sample.castellan(), sample.id, 99))
+    _ = sample.statement(sample.castellan(), reader: pat)
+    _ = sample.notices(sample.castellan(), reader: pat)
     pry(sample, pat)
   })
 }
@@ -224,7 +224,7 @@ test "a participant can't tell what a layer became as it left, or had been when 
 }
 
 fn latest_headline(sample: Sample, participant: TestClient) -> Text {
-  participant.send(Server.statements.updates(sample.alder(), sample.id, 1))[0].headline
+  sample.notices(sample.alder(), reader: participant, count: 1)[0].headline
 }
 
 fn enter_and_revise(sample: Sample, note: Str) -> Reply {

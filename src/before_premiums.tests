@@ -7,13 +7,11 @@ import test_tabs { css }
 import server/scenarios { kill, start, write_file }
 import ../share/reinstatement { Reinstatement }
 import ./account { signed_in }
-import ./history
 import ./home
 import ./main { play }
 import ./reinsurers
 import ./samples { Sample }
-import ./screens { shows_premiums, wording_at }
-import ./statements
+import ./screens { download, open_statement, shows_premiums, wording_at }
 
 const files = embed "before_premiums/"
 
@@ -32,15 +30,14 @@ test "old layers open with no premium, and keep their amounts, history and notic
     sample = start_before_premiums()
     no_premium = Reinstatement { premium: none, rates: [100], is_pro_rata: false }
     expect sample.program().layers.map(it => it.reinstatement) == [no_premium, no_premium]
-    expect sample.lead.send(Server.statements.get(sample.alder(), sample.id)).statement.owed()
-      == 8_750_000
+    expect sample.statement(sample.alder()).owed() == 8_750_000
 
-    entries = sample.lead.send(Server.history.latest(sample.id, none, 9)).newest
+    entries = sample.history()
     expect entries.size == 3
       and entries[0].cause is :layer(change)
       and change.after == sample.program().layers[0]
     expect entries[0].movements.map(it => it.amount()) == [1_250_000, 2_500_000, -3_750_000]
-    told = sample.lead.send(Server.statements.updates(sample.alder(), sample.id, 9))
+    told = sample.notices(sample.alder())
     expect told.flat_map(it => it.shifts).map(it => (it.before, it.after))
       == [(3_750_000, 5_000_000), (0, 3_750_000), (0, 3_750_000)]
   })
@@ -63,8 +60,7 @@ test "old data's screens show no nets, and its download's net is what's owed"
       expect tab.is_visible("Harbor Mutual · Wind 2025") and not shows_premiums(tab)
     }
 
-    tab.click("Download")
-    expect tab.downloads()[0].text().replace("\r", "").trim().lines()[1..] == [
+    expect download(tab)[1..] == [
       "Alder Re,Ada,2025-08-01,First,25.0000,3750000,USD,0,3750000",
       "Alder Re,Bea,2025-09-01,First,25.0000,5000000,USD,0,5000000",
       "Boreal,Ada,2025-08-01,First,50.0000,7500000,USD,0,7500000",
@@ -78,11 +74,11 @@ test "giving an old layer a premium leaves the saved entries and notices as they
     with scenarios {
   play(() => {
     sample = start_before_premiums()
-    entries = sample.lead.send(Server.history.latest(sample.id, none, 9)).newest
-    told = sample.lead.send(Server.statements.updates(sample.alder(), sample.id, 9))
+    entries = sample.history()
+    told = sample.notices(sample.alder())
     sample.change_layer(0, layer => { layer.premium = samples.millions(4) })
-    expect sample.lead.send(Server.history.latest(sample.id, none, 9)).newest[1..] == entries
-    now_told = sample.lead.send(Server.statements.updates(sample.alder(), sample.id, 9))
+    expect sample.history()[1..] == entries
+    now_told = sample.notices(sample.alder())
     expect now_told[1..] == told
     expect now_told.map(update => update.shifts.sum(it => it.premium_change()))
       == [1_000_000, 0, 0, 0]
@@ -93,7 +89,7 @@ test "an old notice about a layer keeps its heading and gains no lines, and a la
     with scenarios, test_tabs {
   play(() => {
     sample = start_before_premiums()
-    tab = sample.lead.open_tab("/programs/{sample.id}/statements/{sample.alder()}")
+    tab = open_statement(sample, sample.alder())
     expect wording_at(tab, 0) == ["A layer's terms were changed"]
     expect tab.texts(css(".timeline > :first-child td"))[1..]
       == ["$3,750,000", "$5,000,000", "+$1,250,000"]

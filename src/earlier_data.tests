@@ -12,7 +12,6 @@ import ./main { play }
 import ./people { listed }
 import ./reinsurers
 import ./samples { Sample, millions }
-import ./statements
 
 const files = embed "earlier_data/"
 const unseen = "\u{200b}"
@@ -37,7 +36,7 @@ test "a storm that was saved with a blank name opens, counts, and can be given a
     tab.type("Name", "Ada")
     tab.click("Save revision")
     expect tab.texts(css("h1")) == ["Ada"] and tab.count(css(".timeline h3")) == 2
-    own = sample.lead.send(Server.statements.get(sample.alder(), sample.id)).statement
+    own = sample.statement(sample.alder())
     expect own.events.map(it => it.name) == ["Ada"] and own.owed() == 2_500_000_000
   })
 }

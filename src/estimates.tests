@@ -2,11 +2,10 @@ import tasks
 import server/scenarios { kill, start }
 import ../share/program { gulf_wind }
 import ../share/year { day }
-import ./main { play }
+import ./main { play, restart }
 import ./people { invited }
 import ./programs
 import ./samples { harbor_program, revision_to, sample_program, sample_year, typed_storm }
-import ./statements
 
 test "a revision that's based on an outdated estimate is refused" with scenarios {
   play(() => {
@@ -174,11 +173,10 @@ test "storms of one day stay in the order that they were entered, through a rest
   play(() => {
     sample = sample_program()
     sample.enter("Zed", "2026-08-01", 30)
-    kill()
-    start([])
+    restart()
     sample.enter("Ada", "2026-08-01", 30)
     sample.revise("Zed", 29)
-    own = sample.lead.send(Server.statements.get(sample.alder(), sample.id)).statement
+    own = sample.statement(sample.alder())
     expect own.events.map(it => it.name) == ["Zed", "Ada"]
     expect own.stakes[0].dues.map(it => it.owed) == [11_400_000, 6_600_000]
   })
@@ -189,8 +187,7 @@ test "a revision is saved once, even if it's sent again after a restart" with sc
     sample = sample_year()
     (seen, same_call) = (sample.storm("Ada"), sample.lead.with_header("idempotency-key", "k1"))
     _ = same_call.send(Server.estimates.revise(sample.id, seen.id, revision_to(seen, 28)))
-    kill()
-    start([])
+    restart()
     _ = same_call.send(Server.estimates.revise(sample.id, seen.id, revision_to(seen, 28)))
     expect sample.storm("Ada") == Storm { ..seen, loss: 28_000_000, revision: 2 }
   })
@@ -205,8 +202,8 @@ test "a revision, its history and its notices are saved together, whatever fails
     _ = simulate(() => same_call.post_call(revising))
     _ = same_call.send(revising)
     expect sample.storm("Ada") == Storm { ..seen, loss: 28_000_000, revision: 2 }
-    expect sample.lead.send(Server.history.latest(sample.id, none, 9)).newest.size == 4
-    expect sample.lead.send(Server.statements.updates(sample.alder(), sample.id, 9)).size == 4
+    expect sample.history().size == 4
+    expect sample.notices(sample.alder()).size == 4
   })
 }
 

@@ -3,20 +3,19 @@ import test_tabs { css }
 import server/scenarios { kill, start, wait }
 import ../share/storms { Storm }
 import ../share/year { day }
-import ./main { play }
-import ./people { Access, invited }
-import ./samples { Sample, harbor_program, millions, revision_to, sample_program, sample_year }
-import ./screens { table_in }
 import ./account
 import ./estimates
-import ./statements
+import ./main { play, restart }
+import ./people { Access, invited }
+import ./samples { Sample, harbor_program, millions, revision_to, sample_program, sample_year }
+import ./screens { open_history, open_storm, table_in }
 
 test "each change is recorded once there's a storm, and stays as it was" with scenarios {
   play(() => {
     sample = sample_program()
-    expect sample.lead.send(Server.history.latest(sample.id, none, 9)).newest.is_empty()
+    expect sample.history().is_empty()
     sample.enter("Ada", "2026-08-01", 25)
-    first = sample.lead.send(Server.history.latest(sample.id, none, 9)).newest
+    first = sample.history()
     expect first[0].author == "Lead analyst"
     expect first[0].movements.map(it => it.after) == [9_000_000, 4_500_000, 11_500_000]
 
@@ -36,7 +35,7 @@ test "an analyst can't pass their revision off as a colleague's by taking that n
     seen = sample.storm("Ada")
     _ = ann.send(Server.estimates.revise(sample.id, seen.id, revision_to(seen, 1)))
     _ = ann.send(Server.account.rename(Edit.of("ann", "bo")))
-    tab = sample.lead.open_tab("/programs/{sample.id}?tab=history")
+    tab = open_history(sample)
     expect tab.texts(css(".timeline hgroup p"))[0].contains("ann@example.com")
   })
 }
@@ -61,7 +60,7 @@ test "a lead can tell whose account made each change, whatever becomes of its na
       }
     }
 
-    tab = sample.lead.open_tab("/programs/{sample.id}/storms/{sample.storm("Ada").id}")
+    tab = open_storm(sample, "Ada")
     expect tab.texts(css(".timeline .account"))
       == ["bo@example.com", "ann@example.com", "lead@example.com"]
   })
@@ -70,7 +69,7 @@ test "a lead can tell whose account made each change, whatever becomes of its na
 test "an analyst is shown the authors' names, but not their addresses" with scenarios, test_tabs {
   play(() => {
     sample = sample_year()
-    tab = invited("ann", :analyst).0.open_tab("/programs/{sample.id}?tab=history")
+    tab = open_history(sample, reader: invited("ann", :analyst).0)
     expect tab.texts(css(".timeline hgroup p"))[0].starts_with("Lead analyst · ")
     expect not tab.received_text().contains("lead@example.com")
   })
@@ -80,7 +79,7 @@ test "the history shows how revising an early storm changed a later one" with sc
   play(() => {
     sample = sample_year()
     sample.revise("Ada", 28)
-    tab = sample.lead.open_tab("/programs/{sample.id}?tab=history")
+    tab = open_history(sample)
     expect tab.texts(css("h3"))
       == ["Ada was revised", "Bo was entered", "Ada was entered", "Cy was entered"]
     expect tab.texts(css(".facts li"))[..3]
@@ -111,7 +110,7 @@ test "the history says how a layer's terms changed" with scenarios, test_tabs {
     })
 
     sample.remove_layer(1)
-    tab = sample.lead.open_tab("/programs/{sample.id}?tab=history")
+    tab = open_history(sample)
     expect tab.texts(css("h3"))[..2] == ["Upper was removed", "Lower was changed"]
     expect tab.texts(css(".facts li"))[..5] == [
       "Band: $40m to $90m", "Most in a year: $50m", "Boreal Re: 100%",
@@ -129,7 +128,7 @@ test "a new insurer and name are one entry in the program's history, and tell no
     (sample, (kim, _)) = (harbor_program(), invited("kim", :lead))
     sample.enter("Ada", "2025-08-01", 20_000)
     wait(2h)
-    tab = kim.open_tab("/programs/{sample.id}?tab=history")
+    tab = open_history(sample, reader: kim)
     for _ in 0..2 {  // The second save changes nothing.
       tab.click("Program settings")
       tab.click("Edit program")
@@ -148,9 +147,8 @@ test "a new insurer and name are one entry in the program's history, and tell no
 
     tab.visit("/programs/{sample.id}/storms/{sample.storm("Ada").id}")
     expect tab.texts(css(".timeline h3")) == ["Ada was entered"]
-    expect kim.send(Server.statements.get(sample.alder(), sample.id)).statement.owed()
-      == 2_500_000_000
-    expect kim.send(Server.statements.updates(sample.alder(), sample.id, 9)).size == 1
+    expect sample.statement(sample.alder(), reader: kim).owed() == 2_500_000_000
+    expect sample.notices(sample.alder(), reader: kim).size == 1
   })
 }
 
@@ -162,7 +160,7 @@ test "a change to just the insurer or the name says which, even if the only stor
     sample.set_withdrawn("Ada", true)
     sample.change_details(details => { details.insurer = "HARBOR MUTUAL" })
     sample.change_details(details => { details.name = "Typhoon" })
-    tab = sample.lead.open_tab("/programs/{sample.id}?tab=history")
+    tab = open_history(sample)
     expect tab.texts(css("h3"))[..2]
       == ["The program's name was changed", "The insurer was changed"]
     expect tab.texts(css(".facts li"))[..2]
@@ -175,7 +173,7 @@ test "a program's details aren't in its history until it has a storm" with scena
     sample = harbor_program()
     sample.change_details(details => { details.insurer = "Other Co" })
     sample.enter("Ada", "2025-08-01", 20_000)
-    expect sample.lead.send(Server.history.latest(sample.id, none, 9)).newest.size == 1
+    expect sample.history().size == 1
   })
 }
 
@@ -184,7 +182,7 @@ test "a change that moves no money is in the program's history and its storm's"
   play(() => {
     (sample, (ann, _)) = (harbor_program(), invited("ann", :analyst))
     sample.enter("Ada", "2025-08-01", 20_000)
-    tab = ann.open_tab("/programs/{sample.id}/storms/{sample.storm("Ada").id}")
+    tab = open_storm(sample, "Ada", reader: ann)
     tab.type("Date", "2025-08-02")
     tab.type("Note for the other analysts", "Landfall corrected")
     tab.click("Save revision")
@@ -195,7 +193,7 @@ test "a change that moves no money is in the program's history and its storm's"
         == ["Date: Aug 1, 2025 → Aug 2, 2025", "Landfall corrected", "This moved no money."]
     }
 
-    expect ann.send(Server.statements.updates(sample.alder(), sample.id, 9)).size == 1
+    expect sample.notices(sample.alder(), reader: ann).size == 1
   })
 }
 
@@ -243,8 +241,7 @@ fn carry_out(sample: Sample, deed: Deed, number: Int) -> List<(Text, Named?)> {
       [("The program's name was changed", none)]
     }
     :restart => {
-      kill()
-      start([])
+      restart()
       []
     }
   }
@@ -261,7 +258,7 @@ test "each screen's history has every change that concerns it, newest first" (de
     for number, deed in deeds { made += carry_out(sample, deed, number) }
     made.reverse()
 
-    tab = sample.lead.open_tab("/programs/{sample.id}?tab=history")
+    tab = open_history(sample)
     expect tab.texts(css(".timeline h3")) == made.map(it => it.0)
     for named in Named.all {
       tab.visit("/programs/{sample.id}/storms/{sample.storm(named.name).id}")
@@ -274,7 +271,7 @@ test "a long history is shown twenty changes at a time" with scenarios, test_tab
   play(() => {
     sample = sample_year()
     for loss in 1..=18 { sample.revise("Ada", loss) }
-    tab = sample.lead.open_tab("/programs/{sample.id}?tab=history")
+    tab = open_history(sample)
     expect tab.count(css("h3")) == 20
     tab.click("Show earlier changes")
     expect tab.count(css("h3")) == 21 and not tab.is_visible("Show earlier changes")

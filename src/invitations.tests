@@ -4,7 +4,7 @@ import calls { Edit }
 import tasks
 import server/scenarios { TestClient, kill, start }
 import ./account { signed_in }
-import ./main { play }
+import ./main { play, restart }
 import ./people { Access, accept, invited, listed, send_invitation }
 import ./roles { Role }
 
@@ -77,10 +77,7 @@ fn take_step(first_lead: TestClient, edit model: Model, step: Step) {
         _ = model.disabled.swap_remove(sender)
       }
     }
-    :restart => {
-      kill()
-      start([])
-    }
+    :restart => restart()
   }
 }
 

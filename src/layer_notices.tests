@@ -3,17 +3,11 @@ import calls { Edit, Seen }
 import test_tabs { BrowserTab, css }
 import server/scenarios { kill, start }
 import ../share/layers { Share }
-import ./main { play }
+import ./main { play, restart }
 import ./people { invited }
 import ./reinsurers
 import ./samples { Sample, millions, priced_year, typed_layer }
-import ./screens { table_in, wording_at }
-
-// A reinsurer's statement, as one of its own people sees it.
-fn open_statement(sample: Sample, reinsurer_id: Str, person: Str = "pat") -> BrowserTab {
-  invited(person, works_for: reinsurer_id).0
-    .open_tab("/programs/{sample.id}/statements/{reinsurer_id}")
-}
+import ./screens { open_history, open_statement, table_in, wording_at }
 
 test "each reinsurer on a layer reads its new premium, and an analyst reads the same"
     with scenarios, test_tabs {
@@ -117,11 +111,7 @@ test "a notice reads the same after its layer is renamed and changed, and after 
     sample.change_layer(0, layer => { layer.name = "Working" })
     sample.change_layer(0, layer => { layer.is_pro_rata = false })
     for restarts in [false, true] {
-      if restarts {
-        kill()
-        start([])
-      }
-
+      if restarts { restart() }
       tab.reload()
       expect wording_at(tab, 0) == ["Working was changed", "Pro rata as to time: Yes → No"]
       expect wording_at(tab, 1) == ["First was changed", "Pro rata as to time: No → Yes"]
@@ -170,7 +160,7 @@ test "a notice lists only the reinsurer's own share, and the history everyone's"
       expect not tab.received_text().contains(secret)
     }
 
-    office = sample.lead.open_tab("/programs/{sample.id}?tab=history")
+    office = open_history(sample)
     expect wording_at(office, 0) == wording_at(tab, 0) + ["Boreal: 43.21%"]
     expect wording_at(office, 1) == wording_at(tab, 1) + ["Boreal: 50% → 43.21%"]
   })

@@ -1,37 +1,32 @@
 // A saved layer goes straight to its reinsurers, so a slip in its form mustn't be saved unseen.
 import test_tabs { BrowserTab, css }
 import server/scenarios
-import ./history
 import ./main { play }
 import ./samples { Sample, harbor_program, priced_year }
-import ./statements
-
-fn entry_count(sample: Sample) -> Size {
-  sample.lead.send(Server.history.latest(sample.id, none, 99)).newest.size
-}
+import ./screens { open_layers }
 
 test "Enter on a mistyped participant saves nothing, and on a match it only adds them"
     with scenarios, test_tabs {
   play(() => {
     sample = priced_year()
-    tab = sample.lead.open_tab("/programs/{sample.id}?tab=layers")
+    tab = open_layers(sample)
     tab.click("Edit First")
     tab.click("Remove Boreal")
     tab.type("Add a participant", "Castelan")
     tab.press("enter")
-    expect entry_count(sample) == 2
-    expect sample.lead.send(Server.statements.updates(sample.boreal(), sample.id, 9)).size == 2
+    expect sample.history().size == 2
+    expect sample.notices(sample.boreal()).size == 2
     expect tab.value("Add a participant") == "Castelan"
     expect tab.texts(css(".share-fields > .row > span")) == ["Alder Re"]
 
     tab.type("Add a participant", "Cast")
     tab.press("enter")
     expect tab.texts(css(".share-fields > .row > span")) == ["Alder Re", "Castellan"]
-    expect entry_count(sample) == 2
+    expect sample.history().size == 2
 
     tab.type("Castellan's share", "50")
     tab.click("Save layer")
-    expect entry_count(sample) == 3
+    expect sample.history().size == 3
     tab.visit("/programs/{sample.id}/statements/{sample.castellan()}")
     expect tab.texts(css("[aria-label=Owed] td:nth-child(4)"))[..2] == ["$7,500,000", "$14,000,000"]
   })
@@ -48,7 +43,7 @@ test "whatever is done in that box, Enter picks the highlighted match or else do
   play(() => {
     sample = priced_year()
     saved = sample.program()
-    tab = sample.lead.open_tab("/programs/{sample.id}?tab=layers")
+    tab = open_layers(sample)
     tab.click(if is_new { "Add a layer" } else { "Edit Second" })
     tab.type("Ends at", "99m")
     tab.type("Most in a year", "19m")
@@ -89,7 +84,7 @@ test "a layer's start is read back as it's typed, so that a missing m shows"
     with scenarios, test_tabs {
   play(() => {
     sample = priced_year()
-    tab = sample.lead.open_tab("/programs/{sample.id}?tab=layers")
+    tab = open_layers(sample)
     tab.click("Edit First")
     expect hint_for(tab, "Starts at") == "$10,000,000"
     tab.type("Starts at", "15m")
@@ -106,7 +101,7 @@ test "every field that takes an amount reads it back in full, in the program's c
   (is_yen, button) = (each(false, true), each("Edit First", "Add a layer", "Enter a storm"))
   play(() => {
     (sample, symbol) = if is_yen { (harbor_program(), "¥") } else { (priced_year(), "$") }
-    tab = sample.lead.open_tab("/programs/{sample.id}?tab=layers")
+    tab = open_layers(sample)
     tab.click(button)
     labels: List<Text> = if button == "Enter a storm" {
       ["Loss to the insurer"]

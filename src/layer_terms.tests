@@ -4,11 +4,12 @@ import ../share/program { gulf_wind }
 import ./main { play }
 import ./people { invited }
 import ./samples { millions, priced_year, sample_program, typed_layer }
+import ./screens { open_layers }
 
 test "layers are listed from the top, with their terms and participants" with scenarios, test_tabs {
   play(() => {
     sample = sample_program()
-    tab = sample.lead.open_tab("/programs/{sample.id}?tab=layers")
+    tab = open_layers(sample)
     expect tab.texts(css(".layer hgroup > *")) == ["Upper", "$40m to $90m", "Lower", "$10m to $30m"]
     expect tab.texts(css(".layer dd"))
       == ["$50,000,000", "$50,000,000", "$20,000,000", "$30,000,000"]
@@ -22,7 +23,7 @@ test "the most for one storm is cut by the annual limit, but not by this year's 
     with scenarios, test_tabs {
   play(() => {
     sample = priced_year()
-    tab = sample.lead.open_tab("/programs/{sample.id}?tab=layers")
+    tab = open_layers(sample)
     most = css(".layer .figures > :first-child")
     expect tab.texts(most) == ["Most for one storm $50,000,000", "Most for one storm $20,000,000"]
     tab.click("Edit First")
@@ -35,7 +36,7 @@ test "the most for one storm is cut by the annual limit, but not by this year's 
 test "a lead adds a layer, changes its participants and removes it" with scenarios, test_tabs {
   play(() => {
     sample = sample_program()
-    tab = sample.lead.open_tab("/programs/{sample.id}?tab=layers")
+    tab = open_layers(sample)
     tab.click("Add a layer")
     expect tab.value("Name") == "Layer 3" and tab.value("Starts at") == "90,000,000"
     tab.type("Ends at", "1.2bn")
@@ -63,7 +64,7 @@ test "a lead adds a layer, changes its participants and removes it" with scenari
 test "a stray Escape doesn't throw away a layer that's being typed" with scenarios, test_tabs {
   play(() => {
     sample = sample_program()
-    tab = sample.lead.open_tab("/programs/{sample.id}?tab=layers")
+    tab = open_layers(sample)
     tab.click("Add a layer")
     tab.type("Add a participant", "ald")
     tab.click(role(:option, "Alder Re"))
@@ -79,7 +80,7 @@ test "a click beside a dialog closes it, but asks first if something was typed"
     with scenarios, test_tabs {
   play(() => {
     sample = sample_program()
-    tab = sample.lead.open_tab("/programs/{sample.id}?tab=layers")
+    tab = open_layers(sample)
     for is_typed in [false, true] {
       tab.click("Edit Lower")
       if is_typed { tab.type("Ends at", "35m") }
@@ -142,8 +143,7 @@ test "a layer isn't changed or removed from a screen that's out of date" with sc
 test "an analyst can't change layers" with scenarios, test_tabs {
   play(() => {
     (sample, (ann, _)) = (sample_program(), invited("ann", :analyst))
-    expect ann.open_tab("/programs/{sample.id}?tab=layers").count(css("[role=tabpanel] button"))
-      == 0
+    expect open_layers(sample, reader: ann).count(css("[role=tabpanel] button")) == 0
     (layer, typed) = (copy sample.program().layers[0], typed_layer("New", 0, 5, 5))
     expect ann.send(Server.layer_terms.add(sample.id, typed)) fails e and e.kind is :forbidden
     expect ann.send(

@@ -5,29 +5,19 @@ import server/scenarios
 import ../share/layer_form { LayerForm }
 import ../share/storms { Storm }
 import ../share/year { day }
-import ./history { Entry }
 import ./layer_terms
 import ./main { play }
 import ./people { invited }
 import ./samples { Sample, millions, priced_year }
-import ./screens { table_in, wording_at }
-import ./statements { Update }
-
-fn entries(sample: Sample, storm_id: Text? = none) -> List<Entry> {
-  sample.lead.send(Server.history.latest(sample.id, storm_id, 99)).newest
-}
-
-fn notices(sample: Sample, reinsurer_id: Str) -> List<Update> {
-  sample.lead.send(Server.statements.updates(reinsurer_id, sample.id, 99))
-}
+import ./screens { open_history, open_statement, open_storm, table_in, wording_at }
 
 // Alder's, Boreal's and Castellan's. They start at 2, 2 and 1.
 fn notice_counts(sample: Sample) -> List<Int> {
-  [sample.alder(), sample.boreal(), sample.castellan()].map(id => Int(notices(sample, id).size))
+  [sample.alder(), sample.boreal(), sample.castellan()].map(id => Int(sample.notices(id).size))
 }
 
 fn last_told_alder(sample: Sample) -> List<Text> {
-  notices(sample, sample.alder())[0].shifts.map(it => {
+  sample.notices(sample.alder())[0].shifts.map(it => {
     "{it.event.name}: owes {it.before} to {it.after}, due {it.premium_before} to {it.premium_after}"
   })
 }
@@ -40,8 +30,8 @@ test "revising an early storm moves a later one's premium, though not its loss" 
       "Ada: owes 3750000 to 2500000, due 750000 to 500000",
       "Bea: owes 5000000 to 5000000, due 250000 to 500000",
     ]
-    expect notice_counts(sample) == [3, 3, 1] and entries(sample).size == 3
-    expect entries(sample, storm_id: sample.storm("Bea").id)[0] == entries(sample)[0]
+    expect notice_counts(sample) == [3, 3, 1] and sample.history().size == 3
+    expect sample.history(storm_id: sample.storm("Bea").id)[0] == sample.history()[0]
 
     sample.set_withdrawn("Ada", true)
     expect last_told_alder(sample) == [
@@ -56,15 +46,15 @@ test "a new premium is one entry, moves no loss, and tells just those whose prem
   play(() => {
     sample = priced_year()
     sample.change_layer(0, layer => { layer.premium = millions(5) })
-    expect notice_counts(sample) == [3, 3, 1] and entries(sample).size == 3
-    expect entries(sample)[0].movements.all(it => it.amount() == 0)
+    expect notice_counts(sample) == [3, 3, 1] and sample.history().size == 3
+    expect sample.history()[0].movements.all(it => it.amount() == 0)
     expect last_told_alder(sample) == [
       "Ada: owes 3750000 to 3750000, due 750000 to 937500",
       "Bea: owes 5000000 to 5000000, due 250000 to 312500",
     ]
 
     sample.change_layer(1, layer => { layer.premium = millions(3) })
-    expect notice_counts(sample) == [3, 3, 1] and entries(sample).size == 4
+    expect notice_counts(sample) == [3, 3, 1] and sample.history().size == 4
   })
 }
 
@@ -111,8 +101,7 @@ test "the preview and the history show the premiums that move, apart from the lo
     with scenarios, test_tabs {
   play(() => {
     sample = priced_year()
-    tab = invited("ann", :analyst).0
-      .open_tab("/programs/{sample.id}/storms/{sample.storm("Ada").id}")
+    tab = open_storm(sample, "Ada", reader: invited("ann", :analyst).0)
     tab.type("Loss to the insurer", "20m")
     loss: List<Text> = [
       "Borne by | Ada",
@@ -146,8 +135,7 @@ test "a notice shows the premiums that moved, apart from the loss" with scenario
   play(() => {
     sample = priced_year()
     sample.revise("Ada", 20)
-    tab = invited("pat", works_for: sample.alder()).0
-      .open_tab("/programs/{sample.id}/statements/{sample.alder()}")
+    tab = open_statement(sample, sample.alder())
     expect tab.texts(css("summary"))[..2] == [
       "You owe $1,250,000 less. You're due the same in reinstatement premiums. What you're due for Bea has changed as a result.",
       "You owe $5,000,000 more. You're due $250,000 more in reinstatement premiums.",
@@ -174,7 +162,7 @@ test "the history gives a layer's old and new terms, even once it has no premium
       layer.is_pro_rata = true
     })
 
-    tab = sample.lead.open_tab("/programs/{sample.id}?tab=history")
+    tab = open_history(sample)
     expect tab.texts(css(".facts li"))[..9] == [
       "Premium: $5m → None", "Rates: 100% → 100% then 50%", "Pro rata as to time: No → Yes",
       "Premium: $4m → $5m",
@@ -202,7 +190,7 @@ test "when a premium goes or comes, the history leaves out the terms that stayed
       layer.rates = [50]
     })
 
-    tab = sample.lead.open_tab("/programs/{sample.id}?tab=history")
+    tab = open_history(sample)
     expect wording_at(tab, 1) == ["First was changed", "Premium: $4m → None"]
     expect wording_at(tab, 0) == ["First was changed", "Premium: None → $4m", "Rates: 100% → 50%"]
   })
@@ -217,7 +205,7 @@ test "a date outside the year is previewed, and then refused" with scenarios, te
       layer.annual_limit = millions(70)
     })
 
-    tab = sample.lead.open_tab("/programs/{sample.id}/storms/{sample.storm("Ada").id}")
+    tab = open_storm(sample, "Ada")
     tab.type("Date", date)
     expect table_in(tab, "If you save this: reinstatement premiums")[1].ends_with(figures)
     tab.click("Save revision")

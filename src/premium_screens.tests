@@ -10,13 +10,7 @@ import ./main { play }
 import ./people { invited }
 import ./programs
 import ./samples { Sample, harbor_wind, millions, priced_year }
-import ./screens { shows_premiums, table_in }
-
-fn open_statement(sample: Sample, reinsurer_id: Text) -> BrowserTab {
-  tab = invited("pat", works_for: reinsurer_id).0.open_tab("/")
-  tab.click(sample.program().details.title())
-  tab
-}
+import ./screens { download, open_layers, open_statement, open_storm, shows_premiums, table_in }
 
 test "a participant reads its terms, its reinstatement premiums and its net"
     with scenarios, test_tabs {
@@ -33,8 +27,7 @@ test "a participant reads its terms, its reinstatement premiums and its net"
       "Total | $8,750,000 | $8,750,000 | $1,000,000 | $7,750,000",
     ]
 
-    tab.click("Download")
-    expect tab.downloads()[0].text().replace("\r", "").trim().lines()[1..] == [
+    expect download(tab)[1..] == [
       "Alder Re,Ada,2025-08-01,First,25.0000,3750000,USD,750000,3000000",
       "Alder Re,Bea,2025-09-01,First,25.0000,5000000,USD,250000,4750000",
     ]
@@ -129,7 +122,7 @@ test "a storm's screen shows what's bought back, and who is due the charge"
     with scenarios, test_tabs {
   play(() => {
     sample = priced_year()
-    tab = sample.lead.open_tab("/programs/{sample.id}/storms/{sample.storm("Bea").id}")
+    tab = open_storm(sample, "Bea")
     expect table_in(tab, "Charges") == [
       "Layer | Bought back | Charge for the whole layer | Due to reinsurers",
       "First | $5,000,000 | $1,000,000 | $750,000",
@@ -156,7 +149,7 @@ test "an analyst sees each layer's terms" with scenarios, test_tabs {
       layer.is_pro_rata = true
     })
 
-    tab = invited("ann", :analyst).0.open_tab("/programs/{sample.id}?tab=layers")
+    tab = open_layers(sample, reader: invited("ann", :analyst).0)
     expect tab.texts(css(".layer hgroup > :last-child"))
       == ["No premium", "Premium of $4m, reinstated at 100% then 50%, pro rata as to time"]
   })

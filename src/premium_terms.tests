@@ -3,14 +3,14 @@ import test_tabs { BrowserTab, css }
 import server/scenarios { kill, start }
 import ../share/layer_form { LayerForm }
 import ../share/reinstatement { Reinstatement }
-import ./history
-import ./main { play }
+import ./main { play, restart }
 import ./samples { Sample, millions, priced_year, typed_layer }
+import ./screens { open_layers }
 
 const too_dear = "Buying cover back can't cost more than the cover."
 
 fn edit_first(sample: Sample) -> BrowserTab {
-  tab = sample.lead.open_tab("/programs/{sample.id}?tab=layers")
+  tab = open_layers(sample)
   tab.click("Edit First")
   tab
 }
@@ -21,7 +21,7 @@ test "a new layer has no premium and one rate of 100%, and isn't pro rata"
     with scenarios, test_tabs {
   play(() => {
     sample = priced_year()
-    tab = sample.lead.open_tab("/programs/{sample.id}?tab=layers")
+    tab = open_layers(sample)
     tab.click("Add a layer")
     expect tab.value("Premium") == "" and tab.value("Rate 1 (%)") == "100"
     expect tab.is_disabled("Remove the last rate")
@@ -42,8 +42,7 @@ test "a lead sets a layer's terms, and takes them off again" with scenarios, tes
     tab.type("Rate 2 (%)", "200")
     tab.click("Pro rata as to time")
     tab.click("Save layer")
-    kill()
-    start([])
+    restart()
     expect first_terms(sample)
       == Reinstatement { premium: 10_000_000, rates: [100, 200], is_pro_rata: true }
 
@@ -72,7 +71,7 @@ test "terms that make no sense are refused, and nothing is saved" with scenarios
     tab.click("Save layer")
     expect tab.texts(css("dialog .field-error")) == [reason]
     expect sample.program() == saved
-    expect sample.lead.send(Server.history.latest(sample.id, none, 9)).newest.size == 2
+    expect sample.history().size == 2
   })
 }
 

@@ -10,7 +10,7 @@ import ./main { play }
 import ./people { invited }
 import ./reinsurers
 import ./samples { Sample, harbor_wind, millions, priced_year, set_up, typed_layer }
-import ./screens { table_in }
+import ./screens { open_statement, open_storm, table_in }
 
 // The first column stays put while the others scroll under it, so each of those has to fit in the
 // room that it leaves. On a card, nothing scrolls.
@@ -55,8 +55,7 @@ test "a statement's amounts can be read beside a note that names five layers"
   set_time_limit(2m)
   play(() => {
     sample = spent_year()
-    tab = invited("pat", works_for: sample.alder()).0
-      .open_tab("/programs/{sample.id}/statements/{sample.alder()}")
+    tab = open_statement(sample, sample.alder())
     for width in [360, 820, 1024, 1280, 1920] {
       tab.resize(width, 800)
       expect_readable(tab)
@@ -76,8 +75,7 @@ test "the preview's premiums can be read beside a long reinsurer's name" with sc
     name = "Lloyd's Syndicate 2003 (AXA XL Underwriting Agencies Limited)"
     _ = sample.lead.send(Server.reinsurers.rename(sample.boreal(), Edit.of("Boreal", name)))
     sample.revise_to(Storm { ..sample.storm("Bea"), name: "Hurricane Milton" })
-    tab = invited("ann", :analyst).0
-      .open_tab("/programs/{sample.id}/storms/{sample.storm("Ada").id}")
+    tab = open_storm(sample, "Ada", reader: invited("ann", :analyst).0)
     tab.resize(1024, 800)
     tab.type("Loss to the insurer", "20m")
     expect_readable(tab)

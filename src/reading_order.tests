@@ -5,9 +5,9 @@ import test_tabs { BrowserTab, css }
 import server/scenarios
 import ../share/storms { Storm }
 import ./main { play }
-import ./people { invited }
 import ./reinsurers
 import ./samples { priced_year, typed_layer }
+import ./screens { open_history, open_statement }
 
 // The lines of the entry at `position`, each with its parts as they're drawn from left to right.
 // A part that's torn apart would have another inside its box.
@@ -41,9 +41,8 @@ test "a rename and a rise read from old to new beside a Hebrew or an Arabic name
       layer.shares[0].percent = 30
     })
 
-    notices = invited("pat", works_for: sample.alder()).0
-      .open_tab("/programs/{sample.id}/statements/{sample.alder()}")
-    for tab in [notices, sample.lead.open_tab("/programs/{sample.id}?tab=history")] {
+    notices = open_statement(sample, sample.alder())
+    for tab in [notices, open_history(sample)] {
       expect drawn_at(tab, 0) == [["Name", ":", was, "→", now], [name, ":", "25%", "→", "30%"]]
     }
   })

@@ -7,14 +7,17 @@ import ../share/layer_form { LayerForm }
 import ../share/layers { Share }
 import ../share/money { Currency, Percent }
 import ../share/program { Details, Program, gulf_wind }
+import ../share/statement { Statement }
 import ../share/storms { Storm }
 import ../share/typed_amount { TypedAmount }
 import ../share/year { day }
 import ./account { signed_in }
-import ./reinsurers
-import ./programs
-import ./layer_terms
 import ./estimates
+import ./history { Entry }
+import ./layer_terms
+import ./programs
+import ./reinsurers
+import ./statements { Update }
 
 // A program, the lead who set it up, and the reinsurers that were added for it.
 pub data Sample { lead: TestClient, id: Text, reinsurer_ids: List<Text> }
@@ -134,12 +137,31 @@ pub fn revision_to(seen: Storm, loss: Int) -> Edit<Revision> {
   Edit.of(Revision(seen), Revision(Storm { ..seen, loss: millions(loss).amount }))
 }
 
-// ## Reading a program
+// ## Reading a program, as its lead unless there's a `reader`
 
 pub fn Sample.program(self) -> Program { @lead.send(Server.programs.get(@id)) }
 
 pub fn Sample.storm(self, name: Str) -> Storm {
   @program().storms.first_where(storm => storm.name == name) else panic("there's no such storm")
+}
+
+// The newest comes first. With a `storm_id`, this is that storm's own history.
+pub fn Sample.history(self, storm_id: Text? = none) -> List<Entry> {
+  @lead.send(Server.history.latest(@id, storm_id, 99)).newest
+}
+
+pub fn Sample.statement(self, reinsurer_id: Str, reader: TestClient? = none) -> Statement {
+  (reader else @lead).send(Server.statements.get(reinsurer_id, @id)).statement
+}
+
+// The newest comes first.
+pub fn Sample.notices(
+  self,
+  reinsurer_id: Str,
+  reader: TestClient? = none,
+  count: Size = 99,
+) -> List<Update> {
+  (reader else @lead).send(Server.statements.updates(reinsurer_id, @id, count))
 }
 
 // ## Changing it, as its lead

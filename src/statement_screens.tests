@@ -1,11 +1,11 @@
 // Scenes of the screens that show what each reinsurer owes.
 import test_tabs { css }
 import server/scenarios { kill, start, wait }
-import ./main { play }
+import ./main { play, restart }
 import ./people { invited }
-import ./samples { sample_program, sample_year }
-import ./screens { table_in }
 import ./reinsurers
+import ./samples { sample_program, sample_year }
+import ./screens { download, open_statement, table_in }
 
 test "a participant reads what it owes for each storm and layer" with scenarios, test_tabs {
   play(() => {
@@ -45,10 +45,8 @@ test "a participant watches a revision of an early storm change its share of lat
     with scenarios, test_tabs {
   play(() => {
     sample = sample_year()
-    tab = invited("pat", works_for: sample.alder()).0
-      .open_tab("/programs/{sample.id}/statements/{sample.alder()}")
-    kill()
-    start([])
+    tab = open_statement(sample, sample.alder())
+    restart()
     sample.revise("Ada", 15)
     wait(1m)
     expect tab.texts(css("summary")) == [
@@ -72,7 +70,7 @@ test "a participant's earlier changes are shown twenty at a time" with scenarios
   play(() => {
     sample = sample_year()
     for loss in 11..=28 { sample.revise("Ada", loss) }
-    tab = sample.lead.open_tab("/programs/{sample.id}/statements/{sample.alder()}")
+    tab = open_statement(sample, sample.alder())
     expect tab.count(css(".timeline h3")) == 20
     tab.click("Show earlier changes")
     expect tab.count(css(".timeline h3")) == 21 and not tab.is_visible("Show earlier changes")
@@ -83,8 +81,7 @@ test "a participant with nothing to see is told why" with scenarios, test_tabs {
   play(() => {
     sample = sample_program()
     expect invited("sam").0.open_tab("/").has_text(css("main"), "which reinsurer you work for")
-    tab = invited("pat", works_for: sample.alder()).0
-      .open_tab("/programs/{sample.id}/statements/{sample.alder()}")
+    tab = open_statement(sample, sample.alder())
     expect tab.is_visible("No storm has reached your layers.")
       and tab.is_visible("Nothing has been owed yet.")
     expect tab.texts(css(".stats dd")) == ["$0", "$18,000,000", "0"]
@@ -136,21 +133,16 @@ test "a participant downloads its own amounts, and an analyst everyone's"
       "Alder Re,Bo,2026-09-01,Lower,60.0000,9000000,USD,0,9000000",
     ]
 
-    tab = invited("pat", works_for: sample.alder()).0
-      .open_tab("/programs/{sample.id}/statements/{sample.alder()}")
-    tab.click("Download")
-    expect tab.downloads()[0].text().replace("\r", "").trim() == own_rows.join("\n")
+    tab = open_statement(sample, sample.alder())
+    expect download(tab) == own_rows
 
     office = sample.lead.open_tab("/programs/{sample.id}?tab=participants")
-    office.click("Download")
-    expect office.downloads()[0].text().replace("\r", "").trim()
-      == (
-        own_rows + [
-          "Boreal Re,Ada,2026-08-01,Lower,30.0000,4500000,USD,0,4500000",
-          "Boreal Re,Bo,2026-09-01,Lower,30.0000,4500000,USD,0,4500000",
-          "Boreal Re,Bo,2026-09-01,Upper,100.0000,5000000,USD,0,5000000",
-          "Boreal Re,Cy,2026-10-01,Upper,100.0000,45000000,USD,0,45000000",
-        ]
-      ).join("\n")
+    expect download(office)
+      == own_rows + [
+        "Boreal Re,Ada,2026-08-01,Lower,30.0000,4500000,USD,0,4500000",
+        "Boreal Re,Bo,2026-09-01,Lower,30.0000,4500000,USD,0,4500000",
+        "Boreal Re,Bo,2026-09-01,Upper,100.0000,5000000,USD,0,5000000",
+        "Boreal Re,Cy,2026-10-01,Upper,100.0000,45000000,USD,0,45000000",
+      ]
   })
 }

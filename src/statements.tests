@@ -12,16 +12,13 @@ test "a participant can read their own statement, and nothing else about the pro
   play(() => {
     sample = sample_year()
     (pat, _) = invited("pat", works_for: sample.alder())
-    own = pat.send(Server.statements.get(sample.alder(), sample.id)).statement
+    own = sample.statement(sample.alder(), reader: pat)
     expect own.owed() == 18_000_000 and own.stakes.map(it => it.name) == ["Lower"]
 
-    expect pat.send(Server.statements.get(sample.boreal(), sample.id)) fails e
-      and e.kind is :not_found
-    expect pat.send(Server.statements.updates(sample.boreal(), sample.id, 9)) fails e
-      and e.kind is :not_found
+    expect sample.statement(sample.boreal(), reader: pat) fails e and e.kind is :not_found
+    expect sample.notices(sample.boreal(), reader: pat) fails e and e.kind is :not_found
     expect pat.send(Server.programs.get(sample.id)) fails e and e.kind is :forbidden
-    expect anonymous().send(Server.statements.get(sample.alder(), sample.id)) fails e
-      and e.kind is :signed_out
+    expect sample.statement(sample.alder(), reader: anonymous()) fails e and e.kind is :signed_out
   })
 }
 
@@ -46,8 +43,7 @@ test "one program's storms use up none of another's cover" with scenarios {
     second = first.copy_to(details)
     second.enter("Ada", "2026-07-01", 20)
     for (sample, owed) in [(first, 18_000_000), (second, 6_000_000)] {
-      expect sample.lead.send(Server.statements.get(sample.alder(), sample.id)).statement.owed()
-        == owed
+      expect sample.statement(sample.alder()).owed() == owed
     }
   })
 }
@@ -59,10 +55,8 @@ test "a participant who moves to another reinsurer loses the old one's statement
     move =
       Edit.of(Access { reinsurer_id: sample.alder() }, Access { reinsurer_id: sample.boreal() })
     _ = sample.lead.send(Server.people.set_access(id, move))
-    expect pat.send(Server.statements.get(sample.alder(), sample.id)) fails e
-      and e.kind is :not_found
-    expect pat.send(Server.statements.get(sample.boreal(), sample.id)).statement.owed()
-      == 59_000_000
+    expect sample.statement(sample.alder(), reader: pat) fails e and e.kind is :not_found
+    expect sample.statement(sample.boreal(), reader: pat).owed() == 59_000_000
   })
 }
 
@@ -72,8 +66,8 @@ test "a reinsurer that's taken off a program still sees that it now owes nothing
     sample = sample_year()
     (pat, _) = invited("pat", works_for: sample.alder())
     sample.change_layer(0, layer => { _ = layer.shares.remove(0) })
-    expect pat.send(Server.statements.get(sample.alder(), sample.id)).statement.stakes.is_empty()
-    latest = pat.send(Server.statements.updates(sample.alder(), sample.id, 1))
+    expect sample.statement(sample.alder(), reader: pat).stakes.is_empty()
+    latest = sample.notices(sample.alder(), reader: pat, count: 1)
     expect latest.map(it => it.headline) == ["Lower was changed"]
     expect latest[0].layer == some(:left("Lower", 60))
     expect latest[0].shifts.map(it => (it.before, it.after, it.is_knock_on))
@@ -94,9 +88,9 @@ test "after each kind of change, a reinsurer's updates add up to what it owes" w
       }
 
       for id in [sample.alder(), sample.boreal()] {
-        told = sample.lead.send(Server.statements.updates(id, sample.id, 99))
+        told = sample.notices(id)
         expect told.sum(update => update.shifts.sum(it => it.amount()))
-          == sample.lead.send(Server.statements.get(id, sample.id)).statement.owed()
+          == sample.statement(id).owed()
       }
     }
   })

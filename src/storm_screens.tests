@@ -6,18 +6,12 @@ import ../share/year { day }
 import ./main { play }
 import ./people { invited }
 import ./samples { Sample, sample_year }
-import ./screens { table_in }
-
-fn open_storm(sample: Sample, analyst: TestClient, name: Str) -> BrowserTab {
-  tab = analyst.open_tab("/programs/{sample.id}")
-  tab.click(name)
-  tab
-}
+import ./screens { open_storm, table_in }
 
 test "a storm's loss is divided into rows that add up to it" with scenarios, test_tabs {
   play(() => {
     sample = sample_year()
-    tab = open_storm(sample, sample.lead, "Bo")
+    tab = open_storm(sample, "Bo")
     expect tab.is_visible("Sep 1, 2026 · Estimated at $45,000,000 · Revision 1")
     expect table_in(tab, "Who bears it") == [
       "Borne by | Lower | Upper | Total",
@@ -35,7 +29,7 @@ test "an analyst sees what a revision would do, and saving it does just that"
     with scenarios, test_tabs {
   play(() => {
     sample = sample_year()
-    tab = open_storm(sample, invited("ann", :analyst).0, "Ada")
+    tab = open_storm(sample, "Ada", reader: invited("ann", :analyst).0)
     tab.type("Loss to the insurer", "15m")
     tab.type("Note for the other analysts", "The adjusters have reported.")
     effect: List<Text> = [
@@ -58,8 +52,7 @@ test "an analyst sees what a revision would do, and saving it does just that"
     expect tab.is_visible("Aug 1, 2026 · Estimated at $16,000,000 · Revision 3")
 
     // Ada's second revision takes cover from Cy alone.
-    expect open_storm(sample, sample.lead, "Bo").texts(css("h3"))
-      == ["Ada was revised", "Bo was entered"]
+    expect open_storm(sample, "Bo").texts(css("h3")) == ["Ada was revised", "Bo was entered"]
   })
 }
 
@@ -80,7 +73,7 @@ test "an analyst who is typing is shown a colleague's revision before theirs is 
     with scenarios, test_tabs {
   play(() => {
     sample = sample_year()
-    tab = open_storm(sample, invited("ann", :analyst).0, "Ada")
+    tab = open_storm(sample, "Ada", reader: invited("ann", :analyst).0)
     tab.type("Loss to the insurer", "15m")
     sample.revise("Ada", 28)
     wait(5s)
@@ -95,7 +88,7 @@ test "an analyst who is typing is shown a colleague's revision before theirs is 
 test "a colleague's change to another field stops a revision once too" with scenarios, test_tabs {
   play(() => {
     sample = sample_year()
-    tab = open_storm(sample, invited("ann", :analyst).0, "Ada")
+    tab = open_storm(sample, "Ada", reader: invited("ann", :analyst).0)
     tab.type("Date", "2026-08-02")
     sample.revise("Ada", 28)
     wait(5s)
@@ -110,7 +103,7 @@ test "a form that was left open isn't saved over a change that came and went"
     with scenarios, test_tabs {
   play(() => {
     sample = sample_year()
-    tab = open_storm(sample, invited("ann", :analyst).0, "Ada")
+    tab = open_storm(sample, "Ada", reader: invited("ann", :analyst).0)
     tab.type("Loss to the insurer", "15m")
     tab.hide()
     sample.revise("Ada", 28)
@@ -126,7 +119,7 @@ test "a form that was left open isn't saved over a change that came and went"
 test "reloading doesn't let an outdated revision through" with scenarios, test_tabs {
   play(() => {
     sample = sample_year()
-    tab = open_storm(sample, invited("ann", :analyst).0, "Ada")
+    tab = open_storm(sample, "Ada", reader: invited("ann", :analyst).0)
     tab.type("Date", "2026-09-15")
     tab.type("Note for the other analysts", "At 25m this hardly matters.")
     sample.revise("Ada", 95)
@@ -146,7 +139,7 @@ test "a revision is saved just if the storm hasn't changed since it was begun, a
   (detour, meddling, types_date) = (each(Detour.all), each(Meddling.all), each(false, true))
   play(() => {
     (sample, (ann, _)) = (sample_year(), invited("ann", :analyst))
-    var tab = open_storm(sample, ann, "Ada")
+    var tab = open_storm(sample, "Ada", reader: ann)
     seen = sample.storm("Ada")
     if types_date { tab.type("Date", "2026-09-15") } else { tab.type("Loss to the insurer", "15m") }
     tab.type("Note for the other analysts", "A first look")
@@ -207,7 +200,7 @@ fn meddle(sample: Sample, meddling: Meddling) {
 test "a revision that's overtaken on its way to the server is refused" with scenarios, test_tabs {
   play(() => {
     sample = sample_year()
-    tab = open_storm(sample, invited("ann", :analyst).0, "Ada")
+    tab = open_storm(sample, "Ada", reader: invited("ann", :analyst).0)
     tab.type("Loss to the insurer", "15m")
     tab.set_network(:late_request(2s))
     tab.click("Save revision")
@@ -221,7 +214,7 @@ test "a revision that's overtaken on its way to the server is refused" with scen
 test "a storm that's withdrawn frees its cover, until it's restored" with scenarios, test_tabs {
   play(() => {
     sample = sample_year()
-    tab = open_storm(sample, sample.lead, "Ada")
+    tab = open_storm(sample, "Ada")
     tab.click("Withdraw")
     tab.click("Withdraw it")
     expect not tab.is_visible("Save revision")

@@ -11,9 +11,8 @@ import ../share/statement { Due }
 import ../share/typed_amount { TypedAmount }
 import ../share/year { day }
 import ./estimates
-import ./main { play }
+import ./main { play, restart }
 import ./samples { Sample, millions, sample_program }
-import ./statements
 
 // With so few days, storms often share one. The losses aren't round, so that rounding shows.
 type Day = Int where 1 <= it <= 3
@@ -177,15 +176,12 @@ fn take_step(sample: Sample, edit model: Model, step: Step) {
 
       model.lower_price = price
     }
-    :restart => {
-      kill()
-      start([])
-    }
+    :restart => restart()
   }
 }
 
 fn on_statement(sample: Sample, reinsurer_id: Str, figure: fn(Due) -> Int) -> Map<Text, Int> {
-  own = sample.lead.send(Server.statements.get(reinsurer_id, sample.id)).statement
+  own = sample.statement(reinsurer_id)
   var amounts = Map<Text, Int>()
   for i, event in own.events {
     amount = own.stakes.sum(stake => figure(stake.dues[i]))
@@ -222,7 +218,7 @@ test "statements and notices agree with a plain model, after any run of changes"
           )
           .filter(((_, old_amounts, new_amounts)) => old_amounts != new_amounts)
         if not shifts.is_empty() { notice_counts[reinsurer] += 1 }
-        told = sample.lead.send(Server.statements.updates(id, sample.id, 99))
+        told = sample.notices(id)
         expect told.size == notice_counts[reinsurer]
         if shifts.is_empty() { continue }
         (old_lower, new_lower) = (before.lower(reinsurer), model.lower(reinsurer))
