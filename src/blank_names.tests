@@ -5,7 +5,7 @@ import ./main { play }
 import ./reinsurers
 import ./samples { harbor_program, typed_layer }
 
-const unseen = "\u{200b}"
+pub const unseen = "\u{200b}"
 const refusal = "Enter a name of up to 80 characters."
 
 test "a storm, a layer or a reinsurer can't be named a zero-width space" with scenarios {

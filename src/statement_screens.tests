@@ -1,6 +1,9 @@
 // Scenes of the screens that show what each reinsurer owes.
 import test_tabs { css }
 import server/scenarios { kill, start, wait }
+import ../share/layers { Layer, Share }
+import ../share/reinstatement { Reinstatement }
+import ../share/storms { Storm }
 import ./main { play, restart }
 import ./people { invited }
 import ./reinsurers
