@@ -3,13 +3,13 @@ import calls { Edit }
 import test_tabs { BrowserTab, css }
 import server/scenarios
 import ../share/layers { Layer }
-import ../share/program { Details, Program }
+import ../share/program { Details, Program, gulf_wind }
 import ../share/reinstatement { Reinstatement }
 import ./home
 import ./main { play }
 import ./people { invited }
 import ./programs
-import ./samples { Sample, harbor_program, harbor_wind, priced_year }
+import ./samples { Sample, harbor_program, harbor_wind, millions, priced_year, sample_program }
 import ./statements
 
 // Fills in the form for a new program, to start with the sample's layers.
@@ -27,6 +27,16 @@ fn begin_copy(sample: Sample, insurer: Str) -> BrowserTab {
 fn all_programs(sample: Sample) -> List<Program> {
   :analyst(all) = sample.lead.send(Server.home.get()) else panic("a lead is an analyst")
   all
+}
+
+test "a renewal starts with last year's layers, and changing it leaves those alone" with scenarios {
+  play(() => {
+    sample = sample_program()
+    renewal = sample.copy_to(gulf_wind("2027-06-01"))
+    expect renewal.program().layers == sample.program().layers
+    renewal.change_layer(0, layer => { layer.bottom = millions(15) })
+    expect sample.program().layers[0].bottom == 10_000_000
+  })
 }
 
 test "a yen program is renewed in yen, and in no other currency" with scenarios, test_tabs {

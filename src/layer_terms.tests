@@ -1,3 +1,5 @@
+// A program's list of layers, and the changes to them that the server refuses. layer_form.tests has
+// the form, and layer_changes.tests what a change then says in the history and in notices.
 import test_tabs { css, role }
 import server/scenarios
 import ../share/program { gulf_wind }
@@ -19,6 +21,21 @@ test "layers are listed from the top, with their terms and participants" with sc
   })
 }
 
+test "an analyst sees each layer's terms" with scenarios, test_tabs {
+  play(() => {
+    sample = priced_year()
+    sample.change_layer(1, layer => { layer.premium = none })
+    sample.change_layer(0, layer => {
+      layer.rates = [100, 50]
+      layer.is_pro_rata = true
+    })
+
+    tab = open_layers(sample, reader: invited("ann", :analyst).0)
+    expect tab.texts(css(".layer hgroup > :last-child"))
+      == ["No premium", "Premium of $4m, reinstated at 100% then 50%, pro rata as to time"]
+  })
+}
+
 test "the most for one storm is cut by the annual limit, but not by this year's storms"
     with scenarios, test_tabs {
   play(() => {
@@ -33,65 +50,7 @@ test "the most for one storm is cut by the annual limit, but not by this year's 
   })
 }
 
-test "a lead adds a layer, changes its participants and removes it" with scenarios, test_tabs {
-  play(() => {
-    sample = sample_program()
-    tab = open_layers(sample)
-    tab.click("Add a layer")
-    expect tab.value("Name") == "Layer 3" and tab.value("Starts at") == "90,000,000"
-    tab.type("Ends at", "1.2bn")
-    tab.type("Most in a year", "lots")
-    tab.type("Add a participant", "ald")
-    tab.click(role(:option, "Alder Re"))
-    tab.type("Alder Re's share", "12.5")
-    expect tab.is_visible("12.5% is placed. The insurer keeps the other 87.5%.")
-    tab.click("Save layer")
-    expect tab.has_text(css("dialog .field-error"), "such as 45m")
-    tab.type("Most in a year", "500m")
-    tab.click("Save layer")
-    expect tab.is_visible("$90m to $1.2bn")
-
-    tab.click("Edit Layer 3")
-    tab.click("Remove Alder Re")
-    tab.click("Save layer")
-    expect sample.program().layers[2].shares.is_empty()
-    tab.click("Remove Layer 3")
-    tab.click("Remove it")
-    expect tab.texts(css(".layer h2")) == ["Upper", "Lower"]
-  })
-}
-
-test "a stray Escape doesn't throw away a layer that's being typed" with scenarios, test_tabs {
-  play(() => {
-    sample = sample_program()
-    tab = open_layers(sample)
-    tab.click("Add a layer")
-    tab.type("Add a participant", "ald")
-    tab.click(role(:option, "Alder Re"))
-    tab.type("Alder Re's share", "12.5")
-    tab.press("escape")
-    expect tab.count(css(".share-fields > .row")) == 1
-    tab.click("Keep editing")
-    expect tab.value("Alder Re's share") == "12.5"
-  })
-}
-
-test "a click beside a dialog closes it, but asks first if something was typed"
-    with scenarios, test_tabs {
-  play(() => {
-    sample = sample_program()
-    tab = open_layers(sample)
-    for is_typed in [false, true] {
-      tab.click("Edit Lower")
-      if is_typed { tab.type("Ends at", "35m") }
-      tab.point_at(css("dialog"), -20.0, -20.0)
-      tab.pointer_down()
-      tab.pointer_up()
-      if is_typed { tab.click("Discard") }
-      expect tab.count(css("dialog")) == 0 and tab.is_visible("$10m to $30m")
-    }
-  })
-}
+// ## Refusals
 
 test "a layer that makes no sense is refused, with the reason" with scenarios {
   play(() => {
@@ -127,6 +86,34 @@ test "a layer that makes no sense is refused, with the reason" with scenarios {
   })
 }
 
+pub const too_dear = "Buying cover back can't cost more than the cover."
+
+test "a layer can't be narrower than its premium, whether it's new or changed" with scenarios {
+  play(() => {
+    sample = priced_year()
+    saved = sample.program()
+    expect sample
+      .post_layer_change(0, layer => { layer.top = millions(13) }).body
+      .contains(too_dear)
+    third = LayerForm { ..typed_layer("Third", 80, 83, 3), premium: millions(4) }
+    expect sample.add_layer(third) fails e and e.message == too_dear
+    expect sample.program() == saved
+  })
+}
+
+test "the server refuses rates that the form wouldn't send" with scenarios {
+  (rates, status) =
+    each(("[1,2,3,4,5]", 200), ("[1,2,3,4,5,6]", 400), ("[]", 400), ("[201]", 400), ("[12.5]", 400))
+  play(() => {
+    sample = priced_year()
+    third = `"name": "Third", "bottom": "80m", "top": "90m", "annual_limit": "20m", "shares": []`
+    terms = `"premium": "1m", "is_pro_rata": false, "rates": ` + rates
+    body = "\{\"program_id\": \"{sample.id}\", \"typed\": \{{third}, {terms}}}"
+    expect sample.lead.post("/_calls/layer_terms/add", body).status() == status
+    expect sample.program().layers.size == if status == 200 { 3 } else { 2 }
+  })
+}
+
 test "a layer isn't changed or removed from a screen that's out of date" with scenarios {
   play(() => {
     sample = sample_program()
@@ -154,12 +141,16 @@ test "an analyst can't change layers" with scenarios, test_tabs {
   })
 }
 
-test "a renewal starts with last year's layers, and changing it leaves those alone" with scenarios {
+test "an analyst can't change a premium" with scenarios {
   play(() => {
-    sample = sample_program()
-    renewal = sample.copy_to(gulf_wind("2027-06-01"))
-    expect renewal.program().layers == sample.program().layers
-    renewal.change_layer(0, layer => { layer.bottom = millions(15) })
-    expect sample.program().layers[0].bottom == 10_000_000
+    (sample, (ann, _)) = (priced_year(), invited("ann", :analyst))
+    saved = sample.program()
+    for layer in saved.layers {
+      change = Edit.of(LayerForm(layer), LayerForm { ..LayerForm(layer), premium: millions(5) })
+      expect ann.send(Server.layer_terms.update(sample.id, layer.id, change)) fails e
+        and e.kind is :forbidden
+    }
+
+    expect sample.program() == saved
   })
 }

@@ -5,7 +5,6 @@ import server/scenarios
 import ../share/layer_form { LayerForm }
 import ../share/storms { Storm }
 import ../share/year { day }
-import ./layer_terms
 import ./main { play }
 import ./people { invited }
 import ./samples { Sample, millions, priced_year }
@@ -55,20 +54,6 @@ test "a new premium is one entry, moves no loss, and tells just those whose prem
 
     sample.change_layer(1, layer => { layer.premium = millions(3) })
     expect notice_counts(sample) == [3, 3, 1] and sample.history().size == 4
-  })
-}
-
-test "an analyst can't change a premium" with scenarios {
-  play(() => {
-    (sample, (ann, _)) = (priced_year(), invited("ann", :analyst))
-    saved = sample.program()
-    for layer in saved.layers {
-      change = Edit.of(LayerForm(layer), LayerForm { ..LayerForm(layer), premium: millions(5) })
-      expect ann.send(Server.layer_terms.update(sample.id, layer.id, change)) fails e
-        and e.kind is :forbidden
-    }
-
-    expect sample.program() == saved
   })
 }
 

@@ -140,21 +140,6 @@ test "a storm's screen shows what's bought back, and who is due the charge"
   })
 }
 
-test "an analyst sees each layer's terms" with scenarios, test_tabs {
-  play(() => {
-    sample = priced_year()
-    sample.change_layer(1, layer => { layer.premium = none })
-    sample.change_layer(0, layer => {
-      layer.rates = [100, 50]
-      layer.is_pro_rata = true
-    })
-
-    tab = open_layers(sample, reader: invited("ann", :analyst).0)
-    expect tab.texts(css(".layer hgroup > :last-child"))
-      == ["No premium", "Premium of $4m, reinstated at 100% then 50%, pro rata as to time"]
-  })
-}
-
 test "the page and the server both get a very large charge exactly" with scenarios, test_tabs {
   play(() => {
     sample = priced_year()
