@@ -1,3 +1,4 @@
+// The history of a program, and of each storm. layer_changes.tests has what it says of a layer.
 import calls { Edit, Seen }
 import test_tabs { css }
 import server/scenarios { kill, start, wait }
@@ -98,27 +99,6 @@ test "the history shows how revising an early storm changed a later one" with sc
       "The insurer | +$300,000 | +$2,700,000 | +$3,000,000",
       "Change in loss | +$3,000,000 | – | +$3,000,000",
     ]
-  })
-}
-
-test "the history says how a layer's terms changed" with scenarios, test_tabs {
-  play(() => {
-    sample = sample_year()
-    sample.change_layer(0, layer => {
-      layer.annual_limit = millions(20)
-      _ = layer.shares.pop()
-    })
-
-    sample.remove_layer(1)
-    tab = open_history(sample)
-    expect tab.texts(css("h3"))[..2] == ["Upper was removed", "Lower was changed"]
-    expect tab.texts(css(".facts li"))[..5] == [
-      "Band: $40m to $90m", "Most in a year: $50m", "Boreal Re: 100%",
-      "Most in a year: $30m → $20m", "Boreal Re: 30% → 0%",
-    ]
-
-    expect tab.texts(css("summary"))[..2]
-      == ["Reinsurers owe $50,000,000 less.", "Reinsurers owe $15,000,000 less."]
   })
 }
 

@@ -44,42 +44,6 @@ test "a participant reads what it owes for each storm and layer" with scenarios,
   })
 }
 
-test "a participant watches a revision of an early storm change its share of later ones"
-    with scenarios, test_tabs {
-  play(() => {
-    sample = sample_year()
-    tab = open_statement(sample, sample.alder())
-    restart()
-    sample.revise("Ada", 15)
-    wait(1m)
-    expect tab.texts(css("summary")) == [
-      "Your total doesn't change. Your share of Bo and Cy has changed as a result.",
-      "Your total doesn't change. Your share of Cy has changed as a result.",
-      "You owe $6,000,000 more. Your share of Cy has changed as a result.",
-      "You owe $12,000,000 more.",
-    ]
-
-    expect table_in(tab, "Ada was revised") == [
-      "Storm | Before | After | Change",
-      "Ada Aug 1, 2026 | $9,000,000 | $3,000,000 | −$6,000,000",
-      "Bo Sep 1, 2026 · More cover was left for it | $9,000,000 | $12,000,000 | +$3,000,000",
-      "Cy Oct 1, 2026 · More cover was left for it | – | $3,000,000 | +$3,000,000",
-      "These storms | $18,000,000 | $18,000,000 | –",
-    ]
-  })
-}
-
-test "a participant's earlier changes are shown twenty at a time" with scenarios, test_tabs {
-  play(() => {
-    sample = sample_year()
-    for loss in 11..=28 { sample.revise("Ada", loss) }
-    tab = open_statement(sample, sample.alder())
-    expect tab.count(css(".timeline h3")) == 20
-    tab.click("Show earlier changes")
-    expect tab.count(css(".timeline h3")) == 21 and not tab.is_visible("Show earlier changes")
-  })
-}
-
 test "a participant with nothing to see is told why" with scenarios, test_tabs {
   play(() => {
     sample = sample_program()

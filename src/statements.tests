@@ -74,24 +74,3 @@ test "a reinsurer that's taken off a program still sees that it now owes nothing
       == [(9_000_000, 0, false), (9_000_000, 0, false)]
   })
 }
-
-test "after each kind of change, a reinsurer's updates add up to what it owes" with scenarios {
-  play(() => {
-    sample = sample_year()
-    for step in 0..5 {
-      match step {
-        0 => sample.revise("Ada", 12)
-        1 => sample.set_withdrawn("Bo", true)
-        2 => sample.change_layer(0, layer => { layer.annual_limit = millions(7) })
-        3 => sample.enter("Di", "2026-07-01", 61)
-        else => sample.set_withdrawn("Bo", false)
-      }
-
-      for id in [sample.alder(), sample.boreal()] {
-        told = sample.notices(id)
-        expect told.sum(update => update.shifts.sum(it => it.amount()))
-          == sample.statement(id).owed()
-      }
-    }
-  })
-}

@@ -5,7 +5,7 @@ import ../share/storms { Storm }
 import ../share/year { day }
 import ./main { play }
 import ./people { invited }
-import ./samples { Sample, sample_year }
+import ./samples { Sample, millions, priced_year, sample_year }
 import ./screens { open_storm, table_in }
 
 test "a storm's loss is divided into rows that add up to it" with scenarios, test_tabs {
@@ -66,6 +66,57 @@ test "a new storm's preview shows the cover that it would take from later ones"
     tab.type("Name", "Di")
     expect table_in(tab, "If you save this")[..2]
       == ["Borne by | Di | Bo | For the year", "Alder Re | +$6,000,000 | −$6,000,000 | –"]
+  })
+}
+
+test "the preview and the history show the premiums that move, apart from the loss"
+    with scenarios, test_tabs {
+  play(() => {
+    sample = priced_year()
+    tab = open_storm(sample, "Ada", reader: invited("ann", :analyst).0)
+    tab.type("Loss to the insurer", "20m")
+    loss: List<Text> = [
+      "Borne by | Ada",
+      "Alder Re | −$1,250,000",
+      "Boreal | −$2,500,000",
+      "The insurer | −$1,250,000",
+      "Change in loss | −$5,000,000",
+    ]
+    premiums: List<Text> = [
+      "Storm | Before | After | Change",
+      "Ada · Due to Alder Re Owes $3,750,000 → $2,500,000 | $750,000 | $500,000 | −$250,000",
+      "Ada · Due to Boreal Owes $7,500,000 → $5,000,000 | $1,500,000 | $1,000,000 | −$500,000",
+      "Ada · Paid by the insurer Keeps $13,750,000 → $12,500,000 | $2,250,000 | $1,500,000 | −$750,000",
+      "Bea · Due to Alder Re Knock-on effect · Owes $5,000,000, as before | $250,000 | $500,000 | +$250,000",
+      "Bea · Due to Boreal Knock-on effect · Owes $10,000,000, as before | $500,000 | $1,000,000 | +$500,000",
+      "Bea · Paid by the insurer Knock-on effect · Keeps $21,000,000, as before | $750,000 | $1,500,000 | +$750,000",
+    ]
+
+    expect table_in(tab, "If you save this") == loss
+    expect table_in(tab, "If you save this: reinstatement premiums") == premiums
+    tab.click("Save revision")
+    tab.visit("/programs/{sample.id}/storms/{sample.storm("Bea").id}")
+    expect table_in(tab, "Ada was revised") == loss
+    expect table_in(tab, "Ada was revised: reinstatement premiums") == premiums
+    expect tab.texts(css("summary"))[0]
+      == "Reinsurers owe $3,750,000 less. Reinstatement premiums come to the same in all. Those for Bea change as a result."
+  })
+}
+
+test "a date outside the year is previewed, and then refused" with scenarios, test_tabs {
+  (date, figures) = each(("1202-08-01", "$750,000 | +$435,617"), ("2026-08-01", "– | −$314,383"))
+  play(() => {
+    sample = priced_year()
+    sample.change_layer(0, layer => {
+      layer.is_pro_rata = true
+      layer.annual_limit = millions(70)
+    })
+
+    tab = open_storm(sample, "Ada")
+    tab.type("Date", date)
+    expect table_in(tab, "If you save this: reinstatement premiums")[1].ends_with(figures)
+    tab.click("Save revision")
+    expect tab.has_text(css("form"), "That date is outside the program's year")
   })
 }
 

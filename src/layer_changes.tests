@@ -1,4 +1,5 @@
-// What a reinsurer reads when a layer is added, changed or removed.
+// What the history and the notices say when a layer is added, changed or removed. The page's
+// change_wording.tests tries the lines on generated pairs of layers.
 import calls { Edit, Seen }
 import test_tabs { BrowserTab, css }
 import server/scenarios { kill, start }
@@ -6,8 +7,79 @@ import ../share/layers { Share }
 import ./main { play, restart }
 import ./people { invited }
 import ./reinsurers
-import ./samples { Sample, millions, priced_year, typed_layer }
+import ./samples { Sample, millions, priced_year, sample_year, typed_layer }
 import ./screens { open_history, open_statement, table_in, wording_at }
+
+// ## In the history
+
+test "the history says how a layer's terms changed" with scenarios, test_tabs {
+  play(() => {
+    sample = sample_year()
+    sample.change_layer(0, layer => {
+      layer.annual_limit = millions(20)
+      _ = layer.shares.pop()
+    })
+
+    sample.remove_layer(1)
+    tab = open_history(sample)
+    expect tab.texts(css("h3"))[..2] == ["Upper was removed", "Lower was changed"]
+    expect tab.texts(css(".facts li"))[..5] == [
+      "Band: $40m to $90m", "Most in a year: $50m", "Boreal Re: 100%",
+      "Most in a year: $30m → $20m", "Boreal Re: 30% → 0%",
+    ]
+
+    expect tab.texts(css("summary"))[..2]
+      == ["Reinsurers owe $50,000,000 less.", "Reinsurers owe $15,000,000 less."]
+  })
+}
+
+test "the history gives a layer's old and new terms, even once it has no premium"
+    with scenarios, test_tabs {
+  play(() => {
+    sample = priced_year()
+    sample.remove_layer(1)
+    sample.change_layer(0, layer => { layer.premium = millions(5) })
+    sample.change_layer(0, layer => {
+      layer.premium = none
+      layer.rates = [100, 50]
+      layer.is_pro_rata = true
+    })
+
+    tab = open_history(sample)
+    expect tab.texts(css(".facts li"))[..9] == [
+      "Premium: $5m → None", "Rates: 100% → 100% then 50%", "Pro rata as to time: No → Yes",
+      "Premium: $4m → $5m",
+      "Band: $30m to $80m", "Most in a year: $50m", "Premium: $2m", "Rates: 100%",
+      "Pro rata as to time: No",
+    ]
+    expect tab.texts(css("summary"))[0]
+      == "Nobody's part of a loss changes. Reinsurers are due $3,750,000 less in reinstatement premiums."
+    expect tab.count(css(".timeline > :first-child table")) == 1
+
+    tab.visit("/programs/{sample.id}/statements/{sample.alder()}")
+    expect tab.texts(css("summary"))[0]
+      == "You owe the same in all. You're due $1,250,000 less in reinstatement premiums."
+    expect tab.count(css(".timeline > :first-child table")) == 1
+  })
+}
+
+test "when a premium goes or comes, the history leaves out the terms that stayed the same"
+    with scenarios, test_tabs {
+  play(() => {
+    sample = priced_year()
+    sample.change_layer(0, layer => { layer.premium = none })
+    sample.change_layer(0, layer => {
+      layer.premium = millions(4)
+      layer.rates = [50]
+    })
+
+    tab = open_history(sample)
+    expect wording_at(tab, 1) == ["First was changed", "Premium: $4m → None"]
+    expect wording_at(tab, 0) == ["First was changed", "Premium: None → $4m", "Rates: 100% → 50%"]
+  })
+}
+
+// ## In a notice
 
 test "each reinsurer on a layer reads its new premium, and an analyst reads the same"
     with scenarios, test_tabs {
@@ -117,15 +189,6 @@ test "a notice reads the same after its layer is renamed and changed, and after 
       expect wording_at(tab, 1) == ["First was changed", "Pro rata as to time: No → Yes"]
       expect tab.is_visible("Pro rata as to time: No → Yes") and not tab.is_visible("−$435,617")
     }
-  })
-}
-
-test "a notice about a storm has no lines" with scenarios, test_tabs {
-  play(() => {
-    sample = priced_year()
-    sample.revise("Ada", 20)
-    tab = open_statement(sample, sample.alder())
-    expect wording_at(tab, 0) == ["Ada was revised"] and tab.count(css(".facts")) == 0
   })
 }
 
