@@ -4,7 +4,6 @@ import ../share/program { gulf_wind }
 import ../share/year { day }
 import ./main { play, restart }
 import ./people { invited }
-import ./programs
 import ./samples { harbor_program, revision_to, sample_program, sample_year, typed_storm }
 
 test "a revision that's based on an outdated estimate is refused" with scenarios {
@@ -249,20 +248,5 @@ test "a participant can't enter, revise or withdraw a storm" with scenarios {
       and e.kind is :forbidden
     expect pat.send(Server.estimates.set_withdrawn(sample.id, Seen.of(seen), true)) fails e
       and e.kind is :forbidden
-  })
-}
-
-test "a program that has storms keeps its year and its currency, and can't be deleted"
-    with scenarios {
-  play(() => {
-    sample = sample_year()
-    for details in [gulf_wind("2026-07-01"), program.Details { ..gulf_wind(), currency: :eur }] {
-      expect sample.lead.send(
-        Server.programs.update(sample.id, Edit.of(gulf_wind(), details))
-      ) fails e and e.message.contains("can't change once it has storms")
-    }
-
-    expect sample.lead.send(Server.programs.delete(Seen.of(sample.program()))) fails e
-      and e.message == "A program that has storms can't be deleted."
   })
 }

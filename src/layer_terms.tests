@@ -2,7 +2,6 @@
 // the form, and layer_changes.tests what a change then says in the history and in notices.
 import test_tabs { css, role }
 import server/scenarios
-import ../share/program { gulf_wind }
 import ./main { play }
 import ./people { invited }
 import ./samples { millions, priced_year, sample_program, typed_layer }

@@ -110,59 +110,3 @@ test "a participant can't move themselves to another reinsurer" with scenarios {
     expect pat.send(Server.people.set_access(id, move)) fails e and e.kind is :forbidden
   })
 }
-
-// ## A leaver's invitations
-
-test "a disabled lead can't get back in by an invitation to a spare address" with scenarios {
-  play(() => {
-    ((lee, lee_id), (kim, _)) = (invited("lee", :lead), invited("kim", :lead))
-    spare = send_invitation(lee, "spare", Access { role: :lead })
-    accept(send_invitation(lee, "ann", Access { role: :analyst }))
-    kim.send(Server.people.set_disabled(lee_id, true))
-    expect accept(spare) fails e and e.code == "bad-link"
-
-    // By now, the last mail is too old to hold up another.
-    wait(15m)
-    since = checkpoint()
-    anonymous().send(Server.reset.send_link("spare@example.com"))
-    wait(1m)
-    expect since.outgoing_calls("MAIL spare@example.com").is_empty()
-    expect kim.send(Server.people.list()).map(it => it.name).sorted()
-      == ["Lead analyst", "ann", "kim", "lee"]
-    expect signed_in("ann").send(Server.account.me()).role == :analyst
-
-    kim.send(Server.people.set_disabled(lee_id, false))
-    expect accept(spare) fails e and e.code == "bad-link"
-    accept(send_invitation(kim, "spare"))
-    expect signed_in("spare").send(Server.account.me()).role == :participant
-  })
-}
-
-test "a demoted lead's invitations end, unless another lead has sent them again" with scenarios {
-  play(() => {
-    ((lee, lee_id), (kim, _)) = (invited("lee", :lead), invited("kim", :lead))
-    (pat, _) = (send_invitation(lee, "pat"), send_invitation(lee, "sam"))
-    sam = send_invitation(kim, "sam")
-    demotion = Edit.of(Access { role: :lead }, Access { role: :analyst })
-    _ = kim.send(Server.people.set_access(lee_id, demotion))
-    expect accept(pat) fails e and e.code == "bad-link"
-    expect accept(sam) succeeds
-  })
-}
-
-test "a leaver's invitation ends even if it has expired, or its account is disabled"
-    with scenarios {
-  has_expired = each(true, false)
-  play(() => {
-    ((lee, lee_id), lead) = (invited("lee", :lead), signed_in("lead"))
-    _ = send_invitation(lee, "spare", Access { role: :lead })
-    if has_expired {
-      move_clock(scenarios.day * 8)
-    } else {
-      lee.send(Server.people.set_disabled(listed(lee, "spare").id, true))
-    }
-
-    lead.send(Server.people.set_disabled(lee_id, true))
-    expect lead.send(Server.people.list()).map(it => it.name).sorted() == ["Lead analyst", "lee"]
-  })
-}

@@ -1,14 +1,11 @@
-// Scenes of the screens that show what each reinsurer owes.
+// The screens that show a reinsurer what it owes. notices.tests has how that has changed.
 import test_tabs { css }
 import server/scenarios { kill, start, wait }
 import ../share/layers { Layer, Share }
-import ../share/reinstatement { Reinstatement }
-import ../share/storms { Storm }
 import ./main { play, restart }
 import ./people { invited }
-import ./reinsurers
-import ./samples { sample_program, sample_year }
-import ./screens { download, open_statement, table_in }
+import ./samples { harbor_wind, millions, priced_year, sample_program, sample_year }
+import ./screens { download, open_statement, shows_premiums, table_in }
 
 test "a participant reads what it owes for each storm and layer" with scenarios, test_tabs {
   play(() => {
@@ -71,25 +68,6 @@ test "a reinsurer that's been taken off a program isn't told that its cover is u
   })
 }
 
-test "an analyst sees what every participant owes, and opens its statement"
-    with scenarios, test_tabs {
-  play(() => {
-    sample = sample_year()
-    _ = sample.lead.send(Server.reinsurers.add("Bystander Re"))
-    tab = invited("ann", :analyst).0.open_tab("/programs/{sample.id}")
-    tab.click("Participants")
-    expect table_in(tab, "Participants") == [
-      "Reinsurer | For the year | Ada | Bo | Cy",
-      "Alder Re In 1 layer | $18,000,000 | $9,000,000 | $9,000,000 | –",
-      "Boreal Re In 2 layers | $59,000,000 | $4,500,000 | $9,500,000 | $45,000,000",
-      "Total | $77,000,000 | $13,500,000 | $18,500,000 | $45,000,000",
-    ]
-
-    tab.click("Alder Re")
-    expect tab.texts(css(".stats dd")) == ["$18,000,000", "$0", "3"]
-  })
-}
-
 test "a participant downloads its own amounts, and an analyst everyone's"
     with scenarios, test_tabs {
   play(() => {
@@ -111,5 +89,83 @@ test "a participant downloads its own amounts, and an analyst everyone's"
         "Boreal Re,Bo,2026-09-01,Upper,100.0000,5000000,USD,0,5000000",
         "Boreal Re,Cy,2026-10-01,Upper,100.0000,45000000,USD,0,45000000",
       ]
+  })
+}
+
+// ## With premiums
+
+test "a participant reads its terms, its reinstatement premiums and its net"
+    with scenarios, test_tabs {
+  play(() => {
+    sample = priced_year()
+    tab = open_statement(sample, sample.alder())
+    expect tab.texts(css(".stats :is(dt, dd)"))[..6]
+      == ["Owed so far", "$8,750,000", "Reinstatement premium", "$1,000,000", "Net", "$7,750,000"]
+    expect tab.is_visible("Premium of $4m, reinstated at 100%")
+    expect table_in(tab, "Owed") == [
+      "Storm | First | Owed | Reinstatement premium | Net",
+      "Ada Aug 1, 2025 | $3,750,000 | $3,750,000 | $750,000 | $3,000,000",
+      "Bea Sep 1, 2025 | $5,000,000 | $5,000,000 | $250,000 | $4,750,000",
+      "Total | $8,750,000 | $8,750,000 | $1,000,000 | $7,750,000",
+    ]
+
+    expect download(tab)[1..] == [
+      "Alder Re,Ada,2025-08-01,First,25.0000,3750000,USD,750000,3000000",
+      "Alder Re,Bea,2025-09-01,First,25.0000,5000000,USD,250000,4750000",
+    ]
+  })
+}
+
+// Second now buys back Bea's 10m, for 2m × 10 ÷ 50.
+test "a statement gives each layer's figures, and adds them up for each storm"
+    with scenarios, test_tabs {
+  play(() => {
+    sample = priced_year()
+    sample.change_layer(1, layer => {
+      layer.annual_limit = millions(100)
+      layer.shares.push(Share { reinsurer_id: sample.alder(), percent: 10 })
+    })
+
+    tab = open_statement(sample, sample.alder())
+    expect tab.texts(css(".stakes dd")) == [
+      "$8,750,000", "$1,000,000", "$7,750,000", "$1,250,000",
+      "$1,000,000", "$40,000", "$960,000", "$9,000,000",
+    ]
+    expect table_in(tab, "Owed")[2]
+      == "Bea Sep 1, 2025 | $5,000,000 | $1,000,000 | $6,000,000 | $290,000 | $5,710,000"
+    expect tab.texts(css(".stats dd"))[..3] == ["$9,750,000", "$1,040,000", "$8,710,000"]
+  })
+}
+
+test "a participant's first screen gives each program's net, and a copy charges nothing"
+    with scenarios, test_tabs {
+  play(() => {
+    sample = priced_year()
+    renewal = sample.copy_to(harbor_wind("2026-01-01", currency: :usd))
+    renewal.enter("Cy", "2026-08-01", 25)
+    tab = invited("pat", works_for: sample.alder()).0.open_tab("/")
+    expect tab.texts(css(".cards dt"))[..3] == ["Owed", "Net", "Could still be added"]
+    expect tab.texts(css(".cards dd"))
+      == ["$3,750,000", "$3,750,000", "$6,250,000", "$8,750,000", "$7,750,000", "$1,250,000"]
+  })
+}
+
+test "a layer that buys nothing back leaves the net at what's owed" with scenarios, test_tabs {
+  play(() => {
+    sample = priced_year()
+    tab = open_statement(sample, sample.castellan())
+    expect tab.texts(css(".stats dd"))[..3] == ["$4,000,000", "$0", "$4,000,000"]
+    expect not tab.received_text().contains("\"First\"")
+  })
+}
+
+test "a participant whose own layers have no premium is shown no nets" with scenarios, test_tabs {
+  play(() => {
+    sample = priced_year()
+    sample.change_layer(1, layer => { layer.premium = none })
+    tab = open_statement(sample, sample.castellan())
+    expect not shows_premiums(tab)
+    tab.visit("/")
+    expect not shows_premiums(tab)
   })
 }

@@ -1,11 +1,17 @@
 // Scenes of the screens on which analysts enter and revise a storm.
 import test_tabs { BrowserTab, css }
 import server/scenarios { TestClient, wait }
+import ../share/layer_form { LayerForm }
+import ../share/layers { Share }
+import ../share/program { Details }
 import ../share/storms { Storm }
+import ../share/typed_amount { TypedAmount }
 import ../share/year { day }
+import ./layer_terms
 import ./main { play }
 import ./people { invited }
-import ./samples { Sample, millions, priced_year, sample_year }
+import ./programs
+import ./samples { Sample, harbor_wind, millions, priced_year, sample_program, sample_year }
 import ./screens { open_storm, table_in }
 
 test "a storm's loss is divided into rows that add up to it" with scenarios, test_tabs {
@@ -24,6 +30,100 @@ test "a storm's loss is divided into rows that add up to it" with scenarios, tes
     ]
   })
 }
+
+test "a storm's screen shows what's bought back, and who is due the charge"
+    with scenarios, test_tabs {
+  play(() => {
+    sample = priced_year()
+    tab = open_storm(sample, "Bea")
+    expect table_in(tab, "Charges") == [
+      "Layer | Bought back | Charge for the whole layer | Due to reinsurers",
+      "First | $5,000,000 | $1,000,000 | $750,000",
+      "Second | – | – | –",
+      "Total | $5,000,000 | $1,000,000 | $750,000",
+    ]
+    expect table_in(tab, "Net") == [
+      "Reinsurer | Owes | Reinstatement premium | Net",
+      "Alder Re | $5,000,000 | $250,000 | $4,750,000",
+      "Boreal | $10,000,000 | $500,000 | $9,500,000",
+      "Castellan | $4,000,000 | – | $4,000,000",
+      "Total | $19,000,000 | $750,000 | $18,250,000",
+    ]
+    expect tab.texts(css(".figures dd")) == ["$21,000,000", "$750,000", "$21,750,000"]
+  })
+}
+
+test "the page and the server both get a very large charge exactly" with scenarios, test_tabs {
+  play(() => {
+    sample = priced_year()
+    details = Details { ..harbor_wind(), name: "Quake", currency: :usd }
+    id = sample.lead.send(Server.programs.create(details, none))
+    sample.lead.send(Server.layer_terms.add(id, LayerForm {
+      name: "Only",
+      bottom: millions(0),
+      top: TypedAmount { amount: 499_999_999_999 },
+      annual_limit: millions(1_000_000),
+      shares: [Share { reinsurer_id: sample.alder(), percent: 33.3333 }],
+      premium: TypedAmount { amount: 333_333_333_332 },
+      rates: [150],
+      is_pro_rata: true,
+    }))
+
+    tab = sample.lead.open_tab("/programs/{id}/new-storm")
+    tab.type("Name", "Ada")
+    tab.type("Date", "2025-08-01")
+    tab.type("Loss to the insurer", "456,789,012,345")
+    tab.click("Save storm")
+    tab.click("Ada")
+    expect table_in(tab, "Charges")[1..]
+      == ["Only | $456,789,012,345 | $191,475,942,160 | $63,825,250,228"]
+    tab.visit("/programs/{id}/statements/{sample.alder()}")
+    expect tab.texts(css(".stats dd"))[..3]
+      == ["$152,262,851,851", "$63,825,250,228", "$88,437,601,623"]
+  })
+}
+
+test "an analyst enters a storm, and a colleague's screen follows" with scenarios, test_tabs {
+  play(() => {
+    sample = sample_program()
+    watching = sample.lead.open_tab("/programs/{sample.id}")
+    expect watching.is_visible("No storms have been entered yet.")
+
+    tab = invited("ann", :analyst).0.open_tab("/programs/{sample.id}")
+    tab.click("Enter a storm")
+    tab.type("Name", "Ada")
+    tab.type("Date", "2026-05-01")
+    tab.type("Loss to the insurer", "25m")
+    expect tab.is_visible("$25,000,000")
+    tab.click("Save storm")
+    expect tab.is_visible("That date is outside the program's year, 2026-06-01 to 2027-05-31.")
+    tab.type("Date", "2026-08-01")
+    tab.set_network(:lost_reply(1))
+    tab.click("Save storm")
+    wait(45s)
+    expect tab.address() == "/programs/{sample.id}"
+    expect watching.texts(css(".stats dd"))
+      == ["$25,000,000", "$13,500,000", "$11,500,000", "$65,000,000"]
+  })
+}
+
+test "a storm that's withdrawn frees its cover, until it's restored" with scenarios, test_tabs {
+  play(() => {
+    sample = sample_year()
+    tab = open_storm(sample, "Ada")
+    tab.click("Withdraw")
+    tab.click("Withdraw it")
+    expect not tab.is_visible("Save revision")
+    tab.click("Gulf Mutual · Wind 2026")
+    expect table_in(tab, "Storms")[1].starts_with("Bo Sep 1, 2026 | $45,000,000 | $18,000,000")
+    tab.click(css(".withdrawn a"))
+    tab.click("Restore")
+    tab.click("Restore it")
+    expect tab.texts(css("h3")) == ["Ada was restored", "Ada was withdrawn", "Ada was entered"]
+  })
+}
+
+// ## The preview
 
 test "an analyst sees what a revision would do, and saving it does just that"
     with scenarios, test_tabs {
@@ -119,6 +219,8 @@ test "a date outside the year is previewed, and then refused" with scenarios, te
     expect tab.has_text(css("form"), "That date is outside the program's year")
   })
 }
+
+// ## Outdated revisions
 
 test "an analyst who is typing is shown a colleague's revision before theirs is saved"
     with scenarios, test_tabs {
@@ -259,21 +361,5 @@ test "a revision that's overtaken on its way to the server is refused" with scen
     wait(10s)
     expect tab.has_text(css("form"), "28,000,000") and tab.value("Loss to the insurer") == "15m"
     expect sample.storm("Ada").loss == 28_000_000
-  })
-}
-
-test "a storm that's withdrawn frees its cover, until it's restored" with scenarios, test_tabs {
-  play(() => {
-    sample = sample_year()
-    tab = open_storm(sample, "Ada")
-    tab.click("Withdraw")
-    tab.click("Withdraw it")
-    expect not tab.is_visible("Save revision")
-    tab.click("Gulf Mutual · Wind 2026")
-    expect table_in(tab, "Storms")[1].starts_with("Bo Sep 1, 2026 | $45,000,000 | $18,000,000")
-    tab.click(css(".withdrawn a"))
-    tab.click("Restore")
-    tab.click("Restore it")
-    expect tab.texts(css("h3")) == ["Ada was restored", "Ada was withdrawn", "Ada was entered"]
   })
 }
