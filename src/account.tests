@@ -1,5 +1,5 @@
 // Scenes get their users from `joined` and `signed_in`, and from people.tests.
-import test_tabs { BrowserTab, open_tab }
+import test_tabs { BrowserTab, css, open_tab }
 import server/scenarios {
   Checkpoint, Reply, TestClient, anonymous, as_user, becomes_true, checkpoint, last_as_reply,
 }
@@ -70,6 +70,20 @@ test "nobody joins without the code that was mailed to their address" with scena
     code = if anyone_may_join { mailed_code("ann", since) } else { "" }
     refusal = if anyone_may_join { "That code is wrong" } else { "You need an invitation" }
     expect post_join("bo", code).contains(refusal)
+    expect anonymous().send(Server.account.sign_in("bo@example.com", "a-password")) fails _
+  })
+}
+
+test "a visitor is told to ask for an invitation, and a request to join is refused"
+    with scenarios, test_tabs {
+  code: Text? = each(none, "123456")
+  play(() => {
+    tab = open_tab("/")
+    expect tab.is_visible("To get an account, ask your lead analyst for an invitation.")
+    expect tab.texts(css("button")) == ["Sign in"]
+
+    reply = anonymous().post_call(Server.account.join("bo", "bo@example.com", "a-password", code))
+    expect reply.status() == 403 and reply.contains("You need an invitation to join.")
     expect anonymous().send(Server.account.sign_in("bo@example.com", "a-password")) fails _
   })
 }

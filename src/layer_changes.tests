@@ -33,6 +33,18 @@ test "the history says how a layer's terms changed" with scenarios, test_tabs {
   })
 }
 
+test "a layer that nobody has a share in is in the history, and sends no notice"
+    with scenarios, test_tabs {
+  play(() => {
+    sample = priced_year()
+    sample.add_layer(typed_layer("Low", 5, 10, 10))
+    tab = open_history(sample)
+    expect wording_at(tab, 0) == ["Low was added", "Band: $5m to $10m", "Most in a year: $10m"]
+    expect tab.has_text(css(".timeline > :first-child"), "This moved no money.")
+    expect sample.notice_counts() == [2, 2, 1]
+  })
+}
+
 test "the history gives a layer's old and new terms, even once it has no premium"
     with scenarios, test_tabs {
   play(() => {
@@ -169,6 +181,23 @@ test "a layer that's added or removed has its terms listed" with scenarios, test
   })
 }
 
+test "a reinsurer whose only layer is removed has an empty statement, and a notice that says why"
+    with scenarios, test_tabs {
+  play(() => {
+    sample = priced_year()
+    sample.remove_layer(1)
+    tab = open_statement(sample, sample.castellan())
+    expect tab.is_visible("Castellan no longer has a share in this program.")
+    expect tab.texts(css(".stats > *"))
+      == ["Owed so far $0", "Could still be added $0", "Storms in your layers 0"]
+    expect wording_at(tab, 0) == [
+      "Second was removed", "Band: $30m to $80m", "Most in a year: $50m", "Premium: $2m",
+      "Rates: 100%", "Pro rata as to time: No", "Castellan: 40%",
+    ]
+    expect tab.texts(css("summary"))[0] == "You owe $4,000,000 less."
+  })
+}
+
 test "a notice reads the same after its layer is renamed and changed, and after a restart"
     with scenarios, test_tabs {
   play(() => {
@@ -200,6 +229,19 @@ test "when a premium goes or comes, the terms that stayed the same are left out"
     sample.change_layer(0, layer => { layer.premium = millions(5) })
     tab = open_statement(sample, sample.alder())
     expect tab.texts(css(".facts li")) == ["Premium: None → $5m", "Premium: $4m → None"]
+  })
+}
+
+test "a premium of 0 is still a premium, in the notice and on the statement"
+    with scenarios, test_tabs {
+  play(() => {
+    sample = priced_year()
+    sample.change_layer(0, layer => { layer.premium = millions(0) })
+    tab = open_statement(sample, sample.alder())
+    expect wording_at(tab, 0) == ["First was changed", "Premium: $4m → $0"]
+    expect tab.is_visible("Premium of $0, reinstated at 100%")
+    expect tab.texts(css(".stats :is(dt, dd)"))[2..6]
+      == ["Reinstatement premium", "$0", "Net", "$8,750,000"]
   })
 }
 

@@ -42,6 +42,21 @@ test "a lead adds a layer, changes its participants and removes it" with scenari
   })
 }
 
+test "the form says when a layer is fully placed, and any more is refused"
+    with scenarios, test_tabs {
+  play(() => {
+    sample = priced_year()
+    tab = edit_first(sample)
+    tab.type("Alder Re's share", "50")
+    expect tab.is_visible("The layer is fully placed.")
+    tab.type("Alder Re's share", "50.0001")
+    expect tab.is_visible("100.0001% is placed, which is too much.")
+    tab.click("Save layer")
+    expect tab.is_visible("The shares add up to more than 100%.")
+    expect sample.program().layers[0].share_of(sample.alder()) == 25
+  })
+}
+
 // ## Premiums and rates
 
 fn first_terms(sample: Sample) -> Reinstatement { sample.program().layers[0].reinstatement }

@@ -6,7 +6,7 @@ import ../share/storms { Storm }
 import ../share/year { day }
 import ./main { play, restart }
 import ./samples { Sample, millions, priced_year, sample_year }
-import ./screens { open_statement, table_in, wording_at }
+import ./screens { open_history, open_statement, table_in, wording_at }
 
 test "after each kind of change, a reinsurer's notices add up to what it owes" with scenarios {
   play(() => {
@@ -31,11 +31,6 @@ test "after each kind of change, a reinsurer's notices add up to what it owes" w
 
 // ## Reinstatement premiums
 
-// Alder's, Boreal's and Castellan's. They start at 2, 2 and 1.
-fn notice_counts(sample: Sample) -> List<Int> {
-  [sample.alder(), sample.boreal(), sample.castellan()].map(id => Int(sample.notices(id).size))
-}
-
 fn last_told_alder(sample: Sample) -> List<Text> {
   sample.notices(sample.alder())[0].shifts.map(it => {
     "{it.event.name}: owes {it.before} to {it.after}, due {it.premium_before} to {it.premium_after}"
@@ -50,7 +45,7 @@ test "revising an early storm moves a later one's premium, though not its loss" 
       "Ada: owes 3750000 to 2500000, due 750000 to 500000",
       "Bea: owes 5000000 to 5000000, due 250000 to 500000",
     ]
-    expect notice_counts(sample) == [3, 3, 1] and sample.history().size == 3
+    expect sample.notice_counts() == [3, 3, 1] and sample.history().size == 3
     expect sample.history(storm_id: sample.storm("Bea").id)[0] == sample.history()[0]
 
     sample.set_withdrawn("Ada", true)
@@ -66,7 +61,7 @@ test "a new premium is one entry, moves no loss, and tells just those whose prem
   play(() => {
     sample = priced_year()
     sample.change_layer(0, layer => { layer.premium = millions(5) })
-    expect notice_counts(sample) == [3, 3, 1] and sample.history().size == 3
+    expect sample.notice_counts() == [3, 3, 1] and sample.history().size == 3
     expect sample.history()[0].movements.all(it => it.amount() == 0)
     expect last_told_alder(sample) == [
       "Ada: owes 3750000 to 3750000, due 750000 to 937500",
@@ -74,7 +69,7 @@ test "a new premium is one entry, moves no loss, and tells just those whose prem
     ]
 
     sample.change_layer(1, layer => { layer.premium = millions(3) })
-    expect notice_counts(sample) == [3, 3, 1] and sample.history().size == 4
+    expect sample.notice_counts() == [3, 3, 1] and sample.history().size == 4
   })
 }
 
@@ -84,7 +79,23 @@ test "pro rata as to time, a new date alone is enough for a notice" with scenari
     sample.change_layer(0, layer => { layer.is_pro_rata = true })
     sample.revise_to(Storm { ..sample.storm("Ada"), date: day("2025-08-02") })
     expect last_told_alder(sample) == ["Ada: owes 3750000 to 3750000, due 314383 to 312328"]
-    expect notice_counts(sample) == [4, 4, 1]
+    expect sample.notice_counts() == [4, 4, 1]
+  })
+}
+
+test "a new date sends a notice only once it puts the storms in another order"
+    with scenarios, test_tabs {
+  play(() => {
+    sample = priced_year()
+    sample.revise_to(Storm { ..sample.storm("Ada"), date: day("2025-09-01") })
+    expect sample.notice_counts() == [2, 2, 1]
+    sample.revise_to(Storm { ..sample.storm("Ada"), date: day("2025-09-02") })
+    expect sample.notice_counts() == [3, 3, 1]
+    expect table_in(open_statement(sample, sample.alder()), "Owed")[..3] == [
+      "Storm | First | Owed | Reinstatement premium | Net",
+      "Bea Sep 1, 2025 | $5,000,000 | $5,000,000 | $1,000,000 | $4,000,000",
+      "Ada Sep 2, 2025 | $3,750,000 | $3,750,000 | – | $3,750,000",
+    ]
   })
 }
 
@@ -144,6 +155,30 @@ test "a notice shows the premiums that moved, apart from the loss" with scenario
       "Bea Sep 1, 2025 · Knock-on effect · You owe $5,000,000, as before | $250,000 | $500,000 | +$250,000",
       "These storms | $1,000,000 | $1,000,000 | –",
     ]
+  })
+}
+
+test "one revision can move a second storm's premium and a third's loss, and each is named"
+    with scenarios, test_tabs {
+  play(() => {
+    sample = priced_year()
+    sample.enter("Cy", "2025-10-01", 30)
+    sample.revise("Ada", 30)
+    tab = open_statement(sample, sample.alder())
+    expect table_in(tab, "Ada was revised")[1..] == [
+      "Ada Aug 1, 2025 | $3,750,000 | $5,000,000 | +$1,250,000",
+      "Cy Oct 1, 2025 · Less cover was left for it | $1,250,000 | – | −$1,250,000",
+      "These storms | $5,000,000 | $5,000,000 | –",
+    ]
+    expect table_in(tab, "Ada was revised: reinstatement premiums")[1..] == [
+      "Ada Aug 1, 2025 | $750,000 | $1,000,000 | +$250,000",
+      "Bea Sep 1, 2025 · Knock-on effect · You owe $5,000,000, as before | $250,000 | – | −$250,000",
+      "These storms | $1,000,000 | $1,000,000 | –",
+    ]
+    expect tab.texts(css("summary"))[0]
+      == "You owe the same in all. Your share of Cy has changed as a result. You're due the same in reinstatement premiums. What you're due for Bea has changed as a result."
+    expect open_history(sample).texts(css("summary"))[0]
+      == "The reinsurers' total doesn't change. Who bears Cy changes as a result. Reinstatement premiums come to the same in all. Those for Bea change as a result."
   })
 }
 

@@ -164,6 +164,9 @@ pub fn Sample.notices(
   (reader else @lead).send(Server.statements.updates(reinsurer_id, @id, count))
 }
 
+// How many notices each reinsurer has. In priced_year, they start with 2, 2 and 1.
+pub fn Sample.notice_counts(self) -> List<Int> { @reinsurer_ids.map(id => Int(@notices(id).size)) }
+
 // ## Changing it, as its lead
 
 // A new program that starts with a copy of this one's layers.

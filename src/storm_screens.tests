@@ -53,6 +53,25 @@ test "a storm's screen shows what's bought back, and who is due the charge"
   })
 }
 
+test "a storm that reaches no layer stays with the insurer, and sends no notice"
+    with scenarios, test_tabs {
+  play(() => {
+    sample = priced_year()
+    sample.enter("Cy", "2025-10-01", 10)
+    tab = open_storm(sample, "Cy")
+    expect table_in(tab, "Who bears it")
+      == ["Borne by | Total", "The insurer Outside the layers | $10,000,000"]
+    expect tab.is_visible("No layer pays anything for it.")
+    expect tab.is_visible("No reinsurer owes anything for it.")
+    expect tab.texts(css(".figures > :last-child")) == ["Insurer's cost $10,000,000"]
+
+    tab.type("Loss to the insurer", "0")
+    tab.click("Save revision")
+    expect tab.is_visible("There's no loss to bear.")
+    expect sample.notice_counts() == [2, 2, 1]
+  })
+}
+
 test "the page and the server both get a very large charge exactly" with scenarios, test_tabs {
   play(() => {
     sample = priced_year()
