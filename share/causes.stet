@@ -24,3 +24,12 @@ pub fn StormChange.headline(self) -> Text {
     else => "{@after.name} was revised"
   }
 }
+
+// `name` is what the reader knows the layer as. One who was taken off it isn't told its new name.
+pub fn LayerChange.headline(self, name: Str) -> Text {
+  match (@before, @after) {
+    (none, some(_)) => "{name} was added"
+    (some(_), none) => "{name} was removed"
+    else => "{name} was changed"
+  }
+}

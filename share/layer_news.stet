@@ -50,11 +50,10 @@ fn own_layer(side: Layer?, reinsurer_id: Str) -> OwnLayer? {
   if percent > 0 { OwnLayer { terms: LayerTerms(layer), percent } } else { none }
 }
 
-pub fn LayerNews.headline(self) -> Text {
+// The latest name that the layer had while the reinsurer was on it.
+pub fn LayerNews.layer_name(self) -> Name {
   match self {
-    :added(layer) => "{layer.terms.name} was added"
-    :removed(layer) => "{layer.terms.name} was removed"
-    :changed(_, after) => "{after.terms.name} was changed"
-    :joined(name, _) | :left(name, _) => "{name} was changed"
+    :added(layer) | :removed(layer) | :changed(_, layer) => layer.terms.name
+    :joined(name, _) | :left(name, _) => name
   }
 }

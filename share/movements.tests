@@ -1,5 +1,5 @@
 import ./program { gulf_wind }
-import ./year { LayerPlan, Small, storm, storms_from, tower_from, two_layers }
+import ./year { LayerPlan, Small, program_from, storm, tower_from, two_layers }
 
 fn two_storms() -> Program {
   entered = [storm("Bo", "2026-09-01", 300), storm("Ada", "2026-08-01", 250)]
@@ -39,16 +39,37 @@ test "a revision never reaches back to an earlier storm, and its movements add u
   loss: Small,
   is_withdrawn: Bool,
 ) {
-  before = Program {
-    id: "gulf",
-    details: gulf_wind(),
-    layers: tower_from(layers),
-    storms: storms_from(losses),
-  }
-
+  before = program_from(layers, losses)
   if before.storms.is_empty() { return }
   was = before.storms[which % before.storms.size]
   found = between(before, before.with_storm(Storm { ..was, loss, is_withdrawn }))
   expect found.all(it => it.date >= was.date)
   expect found.sum(it => it.amount()) == (if is_withdrawn { 0 } else { loss }) - was.loss
+}
+
+// history.notice_of relies on this, since it has nothing to tell such a reinsurer.
+test "adding, changing or removing a layer moves nothing for a reinsurer that has no share in it" (
+  layers: List<LayerPlan>,
+  losses: List<(Small, Small)>,
+  which: Small,
+  other: LayerPlan?,
+) {
+  whole = program_from(layers, losses)
+  if whole.layers.is_empty() { return }
+  position = which % whole.layers.size
+  var changed = copy whole.layers
+  layer = changed.remove(position)
+  var shares = copy layer.shares
+  if other is some(plan) {
+    // It keeps its start, and ends no higher, so that it still fits between its neighbors.
+    planned = tower_from([LayerPlan { ..plan, width: plan.width % layer.width() }])[0]
+    top = layer.bottom + planned.width()
+    changed.insert(position, Layer { ..planned, id: layer.id, bottom: layer.bottom, top })
+    shares += planned.shares
+  }
+
+  altered = Program { ..whole, layers: changed }
+  for movement in between(whole, altered) + between(altered, whole) {
+    if movement.party is :reinsurer(id) { expect shares.any(it => it.reinsurer_id == id) }
+  }
 }

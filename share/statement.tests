@@ -1,15 +1,5 @@
 import ./layers { Layer }
-import ./program { gulf_wind }
-import ./year { LayerPlan, Small, storms_from, tower_from }
-
-fn program_from(layers: [LayerPlan], losses: [(Small, Small)]) -> Program {
-  Program {
-    id: "gulf",
-    details: gulf_wind(),
-    layers: tower_from(layers),
-    storms: storms_from(losses),
-  }
-}
+import ./year { LayerPlan, Small, program_from }
 
 test "the statements add up to what the analysts see ceded" (
   layers: List<LayerPlan>,

@@ -1,7 +1,7 @@
 import time
 import ./layers { Share }
 import ./money { Percent }
-import ./program { gulf_wind }
+import ./program { Program, gulf_wind }
 import ./reinstatement { Rates, Reinstatement }
 
 pub fn day(text: Str) -> time.Date { time.Date.parse(text) else panic("not a date") }
@@ -155,6 +155,15 @@ pub fn storms_from(plans: [(Small, Small)]) -> List<Storm> {
   }
 
   entered
+}
+
+pub fn program_from(layers: [LayerPlan], losses: [(Small, Small)]) -> Program {
+  Program {
+    id: "gulf",
+    details: gulf_wind(),
+    layers: tower_from(layers),
+    storms: storms_from(losses),
+  }
 }
 
 // Goes through the calendar a day at a time, and through each loss a dollar at a time.

@@ -103,7 +103,7 @@ fn tell_reinsurers(
   }
 }
 
-// `own` is this reinsurer's movements.
+// `own` is this reinsurer's movements, and there's at least one.
 fn notice_of(reinsurer_id: Str, own: [Movement], cause: Cause, at: Moment) -> Notice {
   claim recorded.says_only(result, reinsurer_id, own, cause, at)
 
@@ -116,14 +116,15 @@ fn notice_of(reinsurer_id: Str, own: [Movement], cause: Cause, at: Moment) -> No
     premium_after: it.premium_after,
   })
 
-  layer = if cause is :layer(change) { layer_news.told_to(reinsurer_id, change) } else { none }
-  headline: Text = if cause is :storm(change) {
-    change.headline()
-  } else {
-    layer?.headline() else "A layer's terms were changed"
+  match cause {
+    :storm(change) => Notice { at, headline: change.headline(), shifts }
+    :layer(change) => {
+      news = layer_news.told_to(reinsurer_id, change)
+        else panic("a layer only moves the amounts of those who have a share in it")
+      Notice { at, headline: change.headline(news.layer_name()), shifts, layer: news }
+    }
+    :details(_) => panic("a new insurer or name moves no money")
   }
-
-  Notice { at, headline, shifts, layer }
 }
 
 // `author` is the name that they go by now, which anyone else may take too.

@@ -161,7 +161,7 @@ pub spec fn says_only(
   notice.at == at and notice.shifts == shifts and match cause {
     :storm(change) => notice.headline == headline(change) and notice.layer is none
     :layer(change) => tells_of_layer(notice, reinsurer_id, change)
-    :details(_) => names_no_layer(notice)
+    :details(_) => false  // That moves no money, so nobody is told of it.
   }
 }
 
@@ -193,7 +193,7 @@ spec fn tells_of_layer(notice: Notice, id: Str, change: LayerChange) -> Bool {
       and notice.layer is some(:left(name, percent))
       and name == before.name
       and percent.units == contract.millionths(before, id)
-    else => names_no_layer(notice)
+    else => false  // Nobody is told of a layer that they have no share in.
   }
 }
 
@@ -203,10 +203,6 @@ spec fn is_copy(told: OwnLayer, layer: Layer, reinsurer_id: Str) -> Bool {
     and terms.annual_limit == layer.annual_limit
     and terms.reinstatement == layer.reinstatement
     and told.percent.units == contract.millionths(layer, reinsurer_id)
-}
-
-spec fn names_no_layer(notice: Notice) -> Bool {
-  notice.headline == "A layer's terms were changed" and notice.layer is none
 }
 
 spec fn headline(change: StormChange) -> Str {

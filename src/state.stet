@@ -45,7 +45,8 @@ pub data SavedStorm {
 pub data Change { at: Moment, author_id: Text, cause: Cause, note: Note, movements: List<Movement> }
 
 // What one reinsurer was told about a change. That reinsurer is the row's owner. `layer` is none
-// if the change was to a storm, or if an earlier release saved the notice.
+// if the change was to a storm. It's also none in the notices that earlier releases headed "A
+// layer's terms were changed", which no new notice is.
 pub data Notice { at: Moment, headline: Text, shifts: List<Shift>, layer: LayerNews? = none }
 
 pub type State {

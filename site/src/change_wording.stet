@@ -12,11 +12,9 @@ import ./format
 pub fn headline(cause: Cause) -> Text {
   match cause {
     :storm(change) => change.headline()
-    :layer(change) => match (change.before, change.after) {
-      (none, some(layer)) => "{layer.name} was added"
-      (some(layer), none) => "{layer.name} was removed"
-      else => "{change.after?.name else "A layer"} was changed"
-    }
+    :layer(change) => change.headline(
+      change.after?.name else change.before?.name else panic("a change has at least one side")
+    )
     :details(change) => if change.before.name == change.after.name {
       "The insurer was changed"
     } else if change.before.insurer == change.after.insurer {
