@@ -4,14 +4,21 @@ import ./contract
 import ./layers { Layer }
 import ./names { Name }
 import ./program { Program }
+import ./statement { Event, Shift }
 import ./storms { Storm }
 import ./year { Year }
 
 // Whoever bears part of a loss.
 pub type Party = insurer | reinsurer(Text)
 
+// A change can move a party's part of a storm's loss, its reinstatement premium, or both.
+pub trait Moved {
+  loss_change(self) -> Int
+  premium_change(self) -> Int
+}
+
 // `before` and `after` are the party's part of the loss. Its reinstatement premium is what it's
-// due, or for the insurer, what it pays. One of the two may not have moved.
+// due, or for the insurer, what it pays.
 pub data Movement {
   storm_id: Text,
   storm_name: Name,
@@ -23,8 +30,27 @@ pub data Movement {
   premium_after: Int = 0,
 }
 
-pub fn Movement.amount(self) -> Int { @after - @before }
-pub fn Movement.premium_change(self) -> Int { @premium_after - @premium_before }
+pub Movement is Moved {
+  fn loss_change(self) -> Int { @after - @before }
+  fn premium_change(self) -> Int { @premium_after - @premium_before }
+}
+
+// Whether this came of a change to another storm. `changed_id` is the storm that was changed, if
+// one was.
+pub fn Movement.is_knock_on(self, changed_id: Str?) -> Bool {
+  changed_id is some(id) and id != @storm_id
+}
+
+pub fn Movement.to_shift(self, changed_id: Str?) -> Shift {
+  Shift {
+    event: Event { name: @storm_name, date: @date },
+    before: @before,
+    after: @after,
+    is_knock_on: @is_knock_on(changed_id),
+    premium_before: @premium_before,
+    premium_after: @premium_after,
+  }
+}
 
 // What a party bears of a storm. That's nothing if the storm is withdrawn, or isn't there yet.
 pub spec fn borne(program: Program, party: Party, storm_id: Str) -> Int {
@@ -169,7 +195,7 @@ pub fn between(before: Program, after: Program) -> List<Movement> {
         and movement.after == borne(after, party, storm.id)
       prove movement.premium_before == premium(before, party, storm.id)
         and movement.premium_after == premium(after, party, storm.id)
-      if movement.amount() != 0 or movement.premium_change() != 0 { found.push(movement) }
+      if movement.loss_change() != 0 or movement.premium_change() != 0 { found.push(movement) }
     }
   }
 

@@ -44,7 +44,7 @@ test "a revision never reaches back to an earlier storm, and its movements add u
   was = before.storms[which % before.storms.size]
   found = between(before, before.with_storm(Storm { ..was, loss, is_withdrawn }))
   expect found.all(it => it.date >= was.date)
-  expect found.sum(it => it.amount()) == (if is_withdrawn { 0 } else { loss }) - was.loss
+  expect found.sum(it => it.loss_change()) == (if is_withdrawn { 0 } else { loss }) - was.loss
 }
 
 // history.notice_of relies on this, since it has nothing to tell such a reinsurer.

@@ -6,6 +6,7 @@ import time
 import ./contract
 import ./layers { Layer }
 import ./money { Amount, Percent, part_of }
+import ./movements { Moved }
 import ./names { Name }
 import ./program { Details, Program }
 import ./reinstatement { Reinstatement }
@@ -151,8 +152,8 @@ pub spec fn Stake.is_true_of(
     }
 }
 
-// How a change moved what the reinsurer owes for one storm, or the reinstatement premium that it's
-// due. It's a knock-on effect if the change was made to another storm.
+// One of the reinsurer's own movements, as a notice has it: how a change moved what it owes for one
+// storm, or the reinstatement premium that it's due.
 pub data Shift {
   event: Event,
   before: Int,
@@ -162,5 +163,7 @@ pub data Shift {
   premium_after: Int = 0,
 }
 
-pub fn Shift.amount(self) -> Int { @after - @before }
-pub fn Shift.premium_change(self) -> Int { @premium_after - @premium_before }
+pub Shift is Moved {
+  fn loss_change(self) -> Int { @after - @before }
+  fn premium_change(self) -> Int { @premium_after - @premium_before }
+}

@@ -94,7 +94,7 @@ test "old layers open with no premium, and keep their amounts, history and notic
     expect entries.size == 3
       and entries[0].cause is :layer(change)
       and change.after == sample.program().layers[0]
-    expect entries[0].movements.map(it => it.amount()) == [1_250_000, 2_500_000, -3_750_000]
+    expect entries[0].movements.map(it => it.loss_change()) == [1_250_000, 2_500_000, -3_750_000]
     told = sample.notices(sample.alder())
     expect told.flat_map(it => it.shifts).map(it => (it.before, it.after))
       == [(3_750_000, 5_000_000), (0, 3_750_000), (0, 3_750_000)]

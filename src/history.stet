@@ -107,15 +107,7 @@ fn tell_reinsurers(
 fn notice_of(reinsurer_id: Str, own: [Movement], cause: Cause, at: Moment) -> Notice {
   claim recorded.says_only(result, reinsurer_id, own, cause, at)
 
-  shifts = own.map(it => Shift {
-    event: Event { name: it.storm_name, date: it.date },
-    before: it.before,
-    after: it.after,
-    is_knock_on: cause.storm_id() is some(changed) and changed != it.storm_id,
-    premium_before: it.premium_before,
-    premium_after: it.premium_after,
-  })
-
+  shifts = own.map(it => it.to_shift(cause.storm_id()))
   match cause {
     :storm(change) => Notice { at, headline: change.headline(), shifts }
     :layer(change) => {

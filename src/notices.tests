@@ -22,7 +22,7 @@ test "after each kind of change, a reinsurer's notices add up to what it owes" w
 
       for id in [sample.alder(), sample.boreal()] {
         told = sample.notices(id)
-        expect told.sum(update => update.shifts.sum(it => it.amount()))
+        expect told.sum(update => update.shifts.sum(it => it.loss_change()))
           == sample.statement(id).owed()
       }
     }
@@ -62,7 +62,7 @@ test "a new premium is one entry, moves no loss, and tells just those whose prem
     sample = priced_year()
     sample.change_layer(0, layer => { layer.premium = millions(5) })
     expect sample.notice_counts() == [3, 3, 1] and sample.history().size == 3
-    expect sample.history()[0].movements.all(it => it.amount() == 0)
+    expect sample.history()[0].movements.all(it => it.loss_change() == 0)
     expect last_told_alder(sample) == [
       "Ada: owes 3750000 to 3750000, due 750000 to 937500",
       "Bea: owes 5000000 to 5000000, due 250000 to 312500",

@@ -2,8 +2,6 @@
 import test_tabs { css }
 import server/scenarios { kill, start, wait }
 import ../share/layers { Layer, Share }
-import ../share/reinstatement { Reinstatement }
-import ../share/storms { Storm }
 import ./main { play, restart }
 import ./people { invited }
 import ./samples { harbor_wind, millions, priced_year, sample_program, sample_year }

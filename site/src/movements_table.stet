@@ -1,9 +1,9 @@
 // What a change moves. The loss has a row for each party, and a column for each storm that it
 // affects. Reinstatement premiums come after it, in a table of their own.
-import locale
 import ../../share/money { Currency }
 import ../../share/movements { Movement, Party }
 import ../../src/reinsurers { Reinsurer }
+import ./effects { knocked_on, losses_in, premiums_in }
 import ./figure_table { FigureRow, FigureTable }
 import ./format
 import ./premium_changes { PremiumChanges }
@@ -40,9 +40,6 @@ pub view MovementsTable(
   }
 }
 
-fn losses_in(moved: [Movement]) -> List<Movement> { moved.filter(it => it.amount() != 0) }
-fn premiums_in(moved: [Movement]) -> List<Movement> { moved.filter(it => it.premium_change() != 0) }
-
 fn premium_row(
   movement: Movement,
   storm_id: Str?,
@@ -56,17 +53,16 @@ fn premium_row(
 
   (before, after) =
     (format.money(movement.before, currency), format.money(movement.after, currency))
-  loss = if movement.amount() == 0 {
+  loss = if movement.loss_change() == 0 {
     "{verb} {after}, as before"
   } else {
     "{verb} {before} → {after}"
   }
 
-  is_knock_on = storm_id is some(changed) and changed != movement.storm_id
   FigureRow {
     id: "{movement.storm_id} {party_id}",
     title: "{movement.storm_name} · {whose}",
-    note: if is_knock_on { "Knock-on effect · {loss}" } else { loss },
+    note: if movement.is_knock_on(storm_id) { "Knock-on effect · {loss}" } else { loss },
     figures: [movement.premium_before, movement.premium_after, movement.premium_change()],
   }
 }
@@ -88,7 +84,7 @@ fn rows_for(by_storm: [List<Movement>], reinsurers: [Reinsurer]) -> List<FigureR
 }
 
 fn figures_for(party: Party, by_storm: [List<Movement>]) -> List<Int> {
-  figures = by_storm.map(group => group.filter(it => it.party == party).sum(it => it.amount()))
+  figures = by_storm.map(group => group.filter(it => it.party == party).sum(it => it.loss_change()))
   if figures.size > 1 { figures + [figures.sum()] } else { figures }
 }
 
@@ -100,7 +96,7 @@ pub fn summary(moved: [Movement], storm_id: Str?, currency: Currency) -> Text {
 
 fn loss_summary(moved: [Movement], storm_id: Str?, currency: Currency) -> Text {
   if moved.is_empty() { return "Nobody's part of a loss changes." }
-  ceded = moved.filter(it => it.party != :insurer).sum(it => it.amount())
+  ceded = moved.filter(it => it.party != :insurer).sum(it => it.loss_change())
   total = if ceded == 0 {
     "The reinsurers' total doesn't change."
   } else {
@@ -123,9 +119,7 @@ fn premium_summary(moved: [Movement], storm_id: Str?, currency: Currency) -> Tex
   "{total} Those for {others} change as a result."
 }
 
-// The names of the storms that a change to another one reached, if there are any.
+// Several parties' movements may be for one storm, which is named only once.
 fn other_storms(moved: [Movement], storm_id: Str?) -> Text? {
-  others = moved.filter(it => it.storm_id != storm_id).group_by(it => it.storm_id).values()
-  if storm_id is none or others.is_empty() { return none }
-  locale.list(others.map(group => Text(group[0].storm_name)))
+  knocked_on(moved.group_by(it => it.storm_id).values().map(group => group[0].to_shift(storm_id)))
 }

@@ -6,6 +6,7 @@ import ../../share/statement { Shift }
 import ../../src/statements { Update }
 import ./change_lines { ChangeLines }
 import ./change_wording
+import ./effects { knocked_on, losses_in, premiums_in }
 import ./figure_table { FigureRow, FigureTable }
 import ./format
 import ./premium_changes { PremiumChanges }
@@ -31,8 +32,8 @@ pub view UpdateList(program_id: Text, reinsurer_id: Text, reinsurer: Text, curre
 }
 
 view UpdateEntry(update: Update, reinsurer: Text, currency: Currency, is_newest: Bool) {
-  live losses = update.shifts.filter(shift => shift.amount() != 0)
-  live premiums = update.shifts.filter(shift => shift.premium_change() != 0)
+  live losses = losses_in(update.shifts)
+  live premiums = premiums_in(update.shifts)
 
   <li>
     <hgroup>
@@ -68,7 +69,8 @@ view UpdateEntry(update: Update, reinsurer: Text, currency: Currency, is_newest:
 }
 
 fn summary(losses: [Shift], premiums: [Shift], currency: Currency) -> Text {
-  (owed, due) = (losses.sum(shift => shift.amount()), premiums.sum(shift => shift.premium_change()))
+  (owed, due) =
+    (losses.sum(shift => shift.loss_change()), premiums.sum(shift => shift.premium_change()))
   var text: Text = if owed != 0 {
     "You owe {format.more_or_less(owed, currency)}."
   } else if premiums.is_empty() {
@@ -90,16 +92,10 @@ fn summary(losses: [Shift], premiums: [Shift], currency: Currency) -> Text {
   text
 }
 
-// The names of the storms that a change to another one reached, if there are any.
-fn knocked_on(shifts: [Shift]) -> Text? {
-  others = shifts.filter(shift => shift.is_knock_on).map(shift => Text(shift.event.name))
-  if others.is_empty() { none } else { locale.list(others) }
-}
-
 fn row_for(shift: Shift) -> FigureRow {
   var note = locale.date(shift.event.date)
   if shift.is_knock_on {
-    note += if shift.amount() < 0 {
+    note += if shift.loss_change() < 0 {
       " · Less cover was left for it"
     } else {
       " · More cover was left for it"
@@ -110,14 +106,14 @@ fn row_for(shift: Shift) -> FigureRow {
     id: shift.event.name,
     title: shift.event.name,
     note,
-    figures: [shift.before, shift.after, shift.amount()],
+    figures: [shift.before, shift.after, shift.loss_change()],
   }
 }
 
 fn premium_row(shift: Shift, currency: Currency) -> FigureRow {
   var note = locale.date(shift.event.date)
   if shift.is_knock_on { note += " · Knock-on effect" }
-  if shift.amount() == 0 {
+  if shift.loss_change() == 0 {
     note += " · You owe {format.money(shift.after, currency)}, as before"
   }
 
