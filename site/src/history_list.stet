@@ -10,12 +10,11 @@ import ../../src/reinsurers { Reinsurer }
 import ./change_lines { ChangeLines }
 import ./change_wording
 import ./movements_table { MovementsTable }
-
-const step = 20
+import ./timeline { Timeline }
 
 // With a `storm_id`, it lists only the changes that concern that storm.
 pub view HistoryList(program: Program, reinsurers: List<Reinsurer>, storm_id: Text? = none) {
-  var count: Size = step
+  var count: Size = timeline.page_size
   live latest = Server.history.latest(program.id, storm_id, @count)
   live shown = calls.keep_previous(@latest)
   live me = Server.account.me()
@@ -25,7 +24,7 @@ pub view HistoryList(program: Program, reinsurers: List<Reinsurer>, storm_id: Te
   if entries.newest.is_empty() {
     <p class="empty">"The history begins when the first storm is entered."</p>
   }
-  <ol class="timeline">
+  <Timeline count={edit @count} has_more={entries.has_more}>
     for i, entry in entries.newest {
       <HistoryEntry
         entry={entry}
@@ -35,10 +34,7 @@ pub view HistoryList(program: Program, reinsurers: List<Reinsurer>, storm_id: Te
         is_newest={i == 0}
       />
     }
-  </ol>
-  if entries.has_more {
-    <p><button on.click={@count += step}>"Show earlier changes"</button></p>
-  }
+  </Timeline>
 }
 
 view HistoryEntry(

@@ -10,25 +10,21 @@ import ./effects { knocked_on, losses_in, premiums_in }
 import ./figure_table { FigureRow, FigureTable }
 import ./format
 import ./premium_changes { PremiumChanges }
-
-const step = 20
+import ./timeline { Timeline }
 
 pub view UpdateList(program_id: Text, reinsurer_id: Text, reinsurer: Text, currency: Currency) {
-  var count: Size = step
+  var count: Size = timeline.page_size
   live latest = Server.statements.updates(reinsurer_id, program_id, @count)
   live shown = calls.keep_previous(@latest)
 
   updates = @shown.value else return
 
   if updates.is_empty() { <p class="empty">"Nothing has been owed yet."</p> }
-  <ol class="timeline notices">
+  <Timeline class="notices" count={edit @count} has_more={(updates.last()?.number else 1) > 1}>
     for i, update in updates {
       <UpdateEntry update={update} reinsurer={reinsurer} currency={currency} is_newest={i == 0}/>
     }
-  </ol>
-  if (updates.last()?.number else 1) > 1 {
-    <p><button on.click={@count += step}>"Show earlier changes"</button></p>
-  }
+  </Timeline>
 }
 
 view UpdateEntry(update: Update, reinsurer: Text, currency: Currency, is_newest: Bool) {
