@@ -1,5 +1,5 @@
-// What one reinsurer owes under a program. This is all that a participant is sent, so nothing here
-// may depend on another's share, or on a layer that it has no share in.
+// What one reinsurer owes under a program. A participant is sent these and its notices, so nothing
+// here may depend on another's share, or on a layer that it has no share in.
 part proofs/statement
 
 import time
@@ -15,12 +15,13 @@ import ./storms { Storm }
 // A storm that reached one of the reinsurer's layers. Its loss is left out on purpose.
 pub data Event { name: Name, date: time.Date }
 
-// `is_capped` says that the layer's annual limit kept it from paying all of its part of the storm.
-// `premium_due` is the reinstatement premium that the reinsurer is due for it.
-pub data Due { owed: Amount, is_capped: Bool, premium_due: Amount }
+// What the reinsurer owes for one storm under one layer, and the reinstatement premium that it's
+// due. `is_capped` says that the annual limit kept the layer from paying all of its part.
+pub data StormAmounts { owed: Amount, is_capped: Bool, premium_due: Amount }
 
-// A reinsurer's share of one layer. `dues` has an item for each of the statement's events, and
-// `could_still_owe` is its share of what's left of the annual limit.
+// A reinsurer's share of one layer. `could_still_owe` is its share of what's left of the annual
+// limit. `dues` has the amounts for each of the statement's events, both those that it owes and
+// those that it's due. A field's name is part of the server's reply, so pages rely on that one.
 pub data Stake {
   key name: Name,
   bottom: Amount,
@@ -28,7 +29,7 @@ pub data Stake {
   annual_limit: Amount,
   reinstatement: Reinstatement,
   percent: Percent,
-  dues: List<Due>,
+  dues: List<StormAmounts>,
   could_still_owe: Amount,
 }
 
@@ -39,15 +40,15 @@ pub data Statement {
   stakes: List<Stake>,
 }
 
-pub fn Stake.owed(self) -> Int { @dues.sum(due => Int(due.owed)) }
+pub fn Stake.owed(self) -> Int { @dues.sum(it => Int(it.owed)) }
 pub fn Statement.owed(self) -> Int { @stakes.sum(stake => stake.owed()) }
 pub fn Statement.could_still_owe(self) -> Int { @stakes.sum(stake => Int(stake.could_still_owe)) }
 
-pub fn Stake.premium_due(self) -> Int { @dues.sum(due => Int(due.premium_due)) }
+pub fn Stake.premium_due(self) -> Int { @dues.sum(it => Int(it.premium_due)) }
 pub fn Statement.premium_due(self) -> Int { @stakes.sum(stake => stake.premium_due()) }
 
-pub fn Due.net(self) -> Int { @owed - @premium_due }
-pub fn Stake.net(self) -> Int { @dues.sum(due => due.net()) }
+pub fn StormAmounts.net(self) -> Int { @owed - @premium_due }
+pub fn Stake.net(self) -> Int { @dues.sum(it => it.net()) }
 pub fn Statement.net(self) -> Int { @stakes.sum(stake => stake.net()) }
 
 pub fn Statement.has_premium(self) -> Bool {
@@ -67,13 +68,13 @@ pub fn Statement.new(program: Program, reinsurer_id: Str) -> Statement {
 
   // Whatever the rules above say, no reinsurer is asked for more than its share of a limit.
   claim every stake in result.stakes {
-    (stake.dues.sum(due => due.owed) + stake.could_still_owe) * 1_000_000
+    (stake.dues.sum(it => it.owed) + stake.could_still_owe) * 1_000_000
       <= stake.annual_limit * stake.percent.units
   }
 
   // Nor is its net for a storm ever negative.
   claim every stake in result.stakes {
-    every due in stake.dues { due.net() >= 0 }
+    every amounts in stake.dues { amounts.net() >= 0 }
   }
 
   own = program.layers.filter(layer => layer.share_of(reinsurer_id) > 0)
@@ -89,10 +90,10 @@ pub fn Statement.new(program: Program, reinsurer_id: Str) -> Statement {
 
 fn stake_in(layer: Layer, details: Details, reinsurer_id: Str, reaching: [Storm]) -> Stake {
   claim result.is_true_of(layer, details.first_day, reaching, reinsurer_id)
-  claim every due in result.dues { due.net() >= 0 }
-  claim (result.dues.sum(due => due.owed) + result.could_still_owe) * 1_000_000
+  claim every amounts in result.dues { amounts.net() >= 0 }
+  claim (result.dues.sum(it => it.owed) + result.could_still_owe) * 1_000_000
       <= layer.annual_limit * result.percent.units by {
-    dues_make_the_total(result.dues, layer, reaching, reinsurer_id)
+    storms_make_the_total(result.dues, layer, reaching, reinsurer_id)
     contract.rounding_is_slight(layer, reinsurer_id, reaching)
   }
 
@@ -105,7 +106,7 @@ fn stake_in(layer: Layer, details: Details, reinsurer_id: Str, reaching: [Storm]
     annual_limit: layer.annual_limit,
     reinstatement: layer.reinstatement,
     percent,
-    dues: List.filled_by(reaching.size, i => Due {
+    dues: List.filled_by(reaching.size, i => StormAmounts {
       owed: part_of(payments[i], percent),
       is_capped: payments[i] < layer.loss_within(reaching[i].loss),
       premium_due: part_of(buy_backs[i].charge, percent),
@@ -143,12 +144,12 @@ pub spec fn Stake.is_true_of(
     and @percent.units == contract.millionths(layer, reinsurer_id)
     and @could_still_owe == contract.part(layer, reinsurer_id, left)
     and @dues.size == reaching.size
-    and every i, due in @dues {
+    and every i, amounts in @dues {
       paid = contract.paid_for(layer, reaching[i], reaching[..i])
       charge = contract.charge(layer, first_day, reaching[i], reaching[..i])
-      due.owed == contract.part(layer, reinsurer_id, paid)
-        and due.is_capped == (paid < contract.within(layer, reaching[i].loss))
-        and due.premium_due == contract.part(layer, reinsurer_id, charge)
+      amounts.owed == contract.part(layer, reinsurer_id, paid)
+        and amounts.is_capped == (paid < contract.within(layer, reaching[i].loss))
+        and amounts.premium_due == contract.part(layer, reinsurer_id, charge)
     }
 }
 

@@ -80,7 +80,7 @@ dialog.roomy { width: 52rem }
   .figure-table :is(th, td):first-child { min-width: 11rem; max-width: none; white-space: normal; overflow-wrap: anywhere }
 }
 
-/* The history, and a reinsurer's updates */
+/* The history, and a reinsurer's notices */
 .timeline { max-width: 56rem; margin: 0; padding: 0; list-style: none }
 .timeline > li { position: relative; display: grid; grid-template-columns: minmax(0, 1fr); gap: .25rem; margin: 0 0 0 .3rem; padding: 0 0 1.5rem 1.25rem; border-inline-start: 2px solid var(--border) }
 .timeline > li:last-child { border-color: transparent }

@@ -8,11 +8,11 @@ import ./roles { Role }
 import ./state { State }
 import ./stored
 
-pub data Holdings { reinsurer_id: Text, reinsurer: Text, statements: List<Statement> }
+pub data OwnStatements { reinsurer_id: Text, reinsurer: Text, statements: List<Statement> }
 
 pub type Home =
   | analyst(List<Program>)
-  | participant(Holdings)
+  | participant(OwnStatements)
   | unattached  // A participant who hasn't been given a reinsurer yet.
 
 export query get(user: User, db: State) -> Home {
@@ -33,7 +33,7 @@ export query get(user: User, db: State) -> Home {
   reinsurer_id = db.employers.get(user.id) else return :unattached
   participant = access.participant(db, user, reinsurer_id)
   statements = latest_first(participant.statements(db), it => it.details)
-  :participant(Holdings { reinsurer_id, reinsurer: participant.name, statements })
+  :participant(OwnStatements { reinsurer_id, reinsurer: participant.name, statements })
 }
 
 // Those of one year are in order of title.

@@ -70,7 +70,7 @@ pub fn statement_keeps_secrets(
   proof_only(identical(first, second))
 }
 
-pub fn updates_keep_secrets(
+pub fn notices_keep_secrets(
   db: State,
   other: State,
   user: User,

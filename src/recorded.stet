@@ -172,17 +172,17 @@ spec fn tells_of_layer(notice: Notice, id: Str, change: LayerChange) -> Bool {
     (none, some(after)) if contract.has_share(after, id) => notice.headline
         == "{after.name} was added"
       and notice.layer is some(:added(told))
-      and is_copy(told, after, id)
+      and is_own_view_of(told, after, id)
     (some(before), none) if contract.has_share(before, id) => notice.headline
         == "{before.name} was removed"
       and notice.layer is some(:removed(told))
-      and is_copy(told, before, id)
+      and is_own_view_of(told, before, id)
     (some(before), some(after))
       if contract.has_share(before, id) and contract.has_share(after, id) => notice.headline
           == "{after.name} was changed"
         and notice.layer is some(:changed(was, now))
-        and is_copy(was, before, id)
-        and is_copy(now, after, id)
+        and is_own_view_of(was, before, id)
+        and is_own_view_of(now, after, id)
     (some(_), some(after)) if contract.has_share(after, id) => notice.headline
         == "{after.name} was changed"
       and notice.layer is some(:joined(name, percent))
@@ -197,7 +197,8 @@ spec fn tells_of_layer(notice: Notice, id: Str, change: LayerChange) -> Bool {
   }
 }
 
-spec fn is_copy(told: OwnLayer, layer: Layer, reinsurer_id: Str) -> Bool {
+// What the reinsurer is told has the layer's terms, and its own share.
+spec fn is_own_view_of(told: OwnLayer, layer: Layer, reinsurer_id: Str) -> Bool {
   terms = told.terms
   (terms.name, terms.bottom, terms.top) == (layer.name, layer.bottom, layer.top)
     and terms.annual_limit == layer.annual_limit

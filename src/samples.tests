@@ -17,7 +17,7 @@ import ./history { Entry }
 import ./layer_terms
 import ./programs
 import ./reinsurers
-import ./statements { Update }
+import ./statements { NumberedNotice }
 
 // A program, the lead who set it up, and the reinsurers that were added for it.
 pub data Sample { lead: TestClient, id: Text, reinsurer_ids: List<Text> }
@@ -160,7 +160,7 @@ pub fn Sample.notices(
   reinsurer_id: Str,
   reader: TestClient? = none,
   count: Size = 99,
-) -> List<Update> {
+) -> List<NumberedNotice> {
   (reader else @lead).send(Server.statements.updates(reinsurer_id, @id, count))
 }
 

@@ -24,7 +24,7 @@ export query get(user: User, db: State, reinsurer_id: Text, program_id: Text) ->
 }
 
 // `number` counts only this reinsurer's notices, since an id would show how many others there are.
-pub data Update {
+pub data NumberedNotice {
   key number: Int,
   at: Moment,
   headline: Text,
@@ -32,14 +32,14 @@ pub data Update {
   layer: LayerNews?,
 }
 
-// The latest `count` changes to what it owes, newest first.
+// Its latest `count` notices, newest first. The query's name is its address, which pages rely on.
 export query updates(
   user: User,
   db: State,
   reinsurer_id: Text,
   program_id: Text,
   count: Size,
-) -> List<Update> {
+) -> List<NumberedNotice> {
   claim if succeeds {
     any ids: List<Text> {
       stored.are_notice_ids(db, ids, reinsurer_id, program_id)
@@ -52,26 +52,26 @@ export query updates(
   List.filled_by(min(count, ids.size), i => {
     Notice { at, headline, shifts, layer } =
       participant.notice(db, program_id, ids[ids.size - 1 - i])
-    Update { number: ids.size - i, at, headline, shifts, layer }
+    NumberedNotice { number: ids.size - i, at, headline, shifts, layer }
   })
 }
 
-// The updates are the last `count` of these notices, just as they were saved.
+// What's `sent` is the last `count` of the notices that have these ids, just as they were saved.
 pub spec fn are_latest(
-  updates: [Update],
+  sent: [NumberedNotice],
   db: State,
   reinsurer_id: Str,
   program_id: Str,
   ids: [Text],
   count: Int,
 ) -> Bool {
-  updates.size == min(count, ids.size) and every i, update in updates {
-    update.number == ids.size - i
+  sent.size == min(count, ids.size) and every i, notice in sent {
+    notice.number == ids.size - i
       and stored.notice(db, reinsurer_id, program_id, ids[ids.size - 1 - i]) == Notice {
-        at: update.at,
-        headline: update.headline,
-        shifts: update.shifts,
-        layer: update.layer,
+        at: notice.at,
+        headline: notice.headline,
+        shifts: notice.shifts,
+        layer: notice.layer,
       }
   }
 }

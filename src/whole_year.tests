@@ -7,7 +7,7 @@ import ../share/estimate { Estimate, Revision }
 import ../share/layer_news { LayerTerms, OwnLayer }
 import ../share/money { Percent }
 import ../share/reinstatement { Rates, Reinstatement }
-import ../share/statement { Due }
+import ../share/statement { StormAmounts }
 import ../share/typed_amount { TypedAmount }
 import ../share/year { day }
 import ./estimates
@@ -180,7 +180,11 @@ fn take_step(sample: Sample, edit model: Model, step: Step) {
   }
 }
 
-fn on_statement(sample: Sample, reinsurer_id: Str, figure: fn(Due) -> Int) -> Map<Text, Int> {
+fn on_statement(
+  sample: Sample,
+  reinsurer_id: Str,
+  figure: fn(StormAmounts) -> Int,
+) -> Map<Text, Int> {
   own = sample.statement(reinsurer_id)
   var amounts = Map<Text, Int>()
   for i, event in own.events {

@@ -42,7 +42,7 @@ pub proof fn agrees_with_the_year(
 
   if contract.reaches(storm, own) {
     keeps_its_place(ordered, own, position)
-    dues_add_up(statement.stakes, own, first_day, reaching, id, row)
+    stakes_add_up(statement.stakes, own, first_day, reaching, id, row)
     sum_same(
       own,
       layer => contract.part(layer, id, contract.paid_for(layer, storm, earlier)),
@@ -111,7 +111,7 @@ proof fn keeps_its_place(ordered: [Storm], own: [Layer], position: Size) {
   claim reaching[..row] == ordered[..position].filter(storm => contract.reaches(storm, own))
 }
 
-proof fn dues_add_up(
+proof fn stakes_add_up(
   stakes: [Stake],
   own: [Layer],
   first_day: time.Date,
@@ -127,19 +127,19 @@ proof fn dues_add_up(
     == contract.premium_due(own, first_day, id, reaching[row], reaching[..row])
 
   if own.size > 0 {
-    dues_add_up(stakes[..own.size - 1], own[..own.size - 1], first_day, reaching, id, row)
+    stakes_add_up(stakes[..own.size - 1], own[..own.size - 1], first_day, reaching, id, row)
   }
 }
 
-proof fn dues_make_the_total(dues: [Due], layer: Layer, reaching: [Storm], id: Str) {
-  require dues.size == reaching.size
-  require every i, due in dues {
-    due.owed == contract.part(layer, id, contract.paid_for(layer, reaching[i], reaching[..i]))
+proof fn storms_make_the_total(by_storm: [StormAmounts], layer: Layer, reaching: [Storm], id: Str) {
+  require by_storm.size == reaching.size
+  require every i, amounts in by_storm {
+    amounts.owed == contract.part(layer, id, contract.paid_for(layer, reaching[i], reaching[..i]))
   }
 
-  claim dues.sum(due => due.owed) == contract.owed_in_all(layer, id, reaching)
+  claim by_storm.sum(it => it.owed) == contract.owed_in_all(layer, id, reaching)
 
-  if dues.size > 0 {
-    dues_make_the_total(dues[..dues.size - 1], layer, reaching[..dues.size - 1], id)
+  if by_storm.size > 0 {
+    storms_make_the_total(by_storm[..by_storm.size - 1], layer, reaching[..by_storm.size - 1], id)
   }
 }

@@ -27,18 +27,18 @@ fn spreadsheet(all: [Addressed]) -> Text {
     code = statement.details.currency.code
     for i, event in statement.events {
       for stake in statement.stakes {
-        due = stake.dues[i]
-        if due.owed == 0 { continue }
+        amounts = stake.dues[i]
+        if amounts.owed == 0 { continue }
         sheet.write_row([
           reinsurer,
           event.name,
           "{event.date}",
           stake.name,
           "{stake.percent}",
-          "{due.owed}",
+          "{amounts.owed}",
           code,
-          "{due.premium_due}",
-          "{due.net()}",
+          "{amounts.premium_due}",
+          "{amounts.net()}",
         ])
       }
     }

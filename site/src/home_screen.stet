@@ -11,7 +11,7 @@ view HomeScreen() at "/" in Shell {
 
   match @start {
     :analyst(programs) => <ProgramList programs={programs} may_add={@me.may.has(:change_terms)}/>
-    :participant(holdings) => <StatementList holdings={holdings}/>
+    :participant(own) => <StatementList own={own}/>
     :unattached => {
       <h1>"Welcome, {@me.name}"</h1>
       <p class="empty">

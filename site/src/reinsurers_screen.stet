@@ -50,7 +50,7 @@ view ReinsurerRow(reinsurer: Reinsurer, may_edit: Bool) {
     if @is_renaming {
       <RenameForm reinsurer={reinsurer} on.close={@is_renaming = false}/>
     } else {
-      <div><strong>{reinsurer.name}</strong><Holdings reinsurer_id={reinsurer.id}/></div>
+      <div><strong>{reinsurer.name}</strong><HoldingLinks reinsurer_id={reinsurer.id}/></div>
       if may_edit {
         <button
           class="ghost small"
@@ -64,7 +64,7 @@ view ReinsurerRow(reinsurer: Reinsurer, may_edit: Bool) {
   </li>
 }
 
-view Holdings(reinsurer_id: Text) {
+view HoldingLinks(reinsurer_id: Text) {
   live found = Server.reinsurers.holdings(reinsurer_id)
 
   holdings = @found else return

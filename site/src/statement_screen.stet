@@ -9,7 +9,7 @@ import ./figure_table { FigureRow, FigureTable }
 import ./format
 import ./layout { BackLink, Shell }
 import ./limit_meter { LimitMeter }
-import ./update_list { UpdateList }
+import ./notice_list { NoticeList }
 
 view StatementScreen(
   id: Text,
@@ -69,7 +69,7 @@ view StatementScreen(
   }
   <section>
     <h2>"How it has changed"</h2>
-    <UpdateList
+    <NoticeList
       program_id={id}
       reinsurer_id={reinsurer_id}
       reinsurer={@addressed.reinsurer}

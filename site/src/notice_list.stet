@@ -3,7 +3,7 @@ import calls
 import locale
 import ../../share/money { Currency }
 import ../../share/statement { Shift }
-import ../../src/statements { Update }
+import ../../src/statements { NumberedNotice }
 import ./change_lines { ChangeLines }
 import ./change_wording
 import ./effects { knocked_on, losses_in, premiums_in }
@@ -12,38 +12,38 @@ import ./format
 import ./premium_changes { PremiumChanges }
 import ./timeline { Timeline }
 
-pub view UpdateList(program_id: Text, reinsurer_id: Text, reinsurer: Text, currency: Currency) {
+pub view NoticeList(program_id: Text, reinsurer_id: Text, reinsurer: Text, currency: Currency) {
   var count: Size = timeline.page_size
   live latest = Server.statements.updates(reinsurer_id, program_id, @count)
   live shown = calls.keep_previous(@latest)
 
-  updates = @shown.value else return
+  notices = @shown.value else return
 
-  if updates.is_empty() { <p class="empty">"Nothing has been owed yet."</p> }
-  <Timeline class="notices" count={edit @count} has_more={(updates.last()?.number else 1) > 1}>
-    for i, update in updates {
-      <UpdateEntry update={update} reinsurer={reinsurer} currency={currency} is_newest={i == 0}/>
+  if notices.is_empty() { <p class="empty">"Nothing has been owed yet."</p> }
+  <Timeline class="notices" count={edit @count} has_more={(notices.last()?.number else 1) > 1}>
+    for i, notice in notices {
+      <NoticeEntry notice={notice} reinsurer={reinsurer} currency={currency} is_newest={i == 0}/>
     }
   </Timeline>
 }
 
-view UpdateEntry(update: Update, reinsurer: Text, currency: Currency, is_newest: Bool) {
-  live losses = losses_in(update.shifts)
-  live premiums = premiums_in(update.shifts)
+view NoticeEntry(notice: NumberedNotice, reinsurer: Text, currency: Currency, is_newest: Bool) {
+  live losses = losses_in(notice.shifts)
+  live premiums = premiums_in(notice.shifts)
 
   <li>
     <hgroup>
-      <h3>{update.headline}</h3>
-      <p>{locale.date_time(update.at)}</p>
+      <h3>{notice.headline}</h3>
+      <p>{locale.date_time(notice.at)}</p>
     </hgroup>
-    if update.layer is some(news) {
+    if notice.layer is some(news) {
       <ChangeLines lines={change_wording.own_details(news, reinsurer, currency)}/>
     }
     <details open={is_newest}>
       <summary>{summary(@losses, @premiums, currency)}</summary>
       if not @losses.is_empty() {
         <FigureTable
-          label={update.headline}
+          label={notice.headline}
           rows_heading="Storm"
           headings={["Before", "After", "Change"]}
           rows={@losses.map(row_for)}
@@ -54,7 +54,7 @@ view UpdateEntry(update: Update, reinsurer: Text, currency: Currency, is_newest:
       }
       if not @premiums.is_empty() {
         <PremiumChanges
-          label={update.headline}
+          label={notice.headline}
           rows={@premiums.map(shift => premium_row(shift, currency))}
           currency={currency}
           total_label="These storms"
