@@ -1,5 +1,7 @@
 // Runs a year's storms through its layers, to find who bears each one. The server and the page both
 // use this, so a preview shows just what saving would do.
+part proofs/year
+
 import time
 import ./contract
 import ./layers { Layer, Tower }
@@ -147,34 +149,3 @@ pub fn Year.total(self, figure: fn(Size) -> Int) -> Int {
 pub fn Year.total_loss(self) -> Int { @storms.sum(storm => Int(storm.loss)) }
 pub fn Year.total_ceded(self) -> Int { @total(position => @ceded(position)) }
 pub fn Year.total_retained(self) -> Int { @total(position => @retained(position)) }
-
-// No loss is recovered twice: the reinsurers together never owe more than a storm cost.
-pub proof fn insurer_never_profits(
-  details: Details,
-  tower: Tower,
-  entered: [Storm],
-  position: Size,
-) {
-  require position < run(details, tower, entered).storms.size
-  claim run(details, tower, entered).retained(position) >= 0
-  claim run(details, tower, entered).ceded(position)
-    <= run(details, tower, entered).storms[position].loss
-
-  year = run(details, tower, entered)
-  ceded_fits_in_the_loss(year.covers, position, year.storms[position].loss)
-}
-
-// Each layer takes a different band of the loss, so together they take no more than there is.
-proof fn ceded_fits_in_the_loss(covers: [Cover], position: Size, loss: Amount) {
-  require every i in 1..covers.size { covers[i - 1].layer.top <= covers[i].layer.bottom }
-  require every cover in covers {
-    position < cover.payments.size and cover.payments[position] <= cover.layer.loss_within(loss)
-  }
-
-  claim covers.sum(cover => cover.layer.ceded(cover.payments[position]))
-    <= min(loss, covers.last()?.layer.top else 0)
-
-  if covers.size > 0 {
-    ceded_fits_in_the_loss(covers[..covers.size - 1], position, loss)
-  }
-}
