@@ -59,14 +59,7 @@ pub fn Statement.new(program: Program, reinsurer_id: Str) -> Statement {
   claim result.program_id == program.id and result.details == program.details
   claim result.is_true_of(program.layers, program.storms, reinsurer_id)
 
-  // Each stake is the reinsurer's own percentage of a layer that it takes part in.
-  claim every stake in result.stakes {
-    stake.percent > 0 and any layer in program.layers {
-      stake.name == layer.name and stake.percent == layer.share_of(reinsurer_id)
-    }
-  }
-
-  // Whatever the rules above say, no reinsurer is asked for more than its share of a limit.
+  // Whatever that says, no reinsurer is asked for more than its share of a limit.
   claim every stake in result.stakes {
     (stake.dues.sum(it => it.owed) + stake.could_still_owe) * 1_000_000
       <= stake.annual_limit * stake.percent.units

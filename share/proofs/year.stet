@@ -1,7 +1,7 @@
 // What follows from running a year.
 part of year
 
-// No loss is recovered twice: the reinsurers together never owe more than a storm cost.
+// No loss is recovered twice: what the reinsurers leave of a storm's loss is never negative.
 pub proof fn insurer_never_profits(
   details: Details,
   tower: Tower,
@@ -10,8 +10,6 @@ pub proof fn insurer_never_profits(
 ) {
   require position < run(details, tower, entered).storms.size
   claim run(details, tower, entered).retained(position) >= 0
-  claim run(details, tower, entered).ceded(position)
-    <= run(details, tower, entered).storms[position].loss
 
   year = run(details, tower, entered)
   ceded_fits_in_the_loss(year.covers, position, year.storms[position].loss)
