@@ -1,4 +1,4 @@
-// These tests break each rule in `State.rules` on purpose. The mutations never do, so nothing else
+// These tests break each rule in rules.stet on purpose. The mutations never do, so nothing else
 // would notice if a rule were weakened or removed.
 import ../share/causes { StormChange }
 import ../share/layers { Layer }
@@ -43,17 +43,22 @@ fn is_allowed(role: Role, make_edit: fn(edit State)) -> Bool {
   tx.broken_rule is none
 }
 
-test "only a lead can set someone else's name" {
-  expect is_allowed(:participant, db => db.names.put("ann", "Ann"))
-  expect not is_allowed(each(:participant, :analyst), db => db.names.put("bo", "Bo"))
-  expect is_allowed(:lead, db => db.names.put("bo", "Bo"))
-}
-
 test "only a lead changes the terms" {
   role = each(Role.participant, Role.analyst, Role.lead)
   expect is_allowed(role, db => db.reinsurers.put("new", "New Re")) == (role == :lead)
   expect is_allowed(role, db => db.employers.put("ann", "boreal")) == (role == :lead)
   expect is_allowed(role, db => db.put_terms(Program { ..gulf(), layers: [] })) == (role == :lead)
+}
+
+test "only an analyst changes a storm" {
+  role = each(Role.participant, Role.analyst, Role.lead)
+  expect is_allowed(role, db => save(edit db, "gulf", ada(3))) == (role != :participant)
+}
+
+test "only a lead can set someone else's name" {
+  expect is_allowed(:participant, db => db.names.put("ann", "Ann"))
+  expect not is_allowed(each(:participant, :analyst), db => db.names.put("bo", "Bo"))
+  expect is_allowed(:lead, db => db.names.put("bo", "Bo"))
 }
 
 // No accounts are saved here, so Lee is no lead.
@@ -79,9 +84,21 @@ test "nothing is given a name that shows as a blank" {
   expect is_allowed(:lead, db => db.put_terms(Program { ..gulf(), layers })) == is_seen
 }
 
-test "only an analyst changes a storm" {
-  role = each(Role.participant, Role.analyst, Role.lead)
-  expect is_allowed(role, db => save(edit db, "gulf", ada(3))) == (role != :participant)
+test "a new program's layers may keep a blank name, but its insurer and its own name can't be one" {
+  layers = [Layer { ..two_layers()[0], name: "\u{200b}" }]
+  renewal = Program { id: "renewal", details: gulf_wind("2027-06-01"), layers }
+  expect is_allowed(:lead, db => db.put_terms(renewal))
+  details = each(
+    Details { ..renewal.details, insurer: "\u{200b}" },
+    Details { ..renewal.details, name: "\u{200b}" },
+  )
+  expect not is_allowed(:lead, db => db.put_terms(Program { ..renewal, details }))
+}
+
+test "a program that has storms keeps its year and its currency" {
+  details = each(gulf_wind("2026-07-01"), Details { ..gulf_wind(), currency: :eur })
+  expect not is_allowed(:lead, db => db.put_terms(Program { ..gulf(), details }))
+  expect not is_allowed(:lead, db => db.programs.remove("gulf"))
 }
 
 test "each revision of a storm follows the one that it replaces" {
@@ -99,12 +116,6 @@ test "a storm is within its program's year" {
   }))
 
   expect not is_allowed(:lead, db => save(edit db, "no such program", ada(1)))
-}
-
-test "a program that has storms keeps its year and its currency" {
-  details = each(gulf_wind("2026-07-01"), Details { ..gulf_wind(), currency: :eur })
-  expect not is_allowed(:lead, db => db.put_terms(Program { ..gulf(), details }))
-  expect not is_allowed(:lead, db => db.programs.remove("gulf"))
 }
 
 test "each change to a storm is recorded" {
