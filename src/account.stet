@@ -1,10 +1,8 @@
-// Joining, signing in, and a user's own account.
+// Signing in, and a user's own account.
 import calls { Edit }
 import server/backend { Password, Session, User }
-import ../share/joining { anyone_may_join }
 import ../share/names { Name }
 import ./access { Action }
-import ./account_mail
 import ./roles
 import ./roles { Role }
 import ./state { database, State }
@@ -29,12 +27,10 @@ export mutation rename(user: User, edit db: State, name: Edit<Name>) -> Name {
   new_name
 }
 
-// The page calls this twice: the first call mails a code, and the second brings it. Without that, a
-// stranger could take someone's address, and be given their records by staff who go by it. The
-// function that's passed last runs in the transaction that adds the user. It can refuse them or
-// save rows.
+// The only way in is an invitation, so the page never calls this. It's here to tell anyone who
+// does why they can't join.
 export mutation join(
-  edit session: Session,
+  edit _: Session,
   name: Name,
   email: Text,
   password: Password,
@@ -42,13 +38,8 @@ export mutation join(
 ) by anyone {
   safe to repeat
 
-  if not anyone_may_join { fail calls.forbidden("You need an invitation to join.") }
-  names.check_not_blank(name)
-  account_mail.check_can_send()
-  backend.sign_up_with_code(edit session, email, password, code, database, (draft, user) => {
-    if names.is_blank(name) { panic("a blank name was refused above") }
-    draft.state.names.insert(user.id, name)
-  })
+  _ = (name, email, password, code)  // They have names only because the request does.
+  fail calls.forbidden("You need an invitation to join.")
 }
 
 export mutation sign_in(edit session: Session, email: Text, password: Password) by anyone {

@@ -2,7 +2,8 @@
 // would notice if a rule were weakened or removed.
 import ../share/causes { StormChange }
 import ../share/layers { Layer }
-import ../share/program { gulf_wind }
+import ../share/program { Details, gulf_wind }
+import ../share/storms { Storm }
 import ../share/year { day, storm, two_layers }
 
 fn gulf() -> Program {
