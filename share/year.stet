@@ -16,11 +16,6 @@ pub data Cover { layer: Layer, payments: List<Amount>, buy_backs: List<BuyBack> 
 pub fn Cover.used(self) -> Int { @payments.sum() }
 pub fn Cover.left(self) -> Int { @layer.annual_limit - @used() }
 
-// What's left of the annual limit once the storm at this position has been paid.
-pub fn Cover.left_after(self, position: Size) -> Int {
-  @layer.annual_limit - @payments[..position + 1].sum()
-}
-
 pub fn Cover.owed_by(self, reinsurer_id: Str, position: Size) -> Amount {
   claim result == contract.part(@layer, reinsurer_id, @payments[position])
 

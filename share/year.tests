@@ -47,7 +47,7 @@ test "storms use up a layer in date order, and not in the order that they were e
   expect year.owed_by("alder", 1) == 90 and year.owed_by("boreal", 1) == 45 + 50
   expect year.owed_by("stranger", 1) == 0
   expect [year.retained(0), year.retained(1), year.retained(2)] == [115, 265, 550]
-  expect year.covers[1].left_after(1) == 450 and year.covers[1].left() == 0
+  expect year.covers[1].left() == 0
 }
 
 test "a loss at either edge of a layer" {

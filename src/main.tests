@@ -1,9 +1,9 @@
 // Scenes run the real main on a simulated network, disk and clock.
 import server/scenarios
-import ./people { invited }      // so that stet eval has it
-import ./season { busy_season }  // and this
+import ./people { invited }      // for `stet eval`, as in AGENTS.md
+import ./season { busy_season }  // likewise
 
-// Starts the server and runs a scene. Put any settings that the server needs here, as in "LIMIT=5".
+// Starts the server and runs a scene.
 pub fn play(scene: fn()) {
   settings: [Str] = [
     "ADMIN_EMAIL=lead@example.com",
