@@ -1,105 +1,95 @@
 # Who Bears Each Storm
 
-A web app that divides each storm's loss among the reinsurers who share it, and follows how earlier storms use up the year's cover. It also works out the reinstatement premiums at which the insurer buys that cover back, and what each reinsurer owes net of them.
+An insurer that can't afford a bad storm passes part of the loss to other companies, called reinsurers. This web app works out what each of them owes for each storm, and tells them when that changes. It's hard to do by hand, because their cover for the year can run out, so a new estimate of one storm changes who bears the later ones.
 
-- A **lead analyst** sets up an insurer's year: its layers, who takes what percentage of each, the most that each pays in a year, and its premium and reinstatement rates.
-- **Analysts** enter and revise each storm's loss. As they type, they see who would bear the difference and which reinstatement premiums would move, for that storm and the later ones.
-- A **participant** sees what its reinsurer owes and is due for each storm, and how each revision changed that. If the change was to one of its layers, the notice says which, and what changed. It sees nobody else's share.
+Three kinds of people sign in. A **lead analyst** sets up the cover and invites the others. **Analysts** enter and revise each storm's loss. A **participant** works for one reinsurer, and sees only that reinsurer's figures.
 
-NOTES.md has the rules, and what was decided where the brief is silent.
+## The words that it uses
 
-## Starting it
+- A **layer** is a band of loss, such as from $10m to $30m. For each storm it pays the part of the loss that's in the band, so a storm of $25m gets $15m. The band's size, here $20m, is its **width**.
+- A layer's **annual limit** is the most that it pays in a year. Storms use that up in date order.
+- Each reinsurer has a percentage **share** of a layer, and **owes** that much of each payment. The insurer keeps the rest of the loss.
+- A **program** is one insurer's layers for one year.
+- A layer's **premium** is its price for the year. When a storm uses some of the layer, the insurer buys that cover back for later storms, which is called **reinstatement**. It pays a **reinstatement premium** for that, of which each reinsurer is **due** its share. At the usual **rate** of 100%, buying back a whole width costs the premium again.
+- A reinsurer's **net** is what it owes, less what it's due.
+- A **statement** shows one reinsurer its figures for one program. Under them is a **notice** of each change that moved them. The analysts have a **history** of every change.
+
+## An example
+
+Start the app from this folder. It needs Stet, and Node 22.15 or later.
 
     ADMIN_EMAIL=you@example.com ADMIN_PASSWORD=a-long-password stet run --watch
 
-Open http://127.0.0.1:8081 and sign in with those, as the first lead analyst. Add reinsurers, then a program and its layers, and invite the others under People. `stet run` prints each invitation's link in place of mailing it. It needs Node 22.15 or later, as the tests do.
+1. Open http://127.0.0.1:8081, and sign in with that address and password. You're the first lead analyst.
+2. Under **Reinsurers**, add `Alder Re` and then `Boreal`.
+3. Under **Programs**, press **New program**. Enter `Harbor Mutual` as the insurer, `Wind` as the name and January 1, 2025 as the first day, and press **Create program**.
+4. Press **Add a layer**. Name it `First`, starting at `10m` and ending at `30m`, with `40m` as the most in a year and a premium of `4m`. Add Alder Re as a participant with `25`%, and Boreal with `50`%. Press **Save layer**.
+5. Use **Enter a storm** three times: `Ada` on August 1, 2025 with a loss of `25m`, `Bea` on September 1 with `40m`, and `Cy` on October 1 with `30m`. First pays $15m for Ada and $20m for Bea, which leaves only $5m for Cy. The reinsurers have 75% of it, so the screen says that they owe $30,000,000, and that the insurer keeps $65,000,000.
+6. Open **Ada** in the list of storms, and change its loss to `30m`. Before you save, the preview says "The reinsurers' total doesn't change. Who bears Cy changes as a result." Press **Save revision**.
+7. Go back to the program, open **Participants**, and choose **Alder Re**. This is its statement, just as its own people see it:
+
+| Storm | First | Owed | Reinstatement premium | Net |
+|-|-|-|-|-|
+| Ada | $5,000,000 | $5,000,000 | $1,000,000 | $4,000,000 |
+| Bea | $5,000,000 | $5,000,000 | – | $5,000,000 |
+| Cy | – | – | – | – |
+| Total | $10,000,000 | $10,000,000 | $1,000,000 | $9,000,000 |
+
+Ada and Bea now use up the whole $40m. The newest notice, "Ada was revised", shows that Alder's part of Ada rose from $3,750,000 to $5,000,000, and that its part of Cy fell from $1,250,000 to nothing. Only $20m of First can be bought back, and Ada now takes all of that, so Alder is due a quarter of the $4m premium for Ada and none for Bea.
+
+To let someone else in, invite them under **People**. On your own machine, `stet run` prints each invitation's link in place of mailing it. NOTES.md has the rest of the rules.
+
+## Limits to know of
+
+- **Each program is worked out alone.** A loss that's entered in two is recovered in both, with no warning.
+- **Correcting a program's insurer or currency changes nothing else.** Its shares stay, and no amount is converted.
+- **A reinsurer that once owed something under a program goes on seeing it,** even if it was put there by mistake. It keeps its notices, with their storms and amounts, and sees the program's present title.
+- **Disabling or demoting a lead only withdraws the open invitations that they last sent,** so look through People as well. People who have already accepted stay, and so do invitations from before the app recorded their senders. A role that the lead gave someone outlasts them, even if that person has yet to accept another lead's invitation.
+- **On a phone that's 360 pixels wide, totals of 1,000bn or more can overlap** above a table.
+
+## What's proved, and what's only tested
+
+A proof covers every input, and a test only those that it tries. The proofs compare the code with share/contract.stet, which says in plain arithmetic what each party bears and is due.
+
+### Proved
+
+- **Who bears a storm.** Storms use up each layer in date order, and no layer pays more than its width for one storm or its limit for the year. Each reinsurer owes its percentage, rounded down. Their amounts and the insurer's part add up to the loss, and the insurer's part is never negative. "Most for one storm" is just what the largest storm can get.
+- **Reinstatement.** What's bought back and charged is as NOTES.md gives it. No reinsurer's net for a storm is negative, and premiums never change who bears a loss.
+- **Statements.** A statement has the right amounts for each of the reinsurer's layers and each saved storm that reached one, and no others. Only that reinsurer's own people and the analysts are given it.
+- **Saving.** A revision or a withdrawal that's based on an outdated estimate is refused. Otherwise a storm or a layer is saved as it was sent, and the others stay as they were.
+- **Every change that the server can save,** even by a route that's added later. Only a lead changes reinsurers, programs, layers or who works for whom, and only an analyst or a lead changes a storm. Rules 10 to 15 in NOTES.md are kept, such as that no storm is deleted, though a blank name that's already saved may be kept or copied with its layer.
+- **The history and notices.** Once a program has a storm, each change to it adds an entry that says who made it, when, and just what it moved. Each reinsurer whose amounts moved gets one notice, with only its own amounts and what it may know of the storm or the layer. Neither is ever altered, though the page shows people and reinsurers by their present names. An analyst is sent the entries as they were saved, with none skipped.
+- **Privacy.** A participant's statements, notices and first screen reveal nothing of the other reinsurers, other layers, loss outside its own layers, other programs or the analysts' notes, even by a refusal. It's refused whole programs, the history and the list of reinsurers. This covers only the queries that src/privacy.stet names, and takes the reinsurer's saved notices as given.
+
+These proofs are about calls that don't panic. They take the store's and the sign-in's word for what they do, and don't cover rows that another release saved.
+
+### Checked as it runs, but not proved
+
+- Whenever a layer is saved, the server checks that it overlaps no other, that its shares don't exceed 100%, that it has one to five rates from 0 to 200%, and that its premium at the highest doesn't exceed its width.
+- On every change, it checks that only a lead sets someone else's name, and that each invitation's recorded sender is still a lead who isn't disabled. It also checks that a change to a layer moves only the amounts of reinsurers with a share in it.
+
+### Only tested
+
+- The contract is only tested to mean what SPEC.md and NOTES.md do, by comparing generated years and changes with slow models.
+- That a valid change is accepted is only tested. The proofs say what's true of the ones that are.
+- So is everything that the page does: what it shows, its totals, the wording of a change, the preview, the download, its forms, and its sending the estimate that the analyst saw. Whether tables can be read and changes read from old to new is measured in Chromium alone, in windows from 360 to 1920 pixels wide and with Hebrew and Arabic names.
+- So are the steps on either side of the proved amounts: reading `45m` as a number, working out a net or the insurer's cost, and adding up a year.
+- The proofs order one day's storms, and the history, by id. That a later one gets a later id is only tested.
+- The proofs also rely on three checks that are only tested: which names are alike, which characters are blank, and whether two programs have the same year and currency.
+- The privacy of the other queries, and of all mutations, is tested by running the server twice with a different secret. Nothing checks what a participant could learn from timing, and its first screen takes longer the more programs there are in all.
+- Roles, invitations, signing in, the other rules about names and dates, and data from earlier releases are only tested. So is what happens with people acting at once, lost replies and crashes.
+
+## Working on it
 
     stet test --scripts   # runs the tests, and a very large year through the built server
     stet prove            # proves the claims
     stet accept           # records the saved types, after they change
 
-## One loss in two programs
-
-Each program is worked out alone. So a loss that's entered in two is recovered in both, with no warning.
-
-## When a lead leaves
-
-Disabling a lead, or giving them another role, withdraws every open invitation that they were the last to send. That has three limits, so look through People as well:
-- People who have already accepted stay.
-- So do invitations from before the app recorded their senders, since it's unknown who sent them. Withdraw those, or send them again.
-- A role that the lead gave someone outlasts them, even if that person hasn't yet accepted their invitation from another lead.
-
-## What's proved, and what's only tested
-
-The claims compare the code with share/contract.stet, which says in plain arithmetic what each party bears, and what it's due.
-
-Three things are only tested, wherever they come up below:
-- Reading what's typed, such as 45m, as an amount. The proofs start from the number that was read.
-- That a valid change is accepted. The proofs say what's true of the ones that are.
-- Everything that the page shows, including its totals, the lines of a notice or of the history, the preview and the download.
-
-Proved for the calculation, whatever the layers and storms:
-- Storms are run in date order, and those of one day in the order that they're given in. A withdrawn one counts for nothing. For each of the others, a layer pays the loss within its band, or what's left of its annual limit if that's less.
-- A layer never pays more than its width for one storm, or its limit for the year. What it pays for the year doesn't depend on the storms' order.
-- The figure for "Most for one storm" is the most that any storm can get from that layer. The year's first storm gets just that, if it reaches the layer's top.
-- A reinsurer owes its percentage of each payment, rounded down. Under each layer, that lets it off less than one unit per storm, and it's never asked for more than its percentage of the annual limit.
-- The reinsurers' own amounts and the insurer's part add up to each storm's loss, and the insurer's part is never negative.
-- Whatever a layer pays is bought back, until that comes to its annual limit less its width, and never any more.
-- A layer's charge for a storm is as NOTES.md gives it, with its rates and the days that are left, rounded down once. A reinsurer is due its percentage of that, rounded down, and the insurer pays just those parts.
-- A layer never charges more for a storm than it pays, and no reinsurer's net for a storm is negative. Working out a net or the insurer's cost from the proved amounts is only tested.
-- Premiums, rates and the choice about time never change who bears a loss.
-
-Proved of statements:
-- A statement is worked out from all of that program's saved storms, and no others. Those of one day go in the order of their ids. That a later storm gets a later id is only tested.
-- It has each of the reinsurer's layers and each storm that reached one, and no others. Each layer's terms are right, and so are each amount that's owed, each reinstatement premium, what could still be added and whether the annual limit cut a storm's payment short. Its amounts for a storm come to what the reinsurer owes and is due when the whole year is run. Adding them up for the year is only tested.
-- A reinsurer's own people and the analysts are given its statement for each program that it takes part in, and anyone else is refused. It *takes part* if it has a share, or has ever had a notice about that program.
-
-Proved of what's saved:
-- A revision that's based on an outdated estimate is refused: it has to come with the saved storm's revision number. What's then saved is what was sent, and no other storm changes. A storm is only withdrawn or restored if the analyst saw it just as it's saved. That the page sends what the analyst saw is only tested.
-- A new storm or a layer is saved as it was sent, and the program's other storms or layers stay as they were.
-
-Proved for every change that the server can save, including by a route that's added later:
-- Only a lead changes reinsurers, programs, layers or who works for whom, and only an analyst or a lead changes a storm. No reinsurer is removed.
-- A storm is never deleted, and each change to it takes the next revision number.
-- A storm's date is never set outside its program's year.
-- A program that has storms keeps its year and its currency. What's proved is that no change gets past the check for that. That the check compares both is only tested.
-- A new program starts with no layers, or with those of a program in the same currency. It has their rates and choices about time, but no premiums. It has their shares if the two insurers' names are alike, and none if they aren't. Which names are alike is only tested.
-- Each change to a storm, or to the layers, insurer or name of a program that has one, adds an entry to the history with its author's account and the time. The entry says what was changed. For each party and storm whose loss or reinstatement premium moved, it has both amounts, before and after, and it has no others.
-- Every reinsurer whose loss or reinstatement premium for a storm moved gets one notice of them, and no other does. It has only that reinsurer's own amounts and those storms' names and dates, the time, a headline such as "Ada was revised" or "First was changed", and what the next point says of a layer. So it never has the analyst's note. A change of insurer or name sends none.
-- A notice about one of the reinsurer's layers has that layer's name and terms and the reinsurer's own share, as they were saved before the change and after it. If the change put the reinsurer on the layer or took it off, it has only that share, and the layer's name while it was held.
-- No saved entry or notice is ever altered, though the page shows people and reinsurers by their present names.
-- No person, reinsurer, insurer, program, layer or storm is given a blank name, though one that's saved may be kept or copied with its layer. Which characters count as blank is only tested.
-
-Proved of the history that an analyst is sent:
-- A program's has every saved entry, just as it was saved. A storm's has those that were made to that storm or moved its amounts, and no others.
-- They're in order of id, the highest first. An entry is only left out if as many as were asked for come before it, and the reply says whether any was. That a later entry gets a higher id, and that the page draws them all, are only tested.
-
-Proved of what a participant is sent, in src/privacy.stet:
-- Its statements, its notices and its first screen don't reveal who else takes part or their shares, even by a refusal. Nor do they reveal other layers or their premiums, others' notices, the history and its notes, storms that didn't reach its layers, any part of a loss that's outside them, or programs that it doesn't take part in. This takes its own saved notices as given, and what goes into those is proved above. A reinsurer that's been taken off a program keeps those notices, and still sees the program's present title.
-- What a notice says of a layer is the same whatever the others' shares are, and whatever the layer's name and terms were while the reinsurer had no share in it.
-- It's refused whole programs, the history and the list of reinsurers, in words that don't depend on what's saved.
-- The proof covers only the queries that are named in that file. The rest, and all mutations, are only tested, by running the server twice with a different secret and comparing what a participant is sent. Nothing checks what a participant could learn from timing, and its first screen takes longer the more programs there are in all.
-
-All of these proofs are about calls that don't panic. They take the store's and the sign-in's word for what they do, and don't cover rows that another release saved.
-
-Checked whenever a layer is saved: layers don't overlap, a layer's shares don't exceed 100%, it has one to five rates from 0 to 200%, and its premium at the highest doesn't exceed its width.
-
-Checked on every change: only a lead sets someone else's name, and whoever is recorded as an invitation's sender is still a lead, and isn't disabled.
-
-Also only tested:
-- That share/contract.stet means what the brief and NOTES.md do. Generated years, and generated changes through the server, are compared with slow models.
-- Roles, invitations and signing in, and the other rules about names and about dates that haven't come yet.
-- That data from an earlier release still opens. src/earlier_data/ and src/before_premiums/ each have a small store that one saved.
-- That a table's amounts can be read, and that a change reads from old to new. Both are measured in Chromium alone: the tables with the longest names and largest amounts, in windows from 360 to 1920 pixels wide, and the changes with Hebrew and Arabic names.
-- That Enter in "Add a participant" saves nothing, and that the forms read their amounts back.
-- What happens with people acting at once, lost replies and crashes.
-
-## The code
-
 - share/ has the calculation, which the server and the page both use. Start at layers.stet, reinstatement.stet and year.stet.
-- src/ is the server. state.stet has the saved data and its rules, and access.stet says who may see and do what.
-- share/contract.stet, share/exposure.stet, src/stored.stet, src/copied.stet and src/recorded.stet have the definitions that the claims use. They never run.
+- src/ is the server. state.stet has the saved data and lists its rules, and access.stet says who may see and do what.
 - site/ is the page, which starts in site/src/app.stet.
+- The definitions that the proofs rest on never run. They're in share/contract.stet, share/exposure.stet, share/definitions/, src/stored.stet, src/copied.stet and src/recorded.stet, or else beside the one query or mutation that they describe. The compiler checks the lemmas in share/proofs/, so only their claims need reading.
+- Each .tests file is about one subject, and src/readme.tests follows the example above. AGENTS.md says where the tests' helpers are.
 
 The page uses Stet's look, data tables, dialogs, menus, tabs, toasts, tooltips and combobox. The chart is drawn by hand, since there's no part for one. It leaves out the data table's grid, because a revision needs its note and its preview and not just a cell, and the combobox's MultiSelect, because each participant needs a percentage beside its name.
 
