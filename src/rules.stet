@@ -1,48 +1,34 @@
-// The rules that `State.rules` runs after every change, in its order.
+// The rules that `State.rules` runs after every change, in its order. Nothing is saved if one is
+// broken. A `proved require` also has `stet prove` show that no mutation can break that rule.
 part of state
 
-// The server logs a rule's name if a change breaks it.
-data Rule { name: Literal, holds: Bool }
+// ## Who may change what
 
-// ## People
-
-fn leads_change_terms(before: State, after: State, tx: saved_state.Tx) -> Rule {
+fn leads_change_terms(before: State, after: State, edit tx: saved_state.Tx) {
   is_lead = tx.role >= Role.lead.rank()
   holds = after.reinsurers.all_changes(before.reinsurers, (_, _, _) => is_lead)
     and after.employers.all_changes(before.employers, (_, _, _) => is_lead)
     and after.programs.all_changes(before.programs, (_, _, _) => is_lead)
-  Rule { name: "only a lead changes the terms", holds }
+  kept = tx.keeps_rule("only a lead changes the terms", holds)
+  proved require kept
 }
 
-fn analysts_change_storms(before: State, after: State, tx: saved_state.Tx) -> Rule {
+fn analysts_change_storms(before: State, after: State, edit tx: saved_state.Tx) {
   holds = after.storms.all_changes(before.storms, (_, _, _) => tx.role >= Role.analyst.rank())
-  Rule { name: "only an analyst changes a storm", holds }
-}
-
-fn leads_name_others(before: State, after: State, tx: saved_state.Tx) -> Rule {
-  holds = tx.role >= Role.lead.rank()
-    or after.names.all_changes(before.names, (member_id, _, _) => member_id == tx.user_id)
-  Rule { name: "only a lead can set someone else's name", holds }
-}
-
-// Accounts aren't in the State, so this can't look at just the rows that changed.
-fn senders_are_leads(after: State, tx: saved_state.Tx) -> Rule {
-  holds = after.inviters.all().values().all(id => {
-    tx.members.get(id) is some(sender) and sender.role >= Role.lead.rank() and not sender.disabled
-  })
-
-  Rule { name: "an invitation doesn't outlast its sender's time as a lead", holds }
+  kept = tx.keeps_rule("only an analyst changes a storm", holds)
+  proved require kept
 }
 
 // ## Terms
 
 // Layers, notices and people refer to a reinsurer by its id.
-fn reinsurers_stay(before: State, after: State) -> Rule {
+fn reinsurers_stay(before: State, after: State, edit tx: saved_state.Tx) {
   holds = after.reinsurers.all_changes(before.reinsurers, (_, _, name) => name is not none)
-  Rule { name: "a reinsurer is never removed", holds }
+  kept = tx.keeps_rule("a reinsurer is never removed", holds)
+  proved require kept
 }
 
-fn new_names_show(before: State, after: State) -> Rule {
+fn new_names_show(before: State, after: State, edit tx: saved_state.Tx) {
   reader = private_rows.read_as(analysts)
   holds = after.names.all_new_values(before.names, name => name, name => not is_blank(name))
     and after.reinsurers.all_new_values(before.reinsurers, name => name, name => not is_blank(name))
@@ -55,7 +41,8 @@ fn new_names_show(before: State, after: State) -> Rule {
       terms.adds_no_blank_name(old_row?.read(reader))
     })
 
-  Rule { name: "nothing is given a name that shows as a blank", holds }
+  kept = tx.keeps_rule("nothing is given a name that shows as a blank", holds)
+  proved require kept
 }
 
 fn Terms.adds_no_blank_name(self, before: Terms?) -> Bool {
@@ -70,29 +57,31 @@ fn Terms.adds_no_blank_name(self, before: Terms?) -> Bool {
     )
 }
 
-fn year_and_currency_stay(before: State, after: State) -> Rule {
+fn year_and_currency_stay(before: State, after: State, edit tx: saved_state.Tx) {
   reader = private_rows.read_as(analysts)
   holds = after.programs.all_changes(before.programs, (id, old_row, new_row) => {
     was = old_row?.read(reader)?.details else return true
     after.storms.count_under(id) == 0 or new_row?.read(reader)?.details.has_same_basis(was) == true
   })
 
-  Rule { name: "a program that has storms keeps its year and its currency", holds }
+  kept = tx.keeps_rule("a program that has storms keeps its year and its currency", holds)
+  proved require kept
 }
 
 // ## Storms
 
 // A deleted storm would have no revision number, so this forbids deleting one too.
-fn revisions_follow_on(before: State, after: State) -> Rule {
+fn revisions_follow_on(before: State, after: State, edit tx: saved_state.Tx) {
   reader = private_rows.read_as(analysts)
   holds = after.storms.all_changes(before.storms, (_, old_row, new_row) => {
     new_row?.read(reader)?.revision == (old_row?.read(reader)?.revision else 0) + 1
   })
 
-  Rule { name: "each revision of a storm follows the one that it replaces", holds }
+  kept = tx.keeps_rule("each revision of a storm follows the one that it replaces", holds)
+  proved require kept
 }
 
-fn dates_are_in_the_year(before: State, after: State) -> Rule {
+fn dates_are_in_the_year(before: State, after: State, edit tx: saved_state.Tx) {
   reader = private_rows.read_as(analysts)
   holds = after.storms.all_changes(before.storms, ((program_id, _), old_row, new_row) => {
     date = new_row?.read(reader)?.date else return true
@@ -100,43 +89,66 @@ fn dates_are_in_the_year(before: State, after: State) -> Rule {
       or after.programs.get(program_id)?.read(reader)?.details.covers(date) == true
   })
 
-  Rule { name: "a storm is within its program's year", holds }
+  kept = tx.keeps_rule("a storm is within its program's year", holds)
+  proved require kept
 }
 
 // ## The history and notices
 
-fn storm_changes_are_recorded(before: State, after: State) -> Rule {
+fn storm_changes_are_recorded(before: State, after: State, edit tx: saved_state.Tx) {
   holds = after.storms.all_changes(before.storms, ((program_id, _), _, _) => {
     after.history.count_under(program_id) > before.history.count_under(program_id)
   })
 
-  Rule { name: "each change to a storm is recorded", holds }
+  kept = tx.keeps_rule("each change to a storm is recorded", holds)
+  proved require kept
 }
 
-fn history_only_grows(before: State, after: State, tx: saved_state.Tx) -> Rule {
+fn history_only_grows(before: State, after: State, edit tx: saved_state.Tx) {
   reader = private_rows.read_as(analysts)
   holds = after.history.all_changes(before.history, (_, old_row, new_row) => {
     old_row is none and new_row?.read(reader)?.author_id == tx.user_id
   })
 
-  Rule { name: "history is only added to, and in its author's name", holds }
+  kept = tx.keeps_rule("history is only added to, and in its author's name", holds)
+  proved require kept
 }
 
-fn entries_are_on_time(before: State, after: State, tx: saved_state.Tx) -> Rule {
+fn entries_are_on_time(before: State, after: State, edit tx: saved_state.Tx) {
   reader = private_rows.read_as(analysts)
   holds = after.history.all_changes(before.history, (_, _, row) => row?.read(reader)?.at == tx.now)
-  Rule { name: "an entry has the time of its change", holds }
+  kept = tx.keeps_rule("an entry has the time of its change", holds)
+  proved require kept
 }
 
-fn notices_have_entries(before: State, after: State) -> Rule {
+fn notices_have_entries(before: State, after: State, edit tx: saved_state.Tx) {
   holds = after.notices.all_changes(before.notices, ((_, program_id, id), _, _) => {
     after.history.has((program_id, id)) and not before.history.has((program_id, id))
   })
 
-  Rule { name: "a notice comes with a new entry in the history", holds }
+  kept = tx.keeps_rule("a notice comes with a new entry in the history", holds)
+  proved require kept
 }
 
-fn notices_are_final(before: State, after: State) -> Rule {
+fn notices_are_final(before: State, after: State, edit tx: saved_state.Tx) {
   holds = after.notices.all_old_rows(before.notices, _ => false)
-  Rule { name: "what a reinsurer was told is never altered", holds }
+  kept = tx.keeps_rule("what a reinsurer was told is never altered", holds)
+  proved require kept
+}
+
+// ## People, whose rules are only checked
+
+fn leads_name_others(before: State, after: State, edit tx: saved_state.Tx) {
+  holds = tx.role >= Role.lead.rank()
+    or after.names.all_changes(before.names, (member_id, _, _) => member_id == tx.user_id)
+  tx.guard_rule("only a lead can set someone else's name", holds)
+}
+
+// Accounts aren't in the State, so this can't look at just the rows that changed.
+fn senders_are_leads(after: State, edit tx: saved_state.Tx) {
+  holds = after.inviters.all().values().all(id => {
+    tx.members.get(id) is some(sender) and sender.role >= Role.lead.rank() and not sender.disabled
+  })
+
+  tx.guard_rule("an invitation doesn't outlast its sender's time as a lead", holds)
 }

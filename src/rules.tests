@@ -56,17 +56,6 @@ test "only an analyst changes a storm" {
   expect is_allowed(role, db => save(edit db, "gulf", ada(3))) == (role != :participant)
 }
 
-test "only a lead can set someone else's name" {
-  expect is_allowed(:participant, db => db.names.put("ann", "Ann"))
-  expect not is_allowed(each(:participant, :analyst), db => db.names.put("bo", "Bo"))
-  expect is_allowed(:lead, db => db.names.put("bo", "Bo"))
-}
-
-// No accounts are saved here, so Lee is no lead.
-test "an invitation doesn't outlast its sender's time as a lead" {
-  expect not is_allowed(:lead, db => db.inviters.put("pat", "lee"))
-}
-
 test "a reinsurer can be renamed, but is never removed" {
   expect is_allowed(:lead, db => db.reinsurers.put("alder", "Alder Group"))
   expect not is_allowed(:lead, db => db.reinsurers.remove("alder"))
@@ -152,4 +141,15 @@ test "what a reinsurer was told is never altered" {
     db.add_change("gulf", "0", change_by("ann"))
     db.notices.remove(("alder", "gulf", "0"))
   })
+}
+
+test "only a lead can set someone else's name" {
+  expect is_allowed(:participant, db => db.names.put("ann", "Ann"))
+  expect not is_allowed(each(:participant, :analyst), db => db.names.put("bo", "Bo"))
+  expect is_allowed(:lead, db => db.names.put("bo", "Bo"))
+}
+
+// No accounts are saved here, so Lee is no lead.
+test "an invitation doesn't outlast its sender's time as a lead" {
+  expect not is_allowed(:lead, db => db.inviters.put("pat", "lee"))
 }

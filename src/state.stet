@@ -111,27 +111,23 @@ pub State is saved_state.Stored {
       notices: _,
     } = after
 
-    // People
-    check_and_prove(edit tx, leads_change_terms(before, after, tx))      // 8
-    check_and_prove(edit tx, analysts_change_storms(before, after, tx))  // 8
-    only_check(edit tx, leads_name_others(before, after, tx))            // 8
-    only_check(edit tx, senders_are_leads(after, tx))                    // 9
+    // These are checked after every change, and proved too.
+    leads_change_terms(before, after, edit tx)          // 8
+    analysts_change_storms(before, after, edit tx)      // 8
+    reinsurers_stay(before, after, edit tx)             // 10
+    new_names_show(before, after, edit tx)              // 11
+    year_and_currency_stay(before, after, edit tx)      // 12
+    revisions_follow_on(before, after, edit tx)         // 14
+    dates_are_in_the_year(before, after, edit tx)       // 15
+    storm_changes_are_recorded(before, after, edit tx)  // 16
+    history_only_grows(before, after, edit tx)          // 16
+    entries_are_on_time(before, after, edit tx)         // 16
+    notices_have_entries(before, after, edit tx)        // 17
+    notices_are_final(before, after, edit tx)           // 17
 
-    // Terms
-    check_and_prove(edit tx, reinsurers_stay(before, after))         // 10
-    check_and_prove(edit tx, new_names_show(before, after))          // 11
-    check_and_prove(edit tx, year_and_currency_stay(before, after))  // 12
-
-    // Storms
-    check_and_prove(edit tx, revisions_follow_on(before, after))    // 14
-    check_and_prove(edit tx, dates_are_in_the_year(before, after))  // 15
-
-    // The history and notices
-    check_and_prove(edit tx, storm_changes_are_recorded(before, after))  // 16
-    check_and_prove(edit tx, history_only_grows(before, after, tx))      // 16
-    check_and_prove(edit tx, entries_are_on_time(before, after, tx))     // 16
-    check_and_prove(edit tx, notices_have_entries(before, after))        // 17
-    check_and_prove(edit tx, notices_are_final(before, after))           // 17
+    // These two are only checked.
+    leads_name_others(before, after, edit tx)  // 8
+    senders_are_leads(after, edit tx)          // 9
 
     // These two are only proved. Running the second would mean working out each change twice.
     if not tx.skips_proof {
@@ -139,13 +135,4 @@ pub State is saved_state.Stored {
       proved require every id: Text { recorded.is_up_to_date(before, after, id) }  // 16 and 17
     }
   }
-}
-
-// Tests a rule after every change, and saves nothing if it's broken.
-fn only_check(edit tx: saved_state.Tx, rule: Rule) { tx.guard_rule(rule.name, rule.holds) }
-
-// Does the same, and also has `stet prove` show that no mutation can break the rule.
-fn check_and_prove(edit tx: saved_state.Tx, rule: Rule) {
-  kept = tx.keeps_rule(rule.name, rule.holds)
-  proved require kept
 }
