@@ -56,10 +56,10 @@ A proof covers every input, and a test only those that it tries. The proofs comp
 - **Who bears a storm.** Storms use up each layer in date order, and no layer pays more than its width for one storm or its limit for the year. Each reinsurer owes its percentage, rounded down. Their amounts and the insurer's part add up to the loss, and the insurer's part is never negative. "Most for one storm" is just what the largest storm can get.
 - **Reinstatement.** What's bought back and charged is as NOTES.md gives it. No reinsurer's net for a storm is negative, and premiums never change who bears a loss.
 - **Statements.** A statement has the right amounts for each of the reinsurer's layers and each saved storm that reached one, and no others. Only that reinsurer's own people and the analysts are given it.
-- **Saving.** A revision or a withdrawal that's based on an outdated estimate is refused. Otherwise a storm or a layer is saved as it was sent, and the others stay as they were.
-- **Every change that the server can save,** even by a route that's added later. Only a lead changes reinsurers, programs, layers or who works for whom, and only an analyst or a lead changes a storm. Rules 10 to 15 in NOTES.md are kept, such as that no storm is deleted, though a blank name that's already saved may be kept or copied with its layer.
-- **The history and notices.** Once a program has a storm, each change to it adds an entry that says who made it, when, and just what it moved. Each reinsurer whose amounts moved gets one notice, with only its own amounts and what it may know of the storm or the layer. Neither is ever altered, though the page shows people and reinsurers by their present names. An analyst is sent the entries as they were saved, with none skipped.
-- **Privacy.** A participant's statements, notices and first screen reveal nothing of the other reinsurers, other layers, loss outside its own layers, other programs or the analysts' notes, even by a refusal. It's refused whole programs, the history and the list of reinsurers. This covers only the queries that src/privacy.stet names, and takes the reinsurer's saved notices as given.
+- **Saving.** A revision or a withdrawal that's based on an outdated estimate is refused. When a storm or a layer is saved, it's just as it was sent, and the others stay as they were.
+- **Every change that the server can save,** even by a route that's added later. Only a lead changes reinsurers, programs, layers or who works for whom, and only an analyst or a lead changes a storm. No reinsurer or storm is deleted, each change to a storm takes the next revision number, and its date is never set outside the year. A program that has storms keeps its year and currency, and a copy follows rule 13 in NOTES.md. Nothing is given a blank name, though one that's saved may be kept or copied with its layer.
+- **The history and notices.** Once a program has a storm, each change to its storms, layers, insurer or name adds an entry that says who made it, when, and just what it moved. Each reinsurer whose amounts moved gets one notice, with only its own amounts and what it may know of the storm or the layer. Neither is ever altered, though the page shows people and reinsurers by their present names. An analyst is sent the latest entries as they were saved, with none skipped.
+- **Privacy.** A participant's statements, notices and first screen reveal nothing of the other reinsurers, of layers or programs that it has no part in, of loss outside its layers or of the analysts' notes, even by a refusal. A participant is refused whole programs, the history and the list of reinsurers. This covers only the queries that src/privacy.stet names, and takes the reinsurer's saved notices as given.
 
 These proofs are about calls that don't panic. They take the store's and the sign-in's word for what they do, and don't cover rows that another release saved.
 
