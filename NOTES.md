@@ -57,7 +57,7 @@ There are none.
 - A layer's annual limit is for the whole layer, so reinsurers that have taken 80% of it pay at most 80% of the limit. There may be gaps between layers.
 - A layer's "Most for one storm" is the lesser of its width and its annual limit, whatever this year's storms have used.
 - A change to any of a layer's terms is taken as a correction, so every storm of the year is run again. A share can't start or end in the middle of a year.
-- A new program can start with a copy of another's layers, with their rates and choices about time. Choosing that program sets the form's currency to its own. Shares are only copied if the two insurers' names are alike, and the form says what won't be copied.
+- A new program can start with a copy of another's layers, with their rates and choices about time. Choosing that program sets the form's currency to its own, and any other is refused. Shares are only copied if the two insurers' names are alike, and the form says what won't be copied.
 
 ### Reinstatement premiums
 - An empty premium means none, and 0 is a premium that charges nothing. A layer has one to five rates, each a whole percentage from 0 to 200. By default it has just 100%, and isn't "Pro rata as to time".
