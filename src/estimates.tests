@@ -1,5 +1,5 @@
 import tasks
-import server/scenarios { kill, start }
+import server/scenarios
 import ../share/program { gulf_wind }
 import ../share/year { day }
 import ./main { play, restart }

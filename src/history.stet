@@ -5,7 +5,7 @@ import ../share/causes { Cause, Note }
 import ../share/layer_news
 import ../share/movements { Movement, Party }
 import ../share/program { Program }
-import ../share/statement { Event, Shift }
+import ../share/statement
 import ./access
 import ./account
 import ./recorded

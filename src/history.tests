@@ -1,7 +1,7 @@
 // The history of a program, and of each storm. layer_changes.tests has what it says of a layer.
-import calls { Edit, Seen }
+import calls { Edit }
 import test_tabs { css }
-import server/scenarios { kill, start, wait }
+import server/scenarios { wait }
 import ../share/storms { Storm }
 import ../share/year { day }
 import ./account

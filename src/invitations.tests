@@ -1,7 +1,7 @@
 // What becomes of an invitation when its sender stops being a lead.
 import calls { Edit }
 import tasks
-import server/scenarios { TestClient, anonymous, checkpoint, kill, move_clock, start, wait }
+import server/scenarios { TestClient, anonymous, checkpoint, move_clock, wait }
 import ./account { signed_in }
 import ./main { play, restart }
 import ./people { Access, accept, invited, listed, send_invitation }

@@ -1,13 +1,13 @@
 // What the history and the notices say when a layer is added, changed or removed. The page's
 // change_wording.tests tries the lines on generated pairs of layers.
-import calls { Edit, Seen }
-import test_tabs { BrowserTab, css }
-import server/scenarios { kill, start }
+import calls { Edit }
+import test_tabs { css }
+import server/scenarios
 import ../share/layers { Share }
 import ./main { play, restart }
 import ./people { invited }
 import ./reinsurers
-import ./samples { Sample, millions, priced_year, sample_year, typed_layer }
+import ./samples { millions, priced_year, sample_year, typed_layer }
 import ./screens { open_history, open_statement, table_in, wording_at }
 
 // ## In the history

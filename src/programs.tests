@@ -1,12 +1,12 @@
 // Setting up a program, and correcting or deleting it.
-import test_tabs { BrowserTab, css }
-import server/scenarios { wait }
+import test_tabs { css }
+import server/scenarios
 import ../share/program { gulf_wind }
 import ./account { signed_in }
 import ./home
 import ./main { play }
 import ./people { invited }
-import ./samples { millions, sample_program, sample_year, typed_layer }
+import ./samples { sample_program, sample_year, typed_layer }
 
 test "a lead sets up a program, corrects it and deletes it" with scenarios, test_tabs {
   play(() => {

@@ -1,6 +1,6 @@
 // A change has to read from old to new. Its text is in that order whatever the names are, so these
 // tests look at where its parts are drawn.
-import calls { Edit, Seen }
+import calls { Edit }
 import test_tabs { BrowserTab, css }
 import server/scenarios
 import ../share/storms { Storm }

@@ -1,8 +1,8 @@
 // The screens that show a reinsurer what it owes. notices.tests has how that has changed.
 import test_tabs { css }
-import server/scenarios { kill, start, wait }
+import server/scenarios
 import ../share/layers { Layer, Share }
-import ./main { play, restart }
+import ./main { play }
 import ./people { invited }
 import ./samples { harbor_wind, millions, priced_year, sample_program, sample_year }
 import ./screens { download, open_statement, shows_premiums, table_in }

@@ -5,7 +5,7 @@ import ./home
 import ./main { play }
 import ./people { Access, invited }
 import ./programs
-import ./samples { Sample, millions, sample_year }
+import ./samples { sample_year }
 
 test "a participant can read their own statement, and nothing else about the program"
     with scenarios {

@@ -2,7 +2,7 @@
 // model that's written from the rules. The proofs compare the code with share/contract.stet, so
 // this is what would notice a mistake that those two shared.
 import calls { Edit }
-import server/scenarios { kill, start }
+import server/scenarios
 import ../share/estimate { Estimate, Revision }
 import ../share/layer_news { LayerTerms, OwnLayer }
 import ../share/money { Percent }
